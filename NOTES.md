@@ -1,0 +1,22 @@
+# Notes
+
+## Open questions about the spec
+Each has the answer that the service uses until the owner gives another.
+
+- **How much is a shortfall worth?** Each missing hour is credited at the price that was paid for it: unit price × shortfall hours ÷ guaranteed hours. That's rounded once for the whole line, to the nearest cent, with a half going to the mine. Extra hours offset early failures on the same line only, and the mine never pays for them.
+- **Does a line close as soon as its hours are delivered?** The spec's first sentence suggests so, but its last says that a line settles only when every tire is retired. The last one wins, since a later accident can still take hours out of the total.
+- **What is a working truck?** One whose hour meter is advancing. A tire earns what the meter gains between its fitting and its removal, in whole hours.
+- **Who decides a dispute?** An arbiter, which is a role of its own, unless the supplier gives in first. An arbiter may also decide a report that the supplier hasn't answered, or silence could hold up a credit forever.
+- **Is a tire excluded if it has its accident after passing its guarantee?** Yes, as the spec has no exception. Its extra hours then stop offsetting other tires, which can raise the credit.
+- **What is a provisional shortfall?** The shortfall if every tire that isn't retired goes on to reach its guarantee, or keeps the hours that it has beyond that. An undecided failure goes by the shop's report.
+- **What if interim credits turn out to be too much?** The final credit is negative. If the mine has already spent the difference, its balance with that supplier is below zero until later credits make it up. There are no cash payments either way.
+- **What is a later purchase?** An order from the same supplier that's placed after the credit was issued. Credit is used as the order is placed.
+
+## Rules that must always hold
+1. A tire earns hours only while it's fitted to a working truck, and never earns the same hour twice.
+2. A tire that's lost to an accident leaves both the promised and the achieved hours. Every other tire counts, and long lives offset early failures.
+3. Neither the mine nor the supplier can decide a failure's cause in its own favor, and a decided cause never changes.
+4. A line settles only when every tire is delivered and retired and every cause is decided. It settles once, and never changes afterward.
+5. A settled line's interim and final credits add up to exactly what its shortfall is worth, which is never more than its counted tires cost.
+6. No credit is spent twice, or with another supplier.
+7. A supplier never sees or changes another supplier's orders, prices, tires or credits.
