@@ -1,0 +1,105 @@
+// What an order line's guarantee is worth, given the lives of its tires.
+import json { Json }
+import sql { Row }
+
+pub const max_quantity = 1_000
+
+pub type Quantity = Int where 0 <= it <= max_quantity
+pub type Price = Int where 1 <= it <= 100_000_000_000
+pub type GuaranteedHours = Int where 1 <= it <= 100_000
+
+// No tire comes near the top of this range, since a meter can't outrun the clock.
+pub type Hours = Int where 0 <= it <= 1_000_000_000
+
+// The promise is that the tires will last `guaranteed_hours` on average.
+pub data Terms is Json, Row {
+  quantity: Quantity,
+  unit_price_cents: Price,
+  guaranteed_hours: GuaranteedHours,
+}
+
+pub type Cause = wear | defect | accident
+pub Cause is Json
+pub Cause is Row
+
+// A delivered tire. It has a cause once it's retired, which is the shop's until it's decided.
+pub data Life is Row { hours: Hours, cause: Cause?, is_decided: Bool }
+
+pub data Totals is Json {
+  promised_hours: Int,
+  achieved_hours: Int,
+  // What the tires that aren't retired still have to work to reach their guarantee.
+  expected_hours: Int,
+  shortfall_hours: Int,
+  credit_cents: Int,
+}
+
+spec fn counted(tires: [Life]) -> [Life] { tires.filter(tire => tire.cause != :accident) }
+
+spec fn undelivered(terms: Terms, tires: [Life]) -> Int { terms.quantity - tires.size }
+
+// The totals are provisional until every tire is retired and decided. An undelivered tire counts as
+// one that hasn't worked yet.
+pub fn totals(terms: Terms, tires: [Life]) -> Totals {
+  require tires.size <= terms.quantity
+  claim never panics
+
+  // An excluded tire leaves both totals.
+  claim result.promised_hours
+    == terms.guaranteed_hours * (counted(tires).size + undelivered(terms, tires))
+  claim result.achieved_hours == counted(tires).sum(tire => tire.hours)
+
+  claim result.expected_hours
+    == terms.guaranteed_hours * undelivered(terms, tires)
+      + tires
+        .filter(tire => tire.cause is none)
+        .sum(tire => max(terms.guaranteed_hours - tire.hours, 0))
+  claim result.shortfall_hours
+    == max(result.promised_hours - result.achieved_hours - result.expected_hours, 0)
+
+  // The credit is the shortfall's share of the price, to the nearest cent, and a half rounds up.
+  claim -terms.guaranteed_hours
+    < 2 * (
+      result.credit_cents * terms.guaranteed_hours - terms.unit_price_cents * result.shortfall_hours
+    )
+    <= terms.guaranteed_hours
+
+  // The mine never pays for extra hours, and the supplier never pays for hours that it delivered,
+  // or more than it was paid for the tires that count.
+  claim 0 <= result.credit_cents <= terms.unit_price_cents * counted(tires).size
+  claim if result.achieved_hours >= result.promised_hours { result.credit_cents == 0 }
+
+  guaranteed: Int = terms.guaranteed_hours
+  var promised_hours = guaranteed * (terms.quantity - tires.size)
+  var expected_hours = promised_hours, achieved_hours = 0
+  for at, tire in tires {
+    invariant achieved_hours == counted(tires[..at]).sum(seen => seen.hours)
+    invariant promised_hours - achieved_hours - expected_hours
+      <= guaranteed * counted(tires[..at]).size
+
+    if tire.cause == :accident { continue }
+    promised_hours += guaranteed
+    achieved_hours += tire.hours
+    if tire.cause is none { expected_hours += max(guaranteed - tire.hours, 0) }
+  }
+
+  shortfall_hours = max(promised_hours - achieved_hours - expected_hours, 0)
+  credit_cents = terms.unit_price_cents.mul_div(shortfall_hours, guaranteed, :half_up)
+    else panic("a credit is at most the line's price")
+  Totals { promised_hours, achieved_hours, expected_hours, shortfall_hours, credit_cents }
+}
+
+// A line that loses a tire to an accident stands as if that tire had never been ordered.
+pub proof fn accident_changes_nothing(
+  terms: Terms,
+  tires: [Life],
+  more: Terms,
+  with_lost: [Life],
+  lost: Life,
+) {
+  require tires.size <= terms.quantity and more.quantity == terms.quantity + 1
+  require more.unit_price_cents == terms.unit_price_cents
+  require more.guaranteed_hours == terms.guaranteed_hours
+  require lost.cause == :accident and with_lost == tires + [lost]
+  claim totals(more, with_lost) == totals(terms, tires)
+}
