@@ -1,26 +1,90 @@
 // Who is calling, and which rows they may reach. A statement takes each table from one of these
 // functions, so a handler can't forget whose rows they are.
+import error
+import json { Json }
 import keys
-import sql
+import sql { Row }
 import server/auth
-import server/http { Staff }
-import server/row_ids
+import server/db { Tx }
+import server/http { SignedIn }
+import server/row
+import server/row_ids { Id }
 import server/tables
+import server/verbs
 
 // ## Callers
 
-pub const admin_rank = 1
+pub type Role = admin | buyer | shop | supplier | arbiter
+pub Role is Json
+pub Role is Row
 
-// The admin's token is a setting.
+// The migrations add this account.
+const admin_id: Str = "1"
+
+// The library can rank roles, but ours have no order.
+const rank = 0
+
+data TokenOwner is Row { id: Int }
+
+// The first admin's token is a setting. Every other is stored, as its hash.
 pub fn sign_in(request: http.SignInRequest, admin_token: keys.Key) -> auth.SignIn<Text> {
   proof = auth.verify_key("ADMIN_TOKEN", request.bearer(), admin_token) catch e {
     return auth.key_unavailable(e)
   }
 
-  auth.by_proof_lookup(proof, _ => :found("1", admin_rank))
+  if proof is not none {
+    return auth.by_proof_lookup(proof, _ => :found(copy admin_id, rank))
+  }
+
+  auth.by_hash(request.bearer(), hash => {
+    owner = Accounts.whole().find_by_token<TokenOwner>("token_hash", hash) else return :unknown
+    :found("{owner.id}", rank)
+  })
+}
+
+// The roles that may call a route.
+pub trait Group { const roles: [Role] }
+
+pub type Admins {}
+pub Admins is Group { roles = [:admin] }
+
+pub type Everyone {}
+pub Everyone is Group { roles = Role.all }
+
+// A handler's first parameter. Only a supplier's account has a `supplier_id`.
+pub check Caller<G> { pub account_id: Int, supplier_id: Int? }
+
+data Holder is Row { id: Int, role: Role, supplier_id: Int? }
+
+pub Caller<G: Group> is verbs.Caller<Text> {
+  checks = Role.all.filter(role => not G.roles.has(role)).map(role => role.name)
+
+  fn admit(take by: SignedIn<Text>, _given: (), edit tx: Tx) -> Caller<G> {
+    id = by.id.to_int() else panic("sign_in names a caller by their account's id")
+    holder = row.required(tx.find<Holder>(Accounts.rows(), id))
+    if not G.roles.has(holder.role) { fail error.forbidden("Your role can't do that.") }
+    Caller { account_id: holder.id, supplier_id: holder.supplier_id }
+  }
 }
 
 // ## Tables
+// A supplier reaches only its own rows. The mine's people and the arbiters reach every supplier's.
+
+pub type Rows<T> = sql.Writable<T, sql.Everyone>
+
+pub type Accounts {}
+
+Accounts is tables.Shared {
+  name = "account"
+  fixed = ["role", "supplier_id"]
+}
+
+pub Accounts is row_ids.Table {
+  Key = Int
+  fn column() -> row_ids.Column { Accounts.whole().ids_in("id") }
+}
+
+pub fn accounts(_: Caller<Admins>) -> Rows<Accounts> { Accounts.rows() }
 
 pub type Suppliers {}
 Suppliers is tables.Shared { name = "supplier" }
@@ -30,4 +94,7 @@ pub Suppliers is row_ids.Table {
   fn column() -> row_ids.Column { Suppliers.whole().ids_in("id") }
 }
 
-pub fn suppliers(_: Staff<Text>) -> sql.Writable<Suppliers, sql.Everyone> { Suppliers.rows() }
+pub fn suppliers<G>(caller: Caller<G>) -> Rows<Suppliers> {
+  own = caller.supplier_id else return Suppliers.rows()
+  Suppliers.rows().where("id = {own}")
+}

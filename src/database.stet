@@ -18,5 +18,18 @@ pub Migrations is db.Schema {
         create unique index supplier_name on supplier (lower(name))
         """,
     ),
+    db.step(
+      "create_account",
+      """
+        create table account (
+          id bigserial primary key,
+          name text not null,
+          role text not null,
+          supplier_id bigint references supplier,
+          token_hash bytea unique,
+          check ((role = 'supplier') = (supplier_id is not null)));
+        insert into account (name, role) values ('admin', 'admin')
+        """,
+    ),
   ]
 }

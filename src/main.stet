@@ -10,11 +10,13 @@ import server/config
 import server/db { Db, Tx }
 import server/http
 import ./access
+import ./accounts
 import ./database
 import ./suppliers
 
 fn add_routes(edit router: http.Router<Text>) {
   suppliers.add_routes(edit router)
+  accounts.add_routes(edit router)
   router.health("/healthz", () => true)
 }
 
@@ -28,7 +30,7 @@ pub fn main() {
     fail config.invalid("ADMIN_TOKEN", "it's under 16 bytes, so it could be guessed")
   }
 
-  http_config = http.Config { max_body: 65_536, staff_role: access.admin_rank }
+  http_config = http.Config { max_body: 65_536 }
 
   // Check the settings first, since a migration can't be undone.
   http_config.validate(host)

@@ -1,9 +1,11 @@
 // Helpers for tests that run the real server beside an empty database, on a simulated network and
 // clock. The clock starts on 2027-03-01.
+import json
 import keys { FakeKeys }
 import server/db { Schema }
 import server/scenarios { TestClient, as_user }
 import server/test_db
+import ./access { Role }
 import ./database
 import ./main
 
@@ -21,3 +23,13 @@ fn with_token(name: Str, token: Str) -> TestClient {
 }
 
 pub fn admin() -> TestClient { with_token("admin", admin_token) }
+
+pub fn add_supplier(name: Str) -> Int {
+  admin().post("/suppliers", json.object().put("name", name).finish()).int_at("id")
+}
+
+pub fn add_account(name: Str, role: Role, supplier_id: Int? = none) -> TestClient {
+  body = json.object().put("name", name).put("role", role).put("supplier_id", supplier_id).finish()
+  id = admin().post("/accounts", body).int_at("id")
+  with_token(name, admin().post("/accounts/{id}/token", "").text_at("token"))
+}

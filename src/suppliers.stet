@@ -2,19 +2,31 @@
 import error
 import json { Json }
 import sql { Row }
-import server/db { Tx }
-import server/http { Created, Staff }
+import server/db { Page, Tx }
+import server/http { Created }
 import server/row_ids { Id }
 import server/verbs { Verbs }
-import ./access { Suppliers }
-import ./words { Name }
+import ./access { Admins, Caller, Everyone, Suppliers }
+import ./inputs { Name, Paging }
 
-pub fn add_routes(edit router: http.Router<Text>) { router.change("POST /suppliers", add_supplier) }
+pub fn add_routes(edit router: http.Router<Text>) {
+  router.query("GET /suppliers", list_suppliers)
+  router.change("POST /suppliers", add_supplier)
+}
 
 data NewSupplier is Json { name: Name }
-data Supplier is Json, Row { id: Id<Suppliers>, name: Text }
+pub data Supplier is Json, Row { id: Id<Suppliers>, name: Text }
 
-fn add_supplier(admin: Staff<Text>, edit tx: Tx, new: NewSupplier) -> Created<Supplier> {
+pub fn find<G>(caller: Caller<G>, edit tx: Tx, id: Id<Suppliers>) -> Supplier {
+  tx.find<Supplier>(access.suppliers(caller), id)
+    else fail error.not_found("There's no such supplier.")
+}
+
+fn list_suppliers(caller: Caller<Everyone>, edit tx: Tx, paging: Paging) -> Page<Supplier> {
+  tx.page<Supplier>(access.suppliers(caller), "id", paging.page())
+}
+
+fn add_supplier(admin: Caller<Admins>, edit tx: Tx, new: NewSupplier) -> Created<Supplier> {
   Created(
     tx.execute_one<Supplier>("""
       insert into {access.suppliers(admin)} (name) values ({new.name})

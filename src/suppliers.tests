@@ -13,3 +13,12 @@ test "the admin adds each supplier once" {
     expect admin().post("/suppliers", `{"name":"Andes "}`).status() == 400
   })
 }
+
+test "a supplier is shown only itself" {
+  with_server(() => {
+    (_, id) = (scenes.add_supplier("Andes"), scenes.add_supplier("Boreal"))
+    listed = scenes.add_account("sam", :supplier, id).get("/suppliers")
+    expect listed.int_at("items.size") == 1 and listed.text_at("items.0.name") == "Boreal"
+    expect scenes.add_account("bea", :buyer).get("/suppliers").int_at("items.size") == 2
+  })
+}

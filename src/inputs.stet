@@ -1,5 +1,9 @@
-// The kinds of text that people send.
+// Inputs that several routes share.
 import unicode
+import server/owned
+
+// A list's `after` and `limit`, from the query string.
+pub type Paging = owned.Wanted<50>
 
 // A space at either end would make two names look alike, and still differ.
 pub type Name = Text
