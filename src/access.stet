@@ -48,6 +48,9 @@ pub trait Group { const roles: [Role] }
 pub type Admins {}
 pub Admins is Group { roles = [:admin] }
 
+pub type Buyers {}
+pub Buyers is Group { roles = [:buyer] }
+
 pub type Everyone {}
 pub Everyone is Group { roles = Role.all }
 
@@ -71,6 +74,11 @@ pub Caller<G: Group> is verbs.Caller<Text> {
 // A supplier reaches only its own rows. The mine's people and the arbiters reach every supplier's.
 
 pub type Rows<T> = sql.Writable<T, sql.Everyone>
+
+fn Caller.narrow<G, T: sql.Named>(self, take rows: Rows<T>) -> Rows<T> {
+  own = @supplier_id else return rows
+  rows.where("supplier_id = {own}")
+}
 
 pub type Accounts {}
 
@@ -98,3 +106,31 @@ pub fn suppliers<G>(caller: Caller<G>) -> Rows<Suppliers> {
   own = caller.supplier_id else return Suppliers.rows()
   Suppliers.rows().where("id = {own}")
 }
+
+pub type Orders {}
+
+Orders is tables.Shared {
+  name = "purchase_order"
+  fixed = ["supplier_id"]
+}
+
+pub Orders is row_ids.Table {
+  Key = Int
+  fn column() -> row_ids.Column { Orders.whole().ids_in("id") }
+}
+
+pub fn orders<G>(caller: Caller<G>) -> Rows<Orders> { caller.narrow(Orders.rows()) }
+
+pub type Lines {}
+
+Lines is tables.Shared {
+  name = "line"
+  fixed = ["order_id", "supplier_id", "unit_price_cents", "guaranteed_hours"]
+}
+
+pub Lines is row_ids.Table {
+  Key = Int
+  fn column() -> row_ids.Column { Lines.whole().ids_in("id") }
+}
+
+pub fn lines<G>(caller: Caller<G>) -> Rows<Lines> { caller.narrow(Lines.rows()) }

@@ -31,5 +31,31 @@ pub Migrations is db.Schema {
         insert into account (name, role) values ('admin', 'admin')
         """,
     ),
+    // Each row that belongs to an order repeats its supplier, and a foreign key keeps the two
+    // alike.
+    db.step(
+      "create_order",
+      """
+        create table purchase_order (
+          id bigserial primary key,
+          supplier_id bigint not null references supplier,
+          reference text not null,
+          placed_by bigint not null references account,
+          placed_at timestamptz not null default now(),
+          unique (supplier_id, id));
+        create unique index order_reference on purchase_order (lower(reference));
+        create table line (
+          id bigserial primary key,
+          order_id bigint not null,
+          supplier_id bigint not null,
+          description text not null,
+          quantity bigint not null check (quantity >= 0),
+          unit_price_cents bigint not null check (unit_price_cents > 0),
+          guaranteed_hours bigint not null check (guaranteed_hours > 0),
+          unique (supplier_id, id),
+          foreign key (supplier_id, order_id) references purchase_order (supplier_id, id));
+        create index line_by_order on line (order_id)
+        """,
+    ),
   ]
 }

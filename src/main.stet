@@ -12,11 +12,13 @@ import server/http
 import ./access
 import ./accounts
 import ./database
+import ./orders
 import ./suppliers
 
 fn add_routes(edit router: http.Router<Text>) {
   suppliers.add_routes(edit router)
   accounts.add_routes(edit router)
+  orders.add_routes(edit router)
   router.health("/healthz", () => true)
 }
 

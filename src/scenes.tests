@@ -33,3 +33,37 @@ pub fn add_account(name: Str, role: Role, supplier_id: Int? = none) -> TestClien
   id = admin().post("/accounts", body).int_at("id")
   with_token(name, admin().post("/accounts/{id}/token", "").text_at("token"))
 }
+
+// One person in each of the mine's roles, and a supplier with its account.
+pub data Mine {
+  buyer: TestClient,
+  shop: TestClient,
+  arbiter: TestClient,
+  supplier: TestClient,
+  supplier_id: Int,
+}
+
+pub fn add_mine(name: Str = "andes") -> Mine {
+  supplier_id = add_supplier(name)
+  Mine {
+    buyer: add_account("{name} buyer", :buyer),
+    shop: add_account("{name} shop", :shop),
+    arbiter: add_account("{name} arbiter", :arbiter),
+    supplier: add_account("{name} supplier", :supplier, supplier_id),
+    supplier_id,
+  }
+}
+
+// An order with one line. Each tire costs $50,000 and should last 5,000 hours, so an hour is worth
+// 1,000 cents.
+pub fn order_body(supplier_id: Int, reference: Str, quantity: Int) -> Text {
+  """
+    \{"supplier_id":{supplier_id},"reference":"{reference}","lines":[\{"description":"59/80R63",
+      "quantity":{quantity},"unit_price_cents":5000000,"guaranteed_hours":5000}]}
+    """
+}
+
+// Returns the id of the order's line.
+pub fn Mine.order(self, quantity: Int, reference: Str = "PO-1") -> Int {
+  @buyer.post("/orders", order_body(@supplier_id, reference, quantity)).int_at("lines.0.id")
+}

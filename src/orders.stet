@@ -1,0 +1,107 @@
+// A buyer places an order with a supplier. Each of its lines has a guarantee of its own.
+import error
+import format { Flat }
+import json { Json }
+import sql { Row }
+import server/db { Page, Tx }
+import server/http { Created }
+import server/row_ids { Id }
+import server/verbs { Verbs }
+import ./access { Buyers, Caller, Everyone, Lines, Orders, Suppliers }
+import ./guarantee { GuaranteedHours, Price, Quantity, Terms }
+import ./inputs { Name, Paging }
+import ./suppliers
+
+pub fn add_routes(edit router: http.Router<Text>) {
+  router.change("POST /orders", place_order)
+  router.query("GET /orders", list_orders)
+  router.query("GET /orders/:id", show_order)
+}
+
+type OrderedQuantity = Quantity where it >= 1
+
+data NewLine is Json {
+  description: Name,
+  quantity: OrderedQuantity,
+  unit_price_cents: Price,
+  guaranteed_hours: GuaranteedHours,
+}
+
+type NewLines = List<NewLine> where 1 <= it.size <= 50
+
+data NewOrder is Json { supplier_id: Id<Suppliers>, reference: Name, lines: NewLines }
+
+pub data Line is Json, Row {
+  id: Id<Lines>,
+  order_id: Id<Orders>,
+  supplier_id: Id<Suppliers>,
+  description: Text,
+  terms: Terms,
+}
+
+data Order is Json, Row {
+  id: Id<Orders>,
+  supplier_id: Id<Suppliers>,
+  reference: Text,
+  placed_at: Moment,
+  total_cents: Int,
+}
+
+data OrderWithLines is Json { order: Flat<Order>, lines: List<Line> }
+
+pub fn find_line<G>(caller: Caller<G>, edit tx: Tx, id: Id<Lines>) -> Line {
+  tx.find<Line>(access.lines(caller), id) else fail error.not_found("There's no such line.")
+}
+
+fn with_totals<G>(caller: Caller<G>) -> sql.Rows<Order> {
+  """
+    select id, supplier_id, reference, placed_at,
+      (select coalesce(sum(quantity * unit_price_cents), 0)::bigint from {access.lines(caller)}
+        where line.order_id = purchase_order.id) as total_cents
+    from {access.orders(caller)}
+    """
+}
+
+fn with_lines<G>(caller: Caller<G>, edit tx: Tx, id: Id<Orders>) -> OrderWithLines {
+  order = error.found(tx.find<Order>(with_totals(caller), id))
+  lines = tx.all<Line>("select * from {access.lines(caller)} where order_id = {id} order by id")
+  OrderWithLines { order: Flat(order), lines }
+}
+
+fn place_order(buyer: Caller<Buyers>, edit tx: Tx, new: NewOrder) -> Created<OrderWithLines> {
+  supplier = suppliers.find(buyer, edit tx, new.supplier_id)
+  id = tx.execute_one<Id<Orders>>("""
+    insert into {access.orders(buyer)} (supplier_id, reference, placed_by)
+    values ({supplier.id}, {new.reference}, {buyer.account_id})
+    on conflict do nothing returning id
+    """)
+    else fail error.conflict("An order already has that reference.", code: "reference_taken")
+
+  for line in new.lines {
+    tx.execute("""
+      insert into {access.lines(buyer)}
+        (order_id, supplier_id, description, quantity, unit_price_cents, guaranteed_hours)
+      values ({id}, {supplier.id}, {line.description}, {line.quantity}, {line.unit_price_cents},
+        {line.guaranteed_hours})
+      """)
+  }
+
+  Created(with_lines(buyer, edit tx, id))
+}
+
+data Filter is http.Query { supplier_id: Id<Suppliers>? }
+
+fn list_orders(
+  caller: Caller<Everyone>,
+  edit tx: Tx,
+  filter: Filter,
+  paging: Paging,
+) -> Page<Order> {
+  var rows = with_totals(caller)
+  if filter.supplier_id is some(id) { rows = rows.where("supplier_id = {id}") }
+  tx.page<Order>(rows, "id", paging.page())
+}
+
+fn show_order(caller: Caller<Everyone>, edit tx: Tx, id: Id<Orders>) -> OrderWithLines {
+  with_lines(caller, edit tx, id)
+}

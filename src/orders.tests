@@ -1,0 +1,55 @@
+import keys
+import server/scenarios
+import ./scenes { add_mine, with_server }
+
+with scenarios
+with Keys, keys.KeyChecks = scenes.test_keys()
+
+test "an order has its lines and their total" {
+  with_server(() => {
+    mine = add_mine()
+    placed = mine.buyer.post(
+      "/orders",
+      """
+        \{"supplier_id":1,"reference":"PO-1","lines":[
+          \{"description":"59/80R63","quantity":6,"unit_price_cents":500,"guaranteed_hours":5000},
+          \{"description":"53/80R63","quantity":2,"unit_price_cents":400,"guaranteed_hours":4000}]}
+        """,
+    )
+    expect placed.status() == 201 and placed.int_at("total_cents") == 3_800
+    expect placed.int_at("lines.1.terms.guaranteed_hours") == 4_000
+    expect mine.supplier.get("/orders/1").body == placed.body
+  })
+}
+
+test "only a buyer orders, and a reference is used once" {
+  with_server(() => {
+    (mine, body) = (add_mine(), scenes.order_body(1, "PO-1", 2))
+    expect mine.shop.post("/orders", body).status() == 403
+    expect mine.supplier.post("/orders", body).status() == 403
+    expect mine.buyer.post("/orders", body).status() == 201
+    expect mine.buyer.post("/orders", body.replace("PO", "po")).text_at("code") == "reference_taken"
+  })
+}
+
+test "an order needs a supplier, and lines that promise something" {
+  with_server(() => {
+    (mine, body) = (add_mine(), scenes.order_body(1, "PO-1", 2))
+    expect mine.buyer.post("/orders", scenes.order_body(2, "PO-1", 2)).status() == 404
+    expect mine.buyer.post("/orders", scenes.order_body(1, "PO-1", 0)).status() == 400
+    expect mine.buyer.post("/orders", body.replace(":5000}", ":0}")).status() == 400
+    expect mine.buyer.post("/orders", `{"supplier_id":1,"reference":"a","lines":[]}`).status()
+      == 400
+  })
+}
+
+test "a supplier sees only the orders that were placed with it" {
+  with_server(() => {
+    (mine, rival) = (add_mine(), add_mine("rival"))
+    _ = mine.order(2)
+    expect rival.supplier.get("/orders").int_at("items.size") == 0
+    expect rival.supplier.get("/orders/1").status() == 404
+    expect mine.buyer.get("/orders?supplier_id=1").int_at("items.size") == 1
+    expect mine.buyer.get("/orders?supplier_id=2").int_at("items.size") == 0
+  })
+}
