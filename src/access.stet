@@ -51,6 +51,9 @@ pub Admins is Group { roles = [:admin] }
 pub type Buyers {}
 pub Buyers is Group { roles = [:buyer] }
 
+pub type Shop {}
+pub Shop is Group { roles = [:shop] }
+
 pub type Everyone {}
 pub Everyone is Group { roles = Role.all }
 
@@ -134,3 +137,17 @@ pub Lines is row_ids.Table {
 }
 
 pub fn lines<G>(caller: Caller<G>) -> Rows<Lines> { caller.narrow(Lines.rows()) }
+
+pub type Tires {}
+
+Tires is tables.Shared {
+  name = "tire"
+  fixed = ["line_id", "supplier_id"]
+}
+
+pub Tires is row_ids.Table {
+  Key = Int
+  fn column() -> row_ids.Column { Tires.whole().ids_in("id") }
+}
+
+pub fn tires<G>(caller: Caller<G>) -> Rows<Tires> { caller.narrow(Tires.rows()) }

@@ -1,5 +1,6 @@
 // The tables, and the rules that the database keeps whichever route writes to it.
 import server/db
+import server/db_rules
 import server/idempotency_sql
 
 pub type Migrations {}
@@ -56,6 +57,26 @@ pub Migrations is db.Schema {
           foreign key (supplier_id, order_id) references purchase_order (supplier_id, id));
         create index line_by_order on line (order_id)
         """,
+    ),
+    db.step(
+      "create_tire",
+      """
+        create table tire (
+          id bigserial primary key,
+          line_id bigint not null,
+          supplier_id bigint not null,
+          serial text not null,
+          delivered_at timestamptz not null,
+          unique (serial, supplier_id),
+          unique (supplier_id, id),
+          foreign key (supplier_id, line_id) references line (supplier_id, id));
+        create index tire_by_line on tire (line_id, id)
+        """,
+    ),
+    db_rules.always(
+      "line_is_not_overfilled",
+      "line",
+      "quantity >= (select count(*) from tire where tire.line_id = line.id)",
     ),
   ]
 }

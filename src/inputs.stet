@@ -1,4 +1,5 @@
 // Inputs that several routes share.
+import error
 import unicode
 import server/owned
 
@@ -9,3 +10,13 @@ pub type Paging = owned.Wanted<50>
 pub type Name = Text
   where 1 <= it.char_count() <= 200 and unicode.trim(it) == it,
     "must have 1 to 200 characters, with no space at either end"
+
+// How far a caller's clock may be ahead of ours.
+const clock_skew = 5m
+
+// The shop may record an event long after it happened, but not beforehand.
+pub fn check_has_happened(at: Moment) {
+  if not (Moment.epoch() <= at <= Clock.now() + clock_skew) {
+    fail error.with_field(error.bad_request("must be between 1970 and now"), "at")
+  }
+}

@@ -14,11 +14,13 @@ import ./accounts
 import ./database
 import ./orders
 import ./suppliers
+import ./tires
 
 fn add_routes(edit router: http.Router<Text>) {
   suppliers.add_routes(edit router)
   accounts.add_routes(edit router)
   orders.add_routes(edit router)
+  tires.add_routes(edit router)
   router.health("/healthz", () => true)
 }
 

@@ -3,7 +3,7 @@
 import json
 import keys { FakeKeys }
 import server/db { Schema }
-import server/scenarios { TestClient, as_user }
+import server/scenarios { Reply, TestClient, as_user }
 import server/test_db
 import ./access { Role }
 import ./database
@@ -66,4 +66,12 @@ pub fn order_body(supplier_id: Int, reference: Str, quantity: Int) -> Text {
 // Returns the id of the order's line.
 pub fn Mine.order(self, quantity: Int, reference: Str = "PO-1") -> Int {
   @buyer.post("/orders", order_body(@supplier_id, reference, quantity)).int_at("lines.0.id")
+}
+
+// The shop's records start at hour 0, which is the start of 2023.
+pub fn hour(n: Int) -> Moment { Moment.from_seconds(1_672_531_200) + 1h * n }
+
+pub fn Mine.deliver(self, line_id: Int, serials: [Text]) -> Reply {
+  body = json.object().put("at", hour(0)).put("serials", serials).finish()
+  @shop.post("/lines/{line_id}/deliveries", body)
 }

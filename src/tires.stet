@@ -1,0 +1,81 @@
+// The shop records each tire's delivery against an order line.
+import error
+import json { Json }
+import sql { Row }
+import server/db { Page, Tx }
+import server/http { Created }
+import server/row
+import server/row_ids { Id }
+import server/verbs { Verbs }
+import ./access { Caller, Everyone, Lines, Shop, Suppliers, Tires }
+import ./guarantee { max_quantity }
+import ./inputs { Paging }
+import ./orders
+
+pub fn add_routes(edit router: http.Router<Text>) {
+  router.change("POST /lines/:id/deliveries", deliver)
+  router.query("GET /tires", list_tires)
+  router.query("GET /tires/:id", show_tire)
+}
+
+const serial_bytes = ascii_set_where(c => c is 'A'..='Z' | 'a'..='z' | '0'..='9' | '-' | '/' | '.')
+
+// A serial is stored in capitals, so that one tire can't be delivered under two spellings.
+type Serial = Text
+  where 1 <= it.size <= 40 and it.skip(0, serial_bytes) == it.size,
+    "must have 1 to 40 letters, digits, dashes, slashes or dots"
+
+pub data Tire is Json, Row {
+  id: Id<Tires>,
+  line_id: Id<Lines>,
+  supplier_id: Id<Suppliers>,
+  serial: Text,
+  delivered_at: Moment,
+}
+
+pub fn find<G>(caller: Caller<G>, edit tx: Tx, id: Id<Tires>) -> Tire {
+  tx.find<Tire>(access.tires(caller), id) else fail error.not_found("There's no such tire.")
+}
+
+type Serials = List<Serial> where 1 <= it.size <= max_quantity
+
+data NewDelivery is Json { at: Moment, serials: Serials }
+data Delivery is Json { tires: List<Tire> }
+
+fn deliver(shop: Caller<Shop>, edit tx: Tx, id: Id<Lines>, new: NewDelivery) -> Created<Delivery> {
+  inputs.check_has_happened(new.at)
+  line = orders.find_line(shop, edit tx, id)
+  tires = access.tires(shop)
+  due = line.terms.quantity
+    - row.required(tx.one<Int>("select count(*) from {tires} where line_id = {id}"))
+  if new.serials.size > due {
+    fail error.conflict("The line has {due} left to deliver.", code: "over_delivery")
+  }
+
+  added = new.serials.map(serial => {
+    tx.execute_one<Tire>("""
+      insert into {tires} (line_id, supplier_id, serial, delivered_at)
+      values ({id}, {line.supplier_id}, {serial.upper_ascii()}, {new.at})
+      on conflict do nothing returning *
+      """)
+      else fail error.conflict(
+        "A serial is repeated, or has been delivered before.",
+        code: "serial_taken",
+      )
+  })
+
+  Created(Delivery { tires: added })
+}
+
+data Filter is http.Query { line_id: Id<Lines>?, serial: Serial? }
+
+fn list_tires(caller: Caller<Everyone>, edit tx: Tx, filter: Filter, paging: Paging) -> Page<Tire> {
+  var rows = access.tires(caller)
+  if filter.line_id is some(id) { rows = rows.where("line_id = {id}") }
+  if filter.serial is some(serial) { rows = rows.where("serial = {serial.upper_ascii()}") }
+  tx.page<Tire>(rows, "id", paging.page())
+}
+
+fn show_tire(caller: Caller<Everyone>, edit tx: Tx, id: Id<Tires>) -> Tire {
+  find(caller, edit tx, id)
+}
