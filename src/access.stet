@@ -54,6 +54,9 @@ pub Buyers is Group { roles = [:buyer] }
 pub type Shop {}
 pub Shop is Group { roles = [:shop] }
 
+pub type NotSuppliers {}
+pub NotSuppliers is Group { roles = [:admin, :buyer, :shop, :arbiter] }
+
 pub type Everyone {}
 pub Everyone is Group { roles = Role.all }
 
@@ -151,3 +154,36 @@ pub Tires is row_ids.Table {
 }
 
 pub fn tires<G>(caller: Caller<G>) -> Rows<Tires> { caller.narrow(Tires.rows()) }
+
+// A truck carries several suppliers' tires, so no supplier reaches the trucks or their readings.
+pub trait SeesTrucks {}
+pub Shop is SeesTrucks
+pub NotSuppliers is SeesTrucks
+
+pub type Trucks {}
+
+Trucks is tables.Shared {
+  name = "truck"
+  fixed = ["positions"]
+}
+
+pub Trucks is row_ids.Table {
+  Key = Int
+  fn column() -> row_ids.Column { Trucks.whole().ids_in("id") }
+}
+
+pub fn trucks<G: SeesTrucks>(_: Caller<G>) -> Rows<Trucks> { Trucks.rows() }
+
+pub type Readings {}
+
+Readings is tables.Shared {
+  name = "reading"
+  fixed = ["truck_id", "at", "meter"]
+}
+
+pub Readings is row_ids.Table {
+  Key = Int
+  fn column() -> row_ids.Column { Readings.whole().ids_in("id") }
+}
+
+pub fn readings<G: SeesTrucks>(_: Caller<G>) -> Rows<Readings> { Readings.rows() }

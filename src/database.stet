@@ -78,5 +78,41 @@ pub Migrations is db.Schema {
       "line",
       "quantity >= (select count(*) from tire where tire.line_id = line.id)",
     ),
+    db.step(
+      "create_truck",
+      """
+        create table truck (id bigserial primary key, name text not null, positions bigint not null);
+        create unique index truck_name on truck (lower(name));
+        create table reading (
+          id bigserial primary key,
+          truck_id bigint not null references truck,
+          at timestamptz not null,
+          meter bigint not null);
+        create index reading_by_time on reading (truck_id, at, id);
+        create index reading_by_meter on reading (truck_id, meter)
+        """,
+    ),
+    db_rules.on_insert(
+      "meter_never_falls",
+      "reading",
+      """
+        not exists (select 1 from reading other where other.truck_id = new.truck_id
+          and (other.at <= new.at and other.meter > new.meter
+            or other.at >= new.at and other.meter < new.meter))
+        """,
+      message: "By the truck's other readings, its meter would have run backward.",
+    ),
+    // A meter shows whole hours, so it may gain up to an hour more than has passed. Comparing
+    // only with the nearest readings would let those hours add up.
+    db_rules.on_insert(
+      "meter_keeps_to_the_clock",
+      "reading",
+      """
+        not exists (select 1 from reading other where other.truck_id = new.truck_id
+          and (abs(other.meter - new.meter) - 1) * interval '1 hour'
+            >= greatest(other.at - new.at, new.at - other.at))
+        """,
+      message: "By the truck's other readings, its meter would have run faster than the clock.",
+    ),
   ]
 }

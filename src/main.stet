@@ -15,12 +15,14 @@ import ./database
 import ./orders
 import ./suppliers
 import ./tires
+import ./trucks
 
 fn add_routes(edit router: http.Router<Text>) {
   suppliers.add_routes(edit router)
   accounts.add_routes(edit router)
   orders.add_routes(edit router)
   tires.add_routes(edit router)
+  trucks.add_routes(edit router)
   router.health("/healthz", () => true)
 }
 

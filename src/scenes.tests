@@ -75,3 +75,12 @@ pub fn Mine.deliver(self, line_id: Int, serials: [Text]) -> Reply {
   body = json.object().put("at", hour(0)).put("serials", serials).finish()
   @shop.post("/lines/{line_id}/deliveries", body)
 }
+
+pub fn Mine.add_truck(self, name: Str) -> Int {
+  @shop.post("/trucks", json.object().put("name", name).finish()).int_at("id")
+}
+
+pub fn Mine.read_meter(self, truck_id: Int, at: Moment, meter: Int) -> Reply {
+  body = json.object().put("at", at).put("meter", meter).finish()
+  @shop.post("/trucks/{truck_id}/readings", body)
+}
