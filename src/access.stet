@@ -187,3 +187,28 @@ pub Readings is row_ids.Table {
 }
 
 pub fn readings<G: SeesTrucks>(_: Caller<G>) -> Rows<Readings> { Readings.rows() }
+
+pub data LatestMeter is Row { truck_id: Int, meter: Int? }
+
+// For working out a fitted tire's hours, whoever is asking.
+pub fn latest_meters() -> sql.Rows<LatestMeter> {
+  """
+    select id as truck_id,
+      (select max(reading.meter) from {Readings.rows()} where reading.truck_id = truck.id) as meter
+    from {Trucks.rows()}
+    """
+}
+
+pub type Fittings {}
+
+Fittings is tables.Shared {
+  name = "fitting"
+  fixed = ["tire_id", "supplier_id", "truck_id", "position", "fitted_at", "fitted_meter"]
+}
+
+pub Fittings is row_ids.Table {
+  Key = Int
+  fn column() -> row_ids.Column { Fittings.whole().ids_in("id") }
+}
+
+pub fn fittings<G>(caller: Caller<G>) -> Rows<Fittings> { caller.narrow(Fittings.rows()) }

@@ -114,5 +114,34 @@ pub Migrations is db.Schema {
         """,
       message: "By the truck's other readings, its meter would have run faster than the clock.",
     ),
+    // A range of one number stands for equality, which GiST only has with an extension.
+    db.step(
+      "create_fitting",
+      """
+        create table fitting (
+          id bigserial primary key,
+          tire_id bigint not null,
+          supplier_id bigint not null,
+          truck_id bigint not null references truck,
+          position bigint not null,
+          fitted_at timestamptz not null,
+          fitted_meter bigint not null,
+          removed_at timestamptz check (removed_at > fitted_at),
+          removed_meter bigint check (removed_meter >= fitted_meter),
+          check ((removed_at is null) = (removed_meter is null)),
+          foreign key (supplier_id, tire_id) references tire (supplier_id, id),
+          constraint tire_is_in_one_place exclude using gist (
+            int8range(tire_id, tire_id, '[]') with &&,
+            tstzrange(fitted_at, removed_at) with &&),
+          constraint position_holds_one_tire exclude using gist (
+            int8range(truck_id, truck_id, '[]') with &&,
+            int8range(position, position, '[]') with &&,
+            tstzrange(fitted_at, removed_at) with &&));
+        create index fitting_by_tire on fitting (tire_id);
+        create index fitting_by_position on fitting (truck_id, position);
+        alter table reading add column fitting_id bigint references fitting on delete cascade;
+        create index reading_by_fitting on reading (fitting_id) where fitting_id is not null
+        """,
+    ),
   ]
 }

@@ -12,6 +12,7 @@ import server/http
 import ./access
 import ./accounts
 import ./database
+import ./fittings
 import ./orders
 import ./suppliers
 import ./tires
@@ -23,6 +24,7 @@ fn add_routes(edit router: http.Router<Text>) {
   orders.add_routes(edit router)
   tires.add_routes(edit router)
   trucks.add_routes(edit router)
+  fittings.add_routes(edit router)
   router.health("/healthz", () => true)
 }
 

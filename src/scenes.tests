@@ -84,3 +84,14 @@ pub fn Mine.read_meter(self, truck_id: Int, at: Moment, meter: Int) -> Reply {
   body = json.object().put("at", at).put("meter", meter).finish()
   @shop.post("/trucks/{truck_id}/readings", body)
 }
+
+pub fn Mine.fit(self, tire: Int, truck: Int, position: Int, at: Moment, meter: Int) -> Reply {
+  body =
+    json.object().put("truck_id", truck).put("position", position).put("at", at).put("meter", meter)
+  @shop.post("/tires/{tire}/fittings", body.finish())
+}
+
+pub fn Mine.remove(self, fitting_id: Int, at: Moment, meter: Int) -> Reply {
+  body = json.object().put("at", at).put("meter", meter).finish()
+  @shop.post("/fittings/{fitting_id}/removal", body)
+}

@@ -8,7 +8,8 @@ import server/row
 import server/row_ids { Id }
 import server/verbs { Verbs }
 import ./access { Caller, Everyone, Lines, Shop, Suppliers, Tires }
-import ./guarantee { max_quantity }
+import ./fittings
+import ./guarantee { Hours, max_quantity }
 import ./inputs { Paging }
 import ./orders
 
@@ -25,16 +26,33 @@ type Serial = Text
   where 1 <= it.size <= 40 and it.skip(0, serial_bytes) == it.size,
     "must have 1 to 40 letters, digits, dashes, slashes or dots"
 
+pub type Status = in_stock | running
+pub Status is Json
+pub Status is Row
+
 pub data Tire is Json, Row {
   id: Id<Tires>,
   line_id: Id<Lines>,
   supplier_id: Id<Suppliers>,
   serial: Text,
   delivered_at: Moment,
+  status: Status,
+  hours: Hours,
+}
+
+pub fn with_lives<G>(caller: Caller<G>) -> sql.Rows<Tire> {
+  """
+    select tire.id, line_id, tire.supplier_id, serial, delivered_at,
+      case when exists (select 1 from {access.fittings(caller)}
+        where fitting.tire_id = tire.id and removed_at is null) then 'running' else 'in_stock' end as status,
+      (select coalesce(sum(worked.hours), 0)::bigint from {fittings.with_hours(caller)} worked
+        where worked.tire_id = tire.id) as hours
+    from {access.tires(caller)}
+    """
 }
 
 pub fn find<G>(caller: Caller<G>, edit tx: Tx, id: Id<Tires>) -> Tire {
-  tx.find<Tire>(access.tires(caller), id) else fail error.not_found("There's no such tire.")
+  tx.find<Tire>(with_lives(caller), id) else fail error.not_found("There's no such tire.")
 }
 
 type Serials = List<Serial> where 1 <= it.size <= max_quantity
@@ -53,10 +71,10 @@ fn deliver(shop: Caller<Shop>, edit tx: Tx, id: Id<Lines>, new: NewDelivery) -> 
   }
 
   added = new.serials.map(serial => {
-    tx.execute_one<Tire>("""
+    tx.execute_one<Id<Tires>>("""
       insert into {tires} (line_id, supplier_id, serial, delivered_at)
       values ({id}, {line.supplier_id}, {serial.upper_ascii()}, {new.at})
-      on conflict do nothing returning *
+      on conflict do nothing returning id
       """)
       else fail error.conflict(
         "A serial is repeated, or has been delivered before.",
@@ -64,15 +82,20 @@ fn deliver(shop: Caller<Shop>, edit tx: Tx, id: Id<Lines>, new: NewDelivery) -> 
       )
   })
 
-  Created(Delivery { tires: added })
+  Created(Delivery {
+    tires: tx.all<Tire>(
+      "select * from {with_lives(shop)} added where id = any({added}) order by id"
+    ),
+  })
 }
 
-data Filter is http.Query { line_id: Id<Lines>?, serial: Serial? }
+data Filter is http.Query { line_id: Id<Lines>?, serial: Serial?, status: Status? }
 
 fn list_tires(caller: Caller<Everyone>, edit tx: Tx, filter: Filter, paging: Paging) -> Page<Tire> {
-  var rows = access.tires(caller)
+  var rows = with_lives(caller)
   if filter.line_id is some(id) { rows = rows.where("line_id = {id}") }
   if filter.serial is some(serial) { rows = rows.where("serial = {serial.upper_ascii()}") }
+  if filter.status is some(status) { rows = rows.where("status = {status}") }
   tx.page<Tire>(rows, "id", paging.page())
 }
 

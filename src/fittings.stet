@@ -1,0 +1,139 @@
+// A fitting is one stretch of a tire's life, at one wheel position of one truck. The tire earns
+// what the truck's meter gains in that time.
+import error
+import json { Json }
+import sql { Row }
+import server/db { Page, Tx }
+import server/http { Created }
+import server/row
+import server/row_ids { Id }
+import server/verbs { Verbs }
+import ./access { Caller, Everyone, Fittings, Shop, Tires, Trucks }
+import ./guarantee { Hours }
+import ./inputs { Paging }
+import ./tires
+import ./trucks { Meter, NewReading, Position }
+
+pub fn add_routes(edit router: http.Router<Text>) {
+  router.change("POST /tires/:id/fittings", fit)
+  router.change("POST /fittings/:id/removal", remove)
+  router.query("GET /fittings", list_fittings)
+}
+
+pub data Fitting is Json, Row {
+  id: Id<Fittings>,
+  tire_id: Id<Tires>,
+  truck_id: Id<Trucks>,
+  position: Position,
+  fitted_at: Moment,
+  fitted_meter: Meter,
+  removed_at: Moment?,
+  removed_meter: Meter?,
+  hours: Hours,
+}
+
+// A tire that's still on its truck has earned up to the truck's latest reading.
+pub fn with_hours<G>(caller: Caller<G>) -> sql.Rows<Fitting> {
+  """
+    select id, tire_id, truck_id, position, fitted_at, fitted_meter, removed_at, removed_meter,
+      coalesce(removed_meter,
+        (select latest.meter from {access.latest_meters()} latest where latest.truck_id = fitting.truck_id)
+      ) - fitted_meter as hours
+    from {access.fittings(caller)}
+    """
+}
+
+fn find(shop: Caller<Shop>, edit tx: Tx, id: Id<Fittings>) -> Fitting {
+  tx.find<Fitting>(with_hours(shop), id) else fail error.not_found("There's no such fitting.")
+}
+
+// The meter at each end of a fitting is a reading too, so it has to agree with the truck's others.
+fn add_reading(
+  shop: Caller<Shop>,
+  edit tx: Tx,
+  id: Id<Fittings>,
+  truck_id: Id<Trucks>,
+  new: NewReading,
+) {
+  tx.execute("""
+    insert into {access.readings(shop)} (truck_id, at, meter, fitting_id)
+    values ({truck_id}, {new.at}, {new.meter}, {id})
+    """)
+}
+
+data NewFitting is Json { truck_id: Id<Trucks>, position: Position, at: Moment, meter: Meter }
+
+fn fit(shop: Caller<Shop>, edit tx: Tx, id: Id<Tires>, new: NewFitting) -> Created<Fitting> {
+  inputs.check_has_happened(new.at)
+  tire = tires.find(shop, edit tx, id)
+  truck = trucks.find(shop, edit tx, new.truck_id)
+  if new.position > truck.positions {
+    fail error.conflict("That truck has {truck.positions} positions.", code: "no_position")
+  }
+
+  if new.at < tire.delivered_at {
+    fail error.conflict(
+      "The tire wasn't delivered until {tire.delivered_at}.",
+      code: "not_delivered",
+    )
+  }
+
+  fittings = access.fittings(shop)
+  in_the_way = tx.all<Id<Tires>>("""
+    select tire_id from {fittings}
+    where (tire_id = {id} or truck_id = {truck.id} and position = {new.position})
+      and (removed_at is null or removed_at > {new.at})
+    """)
+  if in_the_way.has(id) {
+    fail error.conflict("The tire is on a truck at that time or later.", code: "tire_fitted")
+  }
+
+  if not in_the_way.is_empty() {
+    fail error.conflict("The position has a tire at that time or later.", code: "position_taken")
+  }
+
+  added = row.required(tx.execute_one<Id<Fittings>>("""
+    insert into {fittings} (tire_id, supplier_id, truck_id, position, fitted_at, fitted_meter)
+    values ({id}, {tire.supplier_id}, {truck.id}, {new.position}, {new.at}, {new.meter})
+    returning id
+    """))
+  add_reading(shop, edit tx, added, truck.id, NewReading { at: new.at, meter: new.meter })
+  Created(find(shop, edit tx, added))
+}
+
+fn remove(shop: Caller<Shop>, edit tx: Tx, id: Id<Fittings>, new: NewReading) -> Fitting {
+  inputs.check_has_happened(new.at)
+  fitting = find(shop, edit tx, id)
+  if fitting.removed_at is not none {
+    fail error.conflict("The tire has already been removed.", code: "already_removed")
+  }
+
+  if new.at <= fitting.fitted_at or new.meter < fitting.fitted_meter {
+    fail error.conflict(
+      "The tire was fitted at {fitting.fitted_at}, with the meter at {fitting.fitted_meter}.",
+      code: "before_fitting",
+    )
+  }
+
+  tx.must_change("""
+    update {access.fittings(shop)} set removed_at = {new.at}, removed_meter = {new.meter}
+    where id = {id}
+    """)
+  add_reading(shop, edit tx, id, fitting.truck_id, new)
+  find(shop, edit tx, id)
+}
+
+data Filter is http.Query { tire_id: Id<Tires>?, truck_id: Id<Trucks>?, is_current: Bool? }
+
+fn list_fittings(
+  caller: Caller<Everyone>,
+  edit tx: Tx,
+  filter: Filter,
+  paging: Paging,
+) -> Page<Fitting> {
+  var rows = with_hours(caller)
+  if filter.tire_id is some(id) { rows = rows.where("tire_id = {id}") }
+  if filter.truck_id is some(id) { rows = rows.where("truck_id = {id}") }
+  if filter.is_current is some(wanted) { rows = rows.where("(removed_at is null) = {wanted}") }
+  tx.page<Fitting>(rows, "id", paging.page())
+}

@@ -1,0 +1,88 @@
+import keys
+import tasks
+import server/scenarios
+import ./scenes { Mine, add_mine, hour, with_server }
+
+with scenarios
+with Keys, keys.KeyChecks = scenes.test_keys()
+
+// The scene starts with tires 1 and 2 in stock, and trucks 1 and 2.
+fn with_stock(scene: fn(Mine)) {
+  with_server(() => {
+    mine = add_mine()
+    _ = mine.deliver(mine.order(2), ["a1", "a2"])
+    _ = (mine.add_truck("T1"), mine.add_truck("T2"))
+    scene(mine)
+  })
+}
+
+fn hours_of(mine: Mine, tire: Int) -> Int { mine.buyer.get("/tires/{tire}").int_at("hours") }
+
+test "a tire earns what its truck's meter gains while it's fitted, and nothing else" {
+  with_stock(mine => {
+    _ = mine.read_meter(1, hour(0), 900)
+    fitting = mine.fit(tire: 1, truck: 1, position: 1, at: hour(200), meter: 1_000).int_at("id")
+    expect hours_of(mine, 1) == 0
+
+    _ = mine.read_meter(1, hour(300), 1_080)
+    _ = mine.read_meter(1, hour(900), 1_080)  // The truck was parked.
+    _ = mine.read_meter(2, hour(900), 7_000)
+    expect hours_of(mine, 1) == 80 and hours_of(mine, 2) == 0
+    expect mine.supplier.get("/tires?status=running").int_at("items.size") == 1
+
+    expect mine.remove(fitting, hour(950), 1_100).int_at("hours") == 100
+    _ = mine.read_meter(1, hour(1_000), 1_150)
+    expect hours_of(mine, 1) == 100
+    expect mine.buyer.get("/tires?status=running").int_at("items.size") == 0
+
+    _ = mine.fit(tire: 1, truck: 2, position: 4, at: hour(1_000), meter: 7_050)
+    _ = mine.read_meter(2, hour(1_100), 7_075)
+    expect hours_of(mine, 1) == 125
+    expect mine.supplier.get("/fittings?tire_id=1").int_at("items.size") == 2
+    expect mine.shop.get("/fittings?truck_id=1&is_current=true").int_at("items.size") == 0
+  })
+}
+
+test "a removal that's recorded late takes back the hours after it" {
+  with_stock(mine => {
+    _ = mine.fit(tire: 1, truck: 1, position: 1, at: hour(0), meter: 0)
+    _ = mine.read_meter(1, hour(500), 400)
+    expect mine.remove(1, hour(100), 90).int_at("hours") == 90
+  })
+}
+
+test "a tire is in one place at a time, and a position holds one tire" {
+  with_stock(mine => {
+    _ = mine.fit(tire: 1, truck: 1, position: 1, at: hour(10), meter: 0)
+    expect mine.fit(1, 2, 1, hour(20), 0).text_at("code") == "tire_fitted"
+    expect mine.fit(2, 1, 1, hour(20), 0).text_at("code") == "position_taken"
+
+    _ = mine.remove(1, hour(30), 20)
+    expect mine.fit(1, 2, 1, hour(29), 0).text_at("code") == "tire_fitted"
+    expect mine.fit(2, 1, 1, hour(29), 20).text_at("code") == "position_taken"
+    expect mine.fit(2, 1, 1, hour(30), 20).status() == 201
+    expect mine.fit(1, 1, 2, hour(30), 20).status() == 201
+  })
+}
+
+test "a fitting or a removal that can't have happened is refused" {
+  with_stock(mine => {
+    expect mine.fit(1, 1, 7, hour(10), 50).text_at("code") == "no_position"
+    expect mine.fit(1, 1, 1, hour(-1), 50).text_at("code") == "not_delivered"
+    expect mine.fit(1, 1, 1, hour(10), 50).status() == 201
+    expect mine.fit(2, 1, 2, hour(20), 49).contains("backward")
+
+    expect mine.remove(1, hour(10), 50).text_at("code") == "before_fitting"
+    expect mine.remove(1, hour(20), 49).text_at("code") == "before_fitting"
+    expect mine.remove(1, hour(20), 61).contains("faster than the clock")
+    expect mine.remove(1, hour(20), 60).status() == 200
+    expect mine.remove(1, hour(30), 70).text_at("code") == "already_removed"
+  })
+}
+
+test "when a tire is fitted to two trucks at once, only one gets it" {
+  with_stock(mine => {
+    expect tasks.map_index(2, i => mine.fit(1, i + 1, 1, hour(0), 0).status()).sorted()
+      == [201, 409]
+  })
+}
