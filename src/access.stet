@@ -212,3 +212,17 @@ pub Fittings is row_ids.Table {
 }
 
 pub fn fittings<G>(caller: Caller<G>) -> Rows<Fittings> { caller.narrow(Fittings.rows()) }
+
+pub type Failures {}
+
+Failures is tables.Shared {
+  name = "failure"
+  fixed = ["tire_id", "supplier_id", "reported_cause"]
+}
+
+pub Failures is row_ids.Table {
+  Key = Int
+  fn column() -> row_ids.Column { Failures.whole().ids_in("id") }
+}
+
+pub fn failures<G>(caller: Caller<G>) -> Rows<Failures> { caller.narrow(Failures.rows()) }

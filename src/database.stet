@@ -143,5 +143,41 @@ pub Migrations is db.Schema {
         create index reading_by_fitting on reading (fitting_id) where fitting_id is not null
         """,
     ),
+    db.step(
+      "create_failure",
+      """
+        create table failure (
+          id bigserial primary key,
+          tire_id bigint not null unique,
+          supplier_id bigint not null,
+          reported_cause text not null,
+          report text not null,
+          reported_by bigint not null references account,
+          reported_at timestamptz not null default now(),
+          foreign key (supplier_id, tire_id) references tire (supplier_id, id));
+        create index failure_by_supplier on failure (supplier_id, id)
+        """,
+    ),
+    // Together, these keep a retired tire's hours from changing.
+    db_rules.on_insert(
+      "retired_tire_is_off_its_truck",
+      "failure",
+      "not exists (select 1 from fitting where fitting.tire_id = new.tire_id and removed_at is null)",
+    ),
+    db_rules.on_insert(
+      "retired_tire_gains_no_fitting",
+      "fitting",
+      "not exists (select 1 from failure where failure.tire_id = new.tire_id)",
+    ),
+    db_rules.on_update(
+      "retired_tire_changes_no_fitting",
+      "fitting",
+      "not exists (select 1 from failure where failure.tire_id = old.tire_id)",
+    ),
+    db_rules.on_delete(
+      "retired_tire_loses_no_fitting",
+      "fitting",
+      "not exists (select 1 from failure where failure.tire_id = old.tire_id)",
+    ),
   ]
 }

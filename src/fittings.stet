@@ -66,6 +66,7 @@ data NewFitting is Json { truck_id: Id<Trucks>, position: Position, at: Moment, 
 fn fit(shop: Caller<Shop>, edit tx: Tx, id: Id<Tires>, new: NewFitting) -> Created<Fitting> {
   inputs.check_has_happened(new.at)
   tire = tires.find(shop, edit tx, id)
+  tire.check_not_retired()
   truck = trucks.find(shop, edit tx, new.truck_id)
   if new.position > truck.positions {
     fail error.conflict("That truck has {truck.positions} positions.", code: "no_position")

@@ -11,6 +11,9 @@ pub type Name = Text
   where 1 <= it.char_count() <= 200 and unicode.trim(it) == it,
     "must have 1 to 200 characters, with no space at either end"
 
+pub type Remark = Text
+  where it.char_count() <= 2_000 and not it.is_blank(), "must have 1 to 2,000 characters"
+
 // How far a caller's clock may be ahead of ours.
 const clock_skew = 5m
 

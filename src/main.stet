@@ -12,6 +12,7 @@ import server/http
 import ./access
 import ./accounts
 import ./database
+import ./failures
 import ./fittings
 import ./orders
 import ./suppliers
@@ -25,6 +26,7 @@ fn add_routes(edit router: http.Router<Text>) {
   tires.add_routes(edit router)
   trucks.add_routes(edit router)
   fittings.add_routes(edit router)
+  failures.add_routes(edit router)
   router.health("/healthz", () => true)
 }
 

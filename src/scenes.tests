@@ -7,6 +7,7 @@ import server/scenarios { Reply, TestClient, as_user }
 import server/test_db
 import ./access { Role }
 import ./database
+import ./guarantee { Cause }
 import ./main
 
 const admin_token: Str = "the admin's token for tests"
@@ -94,4 +95,12 @@ pub fn Mine.fit(self, tire: Int, truck: Int, position: Int, at: Moment, meter: I
 pub fn Mine.remove(self, fitting_id: Int, at: Moment, meter: Int) -> Reply {
   body = json.object().put("at", at).put("meter", meter).finish()
   @shop.post("/fittings/{fitting_id}/removal", body)
+}
+
+pub fn finding(cause: Cause) -> Text {
+  json.object().put("cause", cause).put("reason", "It was inspected.").finish()
+}
+
+pub fn Mine.report(self, tire: Int, cause: Cause) -> Reply {
+  @shop.post("/tires/{tire}/failure", finding(cause))
 }

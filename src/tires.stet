@@ -9,7 +9,7 @@ import server/row_ids { Id }
 import server/verbs { Verbs }
 import ./access { Caller, Everyone, Lines, Shop, Suppliers, Tires }
 import ./fittings
-import ./guarantee { Hours, max_quantity }
+import ./guarantee { Cause, Hours, max_quantity }
 import ./inputs { Paging }
 import ./orders
 
@@ -26,7 +26,7 @@ type Serial = Text
   where 1 <= it.size <= 40 and it.skip(0, serial_bytes) == it.size,
     "must have 1 to 40 letters, digits, dashes, slashes or dots"
 
-pub type Status = in_stock | running
+pub type Status = in_stock | running | retired
 pub Status is Json
 pub Status is Row
 
@@ -38,16 +38,28 @@ pub data Tire is Json, Row {
   delivered_at: Moment,
   status: Status,
   hours: Hours,
+  cause: Cause?,
+}
+
+pub fn Tire.check_not_retired(self) {
+  if @status == :retired {
+    fail error.conflict("The tire is retired.", code: "tire_retired")
+  }
 }
 
 pub fn with_lives<G>(caller: Caller<G>) -> sql.Rows<Tire> {
   """
     select tire.id, line_id, tire.supplier_id, serial, delivered_at,
-      case when exists (select 1 from {access.fittings(caller)}
-        where fitting.tire_id = tire.id and removed_at is null) then 'running' else 'in_stock' end as status,
+      case
+        when failure.id is not null then 'retired'
+        when exists (select 1 from {access.fittings(caller)}
+          where fitting.tire_id = tire.id and removed_at is null) then 'running'
+        else 'in_stock'
+      end as status,
       (select coalesce(sum(worked.hours), 0)::bigint from {fittings.with_hours(caller)} worked
-        where worked.tire_id = tire.id) as hours
-    from {access.tires(caller)}
+        where worked.tire_id = tire.id) as hours,
+      reported_cause as cause
+    from {access.tires(caller)} left join {access.failures(caller)} on failure.tire_id = tire.id
     """
 }
 
