@@ -57,6 +57,12 @@ pub Shop is Group { roles = [:shop] }
 pub type NotSuppliers {}
 pub NotSuppliers is Group { roles = [:admin, :buyer, :shop, :arbiter] }
 
+pub type SupplierStaff {}
+pub SupplierStaff is Group { roles = [:supplier] }
+
+pub type Arbiters {}
+pub Arbiters is Group { roles = [:arbiter] }
+
 pub type Everyone {}
 pub Everyone is Group { roles = Role.all }
 

@@ -179,5 +179,35 @@ pub Migrations is db.Schema {
       "fitting",
       "not exists (select 1 from failure where failure.tire_id = old.tire_id)",
     ),
+    db.step(
+      "add_verdict",
+      """
+        alter table failure
+          add column disputed_cause text,
+          add column dispute text,
+          add column disputed_by bigint references account,
+          add column disputed_at timestamptz,
+          add column decided_cause text,
+          add column ruling text,
+          add column decided_by bigint references account,
+          add column decided_at timestamptz,
+          add column status text not null generated always as (case
+            when decided_cause is not null then 'decided'
+            when disputed_cause is not null then 'disputed'
+            else 'reported' end) stored;
+        create index failure_by_status on failure (status, id)
+        """,
+    ),
+    db_rules.on_update("decided_cause_is_final", "failure", "old.decided_cause is null"),
+    db_rules.on_delete("answered_failure_stays", "failure", "old.status = 'reported'"),
+    db_rules.on_update(
+      "cause_is_agreed_or_ruled",
+      "failure",
+      """
+        new.decided_cause is null or exists (select 1 from account where account.id = new.decided_by
+          and (account.role = 'arbiter'
+            or account.supplier_id = new.supplier_id and new.decided_cause = old.reported_cause))
+        """,
+    ),
   ]
 }

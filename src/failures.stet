@@ -1,4 +1,5 @@
 // The shop retires a tire by reporting why it failed. Wearing out is reported in the same way.
+// The supplier then agrees with that cause or disputes it, and an arbiter may rule on it.
 import error
 import json { Json }
 import sql { Row }
@@ -7,23 +8,40 @@ import server/http { Created }
 import server/row
 import server/row_ids { Id }
 import server/verbs { Verbs }
-import ./access { Caller, Everyone, Failures, Shop, Tires }
+import ./access { Arbiters, Caller, Everyone, Failures, Shop, SupplierStaff, Tires }
 import ./guarantee { Cause }
 import ./inputs { Paging, Remark }
 import ./tires
+import ./verdict { Causes, Move }
 
 pub fn add_routes(edit router: http.Router<Text>) {
   router.change("POST /tires/:id/failure", report)
+  router.change("POST /failures/:id/agreement", agree)
+  router.change("POST /failures/:id/dispute", dispute)
+  router.change("POST /failures/:id/ruling", rule)
   router.query("GET /failures", list_failures)
 }
+
+type Status = reported | disputed | decided
+Status is Json
+Status is Row
 
 data Failure is Json, Row {
   id: Id<Failures>,
   tire_id: Id<Tires>,
+  status: Status,
   reported_cause: Cause,
   report: Text,
   reported_by: Int,
   reported_at: Moment,
+  disputed_cause: Cause?,
+  dispute: Text?,
+  disputed_by: Int?,
+  disputed_at: Moment?,
+  decided_cause: Cause?,
+  ruling: Text?,
+  decided_by: Int?,
+  decided_at: Moment?,
 }
 
 data Finding is Json { cause: Cause, reason: Remark }
@@ -42,7 +60,66 @@ fn report(shop: Caller<Shop>, edit tx: Tx, id: Id<Tires>, finding: Finding) -> C
     """)))
 }
 
-data Filter is http.Query { tire_id: Id<Tires>? }
+fn find<G>(caller: Caller<G>, edit tx: Tx, id: Id<Failures>) -> Failure {
+  tx.find<Failure>(access.failures(caller), id)
+    else fail error.not_found("There's no such failure.")
+}
+
+fn answer<G>(
+  caller: Caller<G>,
+  edit tx: Tx,
+  id: Id<Failures>,
+  move: Move,
+  reason: Text?,
+) -> Failure {
+  failure = find(caller, edit tx, id)
+  before = Causes {
+    reported: failure.reported_cause,
+    disputed: failure.disputed_cause,
+    decided: failure.decided_cause,
+  }
+
+  after = before.after(move) catch e { fail explain(e) }
+
+  changes: sql.Assign<Failures, sql.Everyone> = if after.decided is some(cause) {
+    "decided_cause = {cause}, ruling = {reason}, decided_by = {caller.account_id}, decided_at = now()"
+  } else {
+    """
+      disputed_cause = {after.disputed}, dispute = {reason}, disputed_by = {caller.account_id},
+      disputed_at = now()
+      """
+  }
+
+  tx.must_change("update {access.failures(caller)} set {changes} where id = {id}")
+  find(caller, edit tx, id)
+}
+
+fn explain(refusal: verdict.Refusal) -> error.Error {
+  match refusal {
+    :already_decided => error.conflict("The cause has been decided.", code: "already_decided")
+    :already_disputed => error.conflict("The cause is already disputed.", code: "already_disputed")
+    :same_cause => error.conflict("That's the cause that was reported.", code: "same_cause")
+  }
+}
+
+fn agree(supplier: Caller<SupplierStaff>, edit tx: Tx, id: Id<Failures>) -> Failure {
+  answer(supplier, edit tx, id, :agree, none)
+}
+
+fn dispute(
+  supplier: Caller<SupplierStaff>,
+  edit tx: Tx,
+  id: Id<Failures>,
+  finding: Finding,
+) -> Failure {
+  answer(supplier, edit tx, id, :dispute(finding.cause), finding.reason)
+}
+
+fn rule(arbiter: Caller<Arbiters>, edit tx: Tx, id: Id<Failures>, finding: Finding) -> Failure {
+  answer(arbiter, edit tx, id, :rule(finding.cause), finding.reason)
+}
+
+data Filter is http.Query { tire_id: Id<Tires>?, status: Status? }
 
 fn list_failures(
   caller: Caller<Everyone>,
@@ -52,5 +129,6 @@ fn list_failures(
 ) -> Page<Failure> {
   var rows = access.failures(caller)
   if filter.tire_id is some(id) { rows = rows.where("tire_id = {id}") }
+  if filter.status is some(status) { rows = rows.where("status = {status}") }
   tx.page<Failure>(rows, "id", paging.page())
 }

@@ -40,3 +40,52 @@ test "a tire that's fitted and retired at once is only one of the two" {
     expect statuses.sorted() == [201, 409]
   })
 }
+
+test "a dispute stays open until an arbiter rules, and the ruling is final" {
+  with_tire(mine => {
+    _ = mine.report(1, :defect)
+    expect mine.dispute(1, :defect).text_at("code") == "same_cause"
+    expect mine.dispute(1, :accident).text_at("status") == "disputed"
+    expect mine.dispute(1, :wear).text_at("code") == "already_disputed"
+    expect mine.buyer.get("/tires/1").text_at("cause") == "defect"
+    expect mine.arbiter.get("/failures?status=disputed").int_at("items.size") == 1
+
+    expect mine.rule(1, :accident).text_at("status") == "decided"
+    expect mine.rule(1, :defect).text_at("code") == "already_decided"
+    expect mine.agree(1).text_at("code") == "already_decided"
+    expect mine.buyer.get("/tires/1").text_at("cause") == "accident"
+    expect mine.arbiter.get("/failures?status=disputed").int_at("items.size") == 0
+  })
+}
+
+test "a supplier that agrees gets the shop's cause, even after a dispute" {
+  with_tire(mine => {
+    _ = mine.report(1, :defect)
+    if each(false, true) { _ = mine.dispute(1, :accident) }
+    expect mine.agree(1).text_at("decided_cause") == "defect"
+    expect mine.dispute(1, :accident).text_at("code") == "already_decided"
+  })
+}
+
+test "neither side decides alone, and an arbiter needn't wait for a silent supplier" {
+  with_tire(mine => {
+    _ = mine.report(1, :defect)
+    for party in [mine.buyer, mine.shop, mine.supplier, scenes.admin()] {
+      expect party.post("/failures/1/ruling", scenes.finding(:accident)).status() == 403
+    }
+
+    expect mine.shop.post("/failures/1/agreement", "").status() == 403
+    expect add_mine("rival").agree(1).status() == 404
+    expect mine.rule(1, :defect).text_at("status") == "decided"
+  })
+}
+
+test "of an agreement and a ruling at once, only one stands" {
+  with_tire(mine => {
+    _ = mine.report(1, :defect)
+    replies = tasks.map_index(2, i => if i == 0 { mine.agree(1) } else { mine.rule(1, :accident) })
+    expect replies.map(reply => reply.status()).sorted() == [200, 409]
+    winner = if replies[0].status() == 200 { "defect" } else { "accident" }
+    expect mine.buyer.get("/tires/1").text_at("cause") == winner
+  })
+}

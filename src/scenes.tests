@@ -104,3 +104,15 @@ pub fn finding(cause: Cause) -> Text {
 pub fn Mine.report(self, tire: Int, cause: Cause) -> Reply {
   @shop.post("/tires/{tire}/failure", finding(cause))
 }
+
+pub fn Mine.agree(self, failure: Int) -> Reply {
+  @supplier.post("/failures/{failure}/agreement", "")
+}
+
+pub fn Mine.dispute(self, failure: Int, cause: Cause) -> Reply {
+  @supplier.post("/failures/{failure}/dispute", finding(cause))
+}
+
+pub fn Mine.rule(self, failure: Int, cause: Cause) -> Reply {
+  @arbiter.post("/failures/{failure}/ruling", finding(cause))
+}

@@ -38,7 +38,9 @@ pub data Tire is Json, Row {
   delivered_at: Moment,
   status: Status,
   hours: Hours,
+  // The cause that the shop reported, until one is decided.
   cause: Cause?,
+  is_decided: Bool,
 }
 
 pub fn Tire.check_not_retired(self) {
@@ -58,7 +60,8 @@ pub fn with_lives<G>(caller: Caller<G>) -> sql.Rows<Tire> {
       end as status,
       (select coalesce(sum(worked.hours), 0)::bigint from {fittings.with_hours(caller)} worked
         where worked.tire_id = tire.id) as hours,
-      reported_cause as cause
+      coalesce(decided_cause, reported_cause) as cause,
+      decided_cause is not null as is_decided
     from {access.tires(caller)} left join {access.failures(caller)} on failure.tire_id = tire.id
     """
 }
