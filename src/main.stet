@@ -15,6 +15,7 @@ import ./database
 import ./failures
 import ./fittings
 import ./orders
+import ./standings
 import ./suppliers
 import ./tires
 import ./trucks
@@ -27,6 +28,7 @@ fn add_routes(edit router: http.Router<Text>) {
   trucks.add_routes(edit router)
   fittings.add_routes(edit router)
   failures.add_routes(edit router)
+  standings.add_routes(edit router)
   router.health("/healthz", () => true)
 }
 

@@ -116,3 +116,11 @@ pub fn Mine.dispute(self, failure: Int, cause: Cause) -> Reply {
 pub fn Mine.rule(self, failure: Int, cause: Cause) -> Reply {
   @arbiter.post("/failures/{failure}/ruling", finding(cause))
 }
+
+// Delivers a tire, works it on a truck of its own, and retires it. Returns its failure's id.
+pub fn Mine.wear_out(self, line_id: Int, serial: Text, hours: Int, cause: Cause) -> Int {
+  tire = @deliver(line_id, [serial]).int_at("tires.0.id")
+  fitting = @fit(tire, @add_truck("for {serial}"), 1, hour(0), 0).int_at("id")
+  expect @remove(fitting, hour(hours + 1), hours).status() == 200
+  @report(tire, cause).int_at("id")
+}

@@ -1,0 +1,79 @@
+// Where each order line stands: its tires, its hours so far, and what its shortfall is worth.
+import format { Flat }
+import json { Json }
+import sql { Row }
+import server/db { Page, Tx }
+import server/http
+import server/row_ids { Id }
+import server/verbs { Verbs }
+import ./access { Caller, Everyone, Lines, Orders, Suppliers }
+import ./guarantee { Life, Totals }
+import ./inputs { Paging }
+import ./orders { Line }
+import ./tires
+
+pub fn add_routes(edit router: http.Router<Text>) {
+  router.query("GET /lines", list_lines)
+  router.query("GET /lines/:id", show_line)
+}
+
+// Each tire that was ordered is in exactly one of these.
+data TireCounts is Json {
+  undelivered: Int,
+  in_stock: Int,
+  running: Int,
+  undecided: Int,
+  counted: Int,
+  excluded: Int,
+}
+
+pub data Standing is Json { line: Flat<Line>, tires: TireCounts, totals: Totals }
+
+data Delivered is Row { status: tires.Status, life: Life }
+
+fn delivered<G>(caller: Caller<G>, edit tx: Tx, line: Line) -> List<Delivered> {
+  tx.all<Delivered>("""
+    select status, hours, cause, is_decided from {tires.with_lives(caller)} lives
+    where line_id = {line.id}
+    """)
+}
+
+fn count_tires(quantity: Int, found: [Delivered]) -> TireCounts {
+  TireCounts {
+    undelivered: quantity - found.size,
+    in_stock: found.count(tire => tire.status == :in_stock),
+    running: found.count(tire => tire.status == :running),
+    undecided: found.count(tire => tire.status == :retired and not tire.life.is_decided),
+    counted: found.count(tire => tire.life.is_decided and tire.life.cause != :accident),
+    excluded: found.count(tire => tire.life.is_decided and tire.life.cause == :accident),
+  }
+}
+
+pub fn of<G>(caller: Caller<G>, edit tx: Tx, line: Line) -> Standing {
+  found = delivered(caller, edit tx, line)
+  Standing {
+    line: Flat(line),
+    tires: count_tires(line.terms.quantity, found),
+    totals: guarantee.totals(line.terms, found.map(tire => tire.life)),
+  }
+}
+
+fn show_line(caller: Caller<Everyone>, edit tx: Tx, id: Id<Lines>) -> Standing {
+  line = orders.find_line(caller, edit tx, id)
+  of(caller, edit tx, line)
+}
+
+data Filter is http.Query { order_id: Id<Orders>?, supplier_id: Id<Suppliers>? }
+
+fn list_lines(
+  caller: Caller<Everyone>,
+  edit tx: Tx,
+  filter: Filter,
+  paging: Paging,
+) -> Page<Standing> {
+  var rows = access.lines(caller)
+  if filter.order_id is some(id) { rows = rows.where("order_id = {id}") }
+  if filter.supplier_id is some(id) { rows = rows.where("supplier_id = {id}") }
+  page = tx.page<Line>(rows, "id", paging.page())
+  Page { items: page.items.map(line => of(caller, edit tx, line)), next: page.next }
+}
