@@ -232,3 +232,17 @@ pub Failures is row_ids.Table {
 }
 
 pub fn failures<G>(caller: Caller<G>) -> Rows<Failures> { caller.narrow(Failures.rows()) }
+
+pub type Credits {}
+
+Credits is tables.Shared {
+  name = "credit"
+  fixed = ["line_id", "supplier_id", "cents"]
+}
+
+pub Credits is row_ids.Table {
+  Key = Int
+  fn column() -> row_ids.Column { Credits.whole().ids_in("id") }
+}
+
+pub fn credits<G>(caller: Caller<G>) -> Rows<Credits> { caller.narrow(Credits.rows()) }

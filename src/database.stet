@@ -209,5 +209,24 @@ pub Migrations is db.Schema {
             or account.supplier_id = new.supplier_id and new.decided_cause = old.reported_cause))
         """,
     ),
+    db.step(
+      "create_credit",
+      """
+        create table credit (
+          id bigserial primary key,
+          line_id bigint not null,
+          supplier_id bigint not null,
+          kind text not null,
+          cents bigint not null check (cents > 0 or kind = 'final'),
+          reference text,
+          issued_by bigint not null references account,
+          issued_at timestamptz not null default now(),
+          foreign key (supplier_id, line_id) references line (supplier_id, id));
+        create unique index credit_reference on credit (supplier_id, lower(reference));
+        create index credit_by_line on credit (line_id)
+        """,
+    ),
+    db_rules.on_update("credit_never_changes", "credit", "false"),
+    db_rules.on_delete("credit_is_never_deleted", "credit", "false"),
   ]
 }

@@ -36,6 +36,12 @@ pub data Totals is Json {
 
 spec fn counted(tires: [Life]) -> [Life] { tires.filter(tire => tire.cause != :accident) }
 
+pub spec fn has_early_failure(terms: Terms, tires: [Life]) -> Bool {
+  any tire in tires {
+    tire.cause is some(:wear | :defect) and tire.hours < terms.guaranteed_hours
+  }
+}
+
 spec fn undelivered(terms: Terms, tires: [Life]) -> Int { terms.quantity - tires.size }
 
 // The totals are provisional until every tire is retired and decided. An undelivered tire counts as
@@ -68,11 +74,16 @@ pub fn totals(terms: Terms, tires: [Life]) -> Totals {
   // or more than it was paid for the tires that count.
   claim 0 <= result.credit_cents <= terms.unit_price_cents * counted(tires).size
   claim if result.achieved_hours >= result.promised_hours { result.credit_cents == 0 }
+  claim if result.credit_cents > 0 { has_early_failure(terms, tires) }
 
   guaranteed: Int = terms.guaranteed_hours
   var promised_hours = guaranteed * (terms.quantity - tires.size)
   var expected_hours = promised_hours, achieved_hours = 0
   for at, tire in tires {
+    invariant if promised_hours > achieved_hours + expected_hours {
+      has_early_failure(terms, tires)
+    }
+
     invariant achieved_hours == counted(tires[..at]).sum(seen => seen.hours)
     invariant promised_hours - achieved_hours - expected_hours
       <= guaranteed * counted(tires[..at]).size

@@ -11,6 +11,7 @@ import server/db { Db, Tx }
 import server/http
 import ./access
 import ./accounts
+import ./credits
 import ./database
 import ./failures
 import ./fittings
@@ -29,6 +30,7 @@ fn add_routes(edit router: http.Router<Text>) {
   fittings.add_routes(edit router)
   failures.add_routes(edit router)
   standings.add_routes(edit router)
+  credits.add_routes(edit router)
   router.health("/healthz", () => true)
 }
 

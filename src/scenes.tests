@@ -124,3 +124,8 @@ pub fn Mine.wear_out(self, line_id: Int, serial: Text, hours: Int, cause: Cause)
   expect @remove(fitting, hour(hours + 1), hours).status() == 200
   @report(tire, cause).int_at("id")
 }
+
+pub fn Mine.credit(self, line_id: Int, cents: Int, reference: Str) -> Reply {
+  body = json.object().put("cents", cents).put("reference", reference).finish()
+  @supplier.post("/lines/{line_id}/credits", body)
+}

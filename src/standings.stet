@@ -4,12 +4,14 @@ import json { Json }
 import sql { Row }
 import server/db { Page, Tx }
 import server/http
+import server/row
 import server/row_ids { Id }
 import server/verbs { Verbs }
 import ./access { Caller, Everyone, Lines, Orders, Suppliers }
 import ./guarantee { Life, Totals }
 import ./inputs { Paging }
 import ./orders { Line }
+import ./settlement { Cents }
 import ./tires
 
 pub fn add_routes(edit router: http.Router<Text>) {
@@ -27,7 +29,12 @@ data TireCounts is Json {
   excluded: Int,
 }
 
-pub data Standing is Json { line: Flat<Line>, tires: TireCounts, totals: Totals }
+pub data Standing is Json {
+  line: Flat<Line>,
+  tires: TireCounts,
+  totals: Totals,
+  interim_cents: Int,
+}
 
 data Delivered is Row { status: tires.Status, life: Life }
 
@@ -36,6 +43,17 @@ fn delivered<G>(caller: Caller<G>, edit tx: Tx, line: Line) -> List<Delivered> {
     select status, hours, cause, is_decided from {tires.with_lives(caller)} lives
     where line_id = {line.id}
     """)
+}
+
+pub fn lives<G>(caller: Caller<G>, edit tx: Tx, line: Line) -> List<Life> {
+  delivered(caller, edit tx, line).map(tire => tire.life)
+}
+
+pub fn interim_cents<G>(caller: Caller<G>, edit tx: Tx, line: Line) -> Cents {
+  row.required(tx.one<Cents>("""
+    select coalesce(sum(cents), 0)::bigint from {access.credits(caller)}
+    where line_id = {line.id} and kind = 'interim'
+    """))
 }
 
 fn count_tires(quantity: Int, found: [Delivered]) -> TireCounts {
@@ -55,6 +73,7 @@ pub fn of<G>(caller: Caller<G>, edit tx: Tx, line: Line) -> Standing {
     line: Flat(line),
     tires: count_tires(line.terms.quantity, found),
     totals: guarantee.totals(line.terms, found.map(tire => tire.life)),
+    interim_cents: interim_cents(caller, edit tx, line),
   }
 }
 

@@ -1,0 +1,78 @@
+// A supplier credits the mine for a line's shortfall.
+import error
+import json { Json }
+import sql { Row }
+import server/db { Page, Tx }
+import server/http { Created }
+import server/row_ids { Id }
+import server/verbs { Verbs }
+import ./access { Caller, Credits, Everyone, Lines, SupplierStaff, Suppliers }
+import ./inputs { Name, Paging }
+import ./orders
+import ./settlement { Cents }
+import ./standings
+
+pub fn add_routes(edit router: http.Router<Text>) {
+  router.change("POST /lines/:id/credits", issue_interim)
+  router.query("GET /credits", list_credits)
+}
+
+type Kind = interim | final
+Kind is Json
+Kind is Row
+
+data Credit is Json, Row {
+  id: Id<Credits>,
+  line_id: Id<Lines>,
+  supplier_id: Id<Suppliers>,
+  kind: Kind,
+  cents: Int,
+  reference: Text?,
+  issued_by: Int,
+  issued_at: Moment,
+}
+
+type Amount = Cents where it >= 1
+
+// The reference is the number of the supplier's credit note, so that one note is entered once.
+data NewCredit is Json { cents: Amount, reference: Name }
+
+fn issue_interim(
+  supplier: Caller<SupplierStaff>,
+  edit tx: Tx,
+  id: Id<Lines>,
+  new: NewCredit,
+) -> Created<Credit> {
+  line = orders.find_line(supplier, edit tx, id)
+  lives = standings.lives(supplier, edit tx, line)
+  interim_cents = standings.interim_cents(supplier, edit tx, line)
+  settlement.check_interim(line.terms, lives, interim_cents, new.cents) catch e {
+    fail error.conflict(
+      "The provisional shortfall allows {e.room_cents} more cents.",
+      code: "over_shortfall",
+    )
+  }
+
+  Created(
+    tx.execute_one<Credit>("""
+      insert into {access.credits(supplier)} (line_id, supplier_id, kind, cents, reference, issued_by)
+      values ({id}, {line.supplier_id}, 'interim', {new.cents}, {new.reference}, {supplier.account_id})
+      on conflict do nothing returning *
+      """)
+      else fail error.conflict("A credit already has that reference.", code: "reference_taken")
+  )
+}
+
+data Filter is http.Query { line_id: Id<Lines>?, supplier_id: Id<Suppliers>? }
+
+fn list_credits(
+  caller: Caller<Everyone>,
+  edit tx: Tx,
+  filter: Filter,
+  paging: Paging,
+) -> Page<Credit> {
+  var rows = access.credits(caller)
+  if filter.line_id is some(id) { rows = rows.where("line_id = {id}") }
+  if filter.supplier_id is some(id) { rows = rows.where("supplier_id = {id}") }
+  tx.page<Credit>(rows, "id", paging.page())
+}
