@@ -63,6 +63,9 @@ pub SupplierStaff is Group { roles = [:supplier] }
 pub type Arbiters {}
 pub Arbiters is Group { roles = [:arbiter] }
 
+pub type Parties {}
+pub Parties is Group { roles = [:buyer, :supplier] }
+
 pub type Everyone {}
 pub Everyone is Group { roles = Role.all }
 

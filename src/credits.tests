@@ -1,7 +1,8 @@
 import keys
 import tasks
 import server/scenarios
-import ./scenes { Mine, add_mine, with_server }
+import server/test_db
+import ./scenes { Mine, add_mine, hour, with_server }
 
 with scenarios
 with Keys, keys.KeyChecks = scenes.test_keys()
@@ -47,5 +48,68 @@ test "a retry doesn't credit twice, even if a reply is lost" {
     _ = simulate(only: [:lost_reply], () => retrying.credit(1, 100, "CN-1"))
     expect retrying.credit(1, 100, "CN-1").status() == 201
     expect mine.buyer.get("/lines/1").int_at("interim_cents") == 100
+  })
+}
+
+test "a line settles only when every tire is retired and decided, and only once" {
+  with_shortfall(mine => {
+    _ = mine.credit(1, 1_234_567, "CN-1")
+    expect mine.settle(1).text_at("code") == "tires_undelivered"
+    _ = mine.deliver(1, ["a2"])
+    expect mine.settle(1).text_at("code") == "tires_unretired"
+    _ = mine.fit(2, 1, 2, hour(2_000), 1_000)
+    _ = mine.read_meter(1, hour(9_000), 7_000)
+    expect mine.settle(1).text_at("code") == "tires_unretired"
+    _ = (mine.remove(2, hour(9_000), 7_000), mine.report(2, :wear))
+    expect mine.settle(1).text_at("code") == "causes_undecided"
+    _ = mine.dispute(2, :accident)
+    expect mine.settle(1).text_at("code") == "causes_undecided"
+    _ = mine.rule(2, :wear)
+    expect mine.buyer.get("/orders?is_open=true").int_at("items.size") == 1
+
+    expect mine.settle(1).body
+      == `{"line_id":1,"credit_cents":3000000,"interim_cents":1234567,"final_cents":1765433}`
+    expect mine.settle(1).text_at("code") == "line_settled"
+    expect mine.credit(1, 1, "CN-2").text_at("code") == "line_settled"
+    expect mine.buyer.get("/orders?is_open=true").int_at("items.size") == 0
+    expect mine.buyer.get("/lines?is_open=false").int_at("items.0.settled_credit_cents")
+      == 3_000_000
+  })
+}
+
+test "a settlement takes back interim credit that a long life has made up for" {
+  with_shortfall(mine => {
+    _ = mine.credit(1, 4_000_000, "CN-1")
+    _ = mine.agree(mine.wear_out(1, "a2", 8_500, :wear))
+    expect mine.supplier.post("/lines/1/settlement", "").int_at("final_cents") == -3_500_000
+  })
+}
+
+test "an order stays open until its last line is settled" {
+  with_server(() => {
+    mine = add_mine()
+    line = `{"description":"a","quantity":1,"unit_price_cents":5,"guaranteed_hours":5}`
+    _ = mine.buyer.post("/orders", `{"supplier_id":1,"reference":"a","lines":[` + "{line},{line}]}")
+    for id in [1, 2] {
+      expect mine.buyer.get("/orders/1").json_at("is_open") == "true"
+      _ = mine.agree(mine.wear_out(id, "a{id}", 5, :wear))
+      expect mine.settle(id).int_at("final_cents") == 0
+    }
+
+    expect mine.buyer.get("/orders/1").json_at("is_open") == "false"
+  })
+}
+
+test "two settlements and an interim credit at once still add up to the shortfall" {
+  with_shortfall(mine => {
+    _ = mine.agree(mine.wear_out(1, "a2", 5_000, :wear))
+    statuses = simulate(only: [], () => {
+      tasks
+        .map_index(3, i => if i == 0 { mine.credit(1, 700, "CN-1") } else { mine.settle(1) })
+        .map(reply => reply.status())
+    })
+
+    expect statuses[1..].sorted() == [201, 409]
+    expect test_db.rows("select sum(cents) from credit") == [["4000000"]]
   })
 }

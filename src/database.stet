@@ -228,5 +228,33 @@ pub Migrations is db.Schema {
     ),
     db_rules.on_update("credit_never_changes", "credit", "false"),
     db_rules.on_delete("credit_is_never_deleted", "credit", "false"),
+    db.step(
+      "add_settlement",
+      """
+        alter table line
+          add column settled_at timestamptz,
+          add column settled_credit_cents bigint check (settled_credit_cents >= 0),
+          add check ((settled_at is null) = (settled_credit_cents is null));
+        create unique index one_final_credit on credit (line_id) where kind = 'final'
+        """,
+    ),
+    db_rules.on_update("settled_line_is_final", "line", "old.settled_at is null"),
+    db_rules.on_update(
+      "line_settles_when_decided",
+      "line",
+      """
+        new.settled_at is null or new.quantity = (
+          select count(*) from tire join failure on failure.tire_id = tire.id
+          where tire.line_id = new.id and failure.decided_cause is not null)
+        """,
+    ),
+    db_rules.always(
+      "settled_credits_add_up",
+      "line",
+      """
+        settled_at is null or settled_credit_cents =
+          (select coalesce(sum(cents), 0) from credit where credit.line_id = line.id)
+        """,
+    ),
   ]
 }

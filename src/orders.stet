@@ -37,6 +37,14 @@ pub data Line is Json, Row {
   supplier_id: Id<Suppliers>,
   description: Text,
   terms: Terms,
+  settled_at: Moment?,
+  settled_credit_cents: Int?,
+}
+
+pub fn Line.check_open(self) {
+  if @settled_at is not none {
+    fail error.conflict("The line is settled.", code: "line_settled")
+  }
 }
 
 data Order is Json, Row {
@@ -45,6 +53,8 @@ data Order is Json, Row {
   reference: Text,
   placed_at: Moment,
   total_cents: Int,
+  // An order is open until all of its lines are settled.
+  is_open: Bool,
 }
 
 data OrderWithLines is Json { order: Flat<Order>, lines: List<Line> }
@@ -57,7 +67,9 @@ fn with_totals<G>(caller: Caller<G>) -> sql.Rows<Order> {
   """
     select id, supplier_id, reference, placed_at,
       (select coalesce(sum(quantity * unit_price_cents), 0)::bigint from {access.lines(caller)}
-        where line.order_id = purchase_order.id) as total_cents
+        where line.order_id = purchase_order.id) as total_cents,
+      exists (select 1 from {access.lines(caller)}
+        where line.order_id = purchase_order.id and settled_at is null) as is_open
     from {access.orders(caller)}
     """
 }
@@ -89,7 +101,7 @@ fn place_order(buyer: Caller<Buyers>, edit tx: Tx, new: NewOrder) -> Created<Ord
   Created(with_lines(buyer, edit tx, id))
 }
 
-data Filter is http.Query { supplier_id: Id<Suppliers>? }
+data Filter is http.Query { supplier_id: Id<Suppliers>?, is_open: Bool? }
 
 fn list_orders(
   caller: Caller<Everyone>,
@@ -99,6 +111,7 @@ fn list_orders(
 ) -> Page<Order> {
   var rows = with_totals(caller)
   if filter.supplier_id is some(id) { rows = rows.where("supplier_id = {id}") }
+  if filter.is_open is some(wanted) { rows = rows.where("is_open = {wanted}") }
   tx.page<Order>(rows, "id", paging.page())
 }
 

@@ -129,3 +129,5 @@ pub fn Mine.credit(self, line_id: Int, cents: Int, reference: Str) -> Reply {
   body = json.object().put("cents", cents).put("reference", reference).finish()
   @supplier.post("/lines/{line_id}/credits", body)
 }
+
+pub fn Mine.settle(self, line_id: Int) -> Reply { @buyer.post("/lines/{line_id}/settlement", "") }

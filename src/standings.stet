@@ -82,7 +82,7 @@ fn show_line(caller: Caller<Everyone>, edit tx: Tx, id: Id<Lines>) -> Standing {
   of(caller, edit tx, line)
 }
 
-data Filter is http.Query { order_id: Id<Orders>?, supplier_id: Id<Suppliers>? }
+data Filter is http.Query { order_id: Id<Orders>?, supplier_id: Id<Suppliers>?, is_open: Bool? }
 
 fn list_lines(
   caller: Caller<Everyone>,
@@ -93,6 +93,7 @@ fn list_lines(
   var rows = access.lines(caller)
   if filter.order_id is some(id) { rows = rows.where("order_id = {id}") }
   if filter.supplier_id is some(id) { rows = rows.where("supplier_id = {id}") }
+  if filter.is_open is some(wanted) { rows = rows.where("(settled_at is null) = {wanted}") }
   page = tx.page<Line>(rows, "id", paging.page())
   Page { items: page.items.map(line => of(caller, edit tx, line)), next: page.next }
 }
