@@ -256,5 +256,26 @@ pub Migrations is db.Schema {
           (select coalesce(sum(cents), 0) from credit where credit.line_id = line.id)
         """,
     ),
+    db.step(
+      "add_credit_use",
+      """
+        alter table purchase_order
+          add column credit_used_cents bigint not null default 0 check (credit_used_cents >= 0)
+        """,
+    ),
+    db_rules.on_insert(
+      "order_spends_unused_credit",
+      "purchase_order",
+      """
+        new.credit_used_cents = 0
+          or (select sum(credit_used_cents) from purchase_order where supplier_id = new.supplier_id)
+            <= (select coalesce(sum(cents), 0) from credit where supplier_id = new.supplier_id)
+        """,
+    ),
+    db_rules.on_update(
+      "order_spends_no_more_later",
+      "purchase_order",
+      "new.credit_used_cents <= old.credit_used_cents",
+    ),
   ]
 }

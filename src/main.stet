@@ -11,6 +11,7 @@ import server/db { Db, Tx }
 import server/http
 import ./access
 import ./accounts
+import ./balances
 import ./credits
 import ./database
 import ./failures
@@ -31,6 +32,7 @@ fn add_routes(edit router: http.Router<Text>) {
   failures.add_routes(edit router)
   standings.add_routes(edit router)
   credits.add_routes(edit router)
+  balances.add_routes(edit router)
   router.health("/healthz", () => true)
 }
 

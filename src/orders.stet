@@ -8,6 +8,7 @@ import server/http { Created }
 import server/row_ids { Id }
 import server/verbs { Verbs }
 import ./access { Buyers, Caller, Everyone, Lines, Orders, Suppliers }
+import ./balances
 import ./guarantee { GuaranteedHours, Price, Quantity, Terms }
 import ./inputs { Name, Paging }
 import ./suppliers
@@ -29,7 +30,14 @@ data NewLine is Json {
 
 type NewLines = List<NewLine> where 1 <= it.size <= 50
 
-data NewOrder is Json { supplier_id: Id<Suppliers>, reference: Name, lines: NewLines }
+type CreditUsed = Int where it >= 0
+
+data NewOrder is Json {
+  supplier_id: Id<Suppliers>,
+  reference: Name,
+  lines: NewLines,
+  credit_used_cents: CreditUsed = 0,
+}
 
 pub data Line is Json, Row {
   id: Id<Lines>,
@@ -53,6 +61,8 @@ data Order is Json, Row {
   reference: Text,
   placed_at: Moment,
   total_cents: Int,
+  credit_used_cents: Int,
+  payable_cents: Int,
   // An order is open until all of its lines are settled.
   is_open: Bool,
 }
@@ -65,12 +75,13 @@ pub fn find_line<G>(caller: Caller<G>, edit tx: Tx, id: Id<Lines>) -> Line {
 
 fn with_totals<G>(caller: Caller<G>) -> sql.Rows<Order> {
   """
-    select id, supplier_id, reference, placed_at,
-      (select coalesce(sum(quantity * unit_price_cents), 0)::bigint from {access.lines(caller)}
-        where line.order_id = purchase_order.id) as total_cents,
+    select id, supplier_id, reference, placed_at, total_cents, credit_used_cents,
+      total_cents - credit_used_cents as payable_cents,
       exists (select 1 from {access.lines(caller)}
         where line.order_id = purchase_order.id and settled_at is null) as is_open
-    from {access.orders(caller)}
+    from {access.orders(caller)},
+      lateral (select coalesce(sum(quantity * unit_price_cents), 0)::bigint as total_cents
+        from {access.lines(caller)} where line.order_id = purchase_order.id) total
     """
 }
 
@@ -81,10 +92,15 @@ fn with_lines<G>(caller: Caller<G>, edit tx: Tx, id: Id<Orders>) -> OrderWithLin
 }
 
 fn place_order(buyer: Caller<Buyers>, edit tx: Tx, new: NewOrder) -> Created<OrderWithLines> {
+  if new.credit_used_cents > new.lines.sum(line => line.quantity * line.unit_price_cents) {
+    fail error.with_field(error.bad_request("is more than the order's total"), "credit_used_cents")
+  }
+
   supplier = suppliers.find(buyer, edit tx, new.supplier_id)
+  balances.check_can_spend(buyer, edit tx, supplier.id, new.credit_used_cents)
   id = tx.execute_one<Id<Orders>>("""
-    insert into {access.orders(buyer)} (supplier_id, reference, placed_by)
-    values ({supplier.id}, {new.reference}, {buyer.account_id})
+    insert into {access.orders(buyer)} (supplier_id, reference, credit_used_cents, placed_by)
+    values ({supplier.id}, {new.reference}, {new.credit_used_cents}, {buyer.account_id})
     on conflict do nothing returning id
     """)
     else fail error.conflict("An order already has that reference.", code: "reference_taken")

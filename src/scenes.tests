@@ -131,3 +131,8 @@ pub fn Mine.credit(self, line_id: Int, cents: Int, reference: Str) -> Reply {
 }
 
 pub fn Mine.settle(self, line_id: Int) -> Reply { @buyer.post("/lines/{line_id}/settlement", "") }
+
+pub fn Mine.order_with_credit(self, quantity: Int, reference: Str, cents: Int) -> Reply {
+  body = order_body(@supplier_id, reference, quantity)
+  @buyer.post("/orders", body.replace(`"lines"`, "\"credit_used_cents\":{cents},\"lines\""))
+}
