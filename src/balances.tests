@@ -60,3 +60,13 @@ test "two orders at once can't spend the same credit" {
     expect statuses.sorted() == [201, 409] and unused(mine) == 3_000_000
   })
 }
+
+test "canceling tires gives back the credit that their order no longer needs" {
+  with_credit(mine => {
+    _ = mine.order_with_credit(3, "PO-2", 8_000_000)
+    for (quantity, left) in [(2, 0), (1, 3_000_000), (0, 8_000_000)] {
+      expect mine.buyer.put("/lines/2/quantity", "\{\"quantity\":{quantity}}").status() == 200
+      expect unused(mine) == left
+    }
+  })
+}

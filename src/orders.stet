@@ -5,6 +5,7 @@ import json { Json }
 import sql { Row }
 import server/db { Page, Tx }
 import server/http { Created }
+import server/row
 import server/row_ids { Id }
 import server/verbs { Verbs }
 import ./access { Buyers, Caller, Everyone, Lines, Orders, Suppliers }
@@ -12,11 +13,13 @@ import ./balances
 import ./guarantee { GuaranteedHours, Price, Quantity, Terms }
 import ./inputs { Name, Paging }
 import ./suppliers
+import ./tires
 
 pub fn add_routes(edit router: http.Router<Text>) {
   router.change("POST /orders", place_order)
   router.query("GET /orders", list_orders)
   router.query("GET /orders/:id", show_order)
+  router.change("PUT /lines/:id/quantity", lower_quantity)
 }
 
 type OrderedQuantity = Quantity where it >= 1
@@ -133,4 +136,36 @@ fn list_orders(
 
 fn show_order(caller: Caller<Everyone>, edit tx: Tx, id: Id<Orders>) -> OrderWithLines {
   with_lines(caller, edit tx, id)
+}
+
+data NewQuantity is Json { quantity: Quantity }
+
+// Without this, a tire that never arrives would keep its line open forever.
+fn lower_quantity(
+  buyer: Caller<Buyers>,
+  edit tx: Tx,
+  id: Id<Lines>,
+  new: NewQuantity,
+) -> OrderWithLines {
+  line = find_line(buyer, edit tx, id)
+  line.check_open()
+  delivered = tires.count_delivered(buyer, edit tx, id)
+  if not (delivered <= new.quantity <= line.terms.quantity) {
+    fail error.conflict(
+      "The quantity must be from the {delivered} delivered to the {line.terms.quantity} ordered.",
+      code: "bad_quantity",
+    )
+  }
+
+  tx.must_change("update {access.lines(buyer)} set quantity = {new.quantity} where id = {id}")
+
+  // Credit that the order no longer needs goes back to the balance.
+  order = row.required(tx.find<Order>(with_totals(buyer), line.order_id))
+  if order.credit_used_cents > order.total_cents {
+    tx.must_change("""
+      update {access.orders(buyer)} set credit_used_cents = {order.total_cents} where id = {order.id}
+      """)
+  }
+
+  with_lines(buyer, edit tx, order.id)
 }

@@ -53,3 +53,17 @@ test "a supplier sees only the orders that were placed with it" {
     expect mine.buyer.get("/orders?supplier_id=2").int_at("items.size") == 0
   })
 }
+
+test "a buyer cancels the tires that never came, and the line can then settle" {
+  with_server(() => {
+    mine = add_mine()
+    _ = mine.agree(mine.wear_out(mine.order(3), "a1", 4_000, :wear))
+    for quantity in [`{"quantity":0}`, `{"quantity":4}`] {
+      expect mine.buyer.put("/lines/1/quantity", quantity).text_at("code") == "bad_quantity"
+    }
+
+    expect mine.buyer.put("/lines/1/quantity", `{"quantity":1}`).int_at("total_cents") == 5_000_000
+    expect mine.settle(1).int_at("credit_cents") == 1_000_000
+    expect mine.buyer.put("/lines/1/quantity", `{"quantity":1}`).text_at("code") == "line_settled"
+  })
+}

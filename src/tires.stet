@@ -70,6 +70,10 @@ pub fn find<G>(caller: Caller<G>, edit tx: Tx, id: Id<Tires>) -> Tire {
   tx.find<Tire>(with_lives(caller), id) else fail error.not_found("There's no such tire.")
 }
 
+pub fn count_delivered<G>(caller: Caller<G>, edit tx: Tx, line_id: Id<Lines>) -> Int {
+  row.required(tx.one<Int>("select count(*) from {access.tires(caller)} where line_id = {line_id}"))
+}
+
 type Serials = List<Serial> where 1 <= it.size <= max_quantity
 
 data NewDelivery is Json { at: Moment, serials: Serials }
@@ -78,16 +82,14 @@ data Delivery is Json { tires: List<Tire> }
 fn deliver(shop: Caller<Shop>, edit tx: Tx, id: Id<Lines>, new: NewDelivery) -> Created<Delivery> {
   inputs.check_has_happened(new.at)
   line = orders.find_line(shop, edit tx, id)
-  tires = access.tires(shop)
-  due = line.terms.quantity
-    - row.required(tx.one<Int>("select count(*) from {tires} where line_id = {id}"))
+  due = line.terms.quantity - count_delivered(shop, edit tx, id)
   if new.serials.size > due {
     fail error.conflict("The line has {due} left to deliver.", code: "over_delivery")
   }
 
   added = new.serials.map(serial => {
     tx.execute_one<Id<Tires>>("""
-      insert into {tires} (line_id, supplier_id, serial, delivered_at)
+      insert into {access.tires(shop)} (line_id, supplier_id, serial, delivered_at)
       values ({id}, {line.supplier_id}, {serial.upper_ascii()}, {new.at})
       on conflict do nothing returning id
       """)
