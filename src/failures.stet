@@ -19,6 +19,7 @@ pub fn add_routes(edit router: http.Router<Text>) {
   router.change("POST /failures/:id/agreement", agree)
   router.change("POST /failures/:id/dispute", dispute)
   router.change("POST /failures/:id/ruling", rule)
+  router.change("DELETE /failures/:id", withdraw)
   router.query("GET /failures", list_failures)
 }
 
@@ -63,6 +64,15 @@ fn report(shop: Caller<Shop>, edit tx: Tx, id: Id<Tires>, finding: Finding) -> C
 fn find<G>(caller: Caller<G>, edit tx: Tx, id: Id<Failures>) -> Failure {
   tx.find<Failure>(access.failures(caller), id)
     else fail error.not_found("There's no such failure.")
+}
+
+// A new report gets a new id, so an answer to the withdrawn one can't be taken for an answer to it.
+fn withdraw(shop: Caller<Shop>, edit tx: Tx, id: Id<Failures>) {
+  if find(shop, edit tx, id).status != :reported {
+    fail error.conflict("The report has been answered.", code: "already_answered")
+  }
+
+  tx.must_change("delete from {access.failures(shop)} where id = {id}")
 }
 
 fn answer<G>(

@@ -89,3 +89,16 @@ test "of an agreement and a ruling at once, only one stands" {
     expect mine.buyer.get("/tires/1").text_at("cause") == winner
   })
 }
+
+test "the shop can withdraw a report until it's answered, and a late answer finds nothing" {
+  with_tire(mine => {
+    _ = mine.report(1, :accident)
+    expect mine.shop.delete("/failures/1").status() == 204
+    expect mine.buyer.get("/tires/1").text_at("status") == "in_stock"
+    second = mine.report(1, :defect).int_at("id")
+    expect mine.agree(1).status() == 404
+
+    _ = if each(false, true) { mine.agree(second) } else { mine.dispute(second, :accident) }
+    expect mine.shop.delete("/failures/{second}").text_at("code") == "already_answered"
+  })
+}

@@ -17,6 +17,7 @@ import ./trucks { Meter, NewReading, Position }
 pub fn add_routes(edit router: http.Router<Text>) {
   router.change("POST /tires/:id/fittings", fit)
   router.change("POST /fittings/:id/removal", remove)
+  router.change("DELETE /fittings/:id", delete_fitting)
   router.query("GET /fittings", list_fittings)
 }
 
@@ -61,10 +62,30 @@ fn add_reading(
     """)
 }
 
-data NewFitting is Json { truck_id: Id<Trucks>, position: Position, at: Moment, meter: Meter }
+fn check_removal(fitted: NewReading, removal: NewReading) {
+  inputs.check_has_happened(removal.at)
+  if removal.at <= fitted.at or removal.meter < fitted.meter {
+    fail error.conflict(
+      "The tire was fitted at {fitted.at}, with the meter at {fitted.meter}.",
+      code: "before_fitting",
+    )
+  }
+}
+
+// With its `removal`, a past fitting can be entered behind later ones.
+data NewFitting is Json {
+  truck_id: Id<Trucks>,
+  position: Position,
+  at: Moment,
+  meter: Meter,
+  removal: NewReading?,
+}
 
 fn fit(shop: Caller<Shop>, edit tx: Tx, id: Id<Tires>, new: NewFitting) -> Created<Fitting> {
   inputs.check_has_happened(new.at)
+  fitted = NewReading { at: new.at, meter: new.meter }
+  if new.removal is some(removal) { check_removal(fitted, removal) }
+
   tire = tires.find(shop, edit tx, id)
   tire.check_not_retired()
   truck = trucks.find(shop, edit tx, new.truck_id)
@@ -83,45 +104,48 @@ fn fit(shop: Caller<Shop>, edit tx: Tx, id: Id<Tires>, new: NewFitting) -> Creat
   in_the_way = tx.all<Id<Tires>>("""
     select tire_id from {fittings}
     where (tire_id = {id} or truck_id = {truck.id} and position = {new.position})
-      and (removed_at is null or removed_at > {new.at})
+      and tstzrange(fitted_at, removed_at) && tstzrange({new.at}, {new.removal?.at})
     """)
   if in_the_way.has(id) {
-    fail error.conflict("The tire is on a truck at that time or later.", code: "tire_fitted")
+    fail error.conflict("The tire is already on a truck in that time.", code: "tire_fitted")
   }
 
   if not in_the_way.is_empty() {
-    fail error.conflict("The position has a tire at that time or later.", code: "position_taken")
+    fail error.conflict("The position already has a tire in that time.", code: "position_taken")
   }
 
   added = row.required(tx.execute_one<Id<Fittings>>("""
-    insert into {fittings} (tire_id, supplier_id, truck_id, position, fitted_at, fitted_meter)
-    values ({id}, {tire.supplier_id}, {truck.id}, {new.position}, {new.at}, {new.meter})
+    insert into {fittings}
+      (tire_id, supplier_id, truck_id, position, fitted_at, fitted_meter, removed_at, removed_meter)
+    values ({id}, {tire.supplier_id}, {truck.id}, {new.position}, {new.at}, {new.meter},
+      {new.removal?.at}, {new.removal?.meter})
     returning id
     """))
-  add_reading(shop, edit tx, added, truck.id, NewReading { at: new.at, meter: new.meter })
+  add_reading(shop, edit tx, added, truck.id, fitted)
+  if new.removal is some(removal) { add_reading(shop, edit tx, added, truck.id, removal) }
   Created(find(shop, edit tx, added))
 }
 
 fn remove(shop: Caller<Shop>, edit tx: Tx, id: Id<Fittings>, new: NewReading) -> Fitting {
-  inputs.check_has_happened(new.at)
   fitting = find(shop, edit tx, id)
   if fitting.removed_at is not none {
     fail error.conflict("The tire has already been removed.", code: "already_removed")
   }
 
-  if new.at <= fitting.fitted_at or new.meter < fitting.fitted_meter {
-    fail error.conflict(
-      "The tire was fitted at {fitting.fitted_at}, with the meter at {fitting.fitted_meter}.",
-      code: "before_fitting",
-    )
-  }
-
+  check_removal(NewReading { at: fitting.fitted_at, meter: fitting.fitted_meter }, new)
   tx.must_change("""
     update {access.fittings(shop)} set removed_at = {new.at}, removed_meter = {new.meter}
     where id = {id}
     """)
   add_reading(shop, edit tx, id, fitting.truck_id, new)
   find(shop, edit tx, id)
+}
+
+// For a fitting that was entered by mistake. Its readings go with it.
+fn delete_fitting(shop: Caller<Shop>, edit tx: Tx, id: Id<Fittings>) {
+  fitting = find(shop, edit tx, id)
+  tires.find(shop, edit tx, fitting.tire_id).check_not_retired()
+  tx.must_change("delete from {access.fittings(shop)} where id = {id}")
 }
 
 data Filter is http.Query { tire_id: Id<Tires>?, truck_id: Id<Trucks>?, is_current: Bool? }

@@ -86,3 +86,41 @@ test "when a tire is fitted to two trucks at once, only one gets it" {
       == [201, 409]
   })
 }
+
+test "a mistaken fitting is deleted with its readings, and entered again behind later ones" {
+  with_stock(mine => {
+    _ = (mine.fit(1, 1, 1, hour(0), 0), mine.remove(1, hour(100), 9))
+    _ = mine.fit(2, 1, 1, hour(200), 90)
+    expect mine.shop.delete("/readings/2").text_at("code") == "reading_in_use"
+    expect mine.shop.delete("/fittings/1").status() == 204
+    expect hours_of(mine, 1) == 0
+
+    expect mine.fit(1, 1, 1, hour(0), 0).text_at("code") == "position_taken"
+    expect mine.fit(1, 1, 1, hour(0), 0, (hour(201), 90)).text_at("code") == "position_taken"
+    expect mine.fit(1, 1, 1, hour(9), 0, (hour(8), 0)).text_at("code") == "before_fitting"
+    expect mine.fit(1, 1, 1, hour(0), 0, (hour(100), 91)).contains("backward")
+    expect mine.fit(1, 1, 1, hour(0), 0, (hour(100), 90)).status() == 201
+    expect hours_of(mine, 1) == 90
+  })
+}
+
+test "deleting a mistaken reading takes back its hours" {
+  with_stock(mine => {
+    _ = mine.fit(1, 1, 1, hour(0), 0)
+    mistake = mine.read_meter(1, hour(900), 800).int_at("id")
+    expect mine.shop.delete("/readings/{mistake}").status() == 204
+    expect mine.read_meter(1, hour(900), 80).status() == 201 and hours_of(mine, 1) == 80
+  })
+}
+
+test "a tire can be deleted until it's used, and a retired one keeps its fittings" {
+  with_stock(mine => {
+    _ = mine.fit(1, 1, 1, hour(0), 0, (hour(10), 10))
+    expect mine.shop.delete("/tires/1").text_at("code") == "tire_fitted"
+    _ = mine.report(1, :defect)
+    expect mine.shop.delete("/tires/1").text_at("code") == "tire_retired"
+    expect mine.shop.delete("/fittings/1").text_at("code") == "tire_retired"
+    expect mine.shop.delete("/tires/2").status() == 204
+    expect mine.deliver(1, ["a3"]).status() == 201
+  })
+}

@@ -86,9 +86,21 @@ pub fn Mine.read_meter(self, truck_id: Int, at: Moment, meter: Int) -> Reply {
   @shop.post("/trucks/{truck_id}/readings", body)
 }
 
-pub fn Mine.fit(self, tire: Int, truck: Int, position: Int, at: Moment, meter: Int) -> Reply {
-  body =
+pub fn Mine.fit(
+  self,
+  tire: Int,
+  truck: Int,
+  position: Int,
+  at: Moment,
+  meter: Int,
+  removal: (Moment, Int)? = none,
+) -> Reply {
+  var body =
     json.object().put("truck_id", truck).put("position", position).put("at", at).put("meter", meter)
+  if removal is some((removed_at, removed_meter)) {
+    body = body.object("removal", json.object().put("at", removed_at).put("meter", removed_meter))
+  }
+
   @shop.post("/tires/{tire}/fittings", body.finish())
 }
 

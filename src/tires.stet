@@ -17,6 +17,7 @@ pub fn add_routes(edit router: http.Router<Text>) {
   router.change("POST /lines/:id/deliveries", deliver)
   router.query("GET /tires", list_tires)
   router.query("GET /tires/:id", show_tire)
+  router.change("DELETE /tires/:id", delete_tire)
 }
 
 const serial_bytes = ascii_set_where(c => c is 'A'..='Z' | 'a'..='z' | '0'..='9' | '-' | '/' | '.')
@@ -118,4 +119,15 @@ fn list_tires(caller: Caller<Everyone>, edit tx: Tx, filter: Filter, paging: Pag
 
 fn show_tire(caller: Caller<Everyone>, edit tx: Tx, id: Id<Tires>) -> Tire {
   find(caller, edit tx, id)
+}
+
+// For a tire that was entered by mistake. Its line then waits for another.
+fn delete_tire(shop: Caller<Shop>, edit tx: Tx, id: Id<Tires>) {
+  find(shop, edit tx, id).check_not_retired()
+  if tx.one<Int>("select id from {access.fittings(shop)} where tire_id = {id} limit 1")
+      is not none {
+    fail error.conflict("The tire has been fitted.", code: "tire_fitted")
+  }
+
+  tx.must_change("delete from {access.tires(shop)} where id = {id}")
 }

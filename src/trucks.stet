@@ -8,7 +8,7 @@ import server/http { Created }
 import server/row
 import server/row_ids { Id }
 import server/verbs { Verbs }
-import ./access { Caller, NotSuppliers, Readings, Shop, Trucks }
+import ./access { Caller, Fittings, NotSuppliers, Readings, Shop, Trucks }
 import ./inputs { Name, Paging }
 
 pub fn add_routes(edit router: http.Router<Text>) {
@@ -16,6 +16,7 @@ pub fn add_routes(edit router: http.Router<Text>) {
   router.query("GET /trucks", list_trucks)
   router.change("POST /trucks/:id/readings", add_reading)
   router.query("GET /trucks/:id/readings", list_readings)
+  router.change("DELETE /readings/:id", delete_reading)
 }
 
 pub type Position = Int where 1 <= it <= 32
@@ -26,7 +27,14 @@ data NewTruck is Json { name: Name, positions: Position = 6 }
 pub data Truck is Json, Row { id: Id<Trucks>, name: Text, positions: Position }
 
 pub data NewReading is Json { at: Moment, meter: Meter }
-pub data Reading is Json, Row { id: Id<Readings>, truck_id: Id<Trucks>, at: Moment, meter: Meter }
+
+pub data Reading is Json, Row {
+  id: Id<Readings>,
+  truck_id: Id<Trucks>,
+  at: Moment,
+  meter: Meter,
+  fitting_id: Id<Fittings>?,
+}
 
 pub fn find<G: access.SeesTrucks>(caller: Caller<G>, edit tx: Tx, id: Id<Trucks>) -> Truck {
   tx.find<Truck>(access.trucks(caller), id) else fail error.not_found("There's no such truck.")
@@ -69,4 +77,14 @@ fn list_readings(
   truck = find(caller, edit tx, id)
   rows = access.readings(caller).where("truck_id = {truck.id}")
   tx.page<Reading>(rows, "at desc, id desc", paging.page())
+}
+
+// For a reading that was entered by mistake, which could block the true ones.
+fn delete_reading(shop: Caller<Shop>, edit tx: Tx, id: Id<Readings>) {
+  reading = error.found(tx.find<Reading>(access.readings(shop), id))
+  if reading.fitting_id is not none {
+    fail error.conflict("The reading is part of a fitting.", code: "reading_in_use")
+  }
+
+  tx.must_change("delete from {access.readings(shop)} where id = {id}")
 }
