@@ -1,0 +1,116 @@
+// Who may call each route, and what they reach by it.
+import keys
+import server/access_test { Customer }
+import server/scenarios { TestClient, anonymous }
+import ./access { Role }
+import ./scenes { Mine, add_mine, hour, with_server }
+
+with scenarios
+with Keys, keys.KeyChecks = scenes.test_keys()
+
+// Gives a supplier a settled line, and an open one with a tire at each stage of its life.
+fn set_up_supplier(name: Str) -> Customer {
+  mine = add_mine(name)
+  settled = mine.order(1, "{name} 1")
+  failure = mine.wear_out(settled, "{name}-1", 1_000, :defect)
+  _ = (mine.dispute(failure, :accident), mine.rule(failure, :defect))
+  _ = mine.supplier.post("/lines/{settled}/settlement", "")
+
+  line = mine.order_with_credit(6, "{name} 2", 1_000).int_at("lines.0.id")
+  _ = mine.buyer.put("/lines/{line}/quantity", `{"quantity":5}`)
+  _ = mine.agree(mine.wear_out(line, "{name}-2", 2_000, :wear))
+  _ = mine.wear_out(line, "{name}-3", 3_000, :defect)
+  _ = mine.credit(line, 500, "{name} note")
+
+  tire = mine.deliver(line, ["{name}-4", "{name}-5"]).int_at("tires.0.id")
+  truck = mine.add_truck("{name} truck")
+  _ = (mine.fit(tire, truck, 1, hour(0), 0), mine.read_meter(truck, hour(50), 40))
+
+  Customer {
+    people: [mine.supplier],
+    staff: [scenes.admin(), mine.buyer, mine.shop, mine.arbiter],
+    staff_only: [
+      "/accounts/*",
+      "/trucks/*",
+      "/readings/*",
+      "POST /suppliers",
+      "POST /orders",
+      "PUT /lines/:id/quantity",
+      "POST /lines/:id/deliveries",
+      "POST DELETE /tires/*",
+      "POST DELETE /fittings/*",
+      "DELETE /failures/:id",
+      "POST /failures/:id/ruling",
+    ],
+  }
+}
+
+// This finds each route by itself, including any that are added later.
+test "each route keeps suppliers apart" {
+  set_time_limit(10m)
+  access_test.run(with_server, set_up_supplier)
+}
+
+const everyone: List<Role> = Role.all
+const not_suppliers: List<Role> = [:admin, :buyer, :shop, :arbiter]
+
+const allowed: List<(Text, List<Role>)> = [
+  ("GET /suppliers", everyone),
+  ("POST /suppliers", [:admin]),
+  ("GET /accounts", [:admin]),
+  ("POST /accounts", [:admin]),
+  ("POST /accounts/99/token", [:admin]),
+  ("DELETE /accounts/99/token", [:admin]),
+  ("POST /orders", [:buyer]),
+  ("GET /orders", everyone),
+  ("GET /orders/99", everyone),
+  ("GET /lines", everyone),
+  ("GET /lines/99", everyone),
+  ("PUT /lines/99/quantity", [:buyer]),
+  ("POST /lines/99/deliveries", [:shop]),
+  ("POST /lines/99/credits", [:supplier]),
+  ("POST /lines/99/settlement", [:buyer, :supplier]),
+  ("GET /credits", everyone),
+  ("GET /balances", everyone),
+  ("GET /tires", everyone),
+  ("GET /tires/99", everyone),
+  ("DELETE /tires/99", [:shop]),
+  ("POST /tires/99/fittings", [:shop]),
+  ("POST /tires/99/failure", [:shop]),
+  ("GET /trucks", not_suppliers),
+  ("POST /trucks", [:shop]),
+  ("GET /trucks/99/readings", not_suppliers),
+  ("POST /trucks/99/readings", [:shop]),
+  ("DELETE /readings/99", [:shop]),
+  ("GET /fittings", everyone),
+  ("POST /fittings/99/removal", [:shop]),
+  ("DELETE /fittings/99", [:shop]),
+  ("GET /failures", everyone),
+  ("DELETE /failures/99", [:shop]),
+  ("POST /failures/99/agreement", [:supplier]),
+  ("POST /failures/99/dispute", [:supplier]),
+  ("POST /failures/99/ruling", [:arbiter]),
+]
+
+// A role is checked before the body or the row is looked at.
+test "each route lets in just its own roles" {
+  with_server(() => {
+    mine = add_mine()
+    people: List<(Role, TestClient)> = [
+      (:admin, scenes.admin()),
+      (:buyer, mine.buyer),
+      (:shop, mine.shop),
+      (:supplier, mine.supplier),
+      (:arbiter, mine.arbiter),
+    ]
+
+    for (route, roles) in allowed {
+      [method, path] = route.words().list() else panic("a route is a method and a path")
+      expect anonymous().call(method, path, "").status() == 401
+      for (role, person) in people {
+        is_refused = person.call(method, path, "").status() == 403
+        expect (route, role, is_refused) == (route, role, not roles.has(role))
+      }
+    }
+  })
+}
