@@ -46,7 +46,8 @@ pub fn main() {
     fail config.invalid("ADMIN_TOKEN", "it's under 16 bytes, so it could be guessed")
   }
 
-  http_config = http.Config { max_body: 65_536 }
+  // The largest order fits in this, even if every character in it is escaped.
+  http_config = http.Config { max_body: 262_144 }
 
   // Check the settings first, since a migration can't be undone.
   http_config.validate(host)

@@ -1,0 +1,135 @@
+#!/usr/bin/env python3
+"""Runs two copies of the built server on one database, with the largest order and real races."""
+import json
+import os
+import subprocess
+import time
+import urllib.error
+import urllib.request
+from concurrent.futures import ThreadPoolExecutor
+
+ADMIN = "the-admin-token-for-this-script"
+PORTS = [int(os.environ["PORT"]), int(os.environ["PORT"]) + 1]
+TOP_PRICE = 100_000_000_000
+DELIVERED_AT = "2020-01-01T00:00:00Z"
+
+
+def call(token, method, path, body=None, copy=0):
+    request = urllib.request.Request(
+        f"http://127.0.0.1:{PORTS[copy % 2]}{path}",
+        method=method,
+        data=None if body is None else json.dumps(body).encode(),
+        headers={"authorization": f"Bearer {token}", "content-type": "application/json"},
+    )
+    try:
+        with urllib.request.urlopen(request, timeout=60) as reply:
+            return reply.status, json.load(reply)
+    except urllib.error.HTTPError as refusal:
+        return refusal.code, refusal.read()
+
+
+def ok(token, method, path, body=None, copy=0):
+    status, reply = call(token, method, path, body, copy)
+    assert status in (200, 201), (method, path, status, reply)
+    return reply
+
+
+def race(count, send):
+    with ThreadPoolExecutor(count) as pool:
+        return sorted(status for status, _ in pool.map(send, range(count)))
+
+
+def wait_until_serving(copy):
+    for _ in range(600):
+        try:
+            return ok(ADMIN, "GET", "/suppliers", copy=copy)
+        except OSError:
+            time.sleep(0.1)
+    raise AssertionError("the server didn't start")
+
+
+def add_account(role, **more):
+    account = ok(ADMIN, "POST", "/accounts", {"name": role, "role": role, **more})
+    return ok(ADMIN, "POST", f"/accounts/{account['id']}/token")["token"]
+
+
+def new_order(reference, quantity, lines=1, credit=0):
+    line = {
+        "description": "\U0001f69b" * 200,
+        "quantity": quantity,
+        "unit_price_cents": TOP_PRICE,
+        "guaranteed_hours": 100_000,
+    }
+    return {"supplier_id": 1, "reference": reference, "lines": [line] * lines, "credit_used_cents": credit}
+
+
+def largest_order(buyer, shop):
+    order = ok(buyer, "POST", "/orders", new_order("largest", 1_000, lines=50))
+    assert order["total_cents"] == 50_000 * TOP_PRICE
+
+    # Two full lines are enough to show that the largest delivery fits the server's limits.
+    for line in order["lines"][:2]:
+        serials = [f"{line['id']:020}{n:020}" for n in range(1_000)]
+        delivery = ok(shop, "POST", f"/lines/{line['id']}/deliveries", {"at": DELIVERED_AT, "serials": serials})
+        assert len(delivery["tires"]) == 1_000
+
+    standings = ok(buyer, "GET", "/lines", copy=1)["items"]
+    assert [line["totals"]["promised_hours"] for line in standings] == [100_000_000] * 50
+    assert sum(line["tires"]["in_stock"] for line in standings) == 2_000
+
+
+def races(buyer, shop, supplier):
+    line = ok(buyer, "POST", "/orders", new_order("raced", 1))["lines"][0]["id"]
+    delivery = ok(shop, "POST", f"/lines/{line}/deliveries", {"at": DELIVERED_AT, "serials": ["A"]})
+    tire = delivery["tires"][0]["id"]
+    truck = ok(shop, "POST", "/trucks", {"name": "T1"})["id"]
+
+    def fit(i):
+        body = {"truck_id": truck, "position": i + 1, "at": DELIVERED_AT, "meter": 0}
+        return call(shop, "POST", f"/tires/{tire}/fittings", body, i)
+
+    assert race(6, fit) == [201] + [409] * 5
+    ok(shop, "POST", f"/fittings/{ok(shop, 'GET', '/fittings')['items'][0]['id']}/removal",
+       {"at": "2024-01-01T00:00:00Z", "meter": 25_000})
+    failure = ok(shop, "POST", f"/tires/{tire}/failure", {"cause": "defect", "reason": "It split."})
+    ok(supplier, "POST", f"/failures/{failure['id']}/agreement")
+
+    # The tire is three quarters of its life short.
+    quarter = TOP_PRICE // 4
+
+    def credit(i):
+        return call(supplier, "POST", f"/lines/{line}/credits", {"cents": quarter + 1, "reference": f"CN-{i}"}, i)
+
+    def settle(i):
+        return call(buyer, "POST", f"/lines/{line}/settlement", copy=i)
+
+    def spend(i):
+        return call(buyer, "POST", "/orders", new_order(f"later {i}", 1, credit=quarter), i)
+
+    assert race(6, credit) == [201] * 2 + [409] * 4
+    assert race(6, settle) == [201] + [409] * 5
+    assert race(6, spend) == [201] * 3 + [409] * 3
+    balance = ok(buyer, "GET", "/balances")["items"][0]
+    assert (balance["issued_cents"], balance["unused_cents"]) == (3 * quarter, 0)
+
+
+def main():
+    servers = [
+        subprocess.Popen([os.environ["PROGRAM"]], env={**os.environ, "PORT": str(port), "ADMIN_TOKEN": ADMIN})
+        for port in PORTS
+    ]
+    try:
+        for copy in range(2):
+            wait_until_serving(copy)
+        ok(ADMIN, "POST", "/suppliers", {"name": "Andes"})
+        buyer, shop = add_account("buyer"), add_account("shop")
+        largest_order(buyer, shop)
+        races(buyer, shop, add_account("supplier", supplier_id=1))
+    finally:
+        for server in servers:
+            server.terminate()
+            server.wait()
+
+
+if __name__ == "__main__":
+    main()
