@@ -7,6 +7,7 @@ Each has the answer that the service uses until the owner gives another.
 - **Does a line close as soon as its hours are delivered?** The spec's first sentence suggests so, but its last says that a line settles only when every tire is retired. The last one wins, since a later accident can still take hours out of the total.
 - **What is a working truck?** One whose hour meter is advancing. A tire earns what the meter gains between its fitting and its removal, in whole hours.
 - **Who decides a dispute?** An arbiter, which is a role of its own, unless the supplier gives in first. An arbiter may also decide a report that the supplier hasn't answered, or silence could hold up a credit forever.
+- **Can the hours be disputed, or corrected late?** Only the cause can be disputed. A tire's hours are fixed once its failure is answered, so the supplier should check its fittings first, and ask the shop to withdraw a wrong report.
 - **Is a tire excluded if it has its accident after passing its guarantee?** Yes, as the spec has no exception. Its extra hours then stop offsetting other tires, which can raise the credit.
 - **What is a provisional shortfall?** The shortfall if every tire that isn't retired goes on to reach its guarantee, or keeps the hours that it has beyond that. An undecided failure goes by the shop's report.
 - **What if interim credits turn out to be too much?** The final credit is negative. If the mine has already spent the difference, its balance with that supplier is below zero until later credits make it up. There are no cash payments either way.
@@ -20,3 +21,16 @@ Each has the answer that the service uses until the owner gives another.
 5. A settled line's interim and final credits add up to exactly what its shortfall is worth, which is never more than its counted tires cost.
 6. No credit is spent twice, or with another supplier.
 7. A supplier never sees or changes another supplier's orders, prices, tires or credits.
+
+## Other rules
+- Money is whole cents in one currency.
+- An order has up to 50 lines. A line has up to 1,000 tires, at up to 100,000,000,000 cents and 100,000 hours each. A meter reads up to 1,000,000, and a truck has up to 32 positions.
+- An order is open until all of its lines are settled. A line with no shortfall, or no tires left on order, still has to be settled.
+- A line's price and guarantee never change. To mend a mistake, lower its quantity to 0 and order again. Credit that the order no longer needs goes back to the balance.
+- Every retirement needs a decided cause, even wearing out. A tire may be retired without ever having been fitted, with no hours.
+- The shop may record events late and in any order, but not more than five minutes ahead of the clock, and not a fitting from before its delivery.
+- A running tire's hours go up to its truck's latest reading. The meter at a fitting or a removal counts as a reading.
+- If a truck's meter is replaced, the shop goes on reporting the truck's total hours.
+- The shop may delete a tire that has no fitting or failure, a reading that isn't part of a fitting, a fitting of a tire that isn't retired, and a failure that nobody has answered. Nothing is kept of them.
+- Names of suppliers and trucks, and order references, are unique whatever their case. Serials and credit note references are unique for each supplier.
+- Ids count up across all suppliers, so a supplier can tell from the gaps that others have orders.

@@ -1,3 +1,99 @@
 # Haul Tire Life Guarantees
 
-An HTTP service on Postgres that keeps a mine's tire orders open until their guaranteed hours are delivered or credited.
+An HTTP service on Postgres that keeps a mine's tire orders open until their guaranteed hours are delivered or credited. The tire shop records deliveries, fittings, removals and failures. The supplier agrees or disputes each cause. The service totals the hours, leaves out accidents, and works out the credit on each order line, which buyers use on later orders.
+
+NOTES.md has the rules, and the decisions that the spec left open.
+
+## Running it
+
+It needs an empty database on Postgres 14 or later, whose URL is in `DATABASE_URL`. It makes its own tables, and any number of copies can share them.
+
+    stet build
+    export ADMIN_TOKEN=$(openssl rand -hex 16)
+    tmp/main &
+
+It listens on 127.0.0.1:8080, unless you set `HOST` or `PORT`. Set `HOSTS` to the names that it's called by.
+
+## An example
+
+Two tires cost $50,000 each, and should average 5,000 hours. One fails at 1,000 hours and the other lasts 8,000, so the mine is owed 1,000 hours, or $10,000.
+
+    post() { curl -s "127.0.0.1:8080$2" -H "Authorization: Bearer $1" -H 'Content-Type: application/json' -d "$3"; echo; }
+    get() { curl -s "127.0.0.1:8080$2" -H "Authorization: Bearer $1"; echo; }
+    token() { post $ADMIN_TOKEN /accounts/$1/token | cut -d'"' -f4; }
+
+    post $ADMIN_TOKEN /suppliers '{"name":"Andes Tire"}'
+    post $ADMIN_TOKEN /accounts '{"name":"Bea","role":"buyer"}'
+    post $ADMIN_TOKEN /accounts '{"name":"Tom","role":"shop"}'
+    post $ADMIN_TOKEN /accounts '{"name":"Sam","role":"supplier","supplier_id":1}'
+    BUYER=$(token 2) SHOP=$(token 3) SUPPLIER=$(token 4)
+
+    post $BUYER /orders '{"supplier_id":1,"reference":"PO-1","lines":[{"description":"59/80R63","quantity":2,"unit_price_cents":5000000,"guaranteed_hours":5000}]}'
+    post $SHOP /lines/1/deliveries '{"at":"2025-01-01T08:00:00Z","serials":["A1","A2"]}'
+    post $SHOP /trucks '{"name":"Truck 101"}'
+    post $SHOP /tires/1/fittings '{"truck_id":1,"position":1,"at":"2025-01-02T08:00:00Z","meter":20000}'
+    post $SHOP /tires/2/fittings '{"truck_id":1,"position":2,"at":"2025-01-02T08:00:00Z","meter":20000}'
+
+    post $SHOP /fittings/1/removal '{"at":"2025-03-01T08:00:00Z","meter":21000}'
+    post $SHOP /tires/1/failure '{"cause":"defect","reason":"The tread separated."}'
+    post $SUPPLIER /failures/1/agreement
+    get $BUYER /lines/1                  # a provisional shortfall of 4,000 hours
+    get $BUYER '/tires?status=running'   # A2
+    post $SUPPLIER /lines/1/credits '{"cents":600000,"reference":"CN-1"}'
+
+    post $SHOP /fittings/2/removal '{"at":"2026-05-01T08:00:00Z","meter":28000}'
+    post $SHOP /tires/2/failure '{"cause":"wear","reason":"No tread is left."}'
+    post $SUPPLIER /failures/2/agreement
+    post $BUYER /lines/1/settlement      # 1,000,000 cents, of which 400,000 is still to credit
+    get $BUYER /balances                 # 1,000,000 cents unused
+
+## Routes
+
+| Who | Route | Body |
+|-|-|-|
+| admin | `POST /suppliers` | `name` |
+| admin | `POST /accounts`, `GET /accounts` | `name`, `role`, and for a supplier `supplier_id` |
+| admin | `POST` or `DELETE /accounts/:id/token` | |
+| buyer | `POST /orders` | `supplier_id`, `reference`, `lines`, and optionally `credit_used_cents` |
+| buyer | `PUT /lines/:id/quantity` | A lower `quantity`, which cancels undelivered tires |
+| shop | `POST /lines/:id/deliveries` | `at`, `serials` |
+| shop | `POST /trucks` | `name`, and `positions` if it isn't 6 |
+| shop | `POST /trucks/:id/readings` | `at`, `meter` |
+| shop | `POST /tires/:id/fittings` | `truck_id`, `position`, `at`, `meter`, and for a past one `removal: {at, meter}` |
+| shop | `POST /fittings/:id/removal` | `at`, `meter` |
+| shop | `POST /tires/:id/failure`, which retires the tire | `cause` (`wear`, `defect` or `accident`), `reason` |
+| shop | `DELETE /tires/:id`, `/readings/:id`, `/fittings/:id` or `/failures/:id`, for a mistake | |
+| supplier | `POST /failures/:id/agreement` | |
+| supplier | `POST /failures/:id/dispute` | `cause`, `reason` |
+| arbiter | `POST /failures/:id/ruling` | `cause`, `reason` |
+| supplier | `POST /lines/:id/credits`, for an interim credit | `cents`, `reference` |
+| buyer or supplier | `POST /lines/:id/settlement` | |
+
+Every role may read these, but a supplier is shown only its own rows.
+
+| `GET` | Filters |
+|-|-|
+| `/orders`, `/orders/:id` | `supplier_id`, `is_open` |
+| `/lines`, `/lines/:id`, with hours, shortfall and credit | `order_id`, `supplier_id`, `is_open` |
+| `/tires`, `/tires/:id` | `line_id`, `serial`, `status` (`in_stock`, `running` or `retired`) |
+| `/fittings` | `tire_id`, `truck_id`, `is_current` |
+| `/failures` | `tire_id`, `status` (`reported`, `disputed` or `decided`) |
+| `/credits` | `line_id`, `supplier_id` |
+| `/balances`, with each supplier's unused credit | |
+| `/suppliers` | |
+| `/trucks`, `/trucks/:id/readings`, which suppliers can't read | |
+
+A list has up to 50 `items`. If it has a `next`, pass that as `after` for more. A refusal has an `error`, and most 409s have a `code`. Send an `Idempotency-Key` header to make a write safe to retry. `GET /healthz` needs no token.
+
+## What's proved, and what isn't
+
+**Proved,** given each tire's hours and cause and the sum of the interim credits:
+- An accident leaves both the promised and the achieved hours, and every other tire counts.
+- The credit is the shortfall's share of the price, to the nearest cent. It's never negative or more than the counted tires cost, and it's zero if the hours were delivered or no tire failed early.
+- An interim credit is allowed exactly when it fits in the provisional shortfall.
+- An open line can settle exactly when every tire is delivered, retired and decided. Its interim and final credits then add up to its credit.
+- Agreeing, disputing and ruling never change a decided cause, and only a ruling can decide on a cause that the shop didn't report.
+
+**Checked by the database on every write:** A meter never runs backward or outruns the clock. A tire is in one place at a time, and a position holds one tire. A retired tire's fittings, a decided cause, a credit and a settled line never change. Only the supplier or an arbiter decides a cause. A line settles only when it's decided, and its credits add up. An order spends only credit that's unused with its supplier.
+
+**Only tested:** Adding up a tire's hours from the meters, reading and saving the proved figures, the balances, who may call each route, and keeping suppliers apart. The tests compare the server with a plain model over random histories, and race two copies of it.
