@@ -34,3 +34,4 @@ Each has the answer that the service uses until the owner gives another.
 - The shop may delete a tire that has no fitting or failure, a reading that isn't part of a fitting, a fitting of a tire that isn't retired, and a failure that nobody has answered. Nothing is kept of them.
 - Names of suppliers and trucks, and order references, are unique whatever their case. Serials and credit note references are unique for each supplier.
 - Ids count up across all suppliers, so a supplier can tell from the gaps that others have orders.
+- An admin can issue a token for any account, including a supplier's or an arbiter's, so both sides have to trust the admins.
