@@ -277,5 +277,34 @@ pub Migrations is db.Schema {
       "purchase_order",
       "new.credit_used_cents <= old.credit_used_cents",
     ),
+    // The rules about meters are checked as a reading is added, and they only cover a fitting if
+    // its two ends are readings. With these, a tire's hours are hours that its truck worked.
+    db_rules.on_update("reading_never_changes", "reading", "false"),
+    db_rules.always(
+      "fitting_meters_are_readings",
+      "fitting",
+      """
+        exists (select 1 from reading where reading.fitting_id = fitting.id
+          and (reading.truck_id, reading.at, reading.meter)
+            = (fitting.truck_id, fitting.fitted_at, fitting.fitted_meter))
+        and (removed_at is null or exists (select 1 from reading where reading.fitting_id = fitting.id
+          and (reading.truck_id, reading.at, reading.meter)
+            = (fitting.truck_id, fitting.removed_at, fitting.removed_meter)))
+        """,
+    ),
+    db_rules.always(
+      "fitting_follows_delivery",
+      "fitting",
+      "fitted_at >= (select delivered_at from tire where tire.id = fitting.tire_id)",
+    ),
+    db_rules.on_update(
+      "fitting_only_gains_a_removal",
+      "fitting",
+      """
+        old.removed_at is null
+          and (new.tire_id, new.truck_id, new.position, new.fitted_at, new.fitted_meter)
+            = (old.tire_id, old.truck_id, old.position, old.fitted_at, old.fitted_meter)
+        """,
+    ),
   ]
 }
