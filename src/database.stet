@@ -306,5 +306,64 @@ pub Migrations is db.Schema {
             = (old.tire_id, old.truck_id, old.position, old.fitted_at, old.fitted_meter)
         """,
     ),
+    // The database works out a line's credit for itself, from the meters up, so that it can check
+    // the server's figure. Don't have the server call this, or one slip would get past both.
+    db.step(
+      "create_credit_due",
+      """
+        create function credit_due(of_line bigint) returns numeric language sql stable as $$
+          with life as materialized (
+            select failure.id is not null as is_retired, (
+              select coalesce(sum(coalesce(removed_meter,
+                (select max(meter) from reading where reading.truck_id = fitting.truck_id)
+              ) - fitted_meter), 0)
+              from fitting where fitting.tire_id = tire.id) as hours
+            from tire left join failure on failure.tire_id = tire.id
+            where tire.line_id = of_line
+              and coalesce(decided_cause, reported_cause) is distinct from 'accident')
+          select div(2 * shortfall_hours * unit_price_cents + guaranteed_hours, 2 * guaranteed_hours)
+          from line, lateral (
+            select greatest(sum(guaranteed_hours - hours), 0) as shortfall_hours
+            from life where is_retired or hours > guaranteed_hours) total
+          where line.id = of_line
+        $$
+        """,
+    ),
+    // These two are plain triggers. As db_rules, they would have every write of a fitting or a
+    // reading take turns, which cuts the shop's throughput to a third. A settlement needs no turn,
+    // since its tires are decided, and so can't change. They raise db_rules' code, so that the
+    // caller gets a 500 for the server's slip, and not a 400.
+    db.step(
+      "settlement_is_what_tires_give",
+      """
+        create function check_settlement() returns trigger language plpgsql as $$ begin
+          if new.settled_credit_cents is distinct from credit_due(new.id) then
+            raise sqlstate '23R01' using constraint = 'settlement_is_what_tires_give';
+          end if;
+          return null;
+        end $$;
+        create constraint trigger settlement_is_what_tires_give after insert or update on line
+          initially deferred for each row when (new.settled_at is not null)
+          execute function check_settlement()
+        """,
+    ),
+    // The shortfall may shrink later, so this only holds as each credit is issued. The lock makes
+    // two credits see each other, even if they come from a program that isn't serializable.
+    db.step(
+      "interim_credits_fit_shortfall",
+      """
+        create function check_interim_credit() returns trigger language plpgsql as $$ begin
+          perform from line where id = new.line_id for no key update;
+          if (select sum(cents) from credit where line_id = new.line_id and kind = 'interim')
+              > credit_due(new.line_id) then
+            raise sqlstate '23R01' using constraint = 'interim_credits_fit_shortfall';
+          end if;
+          return null;
+        end $$;
+        create constraint trigger interim_credits_fit_shortfall after insert on credit
+          initially deferred for each row when (new.kind = 'interim')
+          execute function check_interim_credit()
+        """,
+    ),
   ]
 }

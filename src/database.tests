@@ -2,9 +2,11 @@
 // directly.
 import keys
 import sql
+import tasks
 import server/db
 import server/scenarios
 import server/test_db
+import ./guarantee { Cause, GuaranteedHours, Life, Price, Terms }
 import ./scenes { Mine, add_mine, hour, with_server }
 
 with scenarios
@@ -24,6 +26,16 @@ fn set_up() -> Mine {
 
 const new_fitting: Sql =
   "insert into fitting (supplier_id, fitted_at, fitted_meter, tire_id, truck_id, position) values"
+
+const new_credit: Sql = "insert into credit (supplier_id, issued_by, line_id, kind, cents)"
+
+// Settles the line in `figure` for its cents, with a final credit that makes the credits add up.
+const settle: Sql = """
+  final as ({new_credit} select 1, 5, line_id, 'final',
+    cents - (select coalesce(sum(credit.cents), 0) from credit where credit.line_id = figure.line_id)
+    from figure)
+  update line set settled_at = now(), settled_credit_cents = cents from figure where id = line_id
+  """
 
 const bad_writes: List<(Text, Sql)> = [
   ("tire_is_in_one_place", "{new_fitting} (1, now(), 0, 3, 1, 2)"),
@@ -46,10 +58,7 @@ const bad_writes: List<(Text, Sql)> = [
     "update failure set decided_cause = 'accident', decided_by = 5 where id = 2",
   ),
   ("line_is_not_overfilled", "update line set quantity = 1 where id = 2"),
-  (
-    "line_settles_when_decided",
-    "update line set settled_at = now(), settled_credit_cents = 0 where id = 2",
-  ),
+  ("line_settles_when_decided", "with figure (line_id, cents) as (values (2, 4000000)), {settle}"),
   (
     "settled_line_is_final",
     "update line set settled_at = null, settled_credit_cents = null where id = 1",
@@ -73,7 +82,7 @@ const bad_writes: List<(Text, Sql)> = [
 
 fn refusal_of(statement: Sql) -> Text {
   with db.Pool = db.new_pool(), db.Db = test_db.of_scene() {
-    _ = db.execute(db.unchecked(statement)) catch e { return "{e.detail()}" }
+    _ = db.execute(db.unchecked(statement)) catch e { return "{e.status} {e.detail()}" }
   }
 
   "it was saved"
@@ -147,5 +156,122 @@ test "the database refuses hours that aren't on a truck's meter, or come before 
         "update fitting set removed_at = null, removed_meter = null where id = 3",
       ),
     ])
+  })
+}
+
+// ## Credits
+
+fn refusal_of_interim(line: Int, cents: Int) -> Text {
+  refusal_of("{new_credit} values (1, 5, {line}, 'interim', {cents})")
+}
+
+fn refusal_of_settlement(line: Int, cents: Int) -> Text {
+  refusal_of(
+    "with figure as (select {line}::bigint as line_id, {cents}::bigint as cents), {settle}"
+  )
+}
+
+type Worked = Int where 0 <= it <= 30_000
+
+// A tire that has no cause is still running, and one that has is decided if it has a ruling.
+data History { hours: Worked, cause: Cause?, ruling: Cause? }
+type Histories = List<History> where it.size <= 3
+
+// Each tire works half its hours in a first fitting, and the rest in a second.
+fn live(mine: Mine, tire: Int, history: History) -> Life {
+  _ = (mine.deliver(1, ["a{tire}"]), mine.add_truck("T{tire}"))
+  (half, hours) = (history.hours / 2, history.hours)
+  _ = mine.fit(tire, tire, 1, hour(0), 70, (hour(half + 1), 70 + half))
+  fitting = mine.fit(tire, tire, 1, hour(half + 10), 75 + half).int_at("id")
+  _ = mine.read_meter(tire, hour(hours + 20), 75 + hours)
+  reported = history.cause else return Life { hours, cause: none, is_decided: false }
+
+  _ = mine.remove(fitting, hour(hours + 20), 75 + hours)
+  _ = mine.read_meter(tire, hour(hours + 40), 90 + hours)
+  failure = mine.report(tire, reported).int_at("id")
+  ruled = history.ruling else return Life { hours, cause: reported, is_decided: false }
+  _ = mine.rule(failure, ruled)
+  Life { hours, cause: ruled, is_decided: true }
+}
+
+// The database has to take the proved figure from the server, and refuse one that's a cent out.
+fn expect_same_figure(unit_price_cents: Price, guaranteed_hours: GuaranteedHours, all: Histories) {
+  terms = Terms { quantity: all.size + 1, unit_price_cents, guaranteed_hours }
+  with_server(() => {
+    mine = add_mine()
+    _ = mine.order_lines([terms], "PO-1")
+    var lives = List<Life>()
+    for i, history in all { lives.push(live(mine, i + 1, history)) }
+
+    due = guarantee.totals(terms, lives).credit_cents
+    expect refusal_of_interim(1, due + 1).contains("interim_credits_fit_shortfall")
+    if due > 0 { expect mine.credit(1, due, "CN-1").status() == 201 }
+    expect refusal_of_interim(1, 1).contains("interim_credits_fit_shortfall")
+
+    if not lives.all(life => life.is_decided) { return }
+    _ = mine.lower_quantity(1, all.size)
+    expect refusal_of_settlement(1, due + 1).contains("settlement_is_what_tires_give")
+    if due > 0 {
+      expect refusal_of_settlement(1, due - 1).contains("settlement_is_what_tires_give")
+    }
+
+    expect mine.settle(1).int_at("credit_cents") == due
+  })
+}
+
+test "the database holds a line's credits to the proved figure" (
+  price: Price,
+  guaranteed: GuaranteedHours,
+  histories: Histories,
+) {
+  set_time_limit(10m)
+  expect_same_figure(price, guaranteed, histories)
+}
+
+test "the database's figure goes by each tire's stage, and rounds as the proved one does" {
+  set_time_limit(10m)
+  early = History { hours: 1, cause: :accident, ruling: :defect }
+  others: List<History> = [
+    History { hours: 2, cause: none, ruling: none },
+    History { hours: 8, cause: none, ruling: none },
+    History { hours: 2, cause: :wear, ruling: none },
+    History { hours: 2, cause: :accident, ruling: none },
+    History { hours: 8, cause: :wear, ruling: :wear },
+    History { hours: 20, cause: :wear, ruling: :wear },
+    History { hours: 8, cause: :wear, ruling: :accident },
+  ]
+
+  // At this price, 3 or 9 missing hours end in half a cent, and 5 end in five sixths.
+  expect_same_figure(99_999_999_997, 6, [early, each(others)])
+}
+
+test "two interim credits that skip the server can't pass the shortfall together" {
+  with_server(() => {
+    _ = set_up()
+    refusals = tasks.map_index(2, _ => {
+      with db.Pool = db.new_pool(), db.Db = test_db.of_scene() {
+        db.read_committed(tx => {
+          tx.execute(db.unchecked("{new_credit} values (1, 5, 2, 'interim', 3000000)"))
+          tx.execute(db.unchecked("set constraints interim_credits_fit_shortfall immediate"))
+          _ = tx.one<Int>(db.unchecked("select 1"))
+        }) catch e {
+          return "{e.detail()}"
+        }
+      }
+
+      "it was saved"
+    })
+
+    expect refusals.count(refusal => refusal.contains("interim_credits_fit_shortfall")) == 1
+    expect refusals.has("it was saved")
+  })
+}
+
+test "a wrong figure counts as the server's fault, and not the caller's" {
+  with_server(() => {
+    mine = set_up()
+    _ = mine.lower_quantity(mine.order(1, "PO-3"), 0)
+    expect refusal_of_interim(3, 1).starts_with("500")
+    expect refusal_of_settlement(3, 1).starts_with("500")
   })
 }

@@ -7,7 +7,7 @@ import server/scenarios { Reply, TestClient, as_user }
 import server/test_db
 import ./access { Role }
 import ./database
-import ./guarantee { Cause }
+import ./guarantee { Cause, Terms }
 import ./main
 
 const admin_token: Str = "the admin's token for tests"
@@ -67,6 +67,21 @@ pub fn order_body(supplier_id: Int, reference: Str, quantity: Int) -> Text {
 // Returns the id of the order's line.
 pub fn Mine.order(self, quantity: Int, reference: Str = "PO-1") -> Int {
   @buyer.post("/orders", order_body(@supplier_id, reference, quantity)).int_at("lines.0.id")
+}
+
+pub fn Mine.order_lines(self, lines: [Terms], reference: Str, credit_cents: Int = 0) -> Reply {
+  described = lines.map(terms => json.encode(terms).replace(`{`, `{"description":"59/80R63",`))
+  @buyer.post(
+    "/orders",
+    """
+      \{"supplier_id":{@supplier_id},"reference":"{reference}","credit_used_cents":{credit_cents},
+        "lines":[{described.join(",")}]}
+      """,
+  )
+}
+
+pub fn Mine.lower_quantity(self, line_id: Int, quantity: Int) -> Reply {
+  @buyer.put("/lines/{line_id}/quantity", json.object().put("quantity", quantity).finish())
 }
 
 // The shop's records start at hour 0, which is the start of 2023.
