@@ -365,5 +365,56 @@ pub Migrations is db.Schema {
           execute function check_interim_credit()
         """,
     ),
+    // The rules about verdicts and settlements look at updates, so a row can't begin past them.
+    db_rules.on_insert("failure_starts_unanswered", "failure", "new.status = 'reported'"),
+    db_rules.on_insert("line_starts_open", "line", "new.settled_at is null"),
+    // Nor can what they rest on be rewritten.
+    db_rules.on_update(
+      "report_and_dispute_stand",
+      "failure",
+      """
+        new.tire_id = old.tire_id and new.reported_cause = old.reported_cause
+          and (old.disputed_cause is null or new.disputed_cause = old.disputed_cause)
+        """,
+    ),
+    db_rules.on_update("tire_never_changes", "tire", "false"),
+    db_rules.on_update(
+      "line_keeps_its_terms",
+      "line",
+      """
+        new.quantity <= old.quantity and (new.order_id, new.unit_price_cents, new.guaranteed_hours)
+          = (old.order_id, old.unit_price_cents, old.guaranteed_hours)
+        """,
+    ),
+    // A credit of any other sort would add to the balance with no shortfall behind it.
+    db.step(
+      "credit_is_interim_or_final",
+      "alter table credit add constraint credit_is_interim_or_final check (kind in ('interim', 'final'))",
+    ),
+    db_rules.always(
+      "final_credit_settles_its_line",
+      "line",
+      """
+        (settled_at is not null)
+          = exists (select 1 from credit where credit.line_id = line.id and kind = 'final')
+        """,
+    ),
+    db_rules.always(
+      "order_uses_no_more_than_it_costs",
+      "purchase_order",
+      """
+        credit_used_cents = 0 or credit_used_cents
+          <= (select sum(quantity * unit_price_cents) from line where line.order_id = purchase_order.id)
+        """,
+    ),
+    // Otherwise an order could give back credit that had paid for it, to be spent again.
+    db_rules.on_update(
+      "order_returns_only_unneeded_credit",
+      "purchase_order",
+      """
+        new.credit_used_cents = least(old.credit_used_cents,
+          (select coalesce(sum(quantity * unit_price_cents), 0) from line where line.order_id = new.id))
+        """,
+    ),
   ]
 }

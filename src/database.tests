@@ -3,10 +3,11 @@
 import keys
 import sql
 import tasks
-import server/db
+import server/db { Schema }
 import server/scenarios
 import server/test_db
 import ./guarantee { Cause, GuaranteedHours, Life, Price, Terms }
+import ./main
 import ./scenes { Mine, add_mine, hour, with_server }
 
 with scenarios
@@ -96,6 +97,52 @@ test "the database refuses a write that would break a rule" {
   with_server(() => {
     _ = set_up()
     expect_refusals(bad_writes)
+  })
+}
+
+const side_doors: List<(Text, Sql)> = [
+  (
+    "failure_starts_unanswered",
+    """
+      insert into failure (tire_id, supplier_id, reported_cause, report, reported_by, decided_cause)
+      values (4, 1, 'defect', '', 3, 'defect')
+      """,
+  ),
+  (
+    "line_starts_open",
+    """
+      with added as (
+        insert into line (order_id, supplier_id, description, quantity, unit_price_cents,
+          guaranteed_hours, settled_at, settled_credit_cents)
+        values (1, 1, 'a', 1, 1, 1, now(), 0) returning id)
+      {new_credit} select 1, 5, id, 'final', 0 from added
+      """,
+  ),
+  ("report_and_dispute_stand", "update failure set reported_cause = 'accident' where id = 2"),
+  ("report_and_dispute_stand", "update failure set disputed_cause = null where id = 2"),
+  ("report_and_dispute_stand", "update failure set tire_id = 3 where id = 2"),
+  ("tire_never_changes", "update tire set line_id = 3 where id = 1"),
+  ("line_keeps_its_terms", "update line set quantity = 3 where id = 2"),
+  ("line_keeps_its_terms", "update line set unit_price_cents = 1 where id = 2"),
+  ("line_keeps_its_terms", "update line set guaranteed_hours = 1 where id = 2"),
+  ("line_keeps_its_terms", "update line set order_id = 1 where id = 2"),
+  ("credit_is_interim_or_final", "{new_credit} values (1, 5, 2, 'goodwill', 9000000)"),
+  ("final_credit_settles_its_line", "{new_credit} values (1, 5, 2, 'final', 9000000)"),
+  ("order_uses_no_more_than_it_costs", "update line set quantity = 0 where id = 4"),
+  (
+    "order_returns_only_unneeded_credit",
+    "update purchase_order set credit_used_cents = 499 where id = 4",
+  ),
+  // An account with no supplier reaches every supplier's rows.
+  ("account_check", "update account set supplier_id = null where id = 5"),
+]
+
+test "the database refuses a write that would go around those rules" {
+  with_server(() => {
+    mine = set_up()
+    _ = mine.deliver(mine.order(2, "PO-3"), ["a4"])
+    expect mine.order_with_credit(1, "PO-4", 500).status() == 201
+    expect_refusals(side_doors)
   })
 }
 
@@ -274,4 +321,46 @@ test "a wrong figure counts as the server's fault, and not the caller's" {
     expect refusal_of_interim(3, 1).starts_with("500")
     expect refusal_of_settlement(3, 1).starts_with("500")
   })
+}
+
+// ## Upgrading
+
+const first_release_steps = 30
+
+// These are the rows that the first release leaves for a settled line and a running tire.
+const first_release_rows: Sql = """
+  insert into supplier (name) values ('andes');
+  insert into account (name, role) values ('arbiter', 'arbiter');
+  insert into purchase_order (supplier_id, reference, placed_by) values (1, 'PO-1', 1);
+  insert into line (order_id, supplier_id, description, quantity, unit_price_cents, guaranteed_hours)
+    values (1, 1, 'a', 1, 100, 10), (1, 1, 'b', 1, 100, 10);
+  insert into tire (line_id, supplier_id, serial, delivered_at)
+    values (1, 1, 'A', '2023-01-01Z'), (2, 1, 'B', '2023-01-01Z');
+  insert into truck (name, positions) values ('T1', 6);
+  {new_fitting} (1, '2023-01-01Z', 0, 2, 1, 1);
+  insert into reading (fitting_id, truck_id, at, meter)
+    values (1, 1, '2023-01-01Z', 0), (null, 1, '2023-01-02Z', 7);
+  insert into failure (tire_id, supplier_id, reported_cause, report, reported_by)
+    values (1, 1, 'defect', 'a', 1);
+  update failure set decided_cause = 'defect', decided_by = 2;
+  {new_credit} values (1, 1, 1, 'final', 100);
+  update line set settled_at = now(), settled_credit_cents = 100 where id = 1;
+  insert into purchase_order (supplier_id, reference, placed_by, credit_used_cents)
+    values (1, 'PO-2', 1, 60);
+  insert into line (order_id, supplier_id, description, quantity, unit_price_cents, guaranteed_hours)
+    values (2, 1, 'c', 1, 60, 10)
+  """
+
+test "the later rules can be added to a database that's in use" {
+  test_db.run(
+    main.main,
+    Migrations.steps[..first_release_steps],
+    inserts: [first_release_rows],
+    () => {
+      lines = scenes.admin().get("/lines")
+      expect lines.int_at("items.0.settled_credit_cents") == 100
+      expect lines.int_at("items.1.totals.achieved_hours") == 7
+      expect refusal_of("delete from reading").contains("fitting_meters_are_readings")
+    },
+  )
 }
