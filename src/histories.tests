@@ -1,0 +1,358 @@
+// Plays random histories against the server and a plain model, which is written from NOTES.md.
+//
+// The hours that each truck worked are drawn first. The shop then records that past in any order,
+// and takes records back. The model never subtracts meters: it goes through the hours one at a
+// time, and gives a tire each one in which it was on a truck that worked.
+import json { Json }
+import keys
+import random { Rng }
+import server/scenarios { Reply }
+import ./guarantee { Cause, Terms }
+import ./scenes { Mine, add_mine, hour, with_server }
+
+with scenarios
+with Keys, keys.KeyChecks = scenes.test_keys()
+
+// ## The model
+// Rows are keyed by the server's ids, and times are hours from 0 to `last_hour`.
+
+const last_hour = 24
+const all_hours: List<Int> = List.filled_by(last_hour, at => at)
+
+data Line { supplier: Int, terms: Terms }
+data Tire { line: Int, delivered_at: Int }
+data Reading { truck: Int, at: Int }
+data Fitting { tire: Int, truck: Int, position: Int, start: Int, end: Int? }
+data Failure { tire: Int, cause: Cause, is_disputed: Bool = false, is_decided: Bool = false }
+
+data Model {
+  // The people who act for suppliers 1 and 2.
+  mines: List<Mine>,
+  // Whether trucks 1 and 2 worked in each hour.
+  worked: List<List<Bool>>,
+  lines: Map<Int, Line> = Map(),
+  tires: Map<Int, Tire> = Map(),
+  readings: Map<Int, Reading> = Map(),
+  fittings: Map<Int, Fitting> = Map(),
+  failures: Map<Int, Failure> = Map(),
+  // Each action so far, with the status that it got.
+  outcomes: List<(Action, Int)> = [],
+}
+
+fn Model.meter(self, truck: Int, at: Int) -> Int {
+  100 * truck + @worked[truck - 1][..at].count(is_working => is_working)
+}
+
+// The times at which the truck's meter is on record.
+fn Model.read_at(self, truck: Int) -> List<Int> {
+  var times =
+    @readings.values().filter(reading => reading.truck == truck).map(reading => reading.at)
+  for _, fitting in @fittings {
+    if fitting.truck == truck {
+      times.extend([fitting.start, fitting.end else fitting.start])
+    }
+  }
+
+  times
+}
+
+fn Fitting.covers(self, at: Int) -> Bool { @start <= at < (@end else last_hour) }
+
+fn Fitting.overlaps(self, other: Fitting) -> Bool {
+  all_hours.any(at => @covers(at) and other.covers(at))
+}
+
+fn Model.fittings_of(self, tire: Int) -> List<Fitting> {
+  @fittings.values().filter(fitting => fitting.tire == tire)
+}
+
+// An hour isn't known to have been worked until the meter is read after it.
+fn Model.hours(self, tire: Int) -> Int {
+  fittings = @fittings_of(tire)
+  all_hours.count(at => fittings.any(fitting => {
+    fitting.covers(at)
+      and @worked[fitting.truck - 1][at]
+      and @read_at(fitting.truck).any(later => later > at)
+  }))
+}
+
+fn Model.failure_of(self, tire: Int) -> Failure? {
+  @failures.values().first_where(failure => failure.tire == tire)
+}
+
+fn Model.status(self, tire: Int) -> Text {
+  if @failure_of(tire) is not none { return "retired" }
+  if @fittings_of(tire).any(fitting => fitting.end is none) { "running" } else { "in_stock" }
+}
+
+fn Model.tires_of(self, line: Int) -> List<Int> {
+  @tires.keys().filter(tire => @tires[tire].line == line)
+}
+
+fn Model.supplier_of(self, tire: Int) -> Int { @lines[@tires[tire].line].supplier }
+
+// ## Actions
+// Each takes a step in the server and in the model, and expects the server's exact status.
+
+table Action     | weight: F64 | accepted: Int {
+  order          | 1.0         | 201
+  deliver        | 5.0         | 201
+  delete_tire    | 1.5         | 204
+  read           | 2.0         | 201
+  misread        | 1.5         | 201
+  delete_reading | 1.5         | 204
+  fit            | 10.0        | 201
+  remove         | 4.0         | 200
+  delete_fitting | 2.0         | 204
+  report         | 4.0         | 201
+  withdraw       | 1.5         | 204
+  agree          | 1.5         | 200
+  dispute        | 2.0         | 200
+  rule           | 1.5         | 200
+}
+
+fn Model.accepts(edit self, action: Action, reply: Reply, is_allowed: Bool) -> Bool {
+  status = if is_allowed { action.accepted } else { 409 }
+  expect (action, reply.status()) == (action, status)
+  @outcomes.push((action, status))
+  is_allowed
+}
+
+// One supplier finds nothing at another's id.
+fn Model.hides(edit self, action: Action, reply: Reply, by: Int, owner: Int) -> Bool {
+  if by == owner { return false }
+  expect (action, reply.status()) == (action, 404)
+  @outcomes.push((action, 404))
+  true
+}
+
+fn Model.order(edit self, supplier: Int, lines: [Terms]) {
+  reply = @mines[supplier - 1].order_lines(lines, "PO-{@outcomes.size}")
+  if not @accepts(:order, reply, true) { return }
+  for i, terms in lines {
+    @lines[reply.int_at("lines.{i}.id")] = Line { supplier, terms }
+  }
+}
+
+fn Model.deliver(edit self, line: Int, at: Int) {
+  body = json.object().put("at", hour(at)).put("serials", ["S{@outcomes.size}"]).finish()
+  reply = @mines[0].shop.post("/lines/{line}/deliveries", body)
+  if @accepts(:deliver, reply, @tires_of(line).size < @lines[line].terms.quantity) {
+    @tires[reply.int_at("tires.0.id")] = Tire { line, delivered_at: at }
+  }
+}
+
+fn Model.delete_tire(edit self, tire: Int) {
+  is_unused = @fittings_of(tire).is_empty() and @failure_of(tire) is none
+  if @accepts(:delete_tire, @mines[0].shop.delete("/tires/{tire}"), is_unused) {
+    _ = @tires.swap_remove(tire)
+  }
+}
+
+fn Model.read(edit self, truck: Int, at: Int) {
+  reply = @mines[0].read_meter(truck, hour(at), @meter(truck, at))
+  if @accepts(:read, reply, true) { @readings[reply.int_at("id")] = Reading { truck, at } }
+}
+
+// A wrong meter is only refused if it can't be true. Otherwise the shop deletes it.
+fn Model.misread(edit self, truck: Int, at: Int, error: Int) {
+  meter = @meter(truck, at) + error
+  could_be_true = @read_at(truck).all(other => {
+    gain = if other <= at { meter - @meter(truck, other) } else { @meter(truck, other) - meter }
+    0 <= gain <= (at - other).abs()
+  })
+
+  reply = @mines[0].read_meter(truck, hour(at), meter)
+  if @accepts(:misread, reply, could_be_true) {
+    expect @mines[0].shop.delete("/readings/{reply.int_at("id")}").status() == 204
+  }
+}
+
+fn Model.delete_reading(edit self, reading: Int) {
+  if @accepts(:delete_reading, @mines[0].shop.delete("/readings/{reading}"), true) {
+    _ = @readings.swap_remove(reading)
+  }
+}
+
+fn Model.fit(edit self, new: Fitting) {
+  Fitting { tire, truck, position, start, end } = new
+  removal = end.map(at => (hour(at), @meter(truck, at)))
+  reply = @mines[0].fit(tire, truck, position, hour(start), @meter(truck, start), removal)
+  is_free = not @fittings.values().any(other => {
+    other.overlaps(new)
+      and (other.tire == tire or (other.truck, other.position) == (truck, position))
+  })
+
+  is_in_order = @tires[tire].delivered_at <= start and new.covers(start)
+  if @accepts(:fit, reply, is_free and is_in_order and @failure_of(tire) is none) {
+    @fittings[reply.int_at("id")] = new
+  }
+}
+
+fn Model.remove(edit self, id: Int, at: Int) {
+  Fitting { truck, start, end, .. } = @fittings[id]
+  reply = @mines[0].remove(id, hour(at), @meter(truck, at))
+  if @accepts(:remove, reply, end is none and at > start) { @fittings[id].end = at }
+}
+
+fn Model.delete_fitting(edit self, id: Int) {
+  reply = @mines[0].shop.delete("/fittings/{id}")
+  if @accepts(:delete_fitting, reply, @failure_of(@fittings[id].tire) is none) {
+    _ = @fittings.swap_remove(id)
+  }
+}
+
+fn Model.report(edit self, tire: Int, cause: Cause) {
+  reply = @mines[0].report(tire, cause)
+  if @accepts(:report, reply, @status(tire) == "in_stock") {
+    @failures[reply.int_at("id")] = Failure { tire, cause }
+  }
+}
+
+fn Model.withdraw(edit self, id: Int) {
+  is_answered = @failures[id].is_disputed or @failures[id].is_decided
+  if @accepts(:withdraw, @mines[0].shop.delete("/failures/{id}"), not is_answered) {
+    _ = @failures.swap_remove(id)
+  }
+}
+
+fn Model.agree(edit self, id: Int, by: Int) {
+  reply = @mines[by - 1].agree(id)
+  if @hides(:agree, reply, by, @supplier_of(@failures[id].tire)) { return }
+  if @accepts(:agree, reply, not @failures[id].is_decided) { @failures[id].is_decided = true }
+}
+
+fn Model.dispute(edit self, id: Int, cause: Cause, by: Int) {
+  (reply, failure) = (@mines[by - 1].dispute(id, cause), @failures[id])
+  if @hides(:dispute, reply, by, @supplier_of(failure.tire)) { return }
+  is_answered = failure.is_disputed or failure.is_decided
+  if @accepts(:dispute, reply, not is_answered and cause != failure.cause) {
+    @failures[id].is_disputed = true
+  }
+}
+
+fn Model.rule(edit self, id: Int, cause: Cause) {
+  if @accepts(:rule, @mines[0].rule(id, cause), not @failures[id].is_decided) {
+    @failures[id] = Failure { ..@failures[id], cause, is_decided: true }
+  }
+}
+
+// ## Comparing
+
+data Listed<T> { items: List<T> }
+Listed<T: Json> is Json
+
+data ShownTire is Json { id: Int, status: Text, hours: Int, cause: Cause?, is_decided: Bool }
+
+// `suppliers` are those whose rows the viewer should be shown.
+fn Model.compare(self, viewer: scenarios.TestClient, suppliers: [Int]) {
+  tires = @tires.keys().sorted().filter(id => suppliers.has(@supplier_of(id))).map(id => ShownTire {
+    id,
+    status: @status(id),
+    hours: @hours(id),
+    cause: @failure_of(id)?.cause,
+    is_decided: @failure_of(id)?.is_decided else false,
+  })
+
+  expect json.decode<Listed<ShownTire>>(viewer.get("/tires").body).items == tires
+}
+
+// ## Drawing a history
+
+// Most actions go to a row that they suit, so that a history gets somewhere.
+fn pick<T>(edit rng: Rng, rows: Map<Int, T>, suits: fn(Int) -> Bool) -> Int? {
+  suited = rows.keys().filter(suits)
+  if suited.is_empty() or rng.chance(0.2) { rng.choice(rows.keys()) } else { rng.choice(suited) }
+}
+
+fn draw_terms(edit rng: Rng) -> Terms {
+  Terms {
+    quantity: 1 + rng.below(3),
+    unit_price_cents: 1 + rng.below(2_000),
+    guaranteed_hours: 1 + rng.below(12),
+  }
+}
+
+fn Model.act(edit self, edit rng: Rng, action: Action) {
+  (truck, at) = (1 + rng.below(2), rng.below(last_hour))
+  cause = Cause.all[rng.below(Cause.all.size)]
+  is_by_rival = rng.chance(0.2)
+  match action {
+    // The limit keeps every list to one page.
+    :order => if @lines.size < 15 {
+      @order(1 + rng.below(2), List.filled_by(1 + rng.below(2), _ => draw_terms(edit rng)))
+    }
+    :deliver => {
+      line = pick(edit rng, @lines, id => @tires_of(id).size < @lines[id].terms.quantity)
+      @deliver(line else return, at / 4)
+    }
+    :delete_tire => @delete_tire(rng.choice(@tires.keys()) else return)
+    :read => @read(truck, at)
+    :misread => @misread(truck, at, rng.below(7) - 3)
+    :delete_reading => @delete_reading(rng.choice(@readings.keys()) else return)
+    :fit => {
+      tire = pick(edit rng, @tires, id => @failure_of(id) is none) else return
+      end = if rng.chance(0.4) { none } else { some(min(at + rng.below(12), last_hour)) }
+      @fit(Fitting { tire, truck, position: 1 + rng.below(6), start: at, end })
+    }
+    :remove => {
+      id = pick(edit rng, @fittings, id => @fittings[id].end is none) else return
+      @remove(id, min(@fittings[id].start + rng.below(12), last_hour))
+    }
+    :delete_fitting => @delete_fitting(rng.choice(@fittings.keys()) else return)
+    :report => {
+      tire = pick(edit rng, @tires, id => @status(id) == "in_stock" and @hours(id) > 0)
+      @report(tire else return, cause)
+    }
+    :withdraw | :agree | :dispute | :rule => {
+      id = pick(edit rng, @failures, id => not @failures[id].is_decided) else return
+      owner = @supplier_of(@failures[id].tire)
+      by = if is_by_rival { 3 - owner } else { owner }
+      match action {
+        :agree => @agree(id, by)
+        :dispute => @dispute(id, cause, by)
+        :rule => @rule(id, cause)
+        else => @withdraw(id)
+      }
+    }
+  }
+}
+
+// Each history begins with two lines from supplier 1 and one from supplier 2.
+fn play(seed: Int, steps: Int) -> Model {
+  var rng = random.new(seed)
+  var model = Model {
+    mines: [add_mine("andes"), add_mine("rival")],
+    worked: List.filled_by(2, _ => List.filled_by(last_hour, _ => rng.chance(0.7))),
+  }
+
+  _ = (model.mines[0].add_truck("T1"), model.mines[0].add_truck("T2"))
+  model.order(1, [draw_terms(edit rng), draw_terms(edit rng)])
+  model.order(2, [draw_terms(edit rng)])
+  weights = Action.all.map(action => action.weight)
+  for _ in 0..steps {
+    model.act(edit rng, Action.all[rng.weighted(weights) else panic("the weights are positive")])
+    model.compare(model.mines[0].buyer, [1, 2])
+  }
+
+  for i, mine in model.mines { model.compare(mine.supplier, [i + 1]) }
+  model
+}
+
+test "the server agrees with a plain model, whatever is recorded late or taken back" (seed: u32) {
+  set_time_limit(10m)
+  with_server(() => _ = play(seed, 60))
+}
+
+// This shows that the histories aren't all refusals, and that they reach each kind of outcome.
+test "a long history has each action both accepted and refused" {
+  set_time_limit(10m)
+  with_server(() => {
+    outcomes = play(1, 300).outcomes
+    for action in Action.all {
+      expect outcomes.has((action, action.accepted))
+      if action is not :order | :read | :delete_reading { expect outcomes.has((action, 409)) }
+      if action is :agree | :dispute { expect outcomes.has((action, 404)) }
+    }
+  })
+}
