@@ -6,7 +6,7 @@
 import json { Json }
 import keys
 import random { Rng }
-import server/scenarios { Reply }
+import server/scenarios { Reply, TestClient }
 import ./guarantee { Cause, Terms }
 import ./scenes { Mine, add_mine, hour, with_server }
 
@@ -19,7 +19,8 @@ with Keys, keys.KeyChecks = scenes.test_keys()
 const last_hour = 24
 const all_hours: List<Int> = List.filled_by(last_hour, at => at)
 
-data Line { supplier: Int, terms: Terms }
+data Order { supplier: Int, credit_used: Int }
+data Line { order: Int, supplier: Int, terms: Terms, interim: Int = 0, settled_for: Int? = none }
 data Tire { line: Int, delivered_at: Int }
 data Reading { truck: Int, at: Int }
 data Fitting { tire: Int, truck: Int, position: Int, start: Int, end: Int? }
@@ -30,6 +31,7 @@ data Model {
   mines: List<Mine>,
   // Whether trucks 1 and 2 worked in each hour.
   worked: List<List<Bool>>,
+  orders: Map<Int, Order> = Map(),
   lines: Map<Int, Line> = Map(),
   tires: Map<Int, Tire> = Map(),
   readings: Map<Int, Reading> = Map(),
@@ -91,11 +93,39 @@ fn Model.tires_of(self, line: Int) -> List<Int> {
 
 fn Model.supplier_of(self, tire: Int) -> Int { @lines[@tires[tire].line].supplier }
 
+fn Model.counted(self, line: Int) -> List<Int> {
+  @tires_of(line).filter(tire => @failure_of(tire)?.cause != :accident)
+}
+
+fn Model.is_decided(self, tire: Int) -> Bool { @failure_of(tire)?.is_decided else false }
+
+fn Model.due(self, line: Int) -> Int {
+  Terms { unit_price_cents, guaranteed_hours, .. } = @lines[line].terms
+  missing = @counted(line).sum(tire => {
+    short = guaranteed_hours - @hours(tire)
+    if @failure_of(tire) is none { min(short, 0) } else { short }
+  })
+
+  (max(missing, 0) * unit_price_cents + guaranteed_hours / 2) / guaranteed_hours
+}
+
+fn cost(lines: [Terms]) -> Int { lines.sum(terms => terms.quantity * terms.unit_price_cents) }
+
+fn Model.lines_of(self, order: Int) -> List<Line> {
+  @lines.values().filter(line => line.order == order)
+}
+
+fn Model.unused(self, supplier: Int) -> Int {
+  lines = @lines.values().filter(line => line.supplier == supplier)
+  orders = @orders.values().filter(order => order.supplier == supplier)
+  lines.sum(line => line.settled_for else line.interim) - orders.sum(order => order.credit_used)
+}
+
 // ## Actions
 // Each takes a step in the server and in the model, and expects the server's exact status.
 
 table Action     | weight: F64 | accepted: Int {
-  order          | 1.0         | 201
+  order          | 2.0         | 201
   deliver        | 5.0         | 201
   delete_tire    | 1.5         | 204
   read           | 2.0         | 201
@@ -109,6 +139,9 @@ table Action     | weight: F64 | accepted: Int {
   agree          | 1.5         | 200
   dispute        | 2.0         | 200
   rule           | 1.5         | 200
+  lower          | 1.5         | 200
+  credit         | 3.0         | 201
+  settle         | 2.0         | 201
 }
 
 fn Model.accepts(edit self, action: Action, reply: Reply, is_allowed: Bool) -> Bool {
@@ -126,11 +159,13 @@ fn Model.hides(edit self, action: Action, reply: Reply, by: Int, owner: Int) -> 
   true
 }
 
-fn Model.order(edit self, supplier: Int, lines: [Terms]) {
-  reply = @mines[supplier - 1].order_lines(lines, "PO-{@outcomes.size}")
-  if not @accepts(:order, reply, true) { return }
+fn Model.order(edit self, supplier: Int, lines: [Terms], credit_used: Int = 0) {
+  reply = @mines[supplier - 1].order_lines(lines, "PO-{@outcomes.size}", credit_used)
+  if not @accepts(:order, reply, credit_used <= max(@unused(supplier), 0)) { return }
+  order = reply.int_at("id")
+  @orders[order] = Order { supplier, credit_used }
   for i, terms in lines {
-    @lines[reply.int_at("lines.{i}.id")] = Line { supplier, terms }
+    @lines[reply.int_at("lines.{i}.id")] = Line { order, supplier, terms }
   }
 }
 
@@ -237,6 +272,37 @@ fn Model.rule(edit self, id: Int, cause: Cause) {
   }
 }
 
+fn Model.lower(edit self, id: Int, quantity: Int) {
+  line = @lines[id]
+  is_allowed = line.settled_for is none and @tires_of(id).size <= quantity <= line.terms.quantity
+  if not @accepts(:lower, @mines[0].lower_quantity(id, quantity), is_allowed) { return }
+  @lines[id].terms.quantity = quantity
+  total = cost(@lines_of(line.order).map(other => other.terms))
+  @orders[line.order].credit_used = min(@orders[line.order].credit_used, total)
+}
+
+fn Model.credit(edit self, id: Int, cents: Int, by: Int) {
+  (reply, line) = (@mines[by - 1].credit(id, cents, "CN-{@outcomes.size}"), @lines[id])
+  if @hides(:credit, reply, by, line.supplier) { return }
+  if @accepts(:credit, reply, line.settled_for is none and line.interim + cents <= @due(id)) {
+    @lines[id].interim += cents
+  }
+}
+
+fn Model.can_settle(self, id: Int) -> Bool {
+  @lines[id].settled_for is none
+    and @tires_of(id).count(tire => @is_decided(tire)) == @lines[id].terms.quantity
+}
+
+fn Model.settle(edit self, id: Int, by: Int) {
+  reply = @mines[by - 1].supplier.post("/lines/{id}/settlement", "")
+  if @hides(:settle, reply, by, @lines[id].supplier) { return }
+  if @accepts(:settle, reply, @can_settle(id)) {
+    expect reply.int_at("final_cents") == @due(id) - @lines[id].interim
+    @lines[id].settled_for = @due(id)
+  }
+}
+
 // ## Comparing
 
 data Listed<T> { items: List<T> }
@@ -244,17 +310,66 @@ Listed<T: Json> is Json
 
 data ShownTire is Json { id: Int, status: Text, hours: Int, cause: Cause?, is_decided: Bool }
 
-// `suppliers` are those whose rows the viewer should be shown.
-fn Model.compare(self, viewer: scenarios.TestClient, suppliers: [Int]) {
-  tires = @tires.keys().sorted().filter(id => suppliers.has(@supplier_of(id))).map(id => ShownTire {
+data ShownTotals { promised_hours: Int, achieved_hours: Int, credit_cents: Int }
+
+data ShownLine is Json {
+  id: Int,
+  terms: Terms,
+  totals: ShownTotals,
+  interim_cents: Int,
+  settled_credit_cents: Int?,
+}
+
+data ShownOrder is Json { id: Int, payable_cents: Int, credit_used_cents: Int, is_open: Bool }
+data ShownBalance is Json { supplier_id: Int, unused_cents: Int }
+
+fn Model.shown_tire(self, id: Int) -> ShownTire {
+  ShownTire {
     id,
     status: @status(id),
     hours: @hours(id),
     cause: @failure_of(id)?.cause,
-    is_decided: @failure_of(id)?.is_decided else false,
-  })
+    is_decided: @is_decided(id),
+  }
+}
 
-  expect json.decode<Listed<ShownTire>>(viewer.get("/tires").body).items == tires
+fn Model.shown_line(self, id: Int) -> ShownLine {
+  Line { terms, interim, settled_for, .. } = @lines[id]
+  excluded = @tires_of(id).size - @counted(id).size
+  totals = ShownTotals {
+    promised_hours: terms.guaranteed_hours * (terms.quantity - excluded),
+    achieved_hours: @counted(id).sum(tire => @hours(tire)),
+    // Whatever has happened since, a settled line is still worth what it settled for.
+    credit_cents: settled_for else @due(id),
+  }
+
+  ShownLine { id, terms, totals, interim_cents: interim, settled_credit_cents: settled_for }
+}
+
+fn Model.shown_order(self, id: Int) -> ShownOrder {
+  (lines, credit_used_cents) = (@lines_of(id), @orders[id].credit_used)
+  ShownOrder {
+    id,
+    payable_cents: cost(lines.map(line => line.terms)) - credit_used_cents,
+    credit_used_cents,
+    is_open: lines.any(line => line.settled_for is none),
+  }
+}
+
+fn listed<T: Json + Owned>(viewer: TestClient, path: Str) -> List<T> {
+  json.decode<Listed<T>>(viewer.get(path).body).items
+}
+
+// `suppliers` are those whose rows the viewer should be shown.
+fn Model.compare(self, viewer: TestClient, suppliers: [Int]) {
+  tires = @tires.keys().sorted().filter(id => suppliers.has(@supplier_of(id)))
+  lines = @lines.keys().filter(id => suppliers.has(@lines[id].supplier))
+  orders = @orders.keys().filter(id => suppliers.has(@orders[id].supplier))
+  expect listed<ShownTire>(viewer, "/tires") == tires.map(id => @shown_tire(id))
+  expect listed<ShownLine>(viewer, "/lines") == lines.map(id => @shown_line(id))
+  expect listed<ShownOrder>(viewer, "/orders") == orders.map(id => @shown_order(id))
+  expect listed<ShownBalance>(viewer, "/balances")
+    == suppliers.map(id => ShownBalance { supplier_id: id, unused_cents: @unused(id) })
 }
 
 // ## Drawing a history
@@ -273,14 +388,25 @@ fn draw_terms(edit rng: Rng) -> Terms {
   }
 }
 
+// An amount is most likely to go wrong at its limit, or a cent over it.
+fn draw_cents(edit rng: Rng, limit: Int) -> Int {
+  max([limit / 2, limit, limit + 1][rng.below(3)], 1)
+}
+
+fn draw_caller(edit rng: Rng, owner: Int) -> Int {
+  if rng.chance(0.2) { 3 - owner } else { owner }
+}
+
 fn Model.act(edit self, edit rng: Rng, action: Action) {
   (truck, at) = (1 + rng.below(2), rng.below(last_hour))
   cause = Cause.all[rng.below(Cause.all.size)]
-  is_by_rival = rng.chance(0.2)
   match action {
     // The limit keeps every list to one page.
     :order => if @lines.size < 15 {
-      @order(1 + rng.below(2), List.filled_by(1 + rng.below(2), _ => draw_terms(edit rng)))
+      supplier = 1 + rng.below(2)
+      lines = List.filled_by(1 + rng.below(2), _ => draw_terms(edit rng))
+      credit = if rng.chance(0.2) { 0 } else { draw_cents(edit rng, @unused(supplier)) }
+      @order(supplier, lines, min(credit, cost(lines)))
     }
     :deliver => {
       line = pick(edit rng, @lines, id => @tires_of(id).size < @lines[id].terms.quantity)
@@ -306,8 +432,7 @@ fn Model.act(edit self, edit rng: Rng, action: Action) {
     }
     :withdraw | :agree | :dispute | :rule => {
       id = pick(edit rng, @failures, id => not @failures[id].is_decided) else return
-      owner = @supplier_of(@failures[id].tire)
-      by = if is_by_rival { 3 - owner } else { owner }
+      by = draw_caller(edit rng, @supplier_of(@failures[id].tire))
       match action {
         :agree => @agree(id, by)
         :dispute => @dispute(id, cause, by)
@@ -315,11 +440,41 @@ fn Model.act(edit self, edit rng: Rng, action: Action) {
         else => @withdraw(id)
       }
     }
+    :lower => @lower(rng.choice(@lines.keys()) else return, rng.below(4))
+    :credit => {
+      id = pick(edit rng, @lines, id => @due(id) > 0) else return
+      cents = draw_cents(edit rng, @due(id) - @lines[id].interim)
+      @credit(id, cents, draw_caller(edit rng, @lines[id].supplier))
+    }
+    :settle => {
+      id = pick(edit rng, @lines, id => @can_settle(id)) else return
+      @settle(id, draw_caller(edit rng, @lines[id].supplier))
+    }
   }
 }
 
-// Each history begins with two lines from supplier 1 and one from supplier 2.
-fn play(seed: Int, steps: Int) -> Model {
+// No history may leave a line that can't be settled.
+fn Model.finish(edit self) {
+  for id in @fittings.keys() {
+    if @fittings[id].end is none { @remove(id, last_hour) }
+  }
+
+  for id in @tires.keys() {
+    if @failure_of(id) is none { @report(id, :wear) }
+  }
+
+  for id in @failures.keys() { @agree(id, @supplier_of(@failures[id].tire)) }
+  for id in @lines.keys() {
+    @lower(id, @tires_of(id).size)
+    @settle(id, @lines[id].supplier)
+  }
+
+  expect @lines.values().all(line => line.settled_for is not none)
+}
+
+// Each history begins with two lines from supplier 1 and one from supplier 2. This returns the
+// outcomes of the actions that were drawn.
+fn play(seed: Int, steps: Int) -> List<(Action, Int)> {
   var rng = random.new(seed)
   var model = Model {
     mines: [add_mine("andes"), add_mine("rival")],
@@ -335,24 +490,26 @@ fn play(seed: Int, steps: Int) -> Model {
     model.compare(model.mines[0].buyer, [1, 2])
   }
 
+  outcomes = copy model.outcomes
+  model.finish()
   for i, mine in model.mines { model.compare(mine.supplier, [i + 1]) }
-  model
+  outcomes
 }
 
 test "the server agrees with a plain model, whatever is recorded late or taken back" (seed: u32) {
   set_time_limit(10m)
-  with_server(() => _ = play(seed, 60))
+  with_server(() => _ = play(seed, 100))
 }
 
 // This shows that the histories aren't all refusals, and that they reach each kind of outcome.
 test "a long history has each action both accepted and refused" {
   set_time_limit(10m)
   with_server(() => {
-    outcomes = play(1, 300).outcomes
+    outcomes = play(1, 400)
     for action in Action.all {
       expect outcomes.has((action, action.accepted))
-      if action is not :order | :read | :delete_reading { expect outcomes.has((action, 409)) }
-      if action is :agree | :dispute { expect outcomes.has((action, 404)) }
+      if action is not :read | :delete_reading { expect outcomes.has((action, 409)) }
+      if action is :agree | :dispute | :credit | :settle { expect outcomes.has((action, 404)) }
     }
   })
 }
