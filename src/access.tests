@@ -1,0 +1,125 @@
+// Rule 7: nothing that a supplier is sent depends on another supplier's business. Each test plays a
+// scene in two worlds that differ only in that, and compares every reply and refusal that a rival
+// gets, from every route.
+import keys
+import server/scenarios { Reply, anonymous }
+import server/two_worlds
+import ./guarantee { Cause, Terms }
+import ./scenes { Mine, add_mine, hour, with_server }
+
+with scenarios
+with Keys, keys.KeyChecks = scenes.test_keys()
+
+// The rival's line 1 is ready to settle. Its line 2 has a credit, an unanswered failure 2, and tire
+// 3, which is running on truck 3. Its order 2 uses some of the credit.
+fn add_rival() -> Mine {
+  rival = add_mine("rival")
+  _ = rival.agree(rival.wear_out(rival.order(1, "R-1"), "r1", 1_000, :defect))
+  _ = rival.credit(1, 900, "RN-1")
+  _ = rival.order_with_credit(3, "R-2", 400)
+  _ = (rival.wear_out(2, "r2", 2_000, :defect), rival.credit(2, 700, "RN-2"))
+  _ = (rival.deliver(2, ["r3"]), rival.add_truck("shared"))
+  expect rival.fit(3, 3, 1, hour(0), 0).status() == 201
+  expect rival.read_meter(3, hour(9_000), 6_000).status() == 201
+  rival
+}
+
+data Business { terms: Terms, serial: Text, hours: Int, cause: Cause, cents: Int, reference: Text }
+
+// The rival has this serial too, and will use this credit note's reference.
+const cheap = Business {
+  terms: Terms { quantity: 1, unit_price_cents: 1_111_111, guaranteed_hours: 4_100 },
+  serial: "r1",
+  hours: 1_300,
+  cause: :defect,
+  cents: 31_337,
+  reference: "RN-3",
+}
+
+const dear = Business {
+  terms: Terms { quantity: 2, unit_price_cents: 9_999_999, guaranteed_hours: 6_200 },
+  serial: "z9",
+  hours: 2_600,
+  cause: :wear,
+  cents: 4_242_424,
+  reference: "AN-1",
+}
+
+// Adds line 3, and tire 4, which works on the rival's truck and has failure 3.
+fn Business.run_tire(self, mine: Mine) -> Reply {
+  _ = (mine.order_lines([@terms], "A-{@serial}"), mine.deliver(3, [@serial]))
+  expect mine.fit(4, 3, 2, hour(0), 0, (hour(@hours * 3 / 2), @hours)).status() == 201
+  mine.report(4, @cause)
+}
+
+// Both businesses leave two credits, since the gaps in ids do show how many there are.
+fn Business.run_to_credit(self, mine: Mine) -> Reply {
+  _ = (@run_tire(mine), mine.agree(3))
+  expect mine.credit(3, @cents, @reference).status() == 201
+  expect mine.order_lines([@terms], "B-{@serial}", @cents).status() == 201
+  if @terms.quantity == 1 { mine.settle(3) } else { mine.credit(3, 1, "AN-2") }
+}
+
+// The library makes up a write for each route, but seldom one that gets as far as these.
+fn pry(rival: Mine) {
+  for (cents, reference) in [(1, "RN-3"), (2_999_300, "RN-4"), (2_999_299, "AN-1")] {
+    _ = (rival.credit(2, cents, reference), rival.credit(3, cents, reference))
+  }
+
+  for id in 1..=4 {
+    _ = (rival.dispute(id, :defect), rival.dispute(id, :wear), rival.agree(id))
+    _ = rival.supplier.post("/lines/{id}/settlement", "")
+  }
+}
+
+const searches: List<Text> = [
+  "/orders?limit=2",
+  "/orders?supplier_id=2",
+  "/orders?is_open=false",
+  "/lines?limit=2",
+  "/lines?is_open=false",
+  "/tires?limit=3",
+  "/tires?serial=z9",
+  "/tires?status=retired",
+  "/fittings?truck_id=3&limit=1",
+  "/failures?limit=2",
+  "/failures?status=reported",
+  "/credits?limit=2",
+  "/balances?limit=1",
+]
+
+fn expect_hidden(first: fn(Mine) -> Reply, second: fn(Mine) -> Reply) {
+  two_worlds.run(with_server, worlds => {
+    (rival, mine) = (add_rival(), add_mine())
+    _ = worlds.secretly_either(
+      owner: mine.supplier,
+      outsiders: [rival.supplier, anonymous()],
+      () => first(mine),
+      () => second(mine),
+    )
+    pry(rival)
+    worlds.also_get(searches)
+  })
+}
+
+test "a rival can't tell a supplier's prices, serials, hours, credits or settlements" {
+  set_time_limit(10m)
+  expect_hidden(mine => cheap.run_to_credit(mine), mine => dear.run_to_credit(mine))
+}
+
+test "a rival can't tell another's id from one that isn't in use" {
+  set_time_limit(10m)
+  expect_hidden(mine => cheap.run_tire(mine), mine => mine.supplier.get("/orders"))
+}
+
+// The rival's running tire does gain the hours, as it would from any reading.
+test "a rival can't tell another's fitting from a plain reading of their truck's meter" {
+  set_time_limit(10m)
+  expect_hidden(
+    mine => {
+      _ = mine.deliver(mine.order(1), ["a1"])
+      mine.fit(4, 3, 2, hour(9_500), 6_400)
+    },
+    mine => mine.read_meter(3, hour(9_500), 6_400),
+  )
+}
