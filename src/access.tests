@@ -62,8 +62,10 @@ fn Business.run_to_credit(self, mine: Mine) -> Reply {
 
 // The library makes up a write for each route, but seldom one that gets as far as these.
 fn pry(rival: Mine) {
-  for (cents, reference) in [(1, "RN-3"), (2_999_300, "RN-4"), (2_999_299, "AN-1")] {
-    _ = (rival.credit(2, cents, reference), rival.credit(3, cents, reference))
+  notes = [(1, "RN-3", 201), (9_000_000, "RN-4", 409), (1, "AN-1", 201)]
+  for (cents, reference, status) in notes {
+    expect rival.credit(2, cents, reference).status() == status
+    _ = rival.credit(3, cents, reference)
   }
 
   for id in 1..=4 {
