@@ -44,6 +44,15 @@ pub spec fn has_early_failure(terms: Terms, tires: [Life]) -> Bool {
 
 spec fn undelivered(terms: Terms, tires: [Life]) -> Int { terms.quantity - tires.size }
 
+// What one tire adds to its line's shortfall. It's negative for a tire that outlives its guarantee.
+spec fn missing_hours(guaranteed_hours: Int, tire: Life) -> Int {
+  match tire.cause {
+    some(:accident) => 0
+    some(:wear | :defect) => guaranteed_hours - tire.hours
+    none => min(guaranteed_hours - tire.hours, 0)
+  }
+}
+
 // The totals are provisional until every tire is retired and decided. An undelivered tire counts as
 // one that hasn't worked yet.
 pub fn totals(terms: Terms, tires: [Life]) -> Totals {
@@ -62,6 +71,10 @@ pub fn totals(terms: Terms, tires: [Life]) -> Totals {
         .sum(tire => max(terms.guaranteed_hours - tire.hours, 0))
   claim result.shortfall_hours
     == max(result.promised_hours - result.achieved_hours - result.expected_hours, 0)
+
+  // The same, tire by tire, which is how the database's check works it out.
+  claim result.shortfall_hours
+    == max(tires.sum(tire => missing_hours(terms.guaranteed_hours, tire)), 0)
 
   // The credit is the shortfall's share of the price, to the nearest cent, and a half rounds up.
   claim -terms.guaranteed_hours
@@ -84,6 +97,8 @@ pub fn totals(terms: Terms, tires: [Life]) -> Totals {
       has_early_failure(terms, tires)
     }
 
+    invariant promised_hours - achieved_hours - expected_hours
+      == tires[..at].sum(seen => missing_hours(guaranteed, seen))
     invariant achieved_hours == counted(tires[..at]).sum(seen => seen.hours)
     invariant promised_hours - achieved_hours - expected_hours
       <= guaranteed * counted(tires[..at]).size
@@ -113,4 +128,49 @@ pub proof fn accident_changes_nothing(
   require more.guaranteed_hours == terms.guaranteed_hours
   require lost.cause == :accident and with_lost == tires + [lost]
   claim totals(more, with_lost) == totals(terms, tires)
+}
+
+// The mine can't gain or lose credit by canceling tires, or by taking delivery of them.
+pub proof fn unused_tires_change_no_credit(
+  terms: Terms,
+  tires: [Life],
+  quantity: Quantity,
+  delivered: [Life],
+  unused: [Life],
+) {
+  require tires.size <= terms.quantity and delivered.size <= quantity
+  require delivered == tires + unused
+  require every tire in unused { tire.hours == 0 and tire.cause is none }
+  claim totals(Terms { ..terms, quantity }, delivered).credit_cents
+    == totals(terms, tires).credit_cents
+
+  spec shortfall = totals(terms, tires).shortfall_hours
+  sum_join(tires, unused, tire => missing_hours(terms.guaranteed_hours, tire))
+  prove unused.sum(tire => missing_hours(terms.guaranteed_hours, tire)) == 0
+  prove totals(Terms { ..terms, quantity }, delivered).shortfall_hours == shortfall
+}
+
+// A supplier never owes more because its tires worked longer.
+pub proof fn more_hours_never_raise_credit(terms: Terms, tires: [Life], longer: [Life]) {
+  require tires.size == longer.size <= terms.quantity
+  require every i in 0..tires.size {
+    longer[i].cause == tires[i].cause and longer[i].hours >= tires[i].hours
+  }
+
+  claim totals(terms, longer).credit_cents <= totals(terms, tires).credit_cents
+}
+
+// A provisional credit only falls if a tire gains hours beyond its guarantee, or if a retired
+// tire's cause or hours change. Whatever else becomes of the running tires, it stands.
+pub proof fn provisional_credit_stands(terms: Terms, tires: [Life], later: [Life]) {
+  require tires.size == later.size <= terms.quantity
+  require every i in 0..tires.size {
+    if tires[i].cause is none {
+      later[i].hours <= max(terms.guaranteed_hours, tires[i].hours)
+    } else {
+      later[i].cause == tires[i].cause and later[i].hours == tires[i].hours
+    }
+  }
+
+  claim totals(terms, later).credit_cents >= totals(terms, tires).credit_cents
 }
