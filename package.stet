@@ -9,3 +9,6 @@ limits src/main.stet
   only src/access may use server/tables
   only src/fittings may use src/access.latest_meters
   nobody may use db.unchecked
+
+  // So that no route can let a caller in without the test of their role.
+  only src/access may use http.SignedIn.admit, http.Anyone.admit
