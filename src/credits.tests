@@ -113,3 +113,19 @@ test "two settlements and an interim credit at once still add up to the shortfal
     expect test_db.rows("select sum(cents) from credit") == [["4000000"]]
   })
 }
+
+// The database checks the credit again at the commit, and must see what the server saw.
+test "an interim credit that races a reading goes by the shortfall before it or after it" {
+  with_shortfall(mine => {
+    _ = (mine.deliver(1, ["a2"]), mine.fit(2, 1, 2, hour(2_000), 1_000))
+    statuses = scenes.race(
+      () => mine.credit(1, 4_000_000, "CN-1"),
+      () => mine.read_meter(1, hour(9_000), 7_000),
+    )
+    expect statuses is (201 | 409, 201)
+
+    line = mine.buyer.get("/lines/1")
+    expect line.int_at("totals.credit_cents") == 3_000_000
+    expect line.int_at("interim_cents") == if statuses.0 == 201 { 4_000_000 } else { 0 }
+  })
+}

@@ -102,3 +102,20 @@ test "the shop can withdraw a report until it's answered, and a late answer find
     expect mine.shop.delete("/failures/{second}").text_at("code") == "already_answered"
   })
 }
+
+test "a report that's withdrawn and agreed at once is only one of the two" {
+  with_tire(mine => {
+    _ = mine.report(1, :defect)
+    statuses = scenes.race(() => mine.shop.delete("/failures/1"), () => mine.agree(1))
+    expect statuses is (204, 404) | (409, 200)
+  })
+}
+
+test "a tire keeps its hours if it's retired before its fitting can be deleted" {
+  with_tire(mine => {
+    _ = mine.fit(1, 1, 1, hour(0), 0, (hour(50), 40))
+    statuses = scenes.race(() => mine.shop.delete("/fittings/1"), () => mine.report(1, :defect))
+    expect statuses is (204 | 409, 201)
+    expect mine.buyer.get("/tires/1").int_at("hours") == if statuses.0 == 204 { 0 } else { 40 }
+  })
+}

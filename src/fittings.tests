@@ -124,3 +124,25 @@ test "a tire can be deleted until it's used, and a retired one keeps its fitting
     expect mine.deliver(1, ["a3"]).status() == 201
   })
 }
+
+test "of two removals at once, one stands, and only its reading is kept" {
+  with_stock(mine => {
+    _ = mine.fit(1, 1, 1, hour(0), 0)
+    statuses = scenes.race(() => mine.remove(1, hour(10), 8), () => mine.remove(1, hour(20), 16))
+    expect statuses is (200, 409) | (409, 200)
+    expect hours_of(mine, 1) == if statuses.0 == 200 { 8 } else { 16 }
+    expect mine.shop.get("/trucks/1/readings").int_at("items.size") == 2
+  })
+}
+
+test "a time is the same however it's written, down to the microsecond" {
+  with_stock(mine => {
+    _ = mine.fit(1, 1, 1, hour(0), 0)
+    for at in ["2023-01-01T03:00:00+03:00", "2023-01-01T00:00:00.0000001Z"] {
+      removal = mine.shop.post("/fittings/1/removal", `{"meter":0,"at":"` + at + `"}`)
+      expect removal.text_at("code") == "before_fitting"
+    }
+
+    expect mine.remove(1, hour(0) + 1us, 0).status() == 200
+  })
+}

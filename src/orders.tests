@@ -67,3 +67,12 @@ test "a buyer cancels the tires that never came, and the line can then settle" {
     expect mine.buyer.put("/lines/1/quantity", `{"quantity":1}`).text_at("code") == "line_settled"
   })
 }
+
+test "a tire that's delivered and canceled at once is only one of the two" {
+  with_server(() => {
+    mine = add_mine()
+    line = mine.order(1)
+    statuses = scenes.race(() => mine.deliver(line, ["a1"]), () => mine.lower_quantity(line, 0))
+    expect statuses is (201, 409) | (409, 200)
+  })
+}

@@ -2,6 +2,7 @@
 // clock. The clock starts on 2027-03-01.
 import json
 import keys { FakeKeys }
+import tasks
 import server/db { Schema }
 import server/scenarios { Reply, TestClient, as_user }
 import server/test_db
@@ -162,4 +163,11 @@ pub fn Mine.settle(self, line_id: Int) -> Reply { @buyer.post("/lines/{line_id}/
 pub fn Mine.order_with_credit(self, quantity: Int, reference: Str, cents: Int) -> Reply {
   body = order_body(@supplier_id, reference, quantity)
   @buyer.post("/orders", body.replace(`"lines"`, "\"credit_used_cents\":{cents},\"lines\""))
+}
+
+// Sends two requests at once, in several orders of the server's tasks. Returns their statuses.
+pub fn race(first: concurrent fn() -> Reply, second: concurrent fn() -> Reply) -> (Int, Int) {
+  replies =
+    simulate(only: [], () => tasks.map_index(2, i => if i == 0 { first() } else { second() }))
+  (replies[0].status(), replies[1].status())
 }
