@@ -113,6 +113,22 @@ def races(buyer, shop, supplier):
     assert (balance["issued_cents"], balance["unused_cents"]) == (3 * quarter, 0)
 
 
+def largest_credit(buyer, shop, supplier):
+    """The server and the database have to agree on it, though price times hours passes 64 bits."""
+    line = ok(buyer, "POST", "/orders", new_order("all failed", 1_000))["lines"][0]["id"]
+    serials = [f"F{n}" for n in range(1_000)]
+    delivery = ok(shop, "POST", f"/lines/{line}/deliveries", {"at": DELIVERED_AT, "serials": serials})
+    for tire in delivery["tires"]:
+        failure = ok(shop, "POST", f"/tires/{tire['id']}/failure", {"cause": "defect", "reason": "It split."})
+        ok(supplier, "POST", f"/failures/{failure['id']}/agreement")
+
+    whole = 1_000 * TOP_PRICE
+    ok(supplier, "POST", f"/lines/{line}/credits", {"cents": whole - 1, "reference": "nearly all"})
+    assert call(supplier, "POST", f"/lines/{line}/credits", {"cents": 2, "reference": "too much"})[0] == 409
+    settled = ok(buyer, "POST", f"/lines/{line}/settlement")
+    assert (settled["credit_cents"], settled["final_cents"]) == (whole, 1)
+
+
 def main():
     servers = [
         subprocess.Popen([os.environ["PROGRAM"]], env={**os.environ, "PORT": str(port), "ADMIN_TOKEN": ADMIN})
@@ -123,8 +139,10 @@ def main():
             wait_until_serving(copy)
         ok(ADMIN, "POST", "/suppliers", {"name": "Andes"})
         buyer, shop = add_account("buyer"), add_account("shop")
+        supplier = add_account("supplier", supplier_id=1)
         largest_order(buyer, shop)
-        races(buyer, shop, add_account("supplier", supplier_id=1))
+        races(buyer, shop, supplier)
+        largest_credit(buyer, shop, supplier)
     finally:
         for server in servers:
             server.terminate()
