@@ -99,6 +99,8 @@ pub fn totals(terms: Terms, tires: [Life]) -> Totals {
 
     invariant promised_hours - achieved_hours - expected_hours
       == tires[..at].sum(seen => missing_hours(guaranteed, seen))
+
+    // The achieved hours are those of the tires so far that count.
     invariant achieved_hours == counted(tires[..at]).sum(seen => seen.hours)
     invariant promised_hours - achieved_hours - expected_hours
       <= guaranteed * counted(tires[..at]).size
@@ -145,6 +147,8 @@ pub proof fn unused_tires_change_no_credit(
     == totals(terms, tires).credit_cents
 
   spec shortfall = totals(terms, tires).shortfall_hours
+
+  // The unused tires add nothing to the sum of the missing hours.
   sum_join(tires, unused, tire => missing_hours(terms.guaranteed_hours, tire))
   prove unused.sum(tire => missing_hours(terms.guaranteed_hours, tire)) == 0
   prove totals(Terms { ..terms, quantity }, delivered).shortfall_hours == shortfall
