@@ -220,7 +220,7 @@ fn refusal_of_settlement(line: Int, cents: Int) -> Text {
 
 type Worked = Int where 0 <= it <= 30_000
 
-// A tire that has no cause is still running, and one that has is decided if it has a ruling.
+// A tire that has no cause is still running. One that has is disputed, and may then be ruled on.
 data History { hours: Worked, cause: Cause?, ruling: Cause? }
 type Histories = List<History> where it.size <= 3
 
@@ -236,6 +236,7 @@ fn live(mine: Mine, tire: Int, history: History) -> Life {
   _ = mine.remove(fitting, hour(hours + 20), 75 + hours)
   _ = mine.read_meter(tire, hour(hours + 40), 90 + hours)
   failure = mine.report(tire, reported).int_at("id")
+  _ = mine.dispute(failure, if reported == :accident { :wear } else { :accident })
   ruled = history.ruling else return Life { hours, cause: reported, is_decided: false }
   _ = mine.rule(failure, ruled)
   Life { hours, cause: ruled, is_decided: true }

@@ -440,7 +440,10 @@ fn Model.act(edit self, edit rng: Rng, action: Action) {
         else => @withdraw(id)
       }
     }
-    :lower => @lower(rng.choice(@lines.keys()) else return, rng.below(4))
+    :lower => {
+      id = pick(edit rng, @lines, id => @orders[@lines[id].order].credit_used > 0) else return
+      @lower(id, rng.below(4))
+    }
     :credit => {
       id = pick(edit rng, @lines, id => @due(id) > 0) else return
       cents = draw_cents(edit rng, @due(id) - @lines[id].interim)
@@ -466,6 +469,7 @@ fn Model.finish(edit self) {
   for id in @failures.keys() { @agree(id, @supplier_of(@failures[id].tire)) }
   for id in @lines.keys() {
     @lower(id, @tires_of(id).size)
+    @compare(@mines[0].buyer, [1, 2])
     @settle(id, @lines[id].supplier)
   }
 
