@@ -5,7 +5,7 @@ Each has the answer that the service uses until the owner gives another.
 
 - **How much is a shortfall worth?** Each missing hour is credited at the price that was paid for it: unit price × shortfall hours ÷ guaranteed hours. That's rounded once for the whole line, to the nearest cent, with a half going to the mine. Extra hours offset early failures on the same line only, and the mine never pays for them.
 - **Does a line close as soon as its hours are delivered?** The spec's first sentence suggests so, but its last says that a line settles only when every tire is retired. The last one wins, since a later accident can still take hours out of the total.
-- **What is a working truck?** One whose hour meter is advancing. A tire earns what the meter gains between its fitting and its removal, in whole hours.
+- **What is a working truck?** One whose hour meter is advancing. A tire earns what the meter gains between its fitting and its removal, in whole hours. A meter may tick over during the shortest fitting, so each fitting can earn up to an hour more, or less, than its truck worked.
 - **Who decides a dispute?** An arbiter, which is a role of its own, unless the supplier gives in first. An arbiter may also decide a report that the supplier hasn't answered, or silence could hold up a credit forever.
 - **Can the hours be disputed, or corrected late?** Only the cause can be disputed. A tire's hours are fixed once its failure is answered, so the supplier should check its fittings first, and ask the shop to withdraw a wrong report.
 - **Is a tire excluded if it has its accident after passing its guarantee?** Yes, as the spec has no exception. Its extra hours then stop offsetting other tires, which can raise the credit.
@@ -33,5 +33,6 @@ Each has the answer that the service uses until the owner gives another.
 - If a truck's meter is replaced, the shop goes on reporting the truck's total hours.
 - The shop may delete a tire that has no fitting or failure, a reading that isn't part of a fitting, a fitting of a tire that isn't retired, and a failure that nobody has answered. Nothing is kept of them.
 - Names of suppliers and trucks, and order references, are unique whatever their case. Serials and credit note references are unique for each supplier.
-- Ids count up across all suppliers, so a supplier can tell from the gaps that others have orders.
+- Ids count up across all suppliers, so a supplier can tell from the gaps that others have orders, and how many lines, tires, fittings, failures and credits.
+- Another supplier's fitting or removal on the same truck is a reading like any other, so a supplier sees its own running tire's hours go up then. It isn't told where the reading came from.
 - An admin can issue a token for any account, including a supplier's or an arbiter's, so both sides have to trust the admins.

@@ -87,13 +87,33 @@ A list has up to 50 `items`. If it has a `next`, pass that as `after` for more. 
 
 ## What's proved, and what isn't
 
-**Proved,** given each tire's hours and cause and the sum of the interim credits:
-- An accident leaves both the promised and the achieved hours, and every other tire counts.
-- The credit is the shortfall's share of the price, to the nearest cent. It's never negative or more than the counted tires cost, and it's zero if the hours were delivered or no tire failed early.
-- An interim credit is allowed exactly when it fits in the provisional shortfall.
-- An open line can settle exactly when every tire is delivered, retired and decided. Its interim and final credits then add up to its credit.
-- Agreeing, disputing and ruling never change a decided cause, and only a ruling can decide on a cause that the shop didn't report.
+The numbers are those of the rules in NOTES.md.
 
-**Checked by the database on every write:** A meter never runs backward or outruns the clock. A tire is in one place at a time, and a position holds one tire. A retired tire's fittings, a decided cause, a credit and a settled line never change. Only the supplier or an arbiter decides a cause. A line settles only when it's decided, and its credits add up. An order spends only credit that's unused with its supplier.
+### Proved
 
-**Only tested:** Adding up a tire's hours from the meters, reading and saving the proved figures, the balances, who may call each route, and keeping suppliers apart. The tests compare the server with a plain model over random histories, and race two copies of it.
+These are about the functions in guarantee.stet, settlement.stet and verdict.stet. They take each tire's hours and cause, and the sum of the interim credits, as given. A proof can't see what SQL reads or saves, so none covers a route or a row.
+
+- An accident leaves both the promised and the achieved hours, and every other tire counts (2).
+- The credit is the shortfall's share of the price, to the nearest cent. It's never negative or more than the counted tires cost, and it's zero if the hours were delivered or no tire failed early (5).
+- More hours never raise the credit, and delivering or canceling unused tires doesn't change it. Running or retiring the tires that are left only lowers it if one gains hours beyond its guarantee.
+- An interim credit's amount is allowed exactly when it fits in the provisional shortfall, along with the earlier ones.
+- An open line can settle exactly when every tire is delivered, retired and decided. Its interim and final credits then add up to its credit (4, 5).
+- Agreeing, disputing and ruling never change a decided cause, and only a ruling can decide on a cause that the shop didn't report (3).
+
+### Checked by the database at run time
+
+It refuses any commit that would break one of these, whichever route or program sends it.
+
+- **Hours (1).** A meter never runs backward or outruns the clock, and a reading never changes. Each end of a fitting is a reading of its truck at that time, and it starts no earlier than the tire's delivery. A tire is in one place at a time, and a position holds one tire. A retired tire's fittings never change.
+- **Causes (3).** A cause is decided in the name of an arbiter, or of the supplier if it's the one that the shop reported. After that it never changes.
+- **Credits (2, 5).** The database works out a line's credit for itself, from the meters and the causes. A settlement has to be for exactly that, and the interim credits have to fit in it as each is issued. Credits that were saved before this check was added weren't checked again. A settled line's credits add up to its figure, and a credit never changes.
+- **Settling (4).** A line settles only when all of its tires are decided, and only then gets its final credit. A settled line never changes, and no line's price or guarantee does.
+- **Spending (6).** An order spends only credit that's unused with its supplier, and no more than the order costs. It gives back only what it no longer needs.
+
+### Only tested
+
+- **The hours, standings and balances that are shown,** and that valid requests are accepted. The server is compared with a plain model over random histories, which have two suppliers, several lines, late records, take-backs and cancellations.
+- **That the database's figure is the proved one,** on generated lines, at half a cent, and on the largest line.
+- **Who may call each route,** and that the account which is saved with a verdict is the caller's.
+- **Keeping suppliers apart (7).** Every route is tried on another supplier's rows. A rival's replies and refusals are also compared, byte for byte, between two worlds that differ in a supplier's prices, serials, hours, credits or settlements, or in whether it has an order at all. That leaves out timing, and the two things that NOTES.md says a supplier can tell.
+- **Races,** in simulation and between two copies of the built server.
