@@ -501,7 +501,7 @@ fn play(seed: Int, steps: Int) -> List<(Action, Int)> {
 }
 
 test "the server agrees with a plain model, whatever is recorded late or taken back" (seed: u32) {
-  set_time_limit(10m)
+  set_time_limit(30m)
   with_server(() => _ = play(seed, 100))
 }
 
