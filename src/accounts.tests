@@ -24,6 +24,15 @@ test "a revoked token stops working" {
   })
 }
 
+test "a revoked admin can't get a new token from a request that they had already begun" {
+  with_server(() => {
+    ada = scenes.add_account("ada", :admin)
+    held =
+      scenes.interrupt(ada, "POST /accounts/2/token", () => admin().delete("/accounts/2/token"))
+    expect held.status() == 401
+  })
+}
+
 test "a supplier's account names its supplier, and no other does" {
   with_server(() => {
     _ = scenes.add_supplier("Andes")

@@ -4,7 +4,7 @@ import json
 import keys { FakeKeys }
 import tasks
 import server/db { Schema }
-import server/scenarios { Reply, TestClient, as_user }
+import server/scenarios { Reply, TestClient, as_user, wait }
 import server/test_db
 import ./access { Role }
 import ./database
@@ -170,4 +170,20 @@ pub fn race(first: concurrent fn() -> Reply, second: concurrent fn() -> Reply) -
   replies =
     simulate(only: [], () => tasks.map_index(2, i => if i == 0 { first() } else { second() }))
   (replies[0].status(), replies[1].status())
+}
+
+// Has the client begin a request, and makes another call while its body is still arriving. Returns
+// the client's reply.
+pub fn interrupt(client: TestClient, route: Str, meanwhile: concurrent fn() -> Reply) -> Reply {
+  [method, path] = route.words().list() else panic("a route is a method and a path")
+  (held, other) = tasks.all(
+    () => client.with_slow_body(1s).call(method, path, `{        }`),
+    () => {
+      wait(500ms)
+      meanwhile()
+    },
+  )
+
+  expect other.status() is 201 | 204
+  held
 }
