@@ -114,3 +114,35 @@ test "each route lets in just its own roles" {
     }
   })
 }
+
+// The table above stands for all of the routes.
+test "each route's roles are listed" {
+  with_server(() => {
+    served =
+      scenarios.served_routes().map(((method, path)) => "{method} {path.replace(":id", "99")}")
+    expect served.sorted() == (allowed.map(((route, _)) => copy route) + ["GET /healthz"]).sorted()
+  })
+}
+
+test "every write refuses a token that ends while the request is arriving" {
+  set_time_limit(2m)
+  ending = each("DELETE", "POST")
+  with_server(() => {
+    supplier_id = scenes.add_supplier("andes")
+    var id = 1
+    for (route, roles) in allowed {
+      if route.starts_with("GET") { continue }
+      for role in roles {
+        id += 1
+        person = scenes.add_account(
+          "{role} {id}",
+          role,
+          if role == :supplier { some(supplier_id) } else { none },
+        )
+        path = "/accounts/{id}/token"
+        held = scenes.interrupt(person, route, () => scenes.admin().call(ending, path, ""))
+        expect (route, held.status()) == (route, 401)
+      }
+    }
+  })
+}
