@@ -35,4 +35,5 @@ Each has the answer that the service uses until the owner gives another.
 - Names of suppliers and trucks, and order references, are unique whatever their case. Serials and credit note references are unique for each supplier.
 - Ids count up across all suppliers, so a supplier can tell from the gaps that others have orders, and how many lines, tires, fittings, failures and credits.
 - Another supplier's fitting or removal on the same truck is a reading like any other, so a supplier sees its own running tire's hours go up then. It isn't told where the reading came from.
+- A token that's revoked or replaced is refused from then on, even on a request that's still arriving. A change that the database has already begun may finish.
 - An admin can issue a token for any account, including a supplier's or an arbiter's, so both sides have to trust the admins.

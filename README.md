@@ -114,6 +114,6 @@ It refuses any commit that would break one of these, whichever route or program 
 
 - **The hours, standings and balances that are shown,** and that valid requests are accepted. The server is compared with a plain model over random histories, which have two suppliers, several lines, late records, take-backs and cancellations.
 - **That the database's figure is the proved one,** on generated lines, at half a cent, and on the largest line.
-- **Who may call each route,** and that the account which is saved with a verdict is the caller's.
+- **Who may call each route,** that a token stops working once it's revoked or replaced, and that the account which is saved with a verdict is the caller's.
 - **Keeping suppliers apart (7).** Every route is tried on another supplier's rows. A rival's replies and refusals are also compared, byte for byte, between two worlds that differ in a supplier's prices, serials, hours, credits or settlements, or in whether it has an order at all. That leaves out timing, and the two things that NOTES.md says a supplier can tell.
 - **Races,** in simulation and between two copies of the built server.

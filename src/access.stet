@@ -7,7 +7,6 @@ import sql { Row }
 import server/auth
 import server/db { Tx }
 import server/http { SignedIn }
-import server/row
 import server/row_ids { Id }
 import server/tables
 import server/verbs
@@ -19,27 +18,33 @@ pub Role is Json
 pub Role is Row
 
 // The migrations add this account.
-const admin_id: Str = "1"
+const first_admin_id = 1
 
 // The library can rank roles, but ours have no order.
 const rank = 0
 
+// Whose token a request came with. The first admin's has no hash.
+pub type Bearer { account_id: Int, token_hash: [u8; 32]? }
+
+fn Bearer.name(self) -> Text { "{@account_id}" }
+
 data TokenOwner is Row { id: Int }
 
 // The first admin's token is a setting. Every other is stored, as its hash.
-pub fn sign_in(request: http.SignInRequest, admin_token: keys.Key) -> auth.SignIn<Text> {
+pub fn sign_in(request: http.SignInRequest, admin_token: keys.Key) -> auth.SignIn<Bearer> {
   proof = auth.verify_key("ADMIN_TOKEN", request.bearer(), admin_token) catch e {
     return auth.key_unavailable(e)
   }
 
   if proof is not none {
-    return auth.by_proof_lookup(proof, _ => :found(copy admin_id, rank))
+    first_admin = Bearer { account_id: first_admin_id, token_hash: none }
+    return auth.by_proof_lookup_with_id(proof, _ => :found(first_admin, rank), Bearer.name)
   }
 
-  auth.by_hash(request.bearer(), hash => {
+  auth.by_hash_with_id(request.bearer(), hash => {
     owner = Accounts.whole().find_by_token<TokenOwner>("token_hash", hash) else return :unknown
-    :found("{owner.id}", rank)
-  })
+    :found(Bearer { account_id: owner.id, token_hash: hash }, rank)
+  }, Bearer.name)
 }
 
 // The roles that may call a route.
@@ -74,12 +79,14 @@ pub check Caller<G> { pub account_id: Int, supplier_id: Int? }
 
 data Holder is Row { id: Int, role: Role, supplier_id: Int? }
 
-pub Caller<G: Group> is verbs.Caller<Text> {
+pub Caller<G: Group> is verbs.Caller<Bearer> {
   checks = Role.all.filter(role => not G.roles.has(role)).map(role => role.name)
 
-  fn admit(take by: SignedIn<Text>, _given: (), edit tx: Tx) -> Caller<G> {
-    id = by.id.to_int() else panic("sign_in names a caller by their account's id")
-    holder = row.required(tx.find<Holder>(Accounts.rows(), id))
+  fn admit(take by: SignedIn<Bearer>, _given: (), edit tx: Tx) -> Caller<G> {
+    // `sign_in` ran before the body arrived, and the token may have ended since.
+    var rows = Accounts.rows()
+    if by.id.token_hash is some(hash) { rows = rows.where("token_hash = {hash}") }
+    holder = tx.find<Holder>(rows, by.id.account_id) else fail error.new(401, code: "token_ended")
     if not G.roles.has(holder.role) { fail error.forbidden("Your role can't do that.") }
     Caller { account_id: holder.id, supplier_id: holder.supplier_id }
   }

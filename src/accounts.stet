@@ -12,7 +12,7 @@ import ./access { Accounts, Admins, Caller, Role, Suppliers }
 import ./inputs { Name, Paging }
 import ./suppliers
 
-pub fn add_routes(edit router: http.Router<Text>) {
+pub fn add_routes(edit router: http.Router<access.Bearer>) {
   router.query("GET /accounts", list_accounts)
   router.change("POST /accounts", add_account)
 

@@ -33,6 +33,25 @@ test "a revoked admin can't get a new token from a request that they had already
   })
 }
 
+test "of two admins who revoke each other at once, one is left" {
+  with_server(() => {
+    (ada, bob) = (scenes.add_account("ada", :admin), scenes.add_account("bob", :admin))
+    statuses =
+      scenes.race(() => ada.delete("/accounts/3/token"), () => bob.delete("/accounts/2/token"))
+    expect statuses is (204, 401) | (401, 204)
+  })
+}
+
+test "an idempotency key belongs to the account, whichever token it has" {
+  with_server(() => {
+    tom = scenes.add_account("tom", :shop)
+    first = tom.with_header("idempotency-key", "k").post("/trucks", `{"name":"T1"}`)
+    renewed = scenes.with_token("tom", admin().post("/accounts/2/token", "").text_at("token"))
+    again = renewed.with_header("idempotency-key", "k").post("/trucks", `{"name":"T1"}`)
+    expect (again.status(), again.body) == (201, first.body)
+  })
+}
+
 test "a supplier's account names its supplier, and no other does" {
   with_server(() => {
     _ = scenes.add_supplier("Andes")

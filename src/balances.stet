@@ -10,7 +10,9 @@ import server/verbs { Verbs }
 import ./access { Buyers, Caller, Everyone, Suppliers }
 import ./inputs { Paging }
 
-pub fn add_routes(edit router: http.Router<Text>) { router.query("GET /balances", list_balances) }
+pub fn add_routes(edit router: http.Router<access.Bearer>) {
+  router.query("GET /balances", list_balances)
+}
 
 // `unused_cents` is negative if a settlement took back interim credit that had been spent.
 data Balance { supplier_id: Id<Suppliers>, issued_cents: Int, used_cents: Int, unused_cents: Int }

@@ -13,7 +13,7 @@ import ./orders
 import ./settlement { Cents, Settlement }
 import ./standings
 
-pub fn add_routes(edit router: http.Router<Text>) {
+pub fn add_routes(edit router: http.Router<access.Bearer>) {
   router.change("POST /lines/:id/credits", issue_interim)
   router.change("POST /lines/:id/settlement", settle)
   router.query("GET /credits", list_credits)

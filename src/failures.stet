@@ -14,7 +14,7 @@ import ./inputs { Paging, Remark }
 import ./tires
 import ./verdict { Causes, Move }
 
-pub fn add_routes(edit router: http.Router<Text>) {
+pub fn add_routes(edit router: http.Router<access.Bearer>) {
   router.change("POST /tires/:id/failure", report)
   router.change("POST /failures/:id/agreement", agree)
   router.change("POST /failures/:id/dispute", dispute)

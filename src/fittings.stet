@@ -14,7 +14,7 @@ import ./inputs { Paging }
 import ./tires
 import ./trucks { Meter, NewReading, Position }
 
-pub fn add_routes(edit router: http.Router<Text>) {
+pub fn add_routes(edit router: http.Router<access.Bearer>) {
   router.change("POST /tires/:id/fittings", fit)
   router.change("POST /fittings/:id/removal", remove)
   router.change("DELETE /fittings/:id", delete_fitting)

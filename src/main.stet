@@ -22,7 +22,7 @@ import ./suppliers
 import ./tires
 import ./trucks
 
-fn add_routes(edit router: http.Router<Text>) {
+fn add_routes(edit router: http.Router<access.Bearer>) {
   suppliers.add_routes(edit router)
   accounts.add_routes(edit router)
   orders.add_routes(edit router)

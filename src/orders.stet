@@ -15,7 +15,7 @@ import ./inputs { Name, Paging }
 import ./suppliers
 import ./tires
 
-pub fn add_routes(edit router: http.Router<Text>) {
+pub fn add_routes(edit router: http.Router<access.Bearer>) {
   router.change("POST /orders", place_order)
   router.query("GET /orders", list_orders)
   router.query("GET /orders/:id", show_order)

@@ -14,7 +14,7 @@ import ./orders { Line }
 import ./settlement { Cents }
 import ./tires
 
-pub fn add_routes(edit router: http.Router<Text>) {
+pub fn add_routes(edit router: http.Router<access.Bearer>) {
   router.query("GET /lines", list_lines)
   router.query("GET /lines/:id", show_line)
 }

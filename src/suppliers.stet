@@ -9,7 +9,7 @@ import server/verbs { Verbs }
 import ./access { Admins, Caller, Everyone, Suppliers }
 import ./inputs { Name, Paging }
 
-pub fn add_routes(edit router: http.Router<Text>) {
+pub fn add_routes(edit router: http.Router<access.Bearer>) {
   router.query("GET /suppliers", list_suppliers)
   router.change("POST /suppliers", add_supplier)
 }

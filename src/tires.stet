@@ -13,7 +13,7 @@ import ./guarantee { Cause, Hours, max_quantity }
 import ./inputs { Paging }
 import ./orders
 
-pub fn add_routes(edit router: http.Router<Text>) {
+pub fn add_routes(edit router: http.Router<access.Bearer>) {
   router.change("POST /lines/:id/deliveries", deliver)
   router.query("GET /tires", list_tires)
   router.query("GET /tires/:id", show_tire)

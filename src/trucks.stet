@@ -11,7 +11,7 @@ import server/verbs { Verbs }
 import ./access { Caller, Fittings, NotSuppliers, Readings, Shop, Trucks }
 import ./inputs { Name, Paging }
 
-pub fn add_routes(edit router: http.Router<Text>) {
+pub fn add_routes(edit router: http.Router<access.Bearer>) {
   router.change("POST /trucks", add_truck)
   router.query("GET /trucks", list_trucks)
   router.change("POST /trucks/:id/readings", add_reading)
