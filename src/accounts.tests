@@ -52,6 +52,13 @@ test "an idempotency key belongs to the account, whichever token it has" {
   })
 }
 
+test "the first admin's token is the setting, so it can't be revoked or replaced here" {
+  with_server(() => {
+    refused = admin().call(each("DELETE", "POST"), "/accounts/1/token", "")
+    expect refused.status() == 409 and refused.text_at("code") == "token_is_setting"
+  })
+}
+
 test "a supplier's account names its supplier, and no other does" {
   with_server(() => {
     _ = scenes.add_supplier("Andes")
