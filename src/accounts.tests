@@ -1,5 +1,5 @@
 import keys
-import server/scenarios
+import server/scenarios { TestClient }
 import ./scenes { admin, with_server }
 
 with scenarios
@@ -56,6 +56,45 @@ test "the first admin's token is the setting, so it can't be revoked or replaced
   with_server(() => {
     refused = admin().call(each("DELETE", "POST"), "/accounts/1/token", "")
     expect refused.status() == 409 and refused.text_at("code") == "token_is_setting"
+  })
+}
+
+type AccountId = Int where 1 <= it <= 3
+
+data Token { holder: TestClient, account: AccountId, has_ended: Bool = false }
+data TokenChange { account: AccountId, is_replaced: Bool }
+type TokenChanges = List<TokenChange> where it.size <= 6
+
+test "a token works until the server says that it has ended, and no longer" (
+  changes: TokenChanges,
+) {
+  set_time_limit(2m)
+  with_server(() => {
+    var tokens: List<Token> = [
+      Token { holder: admin(), account: 1 },
+      Token { holder: scenes.add_account("ada", :admin), account: 2 },
+      Token { holder: scenes.add_account("bea", :buyer), account: 3 },
+    ]
+    keeper = scenes.add_account("keeper", :admin)
+
+    for change in changes {
+      id = change.account
+      reply =
+        keeper.call(if change.is_replaced { "POST" } else { "DELETE" }, "/accounts/{id}/token", "")
+      if reply.status() is 201 | 204 {
+        for edit token in tokens {
+          if token.account == id { token.has_ended = true }
+        }
+      }
+
+      if reply.status() == 201 {
+        tokens.push(Token { holder: scenes.with_token("new", reply.text_at("token")), account: id })
+      }
+
+      for token in tokens {
+        expect token.holder.get("/suppliers").status() == if token.has_ended { 401 } else { 200 }
+      }
+    }
   })
 }
 
