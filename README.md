@@ -14,6 +14,8 @@ It needs an empty database on Postgres 14 or later, whose URL is in `DATABASE_UR
 
 It listens on 127.0.0.1:8080, unless you set `HOST` or `PORT`. Set `HOSTS` to the names that it's called by.
 
+`ADMIN_TOKEN` is the only token of account 1, the first admin. To replace it, change the setting and restart every copy.
+
 ## An example
 
 Two tires cost $50,000 each, and should average 5,000 hours. One fails at 1,000 hours and the other lasts 8,000, so the mine is owed 1,000 hours, or $10,000.
@@ -53,7 +55,7 @@ Two tires cost $50,000 each, and should average 5,000 hours. One fails at 1,000 
 |-|-|-|
 | admin | `POST /suppliers` | `name` |
 | admin | `POST /accounts`, `GET /accounts` | `name`, `role`, and for a supplier `supplier_id` |
-| admin | `POST` or `DELETE /accounts/:id/token` | |
+| admin | `POST` or `DELETE /accounts/:id/token`, for any account but the first | |
 | buyer | `POST /orders` | `supplier_id`, `reference`, `lines`, and optionally `credit_used_cents` |
 | buyer | `PUT /lines/:id/quantity` | A lower `quantity`, which cancels undelivered tires |
 | shop | `POST /lines/:id/deliveries` | `at`, `serials` |

@@ -18,7 +18,7 @@ pub Role is Json
 pub Role is Row
 
 // The migrations add this account.
-const first_admin_id = 1
+pub const first_admin_id = 1
 
 // The library can rank roles, but ours have no order.
 const rank = 0

@@ -42,12 +42,20 @@ fn add_account(admin: Caller<Admins>, edit tx: Tx, new: NewAccount) -> Created<A
 }
 
 // The account's last token stops working.
+fn set_token(admin: Caller<Admins>, edit tx: Tx, id: Id<Accounts>, hash: [u8; 32]?) {
+  if id.value == access.first_admin_id {
+    fail error.conflict("To change that token, set ADMIN_TOKEN.", code: "token_is_setting")
+  }
+
+  tx.must_change("update {access.accounts(admin)} set token_hash = {hash} where id = {id}")
+}
+
 fn replace_token(admin: Caller<Admins>, edit tx: Tx, id: Id<Accounts>) -> http.Response {
   token = auth.new_token()
-  tx.must_change("update {access.accounts(admin)} set token_hash = {token.hash} where id = {id}")
+  set_token(admin, edit tx, id, token.hash)
   http.json_with_token(201, "token", token)
 }
 
 fn revoke_token(admin: Caller<Admins>, edit tx: Tx, id: Id<Accounts>) {
-  tx.must_change("update {access.accounts(admin)} set token_hash = null where id = {id}")
+  set_token(admin, edit tx, id, none)
 }

@@ -416,5 +416,14 @@ pub Migrations is db.Schema {
           (select coalesce(sum(quantity * unit_price_cents), 0) from line where line.order_id = new.id))
         """,
     ),
+    // The first admin's token is a setting. No route could revoke a stored one.
+    db.step(
+      "first_admin_has_no_stored_token",
+      """
+        update account set token_hash = null where id = 1;
+        alter table account
+          add constraint first_admin_has_no_stored_token check (id <> 1 or token_hash is null)
+        """,
+    ),
   ]
 }

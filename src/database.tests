@@ -135,6 +135,7 @@ const side_doors: List<(Text, Sql)> = [
   ),
   // An account with no supplier reaches every supplier's rows.
   ("account_check", "update account set supplier_id = null where id = 5"),
+  ("first_admin_has_no_stored_token", "update account set token_hash = sha256('a') where id = 1"),
 ]
 
 test "the database refuses a write that would go around those rules" {
@@ -328,8 +329,10 @@ test "a wrong figure counts as the server's fault, and not the caller's" {
 
 const first_release_steps = 30
 
-// These are the rows that the first release leaves for a settled line and a running tire.
+// These are the rows that the first release leaves for a settled line, a running tire and a second
+// token for the first admin.
 const first_release_rows: Sql = """
+  update account set token_hash = sha256('spare') where id = 1;
   insert into supplier (name) values ('andes');
   insert into account (name, role) values ('arbiter', 'arbiter');
   insert into purchase_order (supplier_id, reference, placed_by) values (1, 'PO-1', 1);
@@ -362,6 +365,7 @@ test "the later rules can be added to a database that's in use" {
       expect lines.int_at("items.0.settled_credit_cents") == 100
       expect lines.int_at("items.1.totals.achieved_hours") == 7
       expect refusal_of("delete from reading").contains("fitting_meters_are_readings")
+      expect scenes.with_token("spare", "spare").get("/lines").status() == 401
     },
   )
 }
