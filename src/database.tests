@@ -147,6 +147,66 @@ test "the database refuses a write that would go around those rules" {
   })
 }
 
+// Each of these does to a row what an update alone can't. Order 3 has line 3, and uses credit.
+const rewrites: List<(Text, Sql)> = [
+  (
+    "order_keeps_its_id_and_supplier",
+    """
+      with moved as (update line set supplier_id = 2 where order_id = 3)
+      update purchase_order set supplier_id = 2 where id = 3
+      """,
+  ),
+  (
+    "order_keeps_its_id_and_supplier",
+    """
+      with moved as (
+        update purchase_order set id = 99, reference = 'a', credit_used_cents = 0 where id = 3 returning *)
+      insert into purchase_order (id, supplier_id, reference, placed_by) select 3, 1, 'PO-3', 2 from moved
+      """,
+  ),
+  (
+    "order_is_never_deleted",
+    """
+      with gone as (delete from purchase_order where id = 3 returning *)
+      insert into purchase_order (id, supplier_id, reference, placed_by) select 3, 1, 'PO-3', 2 from gone
+      """,
+  ),
+  (
+    "line_keeps_its_id",
+    """
+      with moved as (update line set id = 99 where id = 2 returning *)
+      insert into line select 2, order_id, supplier_id, description, quantity, 1, 1 from moved
+      """,
+  ),
+  (
+    "line_is_never_deleted",
+    """
+      with gone as (delete from line where id = 2 returning *)
+      insert into line select 2, order_id, supplier_id, description, quantity, 1, 1 from gone
+      """,
+  ),
+  (
+    "used_tire_is_never_deleted",
+    """
+      with gone as (delete from tire where id = 1 returning *)
+      insert into tire select 1, 3, supplier_id, serial, delivered_at from gone
+      """,
+  ),
+]
+
+fn set_up_spending() {
+  expect set_up().order_with_credit(1, "PO-3", 500).status() == 201
+  _ = scenes.add_supplier("rival")
+}
+
+test "the database refuses to move spent credit, change a price or take a settled line's tire" {
+  (rule, statement) = each(rewrites)
+  with_server(() => {
+    set_up_spending()
+    expect refusal_of(statement).contains(rule)
+  })
+}
+
 // ## Hours
 
 // Fits tire 4 to truck 3 at the start of 2024, with the meter at 50. The rest of the statement
