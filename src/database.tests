@@ -207,6 +207,49 @@ test "the database refuses to move spent credit, change a price or take a settle
   })
 }
 
+// Each table of a supplier's business, with the columns that a copy of a row takes.
+const business: List<(Sql, Sql)> = [
+  ("credit", "*"),
+  ("failure", "id, tire_id, supplier_id, reported_cause, report, reported_by"),
+  ("fitting", "*"),
+  ("line", "*"),
+  ("purchase_order", "*"),
+  ("tire", "*"),
+]
+
+// Otherwise the new row would take over the old one's tires, hours or credits, on other terms.
+test "no order, or row that's in use under one, can give up its id to a new row" {
+  (is_deleted, (rows, columns)) = (each(true, false), each(business))
+  vacate: Sql = if is_deleted { "delete from {rows}" } else { "update {rows} set id = -id" }
+  with_server(() => {
+    set_up_spending()
+    ids = test_db.rows("select id from {rows} order by id")
+    expect not ids.is_empty()
+    for id in ids {
+      outcome = refusal_of("""
+        with gone as ({vacate} where id::text = {id[0]} returning *)
+        insert into {rows} select {columns} from jsonb_populate_record(null::public.{rows},
+          (select to_jsonb(gone) || jsonb_build_object('id', abs(id), 'reference', 'a', 'serial', 'A')
+            from gone))
+        """)
+
+      // A mistake in the statement would be refused too, but in other words.
+      expect outcome != "it was saved"
+      expect outcome.contains("broke the rule") or outcome.contains("violates")
+    }
+  })
+}
+
+test "each table that names a supplier is in that list, apart from the accounts" {
+  with_server(() => {
+    found = test_db.rows("""
+      select table_name from information_schema.columns
+      where column_name = 'supplier_id' and table_name <> 'account'
+      """)
+    expect found.size == business.size
+  })
+}
+
 // ## Hours
 
 // Fits tire 4 to truck 3 at the start of 2024, with the meter at 50. The rest of the statement
