@@ -104,13 +104,13 @@ These are about the functions in guarantee.stet, settlement.stet and verdict.ste
 
 ### Checked by the database at run time
 
-It refuses any commit that would break one of these, whichever route or program sends it.
+It refuses any commit that would break one of these, whichever route or program sends it. A database role that owns the tables can still drop the checks themselves.
 
 - **Hours (1).** A meter never runs backward or outruns the clock, and a reading never changes. Each end of a fitting is a reading of its truck at that time, and it starts no earlier than the tire's delivery. A tire is in one place at a time, and a position holds one tire. A retired tire's fittings never change.
 - **Causes (3).** A cause is decided in the name of an arbiter, or of the supplier if it's the one that the shop reported. After that it never changes.
 - **Credits (2, 5).** The database works out a line's credit for itself, from the meters and the causes. A settlement has to be for exactly that, and the interim credits have to fit in it as each is issued. Credits that were saved before this check was added weren't checked again. A settled line's credits add up to its figure, and a credit never changes.
-- **Settling (4).** A line settles only when all of its tires are decided, and only then gets its final credit. A settled line never changes, and no line's price or guarantee does.
-- **Spending (6).** An order spends only credit that's unused with its supplier, and no more than the order costs. It gives back only what it no longer needs.
+- **Settling (4).** A line settles only when all of its tires are decided, and only then gets its final credit. A settled line never changes, and no line's price or guarantee does. No order or line is deleted, nor a tire that has a fitting or a failure.
+- **Spending (6).** An order spends only credit that's unused with its supplier, and no more than the order costs. It never changes supplier, and gives back only what it no longer needs.
 
 ### Only tested
 

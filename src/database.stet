@@ -425,5 +425,24 @@ pub Migrations is db.Schema {
           add constraint first_admin_has_no_stored_token check (id <> 1 or token_hash is null)
         """,
     ),
+    // A foreign key is content with any row that has the right id. So without these, a new row
+    // could take an old one's place, and get around the rules about updates.
+    db_rules.on_delete("order_is_never_deleted", "purchase_order", "false"),
+    db_rules.on_delete("line_is_never_deleted", "line", "false"),
+    db_rules.on_update("line_keeps_its_id", "line", "new.id = old.id"),
+    db_rules.on_delete(
+      "used_tire_is_never_deleted",
+      "tire",
+      """
+        not exists (select 1 from fitting where fitting.tire_id = old.id)
+          and not exists (select 1 from failure where failure.tire_id = old.id)
+        """,
+    ),
+    // An order's credit was checked against its own supplier's balance.
+    db_rules.on_update(
+      "order_keeps_its_id_and_supplier",
+      "purchase_order",
+      "(new.id, new.supplier_id) = (old.id, old.supplier_id)",
+    ),
   ]
 }
