@@ -1,0 +1,42 @@
+import json
+import keys
+import server/scenarios { Reply }
+import ./scenes { Mine, add_mine, with_server }
+
+with scenarios
+with Keys, keys.KeyChecks = scenes.test_keys()
+
+// Whatever is kept from being entered twice by its name or its reference.
+type Named = supplier | truck | order | credit_note
+
+fn Named.add(self, mine: Mine, name: Str) -> Reply {
+  body = json.object().put("name", name).finish()
+  match self {
+    :supplier => scenes.admin().post("/suppliers", body)
+    :truck => mine.shop.post("/trucks", body)
+    :order => mine.order_with_credit(1, name, 0)
+    :credit_note => mine.credit(1, 100, name)
+  }
+}
+
+// These have a capital, an accent that's a character of its own, or an invisible one at an end, as
+// pasted text may.
+const lookalikes: List<Text> = [
+  "CAMIÓN 1",
+  "Camio\u{301}n 1",
+  "Camión 1\u{200b}",
+  "\u{feff}Camión 1",
+  "\u{202a}Camión 1\u{202c}",
+]
+
+test "a name or a reference is taken, however its characters are encoded" {
+  named = each(Named.all)
+  with_server(() => {
+    mine = add_mine()
+    _ = mine.wear_out(mine.order(1), "a1", 1_000, :defect)
+    expect named.add(mine, "Camión 1").status() == 201
+    for name in lookalikes { expect named.add(mine, name).status() == 409 }
+    for name in ["\u{200b}", "Camión 1 \u{200b}"] { expect named.add(mine, name).status() == 400 }
+    expect named.add(mine, "Camion 1").status() == 201
+  })
+}
