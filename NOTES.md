@@ -33,6 +33,7 @@ Each has the answer that the service uses until the owner gives another.
 - If a truck's meter is replaced, the shop goes on reporting the truck's total hours.
 - The shop may delete a tire that has no fitting or failure, a reading that isn't part of a fitting, a fitting of a tire that isn't retired, and a failure that nobody has answered. Nothing is kept of them.
 - Names of suppliers and trucks, and order references, are unique whatever their case. Serials and credit note references are unique for each supplier.
+- A name, reference or description is saved with its accents composed (NFC), and without any invisible characters at its ends.
 - Ids count up across all suppliers, so a supplier can tell from the gaps that others have orders, and how many lines, tires, fittings, failures and credits.
 - Another supplier's fitting or removal on the same truck is a reading like any other, so a supplier sees its own running tire's hours go up then. It isn't told where the reading came from.
 - A token that's revoked or replaced is refused from then on, even on a request that's still arriving. A change that the database has already begun may finish.

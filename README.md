@@ -6,7 +6,7 @@ NOTES.md has the rules, and the decisions that the spec left open.
 
 ## Running it
 
-It needs an empty database on Postgres 14 or later, whose URL is in `DATABASE_URL`. It makes its own tables, and any number of copies can share them.
+It needs an empty database on Postgres 14 or later, whose URL is in `DATABASE_URL`. Give it a UTF-8 locale, such as C.UTF-8, because it's the database that ignores the case of names, and plain C only knows A to Z. It makes its own tables, and any number of copies can share them.
 
     stet build
     export ADMIN_TOKEN=$(openssl rand -hex 16)

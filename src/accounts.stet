@@ -21,7 +21,7 @@ pub fn add_routes(edit router: http.Router<access.Bearer>) {
   router.change("DELETE /accounts/:id/token", revoke_token)
 }
 
-data NewAccount is Json, Row { name: Name, role: Role, supplier_id: Id<Suppliers>? }
+data NewAccount is Json { name: Name, role: Role, supplier_id: Id<Suppliers>? }
 data Account is Json, Row { id: Id<Accounts>, name: Text, role: Role, supplier_id: Id<Suppliers>? }
 
 fn list_accounts(admin: Caller<Admins>, edit tx: Tx, paging: Paging) -> Page<Account> {

@@ -7,9 +7,21 @@ import server/owned
 pub type Paging = owned.Wanted<50>
 
 // A space at either end would make two names look alike, and still differ.
-pub type Name = Text
-  where 1 <= it.char_count() <= 200 and unicode.trim(it) == it,
-    "must have 1 to 200 characters, with no space at either end"
+pub type Name = distinct Text where 1 <= it.char_count() <= 200 and unicode.trim(it) == it
+
+pub Name is Shown {
+  fn text(self) -> Text { Text(self) }
+}
+
+// So would an invisible character there, or another encoding of an accent. Nobody can see those to
+// mend them, so they're mended here.
+pub Name is FromText {
+  misfit = "must have 1 to 200 characters, with no space at either end"
+
+  fn read(text: Str) -> Name? {
+    Name.of(unicode.nfc(unicode.trim_where(text, unicode.is_default_ignorable)))
+  }
+}
 
 pub type Remark = Text
   where it.char_count() <= 2_000 and not it.is_blank(), "must have 1 to 2,000 characters"
