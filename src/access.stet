@@ -86,7 +86,8 @@ pub Caller<G: Group> is verbs.Caller<Bearer> {
     // `sign_in` ran before the body arrived, and the token may have ended since.
     var rows = Accounts.rows()
     if by.id.token_hash is some(hash) { rows = rows.where("token_hash = {hash}") }
-    holder = tx.find<Holder>(rows, by.id.account_id) else fail error.new(401, code: "token_ended")
+    holder = tx.find<Holder>(rows, by.id.account_id)
+      else fail error.new(401, "The token was revoked or replaced.", code: "token_ended")
     if not G.roles.has(holder.role) { fail error.forbidden("Your role can't do that.") }
     Caller { account_id: holder.id, supplier_id: holder.supplier_id }
   }

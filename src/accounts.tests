@@ -33,6 +33,16 @@ test "a revoked admin can't get a new token from a request that they had already
   })
 }
 
+test "a token isn't taken for a revoked one while the database is down" {
+  with_server(() => {
+    bea = scenes.add_account("bea", :buyer)
+    scenarios.set_peer("sql", :down)
+    expect bea.get("/suppliers").status() == 503
+    scenarios.set_peer("sql", :ok)
+    expect scenarios.becomes_true(1m, () => bea.get("/suppliers").status() == 200)
+  })
+}
+
 test "of two admins who revoke each other at once, one is left" {
   with_server(() => {
     (ada, bob) = (scenes.add_account("ada", :admin), scenes.add_account("bob", :admin))

@@ -28,6 +28,16 @@ test "interim credits are limited by the provisional shortfall, and each note is
   })
 }
 
+// The claims say when a credit is refused, but not what the supplier is told.
+test "a refused credit says how much would fit, which is nothing if the shortfall has shrunk" {
+  with_shortfall(mine => {
+    _ = mine.credit(1, 3_000_000, "CN-1")
+    expect mine.credit(1, 1_000_001, "CN-2").contains("allows 1000000 more cents")
+    _ = mine.wear_out(1, "a2", 8_500, :wear)
+    expect mine.credit(1, 1, "CN-2").contains("allows 0 more cents")
+  })
+}
+
 test "only the line's supplier issues an interim credit" {
   with_shortfall(mine => {
     expect mine.buyer.post("/lines/1/credits", `{"cents":1,"reference":"a"}`).status() == 403
