@@ -106,7 +106,7 @@ These are about the functions in guarantee.stet, settlement.stet and verdict.ste
 
 It refuses any commit that would break one of these, whichever route or program sends it. A database role that owns the tables can still drop the checks themselves.
 
-- **Hours (1).** A meter never runs backward or outruns the clock, and a reading never changes. Each end of a fitting is a reading of its truck at that time, and it starts no earlier than the tire's delivery. A tire is in one place at a time, and a position holds one tire. A retired tire's fittings never change.
+- **Hours (1).** A meter never runs backward or gains a whole hour on the clock, and a reading never changes. Each end of a fitting is a reading of its truck at that time, and it starts no earlier than the tire's delivery. A tire is in one place at a time, and a position holds one tire. A retired tire's fittings never change.
 - **Causes (3).** A cause is decided in the name of an arbiter, or of the supplier if it's the one that the shop reported. After that it never changes.
 - **Credits (2, 5).** The database works out a line's credit for itself, from the meters and the causes. A settlement has to be for exactly that, and the interim credits have to fit in it as each is issued. Credits that were saved before this check was added weren't checked again. A settled line's credits add up to its figure, and a credit never changes.
 - **Settling (4).** A line settles only when all of its tires are decided, and only then gets its final credit. A settled line never changes, and no line's price or guarantee does. No order or line is deleted, nor a tire that has a fitting or a failure.
@@ -118,4 +118,5 @@ It refuses any commit that would break one of these, whichever route or program 
 - **That the database's figure is the proved one,** on generated lines, at half a cent, and on the largest line.
 - **Who may call each route,** that a token stops working once it's revoked or replaced, and that the account which is saved with a verdict is the caller's.
 - **Keeping suppliers apart (7).** Every route is tried on another supplier's rows. A rival's replies and refusals are also compared, byte for byte, between two worlds that differ in a supplier's prices, serials, hours, credits or settlements, or in whether it has an order at all. That leaves out timing, and the two things that NOTES.md says a supplier can tell.
+- **That a name or a reference is taken** whatever its case or its encoding. Letters that only look alike, such as O and 0, still differ.
 - **Races,** in simulation and between two copies of the built server.
