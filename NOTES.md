@@ -5,17 +5,6 @@ Each has the answer that the service uses until the owner gives another.
 
 - **Can a wrong meter be corrected after the failure is answered?** No, not even by an arbiter. It also stays as a reading of its truck, so true readings, fittings and removals on that truck are refused until they can agree with it. One that's 900 hours too low blocks a truck that works 20 hours a day for over seven months. The shop's only way on is to add the truck again under another name, and to end its running tires' fittings at a meter that's wrong too. The alternative is to let an arbiter correct a fitting until its line settles.
 - **Can the supplier dispute the hours?** No, only the cause. Until a tire is retired the shop can delete its fittings without a trace, so a tire that passed its guarantee can be reported as worn out at 0 hours, ruled on, and credited in full. Any answer fixes the hours, even a dispute, so the supplier should check the fittings first, and ask the shop to withdraw a wrong report. The alternative is to keep deleted records for the supplier to see, and to let it dispute the hours.
-- **How much is a shortfall worth?** Each missing hour is credited at the price that was paid for it: unit price × shortfall hours ÷ guaranteed hours. That's rounded once for the whole line, to the nearest cent, with a half going to the mine. Extra hours offset early failures on the same line only, and the mine never pays for them.
-- **Does a line close as soon as its hours are delivered?** The spec's first sentence suggests so, but its last says that a line settles only when every tire is retired. The last one wins, since a later accident can still take hours out of the total.
-- **What is a working truck?** One whose hour meter is advancing. A tire earns what the meter gains between its fitting and its removal, in whole hours. A meter may tick over during the shortest fitting, so each fitting can earn up to an hour more, or less, than its truck worked. Those add up, so 20 one-minute fittings can earn 20 hours. The alternative is to record tenths of an hour.
-- **Who decides a dispute?** An arbiter, which is a role of its own, unless the supplier gives in first. An arbiter may also decide a report that the supplier hasn't answered, or silence could hold up a credit forever.
-- **Is a tire excluded if it has its accident after passing its guarantee?** Yes, as the spec has no exception. Its extra hours then stop offsetting other tires, which can raise the credit.
-- **What is a provisional shortfall?** The shortfall if every tire that isn't retired goes on to reach its guarantee, or keeps the hours that it has beyond that. An undecided failure goes by the shop's report.
-- **What if interim credits turn out to be too much?** The final credit is negative. If the mine has already spent the difference, its balance with that supplier is below zero until later credits make it up. There are no cash payments either way.
-- **What is a later purchase?** An order from the same supplier that's placed after the credit was issued. Credit is used as the order is placed.
-- **May a supplier learn anything of the others?** Two things. Ids count up across all suppliers, so it can tell from the gaps that others have orders, and how many lines, tires, fittings, failures and credits. Random ids would hide that. And another's fitting or removal on the same truck is a reading like any other, so it sees its own running tire's hours go up then, though not why. Hiding that would mean showing it older hours than the buyer sees.
-- **Do both sides trust the admins?** They have to. An admin can issue a token for any account but the first, including a supplier's or an arbiter's, and so can decide a cause. The alternative is for suppliers and arbiters to sign in with credentials that the mine doesn't issue.
-- **Should a caller's use be limited?** It isn't. A supplier can issue one-cent credits up to its shortfall, about 100 a second, and none is ever deleted. Each reading is compared with all of its truck's others, which takes 20 ms at 27,000 readings and 200 ms at 500,000, so hourly readings suit it and one a minute doesn't.
 
 ## Rules that must always hold
 1. A tire earns hours only while it's fitted to a working truck, and never earns the same hour twice.
@@ -25,6 +14,19 @@ Each has the answer that the service uses until the owner gives another.
 5. A settled line's interim and final credits add up to exactly what its shortfall is worth, which is never more than its counted tires cost.
 6. No credit is spent twice, or with another supplier.
 7. A supplier never sees or changes another supplier's orders, prices, tires or credits.
+
+## Rules that the owner has decided
+- **A shortfall's worth.** Each missing hour is credited at the price that was paid for it: unit price × shortfall hours ÷ guaranteed hours. That's rounded once for the whole line, to the nearest cent, with a half going to the mine. Extra hours offset early failures on the same line only, and the mine never pays for them.
+- **Closing a line.** It stays open until every tire is retired, even once its hours are delivered, since a later accident can still take hours out of the total.
+- **A working truck** is one whose hour meter is advancing. A tire earns what the meter gains between its fitting and its removal, in whole hours. A meter may tick over during the shortest fitting, so each fitting can earn up to an hour more, or less, than its truck worked. Those add up, so 20 one-minute fittings can earn 20 hours.
+- **A dispute** is decided by an arbiter, which is a role of its own, unless the supplier gives in first. An arbiter may also decide a report that the supplier hasn't answered, or silence could hold up a credit forever.
+- **An accident** excludes a tire even after it has passed its guarantee. Its extra hours then stop offsetting other tires, which can raise the credit.
+- **A provisional shortfall** is the shortfall if every tire that isn't retired goes on to reach its guarantee, or keeps the hours that it has beyond that. An undecided failure goes by the shop's report.
+- **If interim credits were too much,** the final credit is negative. If the mine has already spent the difference, its balance with that supplier is below zero until later credits make it up. There are no cash payments either way.
+- **A later purchase** is an order from the same supplier that's placed after the credit was issued. Credit is used as the order is placed.
+- **A supplier may learn two things of the others.** Ids count up across all suppliers, so it can tell from the gaps that others have orders, and how many lines, tires, fittings, failures and credits. And another's fitting or removal on the same truck is a reading like any other, so it sees its own running tire's hours go up then, though not why.
+- **Both sides trust the admins.** An admin can issue a token for any account but the first, including a supplier's or an arbiter's, and so can decide a cause.
+- **A caller's use isn't limited.** A supplier can issue one-cent credits up to its shortfall, about 100 a second, and none is ever deleted. Each reading is compared with all of its truck's others, which takes 20 ms at 27,000 readings and 200 ms at 500,000, so hourly readings suit it and one a minute doesn't.
 
 ## Other rules
 - Money is whole cents in one currency.
