@@ -1,7 +1,7 @@
 import keys
 import tasks
 import server/scenarios
-import ./scenes { Mine, add_mine, hour, with_server }
+import ./scenes { Mine, add_mine, day, hour, with_server }
 
 with scenarios
 with Keys, keys.KeyChecks = scenes.test_keys()
@@ -144,5 +144,18 @@ test "a time is the same however it's written, down to the microsecond" {
     }
 
     expect mine.remove(1, hour(0) + 1us, 0).status() == 200
+  })
+}
+
+test "a supplier still sees a fitting that the shop has deleted" {
+  scenes.with_new_tire(mine => {
+    fitting = mine.fit(1, 1, 1, day("01-01"), 0, (day("10-01"), 6_000))
+    expect mine.shop.delete("/fittings/1").status() == 204
+
+    listed = mine.supplier.get("/amendments")
+    expect listed.status() == 200
+    expect listed.int_at("items.size") == 1 and listed.text_at("items.0.kind") == "deleted"
+    expect listed.json_at("items.0.before") == fitting.body
+    expect listed.int_at("items.0.before.hours") == 6_000
   })
 }

@@ -3,6 +3,7 @@
 import json
 import keys { FakeKeys }
 import tasks
+import time
 import server/db { Schema }
 import server/scenarios { Reply, TestClient, as_user, wait }
 import server/test_db
@@ -19,6 +20,16 @@ pub fn test_keys() -> FakeKeys {
 }
 
 pub fn with_server(scene: fn()) { test_db.run(main.main, database.Migrations.steps, scene) }
+
+// The scene starts with truck 1, and with tire 1 in stock since January 1, 2025. It's the only tire
+// on line 1.
+pub fn with_new_tire(scene: fn(Mine)) {
+  with_server(() => {
+    mine = add_mine()
+    _ = (mine.deliver(mine.order(1), ["a1"], day("01-01")), mine.add_truck("T1"))
+    scene(mine)
+  })
+}
 
 pub fn with_token(name: Str, token: Str) -> TestClient {
   as_user(name).with_header("authorization", "Bearer {token}")
@@ -88,8 +99,13 @@ pub fn Mine.lower_quantity(self, line_id: Int, quantity: Int) -> Reply {
 // The shop's records start at hour 0, which is the start of 2023.
 pub fn hour(n: Int) -> Moment { Moment.from_seconds(1_672_531_200) + 1h * n }
 
-pub fn Mine.deliver(self, line_id: Int, serials: [Text]) -> Reply {
-  body = json.object().put("at", hour(0)).put("serials", serials).finish()
+// Midnight on a day of 2025, such as "08-01".
+pub fn day(date: Str) -> Moment {
+  time.parse("2025-{date}T00:00:00Z") else panic("it's a date")
+}
+
+pub fn Mine.deliver(self, line_id: Int, serials: [Text], at: Moment = hour(0)) -> Reply {
+  body = json.object().put("at", at).put("serials", serials).finish()
   @shop.post("/lines/{line_id}/deliveries", body)
 }
 
