@@ -310,6 +310,31 @@ test "the database refuses hours that aren't on a truck's meter, or come before 
   })
 }
 
+// ## Amendments
+
+// Each of these keeps the fitting's readings in step with it. `chosen` has its id.
+const quiet_changes: List<Sql> = [
+  "delete from fitting where id in (table chosen)",
+  """
+    , moved as (update reading set meter = meter + 1 where fitting_id in (table chosen))
+    update fitting set fitted_meter = fitted_meter + 1, removed_meter = removed_meter + 1
+    where id in (table chosen)
+    """,
+]
+
+test "no fitting is taken away or has a meter rewritten without an entry, at any stage" {
+  change = each(quiet_changes)
+  with_server(() => {
+    mine = set_up()
+    _ = mine.deliver(mine.order(1, "PO-3"), ["a4"])
+    _ = mine.fit(4, mine.add_truck("T4"), 1, hour(0), 0, (hour(9), 5))
+    for id in 1..=4 {
+      outcome = refusal_of("with chosen as (select {id}::bigint) {change}")
+      expect (id, outcome.contains("broke the rule")) == (id, true)
+    }
+  })
+}
+
 // ## Credits
 
 fn refusal_of_interim(line: Int, cents: Int) -> Text {

@@ -21,7 +21,7 @@ const all_hours: List<Int> = List.filled_by(last_hour, at => at)
 
 data Order { supplier: Int, credit_used: Int }
 data Line { order: Int, supplier: Int, terms: Terms, interim: Int = 0, settled_for: Int? = none }
-data Tire { line: Int, delivered_at: Int }
+data Tire { line: Int, serial: Text, delivered_at: Int }
 data Reading { truck: Int, at: Int }
 data Fitting { tire: Int, truck: Int, position: Int, start: Int, end: Int? }
 data Failure { tire: Int, cause: Cause, is_disputed: Bool = false, is_decided: Bool = false }
@@ -37,6 +37,7 @@ data Model {
   readings: Map<Int, Reading> = Map(),
   fittings: Map<Int, Fitting> = Map(),
   failures: Map<Int, Failure> = Map(),
+  amendments: List<ShownAmendment> = [],
   // Each action so far, with the status that it got.
   outcomes: List<(Action, Int)> = [],
 }
@@ -69,13 +70,15 @@ fn Model.fittings_of(self, tire: Int) -> List<Fitting> {
 }
 
 // An hour isn't known to have been worked until the meter is read after it.
+fn Model.earns(self, fitting: Fitting, at: Int) -> Bool {
+  fitting.covers(at)
+    and @worked[fitting.truck - 1][at]
+    and @read_at(fitting.truck).any(later => later > at)
+}
+
 fn Model.hours(self, tire: Int) -> Int {
   fittings = @fittings_of(tire)
-  all_hours.count(at => fittings.any(fitting => {
-    fitting.covers(at)
-      and @worked[fitting.truck - 1][at]
-      and @read_at(fitting.truck).any(later => later > at)
-  }))
+  all_hours.count(at => fittings.any(fitting => @earns(fitting, at)))
 }
 
 fn Model.failure_of(self, tire: Int) -> Failure? {
@@ -170,10 +173,10 @@ fn Model.order(edit self, supplier: Int, lines: [Terms], credit_used: Int = 0) {
 }
 
 fn Model.deliver(edit self, line: Int, at: Int) {
-  body = json.object().put("at", hour(at)).put("serials", ["S{@outcomes.size}"]).finish()
-  reply = @mines[0].shop.post("/lines/{line}/deliveries", body)
+  serial = "S{@outcomes.size}"
+  reply = @mines[0].deliver(line, [serial], hour(at))
   if @accepts(:deliver, reply, @tires_of(line).size < @lines[line].terms.quantity) {
-    @tires[reply.int_at("tires.0.id")] = Tire { line, delivered_at: at }
+    @tires[reply.int_at("tires.0.id")] = Tire { line, serial, delivered_at: at }
   }
 }
 
@@ -230,9 +233,15 @@ fn Model.remove(edit self, id: Int, at: Int) {
   if @accepts(:remove, reply, end is none and at > start) { @fittings[id].end = at }
 }
 
+fn Model.record(edit self, kind: Text, tire_id: Int, before: ShownFitting?, after: ShownFitting?) {
+  Tire { line: line_id, serial, .. } = @tires[tire_id]
+  @amendments.push(ShownAmendment { kind, tire_id, line_id, serial, before, after })
+}
+
 fn Model.delete_fitting(edit self, id: Int) {
-  reply = @mines[0].shop.delete("/fittings/{id}")
-  if @accepts(:delete_fitting, reply, @failure_of(@fittings[id].tire) is none) {
+  (reply, tire) = (@mines[0].shop.delete("/fittings/{id}"), @fittings[id].tire)
+  if @accepts(:delete_fitting, reply, @failure_of(tire) is none) {
+    @record("deleted", tire, @shown_fitting(id), none)
     _ = @fittings.swap_remove(id)
   }
 }
@@ -305,10 +314,21 @@ fn Model.settle(edit self, id: Int, by: Int) {
 
 // ## Comparing
 
-data Listed<T> { items: List<T> }
+data Listed<T> { items: List<T>, next: Text? }
 Listed<T: Json> is Json
 
 data ShownTire is Json { id: Int, status: Text, hours: Int, cause: Cause?, is_decided: Bool }
+
+data ShownFitting is Json { id: Int, fitted_meter: Int, removed_meter: Int?, hours: Int }
+
+data ShownAmendment is Json {
+  kind: Text,
+  tire_id: Int,
+  line_id: Int,
+  serial: Text,
+  before: ShownFitting?,
+  after: ShownFitting?,
+}
 
 data ShownTotals { promised_hours: Int, achieved_hours: Int, credit_cents: Int }
 
@@ -330,6 +350,16 @@ fn Model.shown_tire(self, id: Int) -> ShownTire {
     hours: @hours(id),
     cause: @failure_of(id)?.cause,
     is_decided: @is_decided(id),
+  }
+}
+
+fn Model.shown_fitting(self, id: Int) -> ShownFitting {
+  fitting = @fittings[id]
+  ShownFitting {
+    id,
+    fitted_meter: @meter(fitting.truck, fitting.start),
+    removed_meter: fitting.end.map(at => @meter(fitting.truck, at)),
+    hours: all_hours.count(at => @earns(fitting, at)),
   }
 }
 
@@ -357,15 +387,26 @@ fn Model.shown_order(self, id: Int) -> ShownOrder {
 }
 
 fn listed<T: Json + Owned>(viewer: TestClient, path: Str) -> List<T> {
-  json.decode<Listed<T>>(viewer.get(path).body).items
+  var items = List<T>(), after = ""
+  loop {
+    reply = viewer.get("{path}?after={after.percent_encode()}")
+    expect (path, reply.status()) == (path, 200)
+    page = json.decode<Listed<T>>(reply.body)
+    items.append(take page.items)
+    after = page.next else return items
+  }
 }
 
 // `suppliers` are those whose rows the viewer should be shown.
 fn Model.compare(self, viewer: TestClient, suppliers: [Int]) {
   tires = @tires.keys().sorted().filter(id => suppliers.has(@supplier_of(id)))
+  fittings = @fittings.keys().sorted().filter(id => tires.has(@fittings[id].tire))
   lines = @lines.keys().filter(id => suppliers.has(@lines[id].supplier))
   orders = @orders.keys().filter(id => suppliers.has(@orders[id].supplier))
   expect listed<ShownTire>(viewer, "/tires") == tires.map(id => @shown_tire(id))
+  expect listed<ShownFitting>(viewer, "/fittings") == fittings.map(id => @shown_fitting(id))
+  expect listed<ShownAmendment>(viewer, "/amendments")
+    == @amendments.filter(entry => suppliers.has(@lines[entry.line_id].supplier))
   expect listed<ShownLine>(viewer, "/lines") == lines.map(id => @shown_line(id))
   expect listed<ShownOrder>(viewer, "/orders") == orders.map(id => @shown_order(id))
   expect listed<ShownBalance>(viewer, "/balances")
