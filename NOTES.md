@@ -4,7 +4,7 @@
 Each has the answer that the service uses until the owner gives another.
 
 - **Can a wrong meter be corrected after the failure is answered?** No, not even by an arbiter. It also stays as a reading of its truck, so true readings, fittings and removals on that truck are refused until they can agree with it. One that's 900 hours too low blocks a truck that works 20 hours a day for over seven months. The shop's only way on is to add the truck again under another name, and to end its running tires' fittings at a meter that's wrong too. The alternative is to let an arbiter correct a fitting until its line settles.
-- **Can the supplier dispute the hours?** No, only the cause. Until a tire is retired the shop can delete its fittings without a trace, so a tire that passed its guarantee can be reported as worn out at 0 hours, ruled on, and credited in full. Any answer fixes the hours, even a dispute, so the supplier should check the fittings first, and ask the shop to withdraw a wrong report. The alternative is to keep deleted records for the supplier to see, and to let it dispute the hours.
+- **Can the supplier dispute the hours?** No, only the cause. Until a tire is retired the shop can delete its fittings, so a tire that passed its guarantee can be reported as worn out at 0 hours, ruled on, and credited in full. Any answer fixes the hours, even a dispute, so the supplier should check the fittings first, and ask the shop to withdraw a wrong report. The alternative is to let it dispute the hours.
 
 ## Rules that must always hold
 1. A tire earns hours only while it's fitted to a working truck, and never earns the same hour twice.
@@ -14,6 +14,7 @@ Each has the answer that the service uses until the owner gives another.
 5. A settled line's interim and final credits add up to exactly what its shortfall is worth, which is never more than its counted tires cost.
 6. No credit is spent twice, or with another supplier.
 7. A supplier never sees or changes another supplier's orders, prices, tires or credits.
+8. No fitting is taken away, or has a meter rewritten, without an entry that its own supplier can read and no other supplier can. An entry never changes, and stays even if its tire is deleted.
 
 ## Rules that the owner has decided
 - **A shortfall's worth.** Each missing hour is credited at the price that was paid for it: unit price × shortfall hours ÷ guaranteed hours. That's rounded once for the whole line, to the nearest cent, with a half going to the mine. Extra hours offset early failures on the same line only, and the mine never pays for them.
@@ -24,7 +25,7 @@ Each has the answer that the service uses until the owner gives another.
 - **A provisional shortfall** is the shortfall if every tire that isn't retired goes on to reach its guarantee, or keeps the hours that it has beyond that. An undecided failure goes by the shop's report.
 - **If interim credits were too much,** the final credit is negative. If the mine has already spent the difference, its balance with that supplier is below zero until later credits make it up. There are no cash payments either way.
 - **A later purchase** is an order from the same supplier that's placed after the credit was issued. Credit is used as the order is placed.
-- **A supplier may learn two things of the others.** Ids count up across all suppliers, so it can tell from the gaps that others have orders, and how many lines, tires, fittings, failures and credits. And another's fitting or removal on the same truck is a reading like any other, so it sees its own running tire's hours go up then, though not why.
+- **A supplier may learn two things of the others.** Ids count up across all suppliers, so it can tell from the gaps that others have orders, and how many lines, tires, fittings, amendments, failures and credits. And another's fitting or removal on the same truck is a reading like any other, so it sees its own running tire's hours go up then, though not why.
 - **Both sides trust the admins.** An admin can issue a token for any account but the first, including a supplier's or an arbiter's, and so can decide a cause.
 - **A caller's use isn't limited.** A supplier can issue one-cent credits up to its shortfall, about 100 a second, and none is ever deleted. Each reading is compared with all of its truck's others, which takes 20 ms at 27,000 readings and 200 ms at 500,000, so hourly readings suit it and one a minute doesn't.
 
@@ -37,7 +38,8 @@ Each has the answer that the service uses until the owner gives another.
 - The shop may record events late and in any order, but not more than five minutes ahead of the clock, and not a fitting from before its delivery.
 - A running tire's hours go up to its truck's latest reading. The meter at a fitting or a removal counts as a reading.
 - If a truck's meter is replaced, the shop goes on reporting the truck's total hours.
-- The shop may delete a tire that has no fitting or failure, a reading that isn't part of a fitting, a fitting of a tire that isn't retired, and a failure that nobody has answered. Nothing is kept of them.
+- The shop may delete a tire that has no fitting or failure, a reading that isn't part of a fitting, a fitting of a tire that isn't retired, and a failure that nobody has answered. Only a fitting leaves an entry.
+- An entry shows a running fitting's hours as they were when it was made.
 - Names of suppliers and trucks, and order references, are unique whatever their case. Serials and credit note references are unique for each supplier.
 - A name, reference or description is saved with its accents composed (NFC), and without any invisible characters at its ends.
 - A token that's revoked or replaced is refused from then on, even on a request that's still arriving. A change that the database has already begun may finish.

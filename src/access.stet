@@ -230,6 +230,20 @@ pub Fittings is row_ids.Table {
 
 pub fn fittings<G>(caller: Caller<G>) -> Rows<Fittings> { caller.narrow(Fittings.rows()) }
 
+pub type Amendments {}
+
+Amendments is tables.Shared {
+  name = "amendment"
+  fixed = ["line_id", "supplier_id"]
+}
+
+pub Amendments is row_ids.Table {
+  Key = Int
+  fn column() -> row_ids.Column { Amendments.whole().ids_in("id") }
+}
+
+pub fn amendments<G>(caller: Caller<G>) -> Rows<Amendments> { caller.narrow(Amendments.rows()) }
+
 pub type Failures {}
 
 Failures is tables.Shared {

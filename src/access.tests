@@ -45,9 +45,12 @@ const dear = Business {
   reference: "AN-1",
 }
 
-// Adds line 3, and tire 4, which works on the rival's truck and has failure 3.
+// Adds line 3, and tire 4, which works on the rival's truck and has failure 3. Its first fitting
+// was a mistake.
 fn Business.run_tire(self, mine: Mine) -> Reply {
   _ = (mine.order_lines([@terms], "A-{@serial}"), mine.deliver(3, [@serial]))
+  _ = mine.fit(4, 3, 3, hour(0), 0, (hour(@hours * 3 / 2), @hours))
+  expect mine.shop.delete("/fittings/4").status() == 204
   expect mine.fit(4, 3, 2, hour(0), 0, (hour(@hours * 3 / 2), @hours)).status() == 201
   mine.report(4, @cause)
 }
@@ -84,6 +87,10 @@ const searches: List<Text> = [
   "/tires?serial=z9",
   "/tires?status=retired",
   "/fittings?truck_id=3&limit=1",
+  "/amendments?limit=1",
+  "/amendments?line_id=3",
+  "/amendments?serial=z9",
+  "/amendments?serial=r1",
   "/failures?limit=2",
   "/failures?status=reported",
   "/credits?limit=2",

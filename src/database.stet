@@ -444,5 +444,96 @@ pub Migrations is db.Schema {
       "purchase_order",
       "(new.id, new.supplier_id) = (old.id, old.supplier_id)",
     ),
+    // An entry outlasts its fitting and its tire, so it copies from them and has no key to either.
+    // The `old` columns are null if there was no fitting before, and the `new` if there's none
+    // after.
+    db.step(
+      "create_amendment",
+      """
+        create table amendment (
+          id bigserial primary key,
+          kind text not null check (kind in ('deleted', 'voided', 'added', 'corrected')),
+          tire_id bigint not null,
+          line_id bigint not null,
+          supplier_id bigint not null,
+          serial text not null,
+          fitting_id bigint not null,
+          truck_id bigint not null references truck,
+          position bigint not null,
+          fitted_at timestamptz not null,
+          removed_at timestamptz,
+          old_fitted_meter bigint,
+          old_removed_meter bigint,
+          old_hours bigint,
+          new_fitted_meter bigint,
+          new_removed_meter bigint,
+          new_hours bigint,
+          amended_by bigint not null references account,
+          amended_at timestamptz not null default now(),
+          reason text,
+          constraint amendment_fits_its_kind check (
+            num_nonnulls(old_fitted_meter, old_hours) = case when kind = 'added' then 0 else 2 end
+            and num_nonnulls(new_fitted_meter, new_hours)
+              = case when kind in ('deleted', 'voided') then 0 else 2 end
+            and (reason is null) = (kind = 'deleted')),
+          foreign key (supplier_id, line_id) references line (supplier_id, id));
+        create index amendment_by_supplier on amendment (supplier_id, id);
+        create index amendment_by_line on amendment (line_id, id);
+        create index amendment_by_serial on amendment (serial, id);
+        create index amendment_by_fitting on amendment (fitting_id, id)
+        """,
+    ),
+    db_rules.on_update("amendment_never_changes", "amendment", "false"),
+    db_rules.on_delete("amendment_is_never_deleted", "amendment", "false"),
+    // The line then settles which supplier reads it.
+    db_rules.on_insert(
+      "amendment_names_its_tire",
+      "amendment",
+      """
+        exists (select 1 from tire where tire.id = new.tire_id
+          and (tire.line_id, tire.serial) = (new.line_id, new.serial))
+        """,
+    ),
+    db_rules.on_insert(
+      "amendment_is_made_by_its_role",
+      "amendment",
+      """
+        exists (select 1 from account where account.id = new.amended_by
+          and account.role = case when new.kind = 'deleted' then 'shop' else 'arbiter' end)
+        """,
+    ),
+    db_rules.on_delete(
+      "lost_fitting_is_on_record",
+      "fitting",
+      """
+        exists (select 1 from amendment where amendment.fitting_id = old.id
+          and kind in ('deleted', 'voided')
+          and (tire_id, truck_id, position, fitted_at, old_fitted_meter, removed_at, old_removed_meter)
+            is not distinct from (old.tire_id, old.truck_id, old.position,
+              old.fitted_at, old.fitted_meter, old.removed_at, old.removed_meter))
+        """,
+    ),
+    // With these two, an entry can't be written ahead of its change, or used for a second one.
+    db_rules.on_insert(
+      "amendment_shows_its_outcome",
+      "amendment",
+      """
+        case when new.kind in ('deleted', 'voided')
+          then not exists (select 1 from fitting where fitting.id = new.fitting_id)
+          else exists (select 1 from fitting where fitting.id = new.fitting_id
+            and (tire_id, truck_id, position, fitted_at, fitted_meter, removed_at, removed_meter)
+              is not distinct from (new.tire_id, new.truck_id, new.position,
+                new.fitted_at, new.new_fitted_meter, new.removed_at, new.new_removed_meter))
+        end
+        """,
+    ),
+    db_rules.on_insert(
+      "lost_fitting_never_returns",
+      "fitting",
+      """
+        not exists (select 1 from amendment where amendment.fitting_id = new.id
+          and kind in ('deleted', 'voided'))
+        """,
+    ),
   ]
 }

@@ -195,7 +195,9 @@ const rewrites: List<(Text, Sql)> = [
 ]
 
 fn set_up_spending() {
-  expect set_up().order_with_credit(1, "PO-3", 500).status() == 201
+  mine = set_up()
+  expect mine.order_with_credit(1, "PO-3", 500).status() == 201
+  _ = (mine.shop.delete("/fittings/3"), mine.fit(3, 3, 1, hour(0), 0))
   _ = scenes.add_supplier("rival")
 }
 
@@ -209,6 +211,7 @@ test "the database refuses to move spent credit, change a price or take a settle
 
 // Each table of a supplier's business, with the columns that a copy of a row takes.
 const business: List<(Sql, Sql)> = [
+  ("amendment", "*"),
   ("credit", "*"),
   ("failure", "id, tire_id, supplier_id, reported_cause, report, reported_by"),
   ("fitting", "*"),
@@ -332,6 +335,59 @@ test "no fitting is taken away or has a meter rewritten without an entry, at any
       outcome = refusal_of("with chosen as (select {id}::bigint) {change}")
       expect (id, outcome.contains("broke the rule")) == (id, true)
     }
+  })
+}
+
+// The parts of an entry for a fitting, which are right for the shop's deletion of fitting 3.
+data Entry {
+  fitting: Int = 3,
+  kind: Text = "deleted",
+  by: Int = 3,
+  line: Sql = "line_id",
+  before: Sql = "fitted_meter, removed_meter, 0",
+  after: Sql = "null, null, null",
+}
+
+fn Entry.statement(self) -> Sql {
+  """
+    insert into amendment (kind, amended_by, reason, line_id,
+      old_fitted_meter, old_removed_meter, old_hours, new_fitted_meter, new_removed_meter, new_hours,
+      tire_id, supplier_id, serial, fitting_id, truck_id, position, fitted_at, removed_at)
+    select {@kind}::text, {@by}::bigint, nullif({@kind}::text, 'deleted'), {@line}, {@before}, {@after},
+      tire_id, tire.supplier_id, serial, fitting.id, truck_id, position, fitted_at, removed_at
+    from fitting join tire on tire.id = tire_id where fitting.id = {@fitting}
+    """
+}
+
+fn Entry.with_deletion(self) -> Sql {
+  "with entry as ({@statement()}) delete from fitting where id = {@fitting}"
+}
+
+test "an entry has to be true, is used once, and never changes" {
+  with_server(() => {
+    _ = set_up()
+    expect_refusals([
+      ("amendment_shows_its_outcome", Entry {}.statement()),
+      ("amendment_names_its_tire", Entry { line: "1" }.with_deletion()),
+      ("amendment_is_made_by_its_role", Entry { by: 5 }.with_deletion()),
+      ("amendment_is_made_by_its_role", Entry { kind: "voided" }.with_deletion()),
+      ("amendment_fits_its_kind", Entry { after: "0, null, 0" }.with_deletion()),
+      ("lost_fitting_is_on_record", Entry { before: "1, null, 0" }.with_deletion()),
+      ("lost_fitting_is_on_record", Entry { before: "0, 1, 0" }.with_deletion()),
+    ])
+
+    expect refusal_of(Entry {}.with_deletion()) == "it was saved"
+    expect_refusals([
+      ("amendment_never_changes", "update amendment set old_hours = 9"),
+      ("amendment_is_never_deleted", "delete from amendment"),
+      (
+        "lost_fitting_never_returns",
+        """
+          with added as (insert into fitting values (3, 3, 1, 3, 1, '2023-01-01Z', 0))
+          insert into reading (fitting_id, truck_id, at, meter) values (3, 3, '2023-01-01Z', 0)
+          """,
+      ),
+    ])
   })
 }
 
@@ -492,6 +548,7 @@ test "the later rules can be added to a database that's in use" {
       lines = scenes.admin().get("/lines")
       expect lines.int_at("items.0.settled_credit_cents") == 100
       expect lines.int_at("items.1.totals.achieved_hours") == 7
+      expect scenes.admin().get("/amendments").int_at("items.size") == 0
       expect refusal_of("delete from reading").contains("fitting_meters_are_readings")
       expect scenes.with_token("spare", "spare").get("/lines").status() == 401
     },

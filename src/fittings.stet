@@ -9,6 +9,7 @@ import server/row
 import server/row_ids { Id }
 import server/verbs { Verbs }
 import ./access { Caller, Everyone, Fittings, Shop, Tires, Trucks }
+import ./amendments
 import ./guarantee { Hours }
 import ./inputs { Paging }
 import ./tires
@@ -146,6 +147,7 @@ fn delete_fitting(shop: Caller<Shop>, edit tx: Tx, id: Id<Fittings>) {
   fitting = find(shop, edit tx, id)
   tires.find(shop, edit tx, fitting.tire_id).check_not_retired()
   tx.must_change("delete from {access.fittings(shop)} where id = {id}")
+  amendments.record(shop, edit tx, :deleted(fitting), none)
 }
 
 data Filter is http.Query { tire_id: Id<Tires>?, truck_id: Id<Trucks>?, is_current: Bool? }

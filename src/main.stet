@@ -11,6 +11,7 @@ import server/db { Db, Tx }
 import server/http
 import ./access
 import ./accounts
+import ./amendments
 import ./balances
 import ./credits
 import ./database
@@ -29,6 +30,7 @@ fn add_routes(edit router: http.Router<access.Bearer>) {
   tires.add_routes(edit router)
   trucks.add_routes(edit router)
   fittings.add_routes(edit router)
+  amendments.add_routes(edit router)
   failures.add_routes(edit router)
   standings.add_routes(edit router)
   credits.add_routes(edit router)

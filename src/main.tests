@@ -24,6 +24,8 @@ fn set_up_supplier(name: Str) -> Customer {
 
   tire = mine.deliver(line, ["{name}-4", "{name}-5"]).int_at("tires.0.id")
   truck = mine.add_truck("{name} truck")
+  mistake = mine.fit(tire, truck, 2, hour(0), 0).int_at("id")
+  _ = mine.shop.delete("/fittings/{mistake}")
   _ = (mine.fit(tire, truck, 1, hour(0), 0), mine.read_meter(truck, hour(50), 40))
 
   Customer {
@@ -85,6 +87,7 @@ const allowed: List<(Text, List<Role>)> = [
   ("GET /fittings", everyone),
   ("POST /fittings/99/removal", [:shop]),
   ("DELETE /fittings/99", [:shop]),
+  ("GET /amendments", everyone),
   ("GET /failures", everyone),
   ("DELETE /failures/99", [:shop]),
   ("POST /failures/99/agreement", [:supplier]),

@@ -23,7 +23,7 @@ pub fn add_routes(edit router: http.Router<access.Bearer>) {
 const serial_bytes = ascii_set_where(c => c is 'A'..='Z' | 'a'..='z' | '0'..='9' | '-' | '/' | '.')
 
 // A serial is stored in capitals, so that one tire can't be delivered under two spellings.
-type Serial = Text
+pub type Serial = Text
   where 1 <= it.size <= 40 and it.skip(0, serial_bytes) == it.size,
     "must have 1 to 40 letters, digits, dashes, slashes or dots"
 
