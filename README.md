@@ -80,7 +80,7 @@ Every role may read these, but a supplier is shown only its own rows.
 | `/tires`, `/tires/:id` | `line_id`, `serial`, `status` (`in_stock`, `running` or `retired`) |
 | `/fittings` | `tire_id`, `truck_id`, `is_current` |
 | `/amendments`, with each fitting that was `deleted` | `line_id`, `serial` |
-| `/failures` | `tire_id`, `status` (`reported`, `disputed` or `decided`) |
+| `/failures`, each with its tire's `serial` and present `hours` | `tire_id`, `status` (`reported`, `disputed` or `decided`) |
 | `/credits` | `line_id`, `supplier_id` |
 | `/balances`, with each supplier's unused credit | |
 | `/suppliers` | |

@@ -9,7 +9,7 @@ import server/row
 import server/row_ids { Id }
 import server/verbs { Verbs }
 import ./access { Arbiters, Caller, Everyone, Failures, Shop, SupplierStaff, Tires }
-import ./guarantee { Cause }
+import ./guarantee { Cause, Hours }
 import ./inputs { Paging, Remark }
 import ./tires
 import ./verdict { Causes, Move }
@@ -30,6 +30,9 @@ Status is Row
 data Failure is Json, Row {
   id: Id<Failures>,
   tire_id: Id<Tires>,
+  serial: Text,
+  // As they are now, and not as they were when the failure was reported.
+  hours: Hours,
   status: Status,
   reported_cause: Cause,
   report: Text,
@@ -45,6 +48,13 @@ data Failure is Json, Row {
   decided_at: Moment?,
 }
 
+fn with_tires<G>(caller: Caller<G>) -> sql.Rows<Failure> {
+  """
+    select failure.*, lives.serial, lives.hours
+    from {access.failures(caller)} join {tires.with_lives(caller)} lives on lives.id = failure.tire_id
+    """
+}
+
 data Finding is Json { cause: Cause, reason: Remark }
 
 fn report(shop: Caller<Shop>, edit tx: Tx, id: Id<Tires>, finding: Finding) -> Created<Failure> {
@@ -54,16 +64,16 @@ fn report(shop: Caller<Shop>, edit tx: Tx, id: Id<Tires>, finding: Finding) -> C
     fail error.conflict("Record the tire's removal first.", code: "tire_fitted")
   }
 
-  Created(row.required(tx.execute_one<Failure>("""
+  added = row.required(tx.execute_one<Id<Failures>>("""
     insert into {access.failures(shop)} (tire_id, supplier_id, reported_cause, report, reported_by)
     values ({id}, {tire.supplier_id}, {finding.cause}, {finding.reason}, {shop.account_id})
-    returning *
-    """)))
+    returning id
+    """))
+  Created(find(shop, edit tx, added))
 }
 
 fn find<G>(caller: Caller<G>, edit tx: Tx, id: Id<Failures>) -> Failure {
-  tx.find<Failure>(access.failures(caller), id)
-    else fail error.not_found("There's no such failure.")
+  tx.find<Failure>(with_tires(caller), id) else fail error.not_found("There's no such failure.")
 }
 
 // A new report gets a new id, so an answer to the withdrawn one can't be taken for an answer to it.
@@ -137,7 +147,7 @@ fn list_failures(
   filter: Filter,
   paging: Paging,
 ) -> Page<Failure> {
-  var rows = access.failures(caller)
+  var rows = with_tires(caller)
   if filter.tire_id is some(id) { rows = rows.where("tire_id = {id}") }
   if filter.status is some(status) { rows = rows.where("status = {status}") }
   tx.page<Failure>(rows, "id", paging.page())

@@ -119,3 +119,14 @@ test "a tire keeps its hours if it's retired before its fitting can be deleted" 
     expect mine.buyer.get("/tires/1").int_at("hours") == if statuses.0 == 204 { 0 } else { 40 }
   })
 }
+
+test "a failure shows its tire's serial and hours" {
+  with_tire(mine => {
+    _ = (mine.fit(1, 1, 1, hour(0), 0, (hour(50), 40)), mine.fit(1, 1, 2, hour(60), 45))
+    _ = mine.remove(2, hour(70), 47)
+    reported = mine.report(1, :defect)
+    expect (reported.text_at("serial"), reported.int_at("hours")) == ("A1", 42)
+    expect mine.supplier.get("/failures").json_at("items.0") == reported.body
+    expect mine.agree(1).int_at("hours") == 42
+  })
+}
