@@ -1,7 +1,7 @@
 import keys
 import tasks
 import server/scenarios
-import ./scenes { Mine, add_mine, hour, with_server }
+import ./scenes { Mine, add_mine, day, hour, with_server }
 
 with scenarios
 with Keys, keys.KeyChecks = scenes.test_keys()
@@ -128,5 +128,20 @@ test "a failure shows its tire's serial and hours" {
     expect (reported.text_at("serial"), reported.int_at("hours")) == ("A1", 42)
     expect mine.supplier.get("/failures").json_at("items.0") == reported.body
     expect mine.agree(1).int_at("hours") == 42
+  })
+}
+
+test "a supplier can dispute hours that have vanished, and its figure enters no total" {
+  scenes.with_new_tire(mine => {
+    _ = mine.fit(1, 1, 1, day("01-01"), 0, (day("10-01"), 6_000))
+    _ = (mine.shop.delete("/fittings/1"), mine.report(1, :wear))
+    expect mine.supplier.get("/failures").int_at("items.0.hours") == 0
+    expect mine.dispute(1, :wear).text_at("code") == "same_cause"
+
+    disputed = mine.dispute(1, :wear, hours: 6_000)
+    expect disputed.status() == 200
+    expect (disputed.int_at("hours"), disputed.int_at("disputed_hours")) == (0, 6_000)
+    expect mine.buyer.get("/lines/1").int_at("totals.credit_cents") == 5_000_000
+    expect mine.settle(1).text_at("code") == "causes_undecided"
   })
 }

@@ -153,8 +153,10 @@ pub fn Mine.agree(self, failure: Int) -> Reply {
   @supplier.post("/failures/{failure}/agreement", "")
 }
 
-pub fn Mine.dispute(self, failure: Int, cause: Cause) -> Reply {
-  @supplier.post("/failures/{failure}/dispute", finding(cause))
+pub fn Mine.dispute(self, failure: Int, cause: Cause, hours: Int? = none) -> Reply {
+  var body = json.object().put("cause", cause).put("reason", "It was inspected.")
+  if hours is some(figure) { body = body.put("hours", figure) }
+  @supplier.post("/failures/{failure}/dispute", body.finish())
 }
 
 pub fn Mine.rule(self, failure: Int, cause: Cause) -> Reply {
