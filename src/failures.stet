@@ -96,10 +96,11 @@ fn answer<G>(
   before = Causes {
     reported: failure.reported_cause,
     disputed: failure.disputed_cause,
+    disputed_hours: none,
     decided: failure.decided_cause,
   }
 
-  after = before.after(move) catch e { fail explain(e) }
+  after = before.after(move, failure.hours) catch e { fail explain(e) }
 
   changes: sql.Assign<Failures, sql.Everyone> = if after.decided is some(cause) {
     "decided_cause = {cause}, ruling = {reason}, decided_by = {caller.account_id}, decided_at = now()"
@@ -132,7 +133,7 @@ fn dispute(
   id: Id<Failures>,
   finding: Finding,
 ) -> Failure {
-  answer(supplier, edit tx, id, :dispute(finding.cause), finding.reason)
+  answer(supplier, edit tx, id, :dispute(finding.cause, none), finding.reason)
 }
 
 fn rule(arbiter: Caller<Arbiters>, edit tx: Tx, id: Id<Failures>, finding: Finding) -> Failure {
