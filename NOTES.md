@@ -4,7 +4,6 @@
 Each has the answer that the service uses until the owner gives another.
 
 - **Can a wrong meter be corrected after the failure is answered?** No, not even by an arbiter. It also stays as a reading of its truck, so true readings, fittings and removals on that truck are refused until they can agree with it. One that's 900 hours too low blocks a truck that works 20 hours a day for over seven months. The shop's only way on is to add the truck again under another name, and to end its running tires' fittings at a meter that's wrong too. The alternative is to let an arbiter correct a fitting until its line settles.
-- **Can the supplier dispute the hours?** No, only the cause. Until a tire is retired the shop can delete its fittings, so a tire that passed its guarantee can be reported as worn out at 0 hours, ruled on, and credited in full. Any answer fixes the hours, even a dispute, so the supplier should check the fittings first, and ask the shop to withdraw a wrong report. The alternative is to let it dispute the hours.
 
 ## Rules that must always hold
 1. A tire earns hours only while it's fitted to a working truck, and never earns the same hour twice.
@@ -35,6 +34,7 @@ Each has the answer that the service uses until the owner gives another.
 - An order is open until all of its lines are settled. A line with no shortfall, or no tires left on order, still has to be settled.
 - A line's price and guarantee never change. To mend a mistake, lower its quantity to 0 and order again. Credit that the order no longer needs goes back to the balance.
 - Every retirement needs a decided cause, even wearing out. A tire may be retired without ever having been fitted, with no hours.
+- A dispute has to differ from the record in its cause or its hours. The supplier's figure enters no total and never changes, and neither agreeing nor ruling alters the hours.
 - The shop may record events late and in any order, but not more than five minutes ahead of the clock, and not a fitting from before its delivery.
 - A running tire's hours go up to its truck's latest reading. The meter at a fitting or a removal counts as a reading.
 - If a truck's meter is replaced, the shop goes on reporting the truck's total hours.

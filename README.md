@@ -1,6 +1,6 @@
 # Haul Tire Life Guarantees
 
-An HTTP service on Postgres that keeps a mine's tire orders open until their guaranteed hours are delivered or credited. The tire shop records deliveries, fittings, removals and failures. The supplier agrees or disputes each cause. The service totals the hours, leaves out accidents, and works out the credit on each order line, which buyers use on later orders.
+An HTTP service on Postgres that keeps a mine's tire orders open until their guaranteed hours are delivered or credited. The tire shop records deliveries, fittings, removals and failures. The supplier agrees, or disputes the cause or the hours. The service totals the hours, leaves out accidents, and works out the credit on each order line, which buyers use on later orders.
 
 NOTES.md has the rules, and the decisions that the spec left open.
 
@@ -66,7 +66,7 @@ Two tires cost $50,000 each, and should average 5,000 hours. One fails at 1,000 
 | shop | `POST /tires/:id/failure`, which retires the tire | `cause` (`wear`, `defect` or `accident`), `reason` |
 | shop | `DELETE /tires/:id`, `/readings/:id`, `/fittings/:id` or `/failures/:id`, for a mistake | |
 | supplier | `POST /failures/:id/agreement` | |
-| supplier | `POST /failures/:id/dispute` | `cause`, `reason` |
+| supplier | `POST /failures/:id/dispute` | `cause`, `reason`, and optionally its own figure for the `hours`, which is shown as `disputed_hours` |
 | arbiter | `POST /failures/:id/ruling` | `cause`, `reason` |
 | supplier | `POST /lines/:id/credits`, for an interim credit | `cents`, `reference` |
 | buyer or supplier | `POST /lines/:id/settlement` | |
@@ -102,6 +102,7 @@ These are about the functions in guarantee.stet, settlement.stet and verdict.ste
 - An interim credit's amount is allowed exactly when it fits in the provisional shortfall, along with the earlier ones.
 - An open line can settle exactly when every tire is delivered, retired and decided. Its interim and final credits then add up to its credit (4, 5).
 - Agreeing, disputing and ruling never change a decided cause, and only a ruling can decide on a cause that the shop didn't report (3).
+- An unanswered report can be disputed exactly when the supplier's cause or hours differ from the record.
 
 ### Checked by the database at run time
 

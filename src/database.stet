@@ -535,5 +535,18 @@ pub Migrations is db.Schema {
           and kind in ('deleted', 'voided'))
         """,
     ),
+    db.step(
+      "add_disputed_hours",
+      """
+        alter table failure add column disputed_hours bigint,
+          add constraint hours_are_part_of_a_dispute
+            check (disputed_hours is null or disputed_hours >= 0 and disputed_cause is not null)
+        """,
+    ),
+    db_rules.on_update(
+      "disputed_hours_stand",
+      "failure",
+      "old.disputed_cause is null or new.disputed_hours is not distinct from old.disputed_hours",
+    ),
   ]
 }

@@ -121,6 +121,7 @@ const side_doors: List<(Text, Sql)> = [
   ("report_and_dispute_stand", "update failure set reported_cause = 'accident' where id = 2"),
   ("report_and_dispute_stand", "update failure set disputed_cause = null where id = 2"),
   ("report_and_dispute_stand", "update failure set tire_id = 3 where id = 2"),
+  ("disputed_hours_stand", "update failure set disputed_hours = 7 where id = 2"),
   ("tire_never_changes", "update tire set line_id = 3 where id = 1"),
   ("line_keeps_its_terms", "update line set quantity = 3 where id = 2"),
   ("line_keeps_its_terms", "update line set unit_price_cents = 1 where id = 2"),

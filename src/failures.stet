@@ -1,5 +1,5 @@
 // The shop retires a tire by reporting why it failed. Wearing out is reported in the same way.
-// The supplier then agrees with that cause or disputes it, and an arbiter may rule on it.
+// The supplier then agrees, or disputes the cause or the hours, and an arbiter may rule on it.
 import error
 import json { Json }
 import sql { Row }
@@ -39,6 +39,8 @@ data Failure is Json, Row {
   reported_by: Int,
   reported_at: Moment,
   disputed_cause: Cause?,
+  // The supplier's own figure, which enters no total.
+  disputed_hours: Hours?,
   dispute: Text?,
   disputed_by: Int?,
   disputed_at: Moment?,
@@ -96,7 +98,7 @@ fn answer<G>(
   before = Causes {
     reported: failure.reported_cause,
     disputed: failure.disputed_cause,
-    disputed_hours: none,
+    disputed_hours: failure.disputed_hours,
     decided: failure.decided_cause,
   }
 
@@ -106,8 +108,8 @@ fn answer<G>(
     "decided_cause = {cause}, ruling = {reason}, decided_by = {caller.account_id}, decided_at = now()"
   } else {
     """
-      disputed_cause = {after.disputed}, dispute = {reason}, disputed_by = {caller.account_id},
-      disputed_at = now()
+      disputed_cause = {after.disputed}, disputed_hours = {after.disputed_hours}, dispute = {reason},
+      disputed_by = {caller.account_id}, disputed_at = now()
       """
   }
 
@@ -119,7 +121,7 @@ fn explain(refusal: verdict.Refusal) -> error.Error {
   match refusal {
     :already_decided => error.conflict("The cause has been decided.", code: "already_decided")
     :already_disputed => error.conflict("The cause is already disputed.", code: "already_disputed")
-    :same_cause => error.conflict("That's the cause that was reported.", code: "same_cause")
+    :same_cause => error.conflict("Neither the cause nor the hours differ.", code: "same_cause")
   }
 }
 
@@ -127,13 +129,15 @@ fn agree(supplier: Caller<SupplierStaff>, edit tx: Tx, id: Id<Failures>) -> Fail
   answer(supplier, edit tx, id, :agree, none)
 }
 
+data Dispute is Json { cause: Cause, hours: Hours?, reason: Remark }
+
 fn dispute(
   supplier: Caller<SupplierStaff>,
   edit tx: Tx,
   id: Id<Failures>,
-  finding: Finding,
+  new: Dispute,
 ) -> Failure {
-  answer(supplier, edit tx, id, :dispute(finding.cause, none), finding.reason)
+  answer(supplier, edit tx, id, :dispute(new.cause, new.hours), new.reason)
 }
 
 fn rule(arbiter: Caller<Arbiters>, edit tx: Tx, id: Id<Failures>, finding: Finding) -> Failure {

@@ -137,11 +137,26 @@ test "a supplier can dispute hours that have vanished, and its figure enters no 
     _ = (mine.shop.delete("/fittings/1"), mine.report(1, :wear))
     expect mine.supplier.get("/failures").int_at("items.0.hours") == 0
     expect mine.dispute(1, :wear).text_at("code") == "same_cause"
+    expect mine.dispute(1, :wear, hours: 0).text_at("code") == "same_cause"
+    expect mine.dispute(1, :wear, hours: -1).status() == 400
 
     disputed = mine.dispute(1, :wear, hours: 6_000)
     expect disputed.status() == 200
     expect (disputed.int_at("hours"), disputed.int_at("disputed_hours")) == (0, 6_000)
     expect mine.buyer.get("/lines/1").int_at("totals.credit_cents") == 5_000_000
     expect mine.settle(1).text_at("code") == "causes_undecided"
+  })
+}
+
+test "a dispute of the hours ends by agreement or a ruling, at the hours on record" {
+  with_tire(mine => {
+    _ = (mine.fit(1, 1, 1, hour(0), 0, (hour(50), 40)), mine.report(1, :defect))
+    expect mine.dispute(1, :defect, hours: 45).text_at("status") == "disputed"
+    expect mine.dispute(1, :defect, hours: 46).text_at("code") == "already_disputed"
+    expect mine.shop.delete("/failures/1").text_at("code") == "already_answered"
+
+    decided = if each(false, true) { mine.agree(1) } else { mine.rule(1, :defect) }
+    expect (decided.text_at("status"), decided.int_at("disputed_hours")) == ("decided", 45)
+    expect mine.settle(1).int_at("credit_cents") == 4_960_000
   })
 }

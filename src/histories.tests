@@ -24,7 +24,14 @@ data Line { order: Int, supplier: Int, terms: Terms, interim: Int = 0, settled_f
 data Tire { line: Int, serial: Text, delivered_at: Int }
 data Reading { truck: Int, at: Int }
 data Fitting { tire: Int, truck: Int, position: Int, start: Int, end: Int? }
-data Failure { tire: Int, cause: Cause, is_disputed: Bool = false, is_decided: Bool = false }
+
+data Failure {
+  tire: Int,
+  cause: Cause,
+  is_disputed: Bool = false,
+  disputed_hours: Int? = none,
+  is_decided: Bool = false,
+}
 
 data Model {
   // The people who act for suppliers 1 and 2.
@@ -266,12 +273,13 @@ fn Model.agree(edit self, id: Int, by: Int) {
   if @accepts(:agree, reply, not @failures[id].is_decided) { @failures[id].is_decided = true }
 }
 
-fn Model.dispute(edit self, id: Int, cause: Cause, by: Int) {
-  (reply, failure) = (@mines[by - 1].dispute(id, cause), @failures[id])
+fn Model.dispute(edit self, id: Int, cause: Cause, hours: Int?, by: Int) {
+  (reply, failure) = (@mines[by - 1].dispute(id, cause, hours), @failures[id])
   if @hides(:dispute, reply, by, @supplier_of(failure.tire)) { return }
   is_answered = failure.is_disputed or failure.is_decided
-  if @accepts(:dispute, reply, not is_answered and cause != failure.cause) {
-    @failures[id].is_disputed = true
+  differs = cause != failure.cause or (hours is some(figure) and figure != @hours(failure.tire))
+  if @accepts(:dispute, reply, not is_answered and differs) {
+    @failures[id] = Failure { ..failure, is_disputed: true, disputed_hours: hours }
   }
 }
 
@@ -330,6 +338,7 @@ data ShownAmendment is Json {
   after: ShownFitting?,
 }
 
+data ShownFailure is Json { id: Int, serial: Text, hours: Int, disputed_hours: Int? }
 data ShownTotals { promised_hours: Int, achieved_hours: Int, credit_cents: Int }
 
 data ShownLine is Json {
@@ -361,6 +370,11 @@ fn Model.shown_fitting(self, id: Int) -> ShownFitting {
     removed_meter: fitting.end.map(at => @meter(fitting.truck, at)),
     hours: all_hours.count(at => @earns(fitting, at)),
   }
+}
+
+fn Model.shown_failure(self, id: Int) -> ShownFailure {
+  Failure { tire, disputed_hours, .. } = @failures[id]
+  ShownFailure { id, serial: @tires[tire].serial, hours: @hours(tire), disputed_hours }
 }
 
 fn Model.shown_line(self, id: Int) -> ShownLine {
@@ -401,12 +415,14 @@ fn listed<T: Json + Owned>(viewer: TestClient, path: Str) -> List<T> {
 fn Model.compare(self, viewer: TestClient, suppliers: [Int]) {
   tires = @tires.keys().sorted().filter(id => suppliers.has(@supplier_of(id)))
   fittings = @fittings.keys().sorted().filter(id => tires.has(@fittings[id].tire))
+  failures = @failures.keys().sorted().filter(id => tires.has(@failures[id].tire))
   lines = @lines.keys().filter(id => suppliers.has(@lines[id].supplier))
   orders = @orders.keys().filter(id => suppliers.has(@orders[id].supplier))
   expect listed<ShownTire>(viewer, "/tires") == tires.map(id => @shown_tire(id))
   expect listed<ShownFitting>(viewer, "/fittings") == fittings.map(id => @shown_fitting(id))
   expect listed<ShownAmendment>(viewer, "/amendments")
     == @amendments.filter(entry => suppliers.has(@lines[entry.line_id].supplier))
+  expect listed<ShownFailure>(viewer, "/failures") == failures.map(id => @shown_failure(id))
   expect listed<ShownLine>(viewer, "/lines") == lines.map(id => @shown_line(id))
   expect listed<ShownOrder>(viewer, "/orders") == orders.map(id => @shown_order(id))
   expect listed<ShownBalance>(viewer, "/balances")
@@ -476,7 +492,10 @@ fn Model.act(edit self, edit rng: Rng, action: Action) {
       by = draw_caller(edit rng, @supplier_of(@failures[id].tire))
       match action {
         :agree => @agree(id, by)
-        :dispute => @dispute(id, cause, by)
+        :dispute => {
+          hours = @hours(@failures[id].tire) + rng.below(2)
+          @dispute(id, cause, if rng.chance(0.3) { none } else { some(hours) }, by)
+        }
         :rule => @rule(id, cause)
         else => @withdraw(id)
       }
@@ -550,7 +569,7 @@ test "the server agrees with a plain model, whatever is recorded late or taken b
 test "a long history has each action both accepted and refused" {
   set_time_limit(10m)
   with_server(() => {
-    outcomes = play(1, 400)
+    outcomes = play(2, 400)
     for action in Action.all {
       expect outcomes.has((action, action.accepted))
       if action is not :read | :delete_reading { expect outcomes.has((action, 409)) }

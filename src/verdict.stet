@@ -35,10 +35,12 @@ pub fn Causes.after(self, move: Move, hours: Hours) -> Causes {
   match move {
     :agree => next.decided = @reported
     :rule(cause) => next.decided = cause
-    :dispute(cause, _) => {
+    :dispute(cause, figure) => {
       if @disputed is not none { fail Refusal.already_disputed }
-      if cause == @reported { fail Refusal.same_cause }
+      has_other_hours = figure is not none and figure != hours
+      if cause == @reported and not has_other_hours { fail Refusal.same_cause }
       next.disputed = cause
+      next.disputed_hours = figure
     }
   }
 
