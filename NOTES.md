@@ -14,6 +14,7 @@ Each has the answer that the service uses until the owner gives another.
 6. No credit is spent twice, or with another supplier.
 7. A supplier never sees or changes another supplier's orders, prices, tires or credits.
 8. No fitting is taken away, or has a meter rewritten, without an entry that its own supplier can read and no other supplier can. An entry never changes, and stays even if its tire is deleted.
+9. Once its failure is answered, only an arbiter can change a tire's hours, and nobody can once its line has settled.
 
 ## Rules that the owner has decided
 - **A shortfall's worth.** Each missing hour is credited at the price that was paid for it: unit price × shortfall hours ÷ guaranteed hours. That's rounded once for the whole line, to the nearest cent, with a half going to the mine. Extra hours offset early failures on the same line only, and the mine never pays for them.
@@ -39,6 +40,7 @@ Each has the answer that the service uses until the owner gives another.
 - A running tire's hours go up to its truck's latest reading. The meter at a fitting or a removal counts as a reading.
 - If a truck's meter is replaced, the shop goes on reporting the truck's total hours.
 - The shop may delete a tire that has no fitting or failure, a reading that isn't part of a fitting, a fitting of a tire that isn't retired, and a failure that nobody has answered. Only a fitting leaves an entry.
+- An amendment leaves causes and interim credits as they were, and the final credit takes up the difference. Until a tire is retired, the shop may delete even a fitting that an arbiter added.
 - An entry shows a running fitting's hours as they were when it was made.
 - Names of suppliers and trucks, and order references, are unique whatever their case. Serials and credit note references are unique for each supplier.
 - A name, reference or description is saved with its accents composed (NFC), and without any invisible characters at its ends.

@@ -68,6 +68,8 @@ Two tires cost $50,000 each, and should average 5,000 hours. One fails at 1,000 
 | supplier | `POST /failures/:id/agreement` | |
 | supplier | `POST /failures/:id/dispute` | `cause`, `reason`, and optionally its own figure for the `hours`, which is shown as `disputed_hours` |
 | arbiter | `POST /failures/:id/ruling` | `cause`, `reason` |
+| arbiter | `POST /tires/:id/fittings`, for a past fitting, even of a retired tire | The shop's, with both `removal` and a `reason` |
+| arbiter | `POST /fittings/:id/voiding`, which takes it away | `reason` |
 | supplier | `POST /lines/:id/credits`, for an interim credit | `cents`, `reference` |
 | buyer or supplier | `POST /lines/:id/settlement` | |
 
@@ -79,7 +81,7 @@ Every role may read these, but a supplier is shown only its own rows.
 | `/lines`, `/lines/:id`, with hours, shortfall and credit | `order_id`, `supplier_id`, `is_open` |
 | `/tires`, `/tires/:id` | `line_id`, `serial`, `status` (`in_stock`, `running` or `retired`) |
 | `/fittings` | `tire_id`, `truck_id`, `is_current` |
-| `/amendments`, with each fitting that was `deleted` | `line_id`, `serial` |
+| `/amendments`, with each fitting that was `deleted` by the shop, or `voided` or `added` by an arbiter | `line_id`, `serial` |
 | `/failures`, each with its tire's `serial` and present `hours` | `tire_id`, `status` (`reported`, `disputed` or `decided`) |
 | `/credits` | `line_id`, `supplier_id` |
 | `/balances`, with each supplier's unused credit | |

@@ -68,6 +68,9 @@ pub SupplierStaff is Group { roles = [:supplier] }
 pub type Arbiters {}
 pub Arbiters is Group { roles = [:arbiter] }
 
+pub type Fitters {}
+pub Fitters is Group { roles = [:shop, :arbiter] }
+
 pub type Parties {}
 pub Parties is Group { roles = [:buyer, :supplier] }
 
@@ -75,7 +78,9 @@ pub type Everyone {}
 pub Everyone is Group { roles = Role.all }
 
 // A handler's first parameter. Only a supplier's account has a `supplier_id`.
-pub check Caller<G> { pub account_id: Int, supplier_id: Int? }
+pub check Caller<G> { pub account_id: Int, role: Role, supplier_id: Int? }
+
+pub fn Caller.is_arbiter<G>(self) -> Bool { @role == :arbiter }
 
 data Holder is Row { id: Int, role: Role, supplier_id: Int? }
 
@@ -89,7 +94,7 @@ pub Caller<G: Group> is verbs.Caller<Bearer> {
     holder = tx.find<Holder>(rows, by.id.account_id)
       else fail error.new(401, "The token was revoked or replaced.", code: "token_ended")
     if not G.roles.has(holder.role) { fail error.forbidden("Your role can't do that.") }
-    Caller { account_id: holder.id, supplier_id: holder.supplier_id }
+    Caller { account_id: holder.id, role: holder.role, supplier_id: holder.supplier_id }
   }
 }
 
@@ -175,6 +180,7 @@ pub fn tires<G>(caller: Caller<G>) -> Rows<Tires> { caller.narrow(Tires.rows()) 
 // A truck carries several suppliers' tires, so no supplier reaches the trucks or their readings.
 pub trait SeesTrucks {}
 pub Shop is SeesTrucks
+pub Fitters is SeesTrucks
 pub NotSuppliers is SeesTrucks
 
 pub type Trucks {}

@@ -10,6 +10,7 @@ import ./access { Amendments, Caller, Everyone, Fittings, Lines, Tires, Trucks }
 import ./fittings { Fitting }
 import ./guarantee { Hours }
 import ./inputs { Paging }
+import ./orders
 import ./tires { Serial }
 import ./trucks { Meter, Position }
 
@@ -17,11 +18,11 @@ pub fn add_routes(edit router: http.Router<access.Bearer>) {
   router.query("GET /amendments", list_amendments)
 }
 
-type Kind = deleted
+type Kind = deleted | voided | added
 Kind is Json
 Kind is Row
 
-pub type Change = deleted(Fitting)
+pub type Change = deleted(Fitting) | voided(Fitting) | added(Fitting)
 
 // `fitting` is either side of the change, for what the two have in common.
 data Sides { kind: Kind, fitting: Fitting, before: Fitting? = none, after: Fitting? = none }
@@ -29,12 +30,16 @@ data Sides { kind: Kind, fitting: Fitting, before: Fitting? = none, after: Fitti
 fn Change.sides(self) -> Sides {
   match self {
     :deleted(fitting) => Sides { kind: :deleted, fitting, before: fitting }
+    :voided(fitting) => Sides { kind: :voided, fitting, before: fitting }
+    :added(fitting) => Sides { kind: :added, fitting, after: fitting }
   }
 }
 
+// This fails if the tire's line has settled, which undoes the change.
 pub fn record<G>(caller: Caller<G>, edit tx: Tx, change: Change, reason: Text?) {
   Sides { kind, fitting, before, after } = change.sides()
   tire = tires.find(caller, edit tx, fitting.tire_id)
+  orders.find_line(caller, edit tx, tire.line_id).check_open()
   tx.execute("""
     insert into {access.amendments(caller)} (
       kind, tire_id, line_id, supplier_id, serial,

@@ -1,6 +1,6 @@
 import keys
 import server/scenarios
-import ./scenes { add_mine, day, with_new_tire }
+import ./scenes { Mine, add_mine, day, with_new_tire }
 
 with scenarios
 with Keys, keys.KeyChecks = scenes.test_keys()
@@ -41,5 +41,75 @@ test "an entry says who changed which tire and when, and keeps a running tire's 
         + `,"amended_by":3,"amended_at":"`
         + at
         + `"}`
+  })
+}
+
+// Tire 1 works 3,000 hours and then 1,000, and its wear is agreed.
+fn with_worn_tire(scene: fn(Mine)) {
+  with_new_tire(mine => {
+    _ = mine.fit(1, 1, 1, day("01-01"), 0, (day("06-01"), 3_000))
+    _ = mine.fit(1, 1, 1, day("07-01"), 3_500, (day("09-01"), 4_500))
+    _ = (mine.report(1, :wear), mine.agree(1), mine.add_truck("T2"))
+    expect mine.credit_due(1) == 1_000_000
+    scene(mine)
+  })
+}
+
+test "only an arbiter changes an answered tire's fittings, and only until its line settles" {
+  with_worn_tire(mine => {
+    expect mine.shop.delete("/fittings/2").text_at("code") == "tire_retired"
+    expect mine.fit(1, 2, 1, day("10-01"), 0, (day("11-01"), 9)).text_at("code") == "tire_retired"
+    expect mine.add_fitting(1, 2, 1, day("05-01"), 0, (day("06-15"), 500)).text_at("code")
+      == "tire_fitted"
+
+    expect mine.void(2).status() == 204 and mine.void(2).status() == 404
+    expect mine.credit_due(1) == 2_000_000
+    expect mine.shop.get("/trucks/1/readings").int_at("items.size") == 2
+    expect mine.settle(1).int_at("credit_cents") == 2_000_000
+
+    expect mine.void(1).text_at("code") == "line_settled"
+    expect mine.add_fitting(1, 1, 1, day("07-01"), 3_500, (day("09-01"), 4_500)).text_at("code")
+      == "line_settled"
+    expect mine.credit_due(1) == 2_000_000
+
+    listed = mine.supplier.get("/amendments")
+    expect listed.int_at("items.size") == 1 and listed.text_at("items.0.kind") == "voided"
+    expect (listed.int_at("items.0.amended_by"), listed.text_at("items.0.reason"))
+      == (4, scenes.logbook)
+  })
+}
+
+test "an arbiter has to give a removal and a reason, and the shop can't give a reason" {
+  with_worn_tire(mine => {
+    at = day("10-01")
+    removal = (day("11-01"), 9)
+    expect mine.add_fitting(1, 2, 1, at, 0, none).status() == 400
+    expect mine.add_fitting(1, 2, 1, at, 0, removal, reason: none).status() == 400
+    expect mine.add_fitting(1, 2, 1, at, 0, removal, reason: " ").status() == 400
+    expect mine.fit(1, 2, 1, at, 0, removal, reason: "Why not?").status() == 400
+    expect mine.arbiter.post("/fittings/1/voiding", `{}`).status() == 400
+    expect mine.add_fitting(1, 1, 1, at, 0, removal).contains("backward")
+    expect mine.buyer.get("/amendments").int_at("items.size") == 0
+
+    added = mine.add_fitting(1, 2, 1, at, 0, removal)
+    expect mine.supplier.get("/amendments").json_at("items.0.after") == added.body
+  })
+}
+
+test "a line that's settled and amended at once settles for the hours that it keeps" {
+  is_voided = each(true, false)
+  with_worn_tire(mine => {
+    statuses = scenes.race(
+      () => mine.settle(1),
+      () => {
+        if is_voided { return mine.void(2) }
+        mine.add_fitting(1, 2, 1, day("10-01"), 0, (day("11-01"), 500))
+      },
+    )
+
+    expect statuses is (201, 201 | 204 | 409)
+    due = if statuses.1 == 409 { 1_000_000 } else if is_voided { 2_000_000 } else { 500_000 }
+    expect mine.buyer.get("/lines/1").int_at("settled_credit_cents") == due
+    expect mine.credit_due(1) == due
   })
 }

@@ -158,7 +158,7 @@ pub Migrations is db.Schema {
         create index failure_by_supplier on failure (supplier_id, id)
         """,
     ),
-    // Together, these keep a retired tire's hours from changing.
+    // Together, these keep a retired tire's hours from changing. Later steps let an arbiter in.
     db_rules.on_insert(
       "retired_tire_is_off_its_truck",
       "failure",
@@ -331,8 +331,8 @@ pub Migrations is db.Schema {
     ),
     // These two are plain triggers. As db_rules, they would have every write of a fitting or a
     // reading take turns, which cuts the shop's throughput to a third. A settlement needs no turn,
-    // since its tires are decided, and so can't change. They raise db_rules' code, so that the
-    // caller gets a 500 for the server's slip, and not a 400.
+    // since only an arbiter can change its tires, and that locks the line. They raise db_rules'
+    // code, so that the caller gets a 500 for the server's slip, and not a 400.
     db.step(
       "settlement_is_what_tires_give",
       """
@@ -548,5 +548,40 @@ pub Migrations is db.Schema {
       "failure",
       "old.disputed_cause is null or new.disputed_hours is not distinct from old.disputed_hours",
     ),
+    // A retired tire's fittings only change with an arbiter's entry, so this keeps a settled line's
+    // as they are. It writes the line, so that a settlement at any isolation level either sees the
+    // change or conflicts with it. A db_rules step would take its turn too late for that.
+    db.step(
+      "amended_line_is_open",
+      """
+        create function check_line_is_open() returns trigger language plpgsql as $$ begin
+          update line set quantity = quantity where id = new.line_id and settled_at is null;
+          if not found then raise sqlstate '23R01' using constraint = 'amended_line_is_open'; end if;
+          return null;
+        end $$;
+        create trigger amended_line_is_open after insert on amendment
+          for each row when (new.kind <> 'deleted') execute function check_line_is_open()
+        """,
+    ),
+    db_rules.on_insert(
+      "retired_tire_gains_by_amendment",
+      "fitting",
+      """
+        not exists (select 1 from failure where failure.tire_id = new.tire_id)
+          or new.removed_at is not null and exists (select 1 from amendment
+            where amendment.tire_id = new.tire_id and fitting_id = new.id and kind = 'added')
+        """,
+    ),
+    db_rules.on_delete(
+      "retired_tire_loses_by_amendment",
+      "fitting",
+      """
+        not exists (select 1 from failure where failure.tire_id = old.tire_id)
+          or exists (select 1 from amendment
+            where amendment.tire_id = old.tire_id and fitting_id = old.id and kind = 'voided')
+        """,
+    ),
+    db_rules.drop("retired_tire_gains_no_fitting"),
+    db_rules.drop("retired_tire_loses_no_fitting"),
   ]
 }

@@ -14,8 +14,8 @@ with scenarios
 with Keys, keys.KeyChecks = scenes.test_keys()
 
 // Line 1 is settled, with tire 1, fitting 1 and failure 1. Line 2 has tire 2, whose failure 2 is
-// disputed, and tire 3, which is at position 1 of truck 3. Accounts 3 and 5 are the shop's and the
-// supplier's.
+// disputed, and tire 3, which is at position 1 of truck 3. Accounts 3, 4 and 5 are the shop's, the
+// arbiter's and the supplier's.
 fn set_up() -> Mine {
   mine = add_mine()
   _ = (mine.agree(mine.wear_out(mine.order(1), "a1", 1_000, :defect)), mine.settle(1))
@@ -41,9 +41,15 @@ const settle: Sql = """
 const bad_writes: List<(Text, Sql)> = [
   ("tire_is_in_one_place", "{new_fitting} (1, now(), 0, 3, 1, 2)"),
   ("position_holds_one_tire", "{new_fitting} (1, now(), 0, 2, 3, 1)"),
-  ("retired_tire_gains_no_fitting", "{new_fitting} (1, now(), 0, 1, 1, 2)"),
+  (
+    "retired_tire_gains_by_amendment",
+    """
+      with added as ({new_fitting} (1, '2024-01-01Z', 1000, 1, 1, 2) returning id)
+      insert into reading (fitting_id, truck_id, at, meter) select id, 1, '2024-01-01Z', 1000 from added
+      """,
+  ),
   ("retired_tire_changes_no_fitting", "update fitting set removed_meter = 5 where id = 1"),
-  ("retired_tire_loses_no_fitting", "delete from fitting where id = 1"),
+  ("lost_fitting_is_on_record", "delete from fitting where id = 1"),
   (
     "retired_tire_is_off_its_truck",
     "insert into failure (tire_id, supplier_id, reported_cause, report, reported_by) values (3, 1, 'wear', '', 3)",
@@ -349,14 +355,14 @@ data Entry {
   after: Sql = "null, null, null",
 }
 
-fn Entry.statement(self) -> Sql {
+fn Entry.statement(self, source: Sql = "fitting") -> Sql {
   """
     insert into amendment (kind, amended_by, reason, line_id,
       old_fitted_meter, old_removed_meter, old_hours, new_fitted_meter, new_removed_meter, new_hours,
       tire_id, supplier_id, serial, fitting_id, truck_id, position, fitted_at, removed_at)
     select {@kind}::text, {@by}::bigint, nullif({@kind}::text, 'deleted'), {@line}, {@before}, {@after},
       tire_id, tire.supplier_id, serial, fitting.id, truck_id, position, fitted_at, removed_at
-    from fitting join tire on tire.id = tire_id where fitting.id = {@fitting}
+    from {source} fitting join tire on tire.id = tire_id where fitting.id = {@fitting}
     """
 }
 
@@ -389,6 +395,42 @@ test "an entry has to be true, is used once, and never changes" {
           """,
       ),
     ])
+  })
+}
+
+// Adds an hour on truck 1 to a tire, as fitting 9, along with whatever `rest` does.
+fn past_fitting(tire: Int, rest: Sql) -> Sql {
+  """
+    with added as (insert into fitting
+        values (9, {tire}::bigint, 1, 1, 1, '2024-01-01Z', 1000, '2024-01-02Z', 1001) returning *),
+      ends as (insert into reading (fitting_id, truck_id, at, meter)
+        values (9, 1, '2024-01-01Z', 1000), (9, 1, '2024-01-02Z', 1001))
+    {rest}
+    """
+}
+
+test "a retired tire's fittings come and go only by an arbiter's entry, on an open line" {
+  with_server(() => {
+    _ = set_up()
+    added = Entry {
+      fitting: 9,
+      kind: "added",
+      by: 4,
+      before: "null, null, null",
+      after: "1000, 1001, 1",
+    }
+
+    entry = added.statement(source: "added")
+    expect_refusals([
+      ("retired_tire_gains_by_amendment", past_fitting(2, "select 1")),
+      ("amended_line_is_open", past_fitting(1, entry)),
+      ("retired_tire_loses_by_amendment", Entry { fitting: 1 }.with_deletion()),
+      ("retired_tire_loses_by_amendment", Entry { fitting: 2 }.with_deletion()),
+      ("amended_line_is_open", Entry { fitting: 1, kind: "voided", by: 4 }.with_deletion()),
+    ])
+
+    expect refusal_of(past_fitting(2, entry)) == "it was saved"
+    expect refusal_of(Entry { fitting: 2, kind: "voided", by: 4 }.with_deletion()) == "it was saved"
   })
 }
 

@@ -131,7 +131,7 @@ test "a failure shows its tire's serial and hours" {
   })
 }
 
-test "a supplier can dispute hours that have vanished, and its figure enters no total" {
+test "a supplier can dispute hours that have vanished, and an arbiter can put them back" {
   scenes.with_new_tire(mine => {
     _ = mine.fit(1, 1, 1, day("01-01"), 0, (day("10-01"), 6_000))
     _ = (mine.shop.delete("/fittings/1"), mine.report(1, :wear))
@@ -143,8 +143,13 @@ test "a supplier can dispute hours that have vanished, and its figure enters no 
     disputed = mine.dispute(1, :wear, hours: 6_000)
     expect disputed.status() == 200
     expect (disputed.int_at("hours"), disputed.int_at("disputed_hours")) == (0, 6_000)
-    expect mine.buyer.get("/lines/1").int_at("totals.credit_cents") == 5_000_000
+    expect mine.credit_due(1) == 5_000_000
     expect mine.settle(1).text_at("code") == "causes_undecided"
+
+    expect mine.add_fitting(1, 1, 1, day("01-01"), 0, (day("10-01"), 6_000)).status() == 201
+    expect mine.rule(1, :wear).int_at("hours") == 6_000
+    expect mine.settle(1).int_at("credit_cents") == 0
+    expect mine.supplier.get("/amendments?line_id=1").int_at("items.size") == 2
   })
 }
 

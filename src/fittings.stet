@@ -8,10 +8,10 @@ import server/http { Created }
 import server/row
 import server/row_ids { Id }
 import server/verbs { Verbs }
-import ./access { Caller, Everyone, Fittings, Shop, Tires, Trucks }
+import ./access { Arbiters, Caller, Everyone, Fitters, Fittings, Shop, Tires, Trucks }
 import ./amendments
 import ./guarantee { Hours }
-import ./inputs { Paging }
+import ./inputs { Paging, Remark }
 import ./tires
 import ./trucks { Meter, NewReading, Position }
 
@@ -19,6 +19,7 @@ pub fn add_routes(edit router: http.Router<access.Bearer>) {
   router.change("POST /tires/:id/fittings", fit)
   router.change("POST /fittings/:id/removal", remove)
   router.change("DELETE /fittings/:id", delete_fitting)
+  router.change("POST /fittings/:id/voiding", void_fitting)
   router.query("GET /fittings", list_fittings)
 }
 
@@ -45,20 +46,20 @@ pub fn with_hours<G>(caller: Caller<G>) -> sql.Rows<Fitting> {
     """
 }
 
-fn find(shop: Caller<Shop>, edit tx: Tx, id: Id<Fittings>) -> Fitting {
-  tx.find<Fitting>(with_hours(shop), id) else fail error.not_found("There's no such fitting.")
+fn find<G>(caller: Caller<G>, edit tx: Tx, id: Id<Fittings>) -> Fitting {
+  tx.find<Fitting>(with_hours(caller), id) else fail error.not_found("There's no such fitting.")
 }
 
 // The meter at each end of a fitting is a reading too, so it has to agree with the truck's others.
-fn add_reading(
-  shop: Caller<Shop>,
+fn add_reading<G: access.SeesTrucks>(
+  caller: Caller<G>,
   edit tx: Tx,
   id: Id<Fittings>,
   truck_id: Id<Trucks>,
   new: NewReading,
 ) {
   tx.execute("""
-    insert into {access.readings(shop)} (truck_id, at, meter, fitting_id)
+    insert into {access.readings(caller)} (truck_id, at, meter, fitting_id)
     values ({truck_id}, {new.at}, {new.meter}, {id})
     """)
 }
@@ -80,16 +81,28 @@ data NewFitting is Json {
   at: Moment,
   meter: Meter,
   removal: NewReading?,
+  reason: Remark?,
 }
 
-fn fit(shop: Caller<Shop>, edit tx: Tx, id: Id<Tires>, new: NewFitting) -> Created<Fitting> {
+// An arbiter only adds to the past, and has to say why.
+fn NewFitting.check_fields(self, is_by_arbiter: Bool) {
+  if is_by_arbiter {
+    _ = error.check_field("removal", @removal, "is needed from an arbiter")
+    _ = error.check_field("reason", @reason, "is needed from an arbiter")
+  } else if @reason is not none {
+    fail error.with_field(error.bad_request("is only for an arbiter"), "reason")
+  }
+}
+
+fn fit(caller: Caller<Fitters>, edit tx: Tx, id: Id<Tires>, new: NewFitting) -> Created<Fitting> {
+  new.check_fields(caller.is_arbiter())
   inputs.check_has_happened(new.at)
   fitted = NewReading { at: new.at, meter: new.meter }
   if new.removal is some(removal) { check_removal(fitted, removal) }
 
-  tire = tires.find(shop, edit tx, id)
-  tire.check_not_retired()
-  truck = trucks.find(shop, edit tx, new.truck_id)
+  tire = tires.find(caller, edit tx, id)
+  if not caller.is_arbiter() { tire.check_not_retired() }
+  truck = trucks.find(caller, edit tx, new.truck_id)
   if new.position > truck.positions {
     fail error.conflict("That truck has {truck.positions} positions.", code: "no_position")
   }
@@ -101,7 +114,7 @@ fn fit(shop: Caller<Shop>, edit tx: Tx, id: Id<Tires>, new: NewFitting) -> Creat
     )
   }
 
-  fittings = access.fittings(shop)
+  fittings = access.fittings(caller)
   in_the_way = tx.all<Id<Tires>>("""
     select tire_id from {fittings}
     where (tire_id = {id} or truck_id = {truck.id} and position = {new.position})
@@ -122,9 +135,14 @@ fn fit(shop: Caller<Shop>, edit tx: Tx, id: Id<Tires>, new: NewFitting) -> Creat
       {new.removal?.at}, {new.removal?.meter})
     returning id
     """))
-  add_reading(shop, edit tx, added, truck.id, fitted)
-  if new.removal is some(removal) { add_reading(shop, edit tx, added, truck.id, removal) }
-  Created(find(shop, edit tx, added))
+  add_reading(caller, edit tx, added, truck.id, fitted)
+  if new.removal is some(removal) { add_reading(caller, edit tx, added, truck.id, removal) }
+  fitting = find(caller, edit tx, added)
+  if caller.is_arbiter() {
+    amendments.record(caller, edit tx, :added(fitting), new.reason)
+  }
+
+  Created(fitting)
 }
 
 fn remove(shop: Caller<Shop>, edit tx: Tx, id: Id<Fittings>, new: NewReading) -> Fitting {
@@ -148,6 +166,15 @@ fn delete_fitting(shop: Caller<Shop>, edit tx: Tx, id: Id<Fittings>) {
   tires.find(shop, edit tx, fitting.tire_id).check_not_retired()
   tx.must_change("delete from {access.fittings(shop)} where id = {id}")
   amendments.record(shop, edit tx, :deleted(fitting), none)
+}
+
+data Voiding is Json { reason: Remark }
+
+// Unlike the shop, an arbiter may do this to a retired tire.
+fn void_fitting(arbiter: Caller<Arbiters>, edit tx: Tx, id: Id<Fittings>, voiding: Voiding) {
+  fitting = find(arbiter, edit tx, id)
+  tx.must_change("delete from {access.fittings(arbiter)} where id = {id}")
+  amendments.record(arbiter, edit tx, :voided(fitting), voiding.reason)
 }
 
 data Filter is http.Query { tire_id: Id<Tires>?, truck_id: Id<Trucks>?, is_current: Bool? }

@@ -144,6 +144,8 @@ table Action     | weight: F64 | accepted: Int {
   fit            | 10.0        | 201
   remove         | 4.0         | 200
   delete_fitting | 2.0         | 204
+  add_fitting    | 3.0         | 201
+  void           | 1.5         | 204
   report         | 4.0         | 201
   withdraw       | 1.5         | 204
   agree          | 1.5         | 200
@@ -219,17 +221,21 @@ fn Model.delete_reading(edit self, reading: Int) {
   }
 }
 
-fn Model.fit(edit self, new: Fitting) {
-  Fitting { tire, truck, position, start, end } = new
-  removal = end.map(at => (hour(at), @meter(truck, at)))
-  reply = @mines[0].fit(tire, truck, position, hour(start), @meter(truck, start), removal)
+fn Model.has_room_for(self, new: Fitting) -> Bool {
+  Fitting { tire, truck, position, start, .. } = new
   is_free = not @fittings.values().any(other => {
     other.overlaps(new)
       and (other.tire == tire or (other.truck, other.position) == (truck, position))
   })
 
-  is_in_order = @tires[tire].delivered_at <= start and new.covers(start)
-  if @accepts(:fit, reply, is_free and is_in_order and @failure_of(tire) is none) {
+  is_free and @tires[tire].delivered_at <= start and new.covers(start)
+}
+
+fn Model.fit(edit self, new: Fitting) {
+  Fitting { tire, truck, position, start, end } = new
+  removal = end.map(at => (hour(at), @meter(truck, at)))
+  reply = @mines[0].fit(tire, truck, position, hour(start), @meter(truck, start), removal)
+  if @accepts(:fit, reply, @has_room_for(new) and @failure_of(tire) is none) {
     @fittings[reply.int_at("id")] = new
   }
 }
@@ -249,6 +255,26 @@ fn Model.delete_fitting(edit self, id: Int) {
   (reply, tire) = (@mines[0].shop.delete("/fittings/{id}"), @fittings[id].tire)
   if @accepts(:delete_fitting, reply, @failure_of(tire) is none) {
     @record("deleted", tire, @shown_fitting(id), none)
+    _ = @fittings.swap_remove(id)
+  }
+}
+
+fn Model.is_settled(self, tire: Int) -> Bool { @lines[@tires[tire].line].settled_for is not none }
+
+fn Model.add_fitting(edit self, new: Fitting) {
+  Fitting { tire, truck, position, start, end } = new
+  removal = end.map(at => (hour(at), @meter(truck, at)))
+  reply = @mines[0].add_fitting(tire, truck, position, hour(start), @meter(truck, start), removal)
+  if @accepts(:add_fitting, reply, @has_room_for(new) and not @is_settled(tire)) {
+    @fittings[reply.int_at("id")] = new
+    @record("added", tire, none, @shown_fitting(reply.int_at("id")))
+  }
+}
+
+fn Model.void(edit self, id: Int) {
+  (reply, tire) = (@mines[0].void(id), @fittings[id].tire)
+  if @accepts(:void, reply, not @is_settled(tire)) {
+    @record("voided", tire, @shown_fitting(id), none)
     _ = @fittings.swap_remove(id)
   }
 }
@@ -483,6 +509,15 @@ fn Model.act(edit self, edit rng: Rng, action: Action) {
       @remove(id, min(@fittings[id].start + rng.below(12), last_hour))
     }
     :delete_fitting => @delete_fitting(rng.choice(@fittings.keys()) else return)
+    :add_fitting => {
+      tire = pick(edit rng, @tires, id => @failure_of(id) is not none) else return
+      end = min(at + rng.below(12), last_hour)
+      @add_fitting(Fitting { tire, truck, position: 1 + rng.below(6), start: at, end })
+    }
+    :void => {
+      id = pick(edit rng, @fittings, id => @failure_of(@fittings[id].tire) is not none)
+      @void(id else return)
+    }
     :report => {
       tire = pick(edit rng, @tires, id => @status(id) == "in_stock" and @hours(id) > 0)
       @report(tire else return, cause)
@@ -565,15 +600,25 @@ test "the server agrees with a plain model, whatever is recorded late or taken b
   with_server(() => _ = play(seed, 100))
 }
 
+fn Action.statuses(self) -> List<Int> {
+  match self {
+    :read | :delete_reading => [@accepted]
+    :agree | :dispute | :credit | :settle => [@accepted, 409, 404]
+    else => [@accepted, 409]
+  }
+}
+
 // This shows that the histories aren't all refusals, and that they reach each kind of outcome.
-test "a long history has each action both accepted and refused" {
-  set_time_limit(10m)
-  with_server(() => {
-    outcomes = play(2, 400)
-    for action in Action.all {
-      expect outcomes.has((action, action.accepted))
-      if action is not :read | :delete_reading { expect outcomes.has((action, 409)) }
-      if action is :agree | :dispute | :credit | :settle { expect outcomes.has((action, 404)) }
-    }
-  })
+test "a few long histories have each action both accepted and refused" {
+  set_time_limit(20m)
+  var missing = Action.all.flat_map(action => action.statuses().map(status => (action, status)))
+  for seed in 1..=4 {
+    if missing.is_empty() { break }
+    with_server(() => {
+      outcomes = play(seed, 400)
+      missing.retain(outcome => not outcomes.has(outcome))
+    })
+  }
+
+  expect missing == []
 }

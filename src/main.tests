@@ -77,7 +77,7 @@ const allowed: List<(Text, List<Role>)> = [
   ("GET /tires", everyone),
   ("GET /tires/99", everyone),
   ("DELETE /tires/99", [:shop]),
-  ("POST /tires/99/fittings", [:shop]),
+  ("POST /tires/99/fittings", [:shop, :arbiter]),
   ("POST /tires/99/failure", [:shop]),
   ("GET /trucks", not_suppliers),
   ("POST /trucks", [:shop]),
@@ -87,6 +87,7 @@ const allowed: List<(Text, List<Role>)> = [
   ("GET /fittings", everyone),
   ("POST /fittings/99/removal", [:shop]),
   ("DELETE /fittings/99", [:shop]),
+  ("POST /fittings/99/voiding", [:arbiter]),
   ("GET /amendments", everyone),
   ("GET /failures", everyone),
   ("DELETE /failures/99", [:shop]),

@@ -118,6 +118,24 @@ pub fn Mine.read_meter(self, truck_id: Int, at: Moment, meter: Int) -> Reply {
   @shop.post("/trucks/{truck_id}/readings", body)
 }
 
+fn fitting_body(
+  truck: Int,
+  position: Int,
+  at: Moment,
+  meter: Int,
+  removal: (Moment, Int)?,
+  reason: Str?,
+) -> Text {
+  var body =
+    json.object().put("truck_id", truck).put("position", position).put("at", at).put("meter", meter)
+  if removal is some((removed_at, removed_meter)) {
+    body = body.object("removal", json.object().put("at", removed_at).put("meter", removed_meter))
+  }
+
+  if reason is some(text) { body = body.put("reason", text) }
+  body.finish()
+}
+
 pub fn Mine.fit(
   self,
   tire: Int,
@@ -126,14 +144,34 @@ pub fn Mine.fit(
   at: Moment,
   meter: Int,
   removal: (Moment, Int)? = none,
+  reason: Str? = none,
 ) -> Reply {
-  var body =
-    json.object().put("truck_id", truck).put("position", position).put("at", at).put("meter", meter)
-  if removal is some((removed_at, removed_meter)) {
-    body = body.object("removal", json.object().put("at", removed_at).put("meter", removed_meter))
-  }
+  @shop.post("/tires/{tire}/fittings", fitting_body(truck, position, at, meter, removal, reason))
+}
 
-  @shop.post("/tires/{tire}/fittings", body.finish())
+// What the arbiter gives as the reason for each amendment.
+pub const logbook: Str = "It's in the logbook."
+
+// Like `fit`, but by the arbiter.
+pub fn Mine.add_fitting(
+  self,
+  tire: Int,
+  truck: Int,
+  position: Int,
+  at: Moment,
+  meter: Int,
+  removal: (Moment, Int)?,
+  reason: Str? = logbook,
+) -> Reply {
+  @arbiter.post("/tires/{tire}/fittings", fitting_body(truck, position, at, meter, removal, reason))
+}
+
+pub fn Mine.void(self, fitting: Int) -> Reply {
+  @arbiter.post("/fittings/{fitting}/voiding", json.object().put("reason", logbook).finish())
+}
+
+pub fn Mine.credit_due(self, line_id: Int) -> Int {
+  @buyer.get("/lines/{line_id}").int_at("totals.credit_cents")
 }
 
 pub fn Mine.remove(self, fitting_id: Int, at: Moment, meter: Int) -> Reply {
