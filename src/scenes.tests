@@ -170,6 +170,15 @@ pub fn Mine.void(self, fitting: Int) -> Reply {
   @arbiter.post("/fittings/{fitting}/voiding", json.object().put("reason", logbook).finish())
 }
 
+pub fn correction(readings: [(Moment, Int)]) -> Text {
+  listed = readings.map(((at, meter)) => json.object().put("at", at).put("meter", meter).finish())
+  "\{\"reason\":{json.quote(logbook)},\"readings\":[{listed.join(",")}]}"
+}
+
+pub fn Mine.correct(self, truck: Int, readings: [(Moment, Int)]) -> Reply {
+  @arbiter.post("/trucks/{truck}/corrections", correction(readings))
+}
+
 pub fn Mine.credit_due(self, line_id: Int) -> Int {
   @buyer.get("/lines/{line_id}").int_at("totals.credit_cents")
 }
