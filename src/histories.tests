@@ -2,7 +2,8 @@
 //
 // The hours that each truck worked are drawn first. The shop then records that past in any order,
 // and takes records back. The model never subtracts meters: it goes through the hours one at a
-// time, and gives a tire each one in which it was on a truck that worked.
+// time, and gives a tire each one in which it was on a truck that worked. A correction shows that
+// the past was different, so the model takes up one that fits the new meters.
 import json { Json }
 import keys
 import random { Rng }
@@ -38,6 +39,7 @@ data Model {
   mines: List<Mine>,
   // Whether trucks 1 and 2 worked in each hour.
   worked: List<List<Bool>>,
+  first_meters: List<Int> = [100, 200],
   orders: Map<Int, Order> = Map(),
   lines: Map<Int, Line> = Map(),
   tires: Map<Int, Tire> = Map(),
@@ -50,7 +52,7 @@ data Model {
 }
 
 fn Model.meter(self, truck: Int, at: Int) -> Int {
-  100 * truck + @worked[truck - 1][..at].count(is_working => is_working)
+  @first_meters[truck - 1] + @worked[truck - 1][..at].count(is_working => is_working)
 }
 
 // The times at which the truck's meter is on record.
@@ -146,6 +148,7 @@ table Action     | weight: F64 | accepted: Int {
   delete_fitting | 2.0         | 204
   add_fitting    | 3.0         | 201
   void           | 1.5         | 204
+  correct        | 4.0         | 200
   report         | 4.0         | 201
   withdraw       | 1.5         | 204
   agree          | 1.5         | 200
@@ -276,6 +279,44 @@ fn Model.void(edit self, id: Int) {
   if @accepts(:void, reply, not @is_settled(tire)) {
     @record("voided", tire, @shown_fitting(id), none)
     _ = @fittings.swap_remove(id)
+  }
+}
+
+// `meters` has each time at which the truck's meter is on record, in order.
+fn Model.rewrite_past(edit self, truck: Int, meters: [(Int, Int)]) {
+  for i in 1..meters.size {
+    ((start, low), (end, high)) = (meters[i - 1], meters[i])
+    for at in start..end { @worked[truck - 1][at] = at - start < high - low }
+  }
+
+  (first_at, first_meter) = meters[0]
+  drift = first_meter - @meter(truck, first_at)
+  @first_meters[truck - 1] += drift
+}
+
+// The arbiter says that the meter at each of these times was out by its error, which may be 0.
+fn Model.correct(edit self, truck: Int, errors: Map<Int, Int>) {
+  reply = @mines[0].correct(truck, errors.map((at, error) => (hour(at), @meter(truck, at) + error)))
+  times = Set.of(@read_at(truck)).keys().sorted()
+  meters = times.map(at => (at, @meter(truck, at) + (errors.get(at) else 0)))
+  could_be_true = meters.all(((start, low)) => {
+    meters.all(((end, high)) => end < start or 0 <= high - low <= end - start)
+  })
+
+  moved = errors.keys().filter(at => errors[at] != 0)
+  changed = @fittings.keys().sorted().filter(id => {
+    fitting = @fittings[id]
+    fitting.truck == truck and moved.any(at => fitting.start == at or fitting.end == at)
+  })
+
+  is_on_record = errors.keys().all(at => times.has(at))
+  is_open = not changed.any(id => @is_settled(@fittings[id].tire))
+  if not @accepts(:correct, reply, is_on_record and could_be_true and is_open) { return }
+
+  before = changed.map(id => @shown_fitting(id))
+  @rewrite_past(truck, meters)
+  for was in before {
+    @record("corrected", @fittings[was.id].tire, was, @shown_fitting(was.id))
   }
 }
 
@@ -517,6 +558,18 @@ fn Model.act(edit self, edit rng: Rng, action: Action) {
     :void => {
       id = pick(edit rng, @fittings, id => @failure_of(@fittings[id].tire) is not none)
       @void(id else return)
+    }
+    :correct => {
+      (error, last) = (rng.below(7) - 3, at + rng.below(last_hour))
+      var errors = Map<Int, Int>()
+      for time in @read_at(truck) {
+        if at <= time <= last {
+          errors[time] = if rng.chance(0.1) { 0 } else { error }
+        }
+      }
+
+      if errors.is_empty() or rng.chance(0.1) { errors[at] = error }
+      @correct(truck, errors)
     }
     :report => {
       tire = pick(edit rng, @tires, id => @status(id) == "in_stock" and @hours(id) > 0)
