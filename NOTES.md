@@ -1,12 +1,10 @@
 # Notes
 
 ## Open questions about the spec
-Each has the answer that the service uses until the owner gives another.
-
-- **Can a wrong meter be corrected after the failure is answered?** No, not even by an arbiter. It also stays as a reading of its truck, so true readings, fittings and removals on that truck are refused until they can agree with it. One that's 900 hours too low blocks a truck that works 20 hours a day for over seven months. The shop's only way on is to add the truck again under another name, and to end its running tires' fittings at a meter that's wrong too. The alternative is to let an arbiter correct a fitting until its line settles.
+None.
 
 ## Rules that must always hold
-1. A tire earns hours only while it's fitted to a working truck, and never earns the same hour twice.
+1. A tire earns hours only while it's fitted to a working truck, and never earns the same hour twice. After any amendment too, it has only hours that its truck's readings allow.
 2. A tire that's lost to an accident leaves both the promised and the achieved hours. Every other tire counts, and long lives offset early failures.
 3. Neither the mine nor the supplier can decide a failure's cause in its own favor, and a decided cause never changes.
 4. A line settles only when every tire is delivered and retired and every cause is decided. It settles once, and never changes afterward.
@@ -41,6 +39,7 @@ Each has the answer that the service uses until the owner gives another.
 - If a truck's meter is replaced, the shop goes on reporting the truck's total hours.
 - The shop may delete a tire that has no fitting or failure, a reading that isn't part of a fitting, a fitting of a tire that isn't retired, and a failure that nobody has answered. Only a fitting leaves an entry.
 - An amendment leaves causes and interim credits as they were, and the final credit takes up the difference. Until a tire is retired, the shop may delete even a fitting that an arbiter added.
+- A correction makes an entry only for a fitting whose own meters change. So correcting a truck's latest reading moves its running tires' hours with no entry, as deleting that reading does.
 - An entry shows a running fitting's hours as they were when it was made.
 - Names of suppliers and trucks, and order references, are unique whatever their case. Serials and credit note references are unique for each supplier.
 - A name, reference or description is saved with its accents composed (NFC), and without any invisible characters at its ends.

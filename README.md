@@ -70,8 +70,13 @@ Two tires cost $50,000 each, and should average 5,000 hours. One fails at 1,000 
 | arbiter | `POST /failures/:id/ruling` | `cause`, `reason` |
 | arbiter | `POST /tires/:id/fittings`, for a past fitting, even of a retired tire | The shop's, with both `removal` and a `reason` |
 | arbiter | `POST /fittings/:id/voiding`, which takes it away | `reason` |
+| arbiter | `POST /trucks/:id/corrections` | `reason`, and `readings`: 1 to 50 of `{at, meter}`, at different times |
 | supplier | `POST /lines/:id/credits`, for an interim credit | `cents`, `reference` |
 | buyer or supplier | `POST /lines/:id/settlement` | |
+
+A correction gives the new meter to every reading of that truck at each of its times, including the ends of any supplier's fittings, and replies with the `fittings` that changed. It's applied whole or not at all. It's a 409 if the truck has no reading at one of the times, or if the meter would then run backward or faster than the clock.
+
+**A settled line can't be amended.** Adding or voiding a fitting of one of its tires is a 409, and so is a correction that would change one. A wrong meter at either end of such a fitting stays for good, even where an open line's fitting shares it, so check the meters before settling.
 
 Every role may read these, but a supplier is shown only its own rows.
 
@@ -81,7 +86,7 @@ Every role may read these, but a supplier is shown only its own rows.
 | `/lines`, `/lines/:id`, with hours, shortfall and credit | `order_id`, `supplier_id`, `is_open` |
 | `/tires`, `/tires/:id` | `line_id`, `serial`, `status` (`in_stock`, `running` or `retired`) |
 | `/fittings` | `tire_id`, `truck_id`, `is_current` |
-| `/amendments`, with each fitting that was `deleted` by the shop, or `voided` or `added` by an arbiter | `line_id`, `serial` |
+| `/amendments`, with each fitting that was `deleted` by the shop, or `voided`, `added` or `corrected` by an arbiter | `line_id`, `serial` |
 | `/failures`, each with its tire's `serial` and present `hours` | `tire_id`, `status` (`reported`, `disputed` or `decided`) |
 | `/credits` | `line_id`, `supplier_id` |
 | `/balances`, with each supplier's unused credit | |

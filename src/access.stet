@@ -180,6 +180,7 @@ pub fn tires<G>(caller: Caller<G>) -> Rows<Tires> { caller.narrow(Tires.rows()) 
 // A truck carries several suppliers' tires, so no supplier reaches the trucks or their readings.
 pub trait SeesTrucks {}
 pub Shop is SeesTrucks
+pub Arbiters is SeesTrucks
 pub Fitters is SeesTrucks
 pub NotSuppliers is SeesTrucks
 
@@ -201,7 +202,7 @@ pub type Readings {}
 
 Readings is tables.Shared {
   name = "reading"
-  fixed = ["truck_id", "at", "meter"]
+  fixed = ["truck_id", "at"]
 }
 
 pub Readings is row_ids.Table {
@@ -226,7 +227,7 @@ pub type Fittings {}
 
 Fittings is tables.Shared {
   name = "fitting"
-  fixed = ["tire_id", "supplier_id", "truck_id", "position", "fitted_at", "fitted_meter"]
+  fixed = ["tire_id", "supplier_id", "truck_id", "position", "fitted_at"]
 }
 
 pub Fittings is row_ids.Table {

@@ -2,7 +2,7 @@
 // scene in two worlds that differ only in that, and compares every reply and refusal that a rival
 // gets, from every route.
 import keys
-import server/scenarios { Reply, anonymous }
+import server/scenarios { Reply, anonymous, wait }
 import server/two_worlds
 import ./guarantee { Cause, Terms }
 import ./scenes { Mine, add_mine, hour, with_server }
@@ -131,4 +131,20 @@ test "a rival can't tell another's fitting from a plain reading of their truck's
     },
     mine => mine.read_meter(3, hour(9_500), 6_400),
   )
+}
+
+// An entry shows its time, so both worlds make it at the same one.
+fn correct_shared_truck(mine: Mine) -> Reply {
+  wait(Moment.from_seconds(Clock.now().seconds().round_up(60)) - Clock.now())
+  mine.correct(3, [(hour(0), 1)])
+}
+
+// The gaps in ids would show it, but here the rival's entry comes first.
+test "a rival can't tell whether a correction of their truck's meter changed another's fitting" {
+  set_time_limit(10m)
+  expect_hidden(mine => {
+    _ = mine.deliver(mine.order(1), ["a1"])
+    expect mine.fit(4, 3, 2, hour(0), 0).status() == 201
+    correct_shared_truck(mine)
+  }, correct_shared_truck)
 }

@@ -18,11 +18,15 @@ pub fn add_routes(edit router: http.Router<access.Bearer>) {
   router.query("GET /amendments", list_amendments)
 }
 
-type Kind = deleted | voided | added
+type Kind = deleted | voided | added | corrected
 Kind is Json
 Kind is Row
 
-pub type Change = deleted(Fitting) | voided(Fitting) | added(Fitting)
+pub type Change =
+  | deleted(Fitting)
+  | voided(Fitting)
+  | added(Fitting)
+  | corrected(before: Fitting, after: Fitting)
 
 // `fitting` is either side of the change, for what the two have in common.
 data Sides { kind: Kind, fitting: Fitting, before: Fitting? = none, after: Fitting? = none }
@@ -32,6 +36,7 @@ fn Change.sides(self) -> Sides {
     :deleted(fitting) => Sides { kind: :deleted, fitting, before: fitting }
     :voided(fitting) => Sides { kind: :voided, fitting, before: fitting }
     :added(fitting) => Sides { kind: :added, fitting, after: fitting }
+    :corrected(before, after) => Sides { kind: :corrected, fitting: after, before, after }
   }
 }
 

@@ -3,6 +3,27 @@ import server/db
 import server/db_rules
 import server/idempotency_sql
 
+// The rules about meters, for a reading that's added or corrected. They're part of steps that have
+// run, so they can't be edited.
+const meter_never_falls: Literal = """
+  not exists (select 1 from reading other where other.truck_id = new.truck_id
+    and (other.at <= new.at and other.meter > new.meter
+      or other.at >= new.at and other.meter < new.meter))
+  """
+
+const ran_backward: Literal = "By the truck's other readings, its meter would have run backward."
+
+// A meter shows whole hours, so it may gain up to an hour more than has passed. Comparing
+// only with the nearest readings would let those hours add up.
+const meter_keeps_to_the_clock: Literal = """
+  not exists (select 1 from reading other where other.truck_id = new.truck_id
+    and (abs(other.meter - new.meter) - 1) * interval '1 hour'
+      >= greatest(other.at - new.at, new.at - other.at))
+  """
+
+const ran_too_fast: Literal =
+  "By the truck's other readings, its meter would have run faster than the clock."
+
 pub type Migrations {}
 
 // At startup the server runs any of these that it hasn't run before. To change a table, add a step
@@ -92,27 +113,12 @@ pub Migrations is db.Schema {
         create index reading_by_meter on reading (truck_id, meter)
         """,
     ),
-    db_rules.on_insert(
-      "meter_never_falls",
-      "reading",
-      """
-        not exists (select 1 from reading other where other.truck_id = new.truck_id
-          and (other.at <= new.at and other.meter > new.meter
-            or other.at >= new.at and other.meter < new.meter))
-        """,
-      message: "By the truck's other readings, its meter would have run backward.",
-    ),
-    // A meter shows whole hours, so it may gain up to an hour more than has passed. Comparing
-    // only with the nearest readings would let those hours add up.
+    db_rules.on_insert("meter_never_falls", "reading", meter_never_falls, message: ran_backward),
     db_rules.on_insert(
       "meter_keeps_to_the_clock",
       "reading",
-      """
-        not exists (select 1 from reading other where other.truck_id = new.truck_id
-          and (abs(other.meter - new.meter) - 1) * interval '1 hour'
-            >= greatest(other.at - new.at, new.at - other.at))
-        """,
-      message: "By the truck's other readings, its meter would have run faster than the clock.",
+      meter_keeps_to_the_clock,
+      message: ran_too_fast,
     ),
     // A range of one number stands for equality, which GiST only has with an extension.
     db.step(
@@ -277,7 +283,7 @@ pub Migrations is db.Schema {
       "purchase_order",
       "new.credit_used_cents <= old.credit_used_cents",
     ),
-    // The rules about meters are checked as a reading is added, and they only cover a fitting if
+    // The rules about meters are checked as a reading is written, and they only cover a fitting if
     // its two ends are readings. With these, a tire's hours are hours that its truck worked.
     db_rules.on_update("reading_never_changes", "reading", "false"),
     db_rules.always(
@@ -583,5 +589,50 @@ pub Migrations is db.Schema {
     ),
     db_rules.drop("retired_tire_gains_no_fitting"),
     db_rules.drop("retired_tire_loses_no_fitting"),
+    db_rules.on_update(
+      "corrected_meter_never_falls",
+      "reading",
+      meter_never_falls,
+      message: ran_backward,
+    ),
+    db_rules.on_update(
+      "corrected_meter_keeps_to_the_clock",
+      "reading",
+      meter_keeps_to_the_clock,
+      message: ran_too_fast,
+    ),
+    db_rules.on_update(
+      "reading_changes_only_its_meter",
+      "reading",
+      """
+        (new.id, new.truck_id, new.at, new.fitting_id)
+          is not distinct from (old.id, old.truck_id, old.at, old.fitting_id)
+        """,
+    ),
+    db_rules.on_update(
+      "fitting_keeps_its_place",
+      "fitting",
+      """
+        (new.id, new.tire_id, new.truck_id, new.position, new.fitted_at)
+          = (old.id, old.tire_id, old.truck_id, old.position, old.fitted_at)
+          and (old.removed_at is null or new.removed_at = old.removed_at)
+        """,
+    ),
+    // A running fitting may gain its removal. Any other change needs an entry, and only the latest
+    // counts, or an old one would cover going back to its meters.
+    db_rules.on_update(
+      "rewritten_meter_is_on_record",
+      "fitting",
+      """
+        old.removed_at is null and new.fitted_meter = old.fitted_meter
+          or (select (kind, old_fitted_meter, old_removed_meter, new_fitted_meter, new_removed_meter)
+              is not distinct from
+                ('corrected', old.fitted_meter, old.removed_meter, new.fitted_meter, new.removed_meter)
+            from amendment where amendment.fitting_id = new.id order by amendment.id desc limit 1)
+        """,
+    ),
+    db_rules.drop("reading_never_changes"),
+    db_rules.drop("retired_tire_changes_no_fitting"),
+    db_rules.drop("fitting_only_gains_a_removal"),
   ]
 }

@@ -48,7 +48,13 @@ const bad_writes: List<(Text, Sql)> = [
       insert into reading (fitting_id, truck_id, at, meter) select id, 1, '2024-01-01Z', 1000 from added
       """,
   ),
-  ("retired_tire_changes_no_fitting", "update fitting set removed_meter = 5 where id = 1"),
+  (
+    "rewritten_meter_is_on_record",
+    """
+      with read as (update reading set meter = 5 where fitting_id = 1 and meter > 0)
+      update fitting set removed_meter = 5 where id = 1
+      """,
+  ),
   ("lost_fitting_is_on_record", "delete from fitting where id = 1"),
   (
     "retired_tire_is_off_its_truck",
@@ -285,7 +291,9 @@ const unearned_hours: List<(Text, Sql)> = [
   ("fitting_meters_are_readings", "{remove_and_read} 3, '2024-01-01Z', 49"),
   ("fitting_meters_are_readings", "delete from reading where fitting_id = 3"),
   ("fitting_meters_are_readings", "delete from reading where fitting_id = 1 and meter > 0"),
-  ("reading_never_changes", "update reading set meter = 9000 where truck_id = 4"),
+  ("fitting_meters_are_readings", "update reading set meter = 1 where fitting_id = 3"),
+  ("reading_changes_only_its_meter", "update reading set at = now() where truck_id = 4"),
+  ("reading_changes_only_its_meter", "update reading set truck_id = 3 where truck_id = 4"),
   ("fitting_follows_delivery", "update tire set delivered_at = '2023-01-02Z' where id = 3"),
   (
     "fitting_follows_delivery",
@@ -294,7 +302,7 @@ const unearned_hours: List<(Text, Sql)> = [
       insert into reading (fitting_id, truck_id, at, meter) select id, 3, '2022-12-31Z', 0 from added
       """,
   ),
-  ("fitting_only_gains_a_removal", "update fitting set tire_id = 4 where id = 3"),
+  ("fitting_keeps_its_place", "update fitting set tire_id = 4 where id = 3"),
 ]
 
 // Tire 4 is in stock, and truck 4 has one reading.
@@ -313,7 +321,7 @@ test "the database refuses hours that aren't on a truck's meter, or come before 
     expect refusal_of("{remove_and_read} 3, '2024-01-01Z', 50") == "it was saved"
     expect_refusals([
       (
-        "fitting_only_gains_a_removal",
+        "fitting_keeps_its_place",
         "update fitting set removed_at = null, removed_meter = null where id = 3",
       ),
     ])
@@ -431,6 +439,39 @@ test "a retired tire's fittings come and go only by an arbiter's entry, on an op
 
     expect refusal_of(past_fitting(2, entry)) == "it was saved"
     expect refusal_of(Entry { fitting: 2, kind: "voided", by: 4 }.with_deletion()) == "it was saved"
+  })
+}
+
+// Moves the removal of fitting 1 or 2 to `meter`, after whatever `first` does.
+fn rewrite(fitting: Int, meter: Int, first: Sql = "select 1") -> Sql {
+  """
+    with entry as ({first}),
+      ends as (update reading set meter = {meter} where fitting_id = {fitting} and meter > 0)
+    update fitting set removed_meter = {meter} where id = {fitting}
+    """
+}
+
+fn correction(fitting: Int, meter: Int) -> Sql {
+  entry = Entry { fitting, kind: "corrected", by: 4, after: "0, {meter}::bigint, {meter}::bigint" }
+  rewrite(fitting, meter, entry.statement())
+}
+
+test "a meter is corrected only within the rules, on an open line, and with an entry each time" {
+  with_server(() => {
+    _ = set_up().read_meter(2, hour(500), 499)
+    expect_refusals([
+      ("amended_line_is_open", correction(1, 999)),
+      ("run backward", correction(2, 498)),
+      ("faster than the clock", correction(2, 1_001)),
+      (
+        "amendment_shows_its_outcome",
+        Entry { fitting: 2, kind: "corrected", by: 4, after: "0, 999, 999" }.statement(),
+      ),
+    ])
+
+    expect refusal_of(correction(2, 999)) == "it was saved"
+    expect refusal_of(correction(2, 1_000)) == "it was saved"
+    expect refusal_of(rewrite(2, 999)).contains("rewritten_meter_is_on_record")
   })
 }
 

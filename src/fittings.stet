@@ -46,7 +46,7 @@ pub fn with_hours<G>(caller: Caller<G>) -> sql.Rows<Fitting> {
     """
 }
 
-fn find<G>(caller: Caller<G>, edit tx: Tx, id: Id<Fittings>) -> Fitting {
+pub fn find<G>(caller: Caller<G>, edit tx: Tx, id: Id<Fittings>) -> Fitting {
   tx.find<Fitting>(with_hours(caller), id) else fail error.not_found("There's no such fitting.")
 }
 

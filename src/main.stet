@@ -13,6 +13,7 @@ import ./access
 import ./accounts
 import ./amendments
 import ./balances
+import ./corrections
 import ./credits
 import ./database
 import ./failures
@@ -30,6 +31,7 @@ fn add_routes(edit router: http.Router<access.Bearer>) {
   tires.add_routes(edit router)
   trucks.add_routes(edit router)
   fittings.add_routes(edit router)
+  corrections.add_routes(edit router)
   amendments.add_routes(edit router)
   failures.add_routes(edit router)
   standings.add_routes(edit router)

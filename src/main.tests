@@ -27,6 +27,7 @@ fn set_up_supplier(name: Str) -> Customer {
   mistake = mine.fit(tire, truck, 2, hour(0), 0).int_at("id")
   _ = mine.shop.delete("/fittings/{mistake}")
   _ = (mine.fit(tire, truck, 1, hour(0), 0), mine.read_meter(truck, hour(50), 40))
+  _ = mine.correct(truck, [(hour(0), 1), (hour(50), 41)])
 
   Customer {
     people: [mine.supplier],
@@ -83,6 +84,7 @@ const allowed: List<(Text, List<Role>)> = [
   ("POST /trucks", [:shop]),
   ("GET /trucks/99/readings", not_suppliers),
   ("POST /trucks/99/readings", [:shop]),
+  ("POST /trucks/99/corrections", [:arbiter]),
   ("DELETE /readings/99", [:shop]),
   ("GET /fittings", everyone),
   ("POST /fittings/99/removal", [:shop]),

@@ -1,7 +1,7 @@
 import keys
 import tasks
 import server/scenarios
-import ./scenes { Mine, add_mine, day, hour, with_server }
+import ./scenes { add_mine, hour, with_server }
 
 with scenarios
 with Keys, keys.KeyChecks = scenes.test_keys()
@@ -49,35 +49,5 @@ test "of two readings at once that contradict each other, one is refused" {
     truck = mine.add_truck("T1")
     statuses = tasks.map_index(2, i => mine.read_meter(truck, hour(i), 10 - i).status())
     expect statuses.sorted() == [201, 409]
-  })
-}
-
-// ## Corrections
-
-// Tire 1 came off at 14,100, which was typed as 11,400, and its wear is agreed.
-fn with_typo(scene: fn(Mine)) {
-  scenes.with_new_tire(mine => {
-    _ = mine.fit(1, 1, 1, day("01-01"), 10_000, (day("08-01"), 11_400))
-    _ = (mine.report(1, :wear), mine.agree(1))
-    expect mine.credit_due(1) == 3_600_000
-    scene(mine)
-  })
-}
-
-test "an arbiter corrects a mistyped meter, which mends the credit and lets true readings in" {
-  with_typo(mine => {
-    expect mine.read_meter(1, day("08-02"), 14_120).status() == 409
-    expect mine.correct(1, [(day("08-01"), 14_100)]).status() == 200
-    expect mine.buyer.get("/tires/1").int_at("hours") == 4_100
-    expect mine.credit_due(1) == 900_000
-    expect mine.read_meter(1, day("08-02"), 14_120).status() == 201
-
-    listed = mine.supplier.get("/amendments")
-    expect listed.int_at("items.size") == 1 and listed.text_at("items.0.kind") == "corrected"
-    expect listed.int_at("items.0.before.removed_meter") == 11_400
-    expect listed.int_at("items.0.after.removed_meter") == 14_100
-
-    expect mine.correct(1, [(day("08-01"), 14_100)]).status() == 200
-    expect mine.supplier.get("/amendments").body == listed.body
   })
 }

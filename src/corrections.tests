@@ -1,0 +1,108 @@
+import keys
+import server/scenarios
+import ./scenes { Mine, add_mine, day }
+
+with scenarios
+with Keys, keys.KeyChecks = scenes.test_keys()
+
+// Tire 1 came off at 14,100, which was typed as 11,400, and its wear is agreed.
+fn with_typo(scene: fn(Mine)) {
+  scenes.with_new_tire(mine => {
+    _ = mine.fit(1, 1, 1, day("01-01"), 10_000, (day("08-01"), 11_400))
+    _ = (mine.report(1, :wear), mine.agree(1))
+    expect mine.credit_due(1) == 3_600_000
+    scene(mine)
+  })
+}
+
+test "an arbiter corrects a mistyped meter, which mends the credit and lets true readings in" {
+  with_typo(mine => {
+    expect mine.read_meter(1, day("08-02"), 14_120).status() == 409
+    expect mine.correct(1, [(day("08-01"), 14_100)]).status() == 200
+    expect mine.buyer.get("/tires/1").int_at("hours") == 4_100
+    expect mine.credit_due(1) == 900_000
+    expect mine.read_meter(1, day("08-02"), 14_120).status() == 201
+
+    listed = mine.supplier.get("/amendments")
+    expect listed.int_at("items.size") == 1 and listed.text_at("items.0.kind") == "corrected"
+    expect listed.int_at("items.0.before.removed_meter") == 11_400
+    expect listed.int_at("items.0.after.removed_meter") == 14_100
+
+    expect mine.correct(1, [(day("08-01"), 14_100)]).status() == 200
+    expect mine.supplier.get("/amendments").body == listed.body
+  })
+}
+
+test "interim credits stand after a correction, and a settled line's meters are final" {
+  with_typo(mine => {
+    expect mine.credit(1, 2_000_000, "CN-1").status() == 201
+    _ = mine.correct(1, [(day("08-01"), 14_100)])
+    settled = mine.settle(1)
+    expect (settled.int_at("credit_cents"), settled.int_at("final_cents")) == (900_000, -1_100_000)
+
+    before = on_record(mine)
+    expect mine.correct(1, [(day("08-01"), 14_000)]).text_at("code") == "line_settled"
+    expect mine.correct(1, [(day("08-01"), 14_100)]).int_at("fittings.size") == 0
+    expect on_record(mine) == before
+  })
+}
+
+fn on_record(mine: Mine) -> List<Text> {
+  ["/trucks/1/readings", "/fittings", "/amendments", "/lines"].map(
+    path => mine.buyer.get(path).body
+  )
+}
+
+test "readings are corrected together, and each supplier sees the entry for its own tire" {
+  with_typo(mine => {
+    rival = add_mine("rival")
+    _ = rival.deliver(rival.order(1, "R-1"), ["r1"], day("01-01"))
+    _ = (rival.fit(2, 1, 1, day("08-01"), 11_400), mine.read_meter(1, day("08-02"), 11_420))
+
+    before = on_record(mine)
+    expect mine.correct(1, [(day("08-01"), 14_100)]).contains("backward")
+    expect on_record(mine) == before
+
+    corrected = mine.correct(1, [(day("08-01"), 14_100), (day("08-02"), 14_120)])
+    expect corrected.json_at("fittings") == mine.buyer.get("/fittings").json_at("items")
+    for (supplier, tire, hours_before, hours) in [
+      (mine.supplier, 1, 1_400, 4_100),
+      (rival.supplier, 2, 20, 20),
+    ] {
+      expect supplier.get("/tires/{tire}").int_at("hours") == hours
+      listed = supplier.get("/amendments")
+      expect (listed.int_at("items.size"), listed.int_at("items.0.tire_id")) == (1, tire)
+      expect listed.int_at("items.0.before.hours") == hours_before
+      expect listed.int_at("items.0.after.hours") == hours
+    }
+  })
+}
+
+test "a correction has to be of readings that the truck has, to meters that could be true" {
+  with_typo(mine => {
+    before = on_record(mine)
+    expect mine.correct(1, [(day("08-01"), 15_089)]).status() == 409
+    expect mine.correct(1, [(day("08-01"), 9_999)]).status() == 409
+    for at in [day("07-01"), day("08-01") + 1us, day("08-01") + 50_000h, Moment.epoch() - 1h] {
+      expect mine.correct(1, [(day("08-01"), 14_100), (at, 14_000)]).text_at("code") == "no_reading"
+    }
+
+    twice = scenes.correction([(day("08-01"), 14_100), (day("08-02"), 14_100)])
+    for same_time in ["08-01T00:00:00.000Z", "08-01T03:00:00+03:00"] {
+      body = twice.replace("08-02T00:00:00.000Z", same_time)
+      expect mine.arbiter.post("/trucks/1/corrections", body).status() == 400
+    }
+
+    expect mine.correct(1, []).status() == 400
+    expect mine.correct(1, List.filled_by(51, i => (day("01-01") + 1h * i, 0))).status() == 400
+    expect mine.correct(2, [(day("08-01"), 14_100)]).status() == 404
+    for party in [mine.shop, mine.buyer, mine.supplier] {
+      body = scenes.correction([(day("08-01"), 14_100)])
+      expect party.post("/trucks/1/corrections", body).status() == 403
+    }
+
+    expect on_record(mine) == before
+    expect mine.correct(1, [(day("08-01"), 15_088)]).status() == 200
+    expect mine.credit_due(1) == 0
+  })
+}
