@@ -113,3 +113,12 @@ test "a line that's settled and amended at once settles for the hours that it ke
     expect mine.credit_due(1) == due
   })
 }
+
+test "a fitting that's deleted and voided at once gets one entry" {
+  with_new_tire(mine => {
+    _ = mine.fit(1, 1, 1, day("01-01"), 0)
+    statuses = scenes.race(() => mine.shop.delete("/fittings/1"), () => mine.void(1))
+    expect statuses is (204, 404) | (404, 204)
+    expect mine.supplier.get("/amendments").int_at("items.size") == 1
+  })
+}

@@ -106,3 +106,50 @@ test "a correction has to be of readings that the truck has, to meters that coul
     expect mine.credit_due(1) == 0
   })
 }
+
+test "a line that's settled and corrected at once settles for the hours that it keeps" {
+  with_typo(mine => {
+    statuses = scenes.race(() => mine.settle(1), () => mine.correct(1, [(day("08-01"), 14_100)]))
+    expect statuses is (201, 200 | 409)
+    due = if statuses.1 == 200 { 900_000 } else { 3_600_000 }
+    expect mine.buyer.get("/lines/1").int_at("settled_credit_cents") == due
+    expect mine.credit_due(1) == due
+  })
+}
+
+test "a fitting that's entered at the wrong meter during its correction is corrected or refused" {
+  with_typo(mine => {
+    _ = mine.deliver(mine.order(1, "PO-2"), ["a2"], day("01-01"))
+    statuses = scenes.race(
+      () => mine.fit(2, 1, 1, day("08-01"), 11_400),
+      () => mine.correct(1, [(day("08-01"), 14_100)]),
+    )
+    expect statuses is (201 | 409, 200)
+    expect not mine.buyer.get("/fittings").body.contains("11400")
+    expect mine.buyer.get("/amendments").int_at("items.size")
+      == if statuses.0 == 201 { 2 } else { 1 }
+  })
+}
+
+test "of two corrections at once, the second's entry begins where the first's ended" {
+  with_typo(mine => {
+    statuses = scenes.race(
+      () => mine.correct(1, [(day("08-01"), 14_100)]),
+      () => mine.correct(1, [(day("01-01"), 10_100)]),
+    )
+    expect statuses == (200, 200) and mine.buyer.get("/tires/1").int_at("hours") == 4_000
+    listed = mine.supplier.get("/amendments")
+    expect listed.json_at("items.1.before") == listed.json_at("items.0.after")
+  })
+}
+
+test "a correction that's retried under its key doesn't undo a later one" {
+  with_typo(mine => {
+    keyed = mine.arbiter.with_header("idempotency-key", "the first correction")
+    body = scenes.correction([(day("08-01"), 14_000)])
+    first = keyed.post("/trucks/1/corrections", body)
+    _ = mine.correct(1, [(day("08-01"), 14_100)])
+    expect keyed.post("/trucks/1/corrections", body).body == first.body
+    expect mine.credit_due(1) == 900_000
+  })
+}

@@ -584,6 +584,40 @@ test "two interim credits that skip the server can't pass the shortfall together
   })
 }
 
+// Runs the statement and its checks at read committed, and commits in a later step.
+fn refusal_of_slow(statement: Sql) -> Text {
+  with db.Pool = db.new_pool(), db.Db = test_db.of_scene() {
+    db.read_committed(tx => {
+      tx.execute(db.unchecked(statement))
+      tx.execute(db.unchecked("set constraints all immediate"))
+      _ = tx.one<Int>(db.unchecked("select 1"))
+    }) catch e {
+      return "{e.detail()}"
+    }
+  }
+
+  "it was saved"
+}
+
+test "an amendment that skips the server can't slip past a settlement" {
+  is_by_server = each(true, false)
+  with_server(() => {
+    mine = set_up()
+    _ = mine.agree(mine.wear_out(mine.order(1, "PO-3"), "a4", 1_000, :defect))
+    _ = simulate(only: [], () => tasks.map_index(2, i => {
+      if i == 0 {
+        return refusal_of_slow(Entry { fitting: 4, kind: "voided", by: 4 }.with_deletion())
+      }
+
+      if is_by_server { return mine.settle(3).body }
+      refusal_of_slow("with figure (line_id, cents) as (values (3, 4000000)), {settle}")
+    }))
+
+    _ = mine.settle(3)
+    expect mine.buyer.get("/lines/3").int_at("settled_credit_cents") == mine.credit_due(3)
+  })
+}
+
 test "a wrong figure counts as the server's fault, and not the caller's" {
   with_server(() => {
     mine = set_up()

@@ -1,5 +1,5 @@
 #!/usr/bin/env python3
-"""Runs two copies of the built server on one database, with the largest order and real races."""
+"""Runs two copies of the built server on one database, with the largest requests and real races."""
 import json
 import os
 import subprocess
@@ -129,6 +129,57 @@ def largest_credit(buyer, shop, supplier):
     assert (settled["credit_cents"], settled["final_cents"]) == (whole, 1)
 
 
+def largest_correction(buyer, shop, arbiter, supplier):
+    """Every tire of the largest truck was changed at each of 50 times, and all 50 meters were low."""
+    line = ok(buyer, "POST", "/orders", new_order("corrected", 32))["lines"][0]["id"]
+    serials = [f"C{n}" for n in range(32)]
+    tires = ok(shop, "POST", f"/lines/{line}/deliveries", {"at": DELIVERED_AT, "serials": serials})["tires"]
+    truck = ok(shop, "POST", "/trucks", {"name": "T2", "positions": 32})["id"]
+    times = [f"{2021 + n // 12}-{1 + n % 12:02}-01T00:00:00Z" for n in range(52)]
+    for n in range(51):
+        for position, tire in enumerate(tires, 1):
+            removal = {"at": times[n + 1], "meter": 100 * (n + 1)}
+            body = {"truck_id": truck, "position": position, "at": times[n], "meter": 100 * n, "removal": removal}
+            ok(shop, "POST", f"/tires/{tire['id']}/fittings", body)
+
+    readings = [{"at": times[n], "meter": 101 * n} for n in range(1, 51)]
+    body = {"reason": "\U0001f69b" * 2_000, "readings": readings}
+    started = time.monotonic()
+    assert len(ok(arbiter, "POST", f"/trucks/{truck}/corrections", body)["fittings"]) == 51 * 32
+    print(f"The largest correction took {time.monotonic() - started:.1f} s.")
+    assert ok(buyer, "GET", f"/lines/{line}")["totals"]["achieved_hours"] == 5_100 * 32
+
+    entries, after = 0, ""
+    while after is not None:
+        page = ok(supplier, "GET", f"/amendments?line_id={line}&after={after}", copy=1)
+        entries, after = entries + len(page["items"]), page.get("next")
+    assert entries == 51 * 32
+
+
+def corrections_race_settlement(buyer, shop, arbiter, supplier):
+    for n in range(10):
+        line = ok(buyer, "POST", "/orders", new_order(f"amended {n}", 1))["lines"][0]["id"]
+        delivery = ok(shop, "POST", f"/lines/{line}/deliveries", {"at": DELIVERED_AT, "serials": [f"R{n}"]})
+        tire, truck = delivery["tires"][0]["id"], ok(shop, "POST", "/trucks", {"name": f"R{n}"})["id"]
+        removal = {"at": "2024-01-01T00:00:00Z", "meter": 100}
+        body = {"truck_id": truck, "position": 1, "at": DELIVERED_AT, "meter": 0, "removal": removal}
+        ok(shop, "POST", f"/tires/{tire}/fittings", body)
+        failure = ok(shop, "POST", f"/tires/{tire}/failure", {"cause": "wear", "reason": "It's bald."})
+        ok(supplier, "POST", f"/failures/{failure['id']}/agreement")
+
+        def send(i):
+            if i == 3:
+                return call(buyer, "POST", f"/lines/{line}/settlement", copy=i)
+            body = {"reason": "It was mistyped.", "readings": [{**removal, "meter": 200 + i}]}
+            return call(arbiter, "POST", f"/trucks/{truck}/corrections", body, i)
+
+        statuses = race(6, send)
+        assert statuses.count(201) == 1 and set(statuses) <= {200, 201, 409}, statuses
+        assert len(ok(supplier, "GET", f"/amendments?line_id={line}")["items"]) == statuses.count(200)
+        standing = ok(buyer, "GET", f"/lines/{line}")
+        assert standing["settled_credit_cents"] == standing["totals"]["credit_cents"]
+
+
 def main():
     servers = [
         subprocess.Popen([os.environ["PROGRAM"]], env={**os.environ, "PORT": str(port), "ADMIN_TOKEN": ADMIN})
@@ -138,11 +189,13 @@ def main():
         for copy in range(2):
             wait_until_serving(copy)
         ok(ADMIN, "POST", "/suppliers", {"name": "Andes"})
-        buyer, shop = add_account("buyer"), add_account("shop")
+        buyer, shop, arbiter = add_account("buyer"), add_account("shop"), add_account("arbiter")
         supplier = add_account("supplier", supplier_id=1)
         largest_order(buyer, shop)
         races(buyer, shop, supplier)
         largest_credit(buyer, shop, supplier)
+        largest_correction(buyer, shop, arbiter, supplier)
+        corrections_race_settlement(buyer, shop, arbiter, supplier)
     finally:
         for server in servers:
             server.terminate()
