@@ -1,7 +1,9 @@
 # Notes
 
 ## Open questions about the spec
-None.
+Each has the answer that the service uses until the owner gives another.
+
+- **May one supplier read a reason that was written about another's tire?** Yes. A correction has one reason, which goes into the entry of every fitting that it changes, whoever's tire that is. So an arbiter should keep serials, prices and suppliers' names out of it. The alternative is to hide the reason from suppliers when a correction touches more than one.
 
 ## Rules that must always hold
 1. A tire earns hours only while it's fitted to a working truck, and never earns the same hour twice. After any amendment too, it has only hours that its truck's readings allow.
@@ -24,8 +26,8 @@ None.
 - **If interim credits were too much,** the final credit is negative. If the mine has already spent the difference, its balance with that supplier is below zero until later credits make it up. There are no cash payments either way.
 - **A later purchase** is an order from the same supplier that's placed after the credit was issued. Credit is used as the order is placed.
 - **A supplier may learn two things of the others.** Ids count up across all suppliers, so it can tell from the gaps that others have orders, and how many lines, tires, fittings, amendments, failures and credits. And another's fitting or removal on the same truck is a reading like any other, so it sees its own running tire's hours go up then, though not why.
-- **Both sides trust the admins.** An admin can issue a token for any account but the first, including a supplier's or an arbiter's, and so can decide a cause.
-- **A caller's use isn't limited.** A supplier can issue one-cent credits up to its shortfall, about 100 a second, and none is ever deleted. Each reading is compared with all of its truck's others, which takes 20 ms at 27,000 readings and 200 ms at 500,000, so hourly readings suit it and one a minute doesn't.
+- **Both sides trust the admins.** An admin can issue a token for any account but the first, including a supplier's or an arbiter's, and so can decide a cause or amend hours.
+- **A caller's use isn't limited.** A supplier can issue one-cent credits up to its shortfall, about 100 a second, and none is ever deleted. Each reading is compared with all of its truck's others, which takes 20 ms at 27,000 readings and 200 ms at 500,000, so hourly readings suit it and one a minute doesn't. A correction does that for each of its times, so the largest takes about 1 s and 7 s.
 
 ## Other rules
 - Money is whole cents in one currency.
@@ -37,7 +39,7 @@ None.
 - The shop may record events late and in any order, but not more than five minutes ahead of the clock, and not a fitting from before its delivery.
 - A running tire's hours go up to its truck's latest reading. The meter at a fitting or a removal counts as a reading.
 - If a truck's meter is replaced, the shop goes on reporting the truck's total hours.
-- The shop may delete a tire that has no fitting or failure, a reading that isn't part of a fitting, a fitting of a tire that isn't retired, and a failure that nobody has answered. Only a fitting leaves an entry.
+- The shop may delete a tire that has no fitting or failure, a reading that isn't part of a fitting, a fitting of a tire that isn't retired, and a failure that nobody has answered. Of those, only a fitting leaves an entry.
 - An amendment leaves causes and interim credits as they were, and the final credit takes up the difference. Until a tire is retired, the shop may delete even a fitting that an arbiter added.
 - A correction makes an entry only for a fitting whose own meters change. So correcting a truck's latest reading moves its running tires' hours with no entry, as deleting that reading does.
 - An entry shows a running fitting's hours as they were when it was made.

@@ -1,6 +1,6 @@
 # Haul Tire Life Guarantees
 
-An HTTP service on Postgres that keeps a mine's tire orders open until their guaranteed hours are delivered or credited. The tire shop records deliveries, fittings, removals and failures. The supplier agrees, or disputes the cause or the hours. The service totals the hours, leaves out accidents, and works out the credit on each order line, which buyers use on later orders.
+An HTTP service on Postgres that keeps a mine's tire orders open until their guaranteed hours are delivered or credited. The tire shop records deliveries, fittings, removals and failures. The supplier agrees, or disputes the cause or the hours. An arbiter decides disputes, and can put wrong hours right. The service totals the hours, leaves out accidents, and works out the credit on each order line, which buyers use on later orders.
 
 NOTES.md has the rules, and the decisions that the spec left open.
 
@@ -74,7 +74,7 @@ Two tires cost $50,000 each, and should average 5,000 hours. One fails at 1,000 
 | supplier | `POST /lines/:id/credits`, for an interim credit | `cents`, `reference` |
 | buyer or supplier | `POST /lines/:id/settlement` | |
 
-A correction gives the new meter to every reading of that truck at each of its times, including the ends of any supplier's fittings, and replies with the `fittings` that changed. It's applied whole or not at all. It's a 409 if the truck has no reading at one of the times, or if the meter would then run backward or faster than the clock.
+A correction gives the new meter to every reading of that truck at each of its times, including the ends of any supplier's fittings, and replies with the `fittings` that changed. Each of their suppliers can read its reason. It's applied whole or not at all. It's a 409 if the truck has no reading at one of the times, or if the meter would then run backward or faster than the clock.
 
 **A settled line can't be amended.** Adding or voiding a fitting of one of its tires is a 409, and so is a correction that would change one. A wrong meter at either end of such a fitting stays for good, even where an open line's fitting shares it, so check the meters before settling.
 
@@ -92,6 +92,8 @@ Every role may read these, but a supplier is shown only its own rows.
 | `/balances`, with each supplier's unused credit | |
 | `/suppliers` | |
 | `/trucks`, `/trucks/:id/readings`, which suppliers can't read | |
+
+An amendment has its `kind`, the `tire_id`, `line_id` and `serial`, the fitting `before` and `after` where there is one, `amended_by`, `amended_at` and any `reason`. Fittings that were deleted before this list was added aren't in it.
 
 A list has up to 50 `items`. If it has a `next`, pass that as `after` for more. A refusal has an `error`, and most 409s have a `code`. Send an `Idempotency-Key` header to make a write safe to retry. `GET /healthz` needs no token.
 
@@ -115,17 +117,19 @@ These are about the functions in guarantee.stet, settlement.stet and verdict.ste
 
 It refuses any commit that would break one of these, whichever route or program sends it. A database role that owns the tables can still drop the checks themselves.
 
-- **Hours (1).** A meter never runs backward or gains a whole hour on the clock, and a reading never changes. Each end of a fitting is a reading of its truck at that time, and it starts no earlier than the tire's delivery. A tire is in one place at a time, and a position holds one tire. A retired tire's fittings never change.
-- **Causes (3).** A cause is decided in the name of an arbiter, or of the supplier if it's the one that the shop reported. After that it never changes.
+- **Hours (1).** A meter never runs backward or gains a whole hour on the clock, even by a correction, and nothing else in a reading changes. Each end of a fitting is a reading of its truck at that time, and it starts no earlier than the tire's delivery. A tire is in one place at a time, and a position holds one tire.
+- **Amendments (8, 9).** A fitting is only taken away, or has a meter rewritten, along with an entry that has its times and meters, and its tire's line and supplier. An entry never changes and is never deleted. A retired tire's fittings only change by an entry in an arbiter's name, and a settled line's never do.
+- **Causes (3).** A cause is decided in the name of an arbiter, or of the supplier if it's the one that the shop reported. After that it never changes, and nor does a dispute's cause or figure once it's made.
 - **Credits (2, 5).** The database works out a line's credit for itself, from the meters and the causes. A settlement has to be for exactly that, and the interim credits have to fit in it as each is issued. Credits that were saved before this check was added weren't checked again. A settled line's credits add up to its figure, and a credit never changes.
 - **Settling (4).** A line settles only when all of its tires are decided, and only then gets its final credit. A settled line never changes, and no line's price or guarantee does. No order or line is deleted, nor a tire that has a fitting or a failure.
 - **Spending (6).** An order spends only credit that's unused with its supplier, and no more than the order costs. It never changes supplier, and gives back only what it no longer needs.
 
 ### Only tested
 
-- **The hours, standings and balances that are shown,** and that valid requests are accepted. The server is compared with a plain model over random histories, which have two suppliers, several lines, late records, take-backs and cancellations.
+- **The hours, standings and balances that are shown,** and that valid requests are accepted. The server is compared with a plain model over random histories, which have two suppliers, several lines, late records, take-backs, amendments and cancellations.
+- **The hours in an entry,** that a correction makes none for a fitting that it leaves alone, and that an arbiter's fitting has one even if the tire isn't retired.
 - **That the database's figure is the proved one,** on generated lines, at half a cent, and on the largest line.
-- **Who may call each route,** that a token stops working once it's revoked or replaced, and that the account which is saved with a verdict is the caller's.
-- **Keeping suppliers apart (7).** Every route is tried on another supplier's rows. A rival's replies and refusals are also compared, byte for byte, between two worlds that differ in a supplier's prices, serials, hours, credits or settlements, or in whether it has an order at all. That leaves out timing, and the two things that NOTES.md says a supplier can tell.
+- **Who may call each route,** that a token stops working once it's revoked or replaced, and that the account which is saved with a verdict or an entry is the caller's.
+- **Keeping suppliers apart (7).** Every route is tried on another supplier's rows. A rival's replies and refusals are also compared, byte for byte, between two worlds that differ in a supplier's prices, serials, hours, amendments, credits or settlements, or in whether it has an order at all. That leaves out timing, and the two things that NOTES.md says a supplier can tell.
 - **That a name or a reference is taken** whatever its case or its encoding. Letters that only look alike, such as O and 0, still differ.
 - **Races,** in simulation and between two copies of the built server.
