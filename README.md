@@ -58,6 +58,7 @@ Two tires cost $50,000 each, and should average 5,000 hours. One fails at 1,000 
 | admin | `POST` or `DELETE /accounts/:id/token`, for any account but the first | |
 | buyer | `POST /orders` | `supplier_id`, `reference`, `lines`, and optionally `credit_used_cents` |
 | buyer | `PUT /lines/:id/quantity` | A lower `quantity`, which cancels undelivered tires |
+| buyer | `PUT /lines/:id/tread`, which replies with the line | `new_mm`, and a lower `worn_mm` |
 | shop | `POST /lines/:id/deliveries` | `at`, `serials` |
 | shop | `POST /trucks` | `name`, and `positions` if it isn't 6 |
 | shop | `POST /trucks/:id/readings` | `at`, `meter` |

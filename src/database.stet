@@ -634,5 +634,13 @@ pub Migrations is db.Schema {
     db_rules.drop("reading_never_changes"),
     db_rules.drop("retired_tire_changes_no_fitting"),
     db_rules.drop("fitting_only_gains_a_removal"),
+    db.step(
+      "add_line_depths",
+      """
+        alter table line add column new_mm bigint, add column worn_mm bigint,
+          add constraint line_has_usable_tread check (
+            (new_mm is null) = (worn_mm is null) and 0 <= worn_mm and worn_mm < new_mm and new_mm <= 200)
+        """,
+    ),
   ]
 }

@@ -139,6 +139,8 @@ const side_doors: List<(Text, Sql)> = [
   ("line_keeps_its_terms", "update line set unit_price_cents = 1 where id = 2"),
   ("line_keeps_its_terms", "update line set guaranteed_hours = 1 where id = 2"),
   ("line_keeps_its_terms", "update line set order_id = 1 where id = 2"),
+  ("line_has_usable_tread", "update line set new_mm = 20, worn_mm = 20 where id = 2"),
+  ("line_has_usable_tread", "update line set new_mm = 20 where id = 2"),
   ("credit_is_interim_or_final", "{new_credit} values (1, 5, 2, 'goodwill', 9000000)"),
   ("final_credit_settles_its_line", "{new_credit} values (1, 5, 2, 'final', 9000000)"),
   ("order_uses_no_more_than_it_costs", "update line set quantity = 0 where id = 4"),

@@ -21,6 +21,7 @@ fn set_up_supplier(name: Str) -> Customer {
   _ = mine.agree(mine.wear_out(line, "{name}-2", 2_000, :wear))
   _ = mine.wear_out(line, "{name}-3", 3_000, :defect)
   _ = mine.credit(line, 500, "{name} note")
+  _ = mine.set_depths(line)
 
   tire = mine.deliver(line, ["{name}-4", "{name}-5"]).int_at("tires.0.id")
   truck = mine.add_truck("{name} truck")
@@ -39,6 +40,7 @@ fn set_up_supplier(name: Str) -> Customer {
       "POST /suppliers",
       "POST /orders",
       "PUT /lines/:id/quantity",
+      "PUT /lines/:id/tread",
       "POST /lines/:id/deliveries",
       "POST DELETE /tires/*",
       "POST DELETE /fittings/*",
@@ -70,6 +72,7 @@ const allowed: List<(Text, List<Role>)> = [
   ("GET /lines", everyone),
   ("GET /lines/99", everyone),
   ("PUT /lines/99/quantity", [:buyer]),
+  ("PUT /lines/99/tread", [:buyer]),
   ("POST /lines/99/deliveries", [:shop]),
   ("POST /lines/99/credits", [:supplier]),
   ("POST /lines/99/settlement", [:buyer, :supplier]),

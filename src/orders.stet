@@ -14,12 +14,14 @@ import ./guarantee { GuaranteedHours, Price, Quantity, Terms }
 import ./inputs { Name, Paging }
 import ./suppliers
 import ./tires
+import ./tread { Depth }
 
 pub fn add_routes(edit router: http.Router<access.Bearer>) {
   router.change("POST /orders", place_order)
   router.query("GET /orders", list_orders)
   router.query("GET /orders/:id", show_order)
   router.change("PUT /lines/:id/quantity", lower_quantity)
+  router.change("PUT /lines/:id/tread", set_depths)
 }
 
 type OrderedQuantity = Quantity where it >= 1
@@ -48,6 +50,9 @@ pub data Line is Json, Row {
   supplier_id: Id<Suppliers>,
   description: Text,
   terms: Terms,
+  // The tread of a new tire and of a worn-out one. A line has both or neither.
+  new_mm: Depth?,
+  worn_mm: Depth?,
   settled_at: Moment?,
   settled_credit_cents: Int?,
 }
@@ -168,4 +173,18 @@ fn lower_quantity(
   }
 
   with_lines(buyer, edit tx, order.id)
+}
+
+data NewDepths is Json { new_mm: Depth, worn_mm: Depth }
+
+fn set_depths(buyer: Caller<Buyers>, edit tx: Tx, id: Id<Lines>, new: NewDepths) -> Line {
+  if new.worn_mm >= new.new_mm {
+    fail error.with_field(error.bad_request("must be less than new_mm"), "worn_mm")
+  }
+
+  find_line(buyer, edit tx, id).check_open()
+  tx.must_change("""
+    update {access.lines(buyer)} set new_mm = {new.new_mm}, worn_mm = {new.worn_mm} where id = {id}
+    """)
+  find_line(buyer, edit tx, id)
 }

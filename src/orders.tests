@@ -76,3 +76,23 @@ test "a tire that's delivered and canceled at once is only one of the two" {
     expect statuses is (201, 409) | (409, 200)
   })
 }
+
+test "a buyer sets a line's depths, and may change them until it settles" {
+  with_server(() => {
+    mine = add_mine()
+    line = mine.order(1)
+    expect not mine.buyer.get("/lines/{line}").contains("_mm")
+    for (new_mm, worn_mm) in [(20, 20), (20, 21), (201, 20), (100, -1)] {
+      expect mine.set_depths(line, new_mm, worn_mm).status() == 400
+    }
+
+    expect mine.set_depths(line + 1).status() == 404
+    expect mine.set_depths(line, 200, 0).int_at("new_mm") == 200
+    expect mine.set_depths(line, 100, 20).status() == 200
+    shown = mine.supplier.get("/lines/{line}")
+    expect (shown.int_at("new_mm"), shown.int_at("worn_mm")) == (100, 20)
+
+    _ = (mine.lower_quantity(line, 0), mine.settle(line))
+    expect mine.set_depths(line, 90, 20).text_at("code") == "line_settled"
+  })
+}

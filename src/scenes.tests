@@ -96,6 +96,11 @@ pub fn Mine.lower_quantity(self, line_id: Int, quantity: Int) -> Reply {
   @buyer.put("/lines/{line_id}/quantity", json.object().put("quantity", quantity).finish())
 }
 
+pub fn Mine.set_depths(self, line_id: Int, new_mm: Int = 100, worn_mm: Int = 20) -> Reply {
+  body = json.object().put("new_mm", new_mm).put("worn_mm", worn_mm).finish()
+  @buyer.put("/lines/{line_id}/tread", body)
+}
+
 // The shop's records start at hour 0, which is the start of 2023.
 pub fn hour(n: Int) -> Moment { Moment.from_seconds(1_672_531_200) + 1h * n }
 
