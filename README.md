@@ -64,8 +64,9 @@ Two tires cost $50,000 each, and should average 5,000 hours. One fails at 1,000 
 | shop | `POST /trucks/:id/readings` | `at`, `meter` |
 | shop | `POST /tires/:id/fittings` | `truck_id`, `position`, `at`, `meter`, and for a past one `removal: {at, meter}` |
 | shop | `POST /fittings/:id/removal` | `at`, `meter` |
+| shop | `POST /tires/:id/inspections` | `at`, `tread_mm` |
 | shop | `POST /tires/:id/failure`, which retires the tire | `cause` (`wear`, `defect` or `accident`), `reason` |
-| shop | `DELETE /tires/:id`, `/readings/:id`, `/fittings/:id` or `/failures/:id`, for a mistake | |
+| shop | `DELETE /tires/:id`, `/readings/:id`, `/fittings/:id`, `/inspections/:id` or `/failures/:id`, for a mistake | |
 | supplier | `POST /failures/:id/agreement` | |
 | supplier | `POST /failures/:id/dispute` | `cause`, `reason`, and optionally its own figure for the `hours`, which is shown as `disputed_hours` |
 | arbiter | `POST /failures/:id/ruling` | `cause`, `reason` |
@@ -88,6 +89,7 @@ Every role may read these, but a supplier is shown only its own rows.
 | `/tires`, `/tires/:id` | `line_id`, `serial`, `status` (`in_stock`, `running` or `retired`) |
 | `/fittings` | `tire_id`, `truck_id`, `is_current` |
 | `/amendments`, with each fitting that was `deleted` by the shop, or `voided`, `added` or `corrected` by an arbiter | `line_id`, `serial` |
+| `/inspections`, each with the `hours` that its tire had earned by then | `tire_id` |
 | `/failures`, each with its tire's `serial` and present `hours` | `tire_id`, `status` (`reported`, `disputed` or `decided`) |
 | `/credits` | `line_id`, `supplier_id` |
 | `/balances`, with each supplier's unused credit | |

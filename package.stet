@@ -8,6 +8,7 @@ limits src/main.stet
   // One file says which rows a statement can reach. Plain SQL can reach any.
   only src/access may use server/tables
   only src/fittings may use src/access.latest_meters
+  only src/inspections may use src/access.past_meters
   nobody may use db.unchecked
 
   // So that no route can let a caller in without the test of their role.

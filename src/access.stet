@@ -223,6 +223,11 @@ pub fn latest_meters() -> sql.Rows<LatestMeter> {
     """
 }
 
+pub data PastMeter is Row { truck_id: Int, at: Moment, meter: Int }
+
+// For working out a tire's hours at an inspection, whoever is asking.
+pub fn past_meters() -> sql.Rows<PastMeter> { "select truck_id, at, meter from {Readings.rows()}" }
+
 pub type Fittings {}
 
 Fittings is tables.Shared {
@@ -250,6 +255,20 @@ pub Amendments is row_ids.Table {
 }
 
 pub fn amendments<G>(caller: Caller<G>) -> Rows<Amendments> { caller.narrow(Amendments.rows()) }
+
+pub type Inspections {}
+
+Inspections is tables.Shared {
+  name = "inspection"
+  fixed = ["tire_id", "supplier_id", "at", "tread_mm"]
+}
+
+pub Inspections is row_ids.Table {
+  Key = Int
+  fn column() -> row_ids.Column { Inspections.whole().ids_in("id") }
+}
+
+pub fn inspections<G>(caller: Caller<G>) -> Rows<Inspections> { caller.narrow(Inspections.rows()) }
 
 pub type Failures {}
 

@@ -209,17 +209,18 @@ const rewrites: List<(Text, Sql)> = [
   ),
 ]
 
-fn set_up_spending() {
+fn set_up_spending() -> Mine {
   mine = set_up()
   expect mine.order_with_credit(1, "PO-3", 500).status() == 201
   _ = (mine.shop.delete("/fittings/3"), mine.fit(3, 3, 1, hour(0), 0))
   _ = scenes.add_supplier("rival")
+  mine
 }
 
 test "the database refuses to move spent credit, change a price or take a settled line's tire" {
   (rule, statement) = each(rewrites)
   with_server(() => {
-    set_up_spending()
+    _ = set_up_spending()
     expect refusal_of(statement).contains(rule)
   })
 }
@@ -230,6 +231,7 @@ const business: List<(Sql, Sql)> = [
   ("credit", "*"),
   ("failure", "id, tire_id, supplier_id, reported_cause, report, reported_by"),
   ("fitting", "*"),
+  ("inspection", "*"),
   ("line", "*"),
   ("purchase_order", "*"),
   ("tire", "*"),
@@ -240,7 +242,9 @@ test "no order, or row that's in use under one, can give up its id to a new row"
   (is_deleted, (rows, columns)) = (each(true, false), each(business))
   vacate: Sql = if is_deleted { "delete from {rows}" } else { "update {rows} set id = -id" }
   with_server(() => {
-    set_up_spending()
+    mine = set_up_spending()
+    _ = (mine.set_depths(3), mine.deliver(3, ["a4"]), mine.inspect(4, hour(0), 90))
+    _ = mine.agree(mine.report(4, :wear).int_at("id"))
     ids = test_db.rows("select id from {rows} order by id")
     expect not ids.is_empty()
     for id in ids {
@@ -477,6 +481,48 @@ test "a meter is corrected only within the rules, on an open line, and with an e
   })
 }
 
+// ## Tread
+
+// Line 3 goes from 100 mm to 20, and has tires 4 to 6. The first two had 80 mm on January 2, 2023,
+// and tire 5 has since been retired, with failure 3.
+fn set_up_tread() -> Mine {
+  mine = set_up()
+  _ = (mine.set_depths(mine.order(3, "PO-3")), mine.deliver(3, ["a4", "a5", "a6"]))
+  _ = (mine.inspect(4, hour(24), 80), mine.inspect(5, hour(24), 80))
+  expect mine.report(5, :wear).status() == 201
+  mine
+}
+
+const new_inspection: Sql = "insert into inspection (supplier_id, tire_id, at, tread_mm) values"
+
+const bad_inspections: List<(Text, Sql)> = [
+  ("one_inspection_at_a_time", "{new_inspection} (1, 4, '2023-01-02Z', 80)"),
+  ("would have grown", "{new_inspection} (1, 4, '2023-01-03Z', 81)"),
+  ("would have grown", "{new_inspection} (1, 4, '2023-01-01Z', 79)"),
+  ("inspection_fits_its_tire", "{new_inspection} (1, 4, '2022-12-31Z', 90)"),
+  ("inspection_fits_its_tire", "{new_inspection} (1, 4, '2023-01-01Z', 101)"),
+  ("inspection_fits_its_tire", "{new_inspection} (1, 3, '2023-01-01Z', 50)"),
+  ("inspection_never_changes", "update inspection set tread_mm = 79 where tire_id = 4"),
+  ("retired_tire_gains_no_inspection", "{new_inspection} (1, 5, '2023-01-01Z', 90)"),
+  ("retired_tire_loses_no_inspection", "delete from inspection where tire_id = 5"),
+  ("inspected_line_keeps_its_depths", "update line set worn_mm = 30 where id = 3"),
+  (
+    "inspected_tire_is_never_deleted",
+    """
+      with gone as (delete from tire where id = 4 returning *)
+      insert into tire select 4, line_id, supplier_id, serial, now() from gone
+      """,
+  ),
+]
+
+test "the database refuses an inspection that can't be true, or that comes too late" {
+  with_server(() => {
+    _ = set_up_tread()
+    expect_refusals(bad_inspections)
+    expect refusal_of("{new_inspection} (1, 4, '2023-01-01Z', 100)") == "it was saved"
+  })
+}
+
 // ## Credits
 
 fn refusal_of_interim(line: Int, cents: Int) -> Text {
@@ -663,8 +709,12 @@ test "the later rules can be added to a database that's in use" {
   test_db.run(
     main.main,
     Migrations.steps[..first_release_steps],
+    autostart: false,
     inserts: [first_release_rows],
     () => {
+      // On the simulated network, the migrations take longer than `autostart` waits.
+      scenarios.start([])
+      expect scenarios.becomes_true(1m, () => scenes.admin().get("/healthz").end is :status(200))
       lines = scenes.admin().get("/lines")
       expect lines.int_at("items.0.settled_credit_cents") == 100
       expect lines.int_at("items.1.totals.achieved_hours") == 7

@@ -107,13 +107,7 @@ fn fit(caller: Caller<Fitters>, edit tx: Tx, id: Id<Tires>, new: NewFitting) -> 
     fail error.conflict("That truck has {truck.positions} positions.", code: "no_position")
   }
 
-  if new.at < tire.delivered_at {
-    fail error.conflict(
-      "The tire wasn't delivered until {tire.delivered_at}.",
-      code: "not_delivered",
-    )
-  }
-
+  tire.check_delivered_by(new.at)
   fittings = access.fittings(caller)
   in_the_way = tx.all<Id<Tires>>("""
     select tire_id from {fittings}

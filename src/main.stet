@@ -18,6 +18,7 @@ import ./credits
 import ./database
 import ./failures
 import ./fittings
+import ./inspections
 import ./orders
 import ./standings
 import ./suppliers
@@ -33,6 +34,7 @@ fn add_routes(edit router: http.Router<access.Bearer>) {
   fittings.add_routes(edit router)
   corrections.add_routes(edit router)
   amendments.add_routes(edit router)
+  inspections.add_routes(edit router)
   failures.add_routes(edit router)
   standings.add_routes(edit router)
   credits.add_routes(edit router)

@@ -24,11 +24,13 @@ fn set_up_supplier(name: Str) -> Customer {
   _ = mine.set_depths(line)
 
   tire = mine.deliver(line, ["{name}-4", "{name}-5"]).int_at("tires.0.id")
+  _ = mine.shop.delete("/tires/{mine.deliver(line, ["{name}-6"]).int_at("tires.0.id")}")
   truck = mine.add_truck("{name} truck")
   mistake = mine.fit(tire, truck, 2, hour(0), 0).int_at("id")
   _ = mine.shop.delete("/fittings/{mistake}")
   _ = (mine.fit(tire, truck, 1, hour(0), 0), mine.read_meter(truck, hour(50), 40))
   _ = mine.correct(truck, [(hour(0), 1), (hour(50), 41)])
+  _ = mine.inspect(tire, hour(50), 90)
 
   Customer {
     people: [mine.supplier],
@@ -44,6 +46,7 @@ fn set_up_supplier(name: Str) -> Customer {
       "POST /lines/:id/deliveries",
       "POST DELETE /tires/*",
       "POST DELETE /fittings/*",
+      "DELETE /inspections/:id",
       "DELETE /failures/:id",
       "POST /failures/:id/ruling",
     ],
@@ -94,6 +97,9 @@ const allowed: List<(Text, List<Role>)> = [
   ("DELETE /fittings/99", [:shop]),
   ("POST /fittings/99/voiding", [:arbiter]),
   ("GET /amendments", everyone),
+  ("POST /tires/99/inspections", [:shop]),
+  ("DELETE /inspections/99", [:shop]),
+  ("GET /inspections", everyone),
   ("GET /failures", everyone),
   ("DELETE /failures/99", [:shop]),
   ("POST /failures/99/agreement", [:supplier]),

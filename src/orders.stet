@@ -63,6 +63,13 @@ pub fn Line.check_open(self) {
   }
 }
 
+pub fn Line.check_depth(self, tread_mm: Depth) {
+  new_mm = @new_mm else fail error.conflict("The line has no depths.", code: "no_depths")
+  if tread_mm > new_mm {
+    fail error.conflict("A new tire on this line has {new_mm} mm.", code: "above_new")
+  }
+}
+
 data Order is Json, Row {
   id: Id<Orders>,
   supplier_id: Id<Suppliers>,
@@ -183,6 +190,10 @@ fn set_depths(buyer: Caller<Buyers>, edit tx: Tx, id: Id<Lines>, new: NewDepths)
   }
 
   find_line(buyer, edit tx, id).check_open()
+  if tires.is_any_measured(buyer, edit tx, id) {
+    fail error.conflict("A tire on the line has a depth on record.", code: "line_measured")
+  }
+
   tx.must_change("""
     update {access.lines(buyer)} set new_mm = {new.new_mm}, worn_mm = {new.worn_mm} where id = {id}
     """)

@@ -31,6 +31,14 @@ pub fn with_new_tire(scene: fn(Mine)) {
   })
 }
 
+// The same, on a line whose tires have 100 mm of tread when they're new, and 20 when they're worn.
+pub fn with_depths(scene: fn(Mine)) {
+  with_new_tire(mine => {
+    expect mine.set_depths(1).status() == 200
+    scene(mine)
+  })
+}
+
 pub fn with_token(name: Str, token: Str) -> TestClient {
   as_user(name).with_header("authorization", "Bearer {token}")
 }
@@ -191,6 +199,11 @@ pub fn Mine.credit_due(self, line_id: Int) -> Int {
 pub fn Mine.remove(self, fitting_id: Int, at: Moment, meter: Int) -> Reply {
   body = json.object().put("at", at).put("meter", meter).finish()
   @shop.post("/fittings/{fitting_id}/removal", body)
+}
+
+pub fn Mine.inspect(self, tire: Int, at: Moment, tread_mm: Int) -> Reply {
+  body = json.object().put("at", at).put("tread_mm", tread_mm).finish()
+  @shop.post("/tires/{tire}/inspections", body)
 }
 
 pub fn finding(cause: Cause) -> Text {

@@ -50,6 +50,12 @@ pub fn Tire.check_not_retired(self) {
   }
 }
 
+pub fn Tire.check_delivered_by(self, at: Moment) {
+  if at < @delivered_at {
+    fail error.conflict("The tire wasn't delivered until {@delivered_at}.", code: "not_delivered")
+  }
+}
+
 pub fn with_lives<G>(caller: Caller<G>) -> sql.Rows<Tire> {
   """
     select tire.id, line_id, tire.supplier_id, serial, delivered_at,
@@ -73,6 +79,13 @@ pub fn find<G>(caller: Caller<G>, edit tx: Tx, id: Id<Tires>) -> Tire {
 
 pub fn count_delivered<G>(caller: Caller<G>, edit tx: Tx, line_id: Id<Lines>) -> Int {
   row.required(tx.one<Int>("select count(*) from {access.tires(caller)} where line_id = {line_id}"))
+}
+
+pub fn is_any_measured<G>(caller: Caller<G>, edit tx: Tx, line_id: Id<Lines>) -> Bool {
+  row.required(tx.one<Bool>("""
+    select exists (select 1 from {access.tires(caller)} where line_id = {line_id}
+      and exists (select 1 from {access.inspections(caller)} where inspection.tire_id = tire.id))
+    """))
 }
 
 type Serials = List<Serial> where 1 <= it.size <= max_quantity
@@ -127,6 +140,11 @@ fn delete_tire(shop: Caller<Shop>, edit tx: Tx, id: Id<Tires>) {
   if tx.one<Int>("select id from {access.fittings(shop)} where tire_id = {id} limit 1")
       is not none {
     fail error.conflict("The tire has been fitted.", code: "tire_fitted")
+  }
+
+  if tx.one<Int>("select id from {access.inspections(shop)} where tire_id = {id} limit 1")
+      is not none {
+    fail error.conflict("The tire has been inspected.", code: "tire_inspected")
   }
 
   tx.must_change("delete from {access.tires(shop)} where id = {id}")
