@@ -65,11 +65,11 @@ Two tires cost $50,000 each, and should average 5,000 hours. One fails at 1,000 
 | shop | `POST /tires/:id/fittings` | `truck_id`, `position`, `at`, `meter`, and for a past one `removal: {at, meter}` |
 | shop | `POST /fittings/:id/removal` | `at`, `meter` |
 | shop | `POST /tires/:id/inspections` | `at`, `tread_mm` |
-| shop | `POST /tires/:id/failure`, which retires the tire | `cause` (`wear`, `defect` or `accident`), `reason` |
+| shop | `POST /tires/:id/failure`, which retires the tire | `cause` (`wear`, `defect` or `accident`), `reason`, and `tread_mm` if the line has depths |
 | shop | `DELETE /tires/:id`, `/readings/:id`, `/fittings/:id`, `/inspections/:id` or `/failures/:id`, for a mistake | |
 | supplier | `POST /failures/:id/agreement` | |
-| supplier | `POST /failures/:id/dispute` | `cause`, `reason`, and optionally its own figure for the `hours`, which is shown as `disputed_hours` |
-| arbiter | `POST /failures/:id/ruling` | `cause`, `reason` |
+| supplier | `POST /failures/:id/dispute` | `cause`, `reason`, and optionally its own figures for the `hours` and `tread_mm`, which are shown as `disputed_hours` and `disputed_tread_mm` |
+| arbiter | `POST /failures/:id/ruling` | `cause`, `reason`, and optionally a `tread_mm` in place of the shop's |
 | arbiter | `POST /tires/:id/fittings`, for a past fitting, even of a retired tire | The shop's, with both `removal` and a `reason` |
 | arbiter | `POST /fittings/:id/voiding`, which takes it away | `reason` |
 | arbiter | `POST /trucks/:id/corrections` | `reason`, and `readings`: 1 to 50 of `{at, meter}`, at different times |
@@ -90,7 +90,7 @@ Every role may read these, but a supplier is shown only its own rows.
 | `/fittings` | `tire_id`, `truck_id`, `is_current` |
 | `/amendments`, with each fitting that was `deleted` by the shop, or `voided`, `added` or `corrected` by an arbiter | `line_id`, `serial` |
 | `/inspections`, each with the `hours` that its tire had earned by then | `tire_id` |
-| `/failures`, each with its tire's `serial` and present `hours` | `tire_id`, `status` (`reported`, `disputed` or `decided`) |
+| `/failures`, each with its tire's `serial` and present `hours`, and any `reported_tread_mm` and `decided_tread_mm` | `tire_id`, `status` (`reported`, `disputed` or `decided`) |
 | `/credits` | `line_id`, `supplier_id` |
 | `/balances`, with each supplier's unused credit | |
 | `/suppliers` | |

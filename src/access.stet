@@ -274,7 +274,7 @@ pub type Failures {}
 
 Failures is tables.Shared {
   name = "failure"
-  fixed = ["tire_id", "supplier_id", "reported_cause"]
+  fixed = ["tire_id", "supplier_id", "reported_cause", "reported_tread_mm"]
 }
 
 pub Failures is row_ids.Table {

@@ -699,5 +699,65 @@ pub Migrations is db.Schema {
             where tire.line_id = new.id)
         """,
     ),
+    db.step(
+      "add_failure_depths",
+      """
+        alter table failure
+          add column reported_tread_mm bigint check (reported_tread_mm >= 0),
+          add column disputed_tread_mm bigint check (disputed_tread_mm >= 0),
+          add column decided_tread_mm bigint check (decided_tread_mm >= 0),
+          add constraint depth_is_part_of_a_dispute check (
+            disputed_tread_mm is null or disputed_cause is not null and reported_tread_mm is not null),
+          add constraint depth_is_decided_with_its_cause check (
+            (decided_tread_mm is not null) = (decided_cause is not null and reported_tread_mm is not null))
+        """,
+    ),
+    db_rules.on_insert(
+      "reported_depth_fits_its_tire",
+      "failure",
+      """
+        exists (select 1 from tire join line on line.id = tire.line_id where tire.id = new.tire_id
+          and (new.reported_tread_mm is null and line.new_mm is null
+            or new.reported_tread_mm <= line.new_mm))
+        and not exists (select 1 from inspection where inspection.tire_id = new.tire_id
+          and inspection.tread_mm < new.reported_tread_mm)
+        """,
+    ),
+    db_rules.on_update(
+      "answered_depth_fits_its_line",
+      "failure",
+      """
+        not exists (select 1 from tire join line on line.id = tire.line_id where tire.id = new.tire_id
+          and greatest(new.disputed_tread_mm, new.decided_tread_mm) > line.new_mm)
+        """,
+    ),
+    db_rules.on_update(
+      "reported_and_disputed_depths_stand",
+      "failure",
+      """
+        new.reported_tread_mm is not distinct from old.reported_tread_mm
+          and (old.disputed_cause is null
+            or new.disputed_tread_mm is not distinct from old.disputed_tread_mm)
+        """,
+    ),
+    // A depth is decided along with its cause, so the rules about causes say who may agree to one,
+    // and keep it from changing.
+    db_rules.on_update(
+      "depth_is_agreed_or_ruled",
+      "failure",
+      """
+        new.decided_tread_mm is null or new.decided_tread_mm = new.reported_tread_mm
+          or exists (select 1 from account where account.id = new.decided_by and account.role = 'arbiter')
+        """,
+    ),
+    db_rules.on_update(
+      "reported_line_keeps_its_depths",
+      "line",
+      """
+        (new.new_mm, new.worn_mm) is not distinct from (old.new_mm, old.worn_mm)
+          or not exists (select 1 from tire join failure on failure.tire_id = tire.id
+            where tire.line_id = new.id and failure.reported_tread_mm is not null)
+        """,
+    ),
   ]
 }

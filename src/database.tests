@@ -244,7 +244,7 @@ test "no order, or row that's in use under one, can give up its id to a new row"
   with_server(() => {
     mine = set_up_spending()
     _ = (mine.set_depths(3), mine.deliver(3, ["a4"]), mine.inspect(4, hour(0), 90))
-    _ = mine.agree(mine.report(4, :wear).int_at("id"))
+    _ = mine.agree(mine.report(4, :wear, 90).int_at("id"))
     ids = test_db.rows("select id from {rows} order by id")
     expect not ids.is_empty()
     for id in ids {
@@ -484,12 +484,12 @@ test "a meter is corrected only within the rules, on an open line, and with an e
 // ## Tread
 
 // Line 3 goes from 100 mm to 20, and has tires 4 to 6. The first two had 80 mm on January 2, 2023,
-// and tire 5 has since been retired, with failure 3.
+// and tire 5 has since been reported as worn at 40, in failure 3.
 fn set_up_tread() -> Mine {
   mine = set_up()
   _ = (mine.set_depths(mine.order(3, "PO-3")), mine.deliver(3, ["a4", "a5", "a6"]))
   _ = (mine.inspect(4, hour(24), 80), mine.inspect(5, hour(24), 80))
-  expect mine.report(5, :wear).status() == 201
+  expect mine.report(5, :wear, 40).status() == 201
   mine
 }
 
@@ -520,6 +520,61 @@ test "the database refuses an inspection that can't be true, or that comes too l
     _ = set_up_tread()
     expect_refusals(bad_inspections)
     expect refusal_of("{new_inspection} (1, 4, '2023-01-01Z', 100)") == "it was saved"
+  })
+}
+
+const new_report: Sql = """
+  insert into failure (supplier_id, reported_cause, report, reported_by, tire_id, reported_tread_mm)
+  select 1, 'wear', '', 3,
+  """
+
+const decide: Sql = "update failure set decided_cause = reported_cause"
+
+// Failure 2 has no depth, and tire 7 is on a line that has none.
+const bad_depths: List<(Text, Sql)> = [
+  ("reported_depth_fits_its_tire", "{new_report} 6, null"),
+  ("reported_depth_fits_its_tire", "{new_report} 6, 101"),
+  ("reported_depth_fits_its_tire", "{new_report} 4, 81"),
+  ("reported_depth_fits_its_tire", "{new_report} 7, 40"),
+  ("reported_and_disputed_depths_stand", "update failure set reported_tread_mm = 20 where id = 3"),
+  ("reported_and_disputed_depths_stand", "update failure set reported_tread_mm = 20 where id = 2"),
+  ("depth_is_part_of_a_dispute", "update failure set disputed_tread_mm = 60 where id = 3"),
+  ("depth_is_part_of_a_dispute", "update failure set disputed_tread_mm = 60 where id = 2"),
+  ("depth_is_decided_with_its_cause", "update failure set decided_tread_mm = 40 where id = 3"),
+  ("depth_is_decided_with_its_cause", "{decide}, decided_by = 4 where id = 3"),
+  (
+    "depth_is_decided_with_its_cause",
+    "{decide}, decided_by = 4, decided_tread_mm = 40 where id = 2",
+  ),
+  ("cause_is_agreed_or_ruled", "{decide}, decided_by = 3, decided_tread_mm = 40 where id = 3"),
+  ("depth_is_agreed_or_ruled", "{decide}, decided_by = 5, decided_tread_mm = 60 where id = 3"),
+  ("answered_depth_fits_its_line", "{decide}, decided_by = 4, decided_tread_mm = 101 where id = 3"),
+  (
+    "answered_depth_fits_its_line",
+    "update failure set disputed_cause = 'wear', disputed_tread_mm = 101 where id = 3",
+  ),
+]
+
+test "the database lets a depth be decided only by agreement or a ruling, and only once" {
+  with_server(() => {
+    mine = set_up_tread()
+    _ = mine.deliver(mine.order(1, "PO-4"), ["a7"])
+    expect_refusals(bad_depths)
+
+    _ = (mine.set_depths(4), mine.report(7, :wear, 40), mine.dispute(3, :wear, tread_mm: 60))
+    expect_refusals([
+      ("reported_line_keeps_its_depths", "update line set worn_mm = 30 where id = 4"),
+      (
+        "reported_and_disputed_depths_stand",
+        "update failure set disputed_tread_mm = 61 where id = 3",
+      ),
+    ])
+
+    expect refusal_of("{decide}, decided_by = 4, decided_tread_mm = 50 where id = 3")
+      == "it was saved"
+    expect_refusals([
+      ("decided_cause_is_final", "update failure set decided_tread_mm = 51 where id = 3"),
+    ])
   })
 }
 

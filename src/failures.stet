@@ -1,5 +1,6 @@
 // The shop retires a tire by reporting why it failed. Wearing out is reported in the same way.
-// The supplier then agrees, or disputes the cause or the hours, and an arbiter may rule on it.
+// The supplier then agrees, or disputes the cause, the hours or the depth, and an arbiter may rule
+// on it.
 import error
 import json { Json }
 import sql { Row }
@@ -11,8 +12,11 @@ import server/verbs { Verbs }
 import ./access { Arbiters, Caller, Everyone, Failures, Shop, SupplierStaff, Tires }
 import ./guarantee { Cause, Hours }
 import ./inputs { Paging, Remark }
+import ./inspections
+import ./orders
 import ./tires
-import ./verdict { Causes, Move }
+import ./tread { Depth }
+import ./verdict { Findings, Move }
 
 pub fn add_routes(edit router: http.Router<access.Bearer>) {
   router.change("POST /tires/:id/failure", report)
@@ -35,16 +39,19 @@ data Failure is Json, Row {
   hours: Hours,
   status: Status,
   reported_cause: Cause,
+  reported_tread_mm: Depth?,
   report: Text,
   reported_by: Int,
   reported_at: Moment,
   disputed_cause: Cause?,
-  // The supplier's own figure, which enters no total.
+  // The supplier's own figures, which enter no total.
   disputed_hours: Hours?,
+  disputed_tread_mm: Depth?,
   dispute: Text?,
   disputed_by: Int?,
   disputed_at: Moment?,
   decided_cause: Cause?,
+  decided_tread_mm: Depth?,
   ruling: Text?,
   decided_by: Int?,
   decided_at: Moment?,
@@ -57,18 +64,30 @@ fn with_tires<G>(caller: Caller<G>) -> sql.Rows<Failure> {
     """
 }
 
-data Finding is Json { cause: Cause, reason: Remark }
+data Finding is Json { cause: Cause, tread_mm: Depth?, reason: Remark }
 
 fn report(shop: Caller<Shop>, edit tx: Tx, id: Id<Tires>, finding: Finding) -> Created<Failure> {
   tire = tires.find(shop, edit tx, id)
+  line = orders.find_line(shop, edit tx, tire.line_id)
+  if line.new_mm is not none {
+    _ = error.check_field("tread_mm", finding.tread_mm, "is needed on a line with depths")
+  }
+
   tire.check_not_retired()
   if tire.status == :running {
     fail error.conflict("Record the tire's removal first.", code: "tire_fitted")
   }
 
+  if finding.tread_mm is some(depth) {
+    line.check_depth(depth)
+    inspections.check_last_depth(shop, edit tx, id, depth)
+  }
+
   added = row.required(tx.execute_one<Id<Failures>>("""
-    insert into {access.failures(shop)} (tire_id, supplier_id, reported_cause, report, reported_by)
-    values ({id}, {tire.supplier_id}, {finding.cause}, {finding.reason}, {shop.account_id})
+    insert into {access.failures(shop)}
+      (tire_id, supplier_id, reported_cause, reported_tread_mm, report, reported_by)
+    values ({id}, {tire.supplier_id}, {finding.cause}, {finding.tread_mm}, {finding.reason},
+      {shop.account_id})
     returning id
     """))
   Created(find(shop, edit tx, added))
@@ -95,20 +114,31 @@ fn answer<G>(
   reason: Text?,
 ) -> Failure {
   failure = find(caller, edit tx, id)
-  before = Causes {
+  before = Findings {
     reported: failure.reported_cause,
+    reported_mm: failure.reported_tread_mm,
     disputed: failure.disputed_cause,
     disputed_hours: failure.disputed_hours,
+    disputed_mm: failure.disputed_tread_mm,
     decided: failure.decided_cause,
+    decided_mm: failure.decided_tread_mm,
   }
 
   after = before.after(move, failure.hours) catch e { fail explain(e) }
+  if move.depth() is some(depth) {
+    tire = tires.find(caller, edit tx, failure.tire_id)
+    orders.find_line(caller, edit tx, tire.line_id).check_depth(depth)
+  }
 
   changes: sql.Assign<Failures, sql.Everyone> = if after.decided is some(cause) {
-    "decided_cause = {cause}, ruling = {reason}, decided_by = {caller.account_id}, decided_at = now()"
+    """
+      decided_cause = {cause}, decided_tread_mm = {after.decided_mm}, ruling = {reason},
+      decided_by = {caller.account_id}, decided_at = now()
+      """
   } else {
     """
-      disputed_cause = {after.disputed}, disputed_hours = {after.disputed_hours}, dispute = {reason},
+      disputed_cause = {after.disputed}, disputed_hours = {after.disputed_hours},
+      disputed_tread_mm = {after.disputed_mm}, dispute = {reason},
       disputed_by = {caller.account_id}, disputed_at = now()
       """
   }
@@ -121,7 +151,8 @@ fn explain(refusal: verdict.Refusal) -> error.Error {
   match refusal {
     :already_decided => error.conflict("The cause has been decided.", code: "already_decided")
     :already_disputed => error.conflict("The cause is already disputed.", code: "already_disputed")
-    :same_cause => error.conflict("Neither the cause nor the hours differ.", code: "same_cause")
+    :same_cause => error.conflict("The cause, hours and depth are the same.", code: "same_cause")
+    :no_reported_depth => error.conflict("The report has no depth.", code: "no_reported_depth")
   }
 }
 
@@ -129,7 +160,7 @@ fn agree(supplier: Caller<SupplierStaff>, edit tx: Tx, id: Id<Failures>) -> Fail
   answer(supplier, edit tx, id, :agree, none)
 }
 
-data Dispute is Json { cause: Cause, hours: Hours?, reason: Remark }
+data Dispute is Json { cause: Cause, hours: Hours?, tread_mm: Depth?, reason: Remark }
 
 fn dispute(
   supplier: Caller<SupplierStaff>,
@@ -137,11 +168,11 @@ fn dispute(
   id: Id<Failures>,
   new: Dispute,
 ) -> Failure {
-  answer(supplier, edit tx, id, :dispute(new.cause, new.hours), new.reason)
+  answer(supplier, edit tx, id, :dispute(new.cause, new.hours, new.tread_mm), new.reason)
 }
 
 fn rule(arbiter: Caller<Arbiters>, edit tx: Tx, id: Id<Failures>, finding: Finding) -> Failure {
-  answer(arbiter, edit tx, id, :rule(finding.cause), finding.reason)
+  answer(arbiter, edit tx, id, :rule(finding.cause, finding.tread_mm), finding.reason)
 }
 
 data Filter is http.Query { tire_id: Id<Tires>?, status: Status? }

@@ -1,7 +1,8 @@
 import keys
 import tasks
 import server/scenarios
-import ./scenes { Mine, add_mine, day, hour, with_server }
+import ./guarantee { Cause }
+import ./scenes { Mine, add_mine, day, hour, with_depths, with_server }
 
 with scenarios
 with Keys, keys.KeyChecks = scenes.test_keys()
@@ -163,5 +164,57 @@ test "a dispute of the hours ends by agreement or a ruling, at the hours on reco
     decided = if each(false, true) { mine.agree(1) } else { mine.rule(1, :defect) }
     expect (decided.text_at("status"), decided.int_at("disputed_hours")) == ("decided", 45)
     expect mine.settle(1).int_at("credit_cents") == 4_960_000
+  })
+}
+
+// ## Depths
+
+test "on a line with depths a report needs one, which fixes them until it's withdrawn" {
+  with_depths(mine => {
+    cause = each(Cause.all)
+    refused = mine.report(1, cause)
+    expect (refused.status(), refused.text_at("field")) == (400, "tread_mm")
+    expect mine.report(1, cause, 201).status() == 400
+    expect mine.report(1, cause, 101).text_at("code") == "above_new"
+    expect mine.report(1, cause, 100).int_at("reported_tread_mm") == 100
+
+    expect mine.set_depths(1, 110, 20).text_at("code") == "line_measured"
+    _ = mine.shop.delete("/failures/1")
+    expect mine.set_depths(1, 110, 20).status() == 200
+  })
+}
+
+test "a report that had no depth never gains one" {
+  with_tire(mine => {
+    expect mine.report(1, :wear, 40).text_at("code") == "no_depths"
+    _ = mine.report(1, :wear)
+    if each(false, true) { expect mine.set_depths(1).status() == 200 }
+    expect mine.dispute(1, :defect, tread_mm: 40).text_at("code") == "no_reported_depth"
+    expect mine.rule(1, :wear, 40).text_at("code") == "no_reported_depth"
+    decided = mine.agree(1)
+    expect decided.status() == 200 and not decided.contains("tread_mm")
+  })
+}
+
+test "a depth can be disputed by itself, and the shop's stands unless a ruling gives another" {
+  with_depths(mine => {
+    _ = (mine.inspect(1, day("03-01"), 30), mine.report(1, :wear, 20))
+    expect mine.dispute(1, :wear, tread_mm: 20).text_at("code") == "same_cause"
+    expect mine.dispute(1, :wear, tread_mm: 101).text_at("code") == "above_new"
+    expect mine.rule(1, :wear, 101).text_at("code") == "above_new"
+    disputed = mine.dispute(1, :wear, tread_mm: 60)
+    expect disputed.text_at("status") == "disputed" and not disputed.contains("decided_tread_mm")
+
+    (decided, depth) = match each(0..3) {
+      0 => (mine.agree(1), 20)
+      1 => (mine.rule(1, :wear), 20)
+      else => (mine.rule(1, :wear, 40), 40)
+    }
+
+    expect decided.int_at("reported_tread_mm") == 20
+    expect decided.int_at("disputed_tread_mm") == 60
+    expect decided.int_at("decided_tread_mm") == depth
+    expect mine.rule(1, :wear, 50).text_at("code") == "already_decided"
+    expect mine.supplier.get("/failures").json_at("items.0") == decided.body
   })
 }

@@ -50,6 +50,17 @@ fn find<G>(caller: Caller<G>, edit tx: Tx, id: Id<Inspections>) -> Inspection {
     else fail error.not_found("There's no such inspection.")
 }
 
+// A tire can't be retired with more tread than it was last seen to have.
+pub fn check_last_depth(shop: Caller<Shop>, edit tx: Tx, tire_id: Id<Tires>, tread_mm: Depth) {
+  latest = tx.one<Depth>("""
+    select tread_mm from {access.inspections(shop)} where tire_id = {tire_id} order by at desc limit 1
+    """)
+    else return
+  if tread_mm > latest {
+    fail error.conflict("The tire's latest inspection found {latest} mm.", code: "above_inspection")
+  }
+}
+
 data NewInspection is Json { at: Moment, tread_mm: Depth }
 
 fn inspect(

@@ -47,7 +47,8 @@ test "a retired tire's inspections stay as they are, and only its supplier lists
       _ = mine.inspect(1, day(date), tread_mm)
     }
 
-    expect mine.report(1, :wear).status() == 201
+    expect mine.report(1, :wear, 61).text_at("code") == "above_inspection"
+    expect mine.report(1, :wear, 60).status() == 201
     expect mine.inspect(1, day("07-01"), 50).text_at("code") == "tire_retired"
     expect mine.shop.delete("/inspections/1").text_at("code") == "tire_retired"
 

@@ -206,26 +206,33 @@ pub fn Mine.inspect(self, tire: Int, at: Moment, tread_mm: Int) -> Reply {
   @shop.post("/tires/{tire}/inspections", body)
 }
 
-pub fn finding(cause: Cause) -> Text {
-  json.object().put("cause", cause).put("reason", "It was inspected.").finish()
+pub fn finding(cause: Cause, tread_mm: Int? = none, hours: Int? = none) -> Text {
+  var body = json.object().put("cause", cause).put("reason", "It was inspected.")
+  if tread_mm is some(depth) { body = body.put("tread_mm", depth) }
+  if hours is some(figure) { body = body.put("hours", figure) }
+  body.finish()
 }
 
-pub fn Mine.report(self, tire: Int, cause: Cause) -> Reply {
-  @shop.post("/tires/{tire}/failure", finding(cause))
+pub fn Mine.report(self, tire: Int, cause: Cause, tread_mm: Int? = none) -> Reply {
+  @shop.post("/tires/{tire}/failure", finding(cause, tread_mm))
 }
 
 pub fn Mine.agree(self, failure: Int) -> Reply {
   @supplier.post("/failures/{failure}/agreement", "")
 }
 
-pub fn Mine.dispute(self, failure: Int, cause: Cause, hours: Int? = none) -> Reply {
-  var body = json.object().put("cause", cause).put("reason", "It was inspected.")
-  if hours is some(figure) { body = body.put("hours", figure) }
-  @supplier.post("/failures/{failure}/dispute", body.finish())
+pub fn Mine.dispute(
+  self,
+  failure: Int,
+  cause: Cause,
+  hours: Int? = none,
+  tread_mm: Int? = none,
+) -> Reply {
+  @supplier.post("/failures/{failure}/dispute", finding(cause, tread_mm, hours))
 }
 
-pub fn Mine.rule(self, failure: Int, cause: Cause) -> Reply {
-  @arbiter.post("/failures/{failure}/ruling", finding(cause))
+pub fn Mine.rule(self, failure: Int, cause: Cause, tread_mm: Int? = none) -> Reply {
+  @arbiter.post("/failures/{failure}/ruling", finding(cause, tread_mm))
 }
 
 // Delivers a tire, works it on a truck of its own, and retires it. Returns its failure's id.

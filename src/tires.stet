@@ -84,7 +84,9 @@ pub fn count_delivered<G>(caller: Caller<G>, edit tx: Tx, line_id: Id<Lines>) ->
 pub fn is_any_measured<G>(caller: Caller<G>, edit tx: Tx, line_id: Id<Lines>) -> Bool {
   row.required(tx.one<Bool>("""
     select exists (select 1 from {access.tires(caller)} where line_id = {line_id}
-      and exists (select 1 from {access.inspections(caller)} where inspection.tire_id = tire.id))
+      and (exists (select 1 from {access.inspections(caller)} where inspection.tire_id = tire.id)
+        or exists (select 1 from {access.failures(caller)}
+          where failure.tire_id = tire.id and reported_tread_mm is not null)))
     """))
 }
 
