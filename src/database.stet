@@ -759,5 +759,31 @@ pub Migrations is db.Schema {
             where tire.line_id = new.id and failure.reported_tread_mm is not null)
         """,
     ),
+    // A tire that's scrapped as worn now owes only what its unused tread doesn't waive.
+    db.step(
+      "credit_due_waives_unused_tread",
+      """
+        create or replace function credit_due(of_line bigint) returns numeric language sql stable as $$
+          with life as materialized (
+            select failure.id is not null as is_retired,
+              case when coalesce(decided_cause, reported_cause) = 'wear'
+                then coalesce(decided_tread_mm, reported_tread_mm) end as scrapped_mm, (
+              select coalesce(sum(coalesce(removed_meter,
+                (select max(meter) from reading where reading.truck_id = fitting.truck_id)
+              ) - fitted_meter), 0)
+              from fitting where fitting.tire_id = tire.id) as hours
+            from tire left join failure on failure.tire_id = tire.id
+            where tire.line_id = of_line
+              and coalesce(decided_cause, reported_cause) is distinct from 'accident')
+          select div(2 * shortfall_hours * unit_price_cents + guaranteed_hours, 2 * guaranteed_hours)
+          from line, lateral (
+            select greatest(sum(guaranteed_hours - hours - case when scrapped_mm > worn_mm
+              then guaranteed_hours * (scrapped_mm - worn_mm) / (new_mm - worn_mm) else 0 end
+            ), 0) as shortfall_hours
+            from life where is_retired or hours > guaranteed_hours) total
+          where line.id = of_line
+        $$
+        """,
+    ),
   ]
 }

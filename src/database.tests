@@ -9,6 +9,7 @@ import server/test_db
 import ./guarantee { Cause, GuaranteedHours, Life, Price, Terms }
 import ./main
 import ./scenes { Mine, add_mine, hour, with_server }
+import ./tread { Depth, Tread }
 
 with scenarios
 with Keys, keys.KeyChecks = scenes.test_keys()
@@ -593,11 +594,25 @@ fn refusal_of_settlement(line: Int, cents: Int) -> Text {
 type Worked = Int where 0 <= it <= 30_000
 
 // A tire that has no cause is still running. One that has is disputed, and may then be ruled on.
-data History { hours: Worked, cause: Cause?, ruling: Cause? }
+// Its depths count only if the line has some, and are then cut down to a new tire's.
+data History {
+  hours: Worked,
+  cause: Cause?,
+  ruling: Cause?,
+  reported_mm: Depth = 0,
+  ruled_mm: Depth? = none,
+}
+
+data Depths { new_mm: Depth, worn_mm: Depth } where worn_mm < new_mm
+
+fn Depths.tread(self, depth: Depth) -> Tread {
+  Tread { new_mm: @new_mm, worn_mm: @worn_mm, tread_mm: min(depth, @new_mm) }
+}
+
 type Histories = List<History> where it.size <= 3
 
 // Each tire works half its hours in a first fitting, and the rest in a second.
-fn live(mine: Mine, tire: Int, history: History) -> Life {
+fn live(mine: Mine, tire: Int, history: History, depths: Depths?) -> Life {
   _ = (mine.deliver(1, ["a{tire}"]), mine.add_truck("T{tire}"))
   (half, hours) = (history.hours / 2, history.hours)
   _ = mine.fit(tire, tire, 1, hour(0), 70, (hour(half + 1), 70 + half))
@@ -607,21 +622,35 @@ fn live(mine: Mine, tire: Int, history: History) -> Life {
 
   _ = mine.remove(fitting, hour(hours + 20), 75 + hours)
   _ = mine.read_meter(tire, hour(hours + 40), 90 + hours)
-  failure = mine.report(tire, reported).int_at("id")
-  _ = mine.dispute(failure, if reported == :accident { :wear } else { :accident })
-  ruled = history.ruling else return Life { hours, cause: reported, is_decided: false }
-  _ = mine.rule(failure, ruled)
-  Life { hours, cause: ruled, is_decided: true }
+  tread = depths.map(line => line.tread(history.reported_mm))
+  failure = mine.report(tire, reported, tread?.tread_mm).int_at("id")
+  other: Cause = if reported == :accident { :wear } else { :accident }
+  _ = mine.dispute(failure, other, tread_mm: depths?.new_mm)
+  ruled = history.ruling else return Life { hours, cause: reported, is_decided: false, tread }
+  ruled_tread = if history.ruled_mm is some(depth) {
+    depths.map(line => line.tread(depth))
+  } else {
+    none
+  }
+
+  _ = mine.rule(failure, ruled, ruled_tread?.tread_mm)
+  Life { hours, cause: ruled, is_decided: true, tread: ruled_tread else tread }
 }
 
 // The database has to take the proved figure from the server, and refuse one that's a cent out.
-fn expect_same_figure(unit_price_cents: Price, guaranteed_hours: GuaranteedHours, all: Histories) {
+fn expect_same_figure(
+  unit_price_cents: Price,
+  guaranteed_hours: GuaranteedHours,
+  all: Histories,
+  depths: Depths? = none,
+) {
   terms = Terms { quantity: all.size + 1, unit_price_cents, guaranteed_hours }
   with_server(() => {
     mine = add_mine()
     _ = mine.order_lines([terms], "PO-1")
+    if depths is some(line) { _ = mine.set_depths(1, line.new_mm, line.worn_mm) }
     var lives = List<Life>()
-    for i, history in all { lives.push(live(mine, i + 1, history)) }
+    for i, history in all { lives.push(live(mine, i + 1, history, depths)) }
 
     due = guarantee.totals(terms, lives).credit_cents
     expect refusal_of_interim(1, due + 1).contains("interim_credits_fit_shortfall")
@@ -643,9 +672,10 @@ test "the database holds a line's credits to the proved figure" (
   price: Price,
   guaranteed: GuaranteedHours,
   histories: Histories,
+  depths: Depths?,
 ) {
   set_time_limit(10m)
-  expect_same_figure(price, guaranteed, histories)
+  expect_same_figure(price, guaranteed, histories, depths)
 }
 
 test "the database's figure goes by each tire's stage, and rounds as the proved one does" {
@@ -663,6 +693,22 @@ test "the database's figure goes by each tire's stage, and rounds as the proved 
 
   // At this price, 3 or 9 missing hours end in half a cent, and 5 end in five sixths.
   expect_same_figure(99_999_999_997, 6, [early, each(others)])
+}
+
+test "the database's figure waives unused tread as the proved one does" {
+  set_time_limit(10m)
+  worn = History { hours: 2, cause: :wear, ruling: :wear, reported_mm: 27 }
+  others: List<History> = [
+    worn,
+    History { ..worn, ruling: none },
+    History { ..worn, ruling: :defect },
+    History { ..worn, cause: :defect, ruled_mm: 41 },
+    History { ..worn, ruled_mm: 5 },
+    History { ..worn, hours: 30, ruled_mm: 100 },
+  ]
+
+  // At 27 mm, a tire waives 8.75 hours before that's rounded.
+  expect_same_figure(1_001, 100, [worn, each(others)], Depths { new_mm: 100, worn_mm: 20 })
 }
 
 test "two interim credits that skip the server can't pass the shortfall together" {

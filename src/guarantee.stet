@@ -1,6 +1,7 @@
 // What an order line's guarantee is worth, given the lives of its tires.
 import json { Json }
 import sql { Row }
+import ./tread { Tread }
 
 pub const max_quantity = 1_000
 
@@ -22,11 +23,14 @@ pub type Cause = wear | defect | accident
 pub Cause is Json
 pub Cause is Row
 
-// A delivered tire. It has a cause once it's retired, which is the shop's until it's decided.
-pub data Life is Row { hours: Hours, cause: Cause?, is_decided: Bool }
+// A delivered tire. Once it's retired it has a cause, and may have a tread. Those are the shop's
+// until they're decided.
+pub data Life { hours: Hours, cause: Cause?, is_decided: Bool, tread: Tread? = none }
 
 pub data Totals is Json {
   promised_hours: Int,
+  // What was taken off the promise, for tread that the mine didn't use.
+  waived_hours: Int,
   achieved_hours: Int,
   // What the tires that aren't retired still have to work to reach their guarantee.
   expected_hours: Int,
@@ -44,11 +48,30 @@ pub spec fn has_early_failure(terms: Terms, tires: [Life]) -> Bool {
 
 spec fn undelivered(terms: Terms, tires: [Life]) -> Int { terms.quantity - tires.size }
 
+pub spec fn waived(guaranteed_hours: Int, tire: Life) -> Int {
+  if tire.cause == :wear and tire.tread is some(tread) and tread.tread_mm > tread.worn_mm {
+    guaranteed_hours * (tread.tread_mm - tread.worn_mm) / (tread.new_mm - tread.worn_mm)
+  } else {
+    0
+  }
+}
+
+fn Life.waived_hours(self, guaranteed_hours: GuaranteedHours) -> Int {
+  claim result == waived(guaranteed_hours, self)
+
+  // A tire can't waive more than was promised of it.
+  claim 0 <= result <= guaranteed_hours
+
+  if @cause != :wear { return 0 }
+  tread = @tread else return 0
+  guaranteed_hours * tread.unused_mm() / tread.usable_mm()
+}
+
 // What one tire adds to its line's shortfall. It's negative for a tire that outlives its guarantee.
 spec fn missing_hours(guaranteed_hours: Int, tire: Life) -> Int {
   match tire.cause {
     some(:accident) => 0
-    some(:wear | :defect) => guaranteed_hours - tire.hours
+    some(:wear | :defect) => guaranteed_hours - waived(guaranteed_hours, tire) - tire.hours
     none => min(guaranteed_hours - tire.hours, 0)
   }
 }
@@ -59,8 +82,9 @@ pub fn totals(terms: Terms, tires: [Life]) -> Totals {
   require tires.size <= terms.quantity
   claim never panics
 
-  // An excluded tire leaves both totals.
-  claim result.promised_hours
+  // An excluded tire leaves both totals, and waived hours leave only the promise.
+  claim result.waived_hours == tires.sum(tire => waived(terms.guaranteed_hours, tire))
+  claim result.promised_hours + result.waived_hours
     == terms.guaranteed_hours * (counted(tires).size + undelivered(terms, tires))
   claim result.achieved_hours == counted(tires).sum(tire => tire.hours)
 
@@ -91,7 +115,7 @@ pub fn totals(terms: Terms, tires: [Life]) -> Totals {
 
   guaranteed: Int = terms.guaranteed_hours
   var promised_hours = guaranteed * (terms.quantity - tires.size)
-  var expected_hours = promised_hours, achieved_hours = 0
+  var expected_hours = promised_hours, achieved_hours = 0, waived_hours = 0
   for at, tire in tires {
     invariant if promised_hours > achieved_hours + expected_hours {
       has_early_failure(terms, tires)
@@ -106,7 +130,9 @@ pub fn totals(terms: Terms, tires: [Life]) -> Totals {
       <= guaranteed * counted(tires[..at]).size
 
     if tire.cause == :accident { continue }
-    promised_hours += guaranteed
+    waiver = tire.waived_hours(terms.guaranteed_hours)
+    waived_hours += waiver
+    promised_hours += guaranteed - waiver
     achieved_hours += tire.hours
     if tire.cause is none { expected_hours += max(guaranteed - tire.hours, 0) }
   }
@@ -114,7 +140,14 @@ pub fn totals(terms: Terms, tires: [Life]) -> Totals {
   shortfall_hours = max(promised_hours - achieved_hours - expected_hours, 0)
   credit_cents = terms.unit_price_cents.mul_div(shortfall_hours, guaranteed, :half_up)
     else panic("a credit is at most the line's price")
-  Totals { promised_hours, achieved_hours, expected_hours, shortfall_hours, credit_cents }
+  Totals {
+    promised_hours,
+    waived_hours,
+    achieved_hours,
+    expected_hours,
+    shortfall_hours,
+    credit_cents,
+  }
 }
 
 // A line that loses a tire to an accident stands as if that tire had never been ordered.
@@ -158,21 +191,57 @@ pub proof fn unused_tires_change_no_credit(
 pub proof fn more_hours_never_raise_credit(terms: Terms, tires: [Life], longer: [Life]) {
   require tires.size == longer.size <= terms.quantity
   require every i in 0..tires.size {
-    longer[i].cause == tires[i].cause and longer[i].hours >= tires[i].hours
+    longer[i].cause == tires[i].cause
+      and longer[i].tread == tires[i].tread
+      and longer[i].hours >= tires[i].hours
   }
 
   claim totals(terms, longer).credit_cents <= totals(terms, tires).credit_cents
 }
 
-// A provisional credit only falls if a tire gains hours beyond its guarantee, or if a retired
-// tire's cause or hours change. Whatever else becomes of the running tires, it stands.
+// Whether the first tire has the second's tread or more. One that wasn't measured has none.
+spec fn has_as_much_tread(first: Life, second: Life) -> Bool {
+  less = second.tread else return true
+  first.tread is some(more)
+    and (more.new_mm, more.worn_mm) == (less.new_mm, less.worn_mm)
+    and more.tread_mm >= less.tread_mm
+}
+
+// A supplier never owes more because its tires were measured, or were found to have more tread.
+pub proof fn unused_tread_never_raises_credit(terms: Terms, tires: [Life], deeper: [Life]) {
+  require tires.size == deeper.size <= terms.quantity
+  require every i in 0..tires.size {
+    deeper[i].cause == tires[i].cause
+      and deeper[i].hours == tires[i].hours
+      and has_as_much_tread(deeper[i], tires[i])
+  }
+
+  claim totals(terms, deeper).credit_cents <= totals(terms, tires).credit_cents
+}
+
+// The mine can't earn a credit by scrapping new tires as worn.
+pub proof fn new_tires_scrapped_earn_nothing(terms: Terms, tires: [Life]) {
+  require tires.size <= terms.quantity
+  require every tire in tires {
+    tire.cause == :wear and tire.tread is some(tread) and tread.tread_mm == tread.new_mm
+  }
+
+  claim totals(terms, tires).credit_cents == 0
+}
+
+// A provisional credit only falls if a tire passes its guarantee, with any hours that it waives, or
+// if a retired tire's cause, hours or tread change. Whatever else becomes of the running tires, it
+// stands.
 pub proof fn provisional_credit_stands(terms: Terms, tires: [Life], later: [Life]) {
   require tires.size == later.size <= terms.quantity
   require every i in 0..tires.size {
     if tires[i].cause is none {
-      later[i].hours <= max(terms.guaranteed_hours, tires[i].hours)
+      later[i].hours + waived(terms.guaranteed_hours, later[i])
+        <= max(terms.guaranteed_hours, tires[i].hours)
     } else {
-      later[i].cause == tires[i].cause and later[i].hours == tires[i].hours
+      later[i].cause == tires[i].cause
+        and later[i].hours == tires[i].hours
+        and later[i].tread == tires[i].tread
     }
   }
 

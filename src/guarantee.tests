@@ -10,6 +10,7 @@ fn running(hours: Hours) -> Life { Life { hours, cause: none, is_decided: false 
 test "a long life offsets an early failure" {
   expect totals(terms_for(2), [retired(1_000, :defect), retired(8_000, :wear)]) == Totals {
     promised_hours: 10_000,
+    waived_hours: 0,
     achieved_hours: 9_000,
     expected_hours: 0,
     shortfall_hours: 1_000,
@@ -45,4 +46,13 @@ test "the credit is rounded once for the line, and a half goes to the mine" {
 test "the largest line can be credited in full" {
   terms = Terms { quantity: 1_000, unit_price_cents: 100_000_000_000, guaranteed_hours: 100_000 }
   expect totals(terms, List.filled(1_000, retired(0, :defect))).credit_cents == 100_000_000_000_000
+}
+
+fn scrapped(hours: Hours, tread_mm: tread.Depth) -> Life {
+  Life { ..retired(hours, :wear), tread: Tread { new_mm: 100, worn_mm: 20, tread_mm } }
+}
+
+test "a waiver is rounded down for each tire, and a bald tire doesn't cancel another's" {
+  found = totals(terms_for(3), [scrapped(3_000, 21), scrapped(3_000, 21), scrapped(3_000, 0)])
+  expect (found.waived_hours, found.promised_hours, found.achieved_hours) == (124, 14_876, 9_000)
 }

@@ -14,7 +14,7 @@ import ./guarantee { GuaranteedHours, Price, Quantity, Terms }
 import ./inputs { Name, Paging }
 import ./suppliers
 import ./tires
-import ./tread { Depth }
+import ./tread { Depth, Tread }
 
 pub fn add_routes(edit router: http.Router<access.Bearer>) {
   router.change("POST /orders", place_order)
@@ -68,6 +68,12 @@ pub fn Line.check_depth(self, tread_mm: Depth) {
   if tread_mm > new_mm {
     fail error.conflict("A new tire on this line has {new_mm} mm.", code: "above_new")
   }
+}
+
+// For a depth that's on record, and so has passed `check_depth`.
+pub fn Line.tread(self, tread_mm: Depth) -> Tread {
+  (some(new_mm), some(worn_mm)) = (@new_mm, @worn_mm) else panic("a measured line has depths")
+  Tread { new_mm, worn_mm, tread_mm }
 }
 
 data Order is Json, Row {

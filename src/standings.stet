@@ -8,11 +8,12 @@ import server/row
 import server/row_ids { Id }
 import server/verbs { Verbs }
 import ./access { Caller, Everyone, Lines, Orders, Suppliers }
-import ./guarantee { Life, Totals }
+import ./guarantee { Cause, Hours, Life, Totals }
 import ./inputs { Paging }
 import ./orders { Line }
 import ./settlement { Cents }
 import ./tires
+import ./tread { Depth }
 
 pub fn add_routes(edit router: http.Router<access.Bearer>) {
   router.query("GET /lines", list_lines)
@@ -36,17 +37,28 @@ pub data Standing is Json {
   interim_cents: Int,
 }
 
-data Delivered is Row { status: tires.Status, life: Life }
+data Delivered is Row {
+  status: tires.Status,
+  hours: Hours,
+  cause: Cause?,
+  tread_mm: Depth?,
+  is_decided: Bool,
+}
+
+fn Delivered.life(self, line: Line) -> Life {
+  tread = @tread_mm.map(depth => line.tread(depth))
+  Life { hours: @hours, cause: @cause, is_decided: @is_decided, tread }
+}
 
 fn delivered<G>(caller: Caller<G>, edit tx: Tx, line: Line) -> List<Delivered> {
   tx.all<Delivered>("""
-    select status, hours, cause, is_decided from {tires.with_lives(caller)} lives
+    select status, hours, cause, tread_mm, is_decided from {tires.with_lives(caller)} lives
     where line_id = {line.id}
     """)
 }
 
 pub fn lives<G>(caller: Caller<G>, edit tx: Tx, line: Line) -> List<Life> {
-  delivered(caller, edit tx, line).map(tire => tire.life)
+  delivered(caller, edit tx, line).map(tire => tire.life(line))
 }
 
 pub fn interim_cents<G>(caller: Caller<G>, edit tx: Tx, line: Line) -> Cents {
@@ -61,9 +73,9 @@ fn count_tires(quantity: Int, found: [Delivered]) -> TireCounts {
     undelivered: quantity - found.size,
     in_stock: found.count(tire => tire.status == :in_stock),
     running: found.count(tire => tire.status == :running),
-    undecided: found.count(tire => tire.status == :retired and not tire.life.is_decided),
-    counted: found.count(tire => tire.life.is_decided and tire.life.cause != :accident),
-    excluded: found.count(tire => tire.life.is_decided and tire.life.cause == :accident),
+    undecided: found.count(tire => tire.status == :retired and not tire.is_decided),
+    counted: found.count(tire => tire.is_decided and tire.cause != :accident),
+    excluded: found.count(tire => tire.is_decided and tire.cause == :accident),
   }
 }
 
@@ -72,7 +84,7 @@ pub fn of<G>(caller: Caller<G>, edit tx: Tx, line: Line) -> Standing {
   Standing {
     line: Flat(line),
     tires: count_tires(line.terms.quantity, found),
-    totals: guarantee.totals(line.terms, found.map(tire => tire.life)),
+    totals: guarantee.totals(line.terms, found.map(tire => tire.life(line))),
     interim_cents: interim_cents(caller, edit tx, line),
   }
 }

@@ -12,6 +12,7 @@ import ./fittings
 import ./guarantee { Cause, Hours, max_quantity }
 import ./inputs { Paging }
 import ./orders
+import ./tread { Depth }
 
 pub fn add_routes(edit router: http.Router<access.Bearer>) {
   router.change("POST /lines/:id/deliveries", deliver)
@@ -39,8 +40,9 @@ pub data Tire is Json, Row {
   delivered_at: Moment,
   status: Status,
   hours: Hours,
-  // The cause that the shop reported, until one is decided.
+  // The cause and the depth that the shop reported, until they're decided.
   cause: Cause?,
+  tread_mm: Depth?,
   is_decided: Bool,
 }
 
@@ -68,6 +70,7 @@ pub fn with_lives<G>(caller: Caller<G>) -> sql.Rows<Tire> {
       (select coalesce(sum(worked.hours), 0)::bigint from {fittings.with_hours(caller)} worked
         where worked.tire_id = tire.id) as hours,
       coalesce(decided_cause, reported_cause) as cause,
+      coalesce(decided_tread_mm, reported_tread_mm) as tread_mm,
       decided_cause is not null as is_decided
     from {access.tires(caller)} left join {access.failures(caller)} on failure.tire_id = tire.id
     """
