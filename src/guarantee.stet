@@ -12,6 +12,9 @@ pub type GuaranteedHours = Int where 1 <= it <= 100_000
 // No tire comes near the top of this range, since a meter can't outrun the clock.
 pub type Hours = Int where 0 <= it <= 1_000_000_000
 
+// A forecast can be ten times the hours that it's made from.
+pub type LifeHours = Int where 0 <= it <= 10_000_000_000
+
 // The promise is that the tires will last `guaranteed_hours` on average.
 pub data Terms is Json, Row {
   quantity: Quantity,

@@ -8,6 +8,7 @@ import server/http { Created }
 import server/row_ids { Id }
 import server/verbs { Verbs }
 import ./access { Caller, Everyone, Inspections, Shop, Tires }
+import ./forecast { Inspected }
 import ./guarantee { Hours }
 import ./inputs { Paging }
 import ./orders
@@ -50,14 +51,32 @@ fn find<G>(caller: Caller<G>, edit tx: Tx, id: Id<Inspections>) -> Inspection {
     else fail error.not_found("There's no such inspection.")
 }
 
+data Latest is Row { tire_id: Id<Tires>, inspected: Inspected }
+
+// The latest inspection of each of these tires that has one.
+pub fn latest<G>(caller: Caller<G>, edit tx: Tx, ids: [Id<Tires>]) -> Map<Id<Tires>, Inspected> {
+  if ids.is_empty() { return Map() }
+  found = tx.all<Latest>("""
+    select tire.id as tire_id, new_mm, worn_mm, latest.tread_mm, latest.hours
+    from {access.tires(caller)} join {access.lines(caller)} on line.id = tire.line_id,
+      lateral (select * from {with_hours(caller)} inspected
+        where inspected.tire_id = tire.id order by at desc limit 1) latest
+    where tire.id = any({ids}) and new_mm is not null and worn_mm is not null
+    """)
+  Map.of(found, row => (row.tire_id, row.inspected))
+}
+
 // A tire can't be retired with more tread than it was last seen to have.
 pub fn check_last_depth(shop: Caller<Shop>, edit tx: Tx, tire_id: Id<Tires>, tread_mm: Depth) {
-  latest = tx.one<Depth>("""
+  last_mm = tx.one<Depth>("""
     select tread_mm from {access.inspections(shop)} where tire_id = {tire_id} order by at desc limit 1
     """)
     else return
-  if tread_mm > latest {
-    fail error.conflict("The tire's latest inspection found {latest} mm.", code: "above_inspection")
+  if tread_mm > last_mm {
+    fail error.conflict(
+      "The tire's latest inspection found {last_mm} mm.",
+      code: "above_inspection",
+    )
   }
 }
 

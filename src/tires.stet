@@ -1,5 +1,6 @@
 // The shop records each tire's delivery against an order line.
 import error
+import format { Flat }
 import json { Json }
 import sql { Row }
 import server/db { Page, Tx }
@@ -9,8 +10,10 @@ import server/row_ids { Id }
 import server/verbs { Verbs }
 import ./access { Caller, Everyone, Lines, Shop, Suppliers, Tires }
 import ./fittings
-import ./guarantee { Cause, Hours, max_quantity }
+import ./forecast
+import ./guarantee { Cause, Hours, LifeHours, max_quantity }
 import ./inputs { Paging }
+import ./inspections
 import ./orders
 import ./tread { Depth }
 
@@ -125,18 +128,40 @@ fn deliver(shop: Caller<Shop>, edit tx: Tx, id: Id<Lines>, new: NewDelivery) -> 
   })
 }
 
+data ShownTire is Json { tire: Flat<Tire>, forecast_hours: LifeHours? }
+
+// Until it's retired, a tire shows its latest inspection's depth, and a forecast from that.
+fn with_forecasts<G>(caller: Caller<G>, edit tx: Tx, found: [Tire]) -> List<ShownTire> {
+  unretired = found.filter(tire => tire.status != :retired).map(tire => tire.id)
+  inspected = inspections.latest(caller, edit tx, unretired)
+  found.map(tire => {
+    latest = inspected.get(tire.id) else return ShownTire { tire: Flat(tire), forecast_hours: none }
+    ShownTire {
+      tire: Flat(Tire { ..tire, tread_mm: latest.tread.tread_mm }),
+      forecast_hours: forecast.life_hours(latest, tire.hours),
+    }
+  })
+}
+
 data Filter is http.Query { line_id: Id<Lines>?, serial: Serial?, status: Status? }
 
-fn list_tires(caller: Caller<Everyone>, edit tx: Tx, filter: Filter, paging: Paging) -> Page<Tire> {
+fn list_tires(
+  caller: Caller<Everyone>,
+  edit tx: Tx,
+  filter: Filter,
+  paging: Paging,
+) -> Page<ShownTire> {
   var rows = with_lives(caller)
   if filter.line_id is some(id) { rows = rows.where("line_id = {id}") }
   if filter.serial is some(serial) { rows = rows.where("serial = {serial.upper_ascii()}") }
   if filter.status is some(status) { rows = rows.where("status = {status}") }
-  tx.page<Tire>(rows, "id", paging.page())
+  page = tx.page<Tire>(rows, "id", paging.page())
+  Page { items: with_forecasts(caller, edit tx, page.items), next: page.next }
 }
 
-fn show_tire(caller: Caller<Everyone>, edit tx: Tx, id: Id<Tires>) -> Tire {
-  find(caller, edit tx, id)
+fn show_tire(caller: Caller<Everyone>, edit tx: Tx, id: Id<Tires>) -> ShownTire {
+  tire = find(caller, edit tx, id)
+  with_forecasts(caller, edit tx, [tire])[0]
 }
 
 // For a tire that was entered by mistake. Its line then waits for another.
