@@ -85,7 +85,7 @@ Every role may read these, but a supplier is shown only its own rows.
 | `GET` | Filters |
 |-|-|
 | `/orders`, `/orders/:id` | `supplier_id`, `is_open` |
-| `/lines`, `/lines/:id`, with hours, shortfall and credit | `order_id`, `supplier_id`, `is_open` |
+| `/lines`, `/lines/:id`, with depths, hours, shortfall, credit and `forecast` | `order_id`, `supplier_id`, `is_open` |
 | `/tires`, `/tires/:id`, with any `tread_mm` and `forecast_hours` | `line_id`, `serial`, `status` (`in_stock`, `running` or `retired`) |
 | `/fittings` | `tire_id`, `truck_id`, `is_current` |
 | `/amendments`, with each fitting that was `deleted` by the shop, or `voided`, `added` or `corrected` by an arbiter | `line_id`, `serial` |

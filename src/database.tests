@@ -819,6 +819,8 @@ test "the later rules can be added to a database that's in use" {
       lines = scenes.admin().get("/lines")
       expect lines.int_at("items.0.settled_credit_cents") == 100
       expect lines.int_at("items.1.totals.achieved_hours") == 7
+      expect not lines.contains("_mm") and lines.int_at("items.0.totals.waived_hours") == 0
+      expect lines.int_at("items.0.forecast.credit_cents") == 100
       expect scenes.admin().get("/amendments").int_at("items.size") == 0
       expect refusal_of("delete from reading").contains("fitting_meters_are_readings")
       expect scenes.with_token("spare", "spare").get("/lines").status() == 401

@@ -28,7 +28,7 @@ pub Cause is Row
 
 // A delivered tire. Once it's retired it has a cause, and may have a tread. Those are the shop's
 // until they're decided.
-pub data Life { hours: Hours, cause: Cause?, is_decided: Bool, tread: Tread? = none }
+pub data Life { hours: LifeHours, cause: Cause?, is_decided: Bool, tread: Tread? = none }
 
 pub data Totals is Json {
   promised_hours: Int,

@@ -1,4 +1,5 @@
-// Where each order line stands: its tires, its hours so far, and what its shortfall is worth.
+// Where each order line stands: its tires, its hours so far, what its shortfall is worth, and what
+// that's forecast to be.
 import format { Flat }
 import json { Json }
 import sql { Row }
@@ -7,9 +8,11 @@ import server/http
 import server/row
 import server/row_ids { Id }
 import server/verbs { Verbs }
-import ./access { Caller, Everyone, Lines, Orders, Suppliers }
+import ./access { Caller, Everyone, Lines, Orders, Suppliers, Tires }
+import ./forecast { Forecast, Prospect }
 import ./guarantee { Cause, Hours, Life, Totals }
 import ./inputs { Paging }
+import ./inspections
 import ./orders { Line }
 import ./settlement { Cents }
 import ./tires
@@ -35,9 +38,11 @@ pub data Standing is Json {
   tires: TireCounts,
   totals: Totals,
   interim_cents: Int,
+  forecast: Forecast,
 }
 
 data Delivered is Row {
+  id: Id<Tires>,
   status: tires.Status,
   hours: Hours,
   cause: Cause?,
@@ -52,7 +57,7 @@ fn Delivered.life(self, line: Line) -> Life {
 
 fn delivered<G>(caller: Caller<G>, edit tx: Tx, line: Line) -> List<Delivered> {
   tx.all<Delivered>("""
-    select status, hours, cause, tread_mm, is_decided from {tires.with_lives(caller)} lives
+    select id, status, hours, cause, tread_mm, is_decided from {tires.with_lives(caller)} lives
     where line_id = {line.id}
     """)
 }
@@ -79,13 +84,22 @@ fn count_tires(quantity: Int, found: [Delivered]) -> TireCounts {
   }
 }
 
+fn prospects<G>(caller: Caller<G>, edit tx: Tx, line: Line, found: [Delivered]) -> List<Prospect> {
+  // A line with no depths has no inspections to look for.
+  wearing = found.filter(tire => line.new_mm is not none and tire.status != :retired)
+  inspected = inspections.latest(caller, edit tx, wearing.map(tire => tire.id))
+  found.map(tire => Prospect { life: tire.life(line), latest: inspected.get(tire.id) })
+}
+
 pub fn of<G>(caller: Caller<G>, edit tx: Tx, line: Line) -> Standing {
   found = delivered(caller, edit tx, line)
+  interim = interim_cents(caller, edit tx, line)
   Standing {
     line: Flat(line),
     tires: count_tires(line.terms.quantity, found),
     totals: guarantee.totals(line.terms, found.map(tire => tire.life(line))),
-    interim_cents: interim_cents(caller, edit tx, line),
+    interim_cents: interim,
+    forecast: forecast.of_line(line.terms, prospects(caller, edit tx, line, found), interim),
   }
 }
 
