@@ -21,14 +21,28 @@ const last_hour = 24
 const all_hours: List<Int> = List.filled_by(last_hour, at => at)
 
 data Order { supplier: Int, credit_used: Int }
-data Line { order: Int, supplier: Int, terms: Terms, interim: Int = 0, settled_for: Int? = none }
+data Depths { new_mm: Int, worn_mm: Int }
+
+data Line {
+  order: Int,
+  supplier: Int,
+  terms: Terms,
+  depths: Depths? = none,
+  interim: Int = 0,
+  settled_for: Int? = none,
+}
+
 data Tire { line: Int, serial: Text, delivered_at: Int }
 data Reading { truck: Int, at: Int }
 data Fitting { tire: Int, truck: Int, position: Int, start: Int, end: Int? }
+data Inspection { tire: Int, at: Int, mm: Int }
 
 data Failure {
   tire: Int,
   cause: Cause,
+  reported_mm: Int?,
+  disputed_mm: Int? = none,
+  ruled_mm: Int? = none,
   is_disputed: Bool = false,
   disputed_hours: Int? = none,
   is_decided: Bool = false,
@@ -45,6 +59,7 @@ data Model {
   tires: Map<Int, Tire> = Map(),
   readings: Map<Int, Reading> = Map(),
   fittings: Map<Int, Fitting> = Map(),
+  inspections: Map<Int, Inspection> = Map(),
   failures: Map<Int, Failure> = Map(),
   amendments: List<ShownAmendment> = [],
   // Each action so far, with the status that it got.
@@ -79,15 +94,15 @@ fn Model.fittings_of(self, tire: Int) -> List<Fitting> {
 }
 
 // An hour isn't known to have been worked until the meter is read after it.
-fn Model.earns(self, fitting: Fitting, at: Int) -> Bool {
+fn Model.earns(self, fitting: Fitting, at: Int, by: Int = last_hour) -> Bool {
   fitting.covers(at)
     and @worked[fitting.truck - 1][at]
-    and @read_at(fitting.truck).any(later => later > at)
+    and @read_at(fitting.truck).any(later => at < later <= by)
 }
 
-fn Model.hours(self, tire: Int) -> Int {
+fn Model.hours(self, tire: Int, by: Int = last_hour) -> Int {
   fittings = @fittings_of(tire)
-  all_hours.count(at => fittings.any(fitting => @earns(fitting, at)))
+  all_hours.count(at => fittings.any(fitting => @earns(fitting, at, by)))
 }
 
 fn Model.failure_of(self, tire: Int) -> Failure? {
@@ -111,14 +126,53 @@ fn Model.counted(self, line: Int) -> List<Int> {
 
 fn Model.is_decided(self, tire: Int) -> Bool { @failure_of(tire)?.is_decided else false }
 
-fn Model.due(self, line: Int) -> Int {
-  Terms { unit_price_cents, guaranteed_hours, .. } = @lines[line].terms
+fn Model.inspections_of(self, tire: Int) -> List<Inspection> {
+  @inspections.values().filter(inspection => inspection.tire == tire)
+}
+
+fn Model.latest(self, tire: Int) -> Inspection? {
+  @inspections_of(tire).max_by(inspection => inspection.at)
+}
+
+fn Failure.depth(self) -> Int? { @ruled_mm else @reported_mm }
+
+fn Model.depth(self, tire: Int) -> Int? { @failure_of(tire)?.depth() else @latest(tire)?.mm }
+
+fn Model.depths_for(self, tire: Int) -> Depths? { @lines[@tires[tire].line].depths }
+
+// It's the number of whole guaranteed hours that the tread which was left would have covered.
+fn Model.waived(self, tire: Int) -> Int {
+  failure = @failure_of(tire) else return 0
+  (some(mm), some(depths), :wear) =
+    (failure.depth(), @depths_for(tire), failure.cause) else return 0
+  guaranteed = @lines[@tires[tire].line].terms.guaranteed_hours
+  List.filled_by(guaranteed, i => i + 1).count(hours => {
+    hours * (depths.new_mm - depths.worn_mm) <= guaranteed * (mm - depths.worn_mm)
+  })
+}
+
+fn Model.forecast(self, tire: Int) -> Int? {
+  (latest, depths) = (try @latest(tire), try @depths_for(tire))
+  (then, usable) = (@hours(tire, by: latest.at), depths.new_mm - depths.worn_mm)
+  is_telling = then > 0 and depths.new_mm - latest.mm >= usable.ceil_div(10)
+  if @failure_of(tire) is not none or not is_telling { return none }
+  max(then * usable / (depths.new_mm - latest.mm), @hours(tire))
+}
+
+fn Model.shortfall(self, line: Int, is_forecast: Bool) -> Int {
+  guaranteed = @lines[line].terms.guaranteed_hours
   missing = @counted(line).sum(tire => {
-    short = guaranteed_hours - @hours(tire)
-    if @failure_of(tire) is none { min(short, 0) } else { short }
+    if is_forecast and @forecast(tire) is some(life) { return guaranteed - life }
+    short = guaranteed - @hours(tire)
+    if @failure_of(tire) is none { min(short, 0) } else { short - @waived(tire) }
   })
 
-  (max(missing, 0) * unit_price_cents + guaranteed_hours / 2) / guaranteed_hours
+  max(missing, 0)
+}
+
+fn Model.due(self, line: Int, is_forecast: Bool = false) -> Int {
+  Terms { unit_price_cents, guaranteed_hours, .. } = @lines[line].terms
+  (@shortfall(line, is_forecast) * unit_price_cents + guaranteed_hours / 2) / guaranteed_hours
 }
 
 fn cost(lines: [Terms]) -> Int { lines.sum(terms => terms.quantity * terms.unit_price_cents) }
@@ -136,27 +190,30 @@ fn Model.unused(self, supplier: Int) -> Int {
 // ## Actions
 // Each takes a step in the server and in the model, and expects the server's exact status.
 
-table Action     | weight: F64 | accepted: Int {
-  order          | 2.0         | 201
-  deliver        | 5.0         | 201
-  delete_tire    | 1.5         | 204
-  read           | 2.0         | 201
-  misread        | 1.5         | 201
-  delete_reading | 1.5         | 204
-  fit            | 10.0        | 201
-  remove         | 4.0         | 200
-  delete_fitting | 2.0         | 204
-  add_fitting    | 3.0         | 201
-  void           | 1.5         | 204
-  correct        | 4.0         | 200
-  report         | 4.0         | 201
-  withdraw       | 1.5         | 204
-  agree          | 1.5         | 200
-  dispute        | 2.0         | 200
-  rule           | 1.5         | 200
-  lower          | 1.5         | 200
-  credit         | 3.0         | 201
-  settle         | 2.0         | 201
+table Action        | weight: F64 | accepted: Int {
+  order             | 2.0         | 201
+  deliver           | 5.0         | 201
+  delete_tire       | 1.5         | 204
+  read              | 2.0         | 201
+  misread           | 1.5         | 201
+  delete_reading    | 1.5         | 204
+  fit               | 10.0        | 201
+  remove            | 4.0         | 200
+  delete_fitting    | 2.0         | 204
+  add_fitting       | 3.0         | 201
+  void              | 1.5         | 204
+  correct           | 4.0         | 200
+  set_depths        | 2.0         | 200
+  inspect           | 7.0         | 201
+  delete_inspection | 1.5         | 204
+  report            | 4.0         | 201
+  withdraw          | 1.5         | 204
+  agree             | 1.5         | 200
+  dispute           | 2.0         | 200
+  rule              | 1.5         | 200
+  lower             | 1.5         | 200
+  credit            | 3.0         | 201
+  settle            | 2.0         | 201
 }
 
 fn Model.accepts(edit self, action: Action, reply: Reply, is_allowed: Bool) -> Bool {
@@ -193,7 +250,8 @@ fn Model.deliver(edit self, line: Int, at: Int) {
 }
 
 fn Model.delete_tire(edit self, tire: Int) {
-  is_unused = @fittings_of(tire).is_empty() and @failure_of(tire) is none
+  is_unused =
+    @fittings_of(tire).is_empty() and @inspections_of(tire).is_empty() and @failure_of(tire) is none
   if @accepts(:delete_tire, @mines[0].shop.delete("/tires/{tire}"), is_unused) {
     _ = @tires.swap_remove(tire)
   }
@@ -320,10 +378,54 @@ fn Model.correct(edit self, truck: Int, errors: Map<Int, Int>) {
   }
 }
 
-fn Model.report(edit self, tire: Int, cause: Cause) {
-  reply = @mines[0].report(tire, cause)
-  if @accepts(:report, reply, @status(tire) == "in_stock") {
-    @failures[reply.int_at("id")] = Failure { tire, cause }
+fn Model.set_depths(edit self, line: Int, depths: Depths) {
+  reply = @mines[0].set_depths(line, depths.new_mm, depths.worn_mm)
+  is_measured = @tires_of(line).any(tire => @depth(tire) is not none)
+  if @accepts(:set_depths, reply, @lines[line].settled_for is none and not is_measured) {
+    @lines[line].depths = depths
+  }
+}
+
+fn Model.could_have(self, tire: Int, mm: Int) -> Bool {
+  @depths_for(tire) is some(depths) and mm <= depths.new_mm
+}
+
+fn Model.inspect(edit self, new: Inspection) {
+  Inspection { tire, at, mm } = new
+  all = (@inspections_of(tire) + [new]).sorted_by(inspection => inspection.at)
+  only_wears = List
+    .filled_by(all.size - 1, i => i + 1)
+    .all(i => all[i - 1].at < all[i].at and all[i - 1].mm >= all[i].mm)
+  is_in_use = @tires[tire].delivered_at <= at and @failure_of(tire) is none
+  reply = @mines[0].inspect(tire, hour(at), mm)
+  if @accepts(:inspect, reply, is_in_use and only_wears and @could_have(tire, mm)) {
+    @inspections[reply.int_at("id")] = new
+  }
+}
+
+fn Model.delete_inspection(edit self, id: Int) {
+  reply = @mines[0].shop.delete("/inspections/{id}")
+  if @accepts(:delete_inspection, reply, @failure_of(@inspections[id].tire) is none) {
+    _ = @inspections.swap_remove(id)
+  }
+}
+
+fn Model.report(edit self, tire: Int, cause: Cause, mm: Int?) {
+  reply = @mines[0].report(tire, cause, mm)
+  if mm is none and @depths_for(tire) is not none {
+    expect reply.status() == 400
+    @outcomes.push((:report, 400))
+    return
+  }
+
+  fits = if mm is some(depth) {
+    @could_have(tire, depth) and depth <= (@latest(tire)?.mm else depth)
+  } else {
+    true
+  }
+
+  if @accepts(:report, reply, @status(tire) == "in_stock" and fits) {
+    @failures[reply.int_at("id")] = Failure { tire, cause, reported_mm: mm }
   }
 }
 
@@ -340,19 +442,27 @@ fn Model.agree(edit self, id: Int, by: Int) {
   if @accepts(:agree, reply, not @failures[id].is_decided) { @failures[id].is_decided = true }
 }
 
-fn Model.dispute(edit self, id: Int, cause: Cause, hours: Int?, by: Int) {
-  (reply, failure) = (@mines[by - 1].dispute(id, cause, hours), @failures[id])
+fn Model.may_answer_with(self, failure: Failure, mm: Int?) -> Bool {
+  depth = mm else return true
+  failure.reported_mm is not none and @could_have(failure.tire, depth)
+}
+
+fn Model.dispute(edit self, id: Int, cause: Cause, hours: Int?, mm: Int?, by: Int) {
+  (reply, failure) = (@mines[by - 1].dispute(id, cause, hours, mm), @failures[id])
   if @hides(:dispute, reply, by, @supplier_of(failure.tire)) { return }
   is_answered = failure.is_disputed or failure.is_decided
-  differs = cause != failure.cause or (hours is some(figure) and figure != @hours(failure.tire))
-  if @accepts(:dispute, reply, not is_answered and differs) {
-    @failures[id] = Failure { ..failure, is_disputed: true, disputed_hours: hours }
+  differs = cause != failure.cause
+    or (hours is some(figure) and figure != @hours(failure.tire))
+    or (mm is not none and mm != failure.reported_mm)
+  if @accepts(:dispute, reply, not is_answered and differs and @may_answer_with(failure, mm)) {
+    @failures[id] = Failure { ..failure, is_disputed: true, disputed_hours: hours, disputed_mm: mm }
   }
 }
 
-fn Model.rule(edit self, id: Int, cause: Cause) {
-  if @accepts(:rule, @mines[0].rule(id, cause), not @failures[id].is_decided) {
-    @failures[id] = Failure { ..@failures[id], cause, is_decided: true }
+fn Model.rule(edit self, id: Int, cause: Cause, mm: Int?) {
+  is_allowed = not @failures[id].is_decided and @may_answer_with(@failures[id], mm)
+  if @accepts(:rule, @mines[0].rule(id, cause, mm), is_allowed) {
+    @failures[id] = Failure { ..@failures[id], cause, ruled_mm: mm, is_decided: true }
   }
 }
 
@@ -392,7 +502,15 @@ fn Model.settle(edit self, id: Int, by: Int) {
 data Listed<T> { items: List<T>, next: Text? }
 Listed<T: Json> is Json
 
-data ShownTire is Json { id: Int, status: Text, hours: Int, cause: Cause?, is_decided: Bool }
+data ShownTire is Json {
+  id: Int,
+  status: Text,
+  hours: Int,
+  cause: Cause?,
+  is_decided: Bool,
+  tread_mm: Int?,
+  forecast_hours: Int?,
+}
 
 data ShownFitting is Json { id: Int, fitted_meter: Int, removed_meter: Int?, hours: Int }
 
@@ -405,13 +523,28 @@ data ShownAmendment is Json {
   after: ShownFitting?,
 }
 
-data ShownFailure is Json { id: Int, serial: Text, hours: Int, disputed_hours: Int? }
-data ShownTotals { promised_hours: Int, achieved_hours: Int, credit_cents: Int }
+data ShownInspection is Json { id: Int, tire_id: Int, at: Moment, tread_mm: Int, hours: Int }
+
+data ShownFailure is Json {
+  id: Int,
+  serial: Text,
+  hours: Int,
+  disputed_hours: Int?,
+  reported_tread_mm: Int?,
+  disputed_tread_mm: Int?,
+  decided_tread_mm: Int?,
+}
+
+data ShownTotals { promised_hours: Int, waived_hours: Int, achieved_hours: Int, credit_cents: Int }
+data ShownForecast { shortfall_hours: Int, credit_cents: Int, final_cents: Int }
 
 data ShownLine is Json {
   id: Int,
   terms: Terms,
+  new_mm: Int?,
+  worn_mm: Int?,
   totals: ShownTotals,
+  forecast: ShownForecast,
   interim_cents: Int,
   settled_credit_cents: Int?,
 }
@@ -426,6 +559,8 @@ fn Model.shown_tire(self, id: Int) -> ShownTire {
     hours: @hours(id),
     cause: @failure_of(id)?.cause,
     is_decided: @is_decided(id),
+    tread_mm: @depth(id),
+    forecast_hours: @forecast(id),
   }
 }
 
@@ -439,22 +574,53 @@ fn Model.shown_fitting(self, id: Int) -> ShownFitting {
   }
 }
 
+fn Model.shown_inspection(self, id: Int) -> ShownInspection {
+  Inspection { tire, at, mm } = @inspections[id]
+  ShownInspection { id, tire_id: tire, at: hour(at), tread_mm: mm, hours: @hours(tire, by: at) }
+}
+
 fn Model.shown_failure(self, id: Int) -> ShownFailure {
-  Failure { tire, disputed_hours, .. } = @failures[id]
-  ShownFailure { id, serial: @tires[tire].serial, hours: @hours(tire), disputed_hours }
+  failure = @failures[id]
+  ShownFailure {
+    id,
+    serial: @tires[failure.tire].serial,
+    hours: @hours(failure.tire),
+    disputed_hours: failure.disputed_hours,
+    reported_tread_mm: failure.reported_mm,
+    disputed_tread_mm: failure.disputed_mm,
+    decided_tread_mm: if failure.is_decided { failure.depth() } else { none },
+  }
 }
 
 fn Model.shown_line(self, id: Int) -> ShownLine {
-  Line { terms, interim, settled_for, .. } = @lines[id]
+  Line { terms, depths, interim, settled_for, .. } = @lines[id]
   excluded = @tires_of(id).size - @counted(id).size
+  waived_hours = @tires_of(id).sum(tire => @waived(tire))
   totals = ShownTotals {
-    promised_hours: terms.guaranteed_hours * (terms.quantity - excluded),
+    promised_hours: terms.guaranteed_hours * (terms.quantity - excluded) - waived_hours,
+    waived_hours,
     achieved_hours: @counted(id).sum(tire => @hours(tire)),
     // Whatever has happened since, a settled line is still worth what it settled for.
     credit_cents: settled_for else @due(id),
   }
 
-  ShownLine { id, terms, totals, interim_cents: interim, settled_credit_cents: settled_for }
+  credit_cents = settled_for else @due(id, is_forecast: true)
+  forecast = ShownForecast {
+    shortfall_hours: @shortfall(id, is_forecast: true),
+    credit_cents,
+    final_cents: credit_cents - interim,
+  }
+
+  ShownLine {
+    id,
+    terms,
+    new_mm: depths?.new_mm,
+    worn_mm: depths?.worn_mm,
+    totals,
+    forecast,
+    interim_cents: interim,
+    settled_credit_cents: settled_for,
+  }
 }
 
 fn Model.shown_order(self, id: Int) -> ShownOrder {
@@ -482,6 +648,7 @@ fn listed<T: Json + Owned>(viewer: TestClient, path: Str) -> List<T> {
 fn Model.compare(self, viewer: TestClient, suppliers: [Int]) {
   tires = @tires.keys().sorted().filter(id => suppliers.has(@supplier_of(id)))
   fittings = @fittings.keys().sorted().filter(id => tires.has(@fittings[id].tire))
+  inspections = @inspections.keys().sorted().filter(id => tires.has(@inspections[id].tire))
   failures = @failures.keys().sorted().filter(id => tires.has(@failures[id].tire))
   lines = @lines.keys().filter(id => suppliers.has(@lines[id].supplier))
   orders = @orders.keys().filter(id => suppliers.has(@orders[id].supplier))
@@ -489,6 +656,8 @@ fn Model.compare(self, viewer: TestClient, suppliers: [Int]) {
   expect listed<ShownFitting>(viewer, "/fittings") == fittings.map(id => @shown_fitting(id))
   expect listed<ShownAmendment>(viewer, "/amendments")
     == @amendments.filter(entry => suppliers.has(@lines[entry.line_id].supplier))
+  expect listed<ShownInspection>(viewer, "/inspections")
+    == inspections.map(id => @shown_inspection(id))
   expect listed<ShownFailure>(viewer, "/failures") == failures.map(id => @shown_failure(id))
   expect listed<ShownLine>(viewer, "/lines") == lines.map(id => @shown_line(id))
   expect listed<ShownOrder>(viewer, "/orders") == orders.map(id => @shown_order(id))
@@ -515,6 +684,15 @@ fn draw_terms(edit rng: Rng) -> Terms {
 // An amount is most likely to go wrong at its limit, or a cent over it.
 fn draw_cents(edit rng: Rng, limit: Int) -> Int {
   max([limit / 2, limit, limit + 1][rng.below(3)], 1)
+}
+
+fn draw_depths(edit rng: Rng) -> Depths {
+  Depths { new_mm: 20 + rng.below(6), worn_mm: rng.below(8) }
+}
+
+// It's usually given just if one is wanted, and is then seldom above `limit`.
+fn draw_depth(edit rng: Rng, limit: Int?) -> Int? {
+  if rng.chance(0.1) == (limit is none) { rng.below((limit else 20) + 2) } else { none }
 }
 
 fn draw_caller(edit rng: Rng, owner: Int) -> Int {
@@ -571,20 +749,37 @@ fn Model.act(edit self, edit rng: Rng, action: Action) {
       if errors.is_empty() or rng.chance(0.1) { errors[at] = error }
       @correct(truck, errors)
     }
+    :set_depths => {
+      line = pick(edit rng, @lines, id => @lines[id].depths is none) else return
+      @set_depths(line, draw_depths(edit rng))
+    }
+    :inspect => {
+      tire = pick(edit rng, @tires, id => @status(id) != "retired" and @hours(id) > 0) else return
+
+      // Tread wears about a millimeter an hour, so most inspections agree with the others.
+      @inspect(Inspection { tire, at, mm: last_hour - at + rng.below(3) - 1 })
+    }
+    :delete_inspection => @delete_inspection(rng.choice(@inspections.keys()) else return)
     :report => {
-      tire = pick(edit rng, @tires, id => @status(id) == "in_stock" and @hours(id) > 0)
-      @report(tire else return, cause)
+      tire = pick(edit rng, @tires, id => @status(id) == "in_stock" and @hours(id) > 0) else return
+      @report(tire, cause, draw_depth(edit rng, @latest(tire)?.mm else @depths_for(tire)?.new_mm))
     }
     :withdraw | :agree | :dispute | :rule => {
       id = pick(edit rng, @failures, id => not @failures[id].is_decided) else return
       by = draw_caller(edit rng, @supplier_of(@failures[id].tire))
+      mm = match rng.below(3) {
+        0 => none
+        1 => @failures[id].reported_mm
+        else => draw_depth(edit rng, @depths_for(@failures[id].tire)?.new_mm)
+      }
+
       match action {
         :agree => @agree(id, by)
         :dispute => {
           hours = @hours(@failures[id].tire) + rng.below(2)
-          @dispute(id, cause, if rng.chance(0.3) { none } else { some(hours) }, by)
+          @dispute(id, cause, if rng.chance(0.3) { none } else { some(hours) }, mm, by)
         }
-        :rule => @rule(id, cause)
+        :rule => @rule(id, cause, mm)
         else => @withdraw(id)
       }
     }
@@ -611,7 +806,9 @@ fn Model.finish(edit self) {
   }
 
   for id in @tires.keys() {
-    if @failure_of(id) is none { @report(id, :wear) }
+    if @failure_of(id) is none {
+      @report(id, :wear, @latest(id)?.mm else @depths_for(id).map(depths => depths.new_mm / 2))
+    }
   }
 
   for id in @failures.keys() { @agree(id, @supplier_of(@failures[id].tire)) }
@@ -624,8 +821,8 @@ fn Model.finish(edit self) {
   expect @lines.values().all(line => line.settled_for is not none)
 }
 
-// Each history begins with two lines from supplier 1 and one from supplier 2. This returns the
-// outcomes of the actions that were drawn.
+// Each history begins with two lines from supplier 1, of which the first has depths, and one from
+// supplier 2. This returns the outcomes of the actions that were drawn.
 fn play(seed: Int, steps: Int) -> List<(Action, Int)> {
   var rng = random.new(seed)
   var model = Model {
@@ -636,6 +833,7 @@ fn play(seed: Int, steps: Int) -> List<(Action, Int)> {
   _ = (model.mines[0].add_truck("T1"), model.mines[0].add_truck("T2"))
   model.order(1, [draw_terms(edit rng), draw_terms(edit rng)])
   model.order(2, [draw_terms(edit rng)])
+  model.set_depths(1, draw_depths(edit rng))
   weights = Action.all.map(action => action.weight)
   for _ in 0..steps {
     model.act(edit rng, Action.all[rng.weighted(weights) else panic("the weights are positive")])
@@ -657,6 +855,7 @@ fn Action.statuses(self) -> List<Int> {
   match self {
     :read | :delete_reading => [@accepted]
     :agree | :dispute | :credit | :settle => [@accepted, 409, 404]
+    :report => [@accepted, 409, 400]
     else => [@accepted, 409]
   }
 }
