@@ -11,7 +11,7 @@ with scenarios
 with Keys, keys.KeyChecks = scenes.test_keys()
 
 // The rival's line 1 is ready to settle. Its line 2 has a credit, an unanswered failure 2, and tire
-// 3, which is running on truck 3. Its order 2 uses some of the credit.
+// 3, which is running on truck 3 and has a forecast. Its order 2 uses some of the credit.
 fn add_rival() -> Mine {
   rival = add_mine("rival")
   _ = rival.agree(rival.wear_out(rival.order(1, "R-1"), "r1", 1_000, :defect))
@@ -21,6 +21,8 @@ fn add_rival() -> Mine {
   _ = (rival.deliver(2, ["r3"]), rival.add_truck("shared"))
   expect rival.fit(3, 3, 1, hour(0), 0).status() == 201
   expect rival.read_meter(3, hour(9_000), 6_000).status() == 201
+  _ = rival.set_depths(2)
+  expect rival.inspect(3, hour(9_000), 30).status() == 201
   rival
 }
 
@@ -72,6 +74,7 @@ fn pry(rival: Mine) {
   }
 
   for id in 1..=4 {
+    _ = rival.dispute(id, :defect, tread_mm: 95)
     _ = (rival.dispute(id, :defect), rival.dispute(id, :wear), rival.agree(id))
     _ = rival.supplier.post("/lines/{id}/settlement", "")
   }
@@ -91,6 +94,8 @@ const searches: List<Text> = [
   "/amendments?line_id=3",
   "/amendments?serial=z9",
   "/amendments?serial=r1",
+  "/inspections?limit=1",
+  "/inspections?tire_id=4",
   "/failures?limit=2",
   "/failures?status=reported",
   "/credits?limit=2",
@@ -114,6 +119,23 @@ fn expect_hidden(first: fn(Mine) -> Reply, second: fn(Mine) -> Reply) {
 test "a rival can't tell a supplier's prices, serials, hours, credits or settlements" {
   set_time_limit(10m)
   expect_hidden(mine => cheap.run_to_credit(mine), mine => dear.run_to_credit(mine))
+}
+
+// Tires 4 and 5 have a forecast each, until the second is scrapped.
+fn measure(mine: Mine, new_mm: Int, tread_mm: Int) -> Reply {
+  _ = (mine.set_depths(mine.order(2), new_mm, new_mm / 5), mine.deliver(3, ["a1", "a2"]))
+  for tire in 4..=5 {
+    _ = mine.fit(tire, 3, tire, hour(0), 0, (hour(9_000), 6_000))
+    expect mine.inspect(tire, hour(9_000), tread_mm).status() == 201
+  }
+
+  expect mine.report(5, :wear, tread_mm).status() == 201
+  mine.supplier.get("/lines/3")
+}
+
+test "a rival can't tell a supplier's depths, inspections or forecasts" {
+  set_time_limit(10m)
+  expect_hidden(mine => measure(mine, 90, 25), mine => measure(mine, 140, 111))
 }
 
 test "a rival can't tell another's id from one that isn't in use" {

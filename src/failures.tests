@@ -218,3 +218,12 @@ test "a depth can be disputed by itself, and the shop's stands unless a ruling g
     expect mine.supplier.get("/failures").json_at("items.0") == decided.body
   })
 }
+
+test "of an agreement and a ruling at once, only one depth stands" {
+  with_depths(mine => {
+    _ = mine.report(1, :wear, 20)
+    statuses = scenes.race(() => mine.agree(1), () => mine.rule(1, :wear, 40))
+    expect statuses is (200, 409) | (409, 200)
+    expect mine.buyer.get("/tires/1").int_at("tread_mm") == if statuses.0 == 200 { 20 } else { 40 }
+  })
+}

@@ -1,6 +1,6 @@
 import keys
 import server/scenarios
-import ./scenes { Mine, add_mine, day, with_depths }
+import ./scenes { Mine, add_mine, day, race, with_depths }
 
 with scenarios
 with Keys, keys.KeyChecks = scenes.test_keys()
@@ -92,5 +92,40 @@ test "an inspection's hours span trucks, and follow amendments" {
     expect inspected_hours(mine) == [2_200, 1_200]
     _ = mine.void(1)
     expect inspected_hours(mine) == [1_000, 0]
+  })
+}
+
+// ## Races
+
+test "of two inspections at once that disagree, only one stands" {
+  with_depths(mine => {
+    statuses =
+      race(() => mine.inspect(1, day("03-01"), 60), () => mine.inspect(1, day("04-01"), 80))
+    expect statuses is (201, 409) | (409, 201)
+  })
+}
+
+test "a depth that races a change of its line's is never left above a new tire's" {
+  is_report = each(false, true)
+  with_depths(mine => {
+    statuses = race(
+      () => if is_report { mine.report(1, :wear, 95) } else { mine.inspect(1, day("03-01"), 95) },
+      () => mine.set_depths(1, 90, 20),
+    )
+    expect statuses is (201, 409) | (409, 200)
+  })
+}
+
+test "a report that races an inspection is never left with more tread" {
+  with_depths(mine => {
+    statuses = race(() => mine.inspect(1, day("03-01"), 60), () => mine.report(1, :wear, 80))
+    expect statuses is (201, 409) | (409, 201)
+  })
+}
+
+test "a tire that's inspected and deleted at once is only one of the two" {
+  with_depths(mine => {
+    statuses = race(() => mine.inspect(1, day("03-01"), 60), () => mine.shop.delete("/tires/1"))
+    expect statuses is (201, 409) | (404, 204)
   })
 }

@@ -156,6 +156,46 @@ def largest_correction(buyer, shop, arbiter, supplier):
     assert entries == 51 * 32
 
 
+def largest_forecast(buyer, shop, supplier):
+    """Every tire of the largest line has a forecast, and is then scrapped with tread left."""
+    line = ok(buyer, "POST", "/orders", new_order("measured", 1_000))["lines"][0]["id"]
+    ok(buyer, "PUT", f"/lines/{line}/tread", {"new_mm": 200, "worn_mm": 0})
+    serials = [f"M{n}" for n in range(1_000)]
+    tires = ok(shop, "POST", f"/lines/{line}/deliveries", {"at": DELIVERED_AT, "serials": serials})["tires"]
+    removal = {"at": "2024-01-01T00:00:00Z", "meter": 25_000}
+    for n, tire in enumerate(tires):
+        if n % 32 == 0:
+            truck = ok(shop, "POST", "/trucks", {"name": f"M{n}", "positions": 32})["id"]
+        body = {"truck_id": truck, "position": n % 32 + 1, "at": DELIVERED_AT, "meter": 0, "removal": removal}
+        ok(shop, "POST", f"/tires/{tire['id']}/fittings", body)
+        ok(shop, "POST", f"/tires/{tire['id']}/inspections", {"at": removal["at"], "tread_mm": 100})
+
+    standing = ok(buyer, "GET", f"/lines/{line}", copy=1)
+    assert (standing["totals"]["credit_cents"], standing["forecast"]["credit_cents"]) == (0, 500 * TOP_PRICE)
+
+    for tire in tires:
+        body = {"cause": "wear", "tread_mm": 100, "reason": "It's half worn."}
+        failure = ok(shop, "POST", f"/tires/{tire['id']}/failure", body)
+        ok(supplier, "POST", f"/failures/{failure['id']}/agreement")
+
+    assert ok(buyer, "POST", f"/lines/{line}/settlement")["credit_cents"] == 250 * TOP_PRICE
+    standing = ok(buyer, "GET", f"/lines/{line}", copy=1)
+    assert (standing["totals"]["waived_hours"], standing["forecast"]["credit_cents"]) == (50_000_000, 250 * TOP_PRICE)
+
+
+def inspections_race(buyer, shop):
+    """Each inspection has more tread than the one before it, so only one can stand."""
+    line = ok(buyer, "POST", "/orders", new_order("inspected", 1))["lines"][0]["id"]
+    ok(buyer, "PUT", f"/lines/{line}/tread", {"new_mm": 100, "worn_mm": 20})
+    tire = ok(shop, "POST", f"/lines/{line}/deliveries", {"at": DELIVERED_AT, "serials": ["I"]})["tires"][0]["id"]
+
+    def inspect(i):
+        body = {"at": f"2021-0{i + 1}-01T00:00:00Z", "tread_mm": 50 + i}
+        return call(shop, "POST", f"/tires/{tire}/inspections", body, i)
+
+    assert race(6, inspect) == [201] + [409] * 5
+
+
 def corrections_race_settlement(buyer, shop, arbiter, supplier):
     for n in range(10):
         line = ok(buyer, "POST", "/orders", new_order(f"amended {n}", 1))["lines"][0]["id"]
@@ -196,6 +236,8 @@ def main():
         largest_credit(buyer, shop, supplier)
         largest_correction(buyer, shop, arbiter, supplier)
         corrections_race_settlement(buyer, shop, arbiter, supplier)
+        largest_forecast(buyer, shop, supplier)
+        inspections_race(buyer, shop)
     finally:
         for server in servers:
             server.terminate()
