@@ -143,6 +143,10 @@ pub fn totals(terms: Terms, tires: [Life]) -> Totals {
   shortfall_hours = max(promised_hours - achieved_hours - expected_hours, 0)
   credit_cents = terms.unit_price_cents.mul_div(shortfall_hours, guaranteed, :half_up)
     else panic("a credit is at most the line's price")
+  prove shortfall_hours <= guaranteed * counted(tires).size
+  prove terms.unit_price_cents * shortfall_hours
+    <= terms.unit_price_cents * guaranteed * counted(tires).size
+  prove credit_cents <= terms.unit_price_cents * counted(tires).size
   Totals {
     promised_hours,
     waived_hours,
@@ -190,6 +194,21 @@ pub proof fn unused_tires_change_no_credit(
   prove totals(Terms { ..terms, quantity }, delivered).shortfall_hours == shortfall
 }
 
+// If no tire of `better` misses more hours than its like in `worse`, its line is owed no more.
+proof fn fewer_missing_hours_earn_less(terms: Terms, better: [Life], worse: [Life]) {
+  require better.size == worse.size <= terms.quantity
+  require every i in 0..better.size {
+    missing_hours(terms.guaranteed_hours, better[i])
+      <= missing_hours(terms.guaranteed_hours, worse[i])
+  }
+
+  claim totals(terms, better).credit_cents <= totals(terms, worse).credit_cents
+
+  prove better.sum(tire => missing_hours(terms.guaranteed_hours, tire))
+    <= worse.sum(tire => missing_hours(terms.guaranteed_hours, tire))
+  prove totals(terms, better).shortfall_hours <= totals(terms, worse).shortfall_hours
+}
+
 // A supplier never owes more because its tires worked longer.
 pub proof fn more_hours_never_raise_credit(terms: Terms, tires: [Life], longer: [Life]) {
   require tires.size == longer.size <= terms.quantity
@@ -210,6 +229,11 @@ spec fn has_as_much_tread(first: Life, second: Life) -> Bool {
     and more.tread_mm >= less.tread_mm
 }
 
+proof fn more_tread_waives_more(guaranteed_hours: GuaranteedHours, deeper: Life, tire: Life) {
+  require deeper.cause == tire.cause and has_as_much_tread(deeper, tire)
+  claim waived(guaranteed_hours, deeper) >= waived(guaranteed_hours, tire)
+}
+
 // A supplier never owes more because its tires were measured, or were found to have more tread.
 pub proof fn unused_tread_never_raises_credit(terms: Terms, tires: [Life], deeper: [Life]) {
   require tires.size == deeper.size <= terms.quantity
@@ -220,6 +244,15 @@ pub proof fn unused_tread_never_raises_credit(terms: Terms, tires: [Life], deepe
   }
 
   claim totals(terms, deeper).credit_cents <= totals(terms, tires).credit_cents
+
+  prove every i in 0..tires.size {
+    missing_hours(terms.guaranteed_hours, deeper[i])
+      <= missing_hours(terms.guaranteed_hours, tires[i])
+  } by {
+    more_tread_waives_more(terms.guaranteed_hours, deeper[i], tires[i])
+  }
+
+  fewer_missing_hours_earn_less(terms, deeper, tires)
 }
 
 // The mine can't earn a credit by scrapping new tires as worn.
@@ -249,4 +282,6 @@ pub proof fn provisional_credit_stands(terms: Terms, tires: [Life], later: [Life
   }
 
   claim totals(terms, later).credit_cents >= totals(terms, tires).credit_cents
+
+  fewer_missing_hours_earn_less(terms, tires, later)
 }
