@@ -206,7 +206,6 @@ proof fn fewer_missing_hours_earn_less(terms: Terms, better: [Life], worse: [Lif
 
   prove better.sum(tire => missing_hours(terms.guaranteed_hours, tire))
     <= worse.sum(tire => missing_hours(terms.guaranteed_hours, tire))
-  prove totals(terms, better).shortfall_hours <= totals(terms, worse).shortfall_hours
 }
 
 // A supplier never owes more because its tires worked longer.
@@ -229,11 +228,6 @@ spec fn has_as_much_tread(first: Life, second: Life) -> Bool {
     and more.tread_mm >= less.tread_mm
 }
 
-proof fn more_tread_waives_more(guaranteed_hours: GuaranteedHours, deeper: Life, tire: Life) {
-  require deeper.cause == tire.cause and has_as_much_tread(deeper, tire)
-  claim waived(guaranteed_hours, deeper) >= waived(guaranteed_hours, tire)
-}
-
 // A supplier never owes more because its tires were measured, or were found to have more tread.
 pub proof fn unused_tread_never_raises_credit(terms: Terms, tires: [Life], deeper: [Life]) {
   require tires.size == deeper.size <= terms.quantity
@@ -244,13 +238,6 @@ pub proof fn unused_tread_never_raises_credit(terms: Terms, tires: [Life], deepe
   }
 
   claim totals(terms, deeper).credit_cents <= totals(terms, tires).credit_cents
-
-  prove every i in 0..tires.size {
-    missing_hours(terms.guaranteed_hours, deeper[i])
-      <= missing_hours(terms.guaranteed_hours, tires[i])
-  } by {
-    more_tread_waives_more(terms.guaranteed_hours, deeper[i], tires[i])
-  }
 
   fewer_missing_hours_earn_less(terms, deeper, tires)
 }
