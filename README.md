@@ -1,6 +1,6 @@
 # Haul Tire Life Guarantees
 
-An HTTP service on Postgres that keeps a mine's tire orders open until their guaranteed hours are delivered or credited. The tire shop records deliveries, fittings, removals and failures. The supplier agrees, or disputes the cause or the hours. An arbiter decides disputes, and can put wrong hours right. The service totals the hours, leaves out accidents, and works out the credit on each order line, which buyers use on later orders.
+An HTTP service on Postgres that keeps a mine's tire orders open until their guaranteed hours are delivered or credited. The tire shop records deliveries, fittings, removals, inspections and failures. The supplier agrees, or disputes the cause, the hours or the tread. An arbiter decides disputes, and can put wrong hours right. The service totals the hours, leaves out accidents and unused tread, and works out the credit on each order line, which buyers use on later orders. It also forecasts that credit from how fast the tires are wearing.
 
 NOTES.md has the rules, and the decisions that the spec left open.
 
@@ -13,6 +13,8 @@ It needs an empty database on Postgres 14 or later, whose URL is in `DATABASE_UR
     tmp/main &
 
 It listens on 127.0.0.1:8080, unless you set `HOST` or `PORT`. Set `HOSTS` to the names that it's called by.
+
+When you upgrade, stop the old copies before a buyer sets any depths. A build from before depths were added shows credits with nothing waived, and the database refuses its reports and settlements where that matters.
 
 `ADMIN_TOKEN` is the only token of account 1, the first admin. To replace it, change the setting and restart every copy.
 
@@ -80,6 +82,10 @@ A correction gives the new meter to every reading of that truck at each of its t
 
 **A settled line can't be amended.** Adding or voiding a fitting of one of its tires is a 409, and so is a correction that would change one. A wrong meter at either end of such a fitting stays for good, even where an open line's fitting shares it, so check the meters before settling.
 
+**Set a line's depths before its tires are retired.** They're whole millimeters, from 0 to 200, and are fixed while any of its tires has a depth on record. A tire that was reported before then has no depth, and waives nothing. With depths of 100 and 20, a tire that's scrapped as worn at 40 has a quarter of its usable tread left, so a quarter of its guaranteed hours move from the line's `promised_hours` to its `waived_hours`.
+
+A line's `forecast` has the `shortfall_hours` and `credit_cents` that it would end with if each tire wore out at its `forecast_hours`, and `final_cents`, which is that credit less the interim credits. It's only for planning, and makes no room for a credit.
+
 Every role may read these, but a supplier is shown only its own rows.
 
 | `GET` | Filters |
@@ -106,15 +112,17 @@ The numbers are those of the rules in NOTES.md.
 
 ### Proved
 
-These are about the functions in guarantee.stet, settlement.stet and verdict.stet. They take each tire's hours and cause, and the sum of the interim credits, as given. A proof can't see what SQL reads or saves, so none covers a route or a row.
+These are about the functions in guarantee.stet, settlement.stet, verdict.stet and forecast.stet. They take each tire's hours, cause and depth, its latest inspection, and the sum of the interim credits, as given. A proof can't see what SQL reads or saves, so none covers a route or a row.
 
 - An accident leaves both the promised and the achieved hours, and every other tire counts (2).
 - The credit is the shortfall's share of the price, to the nearest cent. It's never negative or more than the counted tires cost, and it's zero if the hours were delivered or no tire failed early (5).
-- More hours never raise the credit, and delivering or canceling unused tires doesn't change it. Running or retiring the tires that are left only lowers it if one gains hours beyond its guarantee.
+- More hours never raise the credit, and delivering or canceling unused tires doesn't change it. Running or retiring the tires that are left only lowers it if one passes its guarantee, counting any hours that it waives.
+- Only a worn tire waives hours. They're its unused tread's share of the guarantee, rounded down, and they leave the promised hours and not the achieved ones. Measuring a tire, or finding more tread on it, never raises the credit, and a line whose tires were all scrapped as worn with a new tire's tread earns none (10).
+- A tire has a forecast exactly when its inspection has some hours and a tenth of the usable tread is gone. It follows the formula in NOTES.md, and is never less than the tire's hours. A line's forecast is its totals with those tires worn out, and once every tire is retired, it's exactly the line's credit (11).
 - An interim credit's amount is allowed exactly when it fits in the provisional shortfall, along with the earlier ones.
 - An open line can settle exactly when every tire is delivered, retired and decided. Its interim and final credits then add up to its credit (4, 5).
-- Agreeing, disputing and ruling never change a decided cause, and only a ruling can decide on a cause that the shop didn't report (3).
-- An unanswered report can be disputed exactly when the supplier's cause or hours differ from the record.
+- Agreeing, disputing and ruling never change a decided cause or depth, and only a ruling can decide on one that the shop didn't report (3, 10).
+- An unanswered report can be disputed exactly when the supplier's cause, hours or depth differ from the record, unless it gives a depth where the report had none. A depth above the line's `new_mm` is refused too, which the database checks.
 
 ### Checked by the database at run time
 
@@ -123,16 +131,18 @@ It refuses any commit that would break one of these, whichever route or program 
 - **Hours (1).** A meter never runs backward or gains a whole hour on the clock, even by a correction, and nothing else in a reading changes. Each end of a fitting is a reading of its truck at that time, and it starts no earlier than the tire's delivery. A tire is in one place at a time, and a position holds one tire.
 - **Amendments (8, 9).** A fitting is only taken away, or has a meter rewritten, along with an entry that has its times and meters, and its tire's line and supplier. An entry never changes and is never deleted. A retired tire's fittings only change by an entry in an arbiter's name, and a settled line's never do.
 - **Causes (3).** A cause is decided in the name of an arbiter, or of the supplier if it's the one that the shop reported. After that it never changes, and nor does a dispute's cause or figure once it's made.
-- **Credits (2, 5).** The database works out a line's credit for itself, from the meters and the causes. A settlement has to be for exactly that, and the interim credits have to fit in it as each is issued. Credits that were saved before this check was added weren't checked again. A settled line's credits add up to its figure, and a credit never changes.
-- **Settling (4).** A line settles only when all of its tires are decided, and only then gets its final credit. A settled line never changes, and no line's price or guarantee does. No order or line is deleted, nor a tire that has a fitting or a failure.
+- **Depths (10).** A tire's depth is never above its line's `new_mm`, and a line's depths stay as they are while any of its tires has one. A report has a depth exactly if its line does then, and not above an inspection's. That depth is decided along with the cause, and only in an arbiter's name can it differ from the shop's. No depth of a failure's is ever rewritten.
+- **Inspections.** None is before its tire's delivery or at the time of another, and the tread never grows. An inspection never changes, and a retired tire neither gains nor loses one.
+- **Credits (2, 5, 11).** The database works out a line's credit for itself, from the meters and the failures' causes and depths, and never from an inspection. A settlement has to be for exactly that, and the interim credits have to fit in it as each is issued. Credits that were saved before this check was added weren't checked again. A settled line's credits add up to its figure, and a credit never changes.
+- **Settling (4).** A line settles only when all of its tires are decided, and only then gets its final credit. A settled line never changes, and no line's price or guarantee does. No order or line is deleted, nor a tire that has a fitting, an inspection or a failure.
 - **Spending (6).** An order spends only credit that's unused with its supplier, and no more than the order costs. It never changes supplier, and gives back only what it no longer needs.
 
 ### Only tested
 
-- **The hours, standings and balances that are shown,** and that valid requests are accepted. The server is compared with a plain model over random histories, which have two suppliers, several lines, late records, take-backs, amendments and cancellations.
+- **The hours, depths, standings, forecasts and balances that are shown,** and that valid requests are accepted. That includes finding a tire's latest inspection and its hours then, and that inspections change none of the hours or credits that are shown (11). The server is compared with a plain model over random histories, which have two suppliers, several lines, late records, inspections, take-backs, amendments and cancellations.
 - **The hours in an entry,** that a correction makes none for a fitting that it leaves alone, and that an arbiter's fitting has one even if the tire isn't retired.
 - **That the database's figure is the proved one,** on generated lines, at half a cent, and on the largest line.
 - **Who may call each route,** that a token stops working once it's revoked or replaced, and that the account which is saved with a verdict or an entry is the caller's.
-- **Keeping suppliers apart (7).** Every route is tried on another supplier's rows. A rival's replies and refusals are also compared, byte for byte, between two worlds that differ in a supplier's prices, serials, hours, amendments, credits or settlements, or in whether it has an order at all. That leaves out timing, and the two things that NOTES.md says a supplier can tell.
+- **Keeping suppliers apart (7).** Every route is tried on another supplier's rows. A rival's replies and refusals are also compared, byte for byte, between two worlds that differ in a supplier's prices, serials, hours, amendments, depths, inspections, forecasts, credits or settlements, or in whether it has an order at all. That leaves out timing, and the two things that NOTES.md says a supplier can tell.
 - **That a name or a reference is taken** whatever its case or its encoding. Letters that only look alike, such as O and 0, still differ.
 - **Races,** in simulation and between two copies of the built server.
