@@ -3,7 +3,8 @@
 ## Open questions about the spec
 Each has the answer that the service uses until the owner gives another.
 
-- **Has a supplier any say in its line's depths?** No. It can read them, and dispute a tire's depth, but the buyer alone sets `new_mm` and `worn_mm`. So the mine can shrink a waiver with a high `worn_mm`, or avoid one by setting no depths until the tire is reported. The alternative is to make them part of the order, or to have the supplier agree to them.
+- **Can a tire move to another supplier's line?** No, it's a 409. Its fittings, inspections, failure and entries are its first supplier's, and rule 7 keeps them from any other. So a tire that was booked to the wrong supplier still has to be deleted and entered again, and has no remedy once its failure is answered.
+- **Can a measured tire move to a line that its depths don't fit?** No, it's a 409 if the new line has no depths, or if any depth on the tire's record is above that line's `new_mm`. The buyer may be able to set the line's depths first. A supplier's disputed depth counts too, so a high one can block a move to a line with less tread. The alternative is to leave that figure out, since it enters no total.
 
 ## Rules that must always hold
 1. A tire earns hours only while it's fitted to a working truck, and never earns the same hour twice. After any amendment too, it has only hours that its truck's readings allow.
@@ -17,10 +18,13 @@ Each has the answer that the service uses until the owner gives another.
 9. Once its failure is answered, only an arbiter can change a tire's hours, and nobody can once its line has settled.
 10. Unused tread never raises a credit. A depth is decided only by agreement or a ruling, and then never changes.
 11. Inspections and forecasts never change hours, credits or the room for interim credits. Once every tire is retired, the forecast credit is exactly the line's credit.
+12. A move never changes a tire's hours, and a tire always counts on exactly one line.
+13. No tire changes line without an entry that its supplier can read.
 
 ## Rules that the owner has decided
 - **A shortfall's worth.** Each missing hour is credited at the price that was paid for it: unit price × shortfall hours ÷ guaranteed hours. That's rounded once for the whole line, to the nearest cent, with a half going to the mine. Extra hours offset early failures on the same line only, and the mine never pays for them.
 - **Unused tread.** A tire whose cause is wear waives guaranteed hours × (its depth − `worn_mm`) ÷ usable tread, rounded down for each tire, and never below 0. Those hours leave the line's promised hours, so they can offset another tire's early failure. A defect, an accident or a report with no depth waives nothing.
+- **A line's depths** are set by the buyer alone. They come from the purchase contract, and the supplier can read them.
 - **A failure's depth** is the shop's, unless a ruling gives another. On a line with depths a report needs one, which can't be above the tire's latest inspection. A dispute or a ruling can only give one if the report did.
 - **A tire's forecast** is its latest inspection's hours × usable tread ÷ the tread that was gone by then, rounded down, or its present hours if those are more. It has none once it's retired, or unless that inspection has some hours and a tenth of the usable tread is gone.
 - **A line's forecast** supposes that each tire with a forecast wears fully out at those hours. The others count as they do in the provisional shortfall.
@@ -31,6 +35,7 @@ Each has the answer that the service uses until the owner gives another.
 - **A provisional shortfall** is the shortfall if every tire that isn't retired goes on to reach its guarantee, or keeps the hours that it has beyond that. An undecided failure goes by the shop's report.
 - **If interim credits were too much,** the final credit is negative. If the mine has already spent the difference, its balance with that supplier is below zero until later credits make it up. There are no cash payments either way.
 - **A later purchase** is an order from the same supplier that's placed after the credit was issued. Credit is used as the order is placed.
+- **A move** puts a tire on another line that has one left to deliver, with its whole history. It then counts on that line's terms, and the old line waits for another tire. The shop or an arbiter may move a tire, but a retired one takes an arbiter. Interim credits stay on the line that they were issued for.
 - **A supplier may learn two things of the others.** Ids count up across all suppliers, so it can tell from the gaps that others have orders, and how many lines, tires, fittings, amendments, inspections, failures and credits. And another's fitting or removal on the same truck is a reading like any other, so it sees its own running tire's hours go up then, though not why.
 - **A correction's reason** is read by every supplier whose fitting it changes. So an arbiter should keep serials, prices and suppliers' names out of it.
 - **Both sides trust the admins.** An admin can issue a token for any account but the first, including a supplier's or an arbiter's, and so can decide a cause or amend hours.
@@ -53,6 +58,10 @@ Each has the answer that the service uses until the owner gives another.
 - The shop may delete a tire that has no fitting, inspection or failure, a reading that isn't part of a fitting, a fitting or an inspection of a tire that isn't retired, and a failure that nobody has answered. Of those, only a fitting leaves an entry.
 - An amendment leaves causes and interim credits as they were, and the final credit takes up the difference. Until a tire is retired, the shop may delete even a fitting that an arbiter added.
 - A correction makes an entry only for a fitting whose own meters change. So correcting a truck's latest reading moves its running tires' hours with no entry, as deleting that reading does.
+- No tire moves off a settled line, or onto one.
+- A tire that was reported with no depth may move to a line that has depths, and waives nothing there. A line's depths can be set again once its last measured tire has moved away.
+- A moved tire's shortfall makes room for interim credits on its new line, even if the old line has already credited it. The old line's final credit takes that back.
+- A tire's earlier entries stay under the line that it was on when they were made. Its `serial` finds them all.
 - An entry shows a running fitting's hours as they were when it was made.
 - Names of suppliers and trucks, and order references, are unique whatever their case. Serials and credit note references are unique for each supplier.
 - A name, reference or description is saved with its accents composed (NFC), and without any invisible characters at its ends.
