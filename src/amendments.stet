@@ -1,5 +1,6 @@
-// The record of fittings that were taken back or put right, so that a supplier can see what became
-// of its tires' hours. The database refuses such a change unless it comes with its entry.
+// The record of fittings that were taken back or put right, and of tires that changed line, so that
+// a supplier can see what became of its tires' hours. The database refuses such a change unless it
+// comes with its entry.
 import json { Json }
 import sql { Row }
 import server/db { Page, Tx }
@@ -18,7 +19,7 @@ pub fn add_routes(edit router: http.Router<access.Bearer>) {
   router.query("GET /amendments", list_amendments)
 }
 
-type Kind = deleted | voided | added | corrected
+type Kind = deleted | voided | added | corrected | moved
 Kind is Json
 Kind is Row
 
@@ -66,11 +67,13 @@ data Stored is Row {
   kind: Kind,
   tire_id: Id<Tires>,
   line_id: Id<Lines>,
+  from_line_id: Id<Lines>?,
   serial: Text,
-  fitting_id: Id<Fittings>,
-  truck_id: Id<Trucks>,
-  position: Position,
-  fitted_at: Moment,
+  // A move has no fitting.
+  fitting_id: Id<Fittings>?,
+  truck_id: Id<Trucks>?,
+  position: Position?,
+  fitted_at: Moment?,
   removed_at: Moment?,
   old_fitted_meter: Meter?,
   old_removed_meter: Meter?,
@@ -88,6 +91,7 @@ data Amendment is Json {
   kind: Kind,
   tire_id: Id<Tires>,
   line_id: Id<Lines>,
+  from_line_id: Id<Lines>?,
   serial: Text,
   before: Fitting?,
   after: Fitting?,
@@ -98,11 +102,11 @@ data Amendment is Json {
 
 fn Stored.fitting(self, fitted_meter: Meter?, removed_meter: Meter?, hours: Hours?) -> Fitting? {
   Fitting {
-    id: @fitting_id,
+    id: try @fitting_id,
     tire_id: @tire_id,
-    truck_id: @truck_id,
-    position: @position,
-    fitted_at: @fitted_at,
+    truck_id: try @truck_id,
+    position: try @position,
+    fitted_at: try @fitted_at,
     fitted_meter: try fitted_meter,
     removed_at: @removed_at,
     removed_meter,
@@ -116,6 +120,7 @@ fn Stored.shown(self) -> Amendment {
     kind: @kind,
     tire_id: @tire_id,
     line_id: @line_id,
+    from_line_id: @from_line_id,
     serial: @serial,
     before: @fitting(@old_fitted_meter, @old_removed_meter, @old_hours),
     after: @fitting(@new_fitted_meter, @new_removed_meter, @new_hours),
@@ -134,7 +139,10 @@ fn list_amendments(
   paging: Paging,
 ) -> Page<Amendment> {
   var rows = access.amendments(caller)
-  if filter.line_id is some(id) { rows = rows.where("line_id = {id}") }
+  if filter.line_id is some(id) {
+    rows = rows.where_any(["line_id = {id}", "from_line_id = {id}"])
+  }
+
   if filter.serial is some(serial) { rows = rows.where("serial = {serial.upper_ascii()}") }
   page = tx.page<Stored>(rows, "id", paging.page())
   Page { items: page.items.map(stored => stored.shown()), next: page.next }

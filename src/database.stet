@@ -785,5 +785,117 @@ pub Migrations is db.Schema {
         $$
         """,
     ),
+    // A move's entry has the line that the tire left, and no fitting.
+    db.step(
+      "add_moves",
+      """
+        alter table amendment
+          add column from_line_id bigint,
+          alter column fitting_id drop not null,
+          alter column truck_id drop not null,
+          alter column position drop not null,
+          alter column fitted_at drop not null,
+          drop constraint amendment_kind_check,
+          add constraint amendment_kind_check
+            check (kind in ('deleted', 'voided', 'added', 'corrected', 'moved')),
+          drop constraint amendment_fits_its_kind,
+          add constraint amendment_fits_its_kind check (
+            num_nonnulls(fitting_id, truck_id, position, fitted_at)
+              = case when kind = 'moved' then 0 else 4 end
+            and num_nonnulls(old_fitted_meter, old_hours)
+              = case when kind in ('added', 'moved') then 0 else 2 end
+            and num_nonnulls(new_fitted_meter, new_hours)
+              = case when kind in ('deleted', 'voided', 'moved') then 0 else 2 end
+            and (reason is null) = (kind = 'deleted')
+            and (from_line_id is not null) = (kind = 'moved') and from_line_id <> line_id),
+          add foreign key (supplier_id, from_line_id) references line (supplier_id, id);
+        create index amendment_by_from_line on amendment (from_line_id, id)
+          where from_line_id is not null
+        """,
+    ),
+    db_rules.on_insert(
+      "entry_is_made_by_its_role",
+      "amendment",
+      """
+        exists (select 1 from account where account.id = new.amended_by
+          and (account.role = 'shop' and new.kind in ('deleted', 'moved')
+            or account.role = 'arbiter' and new.kind <> 'deleted'))
+        """,
+    ),
+    // A move's outcome is the tire's line, which `amendment_names_its_tire` checks.
+    db_rules.on_insert(
+      "entry_shows_its_outcome",
+      "amendment",
+      """
+        case when new.kind = 'moved' then true
+          when new.kind in ('deleted', 'voided')
+          then not exists (select 1 from fitting where fitting.id = new.fitting_id)
+          else exists (select 1 from fitting where fitting.id = new.fitting_id
+            and (tire_id, truck_id, position, fitted_at, fitted_meter, removed_at, removed_meter)
+              is not distinct from (new.tire_id, new.truck_id, new.position,
+                new.fitted_at, new.new_fitted_meter, new.removed_at, new.new_removed_meter))
+        end
+        """,
+    ),
+    db_rules.drop("amendment_is_made_by_its_role"),
+    db_rules.drop("amendment_shows_its_outcome"),
+    // The rules about moves are plain triggers, since db_rules would slow every other write of the
+    // tables that they read. A move's entry comes first, and takes the locks. The tire's holds off
+    // a new inspection or report, and the lines' are in order, so opposite moves can't deadlock.
+    db.step(
+      "move_starts_where_its_tire_is",
+      """
+        create function check_move_start() returns trigger language plpgsql as $$ begin
+          perform from tire where id = new.tire_id and line_id = new.from_line_id for update;
+          if not found then
+            raise sqlstate '23R01' using constraint = 'move_starts_where_its_tire_is';
+          end if;
+          perform from line where id in (new.from_line_id, new.line_id) order by id for no key update;
+          return new;
+        end $$;
+        create trigger move_starts_where_its_tire_is before insert on amendment
+          for each row when (new.kind = 'moved') execute function check_move_start()
+        """,
+    ),
+    // Only the latest entry counts, or an old one would cover making the same move again.
+    db.step(
+      "moved_tire_is_on_record",
+      """
+        create function check_move_is_on_record() returns trigger language plpgsql as $$ begin
+          if (select (from_line_id, line_id) = (old.line_id, new.line_id) from amendment
+              where serial = new.serial and tire_id = new.id and kind = 'moved'
+              order by id desc limit 1) is not true then
+            raise sqlstate '23R01' using constraint = 'moved_tire_is_on_record';
+          end if;
+          return null;
+        end $$;
+        create trigger moved_tire_is_on_record after update on tire
+          for each row when (new.line_id <> old.line_id) execute function check_move_is_on_record()
+        """,
+    ),
+    // This does for the old line what `amended_line_is_open` does for the new one.
+    db.step(
+      "moved_tire_leaves_an_open_line",
+      """
+        create function check_old_line_is_open() returns trigger language plpgsql as $$ begin
+          update line set quantity = quantity where id = old.line_id and settled_at is null;
+          if not found then
+            raise sqlstate '23R01' using constraint = 'moved_tire_leaves_an_open_line';
+          end if;
+          return null;
+        end $$;
+        create trigger moved_tire_leaves_an_open_line after update on tire
+          for each row when (new.line_id <> old.line_id) execute function check_old_line_is_open()
+        """,
+    ),
+    db_rules.on_update(
+      "tire_changes_only_its_line",
+      "tire",
+      """
+        (new.id, new.supplier_id, new.serial, new.delivered_at)
+          = (old.id, old.supplier_id, old.serial, old.delivered_at)
+        """,
+    ),
+    db_rules.drop("tire_never_changes"),
   ]
 }

@@ -135,7 +135,10 @@ const side_doors: List<(Text, Sql)> = [
   ("report_and_dispute_stand", "update failure set disputed_cause = null where id = 2"),
   ("report_and_dispute_stand", "update failure set tire_id = 3 where id = 2"),
   ("disputed_hours_stand", "update failure set disputed_hours = 7 where id = 2"),
-  ("tire_never_changes", "update tire set line_id = 3 where id = 1"),
+  ("moved_tire_is_on_record", "update tire set line_id = 3 where id = 1"),
+  ("tire_changes_only_its_line", "update tire set serial = 'B' where id = 4"),
+  ("tire_changes_only_its_line", "update tire set delivered_at = now() where id = 4"),
+  ("tire_changes_only_its_line", "update tire set id = 99 where id = 4"),
   ("line_keeps_its_terms", "update line set quantity = 3 where id = 2"),
   ("line_keeps_its_terms", "update line set unit_price_cents = 1 where id = 2"),
   ("line_keeps_its_terms", "update line set guaranteed_hours = 1 where id = 2"),
@@ -389,10 +392,10 @@ test "an entry has to be true, is used once, and never changes" {
   with_server(() => {
     _ = set_up()
     expect_refusals([
-      ("amendment_shows_its_outcome", Entry {}.statement()),
+      ("entry_shows_its_outcome", Entry {}.statement()),
       ("amendment_names_its_tire", Entry { line: "1" }.with_deletion()),
-      ("amendment_is_made_by_its_role", Entry { by: 5 }.with_deletion()),
-      ("amendment_is_made_by_its_role", Entry { kind: "voided" }.with_deletion()),
+      ("entry_is_made_by_its_role", Entry { by: 5 }.with_deletion()),
+      ("entry_is_made_by_its_role", Entry { kind: "voided" }.with_deletion()),
       ("amendment_fits_its_kind", Entry { after: "0, null, 0" }.with_deletion()),
       ("lost_fitting_is_on_record", Entry { before: "1, null, 0" }.with_deletion()),
       ("lost_fitting_is_on_record", Entry { before: "0, 1, 0" }.with_deletion()),
@@ -471,7 +474,7 @@ test "a meter is corrected only within the rules, on an open line, and with an e
       ("run backward", correction(2, 498)),
       ("faster than the clock", correction(2, 1_001)),
       (
-        "amendment_shows_its_outcome",
+        "entry_shows_its_outcome",
         Entry { fitting: 2, kind: "corrected", by: 4, after: "0, 999, 999" }.statement(),
       ),
     ])
@@ -773,6 +776,86 @@ test "a wrong figure counts as the server's fault, and not the caller's" {
     _ = mine.lower_quantity(mine.order(1, "PO-3"), 0)
     expect refusal_of_interim(3, 1).starts_with("500")
     expect refusal_of_settlement(3, 1).starts_with("500")
+  })
+}
+
+// ## Moves
+
+// The parts of a move, which are right for an arbiter's move of tire 3 to line 3.
+data Move { tire: Int = 3, to: Int = 3, by: Int = 4, from: Sql = "line_id", reason: Sql = "'a'" }
+
+fn Move.entry(self) -> Sql {
+  """
+    insert into amendment (kind, tire_id, supplier_id, serial, from_line_id, line_id, amended_by, reason)
+    select 'moved', id, supplier_id, serial, {@from}, {@to}::bigint, {@by}::bigint, {@reason}
+    from tire where id = {@tire}
+    """
+}
+
+fn Move.statement(self) -> Sql {
+  """
+    with entry as ({@entry()} returning tire_id, line_id)
+    update tire set line_id = entry.line_id from entry where id = tire_id
+    """
+}
+
+test "a tire changes line only with a true entry, and each entry is used once" {
+  with_server(() => {
+    mine = set_up()
+    _ = (mine.order(2, "PO-3"), add_mine("rival").order(1, "R-1"))
+    unrecorded: Sql = "update tire set line_id = 3 where id = 3"
+    expect_refusals([
+      ("moved_tire_is_on_record", unrecorded),
+      ("amendment_names_its_tire", Move {}.entry()),
+      ("move_starts_where_its_tire_is", Move { from: "1" }.statement()),
+      ("amendment_fits_its_kind", Move { to: 2 }.statement()),
+      ("amendment_fits_its_kind", Move { reason: "null" }.statement()),
+      ("entry_is_made_by_its_role", Move { by: 2 }.statement()),
+      ("entry_is_made_by_its_role", Move { by: 5 }.statement()),
+      ("amendment_supplier_id_line_id_fkey", Move { to: 4 }.statement()),
+    ])
+
+    expect refusal_of(Move { by: 3 }.statement()) == "it was saved"
+    expect_refusals([
+      ("move_starts_where_its_tire_is", Move { from: "2" }.entry()),
+      ("moved_tire_is_on_record", "update tire set line_id = 2 where id = 3"),
+    ])
+
+    expect refusal_of(Move { to: 2 }.statement()) == "it was saved"
+    expect refusal_of(unrecorded).contains("moved_tire_is_on_record")
+    expect mine.supplier.get("/amendments?line_id=3").int_at("items.size") == 2
+  })
+}
+
+test "a tire moves only between open lines, and only to one that has room" {
+  with_server(() => {
+    mine = set_up()
+    _ = mine.order(1, "PO-3")
+    expect_refusals([
+      ("moved_tire_leaves_an_open_line", Move { tire: 1 }.statement()),
+      ("amended_line_is_open", Move { to: 1 }.statement()),
+    ])
+
+    _ = mine.deliver(3, ["a4"])
+    expect refusal_of(Move {}.statement()).contains("line_is_not_overfilled")
+  })
+}
+
+test "a move that skips the server can't slip past a settlement" {
+  is_by_server = each(true, false)
+  with_server(() => {
+    mine = set_up()
+    _ = mine.agree(mine.wear_out(mine.order(1, "PO-3"), "a4", 1_000, :defect))
+    _ = mine.order(1, "PO-4")
+    outcomes = simulate(only: [], () => tasks.map_index(2, i => {
+      if i == 0 { return refusal_of_slow(Move { tire: 4, to: 4 }.statement()) }
+      if is_by_server { return mine.settle(3).body }
+      refusal_of_slow("with figure (line_id, cents) as (values (3, 4000000)), {settle}")
+    }))
+
+    is_moved = outcomes[0] == "it was saved"
+    expect mine.buyer.get("/lines/3").contains("settled_at") == not is_moved
+    expect mine.credit_due(if is_moved { 4 } else { 3 }) == 4_000_000
   })
 }
 
