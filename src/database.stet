@@ -897,5 +897,41 @@ pub Migrations is db.Schema {
         """,
     ),
     db_rules.drop("tire_never_changes"),
+    db.step(
+      "retired_tire_moves_by_an_arbiter",
+      """
+        create function check_mover() returns trigger language plpgsql as $$ begin
+          if exists (select 1 from failure where tire_id = new.tire_id)
+              and not exists (select 1 from account where id = new.amended_by and role = 'arbiter') then
+            raise sqlstate '23R01' using constraint = 'retired_tire_moves_by_an_arbiter';
+          end if;
+          return null;
+        end $$;
+        create trigger retired_tire_moves_by_an_arbiter after insert on amendment
+          for each row when (new.kind = 'moved') execute function check_mover()
+        """,
+    ),
+    // Each depth was only checked against the line that its tire was on then. The lock holds off a
+    // dispute or a ruling, which may bring another.
+    db.step(
+      "moved_depths_fit_their_line",
+      """
+        create function check_moved_depths() returns trigger language plpgsql as $$ begin
+          perform from failure where tire_id = new.id for share;
+          if exists (select 1 from line, (
+                select tread_mm from inspection where tire_id = new.id
+                union all
+                select unnest(array[reported_tread_mm, disputed_tread_mm, decided_tread_mm])
+                from failure where tire_id = new.id) depth
+              where line.id = new.line_id and tread_mm is not null
+                and (new_mm is null or tread_mm > new_mm)) then
+            raise sqlstate '23R01' using constraint = 'moved_depths_fit_their_line';
+          end if;
+          return null;
+        end $$;
+        create trigger moved_depths_fit_their_line after update on tire
+          for each row when (new.line_id <> old.line_id) execute function check_moved_depths()
+        """,
+    ),
   ]
 }

@@ -859,6 +859,57 @@ test "a move that skips the server can't slip past a settlement" {
   })
 }
 
+test "a retired tire moves only in an arbiter's name" {
+  with_server(() => {
+    _ = set_up().order(1, "PO-3")
+    expect refusal_of(Move { tire: 2, by: 3 }.statement())
+      .contains("retired_tire_moves_by_an_arbiter")
+    expect refusal_of(Move { tire: 2 }.statement()) == "it was saved"
+  })
+}
+
+test "a tire moves only to a line that each of its depths fits" {
+  (inspected, reported, disputed, ruled) =
+    each((90, 40, 40, 40), (none, 90, 40, 40), (none, 40, 90, 40), (none, 40, 40, 90))
+  with_server(() => {
+    mine = add_mine()
+    _ = (mine.set_depths(mine.order(1)), mine.deliver(1, ["a1"]), mine.order(1, "PO-2"))
+    if inspected is some(depth) {
+      _ = (mine.inspect(1, hour(0), depth), mine.inspect(1, hour(9), 50))
+    }
+
+    _ = (mine.report(1, :wear, reported), mine.dispute(1, :defect, tread_mm: disputed))
+    expect mine.rule(1, :wear, ruled).status() == 200
+
+    move = Move { tire: 1, to: 2 }.statement()
+    expect refusal_of(move).contains("moved_depths_fit_their_line")
+    _ = mine.set_depths(2, 89)
+    expect refusal_of(move).contains("moved_depths_fit_their_line")
+    _ = mine.set_depths(2, 90)
+    expect refusal_of(move) == "it was saved"
+  })
+}
+
+// Each of these would do by itself, but not along with the tire's move to line 4, whose new tires
+// have 85 mm.
+const deeper: List<(Int, Sql)> = [
+  (6, "{new_inspection} (1, 6, '2023-01-01Z', 90)"),
+  (6, "{new_report} 6, 90"),
+  (5, "update failure set disputed_cause = 'wear', disputed_tread_mm = 90 where id = 3"),
+  (4, "update line set new_mm = 79 where id = 4"),
+]
+
+test "a move and a depth that skip the server can't slip past each other" {
+  (tire, statement) = each(deeper)
+  with_server(() => {
+    mine = set_up_tread()
+    _ = mine.set_depths(mine.order(1, "PO-4"), 85)
+    both = [Move { tire, to: 4 }.statement(), statement]
+    outcomes = simulate(only: [], () => tasks.map_index(2, i => refusal_of_slow(both[i])))
+    expect outcomes.count(outcome => outcome == "it was saved") == 1
+  })
+}
+
 // ## Upgrading
 
 const first_release_steps = 30
