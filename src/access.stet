@@ -167,7 +167,7 @@ pub type Tires {}
 
 Tires is tables.Shared {
   name = "tire"
-  fixed = ["line_id", "supplier_id"]
+  fixed = ["supplier_id"]
 }
 
 pub Tires is row_ids.Table {

@@ -12,7 +12,7 @@ import ./fittings { Fitting }
 import ./guarantee { Hours }
 import ./inputs { Paging }
 import ./orders
-import ./tires { Serial }
+import ./tires { Serial, Tire }
 import ./trucks { Meter, Position }
 
 pub fn add_routes(edit router: http.Router<access.Bearer>) {
@@ -58,6 +58,16 @@ pub fn record<G>(caller: Caller<G>, edit tx: Tx, change: Change, reason: Text?) 
       {fitting.id}, {fitting.truck_id}, {fitting.position}, {fitting.fitted_at}, {fitting.removed_at},
       {before?.fitted_meter}, {before?.removed_meter}, {before?.hours},
       {after?.fitted_meter}, {after?.removed_meter}, {after?.hours},
+      {caller.account_id}, {reason})
+    """)
+}
+
+// This has to come just before the move, while the tire is still on its old line.
+pub fn record_move<G>(caller: Caller<G>, edit tx: Tx, tire: Tire, to: Id<Lines>, reason: Text) {
+  tx.execute("""
+    insert into {access.amendments(caller)}
+      (kind, tire_id, from_line_id, line_id, supplier_id, serial, amended_by, reason)
+    values ({Kind.moved}, {tire.id}, {tire.line_id}, {to}, {tire.supplier_id}, {tire.serial},
       {caller.account_id}, {reason})
     """)
 }

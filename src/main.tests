@@ -31,6 +31,7 @@ fn set_up_supplier(name: Str) -> Customer {
   _ = (mine.fit(tire, truck, 1, hour(0), 0), mine.read_meter(truck, hour(50), 40))
   _ = mine.correct(truck, [(hour(0), 1), (hour(50), 41)])
   _ = mine.inspect(tire, hour(50), 90)
+  expect scenes.move_tire(mine.shop, tire + 1, mine.order(1, "{name} 3")).status() == 200
 
   Customer {
     people: [mine.supplier],
@@ -84,6 +85,7 @@ const allowed: List<(Text, List<Role>)> = [
   ("GET /tires", everyone),
   ("GET /tires/99", everyone),
   ("DELETE /tires/99", [:shop]),
+  ("POST /tires/99/move", [:shop, :arbiter]),
   ("POST /tires/99/fittings", [:shop, :arbiter]),
   ("POST /tires/99/failure", [:shop]),
   ("GET /trucks", not_suppliers),

@@ -192,6 +192,14 @@ pub fn Mine.correct(self, truck: Int, readings: [(Moment, Int)]) -> Reply {
   @arbiter.post("/trucks/{truck}/corrections", correction(readings))
 }
 
+pub const invoice: Str = "It's on the other order's invoice."
+
+// `by` is usually the shop or the arbiter.
+pub fn move_tire(by: TestClient, tire: Int, line_id: Int) -> Reply {
+  body = json.object().put("line_id", line_id).put("reason", invoice).finish()
+  by.post("/tires/{tire}/move", body)
+}
+
 pub fn Mine.credit_due(self, line_id: Int) -> Int {
   @buyer.get("/lines/{line_id}").int_at("totals.credit_cents")
 }

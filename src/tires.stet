@@ -1,4 +1,5 @@
-// The shop records each tire's delivery against an order line.
+// The shop records each tire's delivery against an order line. If that was the wrong line, the tire
+// can be moved.
 import error
 import format { Flat }
 import json { Json }
@@ -8,13 +9,14 @@ import server/http { Created }
 import server/row
 import server/row_ids { Id }
 import server/verbs { Verbs }
-import ./access { Caller, Everyone, Lines, Shop, Suppliers, Tires }
+import ./access { Caller, Everyone, Fitters, Lines, Shop, Suppliers, Tires }
+import ./amendments
 import ./fittings
 import ./forecast
 import ./guarantee { Cause, Hours, LifeHours, max_quantity }
-import ./inputs { Paging }
+import ./inputs { Paging, Remark }
 import ./inspections
-import ./orders
+import ./orders { Line }
 import ./tread { Depth }
 
 pub fn add_routes(edit router: http.Router<access.Bearer>) {
@@ -22,6 +24,7 @@ pub fn add_routes(edit router: http.Router<access.Bearer>) {
   router.query("GET /tires", list_tires)
   router.query("GET /tires/:id", show_tire)
   router.change("DELETE /tires/:id", delete_tire)
+  router.change("POST /tires/:id/move", move_tire)
 }
 
 const serial_bytes = ascii_set_where(c => c is 'A'..='Z' | 'a'..='z' | '0'..='9' | '-' | '/' | '.')
@@ -96,6 +99,13 @@ pub fn is_any_measured<G>(caller: Caller<G>, edit tx: Tx, line_id: Id<Lines>) ->
     """))
 }
 
+fn check_room<G>(caller: Caller<G>, edit tx: Tx, line: Line, count: Int) {
+  due = line.terms.quantity - count_delivered(caller, edit tx, line.id)
+  if count > due {
+    fail error.conflict("The line has {due} left to deliver.", code: "over_delivery")
+  }
+}
+
 type Serials = List<Serial> where 1 <= it.size <= max_quantity
 
 data NewDelivery is Json { at: Moment, serials: Serials }
@@ -104,11 +114,7 @@ data Delivery is Json { tires: List<Tire> }
 fn deliver(shop: Caller<Shop>, edit tx: Tx, id: Id<Lines>, new: NewDelivery) -> Created<Delivery> {
   inputs.check_has_happened(new.at)
   line = orders.find_line(shop, edit tx, id)
-  due = line.terms.quantity - count_delivered(shop, edit tx, id)
-  if new.serials.size > due {
-    fail error.conflict("The line has {due} left to deliver.", code: "over_delivery")
-  }
-
+  check_room(shop, edit tx, line, new.serials.size)
   added = new.serials.map(serial => {
     tx.execute_one<Id<Tires>>("""
       insert into {access.tires(shop)} (line_id, supplier_id, serial, delivered_at)
@@ -178,4 +184,44 @@ fn delete_tire(shop: Caller<Shop>, edit tx: Tx, id: Id<Tires>) {
   }
 
   tx.must_change("delete from {access.tires(shop)} where id = {id}")
+}
+
+// The most tread that anyone has put on record for the tire.
+fn deepest<G>(caller: Caller<G>, edit tx: Tx, id: Id<Tires>) -> Depth? {
+  tx.one<Depth>("""
+    select tread_mm from (
+      select tread_mm from {access.inspections(caller)} where tire_id = {id}
+      union all
+      select greatest(reported_tread_mm, disputed_tread_mm, decided_tread_mm)
+      from {access.failures(caller)} where tire_id = {id}) depth
+    where tread_mm is not null order by tread_mm desc limit 1
+    """)
+}
+
+data NewMove is Json { line_id: Id<Lines>, reason: Remark }
+
+// A tire's history hangs on the tire, and a line's figures are worked out from its tires. So they
+// all follow the one column.
+fn move_tire(caller: Caller<Fitters>, edit tx: Tx, id: Id<Tires>, new: NewMove) -> ShownTire {
+  tire = find(caller, edit tx, id)
+  line = orders.find_line(caller, edit tx, new.line_id)
+  if not caller.is_arbiter() { tire.check_not_retired() }
+  if line.id == tire.line_id {
+    fail error.conflict("The tire is already on that line.", code: "same_line")
+  }
+
+  // That supplier would be shown this one's fittings, inspections and failure.
+  if line.supplier_id != tire.supplier_id {
+    fail error.conflict("That line is another supplier's.", code: "other_supplier")
+  }
+
+  orders.find_line(caller, edit tx, tire.line_id).check_open()
+  line.check_open()
+  check_room(caller, edit tx, line, 1)
+  if deepest(caller, edit tx, id) is some(depth) { line.check_depth(depth) }
+
+  amendments.record_move(caller, edit tx, tire, line.id, new.reason)
+  tx.must_change("update {access.tires(caller)} set line_id = {line.id} where id = {id}")
+  moved = find(caller, edit tx, id)
+  with_forecasts(caller, edit tx, [moved])[0]
 }
