@@ -194,6 +194,7 @@ table Action        | weight: F64 | accepted: Int {
   order             | 2.0         | 201
   deliver           | 5.0         | 201
   delete_tire       | 1.5         | 204
+  move              | 4.0         | 200
   read              | 2.0         | 201
   misread           | 1.5         | 201
   delete_reading    | 1.5         | 204
@@ -257,6 +258,32 @@ fn Model.delete_tire(edit self, tire: Int) {
   }
 }
 
+fn Model.every_depth(self, tire: Int) -> List<Int> {
+  inspected = @inspections_of(tire).map(inspection => inspection.mm)
+  failure = @failure_of(tire) else return inspected
+  inspected + [failure.reported_mm, failure.disputed_mm, failure.ruled_mm].filter_map(mm => mm)
+}
+
+fn Model.could_take(self, id: Int, tire: Int) -> Bool {
+  line = @lines[id]
+  id != @tires[tire].line
+    and line.supplier == @supplier_of(tire)
+    and @tires_of(id).size < line.terms.quantity
+    and @every_depth(tire).all(mm => line.depths is some(depths) and mm <= depths.new_mm)
+}
+
+fn Model.move(edit self, tire: Int, line: Int, is_by_arbiter: Bool) {
+  reply =
+    scenes.move_tire(if is_by_arbiter { @mines[0].arbiter } else { @mines[0].shop }, tire, line)
+  may_leave = not @is_settled(tire) and (is_by_arbiter or @failure_of(tire) is none)
+  if not @accepts(:move, reply, may_leave and @could_take(line, tire)) { return }
+
+  from_line_id = @tires[tire].line
+  @tires[tire].line = line
+  @record("moved", tire, none, none, from_line_id)
+  expect json.decode<ShownTire>(reply.body) == @shown_tire(tire)
+}
+
 fn Model.read(edit self, truck: Int, at: Int) {
   reply = @mines[0].read_meter(truck, hour(at), @meter(truck, at))
   if @accepts(:read, reply, true) { @readings[reply.int_at("id")] = Reading { truck, at } }
@@ -307,9 +334,16 @@ fn Model.remove(edit self, id: Int, at: Int) {
   if @accepts(:remove, reply, end is none and at > start) { @fittings[id].end = at }
 }
 
-fn Model.record(edit self, kind: Text, tire_id: Int, before: ShownFitting?, after: ShownFitting?) {
+fn Model.record(
+  edit self,
+  kind: Text,
+  tire_id: Int,
+  before: ShownFitting?,
+  after: ShownFitting?,
+  from_line_id: Int? = none,
+) {
   Tire { line: line_id, serial, .. } = @tires[tire_id]
-  @amendments.push(ShownAmendment { kind, tire_id, line_id, serial, before, after })
+  @amendments.push(ShownAmendment { kind, tire_id, line_id, from_line_id, serial, before, after })
 }
 
 fn Model.delete_fitting(edit self, id: Int) {
@@ -504,6 +538,7 @@ Listed<T: Json> is Json
 
 data ShownTire is Json {
   id: Int,
+  line_id: Int,
   status: Text,
   hours: Int,
   cause: Cause?,
@@ -518,6 +553,7 @@ data ShownAmendment is Json {
   kind: Text,
   tire_id: Int,
   line_id: Int,
+  from_line_id: Int?,
   serial: Text,
   before: ShownFitting?,
   after: ShownFitting?,
@@ -555,6 +591,7 @@ data ShownBalance is Json { supplier_id: Int, unused_cents: Int }
 fn Model.shown_tire(self, id: Int) -> ShownTire {
   ShownTire {
     id,
+    line_id: @tires[id].line,
     status: @status(id),
     hours: @hours(id),
     cause: @failure_of(id)?.cause,
@@ -633,10 +670,10 @@ fn Model.shown_order(self, id: Int) -> ShownOrder {
   }
 }
 
-fn listed<T: Json + Owned>(viewer: TestClient, path: Str) -> List<T> {
+fn listed<T: Json + Owned>(viewer: TestClient, path: Str, filter: Str = "") -> List<T> {
   var items = List<T>(), after = ""
   loop {
-    reply = viewer.get("{path}?after={after.percent_encode()}")
+    reply = viewer.get("{path}?after={after.percent_encode()}{filter}")
     expect (path, reply.status()) == (path, 200)
     page = json.decode<Listed<T>>(reply.body)
     items.append(take page.items)
@@ -715,6 +752,11 @@ fn Model.act(edit self, edit rng: Rng, action: Action) {
       @deliver(line else return, at / 4)
     }
     :delete_tire => @delete_tire(rng.choice(@tires.keys()) else return)
+    :move => {
+      tire = pick(edit rng, @tires, id => @hours(id) > 0) else return
+      line = pick(edit rng, @lines, id => @could_take(id, tire)) else return
+      @move(tire, line, is_by_arbiter: rng.chance(0.6))
+    }
     :read => @read(truck, at)
     :misread => @misread(truck, at, rng.below(7) - 3)
     :delete_reading => @delete_reading(rng.choice(@readings.keys()) else return)
@@ -816,6 +858,8 @@ fn Model.finish(edit self) {
     @lower(id, @tires_of(id).size)
     @compare(@mines[0].buyer, [1, 2])
     @settle(id, @lines[id].supplier)
+    expect listed<ShownAmendment>(@mines[0].buyer, "/amendments", "&line_id={id}")
+      == @amendments.filter(entry => entry.line_id == id or entry.from_line_id == id)
   }
 
   expect @lines.values().all(line => line.settled_for is not none)
