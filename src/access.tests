@@ -138,6 +138,22 @@ test "a rival can't tell a supplier's depths, inspections or forecasts" {
   expect_hidden(mine => measure(mine, 90, 25), mine => measure(mine, 140, 111))
 }
 
+// Both worlds have lines 3 and 4, and a tire that starts on the first.
+fn move_or_stay(mine: Mine, is_moved: Bool) -> Reply {
+  _ = (mine.order(1), mine.order(1, "PO-2"), mine.deliver(3, ["z9"]))
+  if is_moved {
+    expect scenes.move_tire(mine.shop, 4, 4).status() == 200
+    expect scenes.move_tire(mine.arbiter, 4, 2).status() == 409
+  }
+
+  mine.supplier.get("/amendments")
+}
+
+test "a rival can't tell that a supplier's tire was moved" {
+  set_time_limit(10m)
+  expect_hidden(mine => move_or_stay(mine, true), mine => move_or_stay(mine, false))
+}
+
 test "a rival can't tell another's id from one that isn't in use" {
   set_time_limit(10m)
   expect_hidden(mine => cheap.run_tire(mine), mine => mine.supplier.get("/orders"))

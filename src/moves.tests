@@ -212,3 +212,97 @@ test "a measured tire moves only to a line that each of its depths fits" {
     expect mine.set_depths(line_a, 30, 10).status() == 200
   })
 }
+
+test "a tire that was reported with no depth waives nothing on a line that has depths" {
+  with_bare_lines(mine => {
+    failure = mine.wear_out(line_a, "a1", 1_000, :wear)
+    _ = mine.set_depths(line_b)
+    expect move_tire(mine.arbiter, 1, line_b).status() == 200
+    expect mine.dispute(failure, :wear, tread_mm: 60).text_at("code") == "no_reported_depth"
+    expect mine.agree(failure).status() == 200 and mine.lower_quantity(line_b, 1).status() == 200
+    expect mine.settle(line_b).int_at("credit_cents") == 4_500_000
+  })
+}
+
+test "a tire's entries stay under the lines that they were made on, and outlast it" {
+  with_lines(mine => {
+    expect mine.shop.delete("/fittings/1").status() == 204
+    expect move_tire(mine.shop, 1, line_b).status() == 200
+    expect mine.shop.delete("/tires/1").status() == 204
+    for (filter, count) in [("line_id={line_a}", 2), ("line_id={line_b}", 1), ("serial=a1", 2)] {
+      expect mine.supplier.get("/amendments?{filter}").int_at("items.size") == count
+    }
+  })
+}
+
+test "a move that's sent again with its key is made once" {
+  with_lines(mine => {
+    shop = mine.shop.with_header("idempotency-key", "move 1")
+    first = move_tire(shop, 1, line_b)
+    expect first.status() == 200 and move_tire(mine.shop, 1, line_a).status() == 200
+    expect move_tire(shop, 1, line_b).body == first.body
+    expect mine.shop.get("/tires/1").int_at("line_id") == line_a
+    expect mine.shop.get("/amendments").int_at("items.size") == 2
+  })
+}
+
+// ## Races
+
+test "a line's last place goes to a move or to what races it, and not to both" {
+  rival_call = each("move", "same move", "delivery", "cancellation")
+  with_lines(mine => {
+    _ = (mine.deliver(line_a, ["a2"]), mine.deliver(line_b, ["b1"]))
+    statuses = scenes.race(
+      () => move_tire(mine.shop, 1, line_b),
+      () => match rival_call {
+        "move" => move_tire(mine.arbiter, 2, line_b)
+        "same move" => move_tire(mine.arbiter, 1, line_b)
+        "delivery" => mine.deliver(line_b, ["b2"])
+        else => mine.lower_quantity(line_b, 1)
+      },
+    )
+
+    expect statuses is (200, 409) | (409, 200 | 201)
+    expect mine.figures(line_b, ["tires.undelivered"]) == [0]
+    moves = if statuses.0 == 200 or rival_call.contains("move") { 1 } else { 0 }
+    expect mine.supplier.get("/amendments").int_at("items.size") == moves
+  })
+}
+
+test "a tire that's moved to two lines at once leaves a trail to the one that it's on" {
+  with_lines(mine => {
+    line_c = mine.order(1, "PO-3")
+    statuses =
+      scenes.race(() => move_tire(mine.shop, 1, line_b), () => move_tire(mine.arbiter, 1, line_c))
+    expect statuses == (200, 200)
+
+    listed = mine.supplier.get("/amendments")
+    expect listed.int_at("items.size") == 2 and listed.int_at("items.0.from_line_id") == line_a
+    expect listed.int_at("items.0.line_id") == listed.int_at("items.1.from_line_id")
+    expect listed.int_at("items.1.line_id") == mine.shop.get("/tires/1").int_at("line_id")
+  })
+}
+
+test "a line that's settled as its tire is moved either keeps the tire or stays open" {
+  with_bare_lines(mine => {
+    _ = (mine.agree(mine.wear_out(line_a, "a1", 1_000, :defect)), mine.lower_quantity(line_a, 1))
+    statuses = scenes.race(() => mine.settle(line_a), () => move_tire(mine.arbiter, 1, line_b))
+    expect statuses is (201, 409) | (409, 200)
+    expect (mine.credit_due(line_a), mine.credit_due(line_b))
+      == if statuses.0 == 201 { (4_000_000, 0) } else { (0, 4_500_000) }
+  })
+}
+
+test "a tire that's measured as it's moved never takes a depth to a line that has none" {
+  is_reported = each(true, false)
+  with_bare_lines(mine => {
+    _ = (mine.set_depths(line_a), mine.deliver(line_a, ["a1"]))
+    statuses = scenes.race(
+      () => move_tire(mine.shop, 1, line_b),
+      () => if is_reported { mine.report(1, :wear, 40) } else { mine.inspect(1, day("01-01"), 40) },
+    )
+
+    expect statuses is (200, 409) | (409, 201)
+    expect mine.buyer.get("/lines").status() == 200
+  })
+}
