@@ -63,6 +63,14 @@ def new_order(reference, quantity, lines=1, credit=0):
     return {"supplier_id": 1, "reference": reference, "lines": [line] * lines, "credit_used_cents": credit}
 
 
+def count_entries(supplier, line):
+    entries, after = 0, ""
+    while after is not None:
+        page = ok(supplier, "GET", f"/amendments?line_id={line}&after={after}", copy=1)
+        entries, after = entries + len(page["items"]), page.get("next")
+    return entries
+
+
 def largest_order(buyer, shop):
     order = ok(buyer, "POST", "/orders", new_order("largest", 1_000, lines=50))
     assert order["total_cents"] == 50_000 * TOP_PRICE
@@ -148,12 +156,7 @@ def largest_correction(buyer, shop, arbiter, supplier):
     assert len(ok(arbiter, "POST", f"/trucks/{truck}/corrections", body)["fittings"]) == 51 * 32
     print(f"The largest correction took {time.monotonic() - started:.1f} s.")
     assert ok(buyer, "GET", f"/lines/{line}")["totals"]["achieved_hours"] == 5_100 * 32
-
-    entries, after = 0, ""
-    while after is not None:
-        page = ok(supplier, "GET", f"/amendments?line_id={line}&after={after}", copy=1)
-        entries, after = entries + len(page["items"]), page.get("next")
-    assert entries == 51 * 32
+    assert count_entries(supplier, line) == 51 * 32
 
 
 def largest_forecast(buyer, shop, supplier):
@@ -220,6 +223,38 @@ def corrections_race_settlement(buyer, shop, arbiter, supplier):
         assert standing["settled_credit_cents"] == standing["totals"]["credit_cents"]
 
 
+def largest_move(buyer, shop, supplier):
+    """A tire leaves the largest line, and takes the last place on another."""
+    wrong, right = (line["id"] for line in ok(buyer, "POST", "/orders", new_order("moved", 1_000, lines=2))["lines"])
+    serials = [f"W{n:039}" for n in range(1_999)]
+    tires = ok(shop, "POST", f"/lines/{wrong}/deliveries", {"at": DELIVERED_AT, "serials": serials[:1_000]})["tires"]
+    ok(shop, "POST", f"/lines/{right}/deliveries", {"at": DELIVERED_AT, "serials": serials[1_000:]})
+
+    body = {"line_id": right, "reason": "\U0001f69b" * 2_000}
+    assert [call(shop, "POST", f"/tires/{tire['id']}/move", body)[0] for tire in tires[:2]] == [200, 409]
+    for line, in_stock in [(wrong, 999), (right, 1_000)]:
+        assert ok(buyer, "GET", f"/lines/{line}", copy=1)["tires"]["in_stock"] == in_stock
+        assert count_entries(supplier, line) == 1
+
+
+def moves_race(buyer, shop, supplier):
+    """Six tires go for a line's last two places, and then two lines trade three tires each."""
+    first, second = (line["id"] for line in ok(buyer, "POST", "/orders", new_order("traded", 6, lines=2))["lines"])
+    small = ok(buyer, "POST", "/orders", new_order("small", 2))["lines"][0]["id"]
+    tires = []
+    for line in (first, second):
+        serials = [f"T{line}-{n}" for n in range(3)]
+        tires += ok(shop, "POST", f"/lines/{line}/deliveries", {"at": DELIVERED_AT, "serials": serials})["tires"]
+
+    def move(i, line):
+        return call(shop, "POST", f"/tires/{tires[i]['id']}/move", {"line_id": line, "reason": "It's invoiced."}, i)
+
+    assert race(6, lambda i: move(i, small)) == [200] * 2 + [409] * 4
+    assert race(6, lambda i: move(i, second if i < 3 else first)) == [200] * 6
+    assert [ok(buyer, "GET", f"/lines/{line}")["tires"]["in_stock"] for line in (first, second, small)] == [3, 3, 0]
+    assert count_entries(supplier, small) == 4
+
+
 def main():
     servers = [
         subprocess.Popen([os.environ["PROGRAM"]], env={**os.environ, "PORT": str(port), "ADMIN_TOKEN": ADMIN})
@@ -238,6 +273,8 @@ def main():
         corrections_race_settlement(buyer, shop, arbiter, supplier)
         largest_forecast(buyer, shop, supplier)
         inspections_race(buyer, shop)
+        largest_move(buyer, shop, supplier)
+        moves_race(buyer, shop, supplier)
     finally:
         for server in servers:
             server.terminate()
