@@ -961,3 +961,37 @@ test "the later rules can be added to a database that's in use" {
     },
   )
 }
+
+const steps_before_moves = 91
+
+// Tire 1 has failed on line 1 with no hours, since its only fitting was deleted.
+const rows_before_moves: Sql = """
+  insert into supplier (name) values ('andes');
+  insert into account (name, role) values ('shop', 'shop');
+  insert into purchase_order (supplier_id, reference, placed_by) values (1, 'PO-1', 1);
+  insert into line (order_id, supplier_id, description, quantity, unit_price_cents, guaranteed_hours)
+    values (1, 1, 'a', 1, 100, 10), (1, 1, 'b', 1, 70, 10);
+  insert into tire (line_id, supplier_id, serial, delivered_at) values (1, 1, 'A', '2023-01-01Z');
+  insert into truck (name, positions) values ('T1', 6);
+  insert into amendment (kind, tire_id, line_id, supplier_id, serial, amended_by,
+      fitting_id, truck_id, position, fitted_at, old_fitted_meter, old_hours)
+    values ('deleted', 1, 1, 1, 'A', 2, 1, 1, 1, '2023-01-01Z', 0, 7);
+  insert into failure (tire_id, supplier_id, reported_cause, report, reported_by)
+    values (1, 1, 'defect', 'a', 2)
+  """
+
+test "a database from before moves keeps its entries and figures, and its tires can be moved" {
+  test_db.run(
+    main.main,
+    Migrations.steps[..steps_before_moves],
+    inserts: [rows_before_moves],
+    () => {
+      arbiter = scenes.add_account("arbiter", :arbiter)
+      listed = arbiter.get("/amendments?line_id=1")
+      expect listed.int_at("items.0.before.hours") == 7 and not listed.contains("from_line_id")
+      expect arbiter.get("/lines/1").int_at("totals.credit_cents") == 100
+      expect scenes.move_tire(arbiter, 1, 2).status() == 200
+      expect arbiter.get("/lines/2").int_at("totals.credit_cents") == 70
+    },
+  )
+}
