@@ -1,6 +1,6 @@
 # Haul Tire Life Guarantees
 
-An HTTP service on Postgres that keeps a mine's tire orders open until their guaranteed hours are delivered or credited. The tire shop records deliveries, fittings, removals, inspections and failures. The supplier agrees, or disputes the cause, the hours or the tread. An arbiter decides disputes, and can put wrong hours right. The service totals the hours, leaves out accidents and unused tread, and works out the credit on each order line, which buyers use on later orders. It also forecasts that credit from how fast the tires are wearing.
+An HTTP service on Postgres that keeps a mine's tire orders open until their guaranteed hours are delivered or credited. The tire shop records deliveries, fittings, removals, inspections and failures. The supplier agrees, or disputes the cause, the hours or the tread. An arbiter decides disputes, and can put wrong hours right. A tire that was delivered against the wrong line can be moved. The service totals the hours, leaves out accidents and unused tread, and works out the credit on each order line, which buyers use on later orders. It also forecasts that credit from how fast the tires are wearing.
 
 NOTES.md has the rules, and the decisions that the spec left open.
 
@@ -14,7 +14,7 @@ It needs an empty database on Postgres 14 or later, whose URL is in `DATABASE_UR
 
 It listens on 127.0.0.1:8080, unless you set `HOST` or `PORT`. Set `HOSTS` to the names that it's called by.
 
-When you upgrade, stop the old copies before a buyer sets any depths. A build from before depths were added shows credits with nothing waived, and the database refuses its reports and settlements where that matters.
+When you upgrade, stop the old copies before a buyer sets any depths. A build from before depths were added shows credits with nothing waived, and the database refuses its reports and settlements where that matters. Stop them before anyone moves a tire too, since a build from before moves can't list a move's entry.
 
 `ADMIN_TOKEN` is the only token of account 1, the first admin. To replace it, change the setting and restart every copy.
 
@@ -69,6 +69,7 @@ Two tires cost $50,000 each, and should average 5,000 hours. One fails at 1,000 
 | shop | `POST /tires/:id/inspections` | `at`, `tread_mm` |
 | shop | `POST /tires/:id/failure`, which retires the tire | `cause` (`wear`, `defect` or `accident`), `reason`, and `tread_mm` if the line has depths |
 | shop | `DELETE /tires/:id`, `/readings/:id`, `/fittings/:id`, `/inspections/:id` or `/failures/:id`, for a mistake | |
+| shop or arbiter | `POST /tires/:id/move`, which replies with the tire | The right `line_id`, and a `reason` |
 | supplier | `POST /failures/:id/agreement` | |
 | supplier | `POST /failures/:id/dispute` | `cause`, `reason`, and optionally its own figures for the `hours` and `tread_mm`, which are shown as `disputed_hours` and `disputed_tread_mm` |
 | arbiter | `POST /failures/:id/ruling` | `cause`, `reason`, and optionally a `tread_mm` in place of the shop's |
@@ -84,6 +85,13 @@ A correction gives the new meter to every reading of that truck at each of its t
 
 **Set a line's depths before its tires are retired.** They're whole millimeters, from 0 to 200, and are fixed while any of its tires has a depth on record. A tire that was reported before then has no depth, and waives nothing. With depths of 100 and 20, a tire that's scrapped as worn at 40 has a quarter of its usable tread left, so a quarter of its guaranteed hours move from the line's `promised_hours` to its `waived_hours`.
 
+**A moved tire keeps its whole history,** and counts on its new line's terms and depths. The old line waits for another tire, and keeps its interim credits. A move is a 409 if:
+
+- the tire is retired, and the caller isn't an arbiter (`tire_retired`)
+- the tire is already on that line (`same_line`), or the line is another supplier's (`other_supplier`)
+- either line is settled (`line_settled`), or the new one has no tire left to deliver (`over_delivery`)
+- the tire has a depth on record, and the new line has none (`no_depths`), or any inspected, reported, disputed or decided depth is above its `new_mm` (`above_new`). So set the new line's depths first.
+
 A line's `forecast` has the `shortfall_hours` and `credit_cents` that it would end with if each tire wore out at its `forecast_hours`, and `final_cents`, which is that credit less the interim credits. It's only for planning, and makes no room for a credit.
 
 Every role may read these, but a supplier is shown only its own rows.
@@ -94,7 +102,7 @@ Every role may read these, but a supplier is shown only its own rows.
 | `/lines`, `/lines/:id`, with depths, hours, shortfall, credit and `forecast` | `order_id`, `supplier_id`, `is_open` |
 | `/tires`, `/tires/:id`, with any `tread_mm` and `forecast_hours` | `line_id`, `serial`, `status` (`in_stock`, `running` or `retired`) |
 | `/fittings` | `tire_id`, `truck_id`, `is_current` |
-| `/amendments`, with each fitting that was `deleted` by the shop, or `voided`, `added` or `corrected` by an arbiter | `line_id`, `serial` |
+| `/amendments`, with each fitting that was `deleted` by the shop, or `voided`, `added` or `corrected` by an arbiter, and each tire that was `moved` | `line_id`, `serial` |
 | `/inspections`, each with the `hours` that its tire had earned by then | `tire_id` |
 | `/failures`, each with its tire's `serial` and present `hours`, and any `reported_tread_mm` and `decided_tread_mm` | `tire_id`, `status` (`reported`, `disputed` or `decided`) |
 | `/credits` | `line_id`, `supplier_id` |
@@ -102,7 +110,7 @@ Every role may read these, but a supplier is shown only its own rows.
 | `/suppliers` | |
 | `/trucks`, `/trucks/:id/readings`, which suppliers can't read | |
 
-An amendment has its `kind`, the `tire_id`, `line_id` and `serial`, the fitting `before` and `after` where there is one, `amended_by`, `amended_at` and any `reason`. Fittings that were deleted before this list was added aren't in it.
+An amendment has its `kind`, the `tire_id`, `line_id` and `serial`, the fitting `before` and `after` where there is one, `amended_by`, `amended_at` and any `reason`. A move has no `before` or `after`. Its `line_id` is the new line and its `from_line_id` the old, and the `line_id` filter finds it under either. Fittings that were deleted before this list was added aren't in it.
 
 A list has up to 50 `items`. If it has a `next`, pass that as `after` for more. A refusal has an `error`, and most 409s have a `code`. Send an `Idempotency-Key` header to make a write safe to retry. `GET /healthz` needs no token.
 
@@ -112,7 +120,7 @@ The numbers are those of the rules in NOTES.md.
 
 ### Proved
 
-These are about the functions in guarantee.stet, settlement.stet, verdict.stet and forecast.stet. They take each tire's hours, cause and depth, its latest inspection, and the sum of the interim credits, as given. A proof can't see what SQL reads or saves, so none covers a route or a row.
+These are about the functions in guarantee.stet, settlement.stet, verdict.stet and forecast.stet. They take each tire's hours, cause and depth, its latest inspection, and the sum of the interim credits, as given. A proof can't see what SQL reads or saves, so none covers a route or a row, or a move.
 
 - An accident leaves both the promised and the achieved hours, and every other tire counts (2).
 - The credit is the shortfall's share of the price, to the nearest cent. It's never negative or more than the counted tires cost, and it's zero if the hours were delivered or no tire failed early (5).
@@ -130,6 +138,7 @@ It refuses any commit that would break one of these, whichever route or program 
 
 - **Hours (1).** A meter never runs backward or gains a whole hour on the clock, even by a correction, and nothing else in a reading changes. Each end of a fitting is a reading of its truck at that time, and it starts no earlier than the tire's delivery. A tire is in one place at a time, and a position holds one tire.
 - **Amendments (8, 9).** A fitting is only taken away, or has a meter rewritten, along with an entry that has its times and meters, and its tire's line and supplier. An entry never changes and is never deleted. A retired tire's fittings only change by an entry in an arbiter's name, and a settled line's never do.
+- **Moves (12, 13).** A tire is on exactly one line, and nothing else in it ever changes. Its line only changes along with an entry that names both lines and its supplier, and is in the name of the shop or an arbiter, or of an arbiter if the tire is retired. Both lines are open and that supplier's, and the new one has room, and depths that the tire's own fit.
 - **Causes (3).** A cause is decided in the name of an arbiter, or of the supplier if it's the one that the shop reported. After that it never changes, and nor does a dispute's cause or figure once it's made.
 - **Depths (10).** A tire's depth is never above its line's `new_mm`, and a line's depths stay as they are while any of its tires has one. A report has a depth exactly if its line does then, and not above an inspection's. That depth is decided along with the cause, and only in an arbiter's name can it differ from the shop's. No depth of a failure's is ever rewritten.
 - **Inspections.** None is before its tire's delivery or at the time of another, and the tread never grows. An inspection never changes, and a retired tire neither gains nor loses one.
@@ -139,10 +148,11 @@ It refuses any commit that would break one of these, whichever route or program 
 
 ### Only tested
 
-- **The hours, depths, standings, forecasts and balances that are shown,** and that valid requests are accepted. That includes finding a tire's latest inspection and its hours then, and that inspections change none of the hours or credits that are shown (11). The server is compared with a plain model over random histories, which have two suppliers, several lines, late records, inspections, take-backs, amendments and cancellations.
+- **The hours, depths, standings, forecasts and balances that are shown,** and that valid requests are accepted. That includes finding a tire's latest inspection and its hours then, and that inspections change none of the hours or credits that are shown (11). The server is compared with a plain model over random histories, which have two suppliers, several lines, late records, inspections, take-backs, amendments, moves and cancellations.
 - **The hours in an entry,** that a correction makes none for a fitting that it leaves alone, and that an arbiter's fitting has one even if the tire isn't retired.
+- **That a move leaves a tire's hours and history as they were (12),** that it makes no more than one entry, and that the entry is listed under both lines.
 - **That the database's figure is the proved one,** on generated lines, at half a cent, and on the largest line.
 - **Who may call each route,** that a token stops working once it's revoked or replaced, and that the account which is saved with a verdict or an entry is the caller's.
-- **Keeping suppliers apart (7).** Every route is tried on another supplier's rows. A rival's replies and refusals are also compared, byte for byte, between two worlds that differ in a supplier's prices, serials, hours, amendments, depths, inspections, forecasts, credits or settlements, or in whether it has an order at all. That leaves out timing, and the two things that NOTES.md says a supplier can tell.
+- **Keeping suppliers apart (7).** Every route is tried on another supplier's rows. A rival's replies and refusals are also compared, byte for byte, between two worlds that differ in a supplier's prices, serials, hours, amendments, moves, depths, inspections, forecasts, credits or settlements, or in whether it has an order at all. That leaves out timing, and the two things that NOTES.md says a supplier can tell.
 - **That a name or a reference is taken** whatever its case or its encoding. Letters that only look alike, such as O and 0, still differ.
 - **Races,** in simulation and between two copies of the built server.
