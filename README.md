@@ -120,17 +120,20 @@ The numbers are those of the rules in NOTES.md.
 
 ### Proved
 
-These are about the functions in guarantee.stet, settlement.stet, verdict.stet and forecast.stet. They take each tire's hours, cause and depth, its latest inspection, and the sum of the interim credits, as given. A proof can't see what SQL reads or saves, so none covers a route or a row, or a move.
+The proofs cover the arithmetic and the decisions in guarantee.stet, settlement.stet, verdict.stet and forecast.stet. They take the records as given: a line's terms and interim credits, which tires are on it, and each tire's hours, cause, depth and latest inspection. Reading, saving, correcting and moving those records isn't proved, and nor is who may do it. The next two sections cover that.
 
 - An accident leaves both the promised and the achieved hours, and every other tire counts (2).
 - The credit is the shortfall's share of the price, to the nearest cent. It's never negative or more than the counted tires cost, and it's zero if the hours were delivered or no tire failed early (5).
-- More hours never raise the credit, and delivering or canceling unused tires doesn't change it. Running or retiring the tires that are left only lowers it if one passes its guarantee, counting any hours that it waives.
-- Only a worn tire waives hours. They're its unused tread's share of the guarantee, rounded down, and they leave the promised hours and not the achieved ones. Measuring a tire, or finding more tread on it, never raises the credit, and a line whose tires were all scrapped as worn with a new tire's tread earns none (10).
-- A tire has a forecast exactly when its inspection has some hours and a tenth of the usable tread is gone. It follows the formula in NOTES.md, and is never less than the tire's hours. A line's forecast is its totals with those tires worn out, and once every tire is retired, it's exactly the line's credit (11).
-- An interim credit's amount is allowed exactly when it fits in the provisional shortfall, along with the earlier ones.
+- More hours never raise the credit, and delivering or canceling unused tires doesn't change it.
+- As the remaining tires run and retire, the provisional credit only falls if one's worked and waived hours together pass its guarantee. It can also fall by a ruling, an amendment, a move or a withdrawn report.
+- Only a tire that's retired as worn, with a depth in its report, waives hours. It waives its unused tread's share of the guarantee, rounded down. That comes off the promised hours, and not the achieved ones.
+- Unused tread never raises the credit. A line earns none if all of its tires were retired as worn, and measured at a new tire's depth (10).
+- A tire's forecast follows the formula in NOTES.md, and is never less than its hours. It has one exactly when its latest inspection has some hours, and at least a tenth of the usable tread is gone. That a retired tire shows none is only tested.
+- A line's forecast counts each unretired tire that has a forecast as worn out at those hours. Once every tire is retired, it's exactly the line's credit (11).
+- An interim credit is allowed exactly when it and the earlier ones add up to no more than the provisional credit at that time.
 - An open line can settle exactly when every tire is delivered, retired and decided. Its interim and final credits then add up to its credit (4, 5).
 - Agreeing, disputing and ruling never change a decided cause or depth, and only a ruling can decide on one that the shop didn't report (3, 10).
-- An unanswered report can be disputed exactly when the supplier's cause, hours or depth differ from the record, unless it gives a depth where the report had none. A depth above the line's `new_mm` is refused too, which the database checks.
+- An unanswered report can be disputed exactly when the supplier's cause, hours or depth differ from the record. But a dispute can only give a depth if the report did. The database also refuses one above the line's `new_mm`.
 
 ### Checked by the database at run time
 
