@@ -41,3 +41,37 @@ These follow the rules as they're written, but each could hurt someone. I tried 
 - Up to 100 callers at once, on fittings, readings, moves, credits and settlements.
 - Killing the server during 200 moves, and retrying them all. Each tire moved once, with one entry.
 - 50 lines of 1,000 tires, and 100 trucks with 26,000 readings each, loaded by SQL. Every list took under a second. But a reading took 150 ms and a correction of 50 times took 7 s, where NOTES.md gives 20 ms and 1 s for a truck of that size.
+
+## 2027-01-09, second review, of 3e2e6a1
+
+The code is as it was for the review above, so I looked where that didn't. Its two bugs are both still there. Times, prices and guarantees are as above.
+
+### Bugs
+
+**3. A credit note can be entered twice, if one copy has a control character at an end.** This one is minor.
+
+- Input: on a line with a shortfall, the supplier sends `POST /lines/:id/credits` with `{"cents":1000,"reference":"CN-1"}`, and then with the reference `"CN-1\u001d"`. That's a separator which barcode scanners can send.
+- Right answer: 409 `reference_taken`, or a 400. NOTES.md says that a reference is unique for its supplier, and is saved without any invisible characters at its ends. `"CN-1\u200b"` gets the 409.
+- What it did: 201, with the character saved, so the note was credited twice. So did `"\u0002CN-1"` and `"CN-1\u007f"`. A reference of `"\u0001"` alone was accepted too.
+
+### For the owner to decide
+
+These follow the rules as they're written, but each could hurt someone. I tried them all, and they're numbered on from the nine above.
+
+10. **A line can be settled halfway through an arbiter's repair.** To mend a fitting's date, the arbiter has to void it and add it again, since adding first is a 409 `tire_fitted`. I voided the 5,000-hour fitting of an agreed tire, on a line that was owed nothing. The buyer settled for 5,000,000, and adding the fitting back was a 409 `line_settled`, for good.
+11. **The mine can keep, and spend, an interim credit that's no longer owed.** On a line of two with one tire undelivered, the supplier credited 4,000,000 for a reported defect, and the arbiter then ruled an accident. The line's credit was 0, but the buyer still spent all 4,000,000 on an order. Only settling takes it back. That's a 409 until the mine retires every tire or cancels the rest, and neither the supplier nor an arbiter can.
+12. **A mistyped delivery date can cost hours that an arbiter can't restore.** A tire that came on January 1 was entered as June 1, so only its last 3,000 of 5,000 hours were on record. The supplier disputed the hours, but the arbiter's fitting from January was a 409 `not_delivered`. No route changes the date, and an answered tire can't be deleted, so the credit stays at 2,000,000, where 0 is right.
+13. **An agreement ignores its body, and is final.** `POST /failures/:id/agreement` with `{"cause":"accident","reason":"rock cut"}` was a 200, and decided the shop's `defect`. The line then settled for 5,000,000. A route that takes a body refuses a field that it doesn't know.
+14. **A reading one minute after an inspection is left out of its forecast.** A tire went on at meter 0, its truck read 500 on February 1, and it was inspected at 70 on May 1, with depths of 100 and 20. If the truck reads 2,000 at that same time, the forecast is 5,333 hours and no credit. If it's a minute later, the forecast is 2,000 hours and 3,000,000. Nothing says that the reading it used was three months old.
+15. **The shop has two more ways to leave no entry.** It backdated a removal, which took a tire from the 5,000 hours that its supplier had seen to 1,000, though those can be disputed. And it deleted an unfitted tire, and delivered its serial against a line at 9,000,000 cents for 8,000 hours, which gets around rule 13.
+16. **A filter that a list doesn't have is ignored.** `/failures?line_id=999`, `/tires?supplier_id=999` and `/balances?supplier_id=999` each gave the caller's whole list, which could be taken for that line's or supplier's.
+17. **A new supplier's lines can be slow for it to read, in a large database.** With 590,000 inspections loaded by SQL, I gave a new supplier lines of 1,000 tires through the API, with ten inspections a tire. Its `GET /lines` took 0.8 s for one line and 12 s for four, while the buyer's took 0.06 s. It stayed so until I ran `analyze`, and then took 0.1 s. With 50 such lines just loaded by SQL, it was a 504. Few mines would have that many.
+
+### What else I tried, and found no bug in
+
+- Upgrading databases that were filled by three older builds (3447717, e2a72bf and d306b1d), with two new copies starting at once. Every figure was the same, old `Idempotency-Key`s still replayed, and the old tires could be moved.
+- 51,600 random calls from 12 callers at once on the same six tires, with depths, inspections, moves, credits and settlements mixed. The hours, credits, balances and chains of moves all added up afterward. Two calls got a 503, and none a 500.
+- 13,800 more while the database's connections were being cut, each retried under its key. No credit, order or move was lost or doubled.
+- Three years of a fleet of 100 trucks with hourly readings, rotations and weekly inspections. Every list took under 0.1 s. Readings, removals and fittings for all 100 trucks at once were all accepted, the slowest in 10 s.
+- Holding off an arbiter's correction with a stream of readings or one-cent credits, and a move or an order with the credits.
+- Unknown, repeated and null fields, bad cursors and ids, corrections at fractions of a second, and repeating a write whose rows had since been moved or deleted.
