@@ -153,3 +153,37 @@ test "a correction that's retried under its key doesn't undo a later one" {
     expect mine.credit_due(1) == 900_000
   })
 }
+
+// Tire 1 goes on position 1 on January 1, and is rotated to position 3, where it's still running.
+fn with_rotation(first_meter: Int, at: Moment, meter: Int, scene: fn(Mine)) {
+  scenes.with_new_tire(mine => {
+    _ = (mine.fit(1, 1, 1, day("01-01"), first_meter), mine.remove(1, at, meter))
+    expect mine.fit(1, 1, 3, at, meter).status() == 201
+    scene(mine)
+  })
+}
+
+test "a meter is corrected far downward under a tire that was rotated and is still running" {
+  with_rotation(10_000, day("08-01"), 14_100, mine => {
+    before = on_record(mine)
+    expect mine.correct(1, [(day("08-01"), 9_999)]).status() == 409
+    expect on_record(mine) == before
+
+    corrected = mine.correct(1, [(day("08-01"), 11_400)])
+    expect corrected.status() == 200 and corrected.int_at("fittings.size") == 2
+    expect [0, 1].map(i => corrected.int_at("fittings.{i}.hours")) == [1_400, 0]
+    listed = mine.supplier.get("/amendments")
+    expect listed.int_at("items.size") == 2
+    expect [0, 1].all(i => listed.text_at("items.{i}.kind") == "corrected")
+
+    expect mine.read_meter(1, day("09-01"), 11_900).status() == 201
+    expect mine.buyer.get("/tires/1").int_at("hours") == 1_900
+  })
+}
+
+test "all of a rotated tire's meters are corrected at once, and it keeps its hours" {
+  with_rotation(41_000, day("03-01"), 42_000, mine => {
+    expect mine.correct(1, [(day("01-01"), 14_000), (day("03-01"), 15_000)]).status() == 200
+    expect mine.buyer.get("/tires/1").int_at("hours") == 1_000
+  })
+}
