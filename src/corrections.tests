@@ -1,6 +1,7 @@
 import keys
+import random { Rng }
 import server/scenarios
-import ./scenes { Mine, add_mine, day }
+import ./scenes { Mine, add_mine, day, hour }
 
 with scenarios
 with Keys, keys.KeyChecks = scenes.test_keys()
@@ -185,5 +186,58 @@ test "all of a rotated tire's meters are corrected at once, and it keeps its hou
   with_rotation(41_000, day("03-01"), 42_000, mine => {
     expect mine.correct(1, [(day("01-01"), 14_000), (day("03-01"), 15_000)]).status() == 200
     expect mine.buyer.get("/tires/1").int_at("hours") == 1_000
+  })
+}
+
+// A truck is read six times, 1,000 hours apart.
+const last_stop = 5
+
+fn stop(n: Int) -> Moment { hour(1_000 * n) }
+
+// Meters that could be true, from anywhere in a meter's range.
+fn draw_meters(edit rng: Rng) -> List<Int> {
+  var meters: List<Int> = [[0, rng.below(5_000), rng.below(995_000), 995_000][rng.below(4)]]
+  for n in 0..last_stop {
+    meters.push(meters[n] + [0, rng.below(1_000), 1_000][rng.below(3)])
+  }
+
+  meters
+}
+
+data Stint { tire: Int, start: Int, end: Int? }
+
+// The tire is changed at some of the stops, and may still be running after the last.
+fn draw_stints(edit rng: Rng, tire: Int) -> List<Stint> {
+  stops = rng.sample(List.filled_by(last_stop + 1, n => n), 2 + rng.below(3)).sorted()
+  all = List.filled_by(stops.size, i => Stint { tire, start: stops[i], end: stops.get(i + 1) })
+  all.filter(_ => rng.chance(0.8))
+}
+
+fn Stint.hours(self, meters: [Int]) -> Int { meters[@end else last_stop] - meters[@start] }
+
+test "any meters that could be true can be corrected to any others" (seed: u32) {
+  set_time_limit(10m)
+  var rng = random.new(seed)
+  var stints = draw_stints(edit rng, 1) + draw_stints(edit rng, 2)
+  rng.shuffle(edit stints)
+  pasts = List.filled_by(4, _ => draw_meters(edit rng))
+  scenes.with_server(() => {
+    (mine, typed) = (add_mine(), pasts[0])
+    _ = (mine.deliver(mine.order(2), ["a1", "a2"]), mine.add_truck("T1"))
+    for n, meter in typed { _ = mine.read_meter(1, stop(n), meter) }
+    for Stint { tire, start, end } in stints {
+      removal = end.map(n => (stop(n), typed[n]))
+      expect mine.fit(tire, 1, tire, stop(start), typed[start], removal).status() == 201
+    }
+
+    for meters in pasts[1..] {
+      readings = List.filled_by(meters.size, n => (stop(n), meters[n]))
+      expect mine.correct(1, readings).status() == 200
+      listed = mine.buyer.get("/fittings")
+      for i, stint in stints {
+        expect listed.int_at("items.{i}.fitted_meter") == meters[stint.start]
+        expect listed.int_at("items.{i}.hours") == stint.hours(meters)
+      }
+    }
   })
 }
