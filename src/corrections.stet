@@ -48,21 +48,24 @@ fn correct(
     }
   }
 
+  // No hours can be read until every fitting agrees with the readings again.
+  changed = touched.filter(before => correct_fitting(arbiter, edit tx, before, meters))
   Correction {
-    fittings: touched.filter_map(before => {
-      correct_fitting(arbiter, edit tx, before, meters, new.reason)
+    fittings: changed.map(before => {
+      after = fittings.find(arbiter, edit tx, before.id)
+      amendments.record(arbiter, edit tx, :corrected(before, after), new.reason)
+      after
     }),
   }
 }
 
-// Returns none if the fitting had those meters already.
+// Returns false if the fitting had those meters already.
 fn correct_fitting(
   arbiter: Caller<Arbiters>,
   edit tx: Tx,
   before: Fitting,
   meters: Map<Moment, Meter>,
-  reason: Text,
-) -> Fitting? {
+) -> Bool {
   fitted_meter = meters.get(before.fitted_at) else before.fitted_meter
   removed_meter = if before.removed_at is some(at) {
     meters.get(at) else before.removed_meter
@@ -70,7 +73,7 @@ fn correct_fitting(
     none
   }
 
-  if (fitted_meter, removed_meter) == (before.fitted_meter, before.removed_meter) { return none }
+  if (fitted_meter, removed_meter) == (before.fitted_meter, before.removed_meter) { return false }
 
   // The rules about meters wait for the commit, but such a fitting can't even be written.
   if removed_meter is some(meter) and meter < fitted_meter {
@@ -81,7 +84,5 @@ fn correct_fitting(
     update {access.fittings(arbiter)} set fitted_meter = {fitted_meter}, removed_meter = {removed_meter}
     where id = {before.id}
     """)
-  after = fittings.find(arbiter, edit tx, before.id)
-  amendments.record(arbiter, edit tx, :corrected(before, after), reason)
-  after
+  true
 }
