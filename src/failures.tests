@@ -227,3 +227,18 @@ test "of an agreement and a ruling at once, only one depth stands" {
     expect mine.buyer.get("/tires/1").int_at("tread_mm") == if statuses.0 == 200 { 20 } else { 40 }
   })
 }
+
+test "an agreement, a withdrawal or a settlement that comes with a body is refused" {
+  scenes.with_new_tire(mine => {
+    _ = mine.report(1, :defect)
+    dispute = `{"cause":"accident","reason":"rock cut"}`
+    expect mine.supplier.post("/failures/1/agreement", dispute).status() == 400
+    expect mine.shop.call("DELETE", "/failures/1", `{"reason":"typo"}`).status() == 400
+    expect mine.buyer.get("/failures").text_at("items.0.status") == "reported"
+    expect mine.supplier.post("/failures/1/agreement", `{}`).status() == 200
+
+    expect mine.buyer.post("/lines/1/settlement", `{"dry_run":true}`).status() == 400
+    expect mine.buyer.get("/lines?is_open=true").int_at("items.size") == 1
+    expect mine.settle(1).int_at("credit_cents") == 5_000_000
+  })
+}
