@@ -109,23 +109,25 @@ const allowed: List<(Text, List<Role>)> = [
   ("POST /failures/99/ruling", [:arbiter]),
 ]
 
+fn Mine.in_role(self, role: Role) -> TestClient {
+  match role {
+    :admin => scenes.admin()
+    :buyer => @buyer
+    :shop => @shop
+    :supplier => @supplier
+    :arbiter => @arbiter
+  }
+}
+
 // A role is checked before the body or the row is looked at.
 test "each route lets in just its own roles" {
   with_server(() => {
     mine = add_mine()
-    people: List<(Role, TestClient)> = [
-      (:admin, scenes.admin()),
-      (:buyer, mine.buyer),
-      (:shop, mine.shop),
-      (:supplier, mine.supplier),
-      (:arbiter, mine.arbiter),
-    ]
-
     for (route, roles) in allowed {
       [method, path] = route.words().list() else panic("a route is a method and a path")
       expect anonymous().call(method, path, "").status() == 401
-      for (role, person) in people {
-        is_refused = person.call(method, path, "").status() == 403
+      for role in Role.all {
+        is_refused = mine.in_role(role).call(method, path, "").status() == 403
         expect (route, role, is_refused) == (route, role, not roles.has(role))
       }
     }
@@ -160,6 +162,28 @@ test "every write refuses a token that ends while the request is arriving" {
         held = scenes.interrupt(person, route, () => scenes.admin().call(ending, path, ""))
         expect (route, held.status()) == (route, 401)
       }
+    }
+  })
+}
+
+// A body is read before the row is looked for, so a route that ignored these would give a 404.
+test "every write refuses a body that it has no use for" {
+  with_server(() => {
+    mine = add_mine()
+    for (route, roles) in allowed {
+      [method, path] = route.words().list() else panic("a route is a method and a path")
+      if method == "GET" { continue }
+      person = mine.in_role(roles[0])
+      for body in [`{"surplus":1}`, `{"surplus":null}`] {
+        reply = person.call(method, path, body)
+        expect (route, reply.status()) == (route, 400) and reply.text_at("field") == "surplus"
+      }
+
+      for body in ["[]", "null", "true", `""`, "surplus=1", "\{", `{}{"surplus":1}`] {
+        expect (route, body, person.call(method, path, body).status()) == (route, body, 400)
+      }
+
+      expect person.call(method, path, `{ }`).status() == person.call(method, path, "").status()
     }
   })
 }
