@@ -20,6 +20,7 @@ Each has the answer that the service uses until the owner gives another.
 11. Inspections and forecasts never change hours, credits or the room for interim credits. Once every tire is retired, the forecast credit is exactly the line's credit.
 12. A move never changes a tire's hours, and a tire always counts on exactly one line.
 13. No tire changes line without an entry that its supplier can read.
+14. No write succeeds while ignoring part of its body.
 
 ## Rules that the owner has decided
 - **A shortfall's worth.** Each missing hour is credited at the price that was paid for it: unit price × shortfall hours ÷ guaranteed hours. That's rounded once for the whole line, to the nearest cent, with a half going to the mine. Extra hours offset early failures on the same line only, and the mine never pays for them.

@@ -79,6 +79,8 @@ Two tires cost $50,000 each, and should average 5,000 hours. One fails at 1,000 
 | supplier | `POST /lines/:id/credits`, for an interim credit | `cents`, `reference` |
 | buyer or supplier | `POST /lines/:id/settlement` | |
 
+A field that a route doesn't take is a 400. So a write with no body in this table may only be sent an empty one, or `{}`.
+
 A correction gives the new meter to every reading of that truck at each of its times, including the ends of any supplier's fittings, and replies with the `fittings` that changed. Each of their suppliers can read its reason. It's applied whole or not at all. It's a 409 if the truck has no reading at one of the times, or if the meter would then run backward or faster than the clock.
 
 **A settled line can't be amended.** Adding or voiding a fitting of one of its tires is a 409, and so is a correction that would change one. A wrong meter at either end of such a fitting stays for good, even where an open line's fitting shares it, so check the meters before settling.
@@ -158,4 +160,5 @@ It refuses any commit that would break one of these, whichever route or program 
 - **Who may call each route,** that a token stops working once it's revoked or replaced, and that the account which is saved with a verdict or an entry is the caller's.
 - **Keeping suppliers apart (7).** Every route is tried on another supplier's rows. A rival's replies and refusals are also compared, byte for byte, between two worlds that differ in a supplier's prices, serials, hours, amendments, moves, depths, inspections, forecasts, credits or settlements, or in whether it has an order at all. That leaves out timing, and the two things that NOTES.md says a supplier can tell.
 - **That a name or a reference is taken** whatever its case or its encoding. Letters that only look alike, such as O and 0, still differ.
+- **That every write refuses a field that it doesn't take (14).**
 - **Races,** in simulation and between two copies of the built server.

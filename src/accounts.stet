@@ -9,7 +9,7 @@ import server/row
 import server/row_ids { Id }
 import server/verbs { Verbs }
 import ./access { Accounts, Admins, Caller, Role, Suppliers }
-import ./inputs { Name, Paging }
+import ./inputs { Name, NoBody, Paging }
 import ./suppliers
 
 pub fn add_routes(edit router: http.Router<access.Bearer>) {
@@ -50,12 +50,12 @@ fn set_token(admin: Caller<Admins>, edit tx: Tx, id: Id<Accounts>, hash: [u8; 32
   tx.must_change("update {access.accounts(admin)} set token_hash = {hash} where id = {id}")
 }
 
-fn replace_token(admin: Caller<Admins>, edit tx: Tx, id: Id<Accounts>) -> http.Response {
+fn replace_token(admin: Caller<Admins>, edit tx: Tx, id: Id<Accounts>, _: NoBody) -> http.Response {
   token = auth.new_token()
   set_token(admin, edit tx, id, token.hash)
   http.json_with_token(201, "token", token)
 }
 
-fn revoke_token(admin: Caller<Admins>, edit tx: Tx, id: Id<Accounts>) {
+fn revoke_token(admin: Caller<Admins>, edit tx: Tx, id: Id<Accounts>, _: NoBody) {
   set_token(admin, edit tx, id, none)
 }

@@ -8,7 +8,7 @@ import server/http { Created }
 import server/row_ids { Id }
 import server/verbs { Verbs }
 import ./access { Caller, Credits, Everyone, Lines, Parties, SupplierStaff, Suppliers }
-import ./inputs { Name, Paging }
+import ./inputs { Name, NoBody, Paging }
 import ./orders
 import ./settlement { Cents, Settlement }
 import ./standings
@@ -69,7 +69,7 @@ fn issue_interim(
 data Settled is Json { line_id: Id<Lines>, credit_cents: Int, interim_cents: Int, final_cents: Int }
 
 // Nothing is left to choose by now, so either party may settle, and neither can hold out.
-fn settle(party: Caller<Parties>, edit tx: Tx, id: Id<Lines>) -> Created<Settled> {
+fn settle(party: Caller<Parties>, edit tx: Tx, id: Id<Lines>, _: NoBody) -> Created<Settled> {
   line = orders.find_line(party, edit tx, id)
   line.check_open()
   lives = standings.lives(party, edit tx, line)

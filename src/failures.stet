@@ -11,7 +11,7 @@ import server/row_ids { Id }
 import server/verbs { Verbs }
 import ./access { Arbiters, Caller, Everyone, Failures, Shop, SupplierStaff, Tires }
 import ./guarantee { Cause, Hours }
-import ./inputs { Paging, Remark }
+import ./inputs { NoBody, Paging, Remark }
 import ./inspections
 import ./orders
 import ./tires
@@ -98,7 +98,7 @@ fn find<G>(caller: Caller<G>, edit tx: Tx, id: Id<Failures>) -> Failure {
 }
 
 // A new report gets a new id, so an answer to the withdrawn one can't be taken for an answer to it.
-fn withdraw(shop: Caller<Shop>, edit tx: Tx, id: Id<Failures>) {
+fn withdraw(shop: Caller<Shop>, edit tx: Tx, id: Id<Failures>, _: NoBody) {
   if find(shop, edit tx, id).status != :reported {
     fail error.conflict("The report has been answered.", code: "already_answered")
   }
@@ -156,7 +156,7 @@ fn explain(refusal: verdict.Refusal) -> error.Error {
   }
 }
 
-fn agree(supplier: Caller<SupplierStaff>, edit tx: Tx, id: Id<Failures>) -> Failure {
+fn agree(supplier: Caller<SupplierStaff>, edit tx: Tx, id: Id<Failures>, _: NoBody) -> Failure {
   answer(supplier, edit tx, id, :agree, none)
 }
 

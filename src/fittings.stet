@@ -11,7 +11,7 @@ import server/verbs { Verbs }
 import ./access { Arbiters, Caller, Everyone, Fitters, Fittings, Shop, Tires, Trucks }
 import ./amendments
 import ./guarantee { Hours }
-import ./inputs { Paging, Remark }
+import ./inputs { NoBody, Paging, Remark }
 import ./tires
 import ./trucks { Meter, NewReading, Position }
 
@@ -155,7 +155,7 @@ fn remove(shop: Caller<Shop>, edit tx: Tx, id: Id<Fittings>, new: NewReading) ->
 }
 
 // For a fitting that was entered by mistake. Its readings go with it.
-fn delete_fitting(shop: Caller<Shop>, edit tx: Tx, id: Id<Fittings>) {
+fn delete_fitting(shop: Caller<Shop>, edit tx: Tx, id: Id<Fittings>, _: NoBody) {
   fitting = find(shop, edit tx, id)
   tires.find(shop, edit tx, fitting.tire_id).check_not_retired()
   tx.must_change("delete from {access.fittings(shop)} where id = {id}")

@@ -1,10 +1,27 @@
 // Inputs that several routes share.
 import error
+import json { Json }
 import unicode
+import server/http
 import server/owned
 
 // A list's `after` and `limit`, from the query string.
 pub type Paging = owned.Wanted<50>
+
+// For a write that takes no body, which would otherwise ignore one. It may be sent nothing, or {}.
+pub type NoBody {}
+
+data NoFields is Json {}
+
+pub NoBody is http.Input {
+  source = :request
+
+  fn read(request: http.Request, _name: Str) -> NoBody {
+    sent = request.any_sent()
+    if not sent.body().is_empty() { _ = sent.read<NoFields>() }
+    NoBody {}
+  }
+}
 
 // A space at either end would make two names look alike, and still differ.
 pub type Name = distinct Text where 1 <= it.char_count() <= 200 and unicode.trim(it) == it

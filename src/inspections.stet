@@ -10,7 +10,7 @@ import server/verbs { Verbs }
 import ./access { Caller, Everyone, Inspections, Shop, Tires }
 import ./forecast { Inspected }
 import ./guarantee { Hours }
-import ./inputs { Paging }
+import ./inputs { NoBody, Paging }
 import ./orders
 import ./tires
 import ./tread { Depth }
@@ -103,7 +103,7 @@ fn inspect(
 }
 
 // For an inspection that was entered by mistake, which could block the true ones.
-fn delete_inspection(shop: Caller<Shop>, edit tx: Tx, id: Id<Inspections>) {
+fn delete_inspection(shop: Caller<Shop>, edit tx: Tx, id: Id<Inspections>, _: NoBody) {
   inspection = find(shop, edit tx, id)
   tires.find(shop, edit tx, inspection.tire_id).check_not_retired()
   tx.must_change("delete from {access.inspections(shop)} where id = {id}")

@@ -14,7 +14,7 @@ import ./amendments
 import ./fittings
 import ./forecast
 import ./guarantee { Cause, Hours, LifeHours, max_quantity }
-import ./inputs { Paging, Remark }
+import ./inputs { NoBody, Paging, Remark }
 import ./inspections
 import ./orders { Line }
 import ./tread { Depth }
@@ -171,7 +171,7 @@ fn show_tire(caller: Caller<Everyone>, edit tx: Tx, id: Id<Tires>) -> ShownTire 
 }
 
 // For a tire that was entered by mistake. Its line then waits for another.
-fn delete_tire(shop: Caller<Shop>, edit tx: Tx, id: Id<Tires>) {
+fn delete_tire(shop: Caller<Shop>, edit tx: Tx, id: Id<Tires>, _: NoBody) {
   find(shop, edit tx, id).check_not_retired()
   if tx.one<Int>("select id from {access.fittings(shop)} where tire_id = {id} limit 1")
       is not none {

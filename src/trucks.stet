@@ -9,7 +9,7 @@ import server/row
 import server/row_ids { Id }
 import server/verbs { Verbs }
 import ./access { Caller, Fittings, NotSuppliers, Readings, Shop, Trucks }
-import ./inputs { Name, Paging }
+import ./inputs { Name, NoBody, Paging }
 
 pub fn add_routes(edit router: http.Router<access.Bearer>) {
   router.change("POST /trucks", add_truck)
@@ -80,7 +80,7 @@ fn list_readings(
 }
 
 // For a reading that was entered by mistake, which could block the true ones.
-fn delete_reading(shop: Caller<Shop>, edit tx: Tx, id: Id<Readings>) {
+fn delete_reading(shop: Caller<Shop>, edit tx: Tx, id: Id<Readings>, _: NoBody) {
   reading = error.found(tx.find<Reading>(access.readings(shop), id))
   if reading.fitting_id is not none {
     fail error.conflict("The reading is part of a fitting.", code: "reading_in_use")
