@@ -1,5 +1,5 @@
 import keys
-import server/scenarios
+import server/scenarios { Reply }
 import ./scenes { Mine, add_mine, day, with_new_tire }
 
 with scenarios
@@ -120,5 +120,68 @@ test "a fitting that's deleted and voided at once gets one entry" {
     statuses = scenes.race(() => mine.shop.delete("/fittings/1"), () => mine.void(1))
     expect statuses is (204, 404) | (404, 204)
     expect mine.supplier.get("/amendments").int_at("items.size") == 1
+  })
+}
+
+// Tire 1 is on record for exactly its 5,000 hours, and its wear is agreed.
+fn with_wrong_date(scene: fn(Mine)) {
+  with_new_tire(mine => {
+    _ = mine.fit(1, 1, 1, day("01-01"), 0, (day("09-01"), 5_000))
+    _ = (mine.report(1, :wear), mine.agree(1))
+    expect mine.credit_due(1) == 0
+    scene(mine)
+  })
+}
+
+fn mend_date(mine: Mine) -> Reply {
+  mine.replace(1, 1, 1, day("01-10"), 200, (day("09-01"), 5_000))
+}
+
+test "an arbiter replaces a fitting in one step, which leaves two entries" {
+  with_wrong_date(mine => {
+    expect mend_date(mine).status() == 204
+    fittings = mine.buyer.get("/fittings?tire_id=1")
+    expect fittings.int_at("items.size") == 1
+    expect mine.buyer.get("/tires/1").int_at("hours") == 4_800 and mine.credit_due(1) == 200_000
+
+    listed = mine.supplier.get("/amendments")
+    expect listed.int_at("items.size") == 2
+    for i, kind in ["voided", "added"] {
+      expect listed.text_at("items.{i}.kind") == kind
+      expect listed.text_at("items.{i}.reason") == scenes.logbook
+    }
+
+    expect listed.int_at("items.0.before.hours") == 5_000
+    expect listed.json_at("items.1.after") == fittings.json_at("items.0")
+    expect add_mine("rival").supplier.get("/amendments").int_at("items.size") == 0
+  })
+}
+
+test "a line that's settled during a replacement settles for the old hours or the new" {
+  with_wrong_date(mine => {
+    statuses = scenes.race(() => mine.settle(1), () => mend_date(mine))
+    settled = mine.buyer.get("/lines/1").int_at("settled_credit_cents")
+    expect (statuses, settled) is ((201, 204), 200_000) | ((201, 409), 0)
+  })
+}
+
+fn on_record(mine: Mine) -> List<Text> {
+  ["/trucks/1/readings", "/fittings", "/amendments", "/lines"].map(
+    path => mine.buyer.get(path).body
+  )
+}
+
+test "a replacement that's refused leaves the old fitting as it was" {
+  with_wrong_date(mine => {
+    (before, at) = (on_record(mine), day("01-10"))
+    removal = (day("09-01"), 5_000)
+    expect mine.replace(1, 1, 1, day("01-01") - 24h, 0, removal).text_at("code") == "not_delivered"
+    too_fast = mine.replace(1, 1, 1, at, 0, (day("01-11"), 5_000))
+    expect too_fast.status() == 409 and too_fast.contains("faster than the clock")
+    expect mine.replace(1, 1, 1, at, 200, none).status() == 400
+    expect on_record(mine) == before
+
+    expect mine.void(1).status() == 204
+    expect mine.buyer.get("/tires/1").int_at("hours") == 0
   })
 }

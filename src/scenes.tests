@@ -183,6 +183,21 @@ pub fn Mine.void(self, fitting: Int) -> Reply {
   @arbiter.post("/fittings/{fitting}/voiding", json.object().put("reason", logbook).finish())
 }
 
+// Voids the fitting, with a replacement.
+pub fn Mine.replace(
+  self,
+  fitting: Int,
+  truck: Int,
+  position: Int,
+  at: Moment,
+  meter: Int,
+  removal: (Moment, Int)?,
+) -> Reply {
+  replacement = fitting_body(truck, position, at, meter, removal, none)
+  body = "\{\"reason\":{json.quote(logbook)},\"replacement\":{replacement}}"
+  @arbiter.post("/fittings/{fitting}/voiding", body)
+}
+
 pub fn correction(readings: [(Moment, Int)]) -> Text {
   listed = readings.map(((at, meter)) => json.object().put("at", at).put("meter", meter).finish())
   "\{\"reason\":{json.quote(logbook)},\"readings\":[{listed.join(",")}]}"
