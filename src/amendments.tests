@@ -1,4 +1,5 @@
 import keys
+import tasks
 import server/scenarios { Reply }
 import ./scenes { Mine, add_mine, day, with_new_tire }
 
@@ -183,5 +184,22 @@ test "a replacement that's refused leaves the old fitting as it was" {
 
     expect mine.void(1).status() == 204
     expect mine.buyer.get("/tires/1").int_at("hours") == 0
+  })
+}
+
+test "nobody sees or acts on the state between a voiding and its replacement" {
+  is_credit = each(true, false)
+  with_wrong_date(mine => {
+    replies = simulate(only: [], () => tasks.map_index(2, i => {
+      if i == 0 { return mend_date(mine) }
+      if is_credit { mine.credit(1, 200_001, "CN-1") } else { mine.supplier.get("/lines/1") }
+    }))
+
+    expect replies[0].status() == 204
+    if is_credit {
+      expect replies[1].text_at("code") == "over_shortfall"
+    } else {
+      expect replies[1].int_at("totals.achieved_hours") is 5_000 | 4_800
+    }
   })
 }

@@ -203,6 +203,7 @@ table Action        | weight: F64 | accepted: Int {
   delete_fitting    | 2.0         | 204
   add_fitting       | 3.0         | 201
   void              | 1.5         | 204
+  replace           | 2.5         | 204
   correct           | 4.0         | 200
   set_depths        | 2.0         | 200
   inspect           | 7.0         | 201
@@ -372,6 +373,23 @@ fn Model.void(edit self, id: Int) {
     @record("voided", tire, @shown_fitting(id), none)
     _ = @fittings.swap_remove(id)
   }
+}
+
+fn Model.replace(edit self, id: Int, new: Fitting) {
+  Fitting { tire, truck, position, start, end } = new
+  removal = end.map(at => (hour(at), @meter(truck, at)))
+  reply = @mines[0].replace(id, truck, position, hour(start), @meter(truck, start), removal)
+  (voided, before) = (@fittings[id], @shown_fitting(id))
+  _ = @fittings.swap_remove(id)
+  if not @accepts(:replace, reply, @has_room_for(new) and not @is_settled(tire)) {
+    @fittings[id] = voided
+    return
+  }
+
+  newest = listed<ShownFitting>(@mines[0].arbiter, "/fittings").last() else panic("one was added")
+  @fittings[newest.id] = new
+  @record("voided", tire, before, none)
+  @record("added", tire, none, @shown_fitting(newest.id))
 }
 
 // `meters` has each time at which the truck's meter is on record, in order.
@@ -778,6 +796,12 @@ fn Model.act(edit self, edit rng: Rng, action: Action) {
     :void => {
       id = pick(edit rng, @fittings, id => @failure_of(@fittings[id].tire) is not none)
       @void(id else return)
+    }
+    :replace => {
+      id = pick(edit rng, @fittings, id => @failure_of(@fittings[id].tire) is not none) else return
+      elsewhere = Fitting { ..@fittings[id], truck, position: 1 + rng.below(6) }
+      place = if rng.chance(0.5) { @fittings[id] } else { elsewhere }
+      @replace(id, Fitting { ..place, start: at, end: min(at + rng.below(12), last_hour) })
     }
     :correct => {
       (error, last) = (rng.below(7) - 3, at + rng.below(last_hour))
