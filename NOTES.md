@@ -21,6 +21,7 @@ Each has the answer that the service uses until the owner gives another.
 12. A move never changes a tire's hours, and a tire always counts on exactly one line.
 13. No tire changes line without an entry that its supplier can read.
 14. No write succeeds while ignoring part of its body.
+15. A correction or a replacement is applied whole, or is refused with its reason and changes nothing.
 
 ## Rules that the owner has decided
 - **A shortfall's worth.** Each missing hour is credited at the price that was paid for it: unit price × shortfall hours ÷ guaranteed hours. That's rounded once for the whole line, to the nearest cent, with a half going to the mine. Extra hours offset early failures on the same line only, and the mine never pays for them.
@@ -58,6 +59,7 @@ Each has the answer that the service uses until the owner gives another.
 - If a truck's meter is replaced, the shop goes on reporting the truck's total hours.
 - The shop may delete a tire that has no fitting, inspection or failure, a reading that isn't part of a fitting, a fitting or an inspection of a tire that isn't retired, and a failure that nobody has answered. Of those, only a fitting leaves an entry.
 - An amendment leaves causes and interim credits as they were, and the final credit takes up the difference. Until a tire is retired, the shop may delete even a fitting that an arbiter added.
+- A replacement is a new fitting, with a new id. It has to have a removal, even if the fitting that it replaces was still running.
 - A correction makes an entry only for a fitting whose own meters change. So correcting a truck's latest reading moves its running tires' hours with no entry, as deleting that reading does.
 - No tire moves off a settled line, or onto one.
 - A tire that was reported with no depth may move to a line that has depths, and waives nothing there. A line's depths can be set again once its last measured tire has moved away.

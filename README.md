@@ -74,14 +74,16 @@ Two tires cost $50,000 each, and should average 5,000 hours. One fails at 1,000 
 | supplier | `POST /failures/:id/dispute` | `cause`, `reason`, and optionally its own figures for the `hours` and `tread_mm`, which are shown as `disputed_hours` and `disputed_tread_mm` |
 | arbiter | `POST /failures/:id/ruling` | `cause`, `reason`, and optionally a `tread_mm` in place of the shop's |
 | arbiter | `POST /tires/:id/fittings`, for a past fitting, even of a retired tire | The shop's, with both `removal` and a `reason` |
-| arbiter | `POST /fittings/:id/voiding`, which takes it away | `reason` |
+| arbiter | `POST /fittings/:id/voiding`, which takes it away | `reason`, and optionally a `replacement` with `truck_id`, `position`, `at`, `meter` and `removal` |
 | arbiter | `POST /trucks/:id/corrections` | `reason`, and `readings`: 1 to 50 of `{at, meter}`, at different times |
 | supplier | `POST /lines/:id/credits`, for an interim credit | `cents`, `reference` |
 | buyer or supplier | `POST /lines/:id/settlement` | |
 
 A field that a route doesn't take is a 400. So a write with no body in this table may only be sent an empty one, or `{}`.
 
-A correction gives the new meter to every reading of that truck at each of its times, including the ends of any supplier's fittings, and replies with the `fittings` that changed. Each of their suppliers can read its reason. It's applied whole or not at all. It's a 409 if the truck has no reading at one of the times, or if the meter would then run backward or faster than the clock.
+A correction gives the new meter to every reading of that truck at each of its times, including the ends of any supplier's fittings, and replies with the `fittings` that changed. Each of their suppliers can read its reason. It's applied whole or not at all. It's a 409 if the truck has no reading at one of the times, or if the meter would then run backward or faster than the clock. Otherwise it may move the meters any distance.
+
+**To mend a fitting's dates, truck or position, void it with a `replacement`.** Don't void it and then add it again, because the line could be settled in between, without the tire's hours, and that can't be undone. A replacement is a past fitting of the same tire, and is refused as an added fitting would be if the old one were gone. Both changes happen or neither does. The reply is a 204, and there's a `voided` entry and then an `added` one, each with the reason.
 
 **A settled line can't be amended.** Adding or voiding a fitting of one of its tires is a 409, and so is a correction that would change one. A wrong meter at either end of such a fitting stays for good, even where an open line's fitting shares it, so check the meters before settling.
 
@@ -153,12 +155,13 @@ It refuses any commit that would break one of these, whichever route or program 
 
 ### Only tested
 
-- **The hours, depths, standings, forecasts and balances that are shown,** and that valid requests are accepted. That includes finding a tire's latest inspection and its hours then, and that inspections change none of the hours or credits that are shown (11). The server is compared with a plain model over random histories, which have two suppliers, several lines, late records, inspections, take-backs, amendments, moves and cancellations.
+- **The hours, depths, standings, forecasts and balances that are shown,** and that valid requests are accepted. That includes finding a tire's latest inspection and its hours then, and that inspections change none of the hours or credits that are shown (11). The server is compared with a plain model over random histories, which have two suppliers, several lines, late records, inspections, take-backs, amendments, replacements, moves and cancellations.
 - **The hours in an entry,** that a correction makes none for a fitting that it leaves alone, and that an arbiter's fitting has one even if the tire isn't retired.
 - **That a move leaves a tire's hours and history as they were (12),** that it makes no more than one entry, and that the entry is listed under both lines.
 - **That the database's figure is the proved one,** on generated lines, at half a cent, and on the largest line.
 - **Who may call each route,** that a token stops working once it's revoked or replaced, and that the account which is saved with a verdict or an entry is the caller's.
 - **Keeping suppliers apart (7).** Every route is tried on another supplier's rows. A rival's replies and refusals are also compared, byte for byte, between two worlds that differ in a supplier's prices, serials, hours, amendments, moves, depths, inspections, forecasts, credits or settlements, or in whether it has an order at all. That leaves out timing, and the two things that NOTES.md says a supplier can tell.
 - **That a name or a reference is taken** whatever its case or its encoding. Letters that only look alike, such as O and 0, still differ.
+- **That a correction or a replacement is applied whole or not at all (15),** that nobody sees or acts on half of a replacement, and that any possible meters can be corrected to any others.
 - **That every write refuses a field that it doesn't take (14).**
 - **Races,** in simulation and between two copies of the built server.

@@ -95,6 +95,15 @@ fn NewFitting.check_fields(self, is_by_arbiter: Bool) {
 }
 
 fn fit(caller: Caller<Fitters>, edit tx: Tx, id: Id<Tires>, new: NewFitting) -> Created<Fitting> {
+  Created(add_fitting(caller, edit tx, id, new))
+}
+
+fn add_fitting<G: access.SeesTrucks>(
+  caller: Caller<G>,
+  edit tx: Tx,
+  id: Id<Tires>,
+  new: NewFitting,
+) -> Fitting {
   new.check_fields(caller.is_arbiter())
   inputs.check_has_happened(new.at)
   fitted = NewReading { at: new.at, meter: new.meter }
@@ -136,7 +145,7 @@ fn fit(caller: Caller<Fitters>, edit tx: Tx, id: Id<Tires>, new: NewFitting) -> 
     amendments.record(caller, edit tx, :added(fitting), new.reason)
   }
 
-  Created(fitting)
+  fitting
 }
 
 fn remove(shop: Caller<Shop>, edit tx: Tx, id: Id<Fittings>, new: NewReading) -> Fitting {
@@ -162,13 +171,26 @@ fn delete_fitting(shop: Caller<Shop>, edit tx: Tx, id: Id<Fittings>, _: NoBody) 
   amendments.record(shop, edit tx, :deleted(fitting), none)
 }
 
-data Voiding is Json { reason: Remark }
+data Replacement is Json {
+  truck_id: Id<Trucks>,
+  position: Position,
+  at: Moment,
+  meter: Meter,
+  removal: NewReading,
+}
 
-// Unlike the shop, an arbiter may do this to a retired tire.
+data Voiding is Json { reason: Remark, replacement: Replacement? }
+
+// Unlike the shop, an arbiter may do this to a retired tire. A replacement is part of the same
+// transaction, so that the line can't be settled without either fitting.
 fn void_fitting(arbiter: Caller<Arbiters>, edit tx: Tx, id: Id<Fittings>, voiding: Voiding) {
   fitting = find(arbiter, edit tx, id)
   tx.must_change("delete from {access.fittings(arbiter)} where id = {id}")
   amendments.record(arbiter, edit tx, :voided(fitting), voiding.reason)
+
+  Replacement { truck_id, position, at, meter, removal } = voiding.replacement else return
+  new = NewFitting { truck_id, position, at, meter, removal, reason: voiding.reason }
+  _ = add_fitting(arbiter, edit tx, fitting.tire_id, new)
 }
 
 data Filter is http.Query { tire_id: Id<Tires>?, truck_id: Id<Trucks>?, is_current: Bool? }
