@@ -995,3 +995,54 @@ test "a database from before moves keeps its entries and figures, and its tires 
     },
   )
 }
+
+const steps_before_taken_names = 103
+
+// Each sort of name is there twice. Line 1 has room for 98 more cents of credit.
+const rows_with_repeats: Sql = """
+  insert into supplier (name) values ('Straße'), ('STRASSE');
+  insert into truck (name, positions) values ('Straße', 6), ('STRASSE', 6);
+  insert into purchase_order (supplier_id, reference, placed_by)
+    values (1, 'PO-1' || chr(29), 1), (1, chr(2) || 'PO-1', 1);
+  insert into line (order_id, supplier_id, description, quantity, unit_price_cents, guaranteed_hours)
+    values (1, 1, 'a', 1, 100, 10);
+  insert into tire (line_id, supplier_id, serial, delivered_at) values (1, 1, 'A', '2023-01-01Z');
+  insert into failure (tire_id, supplier_id, reported_cause, report, reported_by)
+    values (1, 1, 'defect', 'a', 1);
+  insert into credit (line_id, supplier_id, kind, cents, reference, issued_by)
+    values (1, 1, 'interim', 1, 'CN-1', 1), (1, 1, 'interim', 1, 'CN-1' || chr(29), 1)
+  """
+
+test "a database that has a name twice keeps both, and refuses a third" {
+  test_db.run(
+    main.main,
+    Migrations.steps[..steps_before_taken_names],
+    inserts: [rows_with_repeats],
+    () => {
+      mine = Mine { ..add_mine(), supplier: scenes.add_account("sam", :supplier, 1) }
+      for (path, field, names) in [
+        ("/suppliers", "name", ["Straße", "STRASSE"]),
+        ("/trucks", "name", ["Straße", "STRASSE"]),
+        ("/orders", "reference", ["PO-1\u{1d}", "\u{2}PO-1"]),
+        ("/credits", "reference", ["CN-1", "CN-1\u{1d}"]),
+      ] {
+        for i, name in names {
+          expect mine.buyer.get(path).text_at("items.{i}.{field}") == name
+        }
+      }
+
+      for name in [`{"name":"strasse"}`, `{"name":"STRAẞE"}`, `{"name":"Straſſe"}`] {
+        expect scenes.admin().post("/suppliers", name).text_at("code") == "name_taken"
+        expect mine.shop.post("/trucks", name).text_at("code") == "name_taken"
+      }
+
+      expect mine.order_with_credit(1, "po-1", 0).text_at("code") == "reference_taken"
+      for reference in ["cn-1", "CN-\u{1d}1"] {
+        expect mine.credit(1, 1, reference).text_at("code") == "reference_taken"
+      }
+
+      expect mine.credit(1, 1, "CN-2").status() == 201
+      expect mine.buyer.get("/lines/1").int_at("interim_cents") == 3
+    },
+  )
+}

@@ -40,3 +40,28 @@ test "a name or a reference is taken, however its characters are encoded" {
     expect named.add(mine, "Camion 1").status() == 201
   })
 }
+
+test "a credit note is entered once, whatever a scanner adds to its reference" {
+  scenes.with_new_tire(mine => {
+    _ = mine.report(1, :defect)
+    expect mine.credit(1, 1_000, "CN-1").status() == 201
+    for reference in ["CN-1\u{1d}", "\u{2}CN-1", "CN-1\u{7f}", "CN-\u{200b}1"] {
+      expect mine.credit(1, 1_000, reference).text_at("code") == "reference_taken"
+    }
+
+    for reference in ["\u{1}", "CN-1\n"] { expect mine.credit(1, 1_000, reference).status() == 400 }
+    expect mine.credit(1, 1_000, "CN-2\u{1d}").text_at("reference") == "CN-2"
+    expect mine.buyer.get("/lines/1").int_at("interim_cents") == 2_000
+  })
+}
+
+test "a name is taken in capitals, even if those don't match its letters one for one" {
+  named = each(Named.supplier, Named.truck)
+  with_server(() => {
+    mine = add_mine()
+    for (name, capitals) in [("Άρης", "ΆΡΗΣ"), ("Straße", "STRASSE")] {
+      expect named.add(mine, name).status() == 201
+      expect named.add(mine, capitals).text_at("code") == "name_taken"
+    }
+  })
+}
