@@ -1,5 +1,7 @@
 import json
 import keys
+import random { Rng }
+import unicode
 import server/scenarios { Reply }
 import ./scenes { Mine, add_mine, with_server }
 
@@ -62,6 +64,59 @@ test "a name is taken in capitals, even if those don't match its letters one for
     for (name, capitals) in [("Άρης", "ΆΡΗΣ"), ("Straße", "STRASSE")] {
       expect named.add(mine, name).status() == 201
       expect named.add(mine, capitals).text_at("code") == "name_taken"
+    }
+  })
+}
+
+fn char_of(code: Int) -> Char { Char.of(u32(code)) else panic("it's a character") }
+
+// It's any letter that has a case, or one whose capital or accents take several characters.
+fn draw_letter(edit rng: Rng) -> Char {
+  cased = rng.choice(unicode.case_pairs()) else panic("there are some")
+  awkward = rng.choice("ßẞςİŉǰΐᾳῷﬁﬄևẚóệ한-1".char_list()) else panic("there are some")
+  if rng.chance(0.5) { char_of(cased) } else { awkward }
+}
+
+// Postgres can't store a NUL, and a space at an end is refused, so each has its place.
+fn draw_invisible(edit rng: Rng, is_at_end: Bool) -> Text {
+  ranges = unicode.property_ranges(if rng.chance(0.5) { "Cc" } else { "DI" })
+    else panic("both are properties")
+  at = 2 * rng.below(ranges.size / 2)
+  c = char_of(rng.between(ranges[at], ranges[at + 1]))
+  is_allowed = if is_at_end { not c.is_space() } else { Int(c) != 0 }
+  if is_allowed and rng.chance(0.4) { "{c}" } else { "" }
+}
+
+// Changes the name's case and its encoding, and adds invisible characters anywhere.
+fn draw_spelling(edit rng: Rng, letters: [Char]) -> Text {
+  recased = letters.map(c => ["{c}", unicode.upper("{c}"), unicode.lower("{c}")][rng.below(3)])
+  var spelling = draw_invisible(edit rng, is_at_end: true)
+  chars =
+    (if rng.chance(0.5) { unicode.nfd(recased.join("")) } else { recased.join("") }).char_list()
+  for i, c in chars {
+    spelling.add("{c}{draw_invisible(edit rng, is_at_end: i == chars.size - 1)}")
+  }
+
+  spelling
+}
+
+test "a name is taken in every spelling, and takes no other name" (seed: u32) {
+  set_time_limit(10m)
+  var rng = random.new(seed)
+  with_server(() => {
+    mine = add_mine()
+    _ = mine.wear_out(mine.order(1), "a1", 1_000, :defect)
+
+    // Each sort has names of its own, so they can all take the same one.
+    letters = List.filled_by(1 + rng.below(6), _ => draw_letter(edit rng))
+    for named in Named.all {
+      for ending in ["e", "é", " e"] {
+        name = letters + ending.char_list()
+        expect named.add(mine, draw_spelling(edit rng, name)).status() == 201
+        for _ in 0..3 {
+          expect named.add(mine, draw_spelling(edit rng, name)).status() == 409
+        }
+      }
     }
   })
 }
