@@ -67,5 +67,5 @@ Each has the answer that the service uses until the owner gives another.
 - A tire's earlier entries stay under the line that it was on when they were made. Its `serial` finds them all.
 - An entry shows a running fitting's hours as they were when it was made.
 - Names of suppliers and trucks, and order references, are unique whatever their case. Serials and credit note references are unique for each supplier.
-- A name, reference or description is saved with its accents composed (NFC), and without any invisible characters at its ends.
+- A name, reference or description is saved with its accents composed (NFC), and without any invisible characters at its ends, which include control characters. It's a 400 if nothing else is left, if an end then has a space, a tab or a line break, or if there's a NUL inside it, which Postgres can't store.
 - A token that's revoked or replaced is refused from then on, even on a request that's still arriving. A change that the database has already begun may finish.

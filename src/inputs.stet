@@ -36,8 +36,13 @@ pub Name is FromText {
   misfit = "must have 1 to 200 characters, with no space at either end"
 
   fn read(text: Str) -> Name? {
-    Name.of(unicode.nfc(unicode.trim_where(text, unicode.is_default_ignorable)))
+    Name.of(unicode.nfc(unicode.trim_where(text, is_invisible_end)))
   }
+}
+
+// A tab or a line break is a control character too, but at an end it's refused, as a space is.
+fn is_invisible_end(c: Char) -> Bool {
+  unicode.is_default_ignorable(c) or (unicode.category(c) == :control and not c.is_space())
 }
 
 pub type Remark = Text

@@ -120,3 +120,13 @@ test "a name is taken in every spelling, and takes no other name" (seed: u32) {
     }
   })
 }
+
+test "a control character is dropped from a name's ends, unless it's a tab or a line break" {
+  c = char_of(each(List.filled_by(32, code => code) + List.filled_by(33, i => 127 + i)))
+  is_refused = c is '\t'..='\r' | '\u{85}'
+  for text in ["{c}a", "a{c}", "\u{200b}{c}a{c}\u{1}"] {
+    expect Name.read(text).map(name => name.text()) == if is_refused { none } else { some("a") }
+  }
+
+  expect Name.read("{c}") is none
+}
