@@ -1,4 +1,5 @@
 // The tables, and the rules that the database keeps whichever route writes to it.
+import unicode
 import server/db
 import server/db_rules
 import server/idempotency_sql
@@ -23,6 +24,22 @@ const meter_keeps_to_the_clock: Literal = """
 
 const ran_too_fast: Literal =
   "By the truck's other readings, its meter would have run faster than the clock."
+
+// Postgres only folds case from version 18, so it's given Unicode's table. A step's values aren't
+// part of its hash, so a later Unicode doesn't count as an edit.
+const foldable: List<Text> = {
+  ranges = unicode.property_ranges("Changes_When_Casefolded") else panic("it's a property")
+  var letters = List<Text>()
+  for at in 0..ranges.size by 2 {
+    for code in ranges[at]..=ranges[at + 1] {
+      letters.push("{Char.of(u32(code)) else panic("it's a letter")}")
+    }
+  }
+
+  letters
+}
+
+const folded: List<Text> = foldable.map(letter => unicode.fold_full(letter))
 
 pub type Migrations {}
 
@@ -931,6 +948,30 @@ pub Migrations is db.Schema {
         end $$;
         create trigger moved_depths_fit_their_line after update on tire
           for each row when (new.line_id <> old.line_id) execute function check_moved_depths()
+        """,
+    ),
+    db.step(
+      "create_case_fold",
+      "create table case_fold (letter text primary key, folded text not null)",
+    ),
+    db.step(
+      "fill_case_fold",
+      "insert into case_fold select * from unnest({foldable}::text[], {folded}::text[])",
+    ),
+    // Two names are the same if they have the same key. It's Unicode's canonical caseless match,
+    // once the control characters and the default ignorable ones are gone.
+    db.step(
+      "create_name_key",
+      """
+        create function name_key(name text) returns text language sql stable strict as $$
+          select normalize(coalesce(string_agg(
+            coalesce((select folded from case_fold where letter = part), part), '' order by n), ''), nfd)
+          from unnest(string_to_array(normalize(regexp_replace(name,
+            '[\\u0001-\\u001f\\u007f-\\u009f\\u00ad\\u034f\\u061c\\u115f\\u1160\\u17b4\\u17b5\\u180b-\\u180f'
+            '\\u200b-\\u200f\\u202a-\\u202e\\u2060-\\u206f\\u3164\\ufe00-\\ufe0f\\ufeff\\uffa0\\ufff0-\\ufff8'
+            '\\U0001bca0-\\U0001bca3\\U0001d173-\\U0001d17a\\U000e0000-\\U000e0fff]',
+            '', 'g'), nfd), null)) with ordinality parts (part, n)
+        $$
         """,
     ),
   ]

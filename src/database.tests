@@ -3,6 +3,7 @@
 import keys
 import sql
 import tasks
+import unicode
 import server/db { Schema }
 import server/scenarios
 import server/test_db
@@ -1045,4 +1046,23 @@ test "a database that has a name twice keeps both, and refuses a third" {
       expect mine.buyer.get("/lines/1").int_at("interim_cents") == 3
     },
   )
+}
+
+test "the database's key for each character is Unicode's, or nothing if it's invisible" {
+  set_time_limit(5m)
+  with_server(() => {
+    // The other planes have no letters with a case, and nothing that's invisible.
+    rows = test_db.rows("""
+      select code, name_key(chr(code)) from generate_series(1, x'e0fff'::int) code
+      where (code < x'd800'::int or code between x'e000'::int and x'1ffff'::int or code >= x'e0000'::int)
+        and name_key(chr(code)) <> normalize(chr(code), nfd)
+      """)
+    keys = Map.of(rows, row => (row[0] else "", row[1] else ""))
+    for code in 1..=0x10ffff {
+      c = Char.of(u32(code)) else continue
+      is_invisible = unicode.is_default_ignorable(c) or unicode.category(c) == :control
+      expected = if is_invisible { "" } else { unicode.nfd(unicode.fold_full(unicode.nfd("{c}"))) }
+      expect (code, keys.get("{code}") else unicode.nfd("{c}")) == (code, expected)
+    }
+  })
 }
