@@ -5,6 +5,7 @@ Each has the answer that the service uses until the owner gives another.
 
 - **Can a tire move to another supplier's line?** No, it's a 409. Its fittings, inspections, failure and entries are its first supplier's, and rule 7 keeps them from any other. So a tire that was booked to the wrong supplier still has to be deleted and entered again, and has no remedy once its failure is answered.
 - **Can a measured tire move to a line that its depths don't fit?** No, it's a 409 if the new line has no depths, or if any depth on the tire's record is above that line's `new_mm`. The buyer may be able to set the line's depths first. A supplier's disputed depth counts too, so a high one can block a move to a line with less tread. The alternative is to leave that figure out, since it enters no total.
+- **Is Turkish ı the lower case of I?** No. Case follows Unicode's default rules, which pair I with i, so `Işık` and `IŞIK` are two names. The alternative is to count ı and i as one letter, and then `Kır` and `Kir` would be one name.
 
 ## Rules that must always hold
 1. A tire earns hours only while it's fitted to a working truck, and never earns the same hour twice. After any amendment too, it has only hours that its truck's readings allow.
@@ -22,6 +23,7 @@ Each has the answer that the service uses until the owner gives another.
 13. No tire changes line without an entry that its supplier can read.
 14. No write succeeds while ignoring part of its body.
 15. A correction or a replacement is applied whole, or is refused with its reason and changes nothing.
+16. No credit note is entered twice under references that differ only in case, encoding or invisible characters.
 
 ## Rules that the owner has decided
 - **A shortfall's worth.** Each missing hour is credited at the price that was paid for it: unit price × shortfall hours ÷ guaranteed hours. That's rounded once for the whole line, to the nearest cent, with a half going to the mine. Extra hours offset early failures on the same line only, and the mine never pays for them.
@@ -66,6 +68,6 @@ Each has the answer that the service uses until the owner gives another.
 - A moved tire's shortfall makes room for interim credits on its new line, even if the old line has already credited it. The old line's final credit takes that back.
 - A tire's earlier entries stay under the line that it was on when they were made. Its `serial` finds them all.
 - An entry shows a running fitting's hours as they were when it was made.
-- Names of suppliers and trucks, and order references, are unique whatever their case. Serials and credit note references are unique for each supplier.
+- Names of suppliers and trucks, and order references, are unique. Serials and credit note references are unique for each supplier. Two names or references are the same if they differ only in case, in how their accents are encoded, or by invisible characters anywhere in them, which include a tab or a line break. Copies that an older build saved stay, and block another.
 - A name, reference or description is saved with its accents composed (NFC), and without any invisible characters at its ends, which include control characters. It's a 400 if nothing else is left, if an end then has a space, a tab or a line break, or if there's a NUL inside it, which Postgres can't store.
 - A token that's revoked or replaced is refused from then on, even on a request that's still arriving. A change that the database has already begun may finish.

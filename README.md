@@ -6,7 +6,7 @@ NOTES.md has the rules, and the decisions that the spec left open.
 
 ## Running it
 
-It needs an empty database on Postgres 14 or later, whose URL is in `DATABASE_URL`. Give it a UTF-8 locale, such as C.UTF-8, because it's the database that ignores the case of names, and plain C only knows A to Z. It makes its own tables, and any number of copies can share them.
+It needs an empty database on Postgres 14 or later, whose URL is in `DATABASE_URL`. Its encoding has to be UTF-8, because it's the database that compares names. It makes its own tables, and any number of copies can share them.
 
     stet build
     export ADMIN_TOKEN=$(openssl rand -hex 16)
@@ -151,6 +151,7 @@ It refuses any commit that would break one of these, whichever route or program 
 - **Inspections.** None is before its tire's delivery or at the time of another, and the tread never grows. An inspection never changes, and a retired tire neither gains nor loses one.
 - **Credits (2, 5, 11).** The database works out a line's credit for itself, from the meters and the failures' causes and depths, and never from an inspection. A settlement has to be for exactly that, and the interim credits have to fit in it as each is issued. Credits that were saved before this check was added weren't checked again. A settled line's credits add up to its figure, and a credit never changes.
 - **Settling (4).** A line settles only when all of its tires are decided, and only then gets its final credit. A settled line never changes, and no line's price or guarantee does. No order or line is deleted, nor a tire that has a fitting, an inspection or a failure.
+- **Names (16).** No supplier, truck, order or credit note is added under a name or reference that an earlier one was added under, whatever its case, its encoding or its invisible characters.
 - **Spending (6).** An order spends only credit that's unused with its supplier, and no more than the order costs. It never changes supplier, and gives back only what it no longer needs.
 
 ### Only tested
@@ -161,7 +162,7 @@ It refuses any commit that would break one of these, whichever route or program 
 - **That the database's figure is the proved one,** on generated lines, at half a cent, and on the largest line.
 - **Who may call each route,** that a token stops working once it's revoked or replaced, and that the account which is saved with a verdict or an entry is the caller's.
 - **Keeping suppliers apart (7).** Every route is tried on another supplier's rows. A rival's replies and refusals are also compared, byte for byte, between two worlds that differ in a supplier's prices, serials, hours, amendments, moves, depths, inspections, forecasts, credits or settlements, or in whether it has an order at all. That leaves out timing, and the two things that NOTES.md says a supplier can tell.
-- **That a name or a reference is taken** whatever its case or its encoding. Letters that only look alike, such as O and 0, still differ.
+- **That the database's idea of the same name is Unicode's (16),** for each character and for random spellings. Letters that only look alike, such as O and 0, still differ.
 - **That a correction or a replacement is applied whole or not at all (15),** that nobody sees or acts on half of a replacement, and that any possible meters can be corrected to any others.
 - **That every write refuses a field that it doesn't take (14).**
 - **Races,** in simulation and between two copies of the built server.

@@ -8,6 +8,7 @@ import server/http { Created }
 import server/row_ids { Id }
 import server/verbs { Verbs }
 import ./access { Caller, Credits, Everyone, Lines, Parties, SupplierStaff, Suppliers }
+import ./database
 import ./inputs { Name, NoBody, Paging }
 import ./orders
 import ./settlement { Cents, Settlement }
@@ -57,7 +58,7 @@ fn issue_interim(
   }
 
   Created(
-    tx.execute_one<Credit>("""
+    database.insert_named<Credit>(edit tx, """
       insert into {access.credits(supplier)} (line_id, supplier_id, kind, cents, reference, issued_by)
       values ({id}, {line.supplier_id}, 'interim', {new.cents}, {new.reference}, {supplier.account_id})
       on conflict do nothing returning *

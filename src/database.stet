@@ -1,8 +1,18 @@
 // The tables, and the rules that the database keeps whichever route writes to it.
+import error
+import sql
 import unicode
-import server/db
+import server/db { Tx }
 import server/db_rules
 import server/idempotency_sql
+
+// Runs an insert of a row whose name or reference has to be unique. It returns none if that's
+// taken, and the caller then has to fail.
+pub fn insert_named<R: sql.Row>(edit tx: Tx, insert: sql.Statement<sql.Returning<R>>) -> R? {
+  tx.execute_one<R>(insert) catch error.Error { cause: :duplicate("name_is_taken_once"), .. } {
+    none
+  }
+}
 
 // The rules about meters, for a reading that's added or corrected. They're part of steps that have
 // run, so they can't be edited.
@@ -972,6 +982,60 @@ pub Migrations is db.Schema {
             '\\U0001bca0-\\U0001bca3\\U0001d173-\\U0001d17a\\U000e0000-\\U000e0fff]',
             '', 'g'), nfd), null)) with ordinality parts (part, n)
         $$
+        """,
+    ),
+    // A unique index can't be built over names that are already there twice, so the keys have a
+    // table of their own. The trigger's arguments are the name's column, and any that it's unique
+    // within.
+    db.step(
+      "create_taken_name",
+      """
+        create table taken_name (
+          in_table text, scope bigint, key text,
+          constraint name_is_taken_once primary key (in_table, scope, key));
+        create function take_name() returns trigger language plpgsql as $$
+        declare added jsonb := to_jsonb(new);
+        begin
+          insert into taken_name
+            select tg_table_name, coalesce((added ->> tg_argv[1])::bigint, 0), name_key(added ->> tg_argv[0])
+            where added ->> tg_argv[0] is not null;
+          return null;
+        end $$
+        """,
+    ),
+    // Each trigger comes first, so that its lock holds off new rows while the old ones are read.
+    db.step(
+      "take_supplier_names",
+      """
+        create trigger take_name after insert on supplier
+          for each row execute function take_name('name');
+        insert into taken_name select distinct 'supplier', 0, name_key(name) from supplier
+        """,
+    ),
+    db.step(
+      "take_truck_names",
+      """
+        create trigger take_name after insert on truck
+          for each row execute function take_name('name');
+        insert into taken_name select distinct 'truck', 0, name_key(name) from truck
+        """,
+    ),
+    db.step(
+      "take_order_references",
+      """
+        create trigger take_name after insert on purchase_order
+          for each row execute function take_name('reference');
+        insert into taken_name select distinct 'purchase_order', 0, name_key(reference)
+          from purchase_order
+        """,
+    ),
+    db.step(
+      "take_credit_references",
+      """
+        create trigger take_name after insert on credit
+          for each row execute function take_name('reference', 'supplier_id');
+        insert into taken_name select distinct 'credit', supplier_id, name_key(reference)
+          from credit where reference is not null
         """,
     ),
   ]

@@ -181,14 +181,14 @@ const rewrites: List<(Text, Sql)> = [
     """
       with moved as (
         update purchase_order set id = 99, reference = 'a', credit_used_cents = 0 where id = 3 returning *)
-      insert into purchase_order (id, supplier_id, reference, placed_by) select 3, 1, 'PO-3', 2 from moved
+      insert into purchase_order (id, supplier_id, reference, placed_by) select 3, 1, 'PO-4', 2 from moved
       """,
   ),
   (
     "order_is_never_deleted",
     """
       with gone as (delete from purchase_order where id = 3 returning *)
-      insert into purchase_order (id, supplier_id, reference, placed_by) select 3, 1, 'PO-3', 2 from gone
+      insert into purchase_order (id, supplier_id, reference, placed_by) select 3, 1, 'PO-4', 2 from gone
       """,
   ),
   (
@@ -1064,5 +1064,22 @@ test "the database's key for each character is Unicode's, or nothing if it's inv
       expected = if is_invisible { "" } else { unicode.nfd(unicode.fold_full(unicode.nfd("{c}"))) }
       expect (code, keys.get("{code}") else unicode.nfd("{c}")) == (code, expected)
     }
+  })
+}
+
+test "the database refuses another spelling of a name, even from a program that skips the server" {
+  with_server(() => {
+    expect set_up().credit(2, 1, "CN-1").status() == 201
+    writes: List<Sql> = [
+      "insert into supplier (name) values ('andeſ')",
+      "insert into truck (name, positions) values ('T' || chr(8203) || '3', 6)",
+      "insert into purchase_order (supplier_id, reference, placed_by) values (1, 'po-1' || chr(29), 2)",
+      """
+        insert into credit (supplier_id, issued_by, line_id, kind, cents, reference)
+        values (1, 5, 2, 'interim', 1, 'CN-1' || chr(29))
+        """,
+    ]
+
+    for statement in writes { expect refusal_of(statement).contains("name_is_taken_once") }
   })
 }

@@ -130,3 +130,13 @@ test "a control character is dropped from a name's ends, unless it's a tab or a 
 
   expect Name.read("{c}") is none
 }
+
+test "of two spellings at once, one is taken" {
+  named = each(Named.all)
+  with_server(() => {
+    mine = add_mine()
+    _ = mine.wear_out(mine.order(1), "a1", 1_000, :defect)
+    statuses = scenes.race(() => named.add(mine, "Straße"), () => named.add(mine, "STRAS\u{1d}SE"))
+    expect statuses is (201, 409) | (409, 201)
+  })
+}

@@ -10,6 +10,7 @@ import server/row_ids { Id }
 import server/verbs { Verbs }
 import ./access { Buyers, Caller, Everyone, Lines, Orders, Suppliers }
 import ./balances
+import ./database
 import ./guarantee { GuaranteedHours, Price, Quantity, Terms }
 import ./inputs { Name, Paging }
 import ./suppliers
@@ -119,7 +120,7 @@ fn place_order(buyer: Caller<Buyers>, edit tx: Tx, new: NewOrder) -> Created<Ord
 
   supplier = suppliers.find(buyer, edit tx, new.supplier_id)
   balances.check_can_spend(buyer, edit tx, supplier.id, new.credit_used_cents)
-  id = tx.execute_one<Id<Orders>>("""
+  id = database.insert_named<Id<Orders>>(edit tx, """
     insert into {access.orders(buyer)} (supplier_id, reference, credit_used_cents, placed_by)
     values ({supplier.id}, {new.reference}, {new.credit_used_cents}, {buyer.account_id})
     on conflict do nothing returning id

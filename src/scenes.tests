@@ -79,7 +79,7 @@ pub fn add_mine(name: Str = "andes") -> Mine {
 // 1,000 cents.
 pub fn order_body(supplier_id: Int, reference: Str, quantity: Int) -> Text {
   """
-    \{"supplier_id":{supplier_id},"reference":"{reference}","lines":[\{"description":"59/80R63",
+    \{"supplier_id":{supplier_id},"reference":{json.quote(reference)},"lines":[\{"description":"59/80R63",
       "quantity":{quantity},"unit_price_cents":5000000,"guaranteed_hours":5000}]}
     """
 }

@@ -7,6 +7,7 @@ import server/http { Created }
 import server/row_ids { Id }
 import server/verbs { Verbs }
 import ./access { Admins, Caller, Everyone, Suppliers }
+import ./database
 import ./inputs { Name, Paging }
 
 pub fn add_routes(edit router: http.Router<access.Bearer>) {
@@ -28,7 +29,7 @@ fn list_suppliers(caller: Caller<Everyone>, edit tx: Tx, paging: Paging) -> Page
 
 fn add_supplier(admin: Caller<Admins>, edit tx: Tx, new: NewSupplier) -> Created<Supplier> {
   Created(
-    tx.execute_one<Supplier>("""
+    database.insert_named<Supplier>(edit tx, """
       insert into {access.suppliers(admin)} (name) values ({new.name})
       on conflict do nothing returning *
       """)

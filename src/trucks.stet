@@ -9,6 +9,7 @@ import server/row
 import server/row_ids { Id }
 import server/verbs { Verbs }
 import ./access { Caller, Fittings, NotSuppliers, Readings, Shop, Trucks }
+import ./database
 import ./inputs { Name, NoBody, Paging }
 
 pub fn add_routes(edit router: http.Router<access.Bearer>) {
@@ -42,7 +43,7 @@ pub fn find<G: access.SeesTrucks>(caller: Caller<G>, edit tx: Tx, id: Id<Trucks>
 
 fn add_truck(shop: Caller<Shop>, edit tx: Tx, new: NewTruck) -> Created<Truck> {
   Created(
-    tx.execute_one<Truck>("""
+    database.insert_named<Truck>(edit tx, """
       insert into {access.trucks(shop)} (name, positions) values ({new.name}, {new.positions})
       on conflict do nothing returning *
       """)
