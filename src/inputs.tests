@@ -140,3 +140,19 @@ test "of two spellings at once, one is taken" {
     expect statuses is (201, 409) | (409, 201)
   })
 }
+
+test "a list refuses a filter that it doesn't have" {
+  scenes.with_new_tire(mine => {
+    for (path, name) in [
+      ("/tires?supplier_id=999", "supplier_id"),
+      ("/failures?line_id=999", "line_id"),
+      ("/balances?supplier_id=999", "supplier_id"),
+      ("/lines?suplier_id=1", "suplier_id"),
+    ] {
+      reply = mine.buyer.get(path)
+      expect reply.status() == 400 and reply.text_at("error").contains(name)
+    }
+
+    expect mine.buyer.get("/tires?line_id=1&status=in_stock&limit=1").int_at("items.0.id") == 1
+  })
+}
