@@ -187,3 +187,38 @@ test "every write refuses a body that it has no use for" {
     }
   })
 }
+
+// Each list's filters, as README.md gives them. One that isn't here has none.
+const filters = Map<Text, List<Text>>.of_pairs([
+  ("/orders", ["supplier_id", "is_open"]),
+  ("/lines", ["order_id", "supplier_id", "is_open"]),
+  ("/tires", ["line_id", "serial", "status"]),
+  ("/fittings", ["tire_id", "truck_id", "is_current"]),
+  ("/amendments", ["line_id", "serial"]),
+  ("/inspections", ["tire_id"]),
+  ("/failures", ["tire_id", "status"]),
+  ("/credits", ["line_id", "supplier_id"]),
+])
+
+test "every list reads its own parameters, and refuses any other by name" {
+  near_misses: List<Text> = ["id", "Limit", "lineId", "line_id[]", "line id", "línea"]
+  names = Set.of(filters.values().join([]) + near_misses + ["after", "limit"])
+  with_server(() => {
+    _ = add_mine().add_truck("T1")
+    for (route, _) in allowed {
+      path = route.strip_prefix("GET ") else continue
+      if path.ends_with("/99") { continue }
+      list = path.replace("99", "1")
+      for name in names {
+        is_own = name is "after" | "limit" or (filters.get(path)?.has(name) else false)
+        blank = "{list}?{name.percent_encode()}="
+        expect (blank, scenes.admin().get(blank).status())
+          == (blank, if is_own { 200 } else { 400 })
+
+        // No parameter can have this value, so a list that accepts it has ignored it.
+        reply = scenes.admin().get("{blank}*")
+        expect reply.status() == 400 and (is_own or reply.text_at("field") == name)
+      }
+    }
+  })
+}
