@@ -116,7 +116,7 @@ Every role may read these, but a supplier is shown only its own rows.
 
 An amendment has its `kind`, the `tire_id`, `line_id` and `serial`, the fitting `before` and `after` where there is one, `amended_by`, `amended_at` and any `reason`. A move has no `before` or `after`. Its `line_id` is the new line and its `from_line_id` the old, and the `line_id` filter finds it under either. Fittings that were deleted before this list was added aren't in it.
 
-A list has up to 50 `items`. If it has a `next`, pass that as `after` for more. A refusal has an `error`, and most 409s have a `code`. Send an `Idempotency-Key` header to make a write safe to retry. `GET /healthz` needs no token.
+A list has up to 50 `items`. If it has a `next`, pass that as `after` for more, and pass a `limit` for fewer. Any query parameter but those two and the list's own filters is a 400 that names it. A refusal has an `error`, and most 409s have a `code`. Send an `Idempotency-Key` header to make a write safe to retry. `GET /healthz` needs no token.
 
 ## What's proved, and what isn't
 
@@ -164,5 +164,5 @@ It refuses any commit that would break one of these, whichever route or program 
 - **Keeping suppliers apart (7).** Every route is tried on another supplier's rows. A rival's replies and refusals are also compared, byte for byte, between two worlds that differ in a supplier's prices, serials, hours, amendments, moves, depths, inspections, forecasts, credits or settlements, or in whether it has an order at all. That leaves out timing, and the two things that NOTES.md says a supplier can tell.
 - **That the database's idea of the same name is Unicode's (16),** for each character and for random spellings. Letters that only look alike, such as O and 0, still differ.
 - **That a correction or a replacement is applied whole or not at all (15),** that nobody sees or acts on half of a replacement, and that any possible meters can be corrected to any others.
-- **That every write refuses a field that it doesn't take (14).**
+- **That every write refuses a field that it doesn't take (14),** and every list a parameter.
 - **Races,** in simulation and between two copies of the built server.

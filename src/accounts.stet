@@ -9,7 +9,7 @@ import server/row
 import server/row_ids { Id }
 import server/verbs { Verbs }
 import ./access { Accounts, Admins, Caller, Role, Suppliers }
-import ./inputs { Name, NoBody, Paging }
+import ./inputs { Name, NoBody, NoFilter, Only, Paging }
 import ./suppliers
 
 pub fn add_routes(edit router: http.Router<access.Bearer>) {
@@ -24,7 +24,12 @@ pub fn add_routes(edit router: http.Router<access.Bearer>) {
 data NewAccount is Json { name: Name, role: Role, supplier_id: Id<Suppliers>? }
 data Account is Json, Row { id: Id<Accounts>, name: Text, role: Role, supplier_id: Id<Suppliers>? }
 
-fn list_accounts(admin: Caller<Admins>, edit tx: Tx, paging: Paging) -> Page<Account> {
+fn list_accounts(
+  admin: Caller<Admins>,
+  edit tx: Tx,
+  _: Only<NoFilter>,
+  paging: Paging,
+) -> Page<Account> {
   tx.page<Account>(access.accounts(admin), "id", paging.page())
 }
 

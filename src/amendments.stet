@@ -10,7 +10,7 @@ import server/verbs { Verbs }
 import ./access { Amendments, Caller, Everyone, Fittings, Lines, Tires, Trucks }
 import ./fittings { Fitting }
 import ./guarantee { Hours }
-import ./inputs { Paging }
+import ./inputs { Only, Paging }
 import ./orders
 import ./tires { Serial, Tire }
 import ./trucks { Meter, Position }
@@ -145,6 +145,7 @@ data Filter is http.Query { line_id: Id<Lines>?, serial: Serial? }
 fn list_amendments(
   caller: Caller<Everyone>,
   edit tx: Tx,
+  _: Only<Filter>,
   filter: Filter,
   paging: Paging,
 ) -> Page<Amendment> {

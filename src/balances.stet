@@ -8,7 +8,7 @@ import server/row
 import server/row_ids { Id }
 import server/verbs { Verbs }
 import ./access { Buyers, Caller, Everyone, Suppliers }
-import ./inputs { Paging }
+import ./inputs { NoFilter, Only, Paging }
 
 pub fn add_routes(edit router: http.Router<access.Bearer>) {
   router.query("GET /balances", list_balances)
@@ -39,6 +39,11 @@ pub fn check_can_spend(buyer: Caller<Buyers>, edit tx: Tx, supplier_id: Id<Suppl
   }
 }
 
-fn list_balances(caller: Caller<Everyone>, edit tx: Tx, paging: Paging) -> Page<Balance> {
+fn list_balances(
+  caller: Caller<Everyone>,
+  edit tx: Tx,
+  _: Only<NoFilter>,
+  paging: Paging,
+) -> Page<Balance> {
   tx.page<Balance>(balances(caller), "supplier_id", paging.page())
 }

@@ -9,7 +9,7 @@ import server/row_ids { Id }
 import server/verbs { Verbs }
 import ./access { Caller, Credits, Everyone, Lines, Parties, SupplierStaff, Suppliers }
 import ./database
-import ./inputs { Name, NoBody, Paging }
+import ./inputs { Name, NoBody, Only, Paging }
 import ./orders
 import ./settlement { Cents, Settlement }
 import ./standings
@@ -105,6 +105,7 @@ data Filter is http.Query { line_id: Id<Lines>?, supplier_id: Id<Suppliers>? }
 fn list_credits(
   caller: Caller<Everyone>,
   edit tx: Tx,
+  _: Only<Filter>,
   filter: Filter,
   paging: Paging,
 ) -> Page<Credit> {

@@ -11,7 +11,7 @@ import server/row_ids { Id }
 import server/verbs { Verbs }
 import ./access { Arbiters, Caller, Everyone, Failures, Shop, SupplierStaff, Tires }
 import ./guarantee { Cause, Hours }
-import ./inputs { NoBody, Paging, Remark }
+import ./inputs { NoBody, Only, Paging, Remark }
 import ./inspections
 import ./orders
 import ./tires
@@ -180,6 +180,7 @@ data Filter is http.Query { tire_id: Id<Tires>?, status: Status? }
 fn list_failures(
   caller: Caller<Everyone>,
   edit tx: Tx,
+  _: Only<Filter>,
   filter: Filter,
   paging: Paging,
 ) -> Page<Failure> {

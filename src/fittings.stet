@@ -11,7 +11,7 @@ import server/verbs { Verbs }
 import ./access { Arbiters, Caller, Everyone, Fitters, Fittings, Shop, Tires, Trucks }
 import ./amendments
 import ./guarantee { Hours }
-import ./inputs { NoBody, Paging, Remark }
+import ./inputs { NoBody, Only, Paging, Remark }
 import ./tires
 import ./trucks { Meter, NewReading, Position }
 
@@ -198,6 +198,7 @@ data Filter is http.Query { tire_id: Id<Tires>?, truck_id: Id<Trucks>?, is_curre
 fn list_fittings(
   caller: Caller<Everyone>,
   edit tx: Tx,
+  _: Only<Filter>,
   filter: Filter,
   paging: Paging,
 ) -> Page<Fitting> {

@@ -1,12 +1,39 @@
 // Inputs that several routes share.
 import error
+import format
 import json { Json }
 import unicode
+import url
 import server/http
 import server/owned
 
 // A list's `after` and `limit`, from the query string.
 pub type Paging = owned.Wanted<50>
+
+// For a list whose filters are F's fields. It refuses any other query parameter but the paging's,
+// which the library would ignore.
+pub type Only<F> {}
+
+pub data NoFilter is http.Query {}
+
+const query_names<F: http.Query>: List<Str> =
+  format.names_of<F, http.InQuery>() + format.names_of<Paging, http.InQuery>()
+
+pub Only<F: http.Query> is http.Input {
+  source = :request
+
+  fn read(request: http.Request, _name: Str) -> Only<F> {
+    (_, query) = request.target().cut('?')
+    for param in url.parse_query(query else "") {
+      if not query_names<F>.has(param.name) {
+        unknown = error.bad_request("isn't a parameter of this list", code: "unknown_name")
+        fail error.with_field(unknown, param.name)
+      }
+    }
+
+    Only {}
+  }
+}
 
 // For a write that takes no body, which would otherwise ignore one. It may be sent nothing, or {}.
 pub type NoBody {}

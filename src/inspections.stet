@@ -10,7 +10,7 @@ import server/verbs { Verbs }
 import ./access { Caller, Everyone, Inspections, Shop, Tires }
 import ./forecast { Inspected }
 import ./guarantee { Hours }
-import ./inputs { NoBody, Paging }
+import ./inputs { NoBody, Only, Paging }
 import ./orders
 import ./tires
 import ./tread { Depth }
@@ -114,6 +114,7 @@ data Filter is http.Query { tire_id: Id<Tires>? }
 fn list_inspections(
   caller: Caller<Everyone>,
   edit tx: Tx,
+  _: Only<Filter>,
   filter: Filter,
   paging: Paging,
 ) -> Page<Inspection> {

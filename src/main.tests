@@ -211,12 +211,13 @@ test "every list reads its own parameters, and refuses any other by name" {
       list = path.replace("99", "1")
       for name in names {
         is_own = name is "after" | "limit" or (filters.get(path)?.has(name) else false)
-        blank = "{list}?{name.percent_encode()}="
-        expect (blank, scenes.admin().get(blank).status())
-          == (blank, if is_own { 200 } else { 400 })
+        start = "{list}?{name.percent_encode()}="
+        harmless = if name == "limit" { "{start}1" } else { copy start }
+        status = scenes.admin().get(harmless).status()
+        expect (harmless, status) == (harmless, if is_own { 200 } else { 400 })
 
         // No parameter can have this value, so a list that accepts it has ignored it.
-        reply = scenes.admin().get("{blank}*")
+        reply = scenes.admin().get("{start}*")
         expect reply.status() == 400 and (is_own or reply.text_at("field") == name)
       }
     }

@@ -12,7 +12,7 @@ import ./access { Buyers, Caller, Everyone, Lines, Orders, Suppliers }
 import ./balances
 import ./database
 import ./guarantee { GuaranteedHours, Price, Quantity, Terms }
-import ./inputs { Name, Paging }
+import ./inputs { Name, Only, Paging }
 import ./suppliers
 import ./tires
 import ./tread { Depth, Tread }
@@ -144,6 +144,7 @@ data Filter is http.Query { supplier_id: Id<Suppliers>?, is_open: Bool? }
 fn list_orders(
   caller: Caller<Everyone>,
   edit tx: Tx,
+  _: Only<Filter>,
   filter: Filter,
   paging: Paging,
 ) -> Page<Order> {

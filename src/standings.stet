@@ -11,7 +11,7 @@ import server/verbs { Verbs }
 import ./access { Caller, Everyone, Lines, Orders, Suppliers, Tires }
 import ./forecast { Forecast, Prospect }
 import ./guarantee { Cause, Hours, Life, Totals }
-import ./inputs { Paging }
+import ./inputs { Only, Paging }
 import ./inspections
 import ./orders { Line }
 import ./settlement { Cents }
@@ -113,6 +113,7 @@ data Filter is http.Query { order_id: Id<Orders>?, supplier_id: Id<Suppliers>?, 
 fn list_lines(
   caller: Caller<Everyone>,
   edit tx: Tx,
+  _: Only<Filter>,
   filter: Filter,
   paging: Paging,
 ) -> Page<Standing> {

@@ -8,7 +8,7 @@ import server/row_ids { Id }
 import server/verbs { Verbs }
 import ./access { Admins, Caller, Everyone, Suppliers }
 import ./database
-import ./inputs { Name, Paging }
+import ./inputs { Name, NoFilter, Only, Paging }
 
 pub fn add_routes(edit router: http.Router<access.Bearer>) {
   router.query("GET /suppliers", list_suppliers)
@@ -23,7 +23,12 @@ pub fn find<G>(caller: Caller<G>, edit tx: Tx, id: Id<Suppliers>) -> Supplier {
     else fail error.not_found("There's no such supplier.")
 }
 
-fn list_suppliers(caller: Caller<Everyone>, edit tx: Tx, paging: Paging) -> Page<Supplier> {
+fn list_suppliers(
+  caller: Caller<Everyone>,
+  edit tx: Tx,
+  _: Only<NoFilter>,
+  paging: Paging,
+) -> Page<Supplier> {
   tx.page<Supplier>(access.suppliers(caller), "id", paging.page())
 }
 

@@ -14,7 +14,7 @@ import ./amendments
 import ./fittings
 import ./forecast
 import ./guarantee { Cause, Hours, LifeHours, max_quantity }
-import ./inputs { NoBody, Paging, Remark }
+import ./inputs { NoBody, Only, Paging, Remark }
 import ./inspections
 import ./orders { Line }
 import ./tread { Depth }
@@ -154,6 +154,7 @@ data Filter is http.Query { line_id: Id<Lines>?, serial: Serial?, status: Status
 fn list_tires(
   caller: Caller<Everyone>,
   edit tx: Tx,
+  _: Only<Filter>,
   filter: Filter,
   paging: Paging,
 ) -> Page<ShownTire> {

@@ -10,7 +10,7 @@ import server/row_ids { Id }
 import server/verbs { Verbs }
 import ./access { Caller, Fittings, NotSuppliers, Readings, Shop, Trucks }
 import ./database
-import ./inputs { Name, NoBody, Paging }
+import ./inputs { Name, NoBody, NoFilter, Only, Paging }
 
 pub fn add_routes(edit router: http.Router<access.Bearer>) {
   router.change("POST /trucks", add_truck)
@@ -51,7 +51,12 @@ fn add_truck(shop: Caller<Shop>, edit tx: Tx, new: NewTruck) -> Created<Truck> {
   )
 }
 
-fn list_trucks(caller: Caller<NotSuppliers>, edit tx: Tx, paging: Paging) -> Page<Truck> {
+fn list_trucks(
+  caller: Caller<NotSuppliers>,
+  edit tx: Tx,
+  _: Only<NoFilter>,
+  paging: Paging,
+) -> Page<Truck> {
   tx.page<Truck>(access.trucks(caller), "id", paging.page())
 }
 
@@ -73,6 +78,7 @@ fn list_readings(
   caller: Caller<NotSuppliers>,
   edit tx: Tx,
   id: Id<Trucks>,
+  _: Only<NoFilter>,
   paging: Paging,
 ) -> Page<Reading> {
   truck = find(caller, edit tx, id)
