@@ -96,3 +96,12 @@ test "a buyer sets a line's depths, and may change them until it settles" {
     expect mine.set_depths(line, 90, 20).text_at("code") == "line_settled"
   })
 }
+
+test "an order for too many tires is told how many it may have" {
+  with_server(() => {
+    mine = add_mine()
+    refused = mine.buyer.post("/orders", scenes.order_body(1, "PO-1", 1_001))
+    expect refused.status() == 400 and refused.text_at("error").contains("1 to 1000")
+    expect mine.lower_quantity(mine.order(1_000), 0).status() == 200
+  })
+}
