@@ -223,3 +223,40 @@ test "every list reads its own parameters, and refuses any other by name" {
     }
   })
 }
+
+// Each write that has numbers with a range, and their names.
+const ranged: List<(Text, List<Text>)> = [
+  ("POST /orders", ["quantity", "unit_price_cents", "guaranteed_hours"]),
+  ("PUT /lines/99/quantity", ["quantity"]),
+  ("PUT /lines/99/tread", ["new_mm", "worn_mm"]),
+  ("POST /lines/99/credits", ["cents"]),
+  ("POST /tires/99/fittings", ["position", "meter"]),
+  ("POST /tires/99/failure", ["tread_mm"]),
+  ("POST /trucks", ["positions"]),
+  ("POST /trucks/99/readings", ["meter"]),
+  ("POST /tires/99/inspections", ["tread_mm"]),
+  ("POST /failures/99/dispute", ["hours", "tread_mm"]),
+]
+
+// Each body has just the one field. If its number is accepted, another field is found missing.
+test "a number that's out of range is told a range whose ends are both accepted" {
+  with_server(() => {
+    (mine, roles) = (add_mine(), Map.of_pairs(allowed))
+    for (route, fields) in ranged {
+      [method, path] = route.words().list() else panic("a route is a method and a path")
+      person = mine.in_role(roles[route][0])
+      for field in fields {
+        shape = if path == "/orders" { `{"lines":[{"F":N}]}` } else { `{"F":N}` }
+        body = shape.replace("F", field)
+        for wrong in [-1, 1 << 60] {
+          refusal = person.call(method, path, body.replace("N", "{wrong}")).text_at("error")
+          [.., low, "to", high] = refusal.words().list() else panic("no range in: {refusal}")
+          for end in [low, high] {
+            reply = person.call(method, path, body.replace("N", end))
+            expect (field, end, reply.body.contains("{field}:")) == (field, end, false)
+          }
+        }
+      }
+    }
+  })
+}
