@@ -11,7 +11,7 @@ import ./access { Caller, Credits, Everyone, Lines, Parties, SupplierStaff, Supp
 import ./database
 import ./inputs { Name, NoBody, Only, Paging }
 import ./orders
-import ./settlement { Cents, Settlement }
+import ./settlement { Settlement, max_cents }
 import ./standings
 
 pub fn add_routes(edit router: http.Router<access.Bearer>) {
@@ -35,7 +35,7 @@ data Credit is Json, Row {
   issued_at: Moment,
 }
 
-type Amount = Cents where it >= 1
+type Amount = Int where 1 <= it <= max_cents
 
 // The reference is the number of the supplier's credit note, so that one note is entered once.
 data NewCredit is Json { cents: Amount, reference: Name }

@@ -11,7 +11,7 @@ import server/verbs { Verbs }
 import ./access { Buyers, Caller, Everyone, Lines, Orders, Suppliers }
 import ./balances
 import ./database
-import ./guarantee { GuaranteedHours, Price, Quantity, Terms }
+import ./guarantee { GuaranteedHours, Price, Quantity, Terms, max_quantity }
 import ./inputs { Name, Only, Paging }
 import ./suppliers
 import ./tires
@@ -25,7 +25,8 @@ pub fn add_routes(edit router: http.Router<access.Bearer>) {
   router.change("PUT /lines/:id/tread", set_depths)
 }
 
-type OrderedQuantity = Quantity where it >= 1
+// As a narrower Quantity, its refusal would give that type's range.
+type OrderedQuantity = Int where 1 <= it <= max_quantity
 
 data NewLine is Json {
   description: Name,

@@ -2,7 +2,9 @@
 import ./guarantee { Life, Terms }
 
 // No line is worth more than this.
-pub type Cents = Int where 0 <= it <= 100_000_000_000_000
+pub const max_cents = 100_000_000_000_000
+
+pub type Cents = Int where 0 <= it <= max_cents
 
 pub data TooMuch { room_cents: Int }
 
