@@ -3,8 +3,6 @@
 ## Open questions about the spec
 Each has the answer that the service uses until the owner gives another.
 
-- **Can a tire move to another supplier's line?** No, it's a 409. Its fittings, inspections, failure and entries are its first supplier's, and rule 7 keeps them from any other. So a tire that was booked to the wrong supplier still has to be deleted and entered again, and has no remedy once its failure is answered.
-- **Can a measured tire move to a line that its depths don't fit?** No, it's a 409 if the new line has no depths, or if any depth on the tire's record is above that line's `new_mm`. The buyer may be able to set the line's depths first. A supplier's disputed depth counts too, so a high one can block a move to a line with less tread. The alternative is to leave that figure out, since it enters no total.
 - **Is Turkish ı the lower case of I?** No. Case follows Unicode's default rules, which pair I with i, so `Işık` and `IŞIK` are two names. The alternative is to count ı and i as one letter, and then `Kır` and `Kir` would be one name.
 
 ## Rules that must always hold
@@ -40,6 +38,8 @@ Each has the answer that the service uses until the owner gives another.
 - **If interim credits were too much,** the final credit is negative. If the mine has already spent the difference, its balance with that supplier is below zero until later credits make it up. There are no cash payments either way.
 - **A later purchase** is an order from the same supplier that's placed after the credit was issued. Credit is used as the order is placed.
 - **A move** puts a tire on another line that has one left to deliver, with its whole history. It then counts on that line's terms, and the old line waits for another tire. The shop or an arbiter may move a tire, but a retired one takes an arbiter. Interim credits stay on the line that they were issued for.
+- **A tire never moves to another supplier's line.** Its fittings, inspections, failure and entries are its first supplier's, and rule 7 keeps them from any other. So a tire that was booked to the wrong supplier has to be deleted and entered again, and has no remedy once its failure is answered.
+- **A measured tire only moves to a line that all of its depths fit,** even a disputed one. So the new line has to have depths, and no depth on the tire's record may be above its `new_mm`.
 - **A supplier may learn two things of the others.** Ids count up across all suppliers, so it can tell from the gaps that others have orders, and how many lines, tires, fittings, amendments, inspections, failures and credits. And another's fitting or removal on the same truck is a reading like any other, so it sees its own running tire's hours go up then, though not why.
 - **A correction's reason** is read by every supplier whose fitting it changes. So an arbiter should keep serials, prices and suppliers' names out of it.
 - **Both sides trust the admins.** An admin can issue a token for any account but the first, including a supplier's or an arbiter's, and so can decide a cause or amend hours.
