@@ -23,7 +23,7 @@ def call(token, method, path, body=None, copy=0):
     )
     try:
         with urllib.request.urlopen(request, timeout=60) as reply:
-            return reply.status, json.load(reply)
+            return reply.status, None if reply.status == 204 else json.load(reply)
     except urllib.error.HTTPError as refusal:
         return refusal.code, refusal.read()
 
@@ -199,28 +199,64 @@ def inspections_race(buyer, shop):
     assert race(6, inspect) == [201] + [409] * 5
 
 
+def ready_to_settle(buyer, shop, supplier, name):
+    """Returns a line whose one tire wore out after 100 hours, and that tire's fitting."""
+    line = ok(buyer, "POST", "/orders", new_order(name, 1))["lines"][0]["id"]
+    delivery = ok(shop, "POST", f"/lines/{line}/deliveries", {"at": DELIVERED_AT, "serials": [name]})
+    tire, truck = delivery["tires"][0]["id"], ok(shop, "POST", "/trucks", {"name": name})["id"]
+    removal = {"at": "2024-01-01T00:00:00Z", "meter": 100}
+    body = {"truck_id": truck, "position": 1, "at": DELIVERED_AT, "meter": 0, "removal": removal}
+    fitting = ok(shop, "POST", f"/tires/{tire}/fittings", body)
+    failure = ok(shop, "POST", f"/tires/{tire}/failure", {"cause": "wear", "reason": "It's bald."})
+    ok(supplier, "POST", f"/failures/{failure['id']}/agreement")
+    return line, fitting
+
+
 def corrections_race_settlement(buyer, shop, arbiter, supplier):
     for n in range(10):
-        line = ok(buyer, "POST", "/orders", new_order(f"amended {n}", 1))["lines"][0]["id"]
-        delivery = ok(shop, "POST", f"/lines/{line}/deliveries", {"at": DELIVERED_AT, "serials": [f"R{n}"]})
-        tire, truck = delivery["tires"][0]["id"], ok(shop, "POST", "/trucks", {"name": f"R{n}"})["id"]
-        removal = {"at": "2024-01-01T00:00:00Z", "meter": 100}
-        body = {"truck_id": truck, "position": 1, "at": DELIVERED_AT, "meter": 0, "removal": removal}
-        ok(shop, "POST", f"/tires/{tire}/fittings", body)
-        failure = ok(shop, "POST", f"/tires/{tire}/failure", {"cause": "wear", "reason": "It's bald."})
-        ok(supplier, "POST", f"/failures/{failure['id']}/agreement")
+        line, fitting = ready_to_settle(buyer, shop, supplier, f"R{n}")
 
         def send(i):
             if i == 3:
                 return call(buyer, "POST", f"/lines/{line}/settlement", copy=i)
-            body = {"reason": "It was mistyped.", "readings": [{**removal, "meter": 200 + i}]}
-            return call(arbiter, "POST", f"/trucks/{truck}/corrections", body, i)
+            body = {"reason": "It was mistyped.", "readings": [{"at": fitting["removed_at"], "meter": 200 + i}]}
+            return call(arbiter, "POST", f"/trucks/{fitting['truck_id']}/corrections", body, i)
 
         statuses = race(6, send)
         assert statuses.count(201) == 1 and set(statuses) <= {200, 201, 409}, statuses
         assert len(ok(supplier, "GET", f"/amendments?line_id={line}")["items"]) == statuses.count(200)
         standing = ok(buyer, "GET", f"/lines/{line}")
         assert standing["settled_credit_cents"] == standing["totals"]["credit_cents"]
+
+
+def replacements_race_settlement(buyer, shop, arbiter, supplier):
+    """The line settles for the old fitting's 100 hours or the new one's 300, and never for none."""
+    for n in range(10):
+        line, fitting = ready_to_settle(buyer, shop, supplier, f"V{n}")
+
+        def send(i):
+            if i == n % 4:
+                return call(buyer, "POST", f"/lines/{line}/settlement", copy=i)
+            removal = {"at": fitting["removed_at"], "meter": 300}
+            replacement = {"truck_id": fitting["truck_id"], "position": 1, "at": DELIVERED_AT, "meter": 0, "removal": removal}
+            body = {"reason": "\U0001f69b" * 2_000, "replacement": replacement}
+            return call(arbiter, "POST", f"/fittings/{fitting['id']}/voiding", body, i)
+
+        statuses = race(4, send)
+        hours, entries = (300, 2) if 204 in statuses else (100, 0)
+        assert statuses in ([201, 204, 404, 404], [201, 409, 409, 409]), statuses
+        assert count_entries(supplier, line) == entries
+        assert ok(buyer, "GET", f"/lines/{line}")["settled_credit_cents"] == TOP_PRICE - hours * TOP_PRICE // 100_000
+
+
+def longest_names_race(shop):
+    """Each spelling has 200 characters, and each syllable takes nine bytes in the key."""
+    syllables = "".join(chr(0xAC01 + 28 * (n * 37 % 399) + n % 27) for n in range(198))
+
+    def add(i):
+        return call(shop, "POST", "/trucks", {"name": "\u03c2\u03a3"[i % 2] + chr(1 + i) + syllables}, i)
+
+    assert race(6, add) == [201] + [409] * 5
 
 
 def largest_move(buyer, shop, supplier):
@@ -271,6 +307,8 @@ def main():
         largest_credit(buyer, shop, supplier)
         largest_correction(buyer, shop, arbiter, supplier)
         corrections_race_settlement(buyer, shop, arbiter, supplier)
+        replacements_race_settlement(buyer, shop, arbiter, supplier)
+        longest_names_race(shop)
         largest_forecast(buyer, shop, supplier)
         inspections_race(buyer, shop)
         largest_move(buyer, shop, supplier)
