@@ -14,7 +14,7 @@ It needs an empty database on Postgres 14 or later, whose URL is in `DATABASE_UR
 
 It listens on 127.0.0.1:8080, unless you set `HOST` or `PORT`. Set `HOSTS` to the names that it's called by.
 
-When you upgrade, stop the old copies before a buyer sets any depths. A build from before depths were added shows credits with nothing waived, and the database refuses its reports and settlements where that matters. Stop them before anyone moves a tire too, since a build from before moves can't list a move's entry.
+When you upgrade, stop the old copies before a buyer sets any depths. A build from before depths were added shows credits with nothing waived, and the database refuses its reports and settlements where that matters. Stop them before anyone moves a tire too, since a build from before moves can't list a move's entry. And stop them first if you have over about 100,000 orders or credits and are upgrading from before `taken_name` was added, because that step reads each reference, and gives up if it holds up their writes for 5 s.
 
 `ADMIN_TOKEN` is the only token of account 1, the first admin. To replace it, change the setting and restart every copy.
 
