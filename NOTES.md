@@ -1,10 +1,5 @@
 # Notes
 
-## Open questions about the spec
-Each has the answer that the service uses until the owner gives another.
-
-- **Is Turkish ı the lower case of I?** No. Case follows Unicode's default rules, which pair I with i, so `Işık` and `IŞIK` are two names. The alternative is to count ı and i as one letter, and then `Kır` and `Kir` would be one name.
-
 ## Rules that must always hold
 1. A tire earns hours only while it's fitted to a working truck, and never earns the same hour twice. After any amendment too, it has only hours that its truck's readings allow.
 2. A tire that's lost to an accident leaves both the promised and the achieved hours. Every other tire counts, and long lives offset early failures.
@@ -42,6 +37,7 @@ Each has the answer that the service uses until the owner gives another.
 - **A measured tire only moves to a line that all of its depths fit,** even a disputed one. So the new line has to have depths, and no depth on the tire's record may be above its `new_mm`.
 - **A supplier may learn two things of the others.** Ids count up across all suppliers, so it can tell from the gaps that others have orders, and how many lines, tires, fittings, amendments, inspections, failures and credits. And another's fitting or removal on the same truck is a reading like any other, so it sees its own running tire's hours go up then, though not why.
 - **A correction's reason** is read by every supplier whose fitting it changes. So an arbiter should keep serials, prices and suppliers' names out of it.
+- **Case** follows Unicode's default rules, which pair I with i. So Turkish `Işık` and `IŞIK` are two names.
 - **Both sides trust the admins.** An admin can issue a token for any account but the first, including a supplier's or an arbiter's, and so can decide a cause or amend hours.
 - **A caller's use isn't limited.** A supplier can issue one-cent credits up to its shortfall, about 100 a second, and none is ever deleted. Each reading is compared with all of its truck's others, which takes 20 ms at 27,000 readings and 200 ms at 500,000, so hourly readings suit it and one a minute doesn't. A correction does that for each of its times, so the largest takes about 1 s and 7 s.
 
