@@ -158,6 +158,34 @@ test "an arbiter replaces a fitting in one step, which leaves two entries" {
   })
 }
 
+test "a running fitting is replaced by one that has ended, and its truck keeps its later reading" {
+  with_new_tire(mine => {
+    _ = (mine.fit(1, 1, 1, day("01-01"), 0), mine.read_meter(1, day("05-01"), 2_000))
+    expect mine.replace(1, 1, 1, day("01-01"), 0, (day("03-01"), 1_000)).status() == 204
+
+    tire = mine.buyer.get("/tires/1")
+    expect (tire.text_at("status"), tire.int_at("hours")) == ("in_stock", 1_000)
+    fittings = mine.buyer.get("/fittings?tire_id=1")
+    expect (fittings.int_at("items.size"), fittings.int_at("items.0.id")) == (1, 2)
+    listed = mine.supplier.get("/amendments")
+    expect (listed.text_at("items.0.kind"), listed.int_at("items.0.before.hours"))
+      == ("voided", 2_000)
+    expect (listed.text_at("items.1.kind"), listed.int_at("items.1.after.hours"))
+      == ("added", 1_000)
+    expect mine.shop.get("/trucks/1/readings").int_at("items.size") == 3
+  })
+}
+
+test "a replacement that's sent again with its key is made once" {
+  with_wrong_date(mine => {
+    retrying = Mine { ..mine, arbiter: mine.arbiter.with_header("idempotency-key", "k") }
+    expect mend_date(retrying).status() == 204 and mend_date(retrying).status() == 204
+    expect mine.supplier.get("/amendments").int_at("items.size") == 2
+    expect mine.buyer.get("/tires/1").int_at("hours") == 4_800
+    expect mend_date(mine).status() == 404
+  })
+}
+
 test "a line that's settled during a replacement settles for the old hours or the new" {
   with_wrong_date(mine => {
     statuses = scenes.race(() => mine.settle(1), () => mend_date(mine))

@@ -79,6 +79,20 @@ test "readings are corrected together, and each supplier sees the entry for its 
   })
 }
 
+test "correcting or deleting a truck's latest reading moves a running tire's hours with no entry" {
+  scenes.with_new_tire(mine => {
+    _ = mine.fit(1, 1, 1, day("01-01"), 0)
+    reading = mine.read_meter(1, day("05-01"), 2_000).int_at("id")
+    corrected = mine.correct(1, [(day("05-01"), 1_500)])
+    expect (corrected.status(), corrected.int_at("fittings.size")) == (200, 0)
+    expect mine.buyer.get("/tires/1").int_at("hours") == 1_500
+
+    expect mine.shop.delete("/readings/{reading}").status() == 204
+    expect mine.buyer.get("/tires/1").int_at("hours") == 0
+    expect mine.buyer.get("/amendments").int_at("items.size") == 0
+  })
+}
+
 test "a correction has to be of readings that the truck has, to meters that could be true" {
   with_typo(mine => {
     before = on_record(mine)

@@ -159,3 +159,24 @@ test "a supplier still sees a fitting that the shop has deleted" {
     expect listed.int_at("items.0.before.hours") == 6_000
   })
 }
+
+test "a fitting with several faults is refused for its fields, its tire, its truck and then its time" {
+  scenes.with_new_tire(mine => {
+    _ = mine.report(1, :defect)
+    (no_truck, at) = (99, day("01-01"))
+    removal = (day("03-01"), 1_000)
+    retired = mine.fit(1, no_truck, 1, at, 0)
+    expect (retired.status(), retired.text_at("code")) == (409, "tire_retired")
+    for (reply, field) in [
+      (mine.fit(1, no_truck, 1, at, 0, reason: "Why not?"), "reason"),
+      (mine.add_fitting(1, no_truck, 1, at, 0, none, reason: none), "removal"),
+      (mine.add_fitting(1, no_truck, 1, at, 0, removal, reason: none), "reason"),
+    ] {
+      expect (reply.status(), reply.text_at("field")) == (400, field)
+    }
+
+    expect mine.add_fitting(1, no_truck, 1, at, 0, removal).status() == 404
+    misplaced = mine.add_fitting(1, 1, 7, at - 24h, 0, removal)
+    expect (misplaced.status(), misplaced.text_at("code")) == (409, "no_position")
+  })
+}

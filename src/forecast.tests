@@ -69,6 +69,19 @@ test "a forecast goes by the latest inspection in time, and follows amendments" 
   })
 }
 
+test "a forecast goes by the last reading at or before its inspection, however old that is" {
+  with_depths(mine => {
+    _ = (mine.fit(1, 1, 1, day("01-01"), 0), mine.read_meter(1, day("02-01"), 500))
+    _ = (mine.inspect(1, day("05-01"), 70), mine.read_meter(1, day("05-01") + 1m, 2_000))
+    expect mine.buyer.get("/inspections").int_at("items.0.hours") == 500
+    expect forecast_hours(mine) == 2_000 and line_forecast(mine).1 == 3_000_000
+
+    _ = mine.read_meter(1, day("05-01"), 2_000)
+    expect mine.buyer.get("/inspections").int_at("items.0.hours") == 2_000
+    expect forecast_hours(mine) == 5_333 and line_forecast(mine).1 == 0
+  })
+}
+
 test "a tire has no forecast before it has worked, or while it's retired" {
   with_depths(mine => {
     _ = (mine.inspect(1, day("03-01"), 80), mine.inspect(1, day("06-01"), 60))

@@ -68,6 +68,27 @@ test "a name is taken in capitals, even if those don't match its letters one for
   })
 }
 
+test "case follows Unicode's default rules, so a dotless i isn't the lower case of I" {
+  with_server(() => {
+    mine = add_mine()
+    for name in ["Işık", "IŞIK"] { expect Named.truck.add(mine, name).status() == 201 }
+  })
+}
+
+test "an order's reference is taken for every supplier, and a credit note's only for its own" {
+  with_server(() => {
+    (mine, rival) = (add_mine(), add_mine("rival"))
+    expect Named.order.add(mine, "Straße").status() == 201
+    refused = Named.order.add(rival, "STRASSE")
+    expect (refused.status(), refused.text_at("code")) == (409, "reference_taken")
+
+    rivals_line = rival.order(1, "R-1")
+    _ = (mine.wear_out(1, "a1", 1_000, :defect), rival.wear_out(rivals_line, "r1", 1_000, :defect))
+    expect mine.credit(1, 100, "Straße").status() == 201
+    expect rival.credit(rivals_line, 100, "STRASSE").status() == 201
+  })
+}
+
 fn char_of(code: Int) -> Char { Char.of(u32(code)) else panic("it's a character") }
 
 // It's any letter that has a case, or one whose capital or accents take several characters.

@@ -124,6 +124,22 @@ test "interim credits stay on the old line, and its final credit takes them back
   })
 }
 
+test "a moved tire's shortfall can be credited on both lines, until the old one settles" {
+  scenes.with_new_tire(mine => {
+    _ = mine.fit(1, 1, 1, day("01-01"), 0, (day("03-01"), 1_000))
+    _ = (mine.report(1, :defect), mine.agree(1))
+    expect mine.credit(1, 4_000_000, "CN-1").status() == 201
+    second = mine.order(1, "PO-2")
+    expect move_tire(mine.arbiter, 1, second).status() == 200
+    expect mine.credit(second, 4_000_000, "CN-2").status() == 201
+    expect mine.buyer.get("/balances").int_at("items.0.unused_cents") == 8_000_000
+
+    expect mine.lower_quantity(1, 0).status() == 200
+    expect mine.settle(1).int_at("final_cents") == -4_000_000
+    expect mine.buyer.get("/balances").int_at("items.0.unused_cents") == 4_000_000
+  })
+}
+
 test "a move that's refused changes nothing" {
   with_lines(mine => {
     for serial in ["b1", "b2"] { add_running_tire(mine, line_b, serial) }
@@ -142,6 +158,29 @@ test "a move that's refused changes nothing" {
     }
 
     expect mine.bodies(books) == before
+    expect mine.buyer.get("/amendments").int_at("items.size") == 0
+  })
+}
+
+test "a move with several faults is refused for the first of them" {
+  scenes.with_new_tire(mine => {
+    _ = mine.report(1, :defect)
+    (rivals, settled) = (add_mine("rival").order(1, "R-1"), mine.order(1, "PO-2"))
+    for line_id in [rivals, settled] {
+      expect mine.lower_quantity(line_id, 0).status() == 200
+      expect mine.settle(line_id).status() == 201
+    }
+
+    expect move_tire(mine.shop, 1, 99).status() == 404
+    for (reply, code) in [
+      (move_tire(mine.shop, 1, 1), "tire_retired"),
+      (move_tire(mine.arbiter, 1, 1), "same_line"),
+      (move_tire(mine.arbiter, 1, rivals), "other_supplier"),
+      (move_tire(mine.arbiter, 1, settled), "line_settled"),
+    ] {
+      expect (reply.status(), reply.text_at("code")) == (409, code)
+    }
+
     expect mine.buyer.get("/amendments").int_at("items.size") == 0
   })
 }
