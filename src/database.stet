@@ -6,6 +6,8 @@ import server/db { Tx }
 import server/db_rules
 import server/idempotency_sql
 
+part database/former
+
 // Runs an insert of a row whose name or reference has to be unique. It returns none if that's
 // taken, and the caller then has to fail.
 pub fn insert_named<R: sql.Row>(edit tx: Tx, insert: sql.Statement<sql.Returning<R>>) -> R? {
@@ -191,27 +193,15 @@ pub Migrations is db.Schema {
         create index failure_by_supplier on failure (supplier_id, id)
         """,
     ),
-    // Together, these keep a retired tire's hours from changing. Later steps let an arbiter in.
+    // Otherwise a retired tire would go on earning hours.
     db_rules.on_insert(
       "retired_tire_is_off_its_truck",
       "failure",
       "not exists (select 1 from fitting where fitting.tire_id = new.tire_id and removed_at is null)",
     ),
-    db_rules.on_insert(
-      "retired_tire_gains_no_fitting",
-      "fitting",
-      "not exists (select 1 from failure where failure.tire_id = new.tire_id)",
-    ),
-    db_rules.on_update(
-      "retired_tire_changes_no_fitting",
-      "fitting",
-      "not exists (select 1 from failure where failure.tire_id = old.tire_id)",
-    ),
-    db_rules.on_delete(
-      "retired_tire_loses_no_fitting",
-      "fitting",
-      "not exists (select 1 from failure where failure.tire_id = old.tire_id)",
-    ),
+    former_retired_tire_gains_no_fitting,
+    former_retired_tire_changes_no_fitting,
+    former_retired_tire_loses_no_fitting,
     db.step(
       "add_verdict",
       """
@@ -310,9 +300,9 @@ pub Migrations is db.Schema {
       "purchase_order",
       "new.credit_used_cents <= old.credit_used_cents",
     ),
+    former_reading_never_changes,
     // The rules about meters are checked as a reading is written, and they only cover a fitting if
     // its two ends are readings. With these, a tire's hours are hours that its truck worked.
-    db_rules.on_update("reading_never_changes", "reading", "false"),
     db_rules.always(
       "fitting_meters_are_readings",
       "fitting",
@@ -330,38 +320,8 @@ pub Migrations is db.Schema {
       "fitting",
       "fitted_at >= (select delivered_at from tire where tire.id = fitting.tire_id)",
     ),
-    db_rules.on_update(
-      "fitting_only_gains_a_removal",
-      "fitting",
-      """
-        old.removed_at is null
-          and (new.tire_id, new.truck_id, new.position, new.fitted_at, new.fitted_meter)
-            = (old.tire_id, old.truck_id, old.position, old.fitted_at, old.fitted_meter)
-        """,
-    ),
-    // The database works out a line's credit for itself, from the meters up, so that it can check
-    // the server's figure. Don't have the server call this, or one slip would get past both.
-    db.step(
-      "create_credit_due",
-      """
-        create function credit_due(of_line bigint) returns numeric language sql stable as $$
-          with life as materialized (
-            select failure.id is not null as is_retired, (
-              select coalesce(sum(coalesce(removed_meter,
-                (select max(meter) from reading where reading.truck_id = fitting.truck_id)
-              ) - fitted_meter), 0)
-              from fitting where fitting.tire_id = tire.id) as hours
-            from tire left join failure on failure.tire_id = tire.id
-            where tire.line_id = of_line
-              and coalesce(decided_cause, reported_cause) is distinct from 'accident')
-          select div(2 * shortfall_hours * unit_price_cents + guaranteed_hours, 2 * guaranteed_hours)
-          from line, lateral (
-            select greatest(sum(guaranteed_hours - hours), 0) as shortfall_hours
-            from life where is_retired or hours > guaranteed_hours) total
-          where line.id = of_line
-        $$
-        """,
-    ),
+    former_fitting_only_gains_a_removal,
+    former_credit_due,
     // These two are plain triggers. As db_rules, they would have every write of a fitting or a
     // reading take turns, which cuts the shop's throughput to a third. A settlement needs no turn,
     // since only an arbiter can change its tires, and that locks the line. They raise db_rules'
@@ -410,7 +370,7 @@ pub Migrations is db.Schema {
           and (old.disputed_cause is null or new.disputed_cause = old.disputed_cause)
         """,
     ),
-    db_rules.on_update("tire_never_changes", "tire", "false"),
+    former_tire_never_changes,
     db_rules.on_update(
       "line_keeps_its_terms",
       "line",
@@ -527,14 +487,7 @@ pub Migrations is db.Schema {
           and (tire.line_id, tire.serial) = (new.line_id, new.serial))
         """,
     ),
-    db_rules.on_insert(
-      "amendment_is_made_by_its_role",
-      "amendment",
-      """
-        exists (select 1 from account where account.id = new.amended_by
-          and account.role = case when new.kind = 'deleted' then 'shop' else 'arbiter' end)
-        """,
-    ),
+    former_amendment_is_made_by_its_role,
     db_rules.on_delete(
       "lost_fitting_is_on_record",
       "fitting",
@@ -546,20 +499,7 @@ pub Migrations is db.Schema {
               old.fitted_at, old.fitted_meter, old.removed_at, old.removed_meter))
         """,
     ),
-    // With these two, an entry can't be written ahead of its change, or used for a second one.
-    db_rules.on_insert(
-      "amendment_shows_its_outcome",
-      "amendment",
-      """
-        case when new.kind in ('deleted', 'voided')
-          then not exists (select 1 from fitting where fitting.id = new.fitting_id)
-          else exists (select 1 from fitting where fitting.id = new.fitting_id
-            and (tire_id, truck_id, position, fitted_at, fitted_meter, removed_at, removed_meter)
-              is not distinct from (new.tire_id, new.truck_id, new.position,
-                new.fitted_at, new.new_fitted_meter, new.removed_at, new.new_removed_meter))
-        end
-        """,
-    ),
+    former_amendment_shows_its_outcome,
     db_rules.on_insert(
       "lost_fitting_never_returns",
       "fitting",
@@ -786,7 +726,8 @@ pub Migrations is db.Schema {
             where tire.line_id = new.id and failure.reported_tread_mm is not null)
         """,
     ),
-    // A tire that's scrapped as worn now owes only what its unused tread doesn't waive.
+    // The database works out a line's credit for itself, from the meters up, so that it can check
+    // the server's figure. Don't have the server call this, or one slip would get past both.
     db.step(
       "credit_due_waives_unused_tread",
       """
