@@ -6,15 +6,7 @@ import server/db { Tx }
 import server/db_rules
 import server/idempotency_sql
 
-part database/former
-
-// Runs an insert of a row whose name or reference has to be unique. It returns none if that's
-// taken, and the caller then has to fail.
-pub fn insert_named<R: sql.Row>(edit tx: Tx, insert: sql.Statement<sql.Returning<R>>) -> R? {
-  tx.execute_one<R>(insert) catch error.Error { cause: :duplicate("name_is_taken_once"), .. } {
-    none
-  }
-}
+part database/accounts, database/former, database/names
 
 // The rules about meters, for a reading that's added or corrected. They're part of steps that have
 // run, so they can't be edited.
@@ -37,22 +29,6 @@ const meter_keeps_to_the_clock: Literal = """
 const ran_too_fast: Literal =
   "By the truck's other readings, its meter would have run faster than the clock."
 
-// Postgres only folds case from version 18, so it's given Unicode's table. A step's values aren't
-// part of its hash, so a later Unicode doesn't count as an edit.
-const foldable: List<Text> = {
-  ranges = unicode.property_ranges("Changes_When_Casefolded") else panic("it's a property")
-  var letters = List<Text>()
-  for at in 0..ranges.size by 2 {
-    for code in ranges[at]..=ranges[at + 1] {
-      letters.push("{Char.of(u32(code)) else panic("it's a letter")}")
-    }
-  }
-
-  letters
-}
-
-const folded: List<Text> = foldable.map(letter => unicode.fold_full(letter))
-
 pub type Migrations {}
 
 // At startup the server runs any of these that it hasn't run before. To change a table, add a step
@@ -62,26 +38,8 @@ pub Migrations is db.Schema {
     // Another app has another id, so neither starts on the other's database.
     db.app_id("17e7f64556be1794"),
     idempotency_sql.create_table,
-    db.step(
-      "create_supplier",
-      """
-        create table supplier (id bigserial primary key, name text not null);
-        create unique index supplier_name on supplier (lower(name))
-        """,
-    ),
-    db.step(
-      "create_account",
-      """
-        create table account (
-          id bigserial primary key,
-          name text not null,
-          role text not null,
-          supplier_id bigint references supplier,
-          token_hash bytea unique,
-          check ((role = 'supplier') = (supplier_id is not null)));
-        insert into account (name, role) values ('admin', 'admin')
-        """,
-    ),
+    create_supplier,
+    create_account,
     // Each row that belongs to an order repeats its supplier, and a foreign key keeps the two
     // alike.
     db.step(
@@ -409,15 +367,7 @@ pub Migrations is db.Schema {
           (select coalesce(sum(quantity * unit_price_cents), 0) from line where line.order_id = new.id))
         """,
     ),
-    // The first admin's token is a setting. No route could revoke a stored one.
-    db.step(
-      "first_admin_has_no_stored_token",
-      """
-        update account set token_hash = null where id = 1;
-        alter table account
-          add constraint first_admin_has_no_stored_token check (id <> 1 or token_hash is null)
-        """,
-    ),
+    first_admin_has_no_stored_token,
     // A foreign key is content with any row that has the right id. So without these, a new row
     // could take an old one's place, and get around the rules about updates.
     db_rules.on_delete("order_is_never_deleted", "purchase_order", "false"),
@@ -901,83 +851,13 @@ pub Migrations is db.Schema {
           for each row when (new.line_id <> old.line_id) execute function check_moved_depths()
         """,
     ),
-    db.step(
-      "create_case_fold",
-      "create table case_fold (letter text primary key, folded text not null)",
-    ),
-    db.step(
-      "fill_case_fold",
-      "insert into case_fold select * from unnest({foldable}::text[], {folded}::text[])",
-    ),
-    // Two names are the same if they have the same key. It's Unicode's canonical caseless match,
-    // once the control characters and the default ignorable ones are gone.
-    db.step(
-      "create_name_key",
-      """
-        create function name_key(name text) returns text language sql stable strict as $$
-          select normalize(coalesce(string_agg(
-            coalesce((select folded from case_fold where letter = part), part), '' order by n), ''), nfd)
-          from unnest(string_to_array(normalize(regexp_replace(name,
-            '[\\u0001-\\u001f\\u007f-\\u009f\\u00ad\\u034f\\u061c\\u115f\\u1160\\u17b4\\u17b5\\u180b-\\u180f'
-            '\\u200b-\\u200f\\u202a-\\u202e\\u2060-\\u206f\\u3164\\ufe00-\\ufe0f\\ufeff\\uffa0\\ufff0-\\ufff8'
-            '\\U0001bca0-\\U0001bca3\\U0001d173-\\U0001d17a\\U000e0000-\\U000e0fff]',
-            '', 'g'), nfd), null)) with ordinality parts (part, n)
-        $$
-        """,
-    ),
-    // A unique index can't be built over names that are already there twice, so the keys have a
-    // table of their own. The trigger's arguments are the name's column, and any that it's unique
-    // within.
-    db.step(
-      "create_taken_name",
-      """
-        create table taken_name (
-          in_table text, scope bigint, key text,
-          constraint name_is_taken_once primary key (in_table, scope, key));
-        create function take_name() returns trigger language plpgsql as $$
-        declare added jsonb := to_jsonb(new);
-        begin
-          insert into taken_name
-            select tg_table_name, coalesce((added ->> tg_argv[1])::bigint, 0), name_key(added ->> tg_argv[0])
-            where added ->> tg_argv[0] is not null;
-          return null;
-        end $$
-        """,
-    ),
-    // Each trigger comes first, so that its lock holds off new rows while the old ones are read.
-    db.step(
-      "take_supplier_names",
-      """
-        create trigger take_name after insert on supplier
-          for each row execute function take_name('name');
-        insert into taken_name select distinct 'supplier', 0, name_key(name) from supplier
-        """,
-    ),
-    db.step(
-      "take_truck_names",
-      """
-        create trigger take_name after insert on truck
-          for each row execute function take_name('name');
-        insert into taken_name select distinct 'truck', 0, name_key(name) from truck
-        """,
-    ),
-    db.step(
-      "take_order_references",
-      """
-        create trigger take_name after insert on purchase_order
-          for each row execute function take_name('reference');
-        insert into taken_name select distinct 'purchase_order', 0, name_key(reference)
-          from purchase_order
-        """,
-    ),
-    db.step(
-      "take_credit_references",
-      """
-        create trigger take_name after insert on credit
-          for each row execute function take_name('reference', 'supplier_id');
-        insert into taken_name select distinct 'credit', supplier_id, name_key(reference)
-          from credit where reference is not null
-        """,
-    ),
+    create_case_fold,
+    fill_case_fold,
+    create_name_key,
+    create_taken_name,
+    take_supplier_names,
+    take_truck_names,
+    take_order_references,
+    take_credit_references,
   ]
 }
