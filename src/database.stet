@@ -6,7 +6,12 @@ import server/db { Tx }
 import server/db_rules
 import server/idempotency_sql
 
-part database/accounts, database/former, database/names
+part database/accounts
+part database/credits
+part database/former
+part database/lines
+part database/names
+part database/orders
 
 // The rules about meters, for a reading that's added or corrected. They're part of steps that have
 // run, so they can't be edited.
@@ -40,32 +45,7 @@ pub Migrations is db.Schema {
     idempotency_sql.create_table,
     create_supplier,
     create_account,
-    // Each row that belongs to an order repeats its supplier, and a foreign key keeps the two
-    // alike.
-    db.step(
-      "create_order",
-      """
-        create table purchase_order (
-          id bigserial primary key,
-          supplier_id bigint not null references supplier,
-          reference text not null,
-          placed_by bigint not null references account,
-          placed_at timestamptz not null default now(),
-          unique (supplier_id, id));
-        create unique index order_reference on purchase_order (lower(reference));
-        create table line (
-          id bigserial primary key,
-          order_id bigint not null,
-          supplier_id bigint not null,
-          description text not null,
-          quantity bigint not null check (quantity >= 0),
-          unit_price_cents bigint not null check (unit_price_cents > 0),
-          guaranteed_hours bigint not null check (guaranteed_hours > 0),
-          unique (supplier_id, id),
-          foreign key (supplier_id, order_id) references purchase_order (supplier_id, id));
-        create index line_by_order on line (order_id)
-        """,
-    ),
+    create_order,
     db.step(
       "create_tire",
       """
@@ -81,11 +61,7 @@ pub Migrations is db.Schema {
         create index tire_by_line on tire (line_id, id)
         """,
     ),
-    db_rules.always(
-      "line_is_not_overfilled",
-      "line",
-      "quantity >= (select count(*) from tire where tire.line_id = line.id)",
-    ),
+    line_is_not_overfilled,
     db.step(
       "create_truck",
       """
@@ -190,74 +166,16 @@ pub Migrations is db.Schema {
             or account.supplier_id = new.supplier_id and new.decided_cause = old.reported_cause))
         """,
     ),
-    db.step(
-      "create_credit",
-      """
-        create table credit (
-          id bigserial primary key,
-          line_id bigint not null,
-          supplier_id bigint not null,
-          kind text not null,
-          cents bigint not null check (cents > 0 or kind = 'final'),
-          reference text,
-          issued_by bigint not null references account,
-          issued_at timestamptz not null default now(),
-          foreign key (supplier_id, line_id) references line (supplier_id, id));
-        create unique index credit_reference on credit (supplier_id, lower(reference));
-        create index credit_by_line on credit (line_id)
-        """,
-    ),
-    db_rules.on_update("credit_never_changes", "credit", "false"),
-    db_rules.on_delete("credit_is_never_deleted", "credit", "false"),
-    db.step(
-      "add_settlement",
-      """
-        alter table line
-          add column settled_at timestamptz,
-          add column settled_credit_cents bigint check (settled_credit_cents >= 0),
-          add check ((settled_at is null) = (settled_credit_cents is null));
-        create unique index one_final_credit on credit (line_id) where kind = 'final'
-        """,
-    ),
-    db_rules.on_update("settled_line_is_final", "line", "old.settled_at is null"),
-    db_rules.on_update(
-      "line_settles_when_decided",
-      "line",
-      """
-        new.settled_at is null or new.quantity = (
-          select count(*) from tire join failure on failure.tire_id = tire.id
-          where tire.line_id = new.id and failure.decided_cause is not null)
-        """,
-    ),
-    db_rules.always(
-      "settled_credits_add_up",
-      "line",
-      """
-        settled_at is null or settled_credit_cents =
-          (select coalesce(sum(cents), 0) from credit where credit.line_id = line.id)
-        """,
-    ),
-    db.step(
-      "add_credit_use",
-      """
-        alter table purchase_order
-          add column credit_used_cents bigint not null default 0 check (credit_used_cents >= 0)
-        """,
-    ),
-    db_rules.on_insert(
-      "order_spends_unused_credit",
-      "purchase_order",
-      """
-        new.credit_used_cents = 0
-          or (select sum(credit_used_cents) from purchase_order where supplier_id = new.supplier_id)
-            <= (select coalesce(sum(cents), 0) from credit where supplier_id = new.supplier_id)
-        """,
-    ),
-    db_rules.on_update(
-      "order_spends_no_more_later",
-      "purchase_order",
-      "new.credit_used_cents <= old.credit_used_cents",
-    ),
+    create_credit,
+    credit_never_changes,
+    credit_is_never_deleted,
+    add_settlement,
+    settled_line_is_final,
+    line_settles_when_decided,
+    settled_credits_add_up,
+    add_credit_use,
+    order_spends_unused_credit,
+    order_spends_no_more_later,
     former_reading_never_changes,
     // The rules about meters are checked as a reading is written, and they only cover a fitting if
     // its two ends are readings. With these, a tire's hours are hours that its truck worked.
@@ -280,45 +198,11 @@ pub Migrations is db.Schema {
     ),
     former_fitting_only_gains_a_removal,
     former_credit_due,
-    // These two are plain triggers. As db_rules, they would have every write of a fitting or a
-    // reading take turns, which cuts the shop's throughput to a third. A settlement needs no turn,
-    // since only an arbiter can change its tires, and that locks the line. They raise db_rules'
-    // code, so that the caller gets a 500 for the server's slip, and not a 400.
-    db.step(
-      "settlement_is_what_tires_give",
-      """
-        create function check_settlement() returns trigger language plpgsql as $$ begin
-          if new.settled_credit_cents is distinct from credit_due(new.id) then
-            raise sqlstate '23R01' using constraint = 'settlement_is_what_tires_give';
-          end if;
-          return null;
-        end $$;
-        create constraint trigger settlement_is_what_tires_give after insert or update on line
-          initially deferred for each row when (new.settled_at is not null)
-          execute function check_settlement()
-        """,
-    ),
-    // The shortfall may shrink later, so this only holds as each credit is issued. The lock makes
-    // two credits see each other, even if they come from a program that isn't serializable.
-    db.step(
-      "interim_credits_fit_shortfall",
-      """
-        create function check_interim_credit() returns trigger language plpgsql as $$ begin
-          perform from line where id = new.line_id for no key update;
-          if (select sum(cents) from credit where line_id = new.line_id and kind = 'interim')
-              > credit_due(new.line_id) then
-            raise sqlstate '23R01' using constraint = 'interim_credits_fit_shortfall';
-          end if;
-          return null;
-        end $$;
-        create constraint trigger interim_credits_fit_shortfall after insert on credit
-          initially deferred for each row when (new.kind = 'interim')
-          execute function check_interim_credit()
-        """,
-    ),
+    settlement_is_what_tires_give,
+    interim_credits_fit_shortfall,
     // The rules about verdicts and settlements look at updates, so a row can't begin past them.
     db_rules.on_insert("failure_starts_unanswered", "failure", "new.status = 'reported'"),
-    db_rules.on_insert("line_starts_open", "line", "new.settled_at is null"),
+    line_starts_open,
     // Nor can what they rest on be rewritten.
     db_rules.on_update(
       "report_and_dispute_stand",
@@ -329,50 +213,15 @@ pub Migrations is db.Schema {
         """,
     ),
     former_tire_never_changes,
-    db_rules.on_update(
-      "line_keeps_its_terms",
-      "line",
-      """
-        new.quantity <= old.quantity and (new.order_id, new.unit_price_cents, new.guaranteed_hours)
-          = (old.order_id, old.unit_price_cents, old.guaranteed_hours)
-        """,
-    ),
-    // A credit of any other sort would add to the balance with no shortfall behind it.
-    db.step(
-      "credit_is_interim_or_final",
-      "alter table credit add constraint credit_is_interim_or_final check (kind in ('interim', 'final'))",
-    ),
-    db_rules.always(
-      "final_credit_settles_its_line",
-      "line",
-      """
-        (settled_at is not null)
-          = exists (select 1 from credit where credit.line_id = line.id and kind = 'final')
-        """,
-    ),
-    db_rules.always(
-      "order_uses_no_more_than_it_costs",
-      "purchase_order",
-      """
-        credit_used_cents = 0 or credit_used_cents
-          <= (select sum(quantity * unit_price_cents) from line where line.order_id = purchase_order.id)
-        """,
-    ),
-    // Otherwise an order could give back credit that had paid for it, to be spent again.
-    db_rules.on_update(
-      "order_returns_only_unneeded_credit",
-      "purchase_order",
-      """
-        new.credit_used_cents = least(old.credit_used_cents,
-          (select coalesce(sum(quantity * unit_price_cents), 0) from line where line.order_id = new.id))
-        """,
-    ),
+    line_keeps_its_terms,
+    credit_is_interim_or_final,
+    final_credit_settles_its_line,
+    order_uses_no_more_than_it_costs,
+    order_returns_only_unneeded_credit,
     first_admin_has_no_stored_token,
-    // A foreign key is content with any row that has the right id. So without these, a new row
-    // could take an old one's place, and get around the rules about updates.
-    db_rules.on_delete("order_is_never_deleted", "purchase_order", "false"),
-    db_rules.on_delete("line_is_never_deleted", "line", "false"),
-    db_rules.on_update("line_keeps_its_id", "line", "new.id = old.id"),
+    order_is_never_deleted,
+    line_is_never_deleted,
+    line_keeps_its_id,
     db_rules.on_delete(
       "used_tire_is_never_deleted",
       "tire",
@@ -381,12 +230,7 @@ pub Migrations is db.Schema {
           and not exists (select 1 from failure where failure.tire_id = old.id)
         """,
     ),
-    // An order's credit was checked against its own supplier's balance.
-    db_rules.on_update(
-      "order_keeps_its_id_and_supplier",
-      "purchase_order",
-      "(new.id, new.supplier_id) = (old.id, old.supplier_id)",
-    ),
+    order_keeps_its_id_and_supplier,
     // An entry outlasts its fitting and its tire, so it copies from them and has no key to either.
     // The `old` columns are null if there was no fitting before, and the `new` if there's none
     // after.
@@ -551,14 +395,7 @@ pub Migrations is db.Schema {
     db_rules.drop("reading_never_changes"),
     db_rules.drop("retired_tire_changes_no_fitting"),
     db_rules.drop("fitting_only_gains_a_removal"),
-    db.step(
-      "add_line_depths",
-      """
-        alter table line add column new_mm bigint, add column worn_mm bigint,
-          add constraint line_has_usable_tread check (
-            (new_mm is null) = (worn_mm is null) and 0 <= worn_mm and worn_mm < new_mm and new_mm <= 200)
-        """,
-    ),
+    add_line_depths,
     db.step(
       "create_inspection",
       """
@@ -607,15 +444,7 @@ pub Migrations is db.Schema {
       "tire",
       "not exists (select 1 from inspection where inspection.tire_id = old.id)",
     ),
-    db_rules.on_update(
-      "inspected_line_keeps_its_depths",
-      "line",
-      """
-        (new.new_mm, new.worn_mm) is not distinct from (old.new_mm, old.worn_mm)
-          or not exists (select 1 from tire join inspection on inspection.tire_id = tire.id
-            where tire.line_id = new.id)
-        """,
-    ),
+    inspected_line_keeps_its_depths,
     db.step(
       "add_failure_depths",
       """
@@ -667,42 +496,8 @@ pub Migrations is db.Schema {
           or exists (select 1 from account where account.id = new.decided_by and account.role = 'arbiter')
         """,
     ),
-    db_rules.on_update(
-      "reported_line_keeps_its_depths",
-      "line",
-      """
-        (new.new_mm, new.worn_mm) is not distinct from (old.new_mm, old.worn_mm)
-          or not exists (select 1 from tire join failure on failure.tire_id = tire.id
-            where tire.line_id = new.id and failure.reported_tread_mm is not null)
-        """,
-    ),
-    // The database works out a line's credit for itself, from the meters up, so that it can check
-    // the server's figure. Don't have the server call this, or one slip would get past both.
-    db.step(
-      "credit_due_waives_unused_tread",
-      """
-        create or replace function credit_due(of_line bigint) returns numeric language sql stable as $$
-          with life as materialized (
-            select failure.id is not null as is_retired,
-              case when coalesce(decided_cause, reported_cause) = 'wear'
-                then coalesce(decided_tread_mm, reported_tread_mm) end as scrapped_mm, (
-              select coalesce(sum(coalesce(removed_meter,
-                (select max(meter) from reading where reading.truck_id = fitting.truck_id)
-              ) - fitted_meter), 0)
-              from fitting where fitting.tire_id = tire.id) as hours
-            from tire left join failure on failure.tire_id = tire.id
-            where tire.line_id = of_line
-              and coalesce(decided_cause, reported_cause) is distinct from 'accident')
-          select div(2 * shortfall_hours * unit_price_cents + guaranteed_hours, 2 * guaranteed_hours)
-          from line, lateral (
-            select greatest(sum(guaranteed_hours - hours - case when scrapped_mm > worn_mm
-              then guaranteed_hours * (scrapped_mm - worn_mm) / (new_mm - worn_mm) else 0 end
-            ), 0) as shortfall_hours
-            from life where is_retired or hours > guaranteed_hours) total
-          where line.id = of_line
-        $$
-        """,
-    ),
+    reported_line_keeps_its_depths,
+    credit_due_waives_unused_tread,
     // A move's entry has the line that the tire left, and no fitting.
     db.step(
       "add_moves",
