@@ -8,31 +8,13 @@ import server/idempotency_sql
 
 part database/accounts
 part database/credits
+part database/fittings
 part database/former
 part database/lines
 part database/names
 part database/orders
-
-// The rules about meters, for a reading that's added or corrected. They're part of steps that have
-// run, so they can't be edited.
-const meter_never_falls: Literal = """
-  not exists (select 1 from reading other where other.truck_id = new.truck_id
-    and (other.at <= new.at and other.meter > new.meter
-      or other.at >= new.at and other.meter < new.meter))
-  """
-
-const ran_backward: Literal = "By the truck's other readings, its meter would have run backward."
-
-// A meter shows whole hours, so it may gain up to an hour more than has passed. Comparing
-// only with the nearest readings would let those hours add up.
-const meter_keeps_to_the_clock: Literal = """
-  not exists (select 1 from reading other where other.truck_id = new.truck_id
-    and (abs(other.meter - new.meter) - 1) * interval '1 hour'
-      >= greatest(other.at - new.at, new.at - other.at))
-  """
-
-const ran_too_fast: Literal =
-  "By the truck's other readings, its meter would have run faster than the clock."
+part database/tires
+part database/trucks
 
 pub type Migrations {}
 
@@ -46,72 +28,12 @@ pub Migrations is db.Schema {
     create_supplier,
     create_account,
     create_order,
-    db.step(
-      "create_tire",
-      """
-        create table tire (
-          id bigserial primary key,
-          line_id bigint not null,
-          supplier_id bigint not null,
-          serial text not null,
-          delivered_at timestamptz not null,
-          unique (serial, supplier_id),
-          unique (supplier_id, id),
-          foreign key (supplier_id, line_id) references line (supplier_id, id));
-        create index tire_by_line on tire (line_id, id)
-        """,
-    ),
+    create_tire,
     line_is_not_overfilled,
-    db.step(
-      "create_truck",
-      """
-        create table truck (id bigserial primary key, name text not null, positions bigint not null);
-        create unique index truck_name on truck (lower(name));
-        create table reading (
-          id bigserial primary key,
-          truck_id bigint not null references truck,
-          at timestamptz not null,
-          meter bigint not null);
-        create index reading_by_time on reading (truck_id, at, id);
-        create index reading_by_meter on reading (truck_id, meter)
-        """,
-    ),
-    db_rules.on_insert("meter_never_falls", "reading", meter_never_falls, message: ran_backward),
-    db_rules.on_insert(
-      "meter_keeps_to_the_clock",
-      "reading",
-      meter_keeps_to_the_clock,
-      message: ran_too_fast,
-    ),
-    // A range of one number stands for equality, which GiST only has with an extension.
-    db.step(
-      "create_fitting",
-      """
-        create table fitting (
-          id bigserial primary key,
-          tire_id bigint not null,
-          supplier_id bigint not null,
-          truck_id bigint not null references truck,
-          position bigint not null,
-          fitted_at timestamptz not null,
-          fitted_meter bigint not null,
-          removed_at timestamptz check (removed_at > fitted_at),
-          removed_meter bigint check (removed_meter >= fitted_meter),
-          check ((removed_at is null) = (removed_meter is null)),
-          foreign key (supplier_id, tire_id) references tire (supplier_id, id),
-          constraint tire_is_in_one_place exclude using gist (
-            int8range(tire_id, tire_id, '[]') with &&,
-            tstzrange(fitted_at, removed_at) with &&),
-          constraint position_holds_one_tire exclude using gist (
-            int8range(truck_id, truck_id, '[]') with &&,
-            int8range(position, position, '[]') with &&,
-            tstzrange(fitted_at, removed_at) with &&));
-        create index fitting_by_tire on fitting (tire_id);
-        create index fitting_by_position on fitting (truck_id, position);
-        alter table reading add column fitting_id bigint references fitting on delete cascade;
-        create index reading_by_fitting on reading (fitting_id) where fitting_id is not null
-        """,
-    ),
+    create_truck,
+    meter_never_falls,
+    meter_keeps_to_the_clock,
+    create_fitting,
     db.step(
       "create_failure",
       """
@@ -177,25 +99,8 @@ pub Migrations is db.Schema {
     order_spends_unused_credit,
     order_spends_no_more_later,
     former_reading_never_changes,
-    // The rules about meters are checked as a reading is written, and they only cover a fitting if
-    // its two ends are readings. With these, a tire's hours are hours that its truck worked.
-    db_rules.always(
-      "fitting_meters_are_readings",
-      "fitting",
-      """
-        exists (select 1 from reading where reading.fitting_id = fitting.id
-          and (reading.truck_id, reading.at, reading.meter)
-            = (fitting.truck_id, fitting.fitted_at, fitting.fitted_meter))
-        and (removed_at is null or exists (select 1 from reading where reading.fitting_id = fitting.id
-          and (reading.truck_id, reading.at, reading.meter)
-            = (fitting.truck_id, fitting.removed_at, fitting.removed_meter)))
-        """,
-    ),
-    db_rules.always(
-      "fitting_follows_delivery",
-      "fitting",
-      "fitted_at >= (select delivered_at from tire where tire.id = fitting.tire_id)",
-    ),
+    fitting_meters_are_readings,
+    fitting_follows_delivery,
     former_fitting_only_gains_a_removal,
     former_credit_due,
     settlement_is_what_tires_give,
@@ -222,14 +127,7 @@ pub Migrations is db.Schema {
     order_is_never_deleted,
     line_is_never_deleted,
     line_keeps_its_id,
-    db_rules.on_delete(
-      "used_tire_is_never_deleted",
-      "tire",
-      """
-        not exists (select 1 from fitting where fitting.tire_id = old.id)
-          and not exists (select 1 from failure where failure.tire_id = old.id)
-        """,
-    ),
+    used_tire_is_never_deleted,
     order_keeps_its_id_and_supplier,
     // An entry outlasts its fitting and its tire, so it copies from them and has no key to either.
     // The `old` columns are null if there was no fitting before, and the `new` if there's none
@@ -282,26 +180,9 @@ pub Migrations is db.Schema {
         """,
     ),
     former_amendment_is_made_by_its_role,
-    db_rules.on_delete(
-      "lost_fitting_is_on_record",
-      "fitting",
-      """
-        exists (select 1 from amendment where amendment.fitting_id = old.id
-          and kind in ('deleted', 'voided')
-          and (tire_id, truck_id, position, fitted_at, old_fitted_meter, removed_at, old_removed_meter)
-            is not distinct from (old.tire_id, old.truck_id, old.position,
-              old.fitted_at, old.fitted_meter, old.removed_at, old.removed_meter))
-        """,
-    ),
+    lost_fitting_is_on_record,
     former_amendment_shows_its_outcome,
-    db_rules.on_insert(
-      "lost_fitting_never_returns",
-      "fitting",
-      """
-        not exists (select 1 from amendment where amendment.fitting_id = new.id
-          and kind in ('deleted', 'voided'))
-        """,
-    ),
+    lost_fitting_never_returns,
     db.step(
       "add_disputed_hours",
       """
@@ -330,68 +211,15 @@ pub Migrations is db.Schema {
           for each row when (new.kind <> 'deleted') execute function check_line_is_open()
         """,
     ),
-    db_rules.on_insert(
-      "retired_tire_gains_by_amendment",
-      "fitting",
-      """
-        not exists (select 1 from failure where failure.tire_id = new.tire_id)
-          or new.removed_at is not null and exists (select 1 from amendment
-            where amendment.tire_id = new.tire_id and fitting_id = new.id and kind = 'added')
-        """,
-    ),
-    db_rules.on_delete(
-      "retired_tire_loses_by_amendment",
-      "fitting",
-      """
-        not exists (select 1 from failure where failure.tire_id = old.tire_id)
-          or exists (select 1 from amendment
-            where amendment.tire_id = old.tire_id and fitting_id = old.id and kind = 'voided')
-        """,
-    ),
+    retired_tire_gains_by_amendment,
+    retired_tire_loses_by_amendment,
     db_rules.drop("retired_tire_gains_no_fitting"),
     db_rules.drop("retired_tire_loses_no_fitting"),
-    db_rules.on_update(
-      "corrected_meter_never_falls",
-      "reading",
-      meter_never_falls,
-      message: ran_backward,
-    ),
-    db_rules.on_update(
-      "corrected_meter_keeps_to_the_clock",
-      "reading",
-      meter_keeps_to_the_clock,
-      message: ran_too_fast,
-    ),
-    db_rules.on_update(
-      "reading_changes_only_its_meter",
-      "reading",
-      """
-        (new.id, new.truck_id, new.at, new.fitting_id)
-          is not distinct from (old.id, old.truck_id, old.at, old.fitting_id)
-        """,
-    ),
-    db_rules.on_update(
-      "fitting_keeps_its_place",
-      "fitting",
-      """
-        (new.id, new.tire_id, new.truck_id, new.position, new.fitted_at)
-          = (old.id, old.tire_id, old.truck_id, old.position, old.fitted_at)
-          and (old.removed_at is null or new.removed_at = old.removed_at)
-        """,
-    ),
-    // A running fitting may gain its removal. Any other change needs an entry, and only the latest
-    // counts, or an old one would cover going back to its meters.
-    db_rules.on_update(
-      "rewritten_meter_is_on_record",
-      "fitting",
-      """
-        old.removed_at is null and new.fitted_meter = old.fitted_meter
-          or (select (kind, old_fitted_meter, old_removed_meter, new_fitted_meter, new_removed_meter)
-              is not distinct from
-                ('corrected', old.fitted_meter, old.removed_meter, new.fitted_meter, new.removed_meter)
-            from amendment where amendment.fitting_id = new.id order by amendment.id desc limit 1)
-        """,
-    ),
+    corrected_meter_never_falls,
+    corrected_meter_keeps_to_the_clock,
+    reading_changes_only_its_meter,
+    fitting_keeps_its_place,
+    rewritten_meter_is_on_record,
     db_rules.drop("reading_never_changes"),
     db_rules.drop("retired_tire_changes_no_fitting"),
     db_rules.drop("fitting_only_gains_a_removal"),
@@ -439,11 +267,7 @@ pub Migrations is db.Schema {
       "inspection",
       "not exists (select 1 from failure where failure.tire_id = old.tire_id)",
     ),
-    db_rules.on_delete(
-      "inspected_tire_is_never_deleted",
-      "tire",
-      "not exists (select 1 from inspection where inspection.tire_id = old.id)",
-    ),
+    inspected_tire_is_never_deleted,
     inspected_line_keeps_its_depths,
     db.step(
       "add_failure_depths",
@@ -570,45 +394,9 @@ pub Migrations is db.Schema {
           for each row when (new.kind = 'moved') execute function check_move_start()
         """,
     ),
-    // Only the latest entry counts, or an old one would cover making the same move again.
-    db.step(
-      "moved_tire_is_on_record",
-      """
-        create function check_move_is_on_record() returns trigger language plpgsql as $$ begin
-          if (select (from_line_id, line_id) = (old.line_id, new.line_id) from amendment
-              where serial = new.serial and tire_id = new.id and kind = 'moved'
-              order by id desc limit 1) is not true then
-            raise sqlstate '23R01' using constraint = 'moved_tire_is_on_record';
-          end if;
-          return null;
-        end $$;
-        create trigger moved_tire_is_on_record after update on tire
-          for each row when (new.line_id <> old.line_id) execute function check_move_is_on_record()
-        """,
-    ),
-    // This does for the old line what `amended_line_is_open` does for the new one.
-    db.step(
-      "moved_tire_leaves_an_open_line",
-      """
-        create function check_old_line_is_open() returns trigger language plpgsql as $$ begin
-          update line set quantity = quantity where id = old.line_id and settled_at is null;
-          if not found then
-            raise sqlstate '23R01' using constraint = 'moved_tire_leaves_an_open_line';
-          end if;
-          return null;
-        end $$;
-        create trigger moved_tire_leaves_an_open_line after update on tire
-          for each row when (new.line_id <> old.line_id) execute function check_old_line_is_open()
-        """,
-    ),
-    db_rules.on_update(
-      "tire_changes_only_its_line",
-      "tire",
-      """
-        (new.id, new.supplier_id, new.serial, new.delivered_at)
-          = (old.id, old.supplier_id, old.serial, old.delivered_at)
-        """,
-    ),
+    moved_tire_is_on_record,
+    moved_tire_leaves_an_open_line,
+    tire_changes_only_its_line,
     db_rules.drop("tire_never_changes"),
     db.step(
       "retired_tire_moves_by_an_arbiter",
@@ -624,28 +412,7 @@ pub Migrations is db.Schema {
           for each row when (new.kind = 'moved') execute function check_mover()
         """,
     ),
-    // Each depth was only checked against the line that its tire was on then. The lock holds off a
-    // dispute or a ruling, which may bring another.
-    db.step(
-      "moved_depths_fit_their_line",
-      """
-        create function check_moved_depths() returns trigger language plpgsql as $$ begin
-          perform from failure where tire_id = new.id for share;
-          if exists (select 1 from line, (
-                select tread_mm from inspection where tire_id = new.id
-                union all
-                select unnest(array[reported_tread_mm, disputed_tread_mm, decided_tread_mm])
-                from failure where tire_id = new.id) depth
-              where line.id = new.line_id and tread_mm is not null
-                and (new_mm is null or tread_mm > new_mm)) then
-            raise sqlstate '23R01' using constraint = 'moved_depths_fit_their_line';
-          end if;
-          return null;
-        end $$;
-        create trigger moved_depths_fit_their_line after update on tire
-          for each row when (new.line_id <> old.line_id) execute function check_moved_depths()
-        """,
-    ),
+    moved_depths_fit_their_line,
     create_case_fold,
     fill_case_fold,
     create_name_key,
