@@ -68,8 +68,8 @@ pub SupplierStaff is Group { roles = [:supplier] }
 pub type Arbiters {}
 pub Arbiters is Group { roles = [:arbiter] }
 
-pub type Fitters {}
-pub Fitters is Group { roles = [:shop, :arbiter] }
+pub type ShopOrArbiters {}
+pub ShopOrArbiters is Group { roles = [:shop, :arbiter] }
 
 pub type Parties {}
 pub Parties is Group { roles = [:buyer, :supplier] }
@@ -181,7 +181,7 @@ pub fn tires<G>(caller: Caller<G>) -> Rows<Tires> { caller.narrow(Tires.rows()) 
 pub trait SeesTrucks {}
 pub Shop is SeesTrucks
 pub Arbiters is SeesTrucks
-pub Fitters is SeesTrucks
+pub ShopOrArbiters is SeesTrucks
 pub NotSuppliers is SeesTrucks
 
 pub type Trucks {}

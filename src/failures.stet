@@ -16,7 +16,7 @@ import ./inspections
 import ./orders
 import ./tires
 import ./tread { Depth }
-import ./verdict { Findings, Move }
+import ./verdict { Answer, FailureState }
 
 pub fn add_routes(edit router: http.Router<access.Bearer>) {
   router.change("POST /tires/:id/failure", report)
@@ -64,13 +64,14 @@ fn with_tires<G>(caller: Caller<G>) -> sql.Rows<Failure> {
     """
 }
 
-data Finding is Json { cause: Cause, tread_mm: Depth?, reason: Remark }
+// The body of a report or a ruling.
+data Assessment is Json { cause: Cause, tread_mm: Depth?, reason: Remark }
 
-fn report(shop: Caller<Shop>, edit tx: Tx, id: Id<Tires>, finding: Finding) -> Created<Failure> {
+fn report(shop: Caller<Shop>, edit tx: Tx, id: Id<Tires>, new: Assessment) -> Created<Failure> {
   tire = tires.find(shop, edit tx, id)
   line = orders.find_line(shop, edit tx, tire.line_id)
   if line.new_mm is not none {
-    _ = error.check_field("tread_mm", finding.tread_mm, "is needed on a line with depths")
+    _ = error.check_field("tread_mm", new.tread_mm, "is needed on a line with depths")
   }
 
   tire.check_not_retired()
@@ -78,7 +79,7 @@ fn report(shop: Caller<Shop>, edit tx: Tx, id: Id<Tires>, finding: Finding) -> C
     fail error.conflict("Record the tire's removal first.", code: "tire_fitted")
   }
 
-  if finding.tread_mm is some(depth) {
+  if new.tread_mm is some(depth) {
     line.check_depth(depth)
     inspections.check_last_depth(shop, edit tx, id, depth)
   }
@@ -86,7 +87,7 @@ fn report(shop: Caller<Shop>, edit tx: Tx, id: Id<Tires>, finding: Finding) -> C
   added = row.required(tx.execute_one<Id<Failures>>("""
     insert into {access.failures(shop)}
       (tire_id, supplier_id, reported_cause, reported_tread_mm, report, reported_by)
-    values ({id}, {tire.supplier_id}, {finding.cause}, {finding.tread_mm}, {finding.reason},
+    values ({id}, {tire.supplier_id}, {new.cause}, {new.tread_mm}, {new.reason},
       {shop.account_id})
     returning id
     """))
@@ -106,15 +107,15 @@ fn withdraw(shop: Caller<Shop>, edit tx: Tx, id: Id<Failures>, _: NoBody) {
   tx.must_change("delete from {access.failures(shop)} where id = {id}")
 }
 
-fn answer<G>(
+fn save_answer<G>(
   caller: Caller<G>,
   edit tx: Tx,
   id: Id<Failures>,
-  move: Move,
+  answer: Answer,
   reason: Text?,
 ) -> Failure {
   failure = find(caller, edit tx, id)
-  before = Findings {
+  before = FailureState {
     reported: failure.reported_cause,
     reported_mm: failure.reported_tread_mm,
     disputed: failure.disputed_cause,
@@ -124,8 +125,8 @@ fn answer<G>(
     decided_mm: failure.decided_tread_mm,
   }
 
-  after = before.after(move, failure.hours) catch e { fail explain(e) }
-  if move.depth() is some(depth) {
+  after = before.after(answer, failure.hours) catch e { fail explain(e) }
+  if answer.depth() is some(depth) {
     tire = tires.find(caller, edit tx, failure.tire_id)
     orders.find_line(caller, edit tx, tire.line_id).check_depth(depth)
   }
@@ -151,13 +152,15 @@ fn explain(refusal: verdict.Refusal) -> error.Error {
   match refusal {
     :already_decided => error.conflict("The cause has been decided.", code: "already_decided")
     :already_disputed => error.conflict("The cause is already disputed.", code: "already_disputed")
-    :same_cause => error.conflict("The cause, hours and depth are the same.", code: "same_cause")
+    // Callers know this code from when only a cause could be disputed.
+    :nothing_differs =>
+      error.conflict("The cause, hours and depth are the same.", code: "same_cause")
     :no_reported_depth => error.conflict("The report has no depth.", code: "no_reported_depth")
   }
 }
 
 fn agree(supplier: Caller<SupplierStaff>, edit tx: Tx, id: Id<Failures>, _: NoBody) -> Failure {
-  answer(supplier, edit tx, id, :agree, none)
+  save_answer(supplier, edit tx, id, :agree, none)
 }
 
 data Dispute is Json { cause: Cause, hours: Hours?, tread_mm: Depth?, reason: Remark }
@@ -168,11 +171,11 @@ fn dispute(
   id: Id<Failures>,
   new: Dispute,
 ) -> Failure {
-  answer(supplier, edit tx, id, :dispute(new.cause, new.hours, new.tread_mm), new.reason)
+  save_answer(supplier, edit tx, id, :dispute(new.cause, new.hours, new.tread_mm), new.reason)
 }
 
-fn rule(arbiter: Caller<Arbiters>, edit tx: Tx, id: Id<Failures>, finding: Finding) -> Failure {
-  answer(arbiter, edit tx, id, :rule(finding.cause, finding.tread_mm), finding.reason)
+fn rule(arbiter: Caller<Arbiters>, edit tx: Tx, id: Id<Failures>, new: Assessment) -> Failure {
+  save_answer(arbiter, edit tx, id, :rule(new.cause, new.tread_mm), new.reason)
 }
 
 data Filter is http.Query { tire_id: Id<Tires>?, status: Status? }

@@ -72,7 +72,7 @@ test "neither side decides alone, and an arbiter needn't wait for a silent suppl
   with_tire(mine => {
     _ = mine.report(1, :defect)
     for party in [mine.buyer, mine.shop, mine.supplier, scenes.admin()] {
-      expect party.post("/failures/1/ruling", scenes.finding(:accident)).status() == 403
+      expect party.post("/failures/1/ruling", scenes.assessment(:accident)).status() == 403
     }
 
     expect mine.shop.post("/failures/1/agreement", "").status() == 403

@@ -8,7 +8,7 @@ import server/http { Created }
 import server/row
 import server/row_ids { Id }
 import server/verbs { Verbs }
-import ./access { Arbiters, Caller, Everyone, Fitters, Fittings, Shop, Tires, Trucks }
+import ./access { Arbiters, Caller, Everyone, ShopOrArbiters, Fittings, Shop, Tires, Trucks }
 import ./amendments
 import ./guarantee { Hours }
 import ./inputs { NoBody, Only, Paging, Remark }
@@ -94,7 +94,12 @@ fn NewFitting.check_fields(self, is_by_arbiter: Bool) {
   }
 }
 
-fn fit(caller: Caller<Fitters>, edit tx: Tx, id: Id<Tires>, new: NewFitting) -> Created<Fitting> {
+fn fit(
+  caller: Caller<ShopOrArbiters>,
+  edit tx: Tx,
+  id: Id<Tires>,
+  new: NewFitting,
+) -> Created<Fitting> {
   Created(add_fitting(caller, edit tx, id, new))
 }
 

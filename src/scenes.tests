@@ -229,7 +229,7 @@ pub fn Mine.inspect(self, tire: Int, at: Moment, tread_mm: Int) -> Reply {
   @shop.post("/tires/{tire}/inspections", body)
 }
 
-pub fn finding(cause: Cause, tread_mm: Int? = none, hours: Int? = none) -> Text {
+pub fn assessment(cause: Cause, tread_mm: Int? = none, hours: Int? = none) -> Text {
   var body = json.object().put("cause", cause).put("reason", "It was inspected.")
   if tread_mm is some(depth) { body = body.put("tread_mm", depth) }
   if hours is some(figure) { body = body.put("hours", figure) }
@@ -237,7 +237,7 @@ pub fn finding(cause: Cause, tread_mm: Int? = none, hours: Int? = none) -> Text 
 }
 
 pub fn Mine.report(self, tire: Int, cause: Cause, tread_mm: Int? = none) -> Reply {
-  @shop.post("/tires/{tire}/failure", finding(cause, tread_mm))
+  @shop.post("/tires/{tire}/failure", assessment(cause, tread_mm))
 }
 
 pub fn Mine.agree(self, failure: Int) -> Reply {
@@ -251,11 +251,11 @@ pub fn Mine.dispute(
   hours: Int? = none,
   tread_mm: Int? = none,
 ) -> Reply {
-  @supplier.post("/failures/{failure}/dispute", finding(cause, tread_mm, hours))
+  @supplier.post("/failures/{failure}/dispute", assessment(cause, tread_mm, hours))
 }
 
 pub fn Mine.rule(self, failure: Int, cause: Cause, tread_mm: Int? = none) -> Reply {
-  @arbiter.post("/failures/{failure}/ruling", finding(cause, tread_mm))
+  @arbiter.post("/failures/{failure}/ruling", assessment(cause, tread_mm))
 }
 
 // Delivers a tire, works it on a truck of its own, and retires it. Returns its failure's id.

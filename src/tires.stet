@@ -9,7 +9,7 @@ import server/http { Created }
 import server/row
 import server/row_ids { Id }
 import server/verbs { Verbs }
-import ./access { Caller, Everyone, Fitters, Lines, Shop, Suppliers, Tires }
+import ./access { Caller, Everyone, ShopOrArbiters, Lines, Shop, Suppliers, Tires }
 import ./amendments
 import ./fittings
 import ./forecast
@@ -203,7 +203,12 @@ data NewMove is Json { line_id: Id<Lines>, reason: Remark }
 
 // A tire's history hangs on the tire, and a line's figures are worked out from its tires. So they
 // all follow the one column.
-fn move_tire(caller: Caller<Fitters>, edit tx: Tx, id: Id<Tires>, new: NewMove) -> ShownTire {
+fn move_tire(
+  caller: Caller<ShopOrArbiters>,
+  edit tx: Tx,
+  id: Id<Tires>,
+  new: NewMove,
+) -> ShownTire {
   tire = find(caller, edit tx, id)
   line = orders.find_line(caller, edit tx, new.line_id)
   if not caller.is_arbiter() { tire.check_not_retired() }
