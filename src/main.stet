@@ -16,20 +16,24 @@ import ./balances
 import ./corrections
 import ./credits
 import ./database
+import ./deliveries
 import ./failures
 import ./fittings
 import ./inspections
+import ./moves
 import ./orders
+import ./shown_tires
 import ./standings
 import ./suppliers
-import ./tires
 import ./trucks
 
 fn add_routes(edit router: http.Router<access.Bearer>) {
   suppliers.add_routes(edit router)
   accounts.add_routes(edit router)
   orders.add_routes(edit router)
-  tires.add_routes(edit router)
+  shown_tires.add_routes(edit router)
+  deliveries.add_routes(edit router)
+  moves.add_routes(edit router)
   trucks.add_routes(edit router)
   fittings.add_routes(edit router)
   corrections.add_routes(edit router)

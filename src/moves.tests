@@ -1,4 +1,3 @@
-// Moving a tire that was delivered against the wrong line.
 import keys
 import server/scenarios
 import ./guarantee { Terms }

@@ -11,6 +11,7 @@ import server/verbs { Verbs }
 import ./access { Buyers, Caller, Everyone, Lines, Orders, Suppliers }
 import ./balances
 import ./database
+import ./deliveries
 import ./guarantee { GuaranteedHours, Price, Quantity, Terms, max_quantity }
 import ./inputs { Name, Only, Paging }
 import ./suppliers
@@ -170,7 +171,7 @@ fn lower_quantity(
 ) -> OrderWithLines {
   line = find_line(buyer, edit tx, id)
   line.check_open()
-  delivered = tires.count_delivered(buyer, edit tx, id)
+  delivered = deliveries.count_delivered(buyer, edit tx, id)
   if not (delivered <= new.quantity <= line.terms.quantity) {
     fail error.conflict(
       "The quantity must be from the {delivered} delivered to the {line.terms.quantity} ordered.",

@@ -1,0 +1,58 @@
+// A tire that was delivered against the wrong line can be moved to the right one.
+import error
+import json { Json }
+import server/db { Tx }
+import server/http
+import server/row_ids { Id }
+import server/verbs { Verbs }
+import ./access { Caller, Lines, ShopOrArbiters, Tires }
+import ./amendments
+import ./deliveries
+import ./inputs { Remark }
+import ./orders
+import ./shown_tires { ShownTire }
+import ./tires
+import ./tread { Depth }
+
+pub fn add_routes(edit router: http.Router<access.Bearer>) {
+  router.change("POST /tires/:id/move", move)
+}
+
+// The most tread that anyone has put on record for the tire.
+fn deepest<G>(caller: Caller<G>, edit tx: Tx, id: Id<Tires>) -> Depth? {
+  tx.one<Depth>("""
+    select tread_mm from (
+      select tread_mm from {access.inspections(caller)} where tire_id = {id}
+      union all
+      select greatest(reported_tread_mm, disputed_tread_mm, decided_tread_mm)
+      from {access.failures(caller)} where tire_id = {id}) depth
+    where tread_mm is not null order by tread_mm desc limit 1
+    """)
+}
+
+data NewMove is Json { line_id: Id<Lines>, reason: Remark }
+
+// A tire's history hangs on the tire, and a line's figures are worked out from its tires. So they
+// all follow the one column.
+fn move(caller: Caller<ShopOrArbiters>, edit tx: Tx, id: Id<Tires>, new: NewMove) -> ShownTire {
+  tire = tires.find(caller, edit tx, id)
+  line = orders.find_line(caller, edit tx, new.line_id)
+  if not caller.is_arbiter() { tire.check_not_retired() }
+  if line.id == tire.line_id {
+    fail error.conflict("The tire is already on that line.", code: "same_line")
+  }
+
+  // That supplier would be shown this one's fittings, inspections and failure.
+  if line.supplier_id != tire.supplier_id {
+    fail error.conflict("That line is another supplier's.", code: "other_supplier")
+  }
+
+  orders.find_line(caller, edit tx, tire.line_id).check_open()
+  line.check_open()
+  deliveries.check_room(caller, edit tx, line, 1)
+  if deepest(caller, edit tx, id) is some(depth) { line.check_depth(depth) }
+
+  amendments.record_move(caller, edit tx, tire, line.id, new.reason)
+  tx.must_change("update {access.tires(caller)} set line_id = {line.id} where id = {id}")
+  shown_tires.find(caller, edit tx, id)
+}
