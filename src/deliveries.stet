@@ -10,6 +10,7 @@ import ./access { Caller, Lines, Shop, Tires }
 import ./guarantee { max_quantity }
 import ./inputs { NoBody }
 import ./orders { Line }
+import ./shown_tires { ShownTire }
 import ./tires { Serial, Tire }
 
 pub fn add_routes(edit router: http.Router<access.Bearer>) {
@@ -31,7 +32,7 @@ pub fn check_room<G>(caller: Caller<G>, edit tx: Tx, line: Line, count: Int) {
 type Serials = List<Serial> where 1 <= it.size <= max_quantity
 
 data NewDelivery is Json { at: Moment, serials: Serials }
-data Delivery is Json { tires: List<Tire> }
+data Delivery is Json { tires: List<ShownTire> }
 
 fn deliver(shop: Caller<Shop>, edit tx: Tx, id: Id<Lines>, new: NewDelivery) -> Created<Delivery> {
   inputs.check_has_happened(new.at)
@@ -49,11 +50,9 @@ fn deliver(shop: Caller<Shop>, edit tx: Tx, id: Id<Lines>, new: NewDelivery) -> 
       )
   })
 
-  Created(Delivery {
-    tires: tx.all<Tire>(
-      "select * from {tires.with_lives(shop)} added where id = any({added}) order by id"
-    ),
-  })
+  delivered =
+    tx.all<Tire>("select * from {tires.with_lives(shop)} added where id = any({added}) order by id")
+  Created(Delivery { tires: delivered.map(tire => shown_tires.of(tire, latest: none)) })
 }
 
 // For a tire that was entered by mistake. Its line then waits for another.

@@ -1,35 +1,58 @@
 // A tire as callers are shown it, with what its latest inspection forecasts.
-import format { Flat }
 import json { Json }
 import server/db { Page, Tx }
 import server/http
 import server/row_ids { Id }
 import server/verbs { Verbs }
-import ./access { Caller, Everyone, Lines, Tires }
-import ./forecast
-import ./guarantee { LifeHours }
+import ./access { Caller, Everyone, Lines, Suppliers, Tires }
+import ./forecast { Inspected }
+import ./guarantee { Cause, Hours, LifeHours }
 import ./inputs { Only, Paging }
 import ./inspections
 import ./tires { Serial, Status, Tire }
+import ./tread { Depth }
 
 pub fn add_routes(edit router: http.Router<access.Bearer>) {
   router.query("GET /tires", list_tires)
   router.query("GET /tires/:id", show_tire)
 }
 
-pub data ShownTire is Json { tire: Flat<Tire>, forecast_hours: LifeHours? }
+pub data ShownTire is Json {
+  id: Id<Tires>,
+  line_id: Id<Lines>,
+  supplier_id: Id<Suppliers>,
+  serial: Text,
+  delivered_at: Moment,
+  status: Status,
+  hours: Hours,
+  cause: Cause?,
+  // A retired tire shows its failure's depth, and any other its latest inspection's.
+  tread_mm: Depth?,
+  is_decided: Bool,
+  forecast_hours: LifeHours?,
+}
 
-// Until it's retired, a tire shows its latest inspection's depth, and a forecast from that.
+// `latest` is the tire's latest inspection, or none if it's retired.
+pub fn of(tire: Tire, latest: Inspected?) -> ShownTire {
+  ShownTire {
+    id: tire.id,
+    line_id: tire.line_id,
+    supplier_id: tire.supplier_id,
+    serial: tire.serial,
+    delivered_at: tire.delivered_at,
+    status: tire.status,
+    hours: tire.hours,
+    cause: tire.cause,
+    tread_mm: tire.failure_tread_mm else latest?.tread.tread_mm,
+    is_decided: tire.is_decided,
+    forecast_hours: if latest is some(seen) { forecast.life_hours(seen, tire.hours) } else { none },
+  }
+}
+
 fn with_forecasts<G>(caller: Caller<G>, edit tx: Tx, found: [Tire]) -> List<ShownTire> {
   unretired = found.filter(tire => tire.status != :retired).map(tire => tire.id)
   inspected = inspections.latest(caller, edit tx, unretired)
-  found.map(tire => {
-    latest = inspected.get(tire.id) else return ShownTire { tire: Flat(tire), forecast_hours: none }
-    ShownTire {
-      tire: Flat(Tire { ..tire, tread_mm: latest.tread.tread_mm }),
-      forecast_hours: forecast.life_hours(latest, tire.hours),
-    }
-  })
+  found.map(tire => of(tire, inspected.get(tire.id)))
 }
 
 pub fn find<G>(caller: Caller<G>, edit tx: Tx, id: Id<Tires>) -> ShownTire {

@@ -46,19 +46,19 @@ data Delivered is Row {
   status: tires.Status,
   hours: Hours,
   cause: Cause?,
-  tread_mm: Depth?,
+  failure_tread_mm: Depth?,
   is_decided: Bool,
 }
 
 fn Delivered.life(self, line: Line) -> Life {
-  tread = @tread_mm.map(depth => line.tread(depth))
+  tread = @failure_tread_mm.map(depth => line.tread(depth))
   Life { hours: @hours, cause: @cause, is_decided: @is_decided, tread }
 }
 
 fn delivered<G>(caller: Caller<G>, edit tx: Tx, line: Line) -> List<Delivered> {
   tx.all<Delivered>("""
-    select id, status, hours, cause, tread_mm, is_decided from {tires.with_lives(caller)} lives
-    where line_id = {line.id}
+    select id, status, hours, cause, failure_tread_mm, is_decided
+    from {tires.with_lives(caller)} lives where line_id = {line.id}
     """)
 }
 

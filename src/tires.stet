@@ -1,4 +1,5 @@
-// A tire as the other modules read it, with its status and its hours.
+// A tire as the other modules read it, with its status and its hours. Credits rest on this, so it
+// has nothing from an inspection. Callers are sent a `shown_tires.ShownTire` instead.
 import error
 import json { Json }
 import sql { Row }
@@ -21,7 +22,7 @@ pub type Status = in_stock | running | retired
 pub Status is Json
 pub Status is Row
 
-pub data Tire is Json, Row {
+pub data Tire is Row {
   id: Id<Tires>,
   line_id: Id<Lines>,
   supplier_id: Id<Suppliers>,
@@ -29,9 +30,9 @@ pub data Tire is Json, Row {
   delivered_at: Moment,
   status: Status,
   hours: Hours,
-  // The cause and the depth that the shop reported, until they're decided.
+  // Only a retired tire has these. They're the shop's, until they're decided.
   cause: Cause?,
-  tread_mm: Depth?,
+  failure_tread_mm: Depth?,
   is_decided: Bool,
 }
 
@@ -59,7 +60,7 @@ pub fn with_lives<G>(caller: Caller<G>) -> sql.Rows<Tire> {
       (select coalesce(sum(worked.hours), 0)::bigint from {fittings.with_hours(caller)} worked
         where worked.tire_id = tire.id) as hours,
       coalesce(decided_cause, reported_cause) as cause,
-      coalesce(decided_tread_mm, reported_tread_mm) as tread_mm,
+      coalesce(decided_tread_mm, reported_tread_mm) as failure_tread_mm,
       decided_cause is not null as is_decided
     from {access.tires(caller)} left join {access.failures(caller)} on failure.tire_id = tire.id
     """
