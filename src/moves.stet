@@ -8,26 +8,14 @@ import server/verbs { Verbs }
 import ./access { Caller, Lines, ShopOrArbiters, Tires }
 import ./amendments
 import ./deliveries
+import ./depths
 import ./inputs { Remark }
 import ./orders
 import ./shown_tires { ShownTire }
 import ./tires
-import ./tread { Depth }
 
 pub fn add_routes(edit router: http.Router<access.Bearer>) {
   router.change("POST /tires/:id/move", move)
-}
-
-// The most tread that anyone has put on record for the tire.
-fn deepest<G>(caller: Caller<G>, edit tx: Tx, id: Id<Tires>) -> Depth? {
-  tx.one<Depth>("""
-    select tread_mm from (
-      select tread_mm from {access.inspections(caller)} where tire_id = {id}
-      union all
-      select greatest(reported_tread_mm, disputed_tread_mm, decided_tread_mm)
-      from {access.failures(caller)} where tire_id = {id}) depth
-    where tread_mm is not null order by tread_mm desc limit 1
-    """)
 }
 
 data NewMove is Json { line_id: Id<Lines>, reason: Remark }
@@ -50,7 +38,7 @@ fn move(caller: Caller<ShopOrArbiters>, edit tx: Tx, id: Id<Tires>, new: NewMove
   orders.find_line(caller, edit tx, tire.line_id).check_open()
   line.check_open()
   deliveries.check_room(caller, edit tx, line, 1)
-  if deepest(caller, edit tx, id) is some(depth) { line.check_depth(depth) }
+  if depths.deepest(caller, edit tx, id) is some(depth) { line.check_depth(depth) }
 
   amendments.record_move(caller, edit tx, tire, line.id, new.reason)
   tx.must_change("update {access.tires(caller)} set line_id = {line.id} where id = {id}")

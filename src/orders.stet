@@ -12,10 +12,10 @@ import ./access { Buyers, Caller, Everyone, Lines, Orders, Suppliers }
 import ./balances
 import ./database
 import ./deliveries
+import ./depths
 import ./guarantee { GuaranteedHours, Price, Quantity, Terms, max_quantity }
 import ./inputs { Name, Only, Paging }
 import ./suppliers
-import ./tires
 import ./tread { Depth, Tread }
 
 pub fn add_routes(edit router: http.Router<access.Bearer>) {
@@ -200,7 +200,7 @@ fn set_depths(buyer: Caller<Buyers>, edit tx: Tx, id: Id<Lines>, new: NewDepths)
   }
 
   find_line(buyer, edit tx, id).check_open()
-  if tires.is_any_measured(buyer, edit tx, id) {
+  if depths.is_any_measured(buyer, edit tx, id) {
     fail error.conflict("A tire on the line has a depth on record.", code: "line_measured")
   }
 

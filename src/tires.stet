@@ -4,7 +4,6 @@ import error
 import json { Json }
 import sql { Row }
 import server/db { Tx }
-import server/row
 import server/row_ids { Id }
 import ./access { Caller, Lines, Suppliers, Tires }
 import ./fittings
@@ -68,13 +67,4 @@ pub fn with_lives<G>(caller: Caller<G>) -> sql.Rows<Tire> {
 
 pub fn find<G>(caller: Caller<G>, edit tx: Tx, id: Id<Tires>) -> Tire {
   tx.find<Tire>(with_lives(caller), id) else fail error.not_found("There's no such tire.")
-}
-
-pub fn is_any_measured<G>(caller: Caller<G>, edit tx: Tx, line_id: Id<Lines>) -> Bool {
-  row.required(tx.one<Bool>("""
-    select exists (select 1 from {access.tires(caller)} where line_id = {line_id}
-      and (exists (select 1 from {access.inspections(caller)} where inspection.tire_id = tire.id)
-        or exists (select 1 from {access.failures(caller)}
-          where failure.tire_id = tire.id and reported_tread_mm is not null)))
-    """))
 }
