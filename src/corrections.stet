@@ -8,6 +8,7 @@ import server/row_ids { Id }
 import server/verbs { Verbs }
 import ./access { Arbiters, Caller, Trucks }
 import ./amendments
+import ./database
 import ./fittings { Fitting }
 import ./inputs { Remark }
 import ./trucks { Meter, NewReading }
@@ -77,7 +78,7 @@ fn correct_fitting(
 
   // The rules about meters wait for the commit, but such a fitting can't even be written.
   if removed_meter is some(meter) and meter < fitted_meter {
-    fail error.conflict("By the truck's other readings, its meter would have run backward.")
+    fail error.conflict("{database.ran_backward}")
   }
 
   tx.must_change("""

@@ -12,7 +12,7 @@ import ./access { Arbiters, Caller, Everyone, ShopOrArbiters, Fittings, Shop, Ti
 import ./amendments
 import ./guarantee { Hours }
 import ./inputs { NoBody, Only, Paging, Remark }
-import ./tires
+import ./tires { Tire }
 import ./trucks { Meter, NewReading, Position }
 
 pub fn add_routes(edit router: http.Router<access.Bearer>) {
@@ -50,6 +50,25 @@ pub fn find<G>(caller: Caller<G>, edit tx: Tx, id: Id<Fittings>) -> Fitting {
   tx.find<Fitting>(with_hours(caller), id) else fail error.not_found("There's no such fitting.")
 }
 
+data Filter is http.Query { tire_id: Id<Tires>?, truck_id: Id<Trucks>?, is_current: Bool? }
+
+fn list_fittings(
+  caller: Caller<Everyone>,
+  edit tx: Tx,
+  _: Only<Filter>,
+  filter: Filter,
+  paging: Paging,
+) -> Page<Fitting> {
+  var rows = with_hours(caller)
+  if filter.tire_id is some(id) { rows = rows.where("tire_id = {id}") }
+  if filter.truck_id is some(id) { rows = rows.where("truck_id = {id}") }
+  if filter.is_current is some(wanted) { rows = rows.where("(removed_at is null) = {wanted}") }
+  tx.page<Fitting>(rows, "id", paging.page())
+}
+
+// ## Adding and taking away
+// These hold whoever is asking.
+
 // The meter at each end of a fitting is a reading too, so it has to agree with the truck's others.
 fn add_reading<G: access.SeesTrucks>(
   caller: Caller<G>,
@@ -74,61 +93,29 @@ fn check_removal(fitted: NewReading, removal: NewReading) {
   }
 }
 
-// With its `removal`, a past fitting can be entered behind later ones.
-data NewFitting is Json {
-  truck_id: Id<Trucks>,
-  position: Position,
-  at: Moment,
-  meter: Meter,
-  removal: NewReading?,
-  reason: Remark?,
+// A fitting that's about to be added. With its `removal`, a past one can go behind later ones.
+type Stint { truck_id: Id<Trucks>, position: Position, fitted: NewReading, removal: NewReading? }
+
+fn Stint.check_times(self) {
+  inputs.check_has_happened(@fitted.at)
+  if @removal is some(removal) { check_removal(@fitted, removal) }
 }
 
-// An arbiter only adds to the past, and has to say why.
-fn NewFitting.check_fields(self, is_by_arbiter: Bool) {
-  if is_by_arbiter {
-    _ = error.check_field("removal", @removal, "is needed from an arbiter")
-    _ = error.check_field("reason", @reason, "is needed from an arbiter")
-  } else if @reason is not none {
-    fail error.with_field(error.bad_request("is only for an arbiter"), "reason")
-  }
-}
-
-fn fit(
-  caller: Caller<ShopOrArbiters>,
-  edit tx: Tx,
-  id: Id<Tires>,
-  new: NewFitting,
-) -> Created<Fitting> {
-  Created(add_fitting(caller, edit tx, id, new))
-}
-
-fn add_fitting<G: access.SeesTrucks>(
-  caller: Caller<G>,
-  edit tx: Tx,
-  id: Id<Tires>,
-  new: NewFitting,
-) -> Fitting {
-  new.check_fields(caller.is_arbiter())
-  inputs.check_has_happened(new.at)
-  fitted = NewReading { at: new.at, meter: new.meter }
-  if new.removal is some(removal) { check_removal(fitted, removal) }
-
-  tire = tires.find(caller, edit tx, id)
-  if not caller.is_arbiter() { tire.check_not_retired() }
-  truck = trucks.find(caller, edit tx, new.truck_id)
-  if new.position > truck.positions {
+fn add<G: access.SeesTrucks>(caller: Caller<G>, edit tx: Tx, tire: Tire, stint: Stint) -> Fitting {
+  Stint { truck_id, position, fitted, removal } = stint
+  truck = trucks.find(caller, edit tx, truck_id)
+  if position > truck.positions {
     fail error.conflict("That truck has {truck.positions} positions.", code: "no_position")
   }
 
-  tire.check_delivered_by(new.at)
+  tire.check_delivered_by(fitted.at)
   fittings = access.fittings(caller)
   in_the_way = tx.all<Id<Tires>>("""
     select tire_id from {fittings}
-    where (tire_id = {id} or truck_id = {truck.id} and position = {new.position})
-      and tstzrange(fitted_at, removed_at) && tstzrange({new.at}, {new.removal?.at})
+    where (tire_id = {tire.id} or truck_id = {truck.id} and position = {position})
+      and tstzrange(fitted_at, removed_at) && tstzrange({fitted.at}, {removal?.at})
     """)
-  if in_the_way.has(id) {
+  if in_the_way.has(tire.id) {
     fail error.conflict("The tire is already on a truck in that time.", code: "tire_fitted")
   }
 
@@ -139,18 +126,62 @@ fn add_fitting<G: access.SeesTrucks>(
   added = row.required(tx.execute_one<Id<Fittings>>("""
     insert into {fittings}
       (tire_id, supplier_id, truck_id, position, fitted_at, fitted_meter, removed_at, removed_meter)
-    values ({id}, {tire.supplier_id}, {truck.id}, {new.position}, {new.at}, {new.meter},
-      {new.removal?.at}, {new.removal?.meter})
+    values ({tire.id}, {tire.supplier_id}, {truck.id}, {position}, {fitted.at}, {fitted.meter},
+      {removal?.at}, {removal?.meter})
     returning id
     """))
   add_reading(caller, edit tx, added, truck.id, fitted)
-  if new.removal is some(removal) { add_reading(caller, edit tx, added, truck.id, removal) }
-  fitting = find(caller, edit tx, added)
+  if removal is some(end) { add_reading(caller, edit tx, added, truck.id, end) }
+  find(caller, edit tx, added)
+}
+
+// The fitting's readings go with it. Its entry says that it was voided if there's a reason, which
+// only an arbiter gives, and otherwise that it was deleted.
+fn take_away<G>(caller: Caller<G>, edit tx: Tx, fitting: Fitting, reason: Text?) {
+  tx.must_change("delete from {access.fittings(caller)} where id = {fitting.id}")
+  change: amendments.Change = if reason is none { :deleted(fitting) } else { :voided(fitting) }
+  amendments.record(caller, edit tx, change, reason)
+}
+
+data NewFitting is Json {
+  truck_id: Id<Trucks>,
+  position: Position,
+  at: Moment,
+  meter: Meter,
+  removal: NewReading?,
+  reason: Remark?,
+}
+
+// The shop and an arbiter share this route, but each has rules of its own.
+fn fit(
+  caller: Caller<ShopOrArbiters>,
+  edit tx: Tx,
+  id: Id<Tires>,
+  new: NewFitting,
+) -> Created<Fitting> {
+  NewFitting { truck_id, position, at, meter, removal, reason } = new
+  stint = Stint { truck_id, position, fitted: NewReading { at, meter }, removal }
   if caller.is_arbiter() {
-    amendments.record(caller, edit tx, :added(fitting), new.reason)
+    _ = error.check_field("removal", removal, "is needed from an arbiter")
+    given = error.check_field("reason", reason, "is needed from an arbiter")
+    return Created(add_by_arbiter(caller, edit tx, id, stint, given))
   }
 
-  fitting
+  if reason is not none {
+    fail error.with_field(error.bad_request("is only for an arbiter"), "reason")
+  }
+
+  Created(add_by_shop(caller, edit tx, id, stint))
+}
+
+// ## The shop
+// It records a tire's fittings until the tire is retired.
+
+fn add_by_shop(shop: Caller<ShopOrArbiters>, edit tx: Tx, id: Id<Tires>, stint: Stint) -> Fitting {
+  stint.check_times()
+  tire = tires.find(shop, edit tx, id)
+  tire.check_not_retired()
+  add(shop, edit tx, tire, stint)
 }
 
 fn remove(shop: Caller<Shop>, edit tx: Tx, id: Id<Fittings>, new: NewReading) -> Fitting {
@@ -168,14 +199,32 @@ fn remove(shop: Caller<Shop>, edit tx: Tx, id: Id<Fittings>, new: NewReading) ->
   find(shop, edit tx, id)
 }
 
-// For a fitting that was entered by mistake. Its readings go with it.
+// For a fitting that was entered by mistake.
 fn delete_fitting(shop: Caller<Shop>, edit tx: Tx, id: Id<Fittings>, _: NoBody) {
   fitting = find(shop, edit tx, id)
   tires.find(shop, edit tx, fitting.tire_id).check_not_retired()
-  tx.must_change("delete from {access.fittings(shop)} where id = {id}")
-  amendments.record(shop, edit tx, :deleted(fitting), none)
+  take_away(shop, edit tx, fitting, reason: none)
 }
 
+// ## An arbiter
+// It mends the past, even a retired tire's. Each change has a reason, and leaves an entry.
+
+fn add_by_arbiter<G: access.SeesTrucks>(
+  arbiter: Caller<G>,
+  edit tx: Tx,
+  id: Id<Tires>,
+  stint: Stint,
+  reason: Text,
+) -> Fitting {
+  stint.check_times()
+  tire = tires.find(arbiter, edit tx, id)
+  fitting = add(arbiter, edit tx, tire, stint)
+  amendments.record(arbiter, edit tx, :added(fitting), reason)
+  fitting
+}
+
+// Unlike a NewFitting, it has to have a removal, and can't have a reason. Sharing the other fields
+// by `format.Flat` would change which of two bad ones a 400 names.
 data Replacement is Json {
   truck_id: Id<Trucks>,
   position: Position,
@@ -186,30 +235,13 @@ data Replacement is Json {
 
 data Voiding is Json { reason: Remark, replacement: Replacement? }
 
-// Unlike the shop, an arbiter may do this to a retired tire. A replacement is part of the same
-// transaction, so that the line can't be settled without either fitting.
+// A replacement is part of the same transaction, so that the line can't be settled without either
+// fitting.
 fn void_fitting(arbiter: Caller<Arbiters>, edit tx: Tx, id: Id<Fittings>, voiding: Voiding) {
   fitting = find(arbiter, edit tx, id)
-  tx.must_change("delete from {access.fittings(arbiter)} where id = {id}")
-  amendments.record(arbiter, edit tx, :voided(fitting), voiding.reason)
+  take_away(arbiter, edit tx, fitting, voiding.reason)
 
   Replacement { truck_id, position, at, meter, removal } = voiding.replacement else return
-  new = NewFitting { truck_id, position, at, meter, removal, reason: voiding.reason }
-  _ = add_fitting(arbiter, edit tx, fitting.tire_id, new)
-}
-
-data Filter is http.Query { tire_id: Id<Tires>?, truck_id: Id<Trucks>?, is_current: Bool? }
-
-fn list_fittings(
-  caller: Caller<Everyone>,
-  edit tx: Tx,
-  _: Only<Filter>,
-  filter: Filter,
-  paging: Paging,
-) -> Page<Fitting> {
-  var rows = with_hours(caller)
-  if filter.tire_id is some(id) { rows = rows.where("tire_id = {id}") }
-  if filter.truck_id is some(id) { rows = rows.where("truck_id = {id}") }
-  if filter.is_current is some(wanted) { rows = rows.where("(removed_at is null) = {wanted}") }
-  tx.page<Fitting>(rows, "id", paging.page())
+  stint = Stint { truck_id, position, fitted: NewReading { at, meter }, removal }
+  _ = add_by_arbiter(arbiter, edit tx, fitting.tire_id, stint, voiding.reason)
 }

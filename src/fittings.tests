@@ -160,6 +160,15 @@ test "a supplier still sees a fitting that the shop has deleted" {
   })
 }
 
+test "of a fitting's two bad fields, the first is named, in a replacement too" {
+  with_stock(mine => {
+    body = `{"meter":-1,"removal":true}`
+    expect mine.shop.post("/tires/1/fittings", body).text_at("field") == "meter"
+    expect mine.arbiter.post("/fittings/1/voiding", "\{\"replacement\":{body}}").text_at("field")
+      == "replacement.meter"
+  })
+}
+
 test "a fitting with several faults is refused for its fields, its tire, its truck and then its time" {
   scenes.with_new_tire(mine => {
     _ = mine.report(1, :defect)

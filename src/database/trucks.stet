@@ -28,7 +28,8 @@ const never_falls: Literal = """
       or other.at >= new.at and other.meter < new.meter))
   """
 
-const ran_backward: Literal = "By the truck's other readings, its meter would have run backward."
+pub const ran_backward: Literal =
+  "By the truck's other readings, its meter would have run backward."
 
 const meter_never_falls =
   db_rules.on_insert("meter_never_falls", "reading", never_falls, message: ran_backward)
