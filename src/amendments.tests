@@ -194,21 +194,15 @@ test "a line that's settled during a replacement settles for the old hours or th
   })
 }
 
-fn on_record(mine: Mine) -> List<Text> {
-  ["/trucks/1/readings", "/fittings", "/amendments", "/lines"].map(
-    path => mine.buyer.get(path).body
-  )
-}
-
 test "a replacement that's refused leaves the old fitting as it was" {
   with_wrong_date(mine => {
-    (before, at) = (on_record(mine), day("01-10"))
+    (before, at) = (mine.on_record(), day("01-10"))
     removal = (day("09-01"), 5_000)
     expect mine.replace(1, 1, 1, day("01-01") - 24h, 0, removal).text_at("code") == "not_delivered"
     too_fast = mine.replace(1, 1, 1, at, 0, (day("01-11"), 5_000))
     expect too_fast.status() == 409 and too_fast.contains("faster than the clock")
     expect mine.replace(1, 1, 1, at, 200, none).status() == 400
-    expect on_record(mine) == before
+    expect mine.on_record() == before
 
     expect mine.void(1).status() == 204
     expect mine.buyer.get("/tires/1").int_at("hours") == 0

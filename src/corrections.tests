@@ -41,17 +41,11 @@ test "interim credits stand after a correction, and a settled line's meters are 
     settled = mine.settle(1)
     expect (settled.int_at("credit_cents"), settled.int_at("final_cents")) == (900_000, -1_100_000)
 
-    before = on_record(mine)
+    before = mine.on_record()
     expect mine.correct(1, [(day("08-01"), 14_000)]).text_at("code") == "line_settled"
     expect mine.correct(1, [(day("08-01"), 14_100)]).int_at("fittings.size") == 0
-    expect on_record(mine) == before
+    expect mine.on_record() == before
   })
-}
-
-fn on_record(mine: Mine) -> List<Text> {
-  ["/trucks/1/readings", "/fittings", "/amendments", "/lines"].map(
-    path => mine.buyer.get(path).body
-  )
 }
 
 test "readings are corrected together, and each supplier sees the entry for its own tire" {
@@ -60,9 +54,9 @@ test "readings are corrected together, and each supplier sees the entry for its 
     _ = rival.deliver(rival.order(1, "R-1"), ["r1"], day("01-01"))
     _ = (rival.fit(2, 1, 1, day("08-01"), 11_400), mine.read_meter(1, day("08-02"), 11_420))
 
-    before = on_record(mine)
+    before = mine.on_record()
     expect mine.correct(1, [(day("08-01"), 14_100)]).contains("backward")
-    expect on_record(mine) == before
+    expect mine.on_record() == before
 
     corrected = mine.correct(1, [(day("08-01"), 14_100), (day("08-02"), 14_120)])
     expect corrected.json_at("fittings") == mine.buyer.get("/fittings").json_at("items")
@@ -95,7 +89,7 @@ test "correcting or deleting a truck's latest reading moves a running tire's hou
 
 test "a correction has to be of readings that the truck has, to meters that could be true" {
   with_typo(mine => {
-    before = on_record(mine)
+    before = mine.on_record()
     expect mine.correct(1, [(day("08-01"), 15_089)]).status() == 409
     expect mine.correct(1, [(day("08-01"), 9_999)]).status() == 409
     for at in [day("07-01"), day("08-01") + 1us, day("08-01") + 50_000h, Moment.epoch() - 1h] {
@@ -116,7 +110,7 @@ test "a correction has to be of readings that the truck has, to meters that coul
       expect party.post("/trucks/1/corrections", body).status() == 403
     }
 
-    expect on_record(mine) == before
+    expect mine.on_record() == before
     expect mine.correct(1, [(day("08-01"), 15_088)]).status() == 200
     expect mine.credit_due(1) == 0
   })
@@ -180,9 +174,9 @@ fn with_rotation(first_meter: Int, at: Moment, meter: Int, scene: fn(Mine)) {
 
 test "a meter is corrected far downward under a tire that was rotated and is still running" {
   with_rotation(10_000, day("08-01"), 14_100, mine => {
-    before = on_record(mine)
+    before = mine.on_record()
     expect mine.correct(1, [(day("08-01"), 9_999)]).status() == 409
-    expect on_record(mine) == before
+    expect mine.on_record() == before
 
     corrected = mine.correct(1, [(day("08-01"), 11_400)])
     expect corrected.status() == 200 and corrected.int_at("fittings.size") == 2

@@ -2,28 +2,19 @@ import keys
 import tasks
 import server/scenarios
 import ./guarantee { Cause }
-import ./scenes { Mine, add_mine, day, hour, with_depths, with_server }
+import ./scenes { add_mine, day, with_depths, with_new_tire }
 
 with scenarios
 with Keys, keys.KeyChecks = scenes.test_keys()
 
-// The scene starts with tire 1 in stock, and truck 1.
-fn with_tire(scene: fn(Mine)) {
-  with_server(() => {
-    mine = add_mine()
-    _ = (mine.deliver(mine.order(1), ["a1"]), mine.add_truck("T1"))
-    scene(mine)
-  })
-}
-
 test "a tire is retired once, off its truck, and is never fitted again" {
-  with_tire(mine => {
-    _ = mine.fit(1, 1, 1, hour(0), 0)
+  with_new_tire(mine => {
+    _ = mine.fit(1, 1, 1, day("01-01"), 0)
     expect mine.report(1, :defect).text_at("code") == "tire_fitted"
-    _ = mine.remove(1, hour(50), 40)
+    _ = mine.remove(1, day("01-03"), 40)
     expect mine.report(1, :defect).status() == 201
     expect mine.report(1, :wear).text_at("code") == "tire_retired"
-    expect mine.fit(1, 1, 1, hour(60), 40).text_at("code") == "tire_retired"
+    expect mine.fit(1, 1, 1, day("01-04"), 40).text_at("code") == "tire_retired"
 
     tire = mine.supplier.get("/tires/1")
     expect (tire.text_at("status"), tire.text_at("cause")) == ("retired", "defect")
@@ -33,9 +24,13 @@ test "a tire is retired once, off its truck, and is never fitted again" {
 }
 
 test "a tire that's fitted and retired at once is only one of the two" {
-  with_tire(mine => {
+  with_new_tire(mine => {
     statuses = tasks.map_index(2, i => {
-      if i == 0 { mine.fit(1, 1, 1, hour(0), 0).status() } else { mine.report(1, :defect).status() }
+      if i == 0 {
+        mine.fit(1, 1, 1, day("01-01"), 0).status()
+      } else {
+        mine.report(1, :defect).status()
+      }
     })
 
     expect statuses.sorted() == [201, 409]
@@ -43,7 +38,7 @@ test "a tire that's fitted and retired at once is only one of the two" {
 }
 
 test "a dispute stays open until an arbiter rules, and the ruling is final" {
-  with_tire(mine => {
+  with_new_tire(mine => {
     _ = mine.report(1, :defect)
     expect mine.dispute(1, :defect).text_at("code") == "same_cause"
     expect mine.dispute(1, :accident).text_at("status") == "disputed"
@@ -60,7 +55,7 @@ test "a dispute stays open until an arbiter rules, and the ruling is final" {
 }
 
 test "a supplier that agrees gets the shop's cause, even after a dispute" {
-  with_tire(mine => {
+  with_new_tire(mine => {
     _ = mine.report(1, :defect)
     if each(false, true) { _ = mine.dispute(1, :accident) }
     expect mine.agree(1).text_at("decided_cause") == "defect"
@@ -69,7 +64,7 @@ test "a supplier that agrees gets the shop's cause, even after a dispute" {
 }
 
 test "neither side decides alone, and an arbiter needn't wait for a silent supplier" {
-  with_tire(mine => {
+  with_new_tire(mine => {
     _ = mine.report(1, :defect)
     for party in [mine.buyer, mine.shop, mine.supplier, scenes.admin()] {
       expect party.post("/failures/1/ruling", scenes.assessment(:accident)).status() == 403
@@ -82,7 +77,7 @@ test "neither side decides alone, and an arbiter needn't wait for a silent suppl
 }
 
 test "of an agreement and a ruling at once, only one stands" {
-  with_tire(mine => {
+  with_new_tire(mine => {
     _ = mine.report(1, :defect)
     replies = tasks.map_index(2, i => if i == 0 { mine.agree(1) } else { mine.rule(1, :accident) })
     expect replies.map(reply => reply.status()).sorted() == [200, 409]
@@ -92,7 +87,7 @@ test "of an agreement and a ruling at once, only one stands" {
 }
 
 test "the shop can withdraw a report until it's answered, and a late answer finds nothing" {
-  with_tire(mine => {
+  with_new_tire(mine => {
     _ = mine.report(1, :accident)
     expect mine.shop.delete("/failures/1").status() == 204
     expect mine.buyer.get("/tires/1").text_at("status") == "in_stock"
@@ -105,7 +100,7 @@ test "the shop can withdraw a report until it's answered, and a late answer find
 }
 
 test "a report that's withdrawn and agreed at once is only one of the two" {
-  with_tire(mine => {
+  with_new_tire(mine => {
     _ = mine.report(1, :defect)
     statuses = scenes.race(() => mine.shop.delete("/failures/1"), () => mine.agree(1))
     expect statuses is (204, 404) | (409, 200)
@@ -113,8 +108,8 @@ test "a report that's withdrawn and agreed at once is only one of the two" {
 }
 
 test "a tire keeps its hours if it's retired before its fitting can be deleted" {
-  with_tire(mine => {
-    _ = mine.fit(1, 1, 1, hour(0), 0, (hour(50), 40))
+  with_new_tire(mine => {
+    _ = mine.fit(1, 1, 1, day("01-01"), 0, (day("01-03"), 40))
     statuses = scenes.race(() => mine.shop.delete("/fittings/1"), () => mine.report(1, :defect))
     expect statuses is (204 | 409, 201)
     expect mine.buyer.get("/tires/1").int_at("hours") == if statuses.0 == 204 { 0 } else { 40 }
@@ -122,9 +117,12 @@ test "a tire keeps its hours if it's retired before its fitting can be deleted" 
 }
 
 test "a failure shows its tire's serial and hours" {
-  with_tire(mine => {
-    _ = (mine.fit(1, 1, 1, hour(0), 0, (hour(50), 40)), mine.fit(1, 1, 2, hour(60), 45))
-    _ = mine.remove(2, hour(70), 47)
+  with_new_tire(mine => {
+    _ = (
+      mine.fit(1, 1, 1, day("01-01"), 0, (day("01-03"), 40)),
+      mine.fit(1, 1, 2, day("01-04"), 45),
+    )
+    _ = mine.remove(2, day("01-05"), 47)
     reported = mine.report(1, :defect)
     expect (reported.text_at("serial"), reported.int_at("hours")) == ("A1", 42)
     expect mine.supplier.get("/failures").json_at("items.0") == reported.body
@@ -133,7 +131,7 @@ test "a failure shows its tire's serial and hours" {
 }
 
 test "a supplier can dispute hours that have vanished, and an arbiter can put them back" {
-  scenes.with_new_tire(mine => {
+  with_new_tire(mine => {
     _ = mine.fit(1, 1, 1, day("01-01"), 0, (day("10-01"), 6_000))
     _ = (mine.shop.delete("/fittings/1"), mine.report(1, :wear))
     expect mine.supplier.get("/failures").int_at("items.0.hours") == 0
@@ -155,8 +153,8 @@ test "a supplier can dispute hours that have vanished, and an arbiter can put th
 }
 
 test "a dispute of the hours ends by agreement or a ruling, at the hours on record" {
-  with_tire(mine => {
-    _ = (mine.fit(1, 1, 1, hour(0), 0, (hour(50), 40)), mine.report(1, :defect))
+  with_new_tire(mine => {
+    _ = (mine.fit(1, 1, 1, day("01-01"), 0, (day("01-03"), 40)), mine.report(1, :defect))
     expect mine.dispute(1, :defect, hours: 45).text_at("status") == "disputed"
     expect mine.dispute(1, :defect, hours: 46).text_at("code") == "already_disputed"
     expect mine.shop.delete("/failures/1").text_at("code") == "already_answered"
@@ -185,7 +183,7 @@ test "on a line with depths a report needs one, which fixes them until it's with
 }
 
 test "a report that had no depth never gains one" {
-  with_tire(mine => {
+  with_new_tire(mine => {
     expect mine.report(1, :wear, 40).text_at("code") == "no_depths"
     _ = mine.report(1, :wear)
     if each(false, true) { expect mine.set_depths(1).status() == 200 }
@@ -229,7 +227,7 @@ test "of an agreement and a ruling at once, only one depth stands" {
 }
 
 test "an agreement, a withdrawal or a settlement that comes with a body is refused" {
-  scenes.with_new_tire(mine => {
+  with_new_tire(mine => {
     _ = mine.report(1, :defect)
     dispute = `{"cause":"accident","reason":"rock cut"}`
     expect mine.supplier.post("/failures/1/agreement", dispute).status() == 400

@@ -39,11 +39,6 @@ fn Mine.figures(self, line_id: Int, names: [Str]) -> List<Int> {
   names.map(name => standing.int_at(name))
 }
 
-fn Mine.bodies(self, paths: [Str]) -> List<Text> { paths.map(path => copy @buyer.get(path).body) }
-
-// What a move may change, and a refused one may not.
-const books: [Str] = ["/lines", "/tires", "/amendments"]
-
 test "a running tire takes its hours and its forecast to the new line" {
   with_lines(mine => {
     _ = (mine.read_meter(1, day("05-01"), 2_000), mine.inspect(1, day("05-01"), 50))
@@ -142,7 +137,7 @@ test "a moved tire's shortfall can be credited on both lines, until the old one 
 test "a move that's refused changes nothing" {
   with_lines(mine => {
     for serial in ["b1", "b2"] { add_running_tire(mine, line_b, serial) }
-    before = mine.bodies(books)
+    before = mine.on_record()
 
     full = move_tire(mine.shop, 1, line_b)
     expect (full.status(), full.text_at("code")) == (409, "over_delivery")
@@ -156,7 +151,7 @@ test "a move that's refused changes nothing" {
       expect move_tire(person, 1, line_b).status() == 403
     }
 
-    expect mine.bodies(books) == before
+    expect mine.on_record() == before
     expect mine.buyer.get("/amendments").int_at("items.size") == 0
   })
 }
@@ -201,13 +196,13 @@ test "a tire never moves to another supplier's line" {
   with_lines(mine => {
     rival = add_mine("rival")
     _ = rival.set_depths(rival.order(1, "R-1"))
-    before = mine.bodies(books)
+    before = mine.on_record()
     for person in [mine.shop, mine.arbiter] {
       refused = move_tire(person, 1, 3)
       expect (refused.status(), refused.text_at("code")) == (409, "other_supplier")
     }
 
-    expect mine.bodies(books) == before
+    expect mine.on_record() == before
   })
 }
 
@@ -216,13 +211,13 @@ test "no tire moves off a settled line, or onto one" {
     _ = (mine.remove(1, day("03-01"), 1_000), mine.report(1, :defect, 85), mine.agree(1))
     expect mine.lower_quantity(line_a, 1).status() == 200 and mine.settle(line_a).status() == 201
     add_running_tire(mine, line_b, "b1")
-    before = mine.bodies(books)
+    before = mine.on_record()
     for (tire, line_id) in [(1, line_b), (2, line_a)] {
       refused = move_tire(mine.arbiter, tire, line_id)
       expect (refused.status(), refused.text_at("code")) == (409, "line_settled")
     }
 
-    expect mine.bodies(books) == before
+    expect mine.on_record() == before
   })
 }
 

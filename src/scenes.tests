@@ -215,6 +215,19 @@ pub fn move_tire(by: TestClient, tire: Int, line_id: Int) -> Reply {
   by.post("/tires/{tire}/move", body)
 }
 
+pub fn Mine.bodies(self, paths: [Str]) -> List<Text> {
+  paths.map(path => {
+    reply = @buyer.get(path)
+    expect (path, reply.status()) == (path, 200)
+    copy reply.body
+  })
+}
+
+// What an amendment or a move may change, and a refused one may not. It needs a truck 1.
+pub fn Mine.on_record(self) -> List<Text> {
+  @bodies(["/lines", "/tires", "/fittings", "/trucks/1/readings", "/amendments"])
+}
+
 pub fn Mine.credit_due(self, line_id: Int) -> Int {
   @buyer.get("/lines/{line_id}").int_at("totals.credit_cents")
 }
