@@ -4,8 +4,8 @@
 import keys
 import server/scenarios { Reply, anonymous, wait }
 import server/two_worlds
-import ./guarantee { Cause, Terms }
-import ./scenes { Mine, add_mine, hour, with_server }
+import ./guarantee { Cause }
+import ./scenes { Mine, OrderLine, add_mine, hour, with_server }
 
 with scenarios
 with Keys, keys.KeyChecks = scenes.test_keys()
@@ -16,7 +16,7 @@ fn add_rival() -> Mine {
   rival = add_mine("rival")
   _ = rival.agree(rival.wear_out(rival.order(1, "R-1"), "r1", 1_000, :defect))
   _ = rival.credit(1, 900, "RN-1")
-  _ = rival.order_with_credit(3, "R-2", 400)
+  _ = rival.place_order("R-2", [OrderLine { quantity: 3 }], 400)
   _ = (rival.wear_out(2, "r2", 2_000, :defect), rival.credit(2, 700, "RN-2"))
   _ = (rival.deliver(2, ["r3"]), rival.add_truck("shared"))
   expect rival.fit(3, 3, 1, hour(0), 0).status() == 201
@@ -26,11 +26,18 @@ fn add_rival() -> Mine {
   rival
 }
 
-data Business { terms: Terms, serial: Text, hours: Int, cause: Cause, cents: Int, reference: Text }
+data Business {
+  line: OrderLine,
+  serial: Text,
+  hours: Int,
+  cause: Cause,
+  cents: Int,
+  reference: Text,
+}
 
 // The rival has this serial too, and will use this credit note's reference.
 const cheap = Business {
-  terms: Terms { quantity: 1, unit_price_cents: 1_111_111, guaranteed_hours: 4_100 },
+  line: OrderLine { quantity: 1, unit_price_cents: 1_111_111, guaranteed_hours: 4_100 },
   serial: "r1",
   hours: 1_300,
   cause: :defect,
@@ -39,7 +46,7 @@ const cheap = Business {
 }
 
 const dear = Business {
-  terms: Terms { quantity: 2, unit_price_cents: 9_999_999, guaranteed_hours: 6_200 },
+  line: OrderLine { quantity: 2, unit_price_cents: 9_999_999, guaranteed_hours: 6_200 },
   serial: "z9",
   hours: 2_600,
   cause: :wear,
@@ -50,7 +57,7 @@ const dear = Business {
 // Adds line 3, and tire 4, which works on the rival's truck and has failure 3. Its first fitting
 // was a mistake.
 fn Business.run_tire(self, mine: Mine) -> Reply {
-  _ = (mine.order_lines([@terms], "A-{@serial}"), mine.deliver(3, [@serial]))
+  _ = (mine.place_order("A-{@serial}", [@line]), mine.deliver(3, [@serial]))
   _ = mine.fit(4, 3, 3, hour(0), 0, (hour(@hours * 3 / 2), @hours))
   expect mine.shop.delete("/fittings/4").status() == 204
   expect mine.fit(4, 3, 2, hour(0), 0, (hour(@hours * 3 / 2), @hours)).status() == 201
@@ -61,8 +68,8 @@ fn Business.run_tire(self, mine: Mine) -> Reply {
 fn Business.run_to_credit(self, mine: Mine) -> Reply {
   _ = (@run_tire(mine), mine.agree(3))
   expect mine.credit(3, @cents, @reference).status() == 201
-  expect mine.order_lines([@terms], "B-{@serial}", @cents).status() == 201
-  if @terms.quantity == 1 { mine.settle(3) } else { mine.credit(3, 1, "AN-2") }
+  expect mine.place_order("B-{@serial}", [@line], @cents).status() == 201
+  if @line.quantity == 1 { mine.settle(3) } else { mine.credit(3, 1, "AN-2") }
 }
 
 // The library makes up a write for each route, but seldom one that gets as far as these.

@@ -1,7 +1,7 @@
 import keys
 import tasks
 import server/scenarios { Reply }
-import ./scenes { Mine, add_mine, with_server }
+import ./scenes { Mine, OrderLine, add_mine, with_server }
 
 with scenarios
 with Keys, keys.KeyChecks = scenes.test_keys()
@@ -22,11 +22,14 @@ fn unused(mine: Mine) -> Int { mine.buyer.get("/balances").int_at("items.0.unuse
 test "credit is used on later orders, up to the balance and the order's total" {
   with_credit(mine => {
     expect unused(mine) == 8_000_000
-    expect mine.order_with_credit(1, "PO-2", 5_000_001).text_at("field") == "credit_used_cents"
-    expect mine.order_with_credit(1, "PO-2", -1).status() == 400
-    expect mine.order_with_credit(1, "PO-2", 5_000_000).int_at("credit_used_cents") == 5_000_000
-    expect mine.order_with_credit(1, "PO-3", 3_000_001).text_at("code") == "over_balance"
-    expect mine.order_with_credit(1, "PO-3", 3_000_000).int_at("payable_cents") == 2_000_000
+    expect mine.place_order("PO-2", credit_used_cents: 5_000_001).text_at("field")
+      == "credit_used_cents"
+    expect mine.place_order("PO-2", credit_used_cents: -1).status() == 400
+    expect mine.place_order("PO-2", credit_used_cents: 5_000_000).int_at("credit_used_cents")
+      == 5_000_000
+    expect mine.place_order("PO-3", credit_used_cents: 3_000_001).text_at("code") == "over_balance"
+    expect mine.place_order("PO-3", credit_used_cents: 3_000_000).int_at("payable_cents")
+      == 2_000_000
     expect mine.supplier.get("/balances").json_at("items.0")
       == `{"supplier_id":1,"issued_cents":8000000,"used_cents":8000000,"unused_cents":0}`
   })
@@ -35,19 +38,19 @@ test "credit is used on later orders, up to the balance and the order's total" {
 test "one supplier's credit is no good with another" {
   with_credit(_ => {
     rival = add_mine("rival")
-    expect rival.order_with_credit(1, "PO-2", 1).text_at("code") == "over_balance"
+    expect rival.place_order("PO-2", credit_used_cents: 1).text_at("code") == "over_balance"
     expect rival.supplier.get("/balances").int_at("items.size") == 1
   })
 }
 
 test "credit that's spent and then taken back leaves a debt, which later credit repays first" {
   with_credit(mine => {
-    _ = mine.order_with_credit(2, "PO-2", 8_000_000)
+    _ = mine.place_order("PO-2", [OrderLine { quantity: 2 }], 8_000_000)
     _ = mine.agree(mine.wear_out(1, "a3", 6_000, :wear))
     expect mine.settle(1).int_at("final_cents") == -1_000_000
     expect unused(mine) == -1_000_000
-    expect mine.order_with_credit(1, "PO-3", 1).text_at("code") == "over_balance"
-    expect mine.order_with_credit(1, "PO-3", 0).status() == 201
+    expect mine.place_order("PO-3", credit_used_cents: 1).text_at("code") == "over_balance"
+    expect mine.place_order("PO-3", credit_used_cents: 0).status() == 201
 
     _ = (mine.wear_out(2, "b1", 2_000, :defect), mine.credit(2, 3_000_000, "CN-2"))
     expect unused(mine) == 2_000_000
@@ -56,14 +59,15 @@ test "credit that's spent and then taken back leaves a debt, which later credit 
 
 test "two orders at once can't spend the same credit" {
   with_credit(mine => {
-    statuses = tasks.map_index(2, i => mine.order_with_credit(1, "PO-2{i}", 5_000_000).status())
+    statuses =
+      tasks.map_index(2, i => mine.place_order("PO-2{i}", credit_used_cents: 5_000_000).status())
     expect statuses.sorted() == [201, 409] and unused(mine) == 3_000_000
   })
 }
 
 test "canceling tires gives back the credit that their order no longer needs" {
   with_credit(mine => {
-    _ = mine.order_with_credit(3, "PO-2", 8_000_000)
+    _ = mine.place_order("PO-2", [OrderLine { quantity: 3 }], 8_000_000)
     for (quantity, left) in [(2, 0), (1, 3_000_000), (0, 8_000_000)] {
       expect mine.buyer.put("/lines/2/quantity", "\{\"quantity\":{quantity}}").status() == 200
       expect unused(mine) == left

@@ -2,7 +2,7 @@ import keys
 import tasks
 import server/scenarios
 import server/test_db
-import ./scenes { Mine, add_mine, hour, with_server }
+import ./scenes { Mine, OrderLine, add_mine, hour, with_server }
 
 with scenarios
 with Keys, keys.KeyChecks = scenes.test_keys()
@@ -98,8 +98,8 @@ test "a settlement takes back interim credit that a long life has made up for" {
 test "an order stays open until its last line is settled" {
   with_server(() => {
     mine = add_mine()
-    line = `{"description":"a","quantity":1,"unit_price_cents":5,"guaranteed_hours":5}`
-    _ = mine.buyer.post("/orders", `{"supplier_id":1,"reference":"a","lines":[` + "{line},{line}]}")
+    line = OrderLine { unit_price_cents: 5, guaranteed_hours: 5 }
+    _ = mine.place_order("PO-1", [line, line])
     for id in [1, 2] {
       expect mine.buyer.get("/orders/1").json_at("is_open") == "true"
       _ = mine.agree(mine.wear_out(id, "a{id}", 5, :wear))

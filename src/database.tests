@@ -9,7 +9,7 @@ import server/scenarios
 import server/test_db
 import ./guarantee { Cause, GuaranteedHours, Life, Price, Terms }
 import ./main
-import ./scenes { Mine, add_mine, hour, with_server }
+import ./scenes { Mine, OrderLine, add_mine, hour, with_server }
 import ./tread { Depth, Tread }
 
 with scenarios
@@ -162,7 +162,7 @@ test "the database refuses a write that would go around those rules" {
   with_server(() => {
     mine = set_up()
     _ = mine.deliver(mine.order(2, "PO-3"), ["a4"])
-    expect mine.order_with_credit(1, "PO-4", 500).status() == 201
+    expect mine.place_order("PO-4", credit_used_cents: 500).status() == 201
     expect_refusals(side_doors)
   })
 }
@@ -216,7 +216,7 @@ const rewrites: List<(Text, Sql)> = [
 
 fn set_up_spending() -> Mine {
   mine = set_up()
-  expect mine.order_with_credit(1, "PO-3", 500).status() == 201
+  expect mine.place_order("PO-3", credit_used_cents: 500).status() == 201
   _ = (mine.shop.delete("/fittings/3"), mine.fit(3, 3, 1, hour(0), 0))
   _ = scenes.add_supplier("rival")
   mine
@@ -651,7 +651,7 @@ fn expect_same_figure(
   terms = Terms { quantity: all.size + 1, unit_price_cents, guaranteed_hours }
   with_server(() => {
     mine = add_mine()
-    _ = mine.order_lines([terms], "PO-1")
+    _ = mine.place_order("PO-1", [OrderLine.of(terms)])
     if depths is some(line) { _ = mine.set_depths(1, line.new_mm, line.worn_mm) }
     var lives = List<Life>()
     for i, history in all { lives.push(live(mine, i + 1, history, depths)) }
@@ -1037,7 +1037,7 @@ test "a database that has a name twice keeps both, and refuses a third" {
         expect mine.shop.post("/trucks", name).text_at("code") == "name_taken"
       }
 
-      expect mine.order_with_credit(1, "po-1", 0).text_at("code") == "reference_taken"
+      expect mine.place_order("po-1").text_at("code") == "reference_taken"
       for reference in ["cn-1", "CN-\u{1d}1"] {
         expect mine.credit(1, 1, reference).text_at("code") == "reference_taken"
       }

@@ -9,7 +9,7 @@ import keys
 import random { Rng }
 import server/scenarios { Reply, TestClient }
 import ./guarantee { Cause, Terms }
-import ./scenes { Mine, add_mine, hour, with_server }
+import ./scenes { Mine, OrderLine, add_mine, hour, with_server }
 
 with scenarios
 with Keys, keys.KeyChecks = scenes.test_keys()
@@ -234,7 +234,8 @@ fn Model.hides(edit self, action: Action, reply: Reply, by: Int, owner: Int) -> 
 }
 
 fn Model.order(edit self, supplier: Int, lines: [Terms], credit_used: Int = 0) {
-  reply = @mines[supplier - 1].order_lines(lines, "PO-{@outcomes.size}", credit_used)
+  sent = lines.map(terms => OrderLine.of(terms))
+  reply = @mines[supplier - 1].place_order("PO-{@outcomes.size}", sent, credit_used)
   if not @accepts(:order, reply, credit_used <= max(@unused(supplier), 0)) { return }
   order = reply.int_at("id")
   @orders[order] = Order { supplier, credit_used }

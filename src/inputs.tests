@@ -16,7 +16,7 @@ fn Named.add(self, mine: Mine, name: Str) -> Reply {
   match self {
     :supplier => scenes.admin().post("/suppliers", body)
     :truck => mine.shop.post("/trucks", body)
-    :order => mine.order_with_credit(1, name, 0)
+    :order => mine.place_order(name)
     :credit_note => mine.credit(1, 100, name)
   }
 }

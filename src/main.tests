@@ -1,9 +1,10 @@
 // Who may call each route, and what they reach by it.
+import json
 import keys
 import server/access_test { Customer }
 import server/scenarios { TestClient, anonymous }
 import ./access { Role }
-import ./scenes { Mine, add_mine, hour, with_server }
+import ./scenes { Mine, OrderLine, add_mine, hour, with_server }
 
 with scenarios
 with Keys, keys.KeyChecks = scenes.test_keys()
@@ -16,7 +17,7 @@ fn set_up_supplier(name: Str) -> Customer {
   _ = (mine.dispute(failure, :accident), mine.rule(failure, :defect))
   _ = mine.supplier.post("/lines/{settled}/settlement", "")
 
-  line = mine.order_with_credit(6, "{name} 2", 1_000).int_at("lines.0.id")
+  line = mine.place_order("{name} 2", [OrderLine { quantity: 6 }], 1_000).int_at("lines.0.id")
   _ = mine.buyer.put("/lines/{line}/quantity", `{"quantity":5}`)
   _ = mine.agree(mine.wear_out(line, "{name}-2", 2_000, :wear))
   _ = mine.wear_out(line, "{name}-3", 3_000, :defect)
@@ -238,7 +239,13 @@ const ranged: List<(Text, List<Text>)> = [
   ("POST /failures/99/dispute", ["hours", "tread_mm"]),
 ]
 
-// Each body has just the one field. If its number is accepted, another field is found missing.
+// A body with just the one field, which for an order is in its line.
+fn one_number(path: Str, field: Str, number: Int) -> Text {
+  body = json.object().put(field, number).finish()
+  if path == "/orders" { "\{\"lines\":[{body}]}" } else { body }
+}
+
+// If a number is accepted, another field is found missing.
 test "a number that's out of range is told a range whose ends are both accepted" {
   with_server(() => {
     (mine, roles) = (add_mine(), Map.of_pairs(allowed))
@@ -246,13 +253,12 @@ test "a number that's out of range is told a range whose ends are both accepted"
       [method, path] = route.words().list() else panic("a route is a method and a path")
       person = mine.in_role(roles[route][0])
       for field in fields {
-        shape = if path == "/orders" { `{"lines":[{"F":N}]}` } else { `{"F":N}` }
-        body = shape.replace("F", field)
         for wrong in [-1, 1 << 60] {
-          refusal = person.call(method, path, body.replace("N", "{wrong}")).text_at("error")
+          refusal = person.call(method, path, one_number(path, field, wrong)).text_at("error")
           [.., low, "to", high] = refusal.words().list() else panic("no range in: {refusal}")
           for end in [low, high] {
-            reply = person.call(method, path, body.replace("N", end))
+            number = end.to_int() else panic("no range in: {refusal}")
+            reply = person.call(method, path, one_number(path, field, number))
             expect (field, end, reply.body.contains("{field}:")) == (field, end, false)
           }
         }

@@ -1,7 +1,6 @@
 import keys
 import server/scenarios
-import ./guarantee { Terms }
-import ./scenes { Mine, add_mine, day, move_tire, with_server }
+import ./scenes { Mine, OrderLine, add_mine, day, move_tire, with_server }
 
 with scenarios
 with Keys, keys.KeyChecks = scenes.test_keys()
@@ -13,8 +12,8 @@ const line_b = 2
 fn with_bare_lines(scene: fn(Mine)) {
   with_server(() => {
     mine = add_mine()
-    terms = Terms { quantity: 2, unit_price_cents: 6_000_000, guaranteed_hours: 4_000 }
-    _ = (mine.order(2), mine.order_lines([terms], "PO-2"))
+    dearer = OrderLine { quantity: 2, unit_price_cents: 6_000_000, guaranteed_hours: 4_000 }
+    _ = (mine.order(2), mine.place_order("PO-2", [dearer]))
     scene(mine)
   })
 }

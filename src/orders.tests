@@ -1,10 +1,11 @@
 import keys
 import server/scenarios
-import ./scenes { add_mine, with_server }
+import ./scenes { Mine, OrderLine, add_mine, with_server }
 
 with scenarios
 with Keys, keys.KeyChecks = scenes.test_keys()
 
+// This body is written out, to show what callers send.
 test "an order has its lines and their total" {
   with_server(() => {
     mine = add_mine()
@@ -24,22 +25,23 @@ test "an order has its lines and their total" {
 
 test "only a buyer orders, and a reference is used once" {
   with_server(() => {
-    (mine, body) = (add_mine(), scenes.order_body(1, "PO-1", 2))
-    expect mine.shop.post("/orders", body).status() == 403
-    expect mine.supplier.post("/orders", body).status() == 403
-    expect mine.buyer.post("/orders", body).status() == 201
-    expect mine.buyer.post("/orders", body.replace("PO", "po")).text_at("code") == "reference_taken"
+    mine = add_mine()
+    for person in [mine.shop, mine.supplier] {
+      expect Mine { ..mine, buyer: person }.place_order("PO-1").status() == 403
+    }
+
+    expect mine.place_order("PO-1").status() == 201
+    expect mine.place_order("po-1").text_at("code") == "reference_taken"
   })
 }
 
 test "an order needs a supplier, and lines that promise something" {
   with_server(() => {
-    (mine, body) = (add_mine(), scenes.order_body(1, "PO-1", 2))
-    expect mine.buyer.post("/orders", scenes.order_body(2, "PO-1", 2)).status() == 404
-    expect mine.buyer.post("/orders", scenes.order_body(1, "PO-1", 0)).status() == 400
-    expect mine.buyer.post("/orders", body.replace(":5000}", ":0}")).status() == 400
-    expect mine.buyer.post("/orders", `{"supplier_id":1,"reference":"a","lines":[]}`).status()
-      == 400
+    mine = add_mine()
+    expect Mine { ..mine, supplier_id: 2 }.place_order("PO-1").status() == 404
+    expect mine.place_order("PO-1", [OrderLine { quantity: 0 }]).status() == 400
+    expect mine.place_order("PO-1", [OrderLine { guaranteed_hours: 0 }]).status() == 400
+    expect mine.place_order("PO-1", []).status() == 400
   })
 }
 
@@ -100,7 +102,7 @@ test "a buyer sets a line's depths, and may change them until it settles" {
 test "an order for too many tires is told how many it may have" {
   with_server(() => {
     mine = add_mine()
-    refused = mine.buyer.post("/orders", scenes.order_body(1, "PO-1", 1_001))
+    refused = mine.place_order("PO-1", [OrderLine { quantity: 1_001 }])
     expect refused.status() == 400 and refused.text_at("error").contains("1 to 1000")
     expect mine.lower_quantity(mine.order(1_000), 0).status() == 200
   })

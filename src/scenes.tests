@@ -1,6 +1,6 @@
 // Helpers for tests that run the real server beside an empty database, on a simulated network and
 // clock. The clock starts on 2027-03-01.
-import json
+import json { Json }
 import keys { FakeKeys }
 import tasks
 import time
@@ -75,29 +75,40 @@ pub fn add_mine(name: Str = "andes") -> Mine {
   }
 }
 
-// An order with one line. Each tire costs $50,000 and should last 5,000 hours, so an hour is worth
-// 1,000 cents.
-pub fn order_body(supplier_id: Int, reference: Str, quantity: Int) -> Text {
-  """
-    \{"supplier_id":{supplier_id},"reference":{json.quote(reference)},"lines":[\{"description":"59/80R63",
-      "quantity":{quantity},"unit_price_cents":5000000,"guaranteed_hours":5000}]}
-    """
+// By default a tire costs $50,000 and should last 5,000 hours, so an hour is worth 1,000 cents. The
+// numbers have no ranges, so that a test can send a bad one.
+pub data OrderLine {
+  description: Text = "59/80R63",
+  quantity: Int = 1,
+  unit_price_cents: Int = 5_000_000,
+  guaranteed_hours: Int = 5_000,
 }
 
-// Returns the id of the order's line.
+pub fn OrderLine.of(terms: Terms) -> OrderLine {
+  Terms { quantity, unit_price_cents, guaranteed_hours } = terms
+  OrderLine { quantity, unit_price_cents, guaranteed_hours }
+}
+
+data OrderBody is Json {
+  supplier_id: Int,
+  reference: Text,
+  lines: List<OrderLine>,
+  credit_used_cents: Int?,
+}
+
+pub fn Mine.place_order(
+  self,
+  reference: Str,
+  lines: [OrderLine] = [OrderLine {}],
+  credit_used_cents: Int? = none,
+) -> Reply {
+  body = OrderBody { supplier_id: @supplier_id, reference, lines, credit_used_cents }
+  @buyer.post("/orders", json.encode(body))
+}
+
+// Places an order with one line on the usual terms, and returns that line's id.
 pub fn Mine.order(self, quantity: Int, reference: Str = "PO-1") -> Int {
-  @buyer.post("/orders", order_body(@supplier_id, reference, quantity)).int_at("lines.0.id")
-}
-
-pub fn Mine.order_lines(self, lines: [Terms], reference: Str, credit_cents: Int = 0) -> Reply {
-  described = lines.map(terms => json.encode(terms).replace(`{`, `{"description":"59/80R63",`))
-  @buyer.post(
-    "/orders",
-    """
-      \{"supplier_id":{@supplier_id},"reference":"{reference}","credit_used_cents":{credit_cents},
-        "lines":[{described.join(",")}]}
-      """,
-  )
+  @place_order(reference, [OrderLine { quantity }]).int_at("lines.0.id")
 }
 
 pub fn Mine.lower_quantity(self, line_id: Int, quantity: Int) -> Reply {
@@ -285,11 +296,6 @@ pub fn Mine.credit(self, line_id: Int, cents: Int, reference: Str) -> Reply {
 }
 
 pub fn Mine.settle(self, line_id: Int) -> Reply { @buyer.post("/lines/{line_id}/settlement", "") }
-
-pub fn Mine.order_with_credit(self, quantity: Int, reference: Str, cents: Int) -> Reply {
-  body = order_body(@supplier_id, reference, quantity)
-  @buyer.post("/orders", body.replace(`"lines"`, "\"credit_used_cents\":{cents},\"lines\""))
-}
 
 // Sends two requests at once, in several orders of the server's tasks. Returns their statuses.
 pub fn race(first: concurrent fn() -> Reply, second: concurrent fn() -> Reply) -> (Int, Int) {

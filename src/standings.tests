@@ -1,7 +1,7 @@
 import keys
 import server/scenarios { Reply }
 import ./guarantee { Cause }
-import ./scenes { Mine, add_mine, day, hour, with_depths, with_server }
+import ./scenes { Mine, OrderLine, add_mine, day, hour, with_depths, with_server }
 
 with scenarios
 with Keys, keys.KeyChecks = scenes.test_keys()
@@ -220,7 +220,7 @@ fn Model.act(edit self, mine: Mine, action: Action) {
       if was_allowed(mine.credit(1, cents, "CN-{@clock}"), is_allowed) { @credited += cents }
     }
     :spend(cents) => {
-      reply = mine.order_with_credit(1, "PO-{@clock}", cents)
+      reply = mine.place_order("PO-{@clock}", credit_used_cents: cents)
       if was_allowed(reply, @spent + cents <= @credited) { @spent += cents }
     }
     :settle => {
@@ -251,8 +251,8 @@ test "the server agrees with a plain model, through to settlement" (
   set_time_limit(10m)
   with_server(() => {
     mine = add_mine()
-    body = scenes.order_body(1, "first", 3).replace(":5000000", ":1000").replace(":5000}", ":700}")
-    _ = (mine.buyer.post("/orders", body), mine.deliver(1, ["a", "b", "c"]))
+    line = OrderLine { quantity: 3, unit_price_cents: 1_000, guaranteed_hours: 700 }
+    _ = (mine.place_order("first", [line]), mine.deliver(1, ["a", "b", "c"]))
     _ = (mine.add_truck("T1"), mine.add_truck("T2"))
 
     var steps: List<Action> = [:fit(0, false), :fit(1, true), :work(false, 333)] + actions
