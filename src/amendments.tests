@@ -1,5 +1,4 @@
 import keys
-import tasks
 import server/scenarios { Reply }
 import ./scenes { Mine, add_mine, day, with_new_tire }
 
@@ -212,16 +211,16 @@ test "a replacement that's refused leaves the old fitting as it was" {
 test "nobody sees or acts on the state between a voiding and its replacement" {
   is_credit = each(true, false)
   with_wrong_date(mine => {
-    replies = simulate(only: [], () => tasks.map_index(2, i => {
-      if i == 0 { return mend_date(mine) }
-      if is_credit { mine.credit(1, 200_001, "CN-1") } else { mine.supplier.get("/lines/1") }
-    }))
+    (mended, other) = scenes.at_once(
+      () => mend_date(mine),
+      () => if is_credit { mine.credit(1, 200_001, "CN-1") } else { mine.supplier.get("/lines/1") },
+    )
 
-    expect replies[0].status() == 204
+    expect mended.status() == 204
     if is_credit {
-      expect replies[1].text_at("code") == "over_shortfall"
+      expect other.text_at("code") == "over_shortfall"
     } else {
-      expect replies[1].int_at("totals.achieved_hours") is 5_000 | 4_800
+      expect other.int_at("totals.achieved_hours") is 5_000 | 4_800
     }
   })
 }

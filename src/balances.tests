@@ -1,5 +1,4 @@
 import keys
-import tasks
 import server/scenarios { Reply }
 import ./scenes { Mine, OrderLine, add_mine, with_server }
 
@@ -59,9 +58,12 @@ test "credit that's spent and then taken back leaves a debt, which later credit 
 
 test "two orders at once can't spend the same credit" {
   with_credit(mine => {
-    statuses =
-      tasks.map_index(2, i => mine.place_order("PO-2{i}", credit_used_cents: 5_000_000).status())
-    expect statuses.sorted() == [201, 409] and unused(mine) == 3_000_000
+    statuses = scenes.race(
+      () => mine.place_order("PO-2", credit_used_cents: 5_000_000),
+      () => mine.place_order("PO-3", credit_used_cents: 5_000_000),
+    )
+    expect statuses is (201, 409) | (409, 201)
+    expect unused(mine) == 3_000_000
   })
 }
 

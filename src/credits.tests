@@ -47,8 +47,9 @@ test "only the line's supplier issues an interim credit" {
 
 test "two interim credits at once can't pass the shortfall together" {
   with_shortfall(mine => {
-    statuses = tasks.map_index(2, i => mine.credit(1, 3_000_000, "CN-{i}").status())
-    expect statuses.sorted() == [201, 409]
+    statuses =
+      scenes.race(() => mine.credit(1, 3_000_000, "CN-1"), () => mine.credit(1, 3_000_000, "CN-2"))
+    expect statuses is (201, 409) | (409, 201)
   })
 }
 

@@ -1,5 +1,4 @@
 import keys
-import tasks
 import server/scenarios
 import ./scenes { add_mine, with_server }
 
@@ -46,6 +45,7 @@ test "two deliveries at once can't overfill a line" {
   with_server(() => {
     mine = add_mine()
     line = mine.order(1)
-    expect tasks.map_index(2, i => mine.deliver(line, ["a{i}"]).status()).sorted() == [201, 409]
+    statuses = scenes.race(() => mine.deliver(line, ["a1"]), () => mine.deliver(line, ["a2"]))
+    expect statuses is (201, 409) | (409, 201)
   })
 }

@@ -1,5 +1,4 @@
 import keys
-import tasks
 import server/scenarios
 import ./guarantee { Cause }
 import ./scenes { add_mine, day, with_depths, with_new_tire }
@@ -25,15 +24,8 @@ test "a tire is retired once, off its truck, and is never fitted again" {
 
 test "a tire that's fitted and retired at once is only one of the two" {
   with_new_tire(mine => {
-    statuses = tasks.map_index(2, i => {
-      if i == 0 {
-        mine.fit(1, 1, 1, day("01-01"), 0).status()
-      } else {
-        mine.report(1, :defect).status()
-      }
-    })
-
-    expect statuses.sorted() == [201, 409]
+    statuses = scenes.race(() => mine.fit(1, 1, 1, day("01-01"), 0), () => mine.report(1, :defect))
+    expect statuses is (201, 409) | (409, 201)
   })
 }
 
@@ -79,9 +71,9 @@ test "neither side decides alone, and an arbiter needn't wait for a silent suppl
 test "of an agreement and a ruling at once, only one stands" {
   with_new_tire(mine => {
     _ = mine.report(1, :defect)
-    replies = tasks.map_index(2, i => if i == 0 { mine.agree(1) } else { mine.rule(1, :accident) })
-    expect replies.map(reply => reply.status()).sorted() == [200, 409]
-    winner = if replies[0].status() == 200 { "defect" } else { "accident" }
+    statuses = scenes.race(() => mine.agree(1), () => mine.rule(1, :accident))
+    expect statuses is (200, 409) | (409, 200)
+    winner = if statuses.0 == 200 { "defect" } else { "accident" }
     expect mine.buyer.get("/tires/1").text_at("cause") == winner
   })
 }

@@ -1,5 +1,4 @@
 import keys
-import tasks
 import server/scenarios
 import ./scenes { Mine, add_mine, day, hour, with_server }
 
@@ -82,8 +81,8 @@ test "a fitting or a removal that can't have happened is refused" {
 
 test "when a tire is fitted to two trucks at once, only one gets it" {
   with_stock(mine => {
-    expect tasks.map_index(2, i => mine.fit(1, i + 1, 1, hour(0), 0).status()).sorted()
-      == [201, 409]
+    statuses = scenes.race(() => mine.fit(1, 1, 1, hour(0), 0), () => mine.fit(1, 2, 1, hour(0), 0))
+    expect statuses is (201, 409) | (409, 201)
   })
 }
 

@@ -297,11 +297,20 @@ pub fn Mine.credit(self, line_id: Int, cents: Int, reference: Str) -> Reply {
 
 pub fn Mine.settle(self, line_id: Int) -> Reply { @buyer.post("/lines/{line_id}/settlement", "") }
 
-// Sends two requests at once, in several orders of the server's tasks. Returns their statuses.
-pub fn race(first: concurrent fn() -> Reply, second: concurrent fn() -> Reply) -> (Int, Int) {
-  replies =
+// Does two things at once, in several orders of the server's tasks.
+pub fn at_once<T: Owned + Copy>(
+  first: concurrent fn() -> T,
+  second: concurrent fn() -> T,
+) -> (T, T) {
+  results =
     simulate(only: [], () => tasks.map_index(2, i => if i == 0 { first() } else { second() }))
-  (replies[0].status(), replies[1].status())
+  (results[0], results[1])
+}
+
+// The same for two requests, whose statuses it returns.
+pub fn race(first: concurrent fn() -> Reply, second: concurrent fn() -> Reply) -> (Int, Int) {
+  replies = at_once(first, second)
+  (replies.0.status(), replies.1.status())
 }
 
 // Has the client begin a request, and makes another call while its body is still arriving. Returns

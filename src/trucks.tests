@@ -1,5 +1,4 @@
 import keys
-import tasks
 import server/scenarios
 import ./scenes { add_mine, hour, with_server }
 
@@ -47,7 +46,10 @@ test "of two readings at once that contradict each other, one is refused" {
   with_server(() => {
     mine = add_mine()
     truck = mine.add_truck("T1")
-    statuses = tasks.map_index(2, i => mine.read_meter(truck, hour(i), 10 - i).status())
-    expect statuses.sorted() == [201, 409]
+    statuses = scenes.race(
+      () => mine.read_meter(truck, hour(0), 10),
+      () => mine.read_meter(truck, hour(1), 9),
+    )
+    expect statuses is (201, 409) | (409, 201)
   })
 }
