@@ -2,7 +2,6 @@
 // directly.
 import keys
 import sql
-import tasks
 import unicode
 import server/db { Schema }
 import server/scenarios
@@ -95,16 +94,39 @@ const bad_writes: List<(Text, Sql)> = [
   ("order_spends_no_more_later", "update purchase_order set credit_used_cents = 1"),
 ]
 
-fn refusal_of(statement: Sql) -> Text {
+type Outcome = saved | refused(status: Int, detail: Text)
+
+// `rule` is a rule's name, or some words from its message.
+fn Outcome.is_refused_by(self, rule: Str) -> Bool {
+  self is :refused(_, detail) and detail.contains(rule)
+}
+
+fn outcome_of(statement: Sql) -> Outcome {
   with db.Pool = db.new_pool(), db.Db = test_db.of_scene() {
-    _ = db.execute(db.unchecked(statement)) catch e { return "{e.status} {e.detail()}" }
+    _ = db.execute(db.unchecked(statement)) catch e { return :refused(e.status, "{e.detail()}") }
   }
 
-  "it was saved"
+  :saved
+}
+
+// For a race. It runs the statement and then `checks` at read committed, and commits in a later
+// step.
+fn outcome_of_slow(statement: Sql, checks: Sql = "all") -> Outcome {
+  with db.Pool = db.new_pool(), db.Db = test_db.of_scene() {
+    db.read_committed(tx => {
+      tx.execute(db.unchecked(statement))
+      tx.execute(db.unchecked("set constraints {checks} immediate"))
+      _ = tx.one<Int>(db.unchecked("select 1"))
+    }) catch e {
+      return :refused(e.status, "{e.detail()}")
+    }
+  }
+
+  :saved
 }
 
 fn expect_refusals(writes: [(Text, Sql)]) {
-  for (rule, statement) in writes { expect refusal_of(statement).contains(rule) }
+  for (rule, statement) in writes { expect outcome_of(statement).is_refused_by(rule) }
 }
 
 test "the database refuses a write that would break a rule" {
@@ -226,7 +248,7 @@ test "the database refuses to move spent credit, change a price or take a settle
   (rule, statement) = each(rewrites)
   with_server(() => {
     _ = set_up_spending()
-    expect refusal_of(statement).contains(rule)
+    expect outcome_of(statement).is_refused_by(rule)
   })
 }
 
@@ -253,7 +275,7 @@ test "no order, or row that's in use under one, can give up its id to a new row"
     ids = test_db.rows("select id from {rows} order by id")
     expect not ids.is_empty()
     for id in ids {
-      outcome = refusal_of("""
+      outcome = outcome_of("""
         with gone as ({vacate} where id::text = {id[0]} returning *)
         insert into {rows} select {columns} from jsonb_populate_record(null::public.{rows},
           (select to_jsonb(gone) || jsonb_build_object('id', abs(id), 'reference', 'a', 'serial', 'A')
@@ -261,8 +283,7 @@ test "no order, or row that's in use under one, can give up its id to a new row"
         """)
 
       // A mistake in the statement would be refused too, but in other words.
-      expect outcome != "it was saved"
-      expect outcome.contains("broke the rule") or outcome.contains("violates")
+      expect outcome.is_refused_by("broke the rule") or outcome.is_refused_by("violates")
     }
   })
 }
@@ -328,8 +349,8 @@ test "the database refuses hours that aren't on a truck's meter, or come before 
     set_up_spares()
     expect_refusals(unearned_hours)
 
-    expect refusal_of("{fit_and_read} 3, '2024-01-01Z', 50") == "it was saved"
-    expect refusal_of("{remove_and_read} 3, '2024-01-01Z', 50") == "it was saved"
+    expect outcome_of("{fit_and_read} 3, '2024-01-01Z', 50") == :saved
+    expect outcome_of("{remove_and_read} 3, '2024-01-01Z', 50") == :saved
     expect_refusals([
       (
         "fitting_keeps_its_place",
@@ -358,8 +379,8 @@ test "no fitting is taken away or has a meter rewritten without an entry, at any
     _ = mine.deliver(mine.order(1, "PO-3"), ["a4"])
     _ = mine.fit(4, mine.add_truck("T4"), 1, hour(0), 0, (hour(9), 5))
     for id in 1..=4 {
-      outcome = refusal_of("with chosen as (select {id}::bigint) {change}")
-      expect (id, outcome.contains("broke the rule")) == (id, true)
+      outcome = outcome_of("with chosen as (select {id}::bigint) {change}")
+      expect (id, outcome.is_refused_by("broke the rule")) == (id, true)
     }
   })
 }
@@ -402,7 +423,7 @@ test "an entry has to be true, is used once, and never changes" {
       ("lost_fitting_is_on_record", Entry { before: "0, 1, 0" }.with_deletion()),
     ])
 
-    expect refusal_of(Entry {}.with_deletion()) == "it was saved"
+    expect outcome_of(Entry {}.with_deletion()) == :saved
     expect_refusals([
       ("amendment_never_changes", "update amendment set old_hours = 9"),
       ("amendment_is_never_deleted", "delete from amendment"),
@@ -448,8 +469,8 @@ test "a retired tire's fittings come and go only by an arbiter's entry, on an op
       ("amended_line_is_open", Entry { fitting: 1, kind: "voided", by: 4 }.with_deletion()),
     ])
 
-    expect refusal_of(past_fitting(2, entry)) == "it was saved"
-    expect refusal_of(Entry { fitting: 2, kind: "voided", by: 4 }.with_deletion()) == "it was saved"
+    expect outcome_of(past_fitting(2, entry)) == :saved
+    expect outcome_of(Entry { fitting: 2, kind: "voided", by: 4 }.with_deletion()) == :saved
   })
 }
 
@@ -480,9 +501,9 @@ test "a meter is corrected only within the rules, on an open line, and with an e
       ),
     ])
 
-    expect refusal_of(correction(2, 999)) == "it was saved"
-    expect refusal_of(correction(2, 1_000)) == "it was saved"
-    expect refusal_of(rewrite(2, 999)).contains("rewritten_meter_is_on_record")
+    expect outcome_of(correction(2, 999)) == :saved
+    expect outcome_of(correction(2, 1_000)) == :saved
+    expect outcome_of(rewrite(2, 999)).is_refused_by("rewritten_meter_is_on_record")
   })
 }
 
@@ -524,7 +545,7 @@ test "the database refuses an inspection that can't be true, or that comes too l
   with_server(() => {
     _ = set_up_tread()
     expect_refusals(bad_inspections)
-    expect refusal_of("{new_inspection} (1, 4, '2023-01-01Z', 100)") == "it was saved"
+    expect outcome_of("{new_inspection} (1, 4, '2023-01-01Z', 100)") == :saved
   })
 }
 
@@ -575,8 +596,7 @@ test "the database lets a depth be decided only by agreement or a ruling, and on
       ),
     ])
 
-    expect refusal_of("{decide}, decided_by = 4, decided_tread_mm = 50 where id = 3")
-      == "it was saved"
+    expect outcome_of("{decide}, decided_by = 4, decided_tread_mm = 50 where id = 3") == :saved
     expect_refusals([
       ("decided_cause_is_final", "update failure set decided_tread_mm = 51 where id = 3"),
     ])
@@ -585,12 +605,12 @@ test "the database lets a depth be decided only by agreement or a ruling, and on
 
 // ## Credits
 
-fn refusal_of_interim(line: Int, cents: Int) -> Text {
-  refusal_of("{new_credit} values (1, 5, {line}, 'interim', {cents})")
+fn outcome_of_interim(line: Int, cents: Int) -> Outcome {
+  outcome_of("{new_credit} values (1, 5, {line}, 'interim', {cents})")
 }
 
-fn refusal_of_settlement(line: Int, cents: Int) -> Text {
-  refusal_of(
+fn outcome_of_settlement(line: Int, cents: Int) -> Outcome {
+  outcome_of(
     "with figure as (select {line}::bigint as line_id, {cents}::bigint as cents), {settle}"
   )
 }
@@ -657,15 +677,15 @@ fn expect_same_figure(
     for i, history in all { lives.push(live(mine, i + 1, history, depths)) }
 
     due = guarantee.totals(terms, lives).credit_cents
-    expect refusal_of_interim(1, due + 1).contains("interim_credits_fit_shortfall")
+    expect outcome_of_interim(1, due + 1).is_refused_by("interim_credits_fit_shortfall")
     if due > 0 { expect mine.credit(1, due, "CN-1").status() == 201 }
-    expect refusal_of_interim(1, 1).contains("interim_credits_fit_shortfall")
+    expect outcome_of_interim(1, 1).is_refused_by("interim_credits_fit_shortfall")
 
     if not lives.all(life => life.is_decided) { return }
     _ = mine.lower_quantity(1, all.size)
-    expect refusal_of_settlement(1, due + 1).contains("settlement_is_what_tires_give")
+    expect outcome_of_settlement(1, due + 1).is_refused_by("settlement_is_what_tires_give")
     if due > 0 {
-      expect refusal_of_settlement(1, due - 1).contains("settlement_is_what_tires_give")
+      expect outcome_of_settlement(1, due - 1).is_refused_by("settlement_is_what_tires_give")
     }
 
     expect mine.settle(1).int_at("credit_cents") == due
@@ -718,38 +738,26 @@ test "the database's figure waives unused tread as the proved one does" {
 test "two interim credits that skip the server can't pass the shortfall together" {
   with_server(() => {
     _ = set_up()
-    refusals = tasks.map_index(2, _ => {
-      with db.Pool = db.new_pool(), db.Db = test_db.of_scene() {
-        db.read_committed(tx => {
-          tx.execute(db.unchecked("{new_credit} values (1, 5, 2, 'interim', 3000000)"))
-          tx.execute(db.unchecked("set constraints interim_credits_fit_shortfall immediate"))
-          _ = tx.one<Int>(db.unchecked("select 1"))
-        }) catch e {
-          return "{e.detail()}"
-        }
-      }
+    credit: Sql = "{new_credit} values (1, 5, 2, 'interim', 3000000)"
 
-      "it was saved"
-    })
-
-    expect refusals.count(refusal => refusal.contains("interim_credits_fit_shortfall")) == 1
-    expect refusals.has("it was saved")
+    // The other checks on a credit take turns, which could hide a missing lock in this one.
+    (first, second) = scenes.at_once(
+      () => outcome_of_slow(credit, checks: "interim_credits_fit_shortfall"),
+      () => outcome_of_slow(credit, checks: "interim_credits_fit_shortfall"),
+    )
+    expect first == :saved or second == :saved
+    expect [first, second].any(outcome => outcome.is_refused_by("interim_credits_fit_shortfall"))
   })
 }
 
-// Runs the statement and its checks at read committed, and commits in a later step.
-fn refusal_of_slow(statement: Sql) -> Text {
-  with db.Pool = db.new_pool(), db.Db = test_db.of_scene() {
-    db.read_committed(tx => {
-      tx.execute(db.unchecked(statement))
-      tx.execute(db.unchecked("set constraints all immediate"))
-      _ = tx.one<Int>(db.unchecked("select 1"))
-    }) catch e {
-      return "{e.detail()}"
-    }
+// Settles line 3, which is owed 4,000,000 cents.
+fn race_to_settle(mine: Mine, is_by_server: Bool) -> Outcome {
+  if not is_by_server {
+    return outcome_of_slow("with figure (line_id, cents) as (values (3, 4000000)), {settle}")
   }
 
-  "it was saved"
+  reply = mine.settle(3)
+  if reply.status() == 201 { :saved } else { :refused(reply.status(), reply.body) }
 }
 
 test "an amendment that skips the server can't slip past a settlement" {
@@ -757,14 +765,8 @@ test "an amendment that skips the server can't slip past a settlement" {
   with_server(() => {
     mine = set_up()
     _ = mine.agree(mine.wear_out(mine.order(1, "PO-3"), "a4", 1_000, :defect))
-    _ = simulate(only: [], () => tasks.map_index(2, i => {
-      if i == 0 {
-        return refusal_of_slow(Entry { fitting: 4, kind: "voided", by: 4 }.with_deletion())
-      }
-
-      if is_by_server { return mine.settle(3).body }
-      refusal_of_slow("with figure (line_id, cents) as (values (3, 4000000)), {settle}")
-    }))
+    voiding = Entry { fitting: 4, kind: "voided", by: 4 }.with_deletion()
+    _ = scenes.at_once(() => outcome_of_slow(voiding), () => race_to_settle(mine, is_by_server))
 
     _ = mine.settle(3)
     expect mine.buyer.get("/lines/3").int_at("settled_credit_cents") == mine.credit_due(3)
@@ -775,8 +777,8 @@ test "a wrong figure counts as the server's fault, and not the caller's" {
   with_server(() => {
     mine = set_up()
     _ = mine.lower_quantity(mine.order(1, "PO-3"), 0)
-    expect refusal_of_interim(3, 1).starts_with("500")
-    expect refusal_of_settlement(3, 1).starts_with("500")
+    expect outcome_of_interim(3, 1) is :refused(500, _)
+    expect outcome_of_settlement(3, 1) is :refused(500, _)
   })
 }
 
@@ -816,14 +818,14 @@ test "a tire changes line only with a true entry, and each entry is used once" {
       ("amendment_supplier_id_line_id_fkey", Move { to: 4 }.statement()),
     ])
 
-    expect refusal_of(Move { by: 3 }.statement()) == "it was saved"
+    expect outcome_of(Move { by: 3 }.statement()) == :saved
     expect_refusals([
       ("move_starts_where_its_tire_is", Move { from: "2" }.entry()),
       ("moved_tire_is_on_record", "update tire set line_id = 2 where id = 3"),
     ])
 
-    expect refusal_of(Move { to: 2 }.statement()) == "it was saved"
-    expect refusal_of(unrecorded).contains("moved_tire_is_on_record")
+    expect outcome_of(Move { to: 2 }.statement()) == :saved
+    expect outcome_of(unrecorded).is_refused_by("moved_tire_is_on_record")
     expect mine.supplier.get("/amendments?line_id=3").int_at("items.size") == 2
   })
 }
@@ -838,7 +840,7 @@ test "a tire moves only between open lines, and only to one that has room" {
     ])
 
     _ = mine.deliver(3, ["a4"])
-    expect refusal_of(Move {}.statement()).contains("line_is_not_overfilled")
+    expect outcome_of(Move {}.statement()).is_refused_by("line_is_not_overfilled")
   })
 }
 
@@ -848,13 +850,11 @@ test "a move that skips the server can't slip past a settlement" {
     mine = set_up()
     _ = mine.agree(mine.wear_out(mine.order(1, "PO-3"), "a4", 1_000, :defect))
     _ = mine.order(1, "PO-4")
-    outcomes = simulate(only: [], () => tasks.map_index(2, i => {
-      if i == 0 { return refusal_of_slow(Move { tire: 4, to: 4 }.statement()) }
-      if is_by_server { return mine.settle(3).body }
-      refusal_of_slow("with figure (line_id, cents) as (values (3, 4000000)), {settle}")
-    }))
+    move = Move { tire: 4, to: 4 }.statement()
+    (moved, _) =
+      scenes.at_once(() => outcome_of_slow(move), () => race_to_settle(mine, is_by_server))
 
-    is_moved = outcomes[0] == "it was saved"
+    is_moved = moved == :saved
     expect mine.buyer.get("/lines/3").contains("settled_at") == not is_moved
     expect mine.credit_due(if is_moved { 4 } else { 3 }) == 4_000_000
   })
@@ -863,9 +863,9 @@ test "a move that skips the server can't slip past a settlement" {
 test "a retired tire moves only in an arbiter's name" {
   with_server(() => {
     _ = set_up().order(1, "PO-3")
-    expect refusal_of(Move { tire: 2, by: 3 }.statement())
-      .contains("retired_tire_moves_by_an_arbiter")
-    expect refusal_of(Move { tire: 2 }.statement()) == "it was saved"
+    expect outcome_of(Move { tire: 2, by: 3 }.statement())
+      .is_refused_by("retired_tire_moves_by_an_arbiter")
+    expect outcome_of(Move { tire: 2 }.statement()) == :saved
   })
 }
 
@@ -883,11 +883,11 @@ test "a tire moves only to a line that each of its depths fits" {
     expect mine.rule(1, :wear, ruled).status() == 200
 
     move = Move { tire: 1, to: 2 }.statement()
-    expect refusal_of(move).contains("moved_depths_fit_their_line")
+    expect outcome_of(move).is_refused_by("moved_depths_fit_their_line")
     _ = mine.set_depths(2, 89)
-    expect refusal_of(move).contains("moved_depths_fit_their_line")
+    expect outcome_of(move).is_refused_by("moved_depths_fit_their_line")
     _ = mine.set_depths(2, 90)
-    expect refusal_of(move) == "it was saved"
+    expect outcome_of(move) == :saved
   })
 }
 
@@ -905,15 +905,27 @@ test "a move and a depth that skip the server can't slip past each other" {
   with_server(() => {
     mine = set_up_tread()
     _ = mine.set_depths(mine.order(1, "PO-4"), 85)
-    both = [Move { tire, to: 4 }.statement(), statement]
-    outcomes = simulate(only: [], () => tasks.map_index(2, i => refusal_of_slow(both[i])))
-    expect outcomes.count(outcome => outcome == "it was saved") == 1
+    move = Move { tire, to: 4 }.statement()
+    outcomes = scenes.at_once(() => outcome_of_slow(move), () => outcome_of_slow(statement))
+    expect outcomes is (:saved, :refused(_, _)) | (:refused(_, _), :saved)
   })
 }
 
 // ## Upgrading
 
-const first_release_steps = 30
+// The steps of a build that didn't yet have this one. It's found by its statement, so it can't be a
+// db_rules step, which shows none.
+fn steps_before(step: db.Step) -> List<db.Step> {
+  expect Migrations.steps.count(other => other.statement() == step.statement()) == 1
+  at = Migrations.steps.find_where(other => other.statement() == step.statement())
+    else panic("it's listed")
+  copy Migrations.steps[..at]
+}
+
+fn first_release_steps() -> List<db.Step> {
+  steps_before(add_credit_use)
+    + [add_credit_use, order_spends_unused_credit, order_spends_no_more_later]
+}
 
 // These are the rows that the first release leaves for a settled line, a running tire and a second
 // token for the first admin.
@@ -944,7 +956,7 @@ const first_release_rows: Sql = """
 test "the later rules can be added to a database that's in use" {
   test_db.run(
     main.main,
-    Migrations.steps[..first_release_steps],
+    first_release_steps(),
     autostart: false,
     inserts: [first_release_rows],
     () => {
@@ -957,13 +969,11 @@ test "the later rules can be added to a database that's in use" {
       expect not lines.contains("_mm") and lines.int_at("items.0.totals.waived_hours") == 0
       expect lines.int_at("items.0.forecast.credit_cents") == 100
       expect scenes.admin().get("/amendments").int_at("items.size") == 0
-      expect refusal_of("delete from reading").contains("fitting_meters_are_readings")
+      expect outcome_of("delete from reading").is_refused_by("fitting_meters_are_readings")
       expect scenes.with_token("spare", "spare").get("/lines").status() == 401
     },
   )
 }
-
-const steps_before_moves = 91
 
 // Tire 1 has failed on line 1 with no hours, since its only fitting was deleted.
 const rows_before_moves: Sql = """
@@ -982,22 +992,15 @@ const rows_before_moves: Sql = """
   """
 
 test "a database from before moves keeps its entries and figures, and its tires can be moved" {
-  test_db.run(
-    main.main,
-    Migrations.steps[..steps_before_moves],
-    inserts: [rows_before_moves],
-    () => {
-      arbiter = scenes.add_account("arbiter", :arbiter)
-      listed = arbiter.get("/amendments?line_id=1")
-      expect listed.int_at("items.0.before.hours") == 7 and not listed.contains("from_line_id")
-      expect arbiter.get("/lines/1").int_at("totals.credit_cents") == 100
-      expect scenes.move_tire(arbiter, 1, 2).status() == 200
-      expect arbiter.get("/lines/2").int_at("totals.credit_cents") == 70
-    },
-  )
+  test_db.run(main.main, steps_before(add_moves), inserts: [rows_before_moves], () => {
+    arbiter = scenes.add_account("arbiter", :arbiter)
+    listed = arbiter.get("/amendments?line_id=1")
+    expect listed.int_at("items.0.before.hours") == 7 and not listed.contains("from_line_id")
+    expect arbiter.get("/lines/1").int_at("totals.credit_cents") == 100
+    expect scenes.move_tire(arbiter, 1, 2).status() == 200
+    expect arbiter.get("/lines/2").int_at("totals.credit_cents") == 70
+  })
 }
-
-const steps_before_taken_names = 103
 
 // Each sort of name is there twice. Line 1 has room for 98 more cents of credit.
 const rows_with_repeats: Sql = """
@@ -1015,37 +1018,32 @@ const rows_with_repeats: Sql = """
   """
 
 test "a database that has a name twice keeps both, and refuses a third" {
-  test_db.run(
-    main.main,
-    Migrations.steps[..steps_before_taken_names],
-    inserts: [rows_with_repeats],
-    () => {
-      mine = Mine { ..add_mine(), supplier: scenes.add_account("sam", :supplier, 1) }
-      for (path, field, names) in [
-        ("/suppliers", "name", ["Straße", "STRASSE"]),
-        ("/trucks", "name", ["Straße", "STRASSE"]),
-        ("/orders", "reference", ["PO-1\u{1d}", "\u{2}PO-1"]),
-        ("/credits", "reference", ["CN-1", "CN-1\u{1d}"]),
-      ] {
-        for i, name in names {
-          expect mine.buyer.get(path).text_at("items.{i}.{field}") == name
-        }
+  test_db.run(main.main, steps_before(create_case_fold), inserts: [rows_with_repeats], () => {
+    mine = Mine { ..add_mine(), supplier: scenes.add_account("sam", :supplier, 1) }
+    for (path, field, names) in [
+      ("/suppliers", "name", ["Straße", "STRASSE"]),
+      ("/trucks", "name", ["Straße", "STRASSE"]),
+      ("/orders", "reference", ["PO-1\u{1d}", "\u{2}PO-1"]),
+      ("/credits", "reference", ["CN-1", "CN-1\u{1d}"]),
+    ] {
+      for i, name in names {
+        expect mine.buyer.get(path).text_at("items.{i}.{field}") == name
       }
+    }
 
-      for name in [`{"name":"strasse"}`, `{"name":"STRAẞE"}`, `{"name":"Straſſe"}`] {
-        expect scenes.admin().post("/suppliers", name).text_at("code") == "name_taken"
-        expect mine.shop.post("/trucks", name).text_at("code") == "name_taken"
-      }
+    for name in [`{"name":"strasse"}`, `{"name":"STRAẞE"}`, `{"name":"Straſſe"}`] {
+      expect scenes.admin().post("/suppliers", name).text_at("code") == "name_taken"
+      expect mine.shop.post("/trucks", name).text_at("code") == "name_taken"
+    }
 
-      expect mine.place_order("po-1").text_at("code") == "reference_taken"
-      for reference in ["cn-1", "CN-\u{1d}1"] {
-        expect mine.credit(1, 1, reference).text_at("code") == "reference_taken"
-      }
+    expect mine.place_order("po-1").text_at("code") == "reference_taken"
+    for reference in ["cn-1", "CN-\u{1d}1"] {
+      expect mine.credit(1, 1, reference).text_at("code") == "reference_taken"
+    }
 
-      expect mine.credit(1, 1, "CN-2").status() == 201
-      expect mine.buyer.get("/lines/1").int_at("interim_cents") == 3
-    },
-  )
+    expect mine.credit(1, 1, "CN-2").status() == 201
+    expect mine.buyer.get("/lines/1").int_at("interim_cents") == 3
+  })
 }
 
 test "the database's key for each character is Unicode's, or nothing if it's invisible" {
@@ -1080,6 +1078,8 @@ test "the database refuses another spelling of a name, even from a program that 
         """,
     ]
 
-    for statement in writes { expect refusal_of(statement).contains("name_is_taken_once") }
+    for statement in writes {
+      expect outcome_of(statement).is_refused_by("name_is_taken_once")
+    }
   })
 }
