@@ -1,5 +1,6 @@
 // No route should be able to break the database's rules, so these tests send it bad writes
-// directly.
+// directly. After the helpers, they go from accounts and orders through a tire's life to its
+// credits, and end with upgrades. A list of writes pairs each with the rule that has to refuse it.
 import keys
 import sql
 import unicode
@@ -14,6 +15,8 @@ import ./tread { Depth, Tread }
 with scenarios
 with Keys, keys.KeyChecks = scenes.test_keys()
 
+// ## Helpers
+
 // Line 1 is settled, with tire 1, fitting 1 and failure 1. Line 2 has tire 2, whose failure 2 is
 // disputed, and tire 3, which is at position 1 of truck 3. Accounts 3, 4 and 5 are the shop's, the
 // arbiter's and the supplier's.
@@ -23,6 +26,23 @@ fn set_up() -> Mine {
   _ = mine.dispute(mine.wear_out(mine.order(2, "PO-2"), "a2", 1_000, :defect), :accident)
   _ = mine.deliver(2, ["a3"])
   _ = mine.fit(3, mine.add_truck("T3"), 1, hour(0), 0)
+  mine
+}
+
+// Tire 4 is in stock, and truck 4 has one reading.
+fn set_up_spares() {
+  mine = set_up()
+  _ = mine.deliver(mine.order(1, "PO-3"), ["a4"])
+  _ = mine.read_meter(mine.add_truck("T4"), hour(0), 0)
+}
+
+// Line 3 goes from 100 mm to 20, and has tires 4 to 6. The first two had 80 mm on January 2, 2023,
+// and tire 5 has since been reported as worn at 40, in failure 3.
+fn set_up_tread() -> Mine {
+  mine = set_up()
+  _ = (mine.set_depths(mine.order(3, "PO-3")), mine.deliver(3, ["a4", "a5", "a6"]))
+  _ = (mine.inspect(4, hour(24), 80), mine.inspect(5, hour(24), 80))
+  expect mine.report(5, :wear, 40).status() == 201
   mine
 }
 
@@ -38,61 +58,6 @@ const settle: Sql = """
     from figure)
   update line set settled_at = now(), settled_credit_cents = cents from figure where id = line_id
   """
-
-const bad_writes: List<(Text, Sql)> = [
-  ("tire_is_in_one_place", "{new_fitting} (1, now(), 0, 3, 1, 2)"),
-  ("position_holds_one_tire", "{new_fitting} (1, now(), 0, 2, 3, 1)"),
-  (
-    "retired_tire_gains_by_amendment",
-    """
-      with added as ({new_fitting} (1, '2024-01-01Z', 1000, 1, 1, 2) returning id)
-      insert into reading (fitting_id, truck_id, at, meter) select id, 1, '2024-01-01Z', 1000 from added
-      """,
-  ),
-  (
-    "rewritten_meter_is_on_record",
-    """
-      with read as (update reading set meter = 5 where fitting_id = 1 and meter > 0)
-      update fitting set removed_meter = 5 where id = 1
-      """,
-  ),
-  ("lost_fitting_is_on_record", "delete from fitting where id = 1"),
-  (
-    "retired_tire_is_off_its_truck",
-    "insert into failure (tire_id, supplier_id, reported_cause, report, reported_by) values (3, 1, 'wear', '', 3)",
-  ),
-  ("decided_cause_is_final", "update failure set report = 'changed' where id = 1"),
-  ("answered_failure_stays", "delete from failure where id = 2"),
-  (
-    "cause_is_agreed_or_ruled",
-    "update failure set decided_cause = 'defect', decided_by = 3 where id = 2",
-  ),
-  (
-    "cause_is_agreed_or_ruled",
-    "update failure set decided_cause = 'accident', decided_by = 5 where id = 2",
-  ),
-  ("line_is_not_overfilled", "update line set quantity = 1 where id = 2"),
-  ("line_settles_when_decided", "with figure (line_id, cents) as (values (2, 4000000)), {settle}"),
-  (
-    "settled_line_is_final",
-    "update line set settled_at = null, settled_credit_cents = null where id = 1",
-  ),
-  (
-    "settled_credits_add_up",
-    "insert into credit (line_id, supplier_id, kind, cents, issued_by) values (1, 1, 'interim', 1, 5)",
-  ),
-  (
-    "one_final_credit",
-    "insert into credit (line_id, supplier_id, kind, cents, issued_by) values (1, 1, 'final', 0, 5)",
-  ),
-  ("credit_never_changes", "update credit set reference = 'changed'"),
-  ("credit_is_never_deleted", "delete from credit"),
-  (
-    "order_spends_unused_credit",
-    "insert into purchase_order (supplier_id, reference, placed_by, credit_used_cents) values (1, 'a', 2, 4000001)",
-  ),
-  ("order_spends_no_more_later", "update purchase_order set credit_used_cents = 1"),
-]
 
 type Outcome = saved | refused(status: Int, detail: Text)
 
@@ -129,176 +94,147 @@ fn expect_refusals(writes: [(Text, Sql)]) {
   for (rule, statement) in writes { expect outcome_of(statement).is_refused_by(rule) }
 }
 
-test "the database refuses a write that would break a rule" {
+// Settles line 3, which is owed 4,000,000 cents.
+fn race_to_settle(mine: Mine, is_by_server: Bool) -> Outcome {
+  if not is_by_server {
+    return outcome_of_slow("with figure (line_id, cents) as (values (3, 4000000)), {settle}")
+  }
+
+  reply = mine.settle(3)
+  if reply.status() == 201 { :saved } else { :refused(reply.status(), reply.body) }
+}
+
+// ## Accounts
+
+const bad_accounts: List<(Text, Sql)> = [
+  // An account with no supplier reaches every supplier's rows.
+  ("account_check", "update account set supplier_id = null where id = 5"),
+  ("first_admin_has_no_stored_token", "update account set token_hash = sha256('a') where id = 1"),
+]
+
+test "a supplier's account keeps its supplier, and the first admin has no stored token" {
   with_server(() => {
     _ = set_up()
-    expect_refusals(bad_writes)
+    expect_refusals(bad_accounts)
   })
 }
 
-const side_doors: List<(Text, Sql)> = [
+// ## Names
+
+test "the database's key for each character is Unicode's, or nothing if it's invisible" {
+  set_time_limit(5m)
+  with_server(() => {
+    // The other planes have no letters with a case, and nothing that's invisible.
+    rows = test_db.rows("""
+      select code, name_key(chr(code)) from generate_series(1, x'e0fff'::int) code
+      where (code < x'd800'::int or code between x'e000'::int and x'1ffff'::int or code >= x'e0000'::int)
+        and name_key(chr(code)) <> normalize(chr(code), nfd)
+      """)
+    keys = Map.of(rows, row => (row[0] else "", row[1] else ""))
+    for code in 1..=0x10ffff {
+      c = Char.of(u32(code)) else continue
+      is_invisible = unicode.is_default_ignorable(c) or unicode.category(c) == :control
+      expected = if is_invisible { "" } else { unicode.nfd(unicode.fold_full(unicode.nfd("{c}"))) }
+      expect (code, keys.get("{code}") else unicode.nfd("{c}")) == (code, expected)
+    }
+  })
+}
+
+test "the database refuses another spelling of a name, even from a program that skips the server" {
+  with_server(() => {
+    expect set_up().credit(2, 1, "CN-1").status() == 201
+    writes: List<Sql> = [
+      "insert into supplier (name) values ('andeſ')",
+      "insert into truck (name, positions) values ('T' || chr(8203) || '3', 6)",
+      "insert into purchase_order (supplier_id, reference, placed_by) values (1, 'po-1' || chr(29), 2)",
+      """
+        insert into credit (supplier_id, issued_by, line_id, kind, cents, reference)
+        values (1, 5, 2, 'interim', 1, 'CN-1' || chr(29))
+        """,
+    ]
+
+    for statement in writes {
+      expect outcome_of(statement).is_refused_by("name_is_taken_once")
+    }
+  })
+}
+
+// ## Orders and lines
+
+const overspending: List<(Text, Sql)> = [
   (
-    "failure_starts_unanswered",
-    """
-      insert into failure (tire_id, supplier_id, reported_cause, report, reported_by, decided_cause)
-      values (4, 1, 'defect', '', 3, 'defect')
-      """,
+    "order_spends_unused_credit",
+    "insert into purchase_order (supplier_id, reference, placed_by, credit_used_cents) values (1, 'a', 2, 4000001)",
   ),
+  ("order_spends_no_more_later", "update purchase_order set credit_used_cents = 1"),
+]
+
+test "an order spends only unused credit, and only as it's placed" {
+  with_server(() => {
+    _ = set_up()
+    expect_refusals(overspending)
+  })
+}
+
+// Order 3 has line 3, and uses 500 cents of credit.
+const bad_refunds: List<(Text, Sql)> = [
+  ("order_uses_no_more_than_it_costs", "update line set quantity = 0 where id = 3"),
   (
-    "line_starts_open",
-    """
-      with added as (
-        insert into line (order_id, supplier_id, description, quantity, unit_price_cents,
-          guaranteed_hours, settled_at, settled_credit_cents)
-        values (1, 1, 'a', 1, 1, 1, now(), 0) returning id)
-      {new_credit} select 1, 5, id, 'final', 0 from added
-      """,
+    "order_returns_only_unneeded_credit",
+    "update purchase_order set credit_used_cents = 499 where id = 3",
   ),
-  ("report_and_dispute_stand", "update failure set reported_cause = 'accident' where id = 2"),
-  ("report_and_dispute_stand", "update failure set disputed_cause = null where id = 2"),
-  ("report_and_dispute_stand", "update failure set tire_id = 3 where id = 2"),
-  ("disputed_hours_stand", "update failure set disputed_hours = 7 where id = 2"),
-  ("moved_tire_is_on_record", "update tire set line_id = 3 where id = 1"),
-  ("tire_changes_only_its_line", "update tire set serial = 'B' where id = 4"),
-  ("tire_changes_only_its_line", "update tire set delivered_at = now() where id = 4"),
-  ("tire_changes_only_its_line", "update tire set id = 99 where id = 4"),
+]
+
+test "an order uses no more credit than it costs, and gives back only what it no longer needs" {
+  with_server(() => {
+    expect set_up().place_order("PO-3", credit_used_cents: 500).status() == 201
+    expect_refusals(bad_refunds)
+  })
+}
+
+const bad_lines: List<(Text, Sql)> = [
+  ("line_is_not_overfilled", "update line set quantity = 1 where id = 2"),
   ("line_keeps_its_terms", "update line set quantity = 3 where id = 2"),
   ("line_keeps_its_terms", "update line set unit_price_cents = 1 where id = 2"),
   ("line_keeps_its_terms", "update line set guaranteed_hours = 1 where id = 2"),
   ("line_keeps_its_terms", "update line set order_id = 1 where id = 2"),
   ("line_has_usable_tread", "update line set new_mm = 20, worn_mm = 20 where id = 2"),
   ("line_has_usable_tread", "update line set new_mm = 20 where id = 2"),
-  ("credit_is_interim_or_final", "{new_credit} values (1, 5, 2, 'goodwill', 9000000)"),
-  ("final_credit_settles_its_line", "{new_credit} values (1, 5, 2, 'final', 9000000)"),
-  ("order_uses_no_more_than_it_costs", "update line set quantity = 0 where id = 4"),
-  (
-    "order_returns_only_unneeded_credit",
-    "update purchase_order set credit_used_cents = 499 where id = 4",
-  ),
-  // An account with no supplier reaches every supplier's rows.
-  ("account_check", "update account set supplier_id = null where id = 5"),
-  ("first_admin_has_no_stored_token", "update account set token_hash = sha256('a') where id = 1"),
 ]
 
-test "the database refuses a write that would go around those rules" {
+test "a line keeps its terms and room for its tires, and its depths leave some tread to use" {
   with_server(() => {
-    mine = set_up()
-    _ = mine.deliver(mine.order(2, "PO-3"), ["a4"])
-    expect mine.place_order("PO-4", credit_used_cents: 500).status() == 201
-    expect_refusals(side_doors)
+    _ = set_up()
+    expect_refusals(bad_lines)
   })
 }
 
-// Each of these does to a row what an update alone can't. Order 3 has line 3, and uses credit.
-const rewrites: List<(Text, Sql)> = [
-  (
-    "order_keeps_its_id_and_supplier",
-    """
-      with moved as (update line set supplier_id = 2 where order_id = 3)
-      update purchase_order set supplier_id = 2 where id = 3
-      """,
-  ),
-  (
-    "order_keeps_its_id_and_supplier",
-    """
-      with moved as (
-        update purchase_order set id = 99, reference = 'a', credit_used_cents = 0 where id = 3 returning *)
-      insert into purchase_order (id, supplier_id, reference, placed_by) select 3, 1, 'PO-4', 2 from moved
-      """,
-  ),
-  (
-    "order_is_never_deleted",
-    """
-      with gone as (delete from purchase_order where id = 3 returning *)
-      insert into purchase_order (id, supplier_id, reference, placed_by) select 3, 1, 'PO-4', 2 from gone
-      """,
-  ),
-  (
-    "line_keeps_its_id",
-    """
-      with moved as (update line set id = 99 where id = 2 returning *)
-      insert into line select 2, order_id, supplier_id, description, quantity, 1, 1 from moved
-      """,
-  ),
-  (
-    "line_is_never_deleted",
-    """
-      with gone as (delete from line where id = 2 returning *)
-      insert into line select 2, order_id, supplier_id, description, quantity, 1, 1 from gone
-      """,
-  ),
-  (
-    "used_tire_is_never_deleted",
-    """
-      with gone as (delete from tire where id = 1 returning *)
-      insert into tire select 1, 3, supplier_id, serial, delivered_at from gone
-      """,
-  ),
+// ## Tires, fittings and hours
+
+const rewritten_tires: List<(Text, Sql)> = [
+  ("tire_changes_only_its_line", "update tire set serial = 'B' where id = 4"),
+  ("tire_changes_only_its_line", "update tire set delivered_at = now() where id = 4"),
+  ("tire_changes_only_its_line", "update tire set id = 99 where id = 4"),
 ]
 
-fn set_up_spending() -> Mine {
-  mine = set_up()
-  expect mine.place_order("PO-3", credit_used_cents: 500).status() == 201
-  _ = (mine.shop.delete("/fittings/3"), mine.fit(3, 3, 1, hour(0), 0))
-  _ = scenes.add_supplier("rival")
-  mine
-}
-
-test "the database refuses to move spent credit, change a price or take a settled line's tire" {
-  (rule, statement) = each(rewrites)
+test "a tire keeps its id, its serial and its delivery" {
   with_server(() => {
-    _ = set_up_spending()
-    expect outcome_of(statement).is_refused_by(rule)
+    set_up_spares()
+    expect_refusals(rewritten_tires)
   })
 }
 
-// Each table of a supplier's business, with the columns that a copy of a row takes.
-const business: List<(Sql, Sql)> = [
-  ("amendment", "*"),
-  ("credit", "*"),
-  ("failure", "id, tire_id, supplier_id, reported_cause, report, reported_by"),
-  ("fitting", "*"),
-  ("inspection", "*"),
-  ("line", "*"),
-  ("purchase_order", "*"),
-  ("tire", "*"),
+const overlapping_fittings: List<(Text, Sql)> = [
+  ("tire_is_in_one_place", "{new_fitting} (1, now(), 0, 3, 1, 2)"),
+  ("position_holds_one_tire", "{new_fitting} (1, now(), 0, 2, 3, 1)"),
 ]
 
-// Otherwise the new row would take over the old one's tires, hours or credits, on other terms.
-test "no order, or row that's in use under one, can give up its id to a new row" {
-  (is_deleted, (rows, columns)) = (each(true, false), each(business))
-  vacate: Sql = if is_deleted { "delete from {rows}" } else { "update {rows} set id = -id" }
+test "the database keeps a tire in one place, and one tire in a position" {
   with_server(() => {
-    mine = set_up_spending()
-    _ = (mine.set_depths(3), mine.deliver(3, ["a4"]), mine.inspect(4, hour(0), 90))
-    _ = mine.agree(mine.report(4, :wear, 90).int_at("id"))
-    ids = test_db.rows("select id from {rows} order by id")
-    expect not ids.is_empty()
-    for id in ids {
-      outcome = outcome_of("""
-        with gone as ({vacate} where id::text = {id[0]} returning *)
-        insert into {rows} select {columns} from jsonb_populate_record(null::public.{rows},
-          (select to_jsonb(gone) || jsonb_build_object('id', abs(id), 'reference', 'a', 'serial', 'A')
-            from gone))
-        """)
-
-      // A mistake in the statement would be refused too, but in other words.
-      expect outcome.is_refused_by("broke the rule") or outcome.is_refused_by("violates")
-    }
+    _ = set_up()
+    expect_refusals(overlapping_fittings)
   })
 }
-
-test "each table that names a supplier is in that list, apart from the accounts" {
-  with_server(() => {
-    found = test_db.rows("""
-      select table_name from information_schema.columns
-      where column_name = 'supplier_id' and table_name <> 'account'
-      """)
-    expect found.size == business.size
-  })
-}
-
-// ## Hours
 
 // Fits tire 4 to truck 3 at the start of 2024, with the meter at 50. The rest of the statement
 // gives the truck, the time and the meter of the fitting's reading.
@@ -337,13 +273,6 @@ const unearned_hours: List<(Text, Sql)> = [
   ("fitting_keeps_its_place", "update fitting set tire_id = 4 where id = 3"),
 ]
 
-// Tire 4 is in stock, and truck 4 has one reading.
-fn set_up_spares() {
-  mine = set_up()
-  _ = mine.deliver(mine.order(1, "PO-3"), ["a4"])
-  _ = mine.read_meter(mine.add_truck("T4"), hour(0), 0)
-}
-
 test "the database refuses hours that aren't on a truck's meter, or come before delivery" {
   with_server(() => {
     set_up_spares()
@@ -360,7 +289,155 @@ test "the database refuses hours that aren't on a truck's meter, or come before 
   })
 }
 
+// ## Inspections
+
+const new_inspection: Sql = "insert into inspection (supplier_id, tire_id, at, tread_mm) values"
+
+const bad_inspections: List<(Text, Sql)> = [
+  ("one_inspection_at_a_time", "{new_inspection} (1, 4, '2023-01-02Z', 80)"),
+  ("would have grown", "{new_inspection} (1, 4, '2023-01-03Z', 81)"),
+  ("would have grown", "{new_inspection} (1, 4, '2023-01-01Z', 79)"),
+  ("inspection_fits_its_tire", "{new_inspection} (1, 4, '2022-12-31Z', 90)"),
+  ("inspection_fits_its_tire", "{new_inspection} (1, 4, '2023-01-01Z', 101)"),
+  ("inspection_fits_its_tire", "{new_inspection} (1, 3, '2023-01-01Z', 50)"),
+  ("inspection_never_changes", "update inspection set tread_mm = 79 where tire_id = 4"),
+  ("retired_tire_gains_no_inspection", "{new_inspection} (1, 5, '2023-01-01Z', 90)"),
+  ("retired_tire_loses_no_inspection", "delete from inspection where tire_id = 5"),
+  ("inspected_line_keeps_its_depths", "update line set worn_mm = 30 where id = 3"),
+  (
+    "inspected_tire_is_never_deleted",
+    """
+      with gone as (delete from tire where id = 4 returning *)
+      insert into tire select 4, line_id, supplier_id, serial, now() from gone
+      """,
+  ),
+]
+
+test "the database refuses an inspection that can't be true, or that comes too late" {
+  with_server(() => {
+    _ = set_up_tread()
+    expect_refusals(bad_inspections)
+    expect outcome_of("{new_inspection} (1, 4, '2023-01-01Z', 100)") == :saved
+  })
+}
+
+// ## Failures
+
+const bad_failures: List<(Text, Sql)> = [
+  (
+    "retired_tire_is_off_its_truck",
+    "insert into failure (tire_id, supplier_id, reported_cause, report, reported_by) values (3, 1, 'wear', '', 3)",
+  ),
+  (
+    "failure_starts_unanswered",
+    """
+      insert into failure (tire_id, supplier_id, reported_cause, report, reported_by, decided_cause)
+      values (4, 1, 'defect', '', 3, 'defect')
+      """,
+  ),
+  (
+    "cause_is_agreed_or_ruled",
+    "update failure set decided_cause = 'defect', decided_by = 3 where id = 2",
+  ),
+  (
+    "cause_is_agreed_or_ruled",
+    "update failure set decided_cause = 'accident', decided_by = 5 where id = 2",
+  ),
+  ("decided_cause_is_final", "update failure set report = 'changed' where id = 1"),
+  ("answered_failure_stays", "delete from failure where id = 2"),
+  ("report_and_dispute_stand", "update failure set reported_cause = 'accident' where id = 2"),
+  ("report_and_dispute_stand", "update failure set disputed_cause = null where id = 2"),
+  ("report_and_dispute_stand", "update failure set tire_id = 3 where id = 2"),
+  ("disputed_hours_stand", "update failure set disputed_hours = 7 where id = 2"),
+]
+
+test "the database lets a cause be decided only by agreement or a ruling, and keeps what was said" {
+  with_server(() => {
+    set_up_spares()
+    expect_refusals(bad_failures)
+  })
+}
+
+const new_report: Sql = """
+  insert into failure (supplier_id, reported_cause, report, reported_by, tire_id, reported_tread_mm)
+  select 1, 'wear', '', 3,
+  """
+
+const decide: Sql = "update failure set decided_cause = reported_cause"
+
+// Failure 2 has no depth, and tire 7 is on a line that has none.
+const bad_depths: List<(Text, Sql)> = [
+  ("reported_depth_fits_its_tire", "{new_report} 6, null"),
+  ("reported_depth_fits_its_tire", "{new_report} 6, 101"),
+  ("reported_depth_fits_its_tire", "{new_report} 4, 81"),
+  ("reported_depth_fits_its_tire", "{new_report} 7, 40"),
+  ("reported_and_disputed_depths_stand", "update failure set reported_tread_mm = 20 where id = 3"),
+  ("reported_and_disputed_depths_stand", "update failure set reported_tread_mm = 20 where id = 2"),
+  ("depth_is_part_of_a_dispute", "update failure set disputed_tread_mm = 60 where id = 3"),
+  ("depth_is_part_of_a_dispute", "update failure set disputed_tread_mm = 60 where id = 2"),
+  ("depth_is_decided_with_its_cause", "update failure set decided_tread_mm = 40 where id = 3"),
+  ("depth_is_decided_with_its_cause", "{decide}, decided_by = 4 where id = 3"),
+  (
+    "depth_is_decided_with_its_cause",
+    "{decide}, decided_by = 4, decided_tread_mm = 40 where id = 2",
+  ),
+  ("cause_is_agreed_or_ruled", "{decide}, decided_by = 3, decided_tread_mm = 40 where id = 3"),
+  ("depth_is_agreed_or_ruled", "{decide}, decided_by = 5, decided_tread_mm = 60 where id = 3"),
+  ("answered_depth_fits_its_line", "{decide}, decided_by = 4, decided_tread_mm = 101 where id = 3"),
+  (
+    "answered_depth_fits_its_line",
+    "update failure set disputed_cause = 'wear', disputed_tread_mm = 101 where id = 3",
+  ),
+]
+
+test "the database lets a depth be decided only by agreement or a ruling, and only once" {
+  with_server(() => {
+    mine = set_up_tread()
+    _ = mine.deliver(mine.order(1, "PO-4"), ["a7"])
+    expect_refusals(bad_depths)
+
+    _ = (mine.set_depths(4), mine.report(7, :wear, 40), mine.dispute(3, :wear, tread_mm: 60))
+    expect_refusals([
+      ("reported_line_keeps_its_depths", "update line set worn_mm = 30 where id = 4"),
+      (
+        "reported_and_disputed_depths_stand",
+        "update failure set disputed_tread_mm = 61 where id = 3",
+      ),
+    ])
+
+    expect outcome_of("{decide}, decided_by = 4, decided_tread_mm = 50 where id = 3") == :saved
+    expect_refusals([
+      ("decided_cause_is_final", "update failure set decided_tread_mm = 51 where id = 3"),
+    ])
+  })
+}
+
 // ## Amendments
+
+const unrecorded_amendments: List<(Text, Sql)> = [
+  (
+    "retired_tire_gains_by_amendment",
+    """
+      with added as ({new_fitting} (1, '2024-01-01Z', 1000, 1, 1, 2) returning id)
+      insert into reading (fitting_id, truck_id, at, meter) select id, 1, '2024-01-01Z', 1000 from added
+      """,
+  ),
+  (
+    "rewritten_meter_is_on_record",
+    """
+      with read as (update reading set meter = 5 where fitting_id = 1 and meter > 0)
+      update fitting set removed_meter = 5 where id = 1
+      """,
+  ),
+  ("lost_fitting_is_on_record", "delete from fitting where id = 1"),
+]
+
+test "a settled tire's fittings can't be added to, rewritten or deleted without an entry" {
+  with_server(() => {
+    _ = set_up()
+    expect_refusals(unrecorded_amendments)
+  })
+}
 
 // Each of these keeps the fitting's readings in step with it. `chosen` has its id.
 const quiet_changes: List<Sql> = [
@@ -507,103 +584,197 @@ test "a meter is corrected only within the rules, on an open line, and with an e
   })
 }
 
-// ## Tread
-
-// Line 3 goes from 100 mm to 20, and has tires 4 to 6. The first two had 80 mm on January 2, 2023,
-// and tire 5 has since been reported as worn at 40, in failure 3.
-fn set_up_tread() -> Mine {
-  mine = set_up()
-  _ = (mine.set_depths(mine.order(3, "PO-3")), mine.deliver(3, ["a4", "a5", "a6"]))
-  _ = (mine.inspect(4, hour(24), 80), mine.inspect(5, hour(24), 80))
-  expect mine.report(5, :wear, 40).status() == 201
-  mine
-}
-
-const new_inspection: Sql = "insert into inspection (supplier_id, tire_id, at, tread_mm) values"
-
-const bad_inspections: List<(Text, Sql)> = [
-  ("one_inspection_at_a_time", "{new_inspection} (1, 4, '2023-01-02Z', 80)"),
-  ("would have grown", "{new_inspection} (1, 4, '2023-01-03Z', 81)"),
-  ("would have grown", "{new_inspection} (1, 4, '2023-01-01Z', 79)"),
-  ("inspection_fits_its_tire", "{new_inspection} (1, 4, '2022-12-31Z', 90)"),
-  ("inspection_fits_its_tire", "{new_inspection} (1, 4, '2023-01-01Z', 101)"),
-  ("inspection_fits_its_tire", "{new_inspection} (1, 3, '2023-01-01Z', 50)"),
-  ("inspection_never_changes", "update inspection set tread_mm = 79 where tire_id = 4"),
-  ("retired_tire_gains_no_inspection", "{new_inspection} (1, 5, '2023-01-01Z', 90)"),
-  ("retired_tire_loses_no_inspection", "delete from inspection where tire_id = 5"),
-  ("inspected_line_keeps_its_depths", "update line set worn_mm = 30 where id = 3"),
-  (
-    "inspected_tire_is_never_deleted",
-    """
-      with gone as (delete from tire where id = 4 returning *)
-      insert into tire select 4, line_id, supplier_id, serial, now() from gone
-      """,
-  ),
-]
-
-test "the database refuses an inspection that can't be true, or that comes too late" {
+test "an amendment that skips the server can't slip past a settlement" {
+  is_by_server = each(true, false)
   with_server(() => {
-    _ = set_up_tread()
-    expect_refusals(bad_inspections)
-    expect outcome_of("{new_inspection} (1, 4, '2023-01-01Z', 100)") == :saved
+    mine = set_up()
+    _ = mine.agree(mine.wear_out(mine.order(1, "PO-3"), "a4", 1_000, :defect))
+    voiding = Entry { fitting: 4, kind: "voided", by: 4 }.with_deletion()
+    _ = scenes.at_once(() => outcome_of_slow(voiding), () => race_to_settle(mine, is_by_server))
+
+    _ = mine.settle(3)
+    expect mine.buyer.get("/lines/3").int_at("settled_credit_cents") == mine.credit_due(3)
   })
 }
 
-const new_report: Sql = """
-  insert into failure (supplier_id, reported_cause, report, reported_by, tire_id, reported_tread_mm)
-  select 1, 'wear', '', 3,
+// ## Moves
+
+// The parts of a move, which are right for an arbiter's move of tire 3 to line 3.
+data Move { tire: Int = 3, to: Int = 3, by: Int = 4, from: Sql = "line_id", reason: Sql = "'a'" }
+
+fn Move.entry(self) -> Sql {
   """
+    insert into amendment (kind, tire_id, supplier_id, serial, from_line_id, line_id, amended_by, reason)
+    select 'moved', id, supplier_id, serial, {@from}, {@to}::bigint, {@by}::bigint, {@reason}
+    from tire where id = {@tire}
+    """
+}
 
-const decide: Sql = "update failure set decided_cause = reported_cause"
+fn Move.statement(self) -> Sql {
+  """
+    with entry as ({@entry()} returning tire_id, line_id)
+    update tire set line_id = entry.line_id from entry where id = tire_id
+    """
+}
 
-// Failure 2 has no depth, and tire 7 is on a line that has none.
-const bad_depths: List<(Text, Sql)> = [
-  ("reported_depth_fits_its_tire", "{new_report} 6, null"),
-  ("reported_depth_fits_its_tire", "{new_report} 6, 101"),
-  ("reported_depth_fits_its_tire", "{new_report} 4, 81"),
-  ("reported_depth_fits_its_tire", "{new_report} 7, 40"),
-  ("reported_and_disputed_depths_stand", "update failure set reported_tread_mm = 20 where id = 3"),
-  ("reported_and_disputed_depths_stand", "update failure set reported_tread_mm = 20 where id = 2"),
-  ("depth_is_part_of_a_dispute", "update failure set disputed_tread_mm = 60 where id = 3"),
-  ("depth_is_part_of_a_dispute", "update failure set disputed_tread_mm = 60 where id = 2"),
-  ("depth_is_decided_with_its_cause", "update failure set decided_tread_mm = 40 where id = 3"),
-  ("depth_is_decided_with_its_cause", "{decide}, decided_by = 4 where id = 3"),
-  (
-    "depth_is_decided_with_its_cause",
-    "{decide}, decided_by = 4, decided_tread_mm = 40 where id = 2",
-  ),
-  ("cause_is_agreed_or_ruled", "{decide}, decided_by = 3, decided_tread_mm = 40 where id = 3"),
-  ("depth_is_agreed_or_ruled", "{decide}, decided_by = 5, decided_tread_mm = 60 where id = 3"),
-  ("answered_depth_fits_its_line", "{decide}, decided_by = 4, decided_tread_mm = 101 where id = 3"),
-  (
-    "answered_depth_fits_its_line",
-    "update failure set disputed_cause = 'wear', disputed_tread_mm = 101 where id = 3",
-  ),
+test "a tire changes line only with a true entry, and each entry is used once" {
+  with_server(() => {
+    mine = set_up()
+    _ = (mine.order(2, "PO-3"), add_mine("rival").order(1, "R-1"))
+    unrecorded: Sql = "update tire set line_id = 3 where id = 3"
+    expect_refusals([
+      ("moved_tire_is_on_record", unrecorded),
+      ("moved_tire_is_on_record", "update tire set line_id = 3 where id = 1"),
+      ("amendment_names_its_tire", Move {}.entry()),
+      ("move_starts_where_its_tire_is", Move { from: "1" }.statement()),
+      ("amendment_fits_its_kind", Move { to: 2 }.statement()),
+      ("amendment_fits_its_kind", Move { reason: "null" }.statement()),
+      ("entry_is_made_by_its_role", Move { by: 2 }.statement()),
+      ("entry_is_made_by_its_role", Move { by: 5 }.statement()),
+      ("amendment_supplier_id_line_id_fkey", Move { to: 4 }.statement()),
+    ])
+
+    expect outcome_of(Move { by: 3 }.statement()) == :saved
+    expect_refusals([
+      ("move_starts_where_its_tire_is", Move { from: "2" }.entry()),
+      ("moved_tire_is_on_record", "update tire set line_id = 2 where id = 3"),
+    ])
+
+    expect outcome_of(Move { to: 2 }.statement()) == :saved
+    expect outcome_of(unrecorded).is_refused_by("moved_tire_is_on_record")
+    expect mine.supplier.get("/amendments?line_id=3").int_at("items.size") == 2
+  })
+}
+
+test "a tire moves only between open lines, and only to one that has room" {
+  with_server(() => {
+    mine = set_up()
+    _ = mine.order(1, "PO-3")
+    expect_refusals([
+      ("moved_tire_leaves_an_open_line", Move { tire: 1 }.statement()),
+      ("amended_line_is_open", Move { to: 1 }.statement()),
+    ])
+
+    _ = mine.deliver(3, ["a4"])
+    expect outcome_of(Move {}.statement()).is_refused_by("line_is_not_overfilled")
+  })
+}
+
+test "a move that skips the server can't slip past a settlement" {
+  is_by_server = each(true, false)
+  with_server(() => {
+    mine = set_up()
+    _ = mine.agree(mine.wear_out(mine.order(1, "PO-3"), "a4", 1_000, :defect))
+    _ = mine.order(1, "PO-4")
+    move = Move { tire: 4, to: 4 }.statement()
+    (moved, _) =
+      scenes.at_once(() => outcome_of_slow(move), () => race_to_settle(mine, is_by_server))
+
+    is_moved = moved == :saved
+    expect mine.buyer.get("/lines/3").contains("settled_at") == not is_moved
+    expect mine.credit_due(if is_moved { 4 } else { 3 }) == 4_000_000
+  })
+}
+
+test "a retired tire moves only in an arbiter's name" {
+  with_server(() => {
+    _ = set_up().order(1, "PO-3")
+    expect outcome_of(Move { tire: 2, by: 3 }.statement())
+      .is_refused_by("retired_tire_moves_by_an_arbiter")
+    expect outcome_of(Move { tire: 2 }.statement()) == :saved
+  })
+}
+
+test "a tire moves only to a line that each of its depths fits" {
+  (inspected, reported, disputed, ruled) =
+    each((90, 40, 40, 40), (none, 90, 40, 40), (none, 40, 90, 40), (none, 40, 40, 90))
+  with_server(() => {
+    mine = add_mine()
+    _ = (mine.set_depths(mine.order(1)), mine.deliver(1, ["a1"]), mine.order(1, "PO-2"))
+    if inspected is some(depth) {
+      _ = (mine.inspect(1, hour(0), depth), mine.inspect(1, hour(9), 50))
+    }
+
+    _ = (mine.report(1, :wear, reported), mine.dispute(1, :defect, tread_mm: disputed))
+    expect mine.rule(1, :wear, ruled).status() == 200
+
+    move = Move { tire: 1, to: 2 }.statement()
+    expect outcome_of(move).is_refused_by("moved_depths_fit_their_line")
+    _ = mine.set_depths(2, 89)
+    expect outcome_of(move).is_refused_by("moved_depths_fit_their_line")
+    _ = mine.set_depths(2, 90)
+    expect outcome_of(move) == :saved
+  })
+}
+
+// Each of these would do by itself, but not along with the tire's move to line 4, whose new tires
+// have 85 mm.
+const deeper: List<(Int, Sql)> = [
+  (6, "{new_inspection} (1, 6, '2023-01-01Z', 90)"),
+  (6, "{new_report} 6, 90"),
+  (5, "update failure set disputed_cause = 'wear', disputed_tread_mm = 90 where id = 3"),
+  (4, "update line set new_mm = 79 where id = 4"),
 ]
 
-test "the database lets a depth be decided only by agreement or a ruling, and only once" {
+test "a move and a depth that skip the server can't slip past each other" {
+  (tire, statement) = each(deeper)
   with_server(() => {
     mine = set_up_tread()
-    _ = mine.deliver(mine.order(1, "PO-4"), ["a7"])
-    expect_refusals(bad_depths)
-
-    _ = (mine.set_depths(4), mine.report(7, :wear, 40), mine.dispute(3, :wear, tread_mm: 60))
-    expect_refusals([
-      ("reported_line_keeps_its_depths", "update line set worn_mm = 30 where id = 4"),
-      (
-        "reported_and_disputed_depths_stand",
-        "update failure set disputed_tread_mm = 61 where id = 3",
-      ),
-    ])
-
-    expect outcome_of("{decide}, decided_by = 4, decided_tread_mm = 50 where id = 3") == :saved
-    expect_refusals([
-      ("decided_cause_is_final", "update failure set decided_tread_mm = 51 where id = 3"),
-    ])
+    _ = mine.set_depths(mine.order(1, "PO-4"), 85)
+    move = Move { tire, to: 4 }.statement()
+    outcomes = scenes.at_once(() => outcome_of_slow(move), () => outcome_of_slow(statement))
+    expect outcomes is (:saved, :refused(_, _)) | (:refused(_, _), :saved)
   })
 }
 
-// ## Credits
+// ## Credits and settling
+
+const bad_credits: List<(Text, Sql)> = [
+  ("credit_is_interim_or_final", "{new_credit} values (1, 5, 2, 'goodwill', 9000000)"),
+  ("credit_never_changes", "update credit set reference = 'changed'"),
+  ("credit_is_never_deleted", "delete from credit"),
+]
+
+test "a credit is interim or final, and never changes" {
+  with_server(() => {
+    _ = set_up()
+    expect_refusals(bad_credits)
+  })
+}
+
+const bad_settlements: List<(Text, Sql)> = [
+  (
+    "line_starts_open",
+    """
+      with added as (
+        insert into line (order_id, supplier_id, description, quantity, unit_price_cents,
+          guaranteed_hours, settled_at, settled_credit_cents)
+        values (1, 1, 'a', 1, 1, 1, now(), 0) returning id)
+      {new_credit} select 1, 5, id, 'final', 0 from added
+      """,
+  ),
+  ("line_settles_when_decided", "with figure (line_id, cents) as (values (2, 4000000)), {settle}"),
+  (
+    "settled_line_is_final",
+    "update line set settled_at = null, settled_credit_cents = null where id = 1",
+  ),
+  (
+    "settled_credits_add_up",
+    "insert into credit (line_id, supplier_id, kind, cents, issued_by) values (1, 1, 'interim', 1, 5)",
+  ),
+  (
+    "one_final_credit",
+    "insert into credit (line_id, supplier_id, kind, cents, issued_by) values (1, 1, 'final', 0, 5)",
+  ),
+  ("final_credit_settles_its_line", "{new_credit} values (1, 5, 2, 'final', 9000000)"),
+]
+
+test "a line settles once, when its tires are decided, and with one final credit" {
+  with_server(() => {
+    _ = set_up()
+    expect_refusals(bad_settlements)
+  })
+}
 
 fn outcome_of_interim(line: Int, cents: Int) -> Outcome {
   outcome_of("{new_credit} values (1, 5, {line}, 'interim', {cents})")
@@ -750,29 +921,6 @@ test "two interim credits that skip the server can't pass the shortfall together
   })
 }
 
-// Settles line 3, which is owed 4,000,000 cents.
-fn race_to_settle(mine: Mine, is_by_server: Bool) -> Outcome {
-  if not is_by_server {
-    return outcome_of_slow("with figure (line_id, cents) as (values (3, 4000000)), {settle}")
-  }
-
-  reply = mine.settle(3)
-  if reply.status() == 201 { :saved } else { :refused(reply.status(), reply.body) }
-}
-
-test "an amendment that skips the server can't slip past a settlement" {
-  is_by_server = each(true, false)
-  with_server(() => {
-    mine = set_up()
-    _ = mine.agree(mine.wear_out(mine.order(1, "PO-3"), "a4", 1_000, :defect))
-    voiding = Entry { fitting: 4, kind: "voided", by: 4 }.with_deletion()
-    _ = scenes.at_once(() => outcome_of_slow(voiding), () => race_to_settle(mine, is_by_server))
-
-    _ = mine.settle(3)
-    expect mine.buyer.get("/lines/3").int_at("settled_credit_cents") == mine.credit_due(3)
-  })
-}
-
 test "a wrong figure counts as the server's fault, and not the caller's" {
   with_server(() => {
     mine = set_up()
@@ -782,132 +930,114 @@ test "a wrong figure counts as the server's fault, and not the caller's" {
   })
 }
 
-// ## Moves
+// ## Putting a new row in an old one's place
 
-// The parts of a move, which are right for an arbiter's move of tire 3 to line 3.
-data Move { tire: Int = 3, to: Int = 3, by: Int = 4, from: Sql = "line_id", reason: Sql = "'a'" }
-
-fn Move.entry(self) -> Sql {
-  """
-    insert into amendment (kind, tire_id, supplier_id, serial, from_line_id, line_id, amended_by, reason)
-    select 'moved', id, supplier_id, serial, {@from}, {@to}::bigint, {@by}::bigint, {@reason}
-    from tire where id = {@tire}
+// Each of these does to a row what an update alone can't. Order 3 has line 3, and uses credit.
+const row_swaps: List<(Text, Sql)> = [
+  (
+    "order_keeps_its_id_and_supplier",
     """
-}
-
-fn Move.statement(self) -> Sql {
-  """
-    with entry as ({@entry()} returning tire_id, line_id)
-    update tire set line_id = entry.line_id from entry where id = tire_id
+      with moved as (update line set supplier_id = 2 where order_id = 3)
+      update purchase_order set supplier_id = 2 where id = 3
+      """,
+  ),
+  (
+    "order_keeps_its_id_and_supplier",
     """
-}
-
-test "a tire changes line only with a true entry, and each entry is used once" {
-  with_server(() => {
-    mine = set_up()
-    _ = (mine.order(2, "PO-3"), add_mine("rival").order(1, "R-1"))
-    unrecorded: Sql = "update tire set line_id = 3 where id = 3"
-    expect_refusals([
-      ("moved_tire_is_on_record", unrecorded),
-      ("amendment_names_its_tire", Move {}.entry()),
-      ("move_starts_where_its_tire_is", Move { from: "1" }.statement()),
-      ("amendment_fits_its_kind", Move { to: 2 }.statement()),
-      ("amendment_fits_its_kind", Move { reason: "null" }.statement()),
-      ("entry_is_made_by_its_role", Move { by: 2 }.statement()),
-      ("entry_is_made_by_its_role", Move { by: 5 }.statement()),
-      ("amendment_supplier_id_line_id_fkey", Move { to: 4 }.statement()),
-    ])
-
-    expect outcome_of(Move { by: 3 }.statement()) == :saved
-    expect_refusals([
-      ("move_starts_where_its_tire_is", Move { from: "2" }.entry()),
-      ("moved_tire_is_on_record", "update tire set line_id = 2 where id = 3"),
-    ])
-
-    expect outcome_of(Move { to: 2 }.statement()) == :saved
-    expect outcome_of(unrecorded).is_refused_by("moved_tire_is_on_record")
-    expect mine.supplier.get("/amendments?line_id=3").int_at("items.size") == 2
-  })
-}
-
-test "a tire moves only between open lines, and only to one that has room" {
-  with_server(() => {
-    mine = set_up()
-    _ = mine.order(1, "PO-3")
-    expect_refusals([
-      ("moved_tire_leaves_an_open_line", Move { tire: 1 }.statement()),
-      ("amended_line_is_open", Move { to: 1 }.statement()),
-    ])
-
-    _ = mine.deliver(3, ["a4"])
-    expect outcome_of(Move {}.statement()).is_refused_by("line_is_not_overfilled")
-  })
-}
-
-test "a move that skips the server can't slip past a settlement" {
-  is_by_server = each(true, false)
-  with_server(() => {
-    mine = set_up()
-    _ = mine.agree(mine.wear_out(mine.order(1, "PO-3"), "a4", 1_000, :defect))
-    _ = mine.order(1, "PO-4")
-    move = Move { tire: 4, to: 4 }.statement()
-    (moved, _) =
-      scenes.at_once(() => outcome_of_slow(move), () => race_to_settle(mine, is_by_server))
-
-    is_moved = moved == :saved
-    expect mine.buyer.get("/lines/3").contains("settled_at") == not is_moved
-    expect mine.credit_due(if is_moved { 4 } else { 3 }) == 4_000_000
-  })
-}
-
-test "a retired tire moves only in an arbiter's name" {
-  with_server(() => {
-    _ = set_up().order(1, "PO-3")
-    expect outcome_of(Move { tire: 2, by: 3 }.statement())
-      .is_refused_by("retired_tire_moves_by_an_arbiter")
-    expect outcome_of(Move { tire: 2 }.statement()) == :saved
-  })
-}
-
-test "a tire moves only to a line that each of its depths fits" {
-  (inspected, reported, disputed, ruled) =
-    each((90, 40, 40, 40), (none, 90, 40, 40), (none, 40, 90, 40), (none, 40, 40, 90))
-  with_server(() => {
-    mine = add_mine()
-    _ = (mine.set_depths(mine.order(1)), mine.deliver(1, ["a1"]), mine.order(1, "PO-2"))
-    if inspected is some(depth) {
-      _ = (mine.inspect(1, hour(0), depth), mine.inspect(1, hour(9), 50))
-    }
-
-    _ = (mine.report(1, :wear, reported), mine.dispute(1, :defect, tread_mm: disputed))
-    expect mine.rule(1, :wear, ruled).status() == 200
-
-    move = Move { tire: 1, to: 2 }.statement()
-    expect outcome_of(move).is_refused_by("moved_depths_fit_their_line")
-    _ = mine.set_depths(2, 89)
-    expect outcome_of(move).is_refused_by("moved_depths_fit_their_line")
-    _ = mine.set_depths(2, 90)
-    expect outcome_of(move) == :saved
-  })
-}
-
-// Each of these would do by itself, but not along with the tire's move to line 4, whose new tires
-// have 85 mm.
-const deeper: List<(Int, Sql)> = [
-  (6, "{new_inspection} (1, 6, '2023-01-01Z', 90)"),
-  (6, "{new_report} 6, 90"),
-  (5, "update failure set disputed_cause = 'wear', disputed_tread_mm = 90 where id = 3"),
-  (4, "update line set new_mm = 79 where id = 4"),
+      with moved as (
+        update purchase_order set id = 99, reference = 'a', credit_used_cents = 0 where id = 3 returning *)
+      insert into purchase_order (id, supplier_id, reference, placed_by) select 3, 1, 'PO-4', 2 from moved
+      """,
+  ),
+  (
+    "order_is_never_deleted",
+    """
+      with gone as (delete from purchase_order where id = 3 returning *)
+      insert into purchase_order (id, supplier_id, reference, placed_by) select 3, 1, 'PO-4', 2 from gone
+      """,
+  ),
+  (
+    "line_keeps_its_id",
+    """
+      with moved as (update line set id = 99 where id = 2 returning *)
+      insert into line select 2, order_id, supplier_id, description, quantity, 1, 1 from moved
+      """,
+  ),
+  (
+    "line_is_never_deleted",
+    """
+      with gone as (delete from line where id = 2 returning *)
+      insert into line select 2, order_id, supplier_id, description, quantity, 1, 1 from gone
+      """,
+  ),
+  (
+    "used_tire_is_never_deleted",
+    """
+      with gone as (delete from tire where id = 1 returning *)
+      insert into tire select 1, 3, supplier_id, serial, delivered_at from gone
+      """,
+  ),
 ]
 
-test "a move and a depth that skip the server can't slip past each other" {
-  (tire, statement) = each(deeper)
+fn set_up_spending() -> Mine {
+  mine = set_up()
+  expect mine.place_order("PO-3", credit_used_cents: 500).status() == 201
+  _ = (mine.shop.delete("/fittings/3"), mine.fit(3, 3, 1, hour(0), 0))
+  _ = scenes.add_supplier("rival")
+  mine
+}
+
+test "the database refuses to move spent credit, change a price or take a settled line's tire" {
+  (rule, statement) = each(row_swaps)
   with_server(() => {
-    mine = set_up_tread()
-    _ = mine.set_depths(mine.order(1, "PO-4"), 85)
-    move = Move { tire, to: 4 }.statement()
-    outcomes = scenes.at_once(() => outcome_of_slow(move), () => outcome_of_slow(statement))
-    expect outcomes is (:saved, :refused(_, _)) | (:refused(_, _), :saved)
+    _ = set_up_spending()
+    expect outcome_of(statement).is_refused_by(rule)
+  })
+}
+
+// Each table of a supplier's business, with the columns that a copy of a row takes.
+const business: List<(Sql, Sql)> = [
+  ("amendment", "*"),
+  ("credit", "*"),
+  ("failure", "id, tire_id, supplier_id, reported_cause, report, reported_by"),
+  ("fitting", "*"),
+  ("inspection", "*"),
+  ("line", "*"),
+  ("purchase_order", "*"),
+  ("tire", "*"),
+]
+
+// Otherwise the new row would take over the old one's tires, hours or credits, on other terms.
+test "no order, or row that's in use under one, can give up its id to a new row" {
+  (is_deleted, (rows, columns)) = (each(true, false), each(business))
+  vacate: Sql = if is_deleted { "delete from {rows}" } else { "update {rows} set id = -id" }
+  with_server(() => {
+    mine = set_up_spending()
+    _ = (mine.set_depths(3), mine.deliver(3, ["a4"]), mine.inspect(4, hour(0), 90))
+    _ = mine.agree(mine.report(4, :wear, 90).int_at("id"))
+    ids = test_db.rows("select id from {rows} order by id")
+    expect not ids.is_empty()
+    for id in ids {
+      outcome = outcome_of("""
+        with gone as ({vacate} where id::text = {id[0]} returning *)
+        insert into {rows} select {columns} from jsonb_populate_record(null::public.{rows},
+          (select to_jsonb(gone) || jsonb_build_object('id', abs(id), 'reference', 'a', 'serial', 'A')
+            from gone))
+        """)
+
+      // A mistake in the statement would be refused too, but in other words.
+      expect outcome.is_refused_by("broke the rule") or outcome.is_refused_by("violates")
+    }
+  })
+}
+
+test "each table that names a supplier is in that list, apart from the accounts" {
+  with_server(() => {
+    found = test_db.rows("""
+      select table_name from information_schema.columns
+      where column_name = 'supplier_id' and table_name <> 'account'
+      """)
+    expect found.size == business.size
   })
 }
 
@@ -1043,43 +1173,5 @@ test "a database that has a name twice keeps both, and refuses a third" {
 
     expect mine.credit(1, 1, "CN-2").status() == 201
     expect mine.buyer.get("/lines/1").int_at("interim_cents") == 3
-  })
-}
-
-test "the database's key for each character is Unicode's, or nothing if it's invisible" {
-  set_time_limit(5m)
-  with_server(() => {
-    // The other planes have no letters with a case, and nothing that's invisible.
-    rows = test_db.rows("""
-      select code, name_key(chr(code)) from generate_series(1, x'e0fff'::int) code
-      where (code < x'd800'::int or code between x'e000'::int and x'1ffff'::int or code >= x'e0000'::int)
-        and name_key(chr(code)) <> normalize(chr(code), nfd)
-      """)
-    keys = Map.of(rows, row => (row[0] else "", row[1] else ""))
-    for code in 1..=0x10ffff {
-      c = Char.of(u32(code)) else continue
-      is_invisible = unicode.is_default_ignorable(c) or unicode.category(c) == :control
-      expected = if is_invisible { "" } else { unicode.nfd(unicode.fold_full(unicode.nfd("{c}"))) }
-      expect (code, keys.get("{code}") else unicode.nfd("{c}")) == (code, expected)
-    }
-  })
-}
-
-test "the database refuses another spelling of a name, even from a program that skips the server" {
-  with_server(() => {
-    expect set_up().credit(2, 1, "CN-1").status() == 201
-    writes: List<Sql> = [
-      "insert into supplier (name) values ('andeſ')",
-      "insert into truck (name, positions) values ('T' || chr(8203) || '3', 6)",
-      "insert into purchase_order (supplier_id, reference, placed_by) values (1, 'po-1' || chr(29), 2)",
-      """
-        insert into credit (supplier_id, issued_by, line_id, kind, cents, reference)
-        values (1, 5, 2, 'interim', 1, 'CN-1' || chr(29))
-        """,
-    ]
-
-    for statement in writes {
-      expect outcome_of(statement).is_refused_by("name_is_taken_once")
-    }
   })
 }
