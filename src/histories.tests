@@ -1,4 +1,5 @@
-// Plays random histories against the server and a plain model, which is written from NOTES.md.
+// Plays random histories against the server and a plain model, which is written from README.md and
+// NOTES.md. short_histories.tests has a smaller model, whose failures are easier to read.
 //
 // The hours that each truck worked are drawn first. The shop then records that past in any order,
 // and takes records back. The model never subtracts meters: it goes through the hours one at a
